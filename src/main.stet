@@ -1,0 +1,48 @@
+// realwriting FOLDER
+//
+// Watches the chapter files in FOLDER, and shows what kind of work the day's saves have been.
+import cli
+import io
+import screen_io { ScreenIo }
+import terminal
+import extra/term_ui as ui
+import ./folder
+import ./prose
+import ./view
+
+// Watches a manuscript being saved, and tells new prose from reworking, cuts and moves.
+data Options {
+  manuscript: cli.File,  // the folder that holds the chapters, as .txt or .md files
+}
+
+Options is cli.Cli { manuscript as "FOLDER" }
+
+// How long the program has to finish after a signal such as SIGTERM.
+const time_to_stop = 5s
+
+// Takes over the terminal, runs the view until it ends, and then puts the terminal back.
+fn run_on_screen(length: Int) -> ui.Ending {
+  (ending, received) = terminal.full_screen(time_to_stop, screen => with ScreenIo = screen.io() {
+    ui.run_without_undo((edit provider) => with ui.View = edit provider { view.show(length) })
+  })
+
+  // If a signal stopped the program, it exits by that signal once main has returned.
+  if received is some(signal) { Signals.exit_with_signal(signal) }
+  ending
+}
+
+fn main() -> u8 {
+  options = cli.read<Options>("realwriting") catch e { return cli.report(e) }
+  chapters = folder.read_chapters(options.manuscript.path()) catch e {
+    return io.report(1, "realwriting: can't read the manuscript: {e}")
+  }
+
+  ending = run_on_screen(chapters.sum(chapter => prose.words_of(chapter.text).size)) catch e {
+    return io.report(1, "realwriting: can't use the terminal: {e}")
+  }
+
+  match ending {
+    :quit => 0
+    :interrupted => 130  // as a shell reports Ctrl-C
+  }
+}
