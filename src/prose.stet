@@ -1,7 +1,17 @@
-// Reads plain text or Markdown as words.
+// Reads plain text or Markdown as paragraphs, sentences and words.
 import unicode
 
 pub data Chapter { name: Text, text: Text }
+
+// A paragraph or a sentence. Its text has single spaces, so wrapping it differently doesn't change
+// it.
+pub data Passage { text: Text, words: Size }
+
+pub fn Passage.of(text: Str) -> Passage {
+  Passage { text: unicode.words(text).join(" "), words: words_of(text).size }
+}
+
+pub fn word_count(passages: [Passage]) -> Size { passages.sum(passage => passage.words) }
 
 pub fn is_word_character(c: Char) -> Bool { unicode.is_letter(c) or unicode.is_digit(c) }
 
@@ -11,5 +21,81 @@ pub fn words_of(text: Str) -> List<Str> {
   unicode.words(text).filter(word => word.chars.any(c => is_word_character(c)))
 }
 
-expect words_of("# One\n\n* * *\n“It's 9,” she said — twice.").size == 6
-expect words_of(" \n").is_empty()
+fn begins_in_lower_case(text: Str) -> Bool {
+  text.chars.first_where(c => is_word_character(c)) is some(c) and unicode.is_lower(c)
+}
+
+fn ends_with_stop(text: Str) -> Bool {
+  (bare, _) = unicode.split_suffix_where(text, c => {
+    c is '"' | '\'' | '”' | '’' | '»' | ')' | ']' | '*' | '_' or c.is_space()
+  })
+
+  [".", "!", "?", "…"].any(stop => bare.ends_with(stop))
+}
+
+const titles: List<Text> = ["Mr.", "Mrs.", "Ms.", "Dr.", "St."]
+
+fn ends_sentence(word: Str, next: Str) -> Bool {
+  ends_with_stop(word) and not begins_in_lower_case(next) and not titles.has(word)
+}
+
+// Each of the paragraph's words is in exactly one of its sentences.
+pub fn sentences_of(paragraph: Passage) -> List<Passage> {
+  words = words_of(paragraph.text)
+  var sentences = List<Passage>(), start = 0
+  for end in 1..=words.size {
+    if end == words.size or ends_sentence(words[end - 1], words[end]) {
+      sentences.push(Passage { text: words[start..end].join(" "), words: end - start })
+      start = end
+    }
+  }
+
+  sentences
+}
+
+fn indent(line: Str) -> Int { line.size - line.trim_start().size }
+
+// Splits text at blank lines, around headings and before an indented line.
+fn blocks_of(text: Str) -> List<List<Str>> {
+  var blocks = List<List<Str>>(), previous: Str = ""
+  for line in text.lines() {
+    if not line.is_blank() {
+      is_start = previous.is_blank() or previous.starts_with("#") or line.starts_with("#")
+      if is_start or indent(line) > indent(previous) { blocks.push([]) }
+      blocks[blocks.size - 1].push(line)
+    }
+
+    previous = line
+  }
+
+  blocks
+}
+
+// Returns whether a line looks as if an editor broke it at the margin.
+fn is_wrapped(line: Str, next: Str) -> Bool {
+  width = line.char_count()
+  width <= 120 and not ends_with_stop(line) and (width >= 55 or begins_in_lower_case(next))
+}
+
+// Some people put each paragraph on one line, with no blank line after it, and others wrap theirs.
+// Each block is judged by itself, so that a paragraph reads the same in any file.
+fn paragraphs_in_block(lines: [Str]) -> List<Passage> {
+  wraps = List.filled_by(lines.size - 1, at => is_wrapped(lines[at], lines[at + 1]))
+  is_one_paragraph = 2 * wraps.count(wrap => wrap) >= wraps.size
+  var paragraphs = List<Passage>(), start = 0
+  for end in 1..=lines.size {
+    if end == lines.size or not (is_one_paragraph or wraps[end - 1]) {
+      paragraphs.push(Passage.of(lines[start..end].join(" ")))
+      start = end
+    }
+  }
+
+  paragraphs
+}
+
+// Leaves out those with no words, such as a scene break.
+pub fn paragraphs_of(text: Str) -> List<Passage> {
+  var paragraphs = blocks_of(text).flat_map(lines => paragraphs_in_block(lines))
+  paragraphs.retain(paragraph => paragraph.words > 0)
+  paragraphs
+}

@@ -1,0 +1,41 @@
+fn paragraph_texts(text: Str) -> List<Text> { paragraphs_of(text).map(paragraph => paragraph.text) }
+
+expect words_of("# One\n\n* * *\n“It's 9,” she said — twice.").size == 6
+expect words_of(" \n").is_empty()
+
+test "blank lines and headings separate paragraphs" {
+  expect paragraph_texts("# One\r\nit rained.\r\n\r\n* * *\r\n\r\n  She   left.  ")
+    == ["# One", "it rained.", "She left."]
+}
+
+test "a paragraph can be one line, with no blank line after it" {
+  expect paragraph_texts("Chapter One\nIt rained.\n“Go,” she said.\n“But I—”\n“Go!”\n")
+    == ["Chapter One", "It rained.", "“Go,” she said.", "“But I—”", "“Go!”"]
+}
+
+test "wrapping a paragraph doesn't change it" {
+  whole = "The rain came down all night. Mara trimmed the lamp and waited for the boat."
+  wrapped = "The rain came down\nall night.\nMara trimmed the lamp\nand waited for the boat."
+  expect paragraph_texts(wrapped) == [whole]
+}
+
+test "an indent begins a paragraph among wrapped lines" {
+  expect paragraph_texts("  The rain came\ndown all night.\n  Mara trimmed\nthe lamp.")
+    == ["The rain came down all night.", "Mara trimmed the lamp."]
+}
+
+test "a sentence ends at a stop, unless it plainly goes on" {
+  sentences = sentences_of(Passage.of("“Who?” asked Mr. Hale. “Me!” She left"))
+  expect sentences.map(sentence => sentence.text) == ["“Who?” asked Mr. Hale.", "“Me!”", "She left"]
+}
+
+test "every word is in one paragraph and one sentence" (choices: List<u8>, ending: Text) {
+  pieces: [Str] = ["rain", "Mara", ".", " ", " ", "\n", "\n\n", "\r", "#", "*", "é", "\u{a0}", "”"]
+  text = choices.map(choice => pieces[choice % pieces.size]).join("") + ending
+  paragraphs = paragraphs_of(text)
+  expect paragraphs.flat_map(paragraph => words_of(paragraph.text)) == words_of(text)
+  expect word_count(paragraphs) == words_of(text).size
+  for paragraph in paragraphs {
+    expect word_count(sentences_of(paragraph)) == paragraph.words
+  }
+}
