@@ -1,0 +1,60 @@
+// Compares lists of passages without regard to their order, which is why a move changes no count.
+import ./prose { Passage }
+
+pub spec fn words_in(passages: [Passage]) -> Int { passages.sum(passage => passage.words) }
+
+// Says that `rest` is what remains of `these` once each of `those` has canceled one that equals it.
+pub spec fn is_remainder(rest: [Passage], these: [Passage], those: [Passage]) -> Bool {
+  every passage: Passage {
+    rest.count_of(passage) == max(these.count_of(passage) - those.count_of(passage), 0)
+  }
+}
+
+// Returns the passages in `these` that have no partner in `those`, in their order.
+pub fn unmatched(these: [Passage], those: [Passage]) -> List<Passage> {
+  claim is_remainder(result, these, those)
+
+  var partners = Map<Passage, Int>()
+  for at, passage in those {
+    invariant every other: Passage { (partners.get(other) else 0) == those[..at].count_of(other) }
+
+    partners[passage] = (partners.get(passage) else 0) + 1
+  }
+
+  var rest = List<Passage>()
+  for at, passage in these {
+    invariant is_remainder(rest, these[..at], those)
+    invariant every other: Passage {
+      (partners.get(other) else 0) == max(those.count_of(other) - these[..at].count_of(other), 0)
+    }
+
+    if partners.get(passage) is some(free) and free > 0 {
+      partners[passage] = free - 1
+    } else {
+      rest.push(passage)
+    }
+  }
+
+  rest
+}
+
+// What two lists have in common makes no difference to which is longer.
+pub proof fn remainders_balance(
+  before: [Passage],
+  after: [Passage],
+  gone: [Passage],
+  came: [Passage],
+) {
+  require is_remainder(gone, before, after), is_remainder(came, after, before)
+  claim words_in(came) - words_in(gone) == words_in(after) - words_in(before)
+
+  prove is_permutation(came + before, gone + after)
+
+  permutation_sum(came + before, gone + after, passage => passage.words)
+}
+
+test "a repeated passage needs a partner for each time that it appears" {
+  (yes, no) = (Passage.of("Yes."), Passage.of("No."))
+  expect unmatched([yes, no, yes, yes], [no, yes, no]) == [yes, yes]
+  expect unmatched([yes, no], [no, yes]).is_empty()
+}
