@@ -1,0 +1,145 @@
+// Finds which passages are forms of each other.
+import fnv
+import graph
+import unicode
+import ./prose { Passage }
+
+// Returns a sorted hash of each word and each pair of neighboring words, ignoring case and
+// punctuation. Any two long paragraphs share many words, but few pairs.
+fn features_of(passage: Passage) -> List<u64> {
+  var features = List<u64>(), previous: u64? = none
+  for word in prose.words_of(passage.text) {
+    var letters = ""
+    for c in word.chars {
+      if prose.is_word_character(c) { letters.push_char(unicode.lower_char(c)) }
+    }
+
+    hash = fnv.hash_64(letters)
+    features.push(hash)
+    if previous is some(earlier) { features.push(fnv.hash_64(" {letters}", earlier)) }
+    previous = hash
+  }
+
+  features.sort()
+  features
+}
+
+// How many features two passages have in common, and how many each of them has.
+pub data Overlap { shared: Size, before: Size, after: Size }
+
+fn Overlap.of(before: [u64], after: [u64]) -> Overlap {
+  var shared = 0, at = 0
+  for feature in before {
+    while at < after.size and after[at] < feature { at += 1 }
+    if after.get(at) == feature { (shared, at) = (shared + 1, at + 1) }
+  }
+
+  Overlap { shared, before: before.size, after: after.size }
+}
+
+// Goes from 0, for nothing in common, to 1, for the same words in the same order.
+pub fn Overlap.likeness(self) -> F64 { F64(2 * @shared) / F64(@before + @after) }
+
+fn Overlap.covers(self, size: Size) -> Bool { 10 * @shared >= 7 * size }
+
+// Unrelated paragraphs score about 0.2. The extra 1 lets in "He ran" and "He walked".
+fn Overlap.is_similar(self) -> Bool { 5 * @shared + 1 >= @before + @after }
+
+// Says that the earlier passage is plainly there again, by itself or inside a longer one.
+pub fn Overlap.is_return(self) -> Bool { @likeness() >= 0.6 or (@covers(@before) and @shared >= 7) }
+
+// Says that the two are too long and too much alike for one to have been written afresh.
+pub fn Overlap.is_near_copy(self) -> Bool { @likeness() >= 0.7 and @shared >= 11 }
+
+// The positions of an earlier passage and a later one that resembles it.
+pub data Link { before: Size, after: Size, overlap: Overlap }
+
+// These bound the search for one passage's partner. Without them, a name that's replaced throughout
+// the book would have every paragraph compared with every other.
+const max_votes = 400
+const max_candidates = 8
+
+type Index { holders: Map<u64, List<Size>> }
+
+fn Index.of(passages: [List<u64>]) -> Index {
+  var holders = Map<u64, List<Size>>()
+  for at, features in passages {
+    for feature in features {
+      edit found = holders.get_or_insert(feature, [])
+      if found.last() != at { found.push(at) }
+    }
+  }
+
+  Index { holders }
+}
+
+// Returns the passages that have the most of these features, where a rare one counts for more.
+// Among equals it prefers those near the position `near`.
+fn Index.candidates(self, features: [u64], near: Size) -> List<Size> {
+  var lists = List<[Size]>()
+  for feature in features {
+    if @holders.get(feature) is some(found) { lists.push(found) }
+  }
+
+  lists.sort_by_int(found => found.size)
+  var votes = Map<Size, F64>(), cast = 0
+  for found in lists {
+    if cast >= max_votes { break }
+    start = max(found.partition_point(at => at < near) - max_votes / 2, 0)
+    voters = found[start..].first_items(max_votes)
+    for at in voters { votes.get_or_insert(at, 0.0) += 1.0 / F64(found.size) }
+    cast += voters.size
+  }
+
+  ranked = votes.entry_list().sorted_by(vote => (-vote.value, (vote.key - near).abs()))
+  ranked.first_items(max_candidates).map(vote => vote.key)
+}
+
+fn best(links: [Link]) -> Link? { links.min_by(link => -link.overlap.likeness()) }
+
+// Links each earlier passage to the later one that it most resembles or is a part of, and each
+// later one likewise to an earlier. So a passage that was split or joined has several links.
+pub fn links(before: [Passage], after: [Passage]) -> List<Link> {
+  if before.is_empty() or after.is_empty() { return [] }
+  earlier = before.map(passage => features_of(passage))
+  later = after.map(passage => features_of(passage))
+  (earlier_index, later_index) = (Index.of(earlier), Index.of(later))
+
+  var found = List<Link>()
+  for from, features in earlier {
+    options = later_index.candidates(features, from)
+      .map(to => Link { before: from, after: to, overlap: Overlap.of(features, later[to]) })
+      .filter(link => link.overlap.is_similar() or link.overlap.covers(link.overlap.before))
+    if best(options) is some(link) { found.push(link) }
+  }
+
+  // A new line of one word is no sign that a long passage with that word in it has survived.
+  for to, features in later {
+    options = earlier_index.candidates(features, to)
+      .map(from => Link { before: from, after: to, overlap: Overlap.of(earlier[from], features) })
+      .filter(link => link.overlap.is_similar() or link.overlap.covers(max(link.overlap.after, 3)))
+    if best(options) is some(link) { found.push(link) }
+  }
+
+  found
+}
+
+// Earlier passages and the later ones that they became. Either side may be empty.
+pub data Family { before: List<Passage> = [], after: List<Passage> = [] }
+
+// Puts each passage in one family, with all those that it's linked to.
+pub fn families(before: [Passage], after: [Passage]) -> List<Family> {
+  var sets = graph.UnionFind.new()
+  for link in links(before, after) { _ = sets.union(link.before, before.size + link.after) }
+
+  var by_root = Map<Size, Family>()
+  for at, passage in before {
+    by_root.get_or_insert(sets.find(at), Family {}).before.push(passage)
+  }
+
+  for at, passage in after {
+    by_root.get_or_insert(sets.find(before.size + at), Family {}).after.push(passage)
+  }
+
+  by_root.values()
+}
