@@ -1,0 +1,128 @@
+// Sorts the differences between the morning's paragraphs and their latest drafts into new prose,
+// reworking and trimming. It looks at nothing in between, so it doesn't matter how often the writer
+// saved, and undoing a change undoes its count.
+import diff
+import ./bags { unmatched, words_in }
+import ./likeness { Family }
+import ./prose { Passage, sentences_of, word_count }
+
+pub data Writing {
+  new_sentences: List<Passage> = [],
+  repeated: Size = 0,      // the words in added sentences that the book already had
+  trimmed: Size = 0,       // the words in sentences that are gone
+  reworked_in: Size = 0,   // the words that were put into sentences that were already there
+  reworked_out: Size = 0,  // and those that were taken out of them
+
+  // The morning's paragraphs that were copied, and then reworked in their new place.
+  borrowed: List<Passage> = [],
+}
+
+pub spec fn growth(writing: Writing) -> Int {
+  words_in(writing.new_sentences)
+    + writing.repeated
+    + words_in(writing.borrowed)
+    + writing.reworked_in
+    - writing.reworked_out
+    - writing.trimmed
+}
+
+// A writer often types a shorter sentence than this, such as "He nodded.", a second time.
+const min_repeated_words = 6
+
+// Returns the paragraphs that the newcomers are nearly copies of, leaving out newcomers that took
+// the place of a paragraph that's gone.
+fn originals_of_copies(morning: [Passage], gone: [Passage], came: [Passage]) -> List<Passage> {
+  strangers = likeness.families(gone, came)
+    .filter(family => family.before.is_empty())
+    .flat_map(family => copy family.after)
+
+  var originals = Map<Size, Passage>()
+  for link in likeness.links(morning, strangers) {
+    if link.overlap.is_near_copy() { originals[link.after] = morning[link.before] }
+  }
+
+  originals.values()
+}
+
+// Removes each sentence that `partners` has a partner for, and uses that partner up.
+fn cancel(edit sentences: List<Passage>, edit partners: Map<Passage, Int>) {
+  sentences.retain(sentence => {
+    edit free = partners.get(sentence) else return true
+    free -= 1
+    free < 0
+  })
+}
+
+// Returns the families of the sentences that differ. One that's the same but in another paragraph
+// doesn't count as differing.
+fn changed_sentences(gone: [Passage], came: [Passage]) -> List<Family> {
+  var groups = List<Family>(), departures = Map<Passage, Int>(), arrivals = Map<Passage, Int>()
+  for family in likeness.families(gone, came) {
+    before = family.before.flat_map(paragraph => sentences_of(paragraph))
+    after = family.after.flat_map(paragraph => sentences_of(paragraph))
+    group = Family { before: unmatched(before, after), after: unmatched(after, before) }
+    for sentence in group.before { departures.increment(sentence) }
+    for sentence in group.after { arrivals.increment(sentence) }
+    groups.push(group)
+  }
+
+  for edit group in groups {
+    cancel(edit group.before, edit arrivals)
+    cancel(edit group.after, edit departures)
+  }
+
+  groups.flat_map(group => likeness.families(group.before, group.after))
+}
+
+fn words_kept(family: Family) -> Size {
+  before = family.before.flat_map(sentence => prose.words_of(sentence.text))
+  after = family.after.flat_map(sentence => prose.words_of(sentence.text))
+  diff.items(before, after).count(change => change is :same(_, _))
+}
+
+// What became of whole sentences. `kept` counts the words that are on both sides.
+data Sorting {
+  new_sentences: List<Passage> = [],
+  repeated: Size = 0,
+  trimmed: Size = 0,
+  kept: Size,
+}
+
+fn sort_sentences(morning: [Passage], gone: [Passage], came: [Passage]) -> Sorting {
+  changed = changed_sentences(gone, came)
+  var sorting = Sorting { kept: word_count(came) - changed.sum(family => word_count(family.after)) }
+  var seen = Set.of(morning.flat_map(paragraph => sentences_of(paragraph)))
+  for family in changed {
+    if family.after.is_empty() {
+      sorting.trimmed += word_count(family.before)
+    } else if not family.before.is_empty() {
+      sorting.kept += words_kept(family)
+    } else {
+      for sentence in family.after {
+        if sentence.words >= min_repeated_words and seen.has(sentence) {
+          sorting.repeated += sentence.words
+        } else {
+          sorting.new_sentences.push(sentence)
+          seen.add(sentence)
+        }
+      }
+    }
+  }
+
+  sorting
+}
+
+pub fn compare(morning: [Passage], drafts: [Passage]) -> Writing {
+  claim growth(result) == words_in(drafts) - words_in(morning)
+
+  (gone, came) = (unmatched(morning, drafts), unmatched(drafts, morning))
+  proof bags.remainders_balance(morning, drafts, gone, came)
+  borrowed = originals_of_copies(morning, gone, came)
+  Sorting { new_sentences, repeated, trimmed, kept } =
+    take sort_sentences(morning, gone + borrowed, came)
+
+  // A word that was neither kept, nor added or removed with its whole sentence, was reworked.
+  reworked_in = word_count(came) - kept - word_count(new_sentences) - repeated
+  reworked_out = word_count(gone) + word_count(borrowed) - kept - trimmed
+  Writing { new_sentences, repeated, trimmed, reworked_in, reworked_out, borrowed }
+}
