@@ -3,6 +3,11 @@ import ./prose { Passage }
 
 pub spec fn words_in(passages: [Passage]) -> Int { passages.sum(passage => passage.words) }
 
+// Says that `whole` has each paragraph at least as often as `part` does.
+pub spec fn is_part_of(part: [Passage], whole: [Passage]) -> Bool {
+  every paragraph: Passage { part.count_of(paragraph) <= whole.count_of(paragraph) }
+}
+
 // Says that `rest` is what remains of `these` once each of `those` has canceled one that equals it.
 pub spec fn is_remainder(rest: [Passage], these: [Passage], those: [Passage]) -> Bool {
   every passage: Passage {

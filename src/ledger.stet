@@ -2,7 +2,7 @@
 // draft of every paragraph, whether or not that's in the book just now. Cuts and copies are the
 // difference between those drafts and the book. So taking a paragraph out, putting it back and
 // moving it can't touch the count of writing.
-import ./bags { is_remainder, unmatched, words_in }
+import ./bags { is_part_of, unmatched, words_in }
 import ./likeness
 import ./prose { Passage, word_count }
 import ./writing { Writing, growth }
@@ -41,7 +41,7 @@ pub fn Ledger.cut_paragraphs(self) -> List<Passage> {
   unmatched(@drafts, @book + @writing.borrowed)
 }
 
-fn Ledger.copies(self) -> List<Passage> { unmatched(@book + @writing.borrowed, @drafts) }
+pub fn Ledger.copies(self) -> List<Passage> { unmatched(@book + @writing.borrowed, @drafts) }
 
 pub fn Ledger.tally(self) -> Tally {
   claim result.gained() - result.lost() == words_in(@book) - words_in(@morning)
@@ -110,9 +110,27 @@ fn redraft(
   unmatched(drafts, missing) + unmatched(missing, succession.replaced) + wordings
 }
 
+// Says that a save only cuts, restores and rearranges paragraphs.
+pub spec fn only_shuffles(ledger: Ledger, book: [Passage]) -> Bool {
+  every paragraph: Passage {
+    book.count_of(paragraph)
+      <= max(ledger.drafts.count_of(paragraph), ledger.book.count_of(paragraph))
+  }
+}
+
+// Says that a save takes nothing out, and adds only paragraphs that the day has already seen.
+pub spec fn only_pastes(ledger: Ledger, book: [Passage]) -> Bool {
+  is_part_of(ledger.book, book) and every paragraph: Passage {
+    if book.count_of(paragraph) > 0 { ledger.drafts.count_of(paragraph) > 0 }
+  }
+}
+
 // Takes in the book as it stands after a save.
 pub fn Ledger.record(edit self, book: [Passage]) {
   claim @book == book and @morning == old @morning
+  claim if only_shuffles(old self, book) or only_pastes(old self, book) {
+    @drafts == old @drafts and @writing == old @writing
+  }
 
   left = unmatched(@book, book)
 
@@ -120,6 +138,16 @@ pub fn Ledger.record(edit self, book: [Passage]) {
   newcomers = unmatched(unmatched(book, @book), unmatched(@drafts, @book))
   known = Set.of(@drafts)
   if newcomers.any(newcomer => not known.has(newcomer) or not left.is_empty()) {
+    // That newcomer, or a paragraph that left, shows that the save did more than shuffle or paste.
+    prove newcomers.count_of(newcomers[0]) > 0
+    prove not only_shuffles(self, book)
+    prove if not left.is_empty() { left.count_of(left[0]) > 0 and not is_part_of(@book, book) }
+    prove every newcomer in newcomers {
+      newcomers.count_of(newcomer) > 0 and book.count_of(newcomer) > 0
+    }
+
+    prove not only_pastes(self, book)
+
     @drafts = redraft(@drafts, book, left, newcomers)
     @writing = writing.compare(@morning, @drafts)
   }
