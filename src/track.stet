@@ -26,3 +26,8 @@ pub fn Track.new(id: Size, spot: Spot, position: Size, is_new: Bool) -> Track {
 }
 
 pub fn Track.is_cut(self) -> Bool { @cut_before is not none }
+
+// Records where and how the paragraph stands after a save.
+pub fn Track.continue_at(edit self, spot: Spot, position: Size, is_moved: Bool) {
+  (@spot, @position, @is_moved, @cut_before) = (spot, position, is_moved, none)
+}

@@ -1,0 +1,17 @@
+// Manuscripts for the tests of several modules.
+import ./prose { Chapter }
+
+pub const rain = "The rain came down all night on the tin roof."  // 10 words
+pub const slate = "The rain came down all night on the slate roof."
+pub const lamp = "Mara trimmed the lamp and waited."  // 6 words
+pub const boat = "By morning the boat was gone."      // 6 words
+pub const gulls = "Gulls walked the quay."            // 4 words
+
+// Reads a book such as "1:First.|Second./2:Third.", where a slash separates chapters, a colon
+// follows a chapter's name and a bar separates paragraphs.
+pub fn book(text: Str) -> List<Chapter> {
+  text.split('/').map(chapter => {
+    (name, some(body)) = chapter.cut(':') else panic("a chapter needs a name")
+    Chapter { name, text: body.replace("|", "\n\n") }
+  })
+}

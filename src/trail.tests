@@ -1,0 +1,62 @@
+import ./samples { boat, book, gulls, lamp, rain, slate }
+
+// Returns the trail after the morning's book, which comes first, and then each save.
+fn trail_after(saves: [Str]) -> Trail {
+  var trail = Trail.new(track.spots_of(book(saves[0])))
+  for save in saves[1..] { trail.follow(book(save), track.spots_of(book(save))) }
+  trail
+}
+
+fn moved(saves: [Str]) -> Int { trail_after(saves).moved_words() }
+
+test "the fewest paragraphs that explain a new order have moved" {
+  expect moved(["1:{rain}|{lamp}|{gulls}", "1:{lamp}|{gulls}|{rain}"]) == 10
+  expect moved(["1:{rain}|{gulls}", "1:{gulls}|{rain}"]) == 4
+  expect moved(["1:{rain}|{gulls}", "1:{gulls}", "1:{gulls}|{rain}"]) == 10
+}
+
+test "a move to another file counts, whichever file is saved first" {
+  (start, end) = ("1:{lamp}|{rain}/2:{boat}", "1:{lamp}/2:{rain}|{boat}")
+  expect moved([start, end]) == 10
+  expect moved([start, "1:{lamp}/2:{boat}", end]) == 10
+  expect moved([start, "1:{lamp}|{rain}/2:{rain}|{boat}", end]) == 10
+  expect moved([start, "1:{lamp}|{rain}/2:{slate}|{boat}", "1:{lamp}/2:{slate}|{boat}"]) == 10
+  expect moved(["1:{rain}/2:", "1:/2:{rain}"]) == 10
+}
+
+test "today's paragraph can move too" {
+  expect moved(["1:{lamp}/2:{boat}", "1:{lamp}|{rain}/2:{boat}", "1:{lamp}/2:{boat}|{rain}"]) == 10
+  expect moved(["1:", "1:{rain}|{lamp}", "1:{lamp}", "1:{lamp}|{rain}"]) == 10
+}
+
+test "moving a paragraph back undoes the move" {
+  start = "1:{lamp}|{rain}/2:{boat}"
+  expect moved([start, "1:{lamp}/2:{boat}|{rain}", start]) == 0
+}
+
+test "a restored paragraph hasn't moved, on either side of what was written meanwhile" {
+  (start, cut, written) = ("1:{lamp}|{rain}|{boat}", "1:{lamp}|{boat}", "1:{lamp}|{gulls}|{boat}")
+  expect moved([start, cut, written, "1:{lamp}|{rain}|{gulls}|{boat}"]) == 0
+  expect moved([start, cut, written, "1:{lamp}|{gulls}|{rain}|{boat}"]) == 0
+}
+
+test "renaming chapters moves nothing, unless it changes their order" {
+  start = "1:{rain}|{lamp}/2:{boat}"
+  expect moved([start, "1:{gulls}/2:{rain}|{lamp}/3:{boat}"]) == 0
+  expect moved([start, "1:{rain}|{lamp}", "1:{rain}|{lamp}/end:{boat}"]) == 0
+  expect moved([start, "0:{boat}/1:{rain}|{lamp}"]) == 6
+}
+
+test "the tracks that aren't cut are always the book" (saves: List<List<u8>>) {
+  pieces: [Str] = [rain, slate, lamp, boat, "No.", "|", "|", "|"]
+  var trail = Trail.new([])
+  for save in saves.first_items(8) {
+    texts =
+      save.first_items(24).chunks(8).map(choices => choices.map(at => pieces[at % 8]).join(" "))
+    chapters = List.filled_by(texts.size, at => book("{at}:{texts[at]}")[0])
+    spots = track.spots_of(chapters)
+    trail.follow(chapters, spots)
+    in_book = trail.tracks.filter(found => not found.is_cut()).sorted_by(found => found.position)
+    expect in_book.map(found => found.spot) == spots
+  }
+}
