@@ -1,7 +1,4 @@
-const rain = "The rain came down all night on the tin roof."  // 10 words
-const slate = "The rain came down all night on the slate roof."
-const lamp = "Mara trimmed the lamp and waited."  // 6 words
-const boat = "By morning the boat was gone."      // 6 words
+import ./samples { boat, lamp, rain, slate }
 
 // A bar separates paragraphs.
 fn book_of(text: Str) -> List<Passage> { prose.paragraphs_of(text.replace("|", "\n\n")) }

@@ -1,10 +1,7 @@
 // These tests run the real main on a simulated machine, where waiting takes no time.
 import extra/tui
 import server/scenarios { HostProcess, becomes_true, run_command, start_command }
-
-const rain = "The rain came down all night on the tin roof."
-const lamp = "Mara trimmed the lamp and waited."
-const boat = "By morning the boat was gone."
+import ./samples { boat, lamp, rain }
 
 // Runs a story on a machine that has a manuscript of 22 words in the folder "book".
 fn with_book(story: fn()) {

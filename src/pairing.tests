@@ -1,7 +1,5 @@
 import ./prose { Passage }
-
-const rain = "The rain came down all night on the tin roof."
-const lamp = "Mara trimmed the lamp and waited."
+import ./samples { lamp, rain }
 
 fn spots_in(chapter: Str, texts: [Str]) -> List<Spot> {
   texts.map(text => Spot { chapter, paragraph: Passage.of(text) })

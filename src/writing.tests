@@ -1,6 +1,4 @@
-const rain = "The rain came down all night on the tin roof."  // 10 words
-const lamp = "Mara trimmed the lamp and waited."              // 6 words
-const boat = "By morning the boat was gone."                  // 6 words
+import ./samples { boat, lamp, rain }
 
 data Counts { fresh: Int = 0, put: Int = 0, taken: Int = 0, trimmed: Int = 0, copied: Int = 0 }
 
