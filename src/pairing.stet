@@ -1,7 +1,7 @@
 // Decides which paragraph of the last save, or which cut one, each paragraph of a new save is.
 import diff
 import ./likeness
-import ./track { Spot, Track }
+import ./track { Spot, Track, form_of }
 
 // `owners` has the index of each spot's track, and `is_paired` says which tracks are taken.
 type Pairing { owners: List<Size?>, is_paired: List<Bool> }
@@ -42,6 +42,18 @@ fn Pairing.pair_equal(edit self, tracks: [Track], spots: [Spot], key: fn(Spot) -
   for at in @free_spots() {
     edit equals = waiting.get(key(spots[at])) else continue
     if equals.pop() is some(track) { @pair(track, at) }
+  }
+}
+
+// Many small edits can take a paragraph too far from an earlier wording to resemble it.
+fn Pairing.pair_earlier_forms(edit self, tracks: [Track], spots: [Spot]) {
+  var had_by = Map<u64, Size>()
+  for at in @free_tracks(tracks).reversed() {
+    for form in tracks[at].history.forms { had_by[form] = at }
+  }
+
+  for at in @free_spots() {
+    if had_by.get(form_of(spots[at].paragraph)) is some(track) { @pair(track, at) }
   }
 }
 
@@ -92,6 +104,7 @@ pub fn pair_up(tracks: [Track], spots: [Spot]) -> Pairs {
   pairing.pair_undisturbed(tracks, spots)
   pairing.pair_equal(tracks, spots, spot => "{spot.chapter}\n{spot.paragraph.text}")
   pairing.pair_equal(tracks, spots, spot => spot.paragraph.text)
+  pairing.pair_earlier_forms(tracks, spots)
   pairing.pair_similar(tracks, spots)
   merged = pairing.take_over_copies(tracks, spots)
   Pairs { owners: pairing.owners, merged }

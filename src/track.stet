@@ -1,4 +1,5 @@
 // What the day remembers about one paragraph.
+import fnv
 import ./prose { Chapter, Passage }
 
 // A paragraph in the book, and the name of its chapter.
@@ -10,6 +11,37 @@ pub fn spots_of(chapters: [Chapter]) -> List<Spot> {
   })
 }
 
+// What a paragraph was last changed back from.
+pub type Rejected = wording(Text) | being_cut
+
+pub data History {
+  forms: List<u64> = [],        // its wordings, oldest first, once it has had more than one
+  is_retreating: Bool = false,  // Its last change was to an older wording.
+  times_changed_back: Size = 0,
+  rejected: Rejected? = none,
+}
+
+pub fn form_of(paragraph: Passage) -> u64 { fnv.hash_64(paragraph.text) }
+
+fn History.change_back(edit self, take rejected: Rejected) {
+  @times_changed_back += 1
+  @rejected = rejected
+}
+
+// Holding down Undo passes through many saved wordings, so only a change of direction counts.
+fn History.reword(edit self, before: Passage, after: Passage) {
+  if @forms.is_empty() { @forms.push(form_of(before)) }
+  from = @forms.find(form_of(before)) else panic("every wording is recorded")
+  to = @forms.find(form_of(after)) else {
+    @forms.push(form_of(after))
+    @is_retreating = false
+    return
+  }
+
+  if (to < from) != @is_retreating { @change_back(:wording(before.text)) }
+  @is_retreating = to < from
+}
+
 // One paragraph, whatever its wording. If it's cut, `spot` and `position` say where it last was.
 pub data Track {
   id: Size,    // Later paragraphs have higher ids.
@@ -19,6 +51,7 @@ pub data Track {
   is_new: Bool,              // It wasn't there in the morning.
   cut_before: Size? = none,  // While it's cut, this is the first id that was given out afterward.
   is_moved: Bool = false,
+  history: History = History {},
 }
 
 pub fn Track.new(id: Size, spot: Spot, position: Size, is_new: Bool) -> Track {
@@ -29,5 +62,11 @@ pub fn Track.is_cut(self) -> Bool { @cut_before is not none }
 
 // Records where and how the paragraph stands after a save.
 pub fn Track.continue_at(edit self, spot: Spot, position: Size, is_moved: Bool) {
+  if spot.paragraph != @spot.paragraph {
+    @history.reword(@spot.paragraph, spot.paragraph)
+  } else if @is_cut() and (not is_moved or (spot == @spot and position == @position)) {
+    @history.change_back(:being_cut)
+  }
+
   (@spot, @position, @is_moved, @cut_before) = (spot, position, is_moved, none)
 }

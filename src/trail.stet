@@ -1,4 +1,4 @@
-// Follows each paragraph through the day's saves, to tell which ones have moved.
+// Follows each paragraph through the day's saves, to tell which have moved or been changed back.
 import ./order
 import ./pairing { Pairs }
 import ./prose { Chapter }
@@ -20,6 +20,13 @@ pub fn Trail.moved_words(self) -> Size {
   } else {
     0
   })
+}
+
+// Returns the paragraphs that were changed back more than once, with the most changed first.
+pub fn Trail.kept_changing_back(self) -> List<Track> {
+  @tracks
+    .filter(track => track.history.times_changed_back >= 2)
+    .sorted_by(track => -track.history.times_changed_back)
 }
 
 // A file was renamed if all of its paragraphs went to one other file, which has nobody else's, and

@@ -47,6 +47,44 @@ test "renaming chapters moves nothing, unless it changes their order" {
   expect moved([start, "0:{boat}/1:{rain}|{lamp}"]) == 6
 }
 
+// Each wording is the whole book at one save.
+fn times_changed_back(wordings: [Str]) -> List<Int> {
+  saves = wordings.map(wording => "1:{wording}")
+  trail_after(saves.map(save => save[..])).tracks.map(found => found.history.times_changed_back)
+}
+
+test "each return to an earlier wording is a change back" {
+  expect times_changed_back([rain, slate]) == [0]
+  expect times_changed_back([rain, slate, rain]) == [1]
+  expect times_changed_back([rain, slate, rain, slate, rain]) == [3]
+  expect times_changed_back([rain, slate, rain, rain.replace("tin", "iron"), rain]) == [2]
+}
+
+test "a run of undos is one change back" {
+  typed: [Str] = ["The rain", "The rain came", "The rain came down"]
+  expect times_changed_back(typed + typed.reversed()) == [1]
+}
+
+test "a paragraph can go back to a wording that it no longer resembles" {
+  expect times_changed_back([gulls, "{gulls} {lamp}", lamp, gulls]) == [1]
+}
+
+test "restoring a paragraph is a change back, and pasting it elsewhere isn't" {
+  expect times_changed_back([rain, lamp, rain, lamp, rain]).sorted() == [1, 2]
+  expect times_changed_back(["{rain}|{lamp}", lamp, "{lamp}|{rain}"]) == [0, 0]
+}
+
+test "a paragraph is named once it's been changed back twice, wherever it has gone" {
+  saves: [Str] = [
+    "1:{rain}|{lamp}/2:{boat}",
+    "1:{slate}|{lamp}/2:{boat}",
+    "1:{rain}|{lamp}/2:{boat}",
+  ]
+  expect trail_after(saves).kept_changing_back().is_empty()
+  named = trail_after(saves + ["1:{lamp}/2:{boat}|{slate}"]).kept_changing_back()
+  expect named.map(found => (found.spot.chapter, found.history.rejected)) == [("2", :wording(rain))]
+}
+
 test "the tracks that aren't cut are always the book" (saves: List<List<u8>>) {
   pieces: [Str] = [rain, slate, lamp, boat, "No.", "|", "|", "|"]
   var trail = Trail.new([])
