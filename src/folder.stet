@@ -1,5 +1,6 @@
-// Finds and reads the chapter files in a manuscript's folder.
+// Finds the chapter files in a manuscript's folder, and rereads them when they've been saved.
 import io
+import tasks
 import ./prose { Chapter }
 
 const extensions: List<Text> = [".txt", ".text", ".md", ".markdown"]
@@ -52,7 +53,58 @@ fn decode(bytes: [u8]) -> Text {
   utf16 else (bytes.strip_prefix("\u{feff}") else bytes).utf8_lossy()
 }
 
-// Returns the chapters in reading order.
-pub fn read_chapters(folder: Path) -> List<Chapter> {
-  chapter_files(folder).map(file => Chapter { name: file.name, text: decode(io.read(file.path)) })
+fn read_files(files: [io.WalkEntry]) -> List<Chapter> {
+  files.map(file => Chapter { name: file.name, text: decode(io.read(file.path)) })
+}
+
+pub const poll_interval = 250ms
+
+// Many editors empty or remove a file before they write it, so that's believed only once it has
+// lasted this many polls.
+const polls_to_vanish = 8
+
+type Listing = Map<Text, io.Stat>
+
+fn listing_of(files: [io.WalkEntry]) -> Listing { Map.of(files, file => (file.name, file.stat)) }
+
+fn has_lost_a_file(before: Listing, after: Listing) -> Bool {
+  before.any((name, stat) => stat.size > 0 and (after.get(name)?.size else 0) == 0)
+}
+
+// `seen` is what the last poll found, and `read` is what was there when the files were last read.
+pub type Watch { folder: Path, seen: Listing? = none, read: Listing? = none, polls_lost: Size = 0 }
+
+pub fn Watch.new(take folder: Path) -> Watch { Watch { folder } }
+
+pub type Poll = unchanged | being_saved | saved(List<Chapter>)
+
+// Gives all the chapters, in reading order, once they've changed and then stayed the same from one
+// poll to the next. After a failure, the next poll tries again.
+pub fn Watch.poll(edit self) -> Poll {
+  files = chapter_files(@folder)
+  listing = listing_of(files)
+  is_still = @seen == listing
+  @seen = listing
+  is_lost = @read is some(earlier) and has_lost_a_file(earlier, listing)
+  @polls_lost = if is_lost { @polls_lost + 1 } else { 0 }
+  if @read == listing { return :unchanged }
+  if not is_still or (is_lost and @polls_lost <= polls_to_vanish) { return :being_saved }
+
+  chapters = read_files(files) catch io.Error { reason: :missing | :changed, .. } {
+    return :being_saved
+  }
+
+  if listing_of(chapter_files(@folder)) != listing { return :being_saved }
+  (@read, @polls_lost) = (listing, 0)
+  :saved(chapters)
+}
+
+// Like `poll`, but waits a few seconds for a save that's under way.
+pub fn Watch.settle(edit self) -> Poll {
+  for _ in 0..2 * polls_to_vanish {
+    found = @poll()
+    if found is not :being_saved or tasks.sleep(poll_interval) is not :woke { return found }
+  }
+
+  :being_saved
 }

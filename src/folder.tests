@@ -4,7 +4,9 @@ with Fs, Disk, FileInfo, FileControl = FakeDisk.new()
 
 fn names_found(names: [Str]) -> List<Text> {
   for name in names { Fs.files["book/{name}"] = [] }
-  read_chapters("book").map(chapter => chapter.name)
+  var watch = Watch.new("book")
+  :saved(chapters) = watch.settle() else return []
+  chapters.map(chapter => chapter.name)
 }
 
 test "chapters are in reading order" {
@@ -22,4 +24,46 @@ test "text is read in the encodings that editors save" {
   expect decode([0xff, 0xfe, 'H', 0, 0xe9, 0]) == "Hé"
   expect decode([0xfe, 0xff, 0, 'H', 0, 0xe9]) == "Hé"
   expect decode(['C', 'a', 'f', 0xe9, ' ', 'x']) == "Caf\u{fffd} x"
+}
+
+fn watch_book() -> Watch {
+  Fs.files["book/1.md"] = copy "It rained.".bytes
+  var watch = Watch.new("book")
+  expect watch.settle() == :saved([Chapter { name: "1.md", text: "It rained." }])
+  watch
+}
+
+test "a file is read once it has stopped changing" {
+  var watch = watch_book()
+  expect watch.poll() == :unchanged
+  for text in ["It", "It rained all day."] {
+    io.save("book/1.md", text)
+    expect watch.poll() == :being_saved
+  }
+
+  expect watch.poll() == :saved([Chapter { name: "1.md", text: "It rained all day." }])
+  expect watch.poll() == :unchanged
+}
+
+test "a file that's empty or missing for a moment isn't read that way" {
+  var watch = watch_book()
+  if each(true, false) { io.remove("book/1.md") } else { io.save("book/1.md", "") }
+  for _ in 0..polls_to_vanish { expect watch.poll() == :being_saved }
+  io.save("book/1.md", "It poured.")
+  expect watch.settle() == :saved([Chapter { name: "1.md", text: "It poured." }])
+}
+
+test "a file that stays empty is believed" {
+  var watch = watch_book()
+  io.save("book/1.md", "")
+  expect watch.settle() == :saved([Chapter { name: "1.md", text: "" }])
+}
+
+test "a file that can't be read is tried again" {
+  var watch = watch_book()
+  io.save("book/1.md", "It poured down.")
+  Fs.denied = ["book/1.md"]
+  expect watch.settle() fails io.Error { reason: :denied, .. }
+  Fs.denied = []
+  expect watch.settle() == :saved([Chapter { name: "1.md", text: "It poured down." }])
 }

@@ -33,9 +33,12 @@ fn run_on_screen(length: Int) -> ui.Ending {
 
 fn main() -> u8 {
   options = cli.read<Options>("realwriting") catch e { return cli.report(e) }
-  chapters = folder.read_chapters(options.manuscript.path()) catch e {
+  var watch = folder.Watch.new(options.manuscript.path())
+  found = watch.settle() catch e {
     return io.report(1, "realwriting: can't read the manuscript: {e}")
   }
+
+  :saved(chapters) = found else return io.report(1, "realwriting: the manuscript keeps changing")
 
   ending = run_on_screen(chapters.sum(chapter => prose.words_of(chapter.text).size)) catch e {
     return io.report(1, "realwriting: can't use the terminal: {e}")
