@@ -4,10 +4,12 @@
 import cli
 import io
 import screen_io { ScreenIo }
+import system
 import terminal
+import zone
 import extra/term_ui as ui
+import ./desk { Desk }
 import ./folder
-import ./prose
 import ./view
 
 // Watches a manuscript being saved, and tells new prose from reworking, cuts and moves.
@@ -21,9 +23,12 @@ Options is cli.Cli { manuscript as "FOLDER" }
 const time_to_stop = 5s
 
 // Takes over the terminal, runs the view until it ends, and then puts the terminal back.
-fn run_on_screen(length: Int) -> ui.Ending {
+fn run_on_screen(edit desk: Desk) -> ui.Ending {
   (ending, received) = terminal.full_screen(time_to_stop, screen => with ScreenIo = screen.io() {
-    ui.run_without_undo((edit provider) => with ui.View = edit provider { view.show(length) })
+    ui.run_without_undo((edit provider) => with ui.View = edit provider {
+      if ui.every("poll", folder.poll_interval) { desk.tick() }
+      view.show(desk)
+    })
   })
 
   // If a signal stopped the program, it exits by that signal once main has returned.
@@ -33,14 +38,12 @@ fn run_on_screen(length: Int) -> ui.Ending {
 
 fn main() -> u8 {
   options = cli.read<Options>("realwriting") catch e { return cli.report(e) }
-  var watch = folder.Watch.new(options.manuscript.path())
-  found = watch.settle() catch e {
+  local = zone.local(system.time_zone()) catch e { return io.report(1, "realwriting: {e}") }
+  var desk = Desk.open(options.manuscript.path(), local) catch e {
     return io.report(1, "realwriting: can't read the manuscript: {e}")
   }
 
-  :saved(chapters) = found else return io.report(1, "realwriting: the manuscript keeps changing")
-
-  ending = run_on_screen(chapters.sum(chapter => prose.words_of(chapter.text).size)) catch e {
+  ending = run_on_screen(edit desk) catch e {
     return io.report(1, "realwriting: can't use the terminal: {e}")
   }
 

@@ -1,7 +1,7 @@
 // These tests run the real main on a simulated machine, where waiting takes no time.
 import extra/tui
-import server/scenarios { HostProcess, becomes_true, run_command, start_command }
-import ./samples { boat, lamp, rain }
+import server/scenarios { HostProcess, becomes_true, run_command, start_command, write_file }
+import ./samples { boat, gulls, lamp, rain, slate }
 
 // Runs a story on a machine that has a manuscript of 22 words in the folder "book".
 fn with_book(story: fn()) {
@@ -39,6 +39,44 @@ test "it shows the manuscript's length, and q quits" with scenarios {
   with_book(() => {
     app = open_book()
     expect shows(app, "22 words")
+    quit(app)
+  })
+}
+
+fn save(name: Str, paragraphs: [Str]) { write_file("book/{name}", paragraphs.join("\n\n")) }
+
+test "each kind of work has its bar" with scenarios {
+  with_book(() => {
+    app = open_book()
+    save("2.md", [boat, gulls])
+    expect shows(app, "Fresh writing +4 █")
+    save("1.md", [slate, lamp])
+    expect shows(app, "Reworking +1 −1 ▋")
+    save("1.md", [slate])
+    expect shows(app, "Cuts −6 █") and shows(app, "5 gained − 7 lost = −2 22 → 20 words")
+    save("2.md", [boat, lamp, gulls])
+    expect shows(app, "Cuts 0 ·") and shows(app, "Moves 6 █") and shows(app, "Fresh writing +4")
+    quit(app)
+  })
+}
+
+test "a paragraph that's pasted first is a copy, and then a move" with scenarios {
+  with_book(() => {
+    app = open_book()
+    save("2.md", [boat, rain])
+    expect shows(app, "Copies +10") and shows(app, "Fresh writing 0")
+    save("1.md", [lamp])
+    expect shows(app, "Moves 10") and shows(app, "0 gained − 0 lost = 0")
+    expect not screen(app).contains("Copies")
+    quit(app)
+  })
+}
+
+test "the strip and the list below it say where the last save was" with scenarios {
+  with_book(() => {
+    app = open_book()
+    save("2.md", [boat, gulls])
+    expect shows(app, "▲ 2 █ 2 {gulls}")
     quit(app)
   })
 }

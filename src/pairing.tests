@@ -6,7 +6,7 @@ fn spots_in(chapter: Str, texts: [Str]) -> List<Spot> {
 }
 
 fn tracks_of(spots: [Spot]) -> List<Track> {
-  List.filled_by(spots.size, at => Track.new(at, spots[at], at, false))
+  List.filled_by(spots.size, at => Track.new(at, spots[at], at))
 }
 
 test "a paragraph is known in another file, and in other words" {

@@ -1,4 +1,6 @@
 // Manuscripts for the tests of several modules.
+import time
+import ./day { Day }
 import ./prose { Chapter }
 
 pub const rain = "The rain came down all night on the tin roof."  // 10 words
@@ -14,4 +16,11 @@ pub fn book(text: Str) -> List<Chapter> {
     (name, some(body)) = chapter.cut(':') else panic("a chapter needs a name")
     Chapter { name, text: body.replace("|", "\n\n") }
   })
+}
+
+// Returns the day after the morning's book, which comes first, and then each save.
+pub fn day_after(saves: [Str]) -> Day {
+  var today = Day.new(time.Date { year: 2027, month: 1, day: 8 }, book(saves[0]))
+  for save in saves[1..] { today.record(book(save)) }
+  today
 }

@@ -51,17 +51,20 @@ pub data Track {
   is_new: Bool,              // It wasn't there in the morning.
   cut_before: Size? = none,  // While it's cut, this is the first id that was given out afterward.
   is_moved: Bool = false,
+  touched_in: Size = 0,  // the number of the last save that did anything to it, or 0
   history: History = History {},
 }
 
-pub fn Track.new(id: Size, spot: Spot, position: Size, is_new: Bool) -> Track {
-  Track { id, home: spot.chapter, spot, position, is_new }
+// Saves are numbered from 1, and the morning's paragraphs come before any.
+pub fn Track.new(id: Size, spot: Spot, position: Size, save: Size = 0) -> Track {
+  Track { id, home: spot.chapter, spot, position, is_new: save > 0, touched_in: save }
 }
 
 pub fn Track.is_cut(self) -> Bool { @cut_before is not none }
 
 // Records where and how the paragraph stands after a save.
-pub fn Track.continue_at(edit self, spot: Spot, position: Size, is_moved: Bool) {
+pub fn Track.continue_at(edit self, spot: Spot, position: Size, is_moved: Bool, save: Size) {
+  if spot != @spot or is_moved != @is_moved or @is_cut() { @touched_in = save }
   if spot.paragraph != @spot.paragraph {
     @history.reword(@spot.paragraph, spot.paragraph)
   } else if @is_cut() and (not is_moved or (spot == @spot and position == @position)) {

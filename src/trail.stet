@@ -7,10 +7,10 @@ import ./track { Spot, Track }
 // The tracks are in the order that the book would have if nothing had been moved or cut. So a
 // paragraph is moved when it's out of that order or in another chapter, and moving it back undoes
 // that.
-pub type Trail { pub readonly tracks: List<Track>, next_id: Size }
+pub type Trail { pub readonly tracks: List<Track>, next_id: Size, saves: Size = 0 }
 
 pub fn Trail.new(spots: [Spot]) -> Trail {
-  tracks = List.filled_by(spots.size, at => Track.new(at, spots[at], at, is_new: false))
+  tracks = List.filled_by(spots.size, at => Track.new(at, spots[at], at))
   Trail { tracks, next_id: spots.size }
 }
 
@@ -91,6 +91,7 @@ fn Trail.in_place(self, spots: [Spot], owners: [Size?], unsettled: Set<Size>) ->
 
 // Takes in the book as it stands after a save. `spots` are the paragraphs of `chapters`.
 pub fn Trail.follow(edit self, chapters: [Chapter], spots: [Spot]) {
+  @saves += 1
   Pairs { owners, merged } = pairing.pair_up(@tracks, spots)
   @follow_renames(chapters, spots, owners)
   unsettled = @unsettled(spots, owners)
@@ -98,20 +99,22 @@ pub fn Trail.follow(edit self, chapters: [Chapter], spots: [Spot]) {
 
   present = Set.of(owners.filter_map(owner => owner))
   for at, edit track in @tracks {
-    if not present.has(at) and not track.is_cut() { track.cut_before = @next_id }
+    if not present.has(at) and not track.is_cut() {
+      (track.cut_before, track.touched_in) = (@next_id, @saves)
+    }
   }
 
   // A new track goes after the last one before it that's in place. `insertions[0]` is the start.
   var insertions = List.filled(@tracks.size + 1, List<Track>()), slot = 0
   for position, spot in spots {
     index = owners[position] else {
-      insertions[slot].push(Track.new(@next_id, spot, position, is_new: true))
+      insertions[slot].push(Track.new(@next_id, spot, position, @saves))
       @next_id += 1
       continue
     }
 
     is_moved = not in_place.has(index) and not unsettled.has(index)
-    @tracks[index].continue_at(spot, position, is_moved)
+    @tracks[index].continue_at(spot, position, is_moved, @saves)
     if unsettled.has(index) { insertions[slot].push(@tracks[index]) }
     if in_place.has(index) { slot = index + 1 }
   }

@@ -30,6 +30,8 @@ fn main() {
   terminal = Exec.stream(child, :input) else panic("it has no terminal")
   var screen = tui.Pane.new(80, 24, 0)
   wait_for(terminal, edit screen, "6 words")
+  io.save("book/1.md", "The rain came down all night.\n\nGulls walked the quay.\n")
+  wait_for(terminal, edit screen, "4 gained")
   terminal.add("q".bytes)
 
   // Read to the end, since it can't end while the terminal's buffer is full.

@@ -1,0 +1,41 @@
+// One day's work on a manuscript.
+import time
+import ./bags { words_in }
+import ./ledger { Ledger, Tally }
+import ./prose { Chapter, word_count }
+import ./track { spots_of }
+import ./trail { Trail }
+
+pub type Day {
+  pub readonly date: time.Date,
+  pub readonly ledger: Ledger,
+  pub readonly trail: Trail,
+}
+
+pub fn Day.new(date: time.Date, chapters: [Chapter]) -> Day {
+  spots = spots_of(chapters)
+  Day { date, ledger: Ledger.new(spots.map(spot => spot.paragraph)), trail: Trail.new(spots) }
+}
+
+// Takes in the whole manuscript as it stands after a save.
+pub fn Day.record(edit self, chapters: [Chapter]) {
+  spots = spots_of(chapters)
+  @ledger.record(spots.map(spot => spot.paragraph))
+  @trail.follow(chapters, spots)
+}
+
+// The numbers that the screen and the summary show.
+pub data Figures { tally: Tally, moved: Size, morning_length: Size, length: Size }
+
+pub fn Day.figures(self) -> Figures {
+  claim result.morning_length == words_in(@ledger.morning)
+  claim result.length == words_in(@ledger.book)
+  claim result.tally.gained() - result.tally.lost() == result.length - result.morning_length
+
+  Figures {
+    tally: @ledger.tally(),
+    moved: @trail.moved_words(),
+    morning_length: word_count(@ledger.morning),
+    length: word_count(@ledger.book),
+  }
+}
