@@ -10,6 +10,7 @@ import zone
 import extra/term_ui as ui
 import ./desk { Desk }
 import ./folder
+import ./summary
 import ./view
 
 // Watches a manuscript being saved, and tells new prose from reworking, cuts and moves.
@@ -24,10 +25,11 @@ const time_to_stop = 5s
 
 // Takes over the terminal, runs the view until it ends, and then puts the terminal back.
 fn run_on_screen(edit desk: Desk) -> ui.Ending {
+  var page = view.Page.bars
   (ending, received) = terminal.full_screen(time_to_stop, screen => with ScreenIo = screen.io() {
     ui.run_without_undo((edit provider) => with ui.View = edit provider {
       if ui.every("poll", folder.poll_interval) { desk.tick() }
-      view.show(desk)
+      view.show(desk, edit page)
     })
   })
 
@@ -47,6 +49,9 @@ fn main() -> u8 {
     return io.report(1, "realwriting: can't use the terminal: {e}")
   }
 
+  desk.close()
+  Console.print(summary.text_of(desk.report.summary))
+  if desk.read_problem is some(problem) { io.print_error("realwriting: {problem}") }
   match ending {
     :quit => 0
     :interrupted => 130  // as a shell reports Ctrl-C

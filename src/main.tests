@@ -81,6 +81,24 @@ test "the strip and the list below it say where the last save was" with scenario
   })
 }
 
+test "s shows the summary, and quitting prints it with the very last save" with scenarios {
+  with_book(() => {
+    app = open_book()
+    for wording in [slate, rain, slate] {
+      save("1.md", [wording, lamp])
+      scenarios.wait(1s)
+    }
+
+    app.type_text("s")
+    expect shows(app, "Paragraphs you kept changing back 1, paragraph 1: 2 times")
+    app.type_text("s")
+    expect shows(app, "Where you've been")
+    save("2.md", [boat, gulls])
+    quit(app)
+    expect screen(app).contains("You wrote 4 words of new prose.")
+  })
+}
+
 test "Ctrl-C isn't a success" with scenarios {
   with_book(() => {
     app = open_book()

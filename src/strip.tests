@@ -22,5 +22,7 @@ test "the strip has a column for each share of the book" {
 }
 
 test "it can be drawn at any width, even for an empty book" {
-  _ = drawn([start, each(worked[1][..], "storm.md:")], each(0, 1, 2, 3, 500))
+  rows = drawn([start, each(worked[1][..], "storm.md:")], each(1, 2, 3, 500))
+  expect rows[1].contains("╳") and rows[2].contains("▲")
+  expect drawn([start, worked[0]], 0).all(row => row.is_empty())
 }

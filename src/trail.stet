@@ -14,6 +14,14 @@ pub fn Trail.new(spots: [Spot]) -> Trail {
   Trail { tracks, next_id: spots.size }
 }
 
+// Returns the book as it stood at the last save.
+pub fn Trail.spots(self) -> List<Spot> {
+  @tracks
+    .filter(track => not track.is_cut())
+    .sorted_by(track => track.position)
+    .map(track => track.spot)
+}
+
 pub fn Trail.moved_words(self) -> Size {
   @tracks.sum(track => if track.is_moved and not track.is_cut() {
     track.spot.paragraph.words

@@ -94,7 +94,6 @@ test "the tracks that aren't cut are always the book" (saves: List<List<u8>>) {
     chapters = List.filled_by(texts.size, at => book("{at}:{texts[at]}")[0])
     spots = track.spots_of(chapters)
     trail.follow(chapters, spots)
-    in_book = trail.tracks.filter(found => not found.is_cut()).sorted_by(found => found.position)
-    expect in_book.map(found => found.spot) == spots
+    expect trail.spots() == spots
   }
 }

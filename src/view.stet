@@ -1,11 +1,11 @@
 // What the screen shows, and what each key does.
-import zone
 import extra/term_ui as ui
 import extra/tui
 import ./bars
 import ./desk { Desk }
 import ./kinds
 import ./strip
+import ./summary
 
 const bold = tui.Style { bold: true }
 const dim = tui.Style { dim: true }
@@ -18,14 +18,12 @@ fn heading(desk: Desk, is_wide: Bool) {
   ui.row(() => {
     ui.label("The Day's Real Writing", style: bold)
     ui.spacer()
-    if is_wide {
-      ui.label(zone.format("%A %-d %B", desk.day.date.start_of_day()), style: dim)
-    }
+    if is_wide { ui.label(summary.date_of(desk.day), style: dim) }
   })
 }
 
 fn totals(desk: Desk, is_wide: Bool) {
-  (balance, lengths) = (kinds.balance(desk.figures), kinds.lengths(desk.figures))
+  (balance, lengths) = (kinds.balance(desk.report.figures), kinds.lengths(desk.report.figures))
   if is_wide {
     ui.row(gap: 2, () => {
       ui.label(balance)
@@ -42,24 +40,50 @@ fn totals(desk: Desk, is_wide: Bool) {
 
 fn notices(desk: Desk) {
   if desk.read_problem is some(problem) { ui.text(problem, style: tui.Style { color: :red }) }
-  if desk.figures.length == 0 {
+  if desk.report.figures.length == 0 {
     ui.text("No words yet. Save a .txt or .md file in the folder.")
   }
 }
 
-// This runs again after every key or timer, so it changes state only inside a handler.
-pub fn show(desk: Desk) {
+fn show_bars(desk: Desk) {
   ui.with_size((columns, rows) => {
     (is_wide, gap) = (columns >= roomy_columns, Int(rows >= roomy_rows))
     ui.column(height: :fill, gap: gap, padding: (1, 0), () => {
       heading(desk, is_wide)
       notices(desk)
-      bars.show(desk.figures, gap)
+      bars.show(desk.report.figures, gap)
       totals(desk, is_wide)
-      strip.show(desk.map, is_wide)
-      strip.show_recent(desk.map, is_wide)
+      strip.show(desk.report.map, is_wide)
+      strip.show_recent(desk.report.map, is_wide)
     })
   })
+}
+
+fn show_summary(desk: Desk) {
+  ui.column(height: :fill, padding: (1, 0), () => {
+    notices(desk)
+    ui.scroll_list("summary", desk.report.summary.size, at => {
+      ui.text(desk.report.summary[at].text, style: desk.report.summary[at].style)
+    })
+  })
+}
+
+pub type Page = bars | summary
+
+// This runs again after every key or timer, so it changes state only inside a handler.
+pub fn show(desk: Desk, edit page: Page) {
+  match page {
+    :bars => {
+      show_bars(desk)
+      if ui.is_pressed(:char('s'), help: "summary") { page = :summary }
+    }
+    :summary => {
+      show_summary(desk)
+      if ui.is_pressed(:char('s'), help: "back to the bars") or ui.is_pressed(:escape) {
+        page = :bars
+      }
+    }
+  }
 
   if ui.is_pressed(:char('q'), help: "quit") { ui.quit() }
   ui.key_help()
