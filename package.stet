@@ -3,4 +3,5 @@ stet 55 sha384:26ddffcae810c9e652173bd82c143449b901fbec22662ef3d37be99e9c436ea6b
 // All that this program may access. It can read the manuscript, but not change it.
 limits src/main.stet
   may read $1, /etc/localtime, /usr/share/zoneinfo
+  may edit $1/.realwriting
   may run nothing

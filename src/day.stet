@@ -2,7 +2,7 @@
 import time
 import ./bags { words_in }
 import ./ledger { Ledger, Tally }
-import ./prose { Chapter, word_count }
+import ./prose { Chapter, Passage, word_count }
 import ./track { spots_of }
 import ./trail { Trail }
 
@@ -15,6 +15,17 @@ pub type Day {
 pub fn Day.new(date: time.Date, chapters: [Chapter]) -> Day {
   spots = spots_of(chapters)
   Day { date, ledger: Ledger.new(spots.map(spot => spot.paragraph)), trail: Trail.new(spots) }
+}
+
+// Puts a saved day together again, or returns none if its parts don't agree.
+pub fn Day.resume(
+  date: time.Date,
+  morning: [Passage],
+  drafts: [Passage],
+  take trail: Trail,
+) -> Day? {
+  book = trail.spots().map(spot => spot.paragraph)
+  Day { date, ledger: try Ledger.resume(morning, drafts, book), trail }
 }
 
 // Takes in the whole manuscript as it stands after a save.

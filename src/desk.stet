@@ -1,25 +1,39 @@
-// Keeps the day up to date with the manuscript's folder.
+// Keeps the day up to date with the manuscript's folder, and saves it.
 import io
 import zone { Zone }
 import extra/tui
 import ./day { Day, Figures }
 import ./book_map { BookMap }
 import ./folder { Poll, Watch }
+import ./journal { Journal }
 import ./summary
 
 // All that the screen shows of a day. It takes a pass over the whole book, so it's made once for
 // each save and not for each frame.
-pub data Report { figures: Figures, map: BookMap, summary: List<tui.Run> }
+pub data Report { date: Text, figures: Figures, map: BookMap, summary: List<tui.Run> }
 
 fn Report.of(today: Day) -> Report {
-  Report { figures: today.figures(), map: BookMap.of(today), summary: summary.lines_of(today) }
+  Report {
+    date: summary.date_of(today),
+    figures: today.figures(),
+    map: BookMap.of(today),
+    summary: summary.lines_of(today),
+  }
 }
+
+// An editor may save every second, and the day is several times the size of the book.
+const save_interval = 5s
 
 pub type Desk {
   watch: Watch,
-  pub readonly day: Day,
+  journal: Journal,
+  day: Day,
   pub readonly report: Report,
-  pub readonly read_problem: Text? = none,
+  is_saved: Bool = false,
+  last_save: MonotonicTime? = none,
+  was_damaged: Bool,
+  read_problem: Text? = none,
+  save_problem: Text? = none,
 }
 
 pub type KeepsChanging {}
@@ -28,29 +42,72 @@ KeepsChanging is Shown {
   fn text(self) -> LogLine { "its files never stop changing" }
 }
 
+// Carries on with today if it was saved, and counts what has changed since as one save.
 pub fn Desk.open(manuscript: Path, local: Zone) -> Desk {
   var watch = Watch.new(manuscript)
   :saved(chapters) = watch.settle() else fail KeepsChanging {}
-  today = Day.new(local.to_local(Clock.now()).date, chapters)
-  Desk { watch, report: Report.of(today), day: today }
+  journal = Journal.of(manuscript)
+  found = journal.load()
+  was_damaged = found is :damaged
+  date = local.to_local(Clock.now()).date
+  var today = if found is :day(saved) and saved.date == date {
+    saved
+  } else {
+    Day.new(date, chapters)
+  }
+
+  today.record(chapters)
+  Desk { watch, journal, report: Report.of(today), day: today, was_damaged }
 }
+
+pub fn Desk.problems(self) -> List<Text> {
+  damage: Text? = if @was_damaged {
+    "The saved day was damaged, so the count began again."
+  } else {
+    none
+  }
+
+  [damage, @read_problem, @save_problem].filter_map(problem => problem)
+}
+
+// Says that the summary or the saved day may be missing something.
+pub fn Desk.is_behind(self) -> Bool { @read_problem is not none or not @is_saved }
 
 // Nothing is counted while any file can't be read, since its paragraphs would look cut.
 fn Desk.read(edit self, poll: fn(edit Watch) -> Poll fails io.Error) {
   found = poll(edit @watch) catch e {
-    @read_problem = "Waiting to read {e.unquoted()}"
+    @read_problem = "Can't read {e.unquoted()}"
     return
   }
 
   @read_problem = none
   if found is :saved(chapters) {
     @day.record(chapters)
-    @report = Report.of(@day)
+    (@report, @is_saved) = (Report.of(@day), false)
   }
 }
 
+// The counting goes on after a failure, and the save is tried again.
+fn Desk.save(edit self) {
+  if @is_saved { return }
+  @last_save = Clock.monotonic()
+  @journal.save(@day) catch e {
+    @save_problem = "The day's counts aren't saved: {e.unquoted()}"
+    return
+  }
+
+  (@is_saved, @save_problem) = (true, none)
+}
+
 // Call this every `folder.poll_interval`.
-pub fn Desk.tick(edit self) { @read((edit watch) => watch.poll()) }
+pub fn Desk.tick(edit self) {
+  @read((edit watch) => watch.poll())
+  is_too_soon = @last_save is some(last) and Clock.monotonic() - last < save_interval
+  if not is_too_soon { @save() }
+}
 
 // Takes in a save that was made just before the user quit.
-pub fn Desk.close(edit self) { @read((edit watch) => watch.settle()) }
+pub fn Desk.close(edit self) {
+  @read((edit watch) => watch.settle())
+  @save()
+}

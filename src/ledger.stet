@@ -35,6 +35,13 @@ pub fn Ledger.new(morning: [Passage]) -> Ledger {
   Ledger { morning, drafts: morning, book: morning, writing: Writing {} }
 }
 
+// Returns none unless each paragraph of the book is among the drafts, as it is in any ledger.
+pub fn Ledger.resume(morning: [Passage], drafts: [Passage], book: [Passage]) -> Ledger? {
+  known = Set.of(drafts)
+  if not book.all(paragraph => known.has(paragraph)) { return none }
+  Ledger { morning, drafts, book, writing: writing.compare(morning, drafts) }
+}
+
 // Returns the paragraphs that were cut today, and are still out of the book. The original of a
 // reworked copy isn't one of them, since deleting it only finishes a move.
 pub fn Ledger.cut_paragraphs(self) -> List<Passage> {

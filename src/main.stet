@@ -51,9 +51,9 @@ fn main() -> u8 {
 
   desk.close()
   Console.print(summary.text_of(desk.report.summary))
-  if desk.read_problem is some(problem) { io.print_error("realwriting: {problem}") }
+  for problem in desk.problems() { io.print_error("realwriting: {problem}") }
   match ending {
-    :quit => 0
+    :quit => if desk.is_behind() { 1 } else { 0 }
     :interrupted => 130  // as a shell reports Ctrl-C
   }
 }

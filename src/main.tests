@@ -99,6 +99,78 @@ test "s shows the summary, and quitting prints it with the very last save" with 
   })
 }
 
+test "a cut can be restored after the screen was closed, however that happened" with scenarios {
+  with_book(() => {
+    first = open_book()
+    save("2.md", [boat, gulls])
+    expect shows(first, "Fresh writing +4")
+    save("1.md", [lamp])
+    expect shows(first, "Cuts −10")
+    match each("q", "hangup", "kill", "power") {
+      "q" => quit(first)
+      "hangup" => first.signal(:hup)
+      "kill" => {
+        scenarios.wait(6s)
+        first.signal(:kill)
+      }
+      else => {
+        scenarios.wait(6s)
+        scenarios.power_loss()
+      }
+    }
+
+    scenarios.wait(10s)
+    second = open_book()
+    expect shows(second, "Cuts −10")
+    save("1.md", [rain, lamp])
+    expect shows(second, "Cuts 0") and shows(second, "4 gained − 0 lost = +4")
+    quit(second)
+    expect scenarios.read_file("book/1.md") == "{rain}\n\n{lamp}"
+  })
+}
+
+test "what was saved while the screen was closed is counted" with scenarios {
+  with_book(() => {
+    quit(open_book())
+    save("2.md", [boat, gulls])
+    expect shows(open_book(), "Fresh writing +4")
+  })
+}
+
+test "two screens on one manuscript agree" with scenarios {
+  with_book(() => {
+    screens = [open_book(), open_book()]
+    save("1.md", [lamp, gulls])
+    for app in screens { expect shows(app, "4 gained − 10 lost") }
+    for app in screens { app.type_text("q") }
+    for app in screens { expect app.wait_for_exit(2s) == 0 }
+    expect shows(open_book(), "4 gained − 10 lost")
+  })
+}
+
+test "a damaged day is reported, and the count begins again" with scenarios {
+  with_book(() => {
+    write_file("book/.realwriting/day", "shopping list")
+    app = open_book()
+    expect shows(app, "The saved day was damaged") and shows(app, "22 → 22 words")
+    quit(app)
+  })
+}
+
+test "the counting goes on when the day can't be saved" with scenarios {
+  with_book(() => {
+    app = open_book()
+    scenarios.wait(1s)
+    save("2.md", [boat, gulls])
+    scenarios.set_disk_fault(:full)
+    scenarios.wait(6s)
+    expect shows(app, "counts aren't saved") and shows(app, "Fresh writing +4")
+    app.type_text("q")
+    expect app.wait_for_exit(2s) == 1
+    scenarios.set_disk_fault(:ok)
+  })
+}
+
 test "Ctrl-C isn't a success" with scenarios {
   with_book(() => {
     app = open_book()

@@ -1,4 +1,5 @@
 // Follows each paragraph through the day's saves, to tell which have moved or been changed back.
+import bytes { Bytes }
 import ./order
 import ./pairing { Pairs }
 import ./prose { Chapter }
@@ -8,6 +9,8 @@ import ./track { Spot, Track }
 // paragraph is moved when it's out of that order or in another chapter, and moving it back undoes
 // that.
 pub type Trail { pub readonly tracks: List<Track>, next_id: Size, saves: Size = 0 }
+
+pub Trail is Bytes
 
 pub fn Trail.new(spots: [Spot]) -> Trail {
   tracks = List.filled_by(spots.size, at => Track.new(at, spots[at], at))

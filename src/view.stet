@@ -5,7 +5,6 @@ import ./bars
 import ./desk { Desk }
 import ./kinds
 import ./strip
-import ./summary
 
 const bold = tui.Style { bold: true }
 const dim = tui.Style { dim: true }
@@ -18,7 +17,7 @@ fn heading(desk: Desk, is_wide: Bool) {
   ui.row(() => {
     ui.label("The Day's Real Writing", style: bold)
     ui.spacer()
-    if is_wide { ui.label(summary.date_of(desk.day), style: dim) }
+    if is_wide { ui.label(desk.report.date, style: dim) }
   })
 }
 
@@ -39,7 +38,7 @@ fn totals(desk: Desk, is_wide: Bool) {
 }
 
 fn notices(desk: Desk) {
-  if desk.read_problem is some(problem) { ui.text(problem, style: tui.Style { color: :red }) }
+  for problem in desk.problems() { ui.text(problem, style: tui.Style { color: :red }) }
   if desk.report.figures.length == 0 {
     ui.text("No words yet. Save a .txt or .md file in the folder.")
   }

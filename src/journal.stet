@@ -1,0 +1,42 @@
+// Keeps the day in a hidden folder beside the chapters, so that the screen can be closed and opened
+// again.
+import bytes { Bytes }
+import fnv
+import io
+import time
+import ./day { Day }
+import ./prose { Passage }
+import ./trail { Trail }
+
+data Entry { date: time.Date, morning: List<Passage>, drafts: List<Passage>, trail: Trail }
+
+Entry is Bytes { is_saved = true }
+
+// It begins with a checksum, since one wrong byte could give wrong counts for the rest of the day.
+fn encode(today: Day) -> List<u8> {
+  (morning, drafts) = (today.ledger.morning, today.ledger.drafts)
+  body = bytes.encode(Entry { date: today.date, morning, drafts, trail: today.trail })
+  concat([fnv.hash_64(body).le_bytes(), body])
+}
+
+fn decode(saved: [u8]) -> Day? {
+  if (try saved.le64(0)) != fnv.hash_64(saved[8..]) { return none }
+  Entry { date, morning, drafts, trail } = try bytes.try_decode<Entry>(saved[8..])
+  Day.resume(date, morning, drafts, trail)
+}
+
+pub type Journal { folder: Path }
+
+pub fn Journal.of(manuscript: Path) -> Journal { Journal { folder: "{manuscript}/.realwriting" } }
+
+pub type Found = nothing | damaged | day(Day)
+
+pub fn Journal.load(self) -> Found {
+  saved = io.read("{@folder}/day") catch io.Error { reason: :missing, .. } { return :nothing }
+  :day(decode(saved) else return :damaged)
+}
+
+pub fn Journal.save(self, today: Day) {
+  io.make_private_folders(@folder)
+  io.save("{@folder}/day", encode(today))
+}
