@@ -1,10 +1,16 @@
 // One day's work on a manuscript.
 import time
+import zone { Zone }
 import ./bags { words_in }
 import ./ledger { Ledger, Tally }
 import ./prose { Chapter, Passage, word_count }
-import ./track { spots_of }
+import ./track { Spot, spots_of }
 import ./trail { Trail }
+
+// A day lasts until 4 in the morning, so that midnight doesn't divide a late sitting.
+pub fn writing_date(now: Moment, local: Zone) -> time.Date {
+  (local.to_local(now).plus(-4h) else panic("the clock is set before the year 0")).date
+}
 
 pub type Day {
   pub readonly date: time.Date,
@@ -12,10 +18,14 @@ pub type Day {
   pub readonly trail: Trail,
 }
 
-pub fn Day.new(date: time.Date, chapters: [Chapter]) -> Day {
-  spots = spots_of(chapters)
+fn begin(date: time.Date, spots: [Spot]) -> Day {
   Day { date, ledger: Ledger.new(spots.map(spot => spot.paragraph)), trail: Trail.new(spots) }
 }
+
+pub fn Day.new(date: time.Date, chapters: [Chapter]) -> Day { begin(date, spots_of(chapters)) }
+
+// Returns a day that begins with the book as this one left it.
+pub fn Day.next(self, date: time.Date) -> Day { begin(date, @trail.spots()) }
 
 // Puts a saved day together again, or returns none if its parts don't agree.
 pub fn Day.resume(

@@ -2,7 +2,7 @@
 import io
 import zone { Zone }
 import extra/tui
-import ./day { Day, Figures }
+import ./day { Day, Figures, writing_date }
 import ./book_map { BookMap }
 import ./folder { Poll, Watch }
 import ./journal { Journal }
@@ -27,8 +27,10 @@ const save_interval = 5s
 pub type Desk {
   watch: Watch,
   journal: Journal,
+  local: Zone,
   day: Day,
   pub readonly report: Report,
+  earlier_summaries: List<Text> = [],  // of the days that ended while the screen was open
   is_saved: Bool = false,
   last_save: MonotonicTime? = none,
   was_damaged: Bool,
@@ -49,7 +51,7 @@ pub fn Desk.open(manuscript: Path, local: Zone) -> Desk {
   journal = Journal.of(manuscript)
   found = journal.load()
   was_damaged = found is :damaged
-  date = local.to_local(Clock.now()).date
+  date = writing_date(Clock.now(), local)
   var today = if found is :day(saved) and saved.date == date {
     saved
   } else {
@@ -57,7 +59,7 @@ pub fn Desk.open(manuscript: Path, local: Zone) -> Desk {
   }
 
   today.record(chapters)
-  Desk { watch, journal, report: Report.of(today), day: today, was_damaged }
+  Desk { watch, journal, local, report: Report.of(today), day: today, was_damaged }
 }
 
 pub fn Desk.problems(self) -> List<Text> {
@@ -99,15 +101,25 @@ fn Desk.save(edit self) {
   (@is_saved, @save_problem) = (true, none)
 }
 
+fn Desk.turn_the_day(edit self) {
+  date = writing_date(Clock.now(), @local)
+  if date == @day.date { return }
+  if not @report.map.visits.is_empty() { @earlier_summaries.push(summary.text_of(@report.summary)) }
+  @day = @day.next(date)
+  (@report, @is_saved, @was_damaged) = (Report.of(@day), false, false)
+}
+
 // Call this every `folder.poll_interval`.
 pub fn Desk.tick(edit self) {
+  @turn_the_day()
   @read((edit watch) => watch.poll())
   is_too_soon = @last_save is some(last) and Clock.monotonic() - last < save_interval
   if not is_too_soon { @save() }
 }
 
-// Takes in a save that was made just before the user quit.
-pub fn Desk.close(edit self) {
+// Takes in a save that was made just before the user quit, and returns the closing summary.
+pub fn Desk.close(edit self) -> Text {
   @read((edit watch) => watch.settle())
   @save()
+  (@earlier_summaries + [summary.text_of(@report.summary)]).join("\n\n")
 }

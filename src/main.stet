@@ -10,7 +10,6 @@ import zone
 import extra/term_ui as ui
 import ./desk { Desk }
 import ./folder
-import ./summary
 import ./view
 
 // Watches a manuscript being saved, and tells new prose from reworking, cuts and moves.
@@ -49,8 +48,7 @@ fn main() -> u8 {
     return io.report(1, "realwriting: can't use the terminal: {e}")
   }
 
-  desk.close()
-  Console.print(summary.text_of(desk.report.summary))
+  Console.print(desk.close())
   for problem in desk.problems() { io.print_error("realwriting: {problem}") }
   match ending {
     :quit => if desk.is_behind() { 1 } else { 0 }

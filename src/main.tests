@@ -171,6 +171,22 @@ test "the counting goes on when the day can't be saved" with scenarios {
   })
 }
 
+test "a new day starts from the book as it was left" with scenarios {
+  with_book(() => {
+    app = open_book()
+    save("2.md", [boat, gulls])
+    expect shows(app, "22 → 26 words")
+    scenarios.move_clock(24h)
+    expect shows(app, "26 → 26 words") and shows(app, "Fresh writing 0")
+    save("1.md", [lamp])
+    quit(app)
+    expect app.terminal_output().contains("You wrote 4 words") and screen(app).contains("26 → 16")
+
+    scenarios.move_clock(24h)
+    expect shows(open_book(), "16 → 16 words")
+  })
+}
+
 test "Ctrl-C isn't a success" with scenarios {
   with_book(() => {
     app = open_book()
