@@ -71,10 +71,14 @@ fn blocks_of(text: Str) -> List<List<Str>> {
   blocks
 }
 
-// Returns whether a line looks as if an editor broke it at the margin.
+// Returns whether a line looks as if an editor broke it at the margin. A paragraph can end without
+// a stop, as when a speaker is interrupted.
 fn is_wrapped(line: Str, next: Str) -> Bool {
   width = line.char_count()
-  width <= 120 and not ends_with_stop(line) and (width >= 55 or begins_in_lower_case(next))
+  if width > 120 or ends_with_stop(line) { return false }
+  breaks_off =
+    ["—", "–", "--", ":", "\"", "”", "’", "»"].any(mark => line.trim_end().ends_with(mark))
+  begins_in_lower_case(next) or (width >= 55 and not breaks_off)
 }
 
 // Some people put each paragraph on one line, with no blank line after it, and others wrap theirs.

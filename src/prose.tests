@@ -13,6 +13,11 @@ test "a paragraph can be one line, with no blank line after it" {
     == ["Chapter One", "It rained.", "“Go,” she said.", "“But I—”", "“Go!”"]
 }
 
+test "a long line that breaks off is still a paragraph by itself" {
+  line = "“I told you that I would never go back to that house, not after" + each("—”", ":", "—")
+  expect paragraph_texts("{line}\nShe left.") == [line, "She left."]
+}
+
 test "wrapping a paragraph doesn't change it" {
   whole = "The rain came down all night. Mara trimmed the lamp and waited for the boat."
   wrapped = "The rain came down\nall night.\nMara trimmed the lamp\nand waited for the boat."
