@@ -19,14 +19,22 @@ fn columns_of(visit: Visit, length: Size, columns: Size) -> (Int, Int) {
   (first, max(first, after - 1))
 }
 
-// Each chapter has a tick, and its name if that fits, or else its place in the order.
+// Returns a chapter's name if that fits, or else the number in it, or else as much as fits.
+fn label_for(name: Str, room: Int) -> Text {
+  if unicode.display_width(name) <= room { return name }
+  (folder, file) = name.cut_last('/')
+  numbers = unicode.split_where(file else folder, c => not c.is_digit())
+  match numbers.first_where(number => not number.is_empty()) {
+    some(number) => if number.size <= room { number } else { "" }
+    none => if room >= 2 { unicode.truncate(name, room) } else { "" }
+  }
+}
+
 fn draw_chapters(edit frame: Frame, map: BookMap) {
   starts = map.chapters.map(chapter => column_of(chapter.start, map.length, frame.columns))
   for at, chapter in map.chapters {
     room = (starts.get(at + 1) else frame.columns) - starts[at] - 1
-    labels: [Str] = [chapter.name, "{at + 1}"]
-    label = labels.first_where(option => unicode.display_width(option) <= room) else ""
-    frame.put(starts[at], 0, "╷{label}", dim)
+    frame.put(starts[at], 0, "╷{label_for(chapter.name, room)}", dim)
     frame.put(starts[at], 1, "┴", dim)
   }
 }

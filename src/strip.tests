@@ -14,15 +14,16 @@ const worked: List<Text> = [
 ]
 
 test "the strip has a column for each share of the book" {
-  expect drawn([start, worked[0], worked[1]], 20) == [
-    "╷storm    ╷2",
-    "▒▒▒▒▒▒▒▒▒╳┴─────████",
-    "the long morning ▲",
-  ]
+  expect drawn([start, worked[0], worked[1]], 20)
+    == ["╷storm    ╷the long…", "▒▒▒▒▒▒▒▒▒╳┴─────████", "the long morning ▲"]
 }
 
 test "it can be drawn at any width, even for an empty book" {
   rows = drawn([start, each(worked[1][..], "storm.md:")], each(1, 2, 3, 500))
   expect rows[1].contains("╳") and rows[2].contains("▲")
   expect drawn([start, worked[0]], 0).all(row => row.is_empty())
+}
+
+test "a chapter with no room for its name goes by its own number" {
+  expect label_for("part 2/chapter 14", 5) == "14" and label_for("chapter 14", 1) == ""
 }
