@@ -25,9 +25,11 @@ fn decode(saved: [u8]) -> Day? {
   Day.resume(date, morning, drafts, trail)
 }
 
-pub type Journal { folder: Path }
+pub type Journal { manuscript: Path, folder: Path }
 
-pub fn Journal.of(manuscript: Path) -> Journal { Journal { folder: "{manuscript}/.realwriting" } }
+pub fn Journal.of(manuscript: Path) -> Journal {
+  Journal { manuscript, folder: "{manuscript}/.realwriting" }
+}
 
 pub type Found = nothing | damaged | day(Day)
 
@@ -37,6 +39,8 @@ pub fn Journal.load(self) -> Found {
 }
 
 pub fn Journal.save(self, today: Day) {
+  // If the manuscript's folder has gone, making it again would look as if the whole book were cut.
+  if not io.exists(@manuscript) { fail io.error(@manuscript, :missing) }
   io.make_private_folders(@folder)
   io.save("{@folder}/day", encode(today))
 }
