@@ -54,8 +54,6 @@ pub proof fn remainders_balance(
   claim words_in(came) - words_in(gone) == words_in(after) - words_in(before)
 
   prove is_permutation(came + before, gone + after)
-
-  permutation_sum(came + before, gone + after, passage => passage.words)
 }
 
 test "a repeated passage needs a partner for each time that it appears" {

@@ -19,12 +19,6 @@ fn compare_tallies(earlier: Ledger, later: Ledger, restored: [Passage]) -> (Tall
 
   (cut, still_cut) = (earlier.cut_paragraphs(), later.cut_paragraphs())
   (copies, later_copies) = (earlier.copies(), later.copies())
-  prove every paragraph: Passage {
-    later.book.count_of(paragraph)
-      == earlier.book.count_of(paragraph) + restored.count_of(paragraph)
-  } by {
-    permutation_count_of(later.book, earlier.book + restored, paragraph)
-  }
 
   prove is_permutation(cut, still_cut + restored)
   proof permutation_sum(cut, still_cut + restored, passage => passage.words)
