@@ -10,3 +10,22 @@
 3. Restoring a paragraph that I cut earlier today cancels the cut, even if I closed the screen in between.
 4. My chapter files are never changed.
 5. A file that's half saved or can't be read isn't counted as a cut.
+
+## Other rules that a writer would notice
+- Chapters are the .txt, .text, .md and .markdown files in the folder and below it, in order of name, with 2 before 10. Symbolic links, and names that begin with `.`, `~` or `#`, are left out.
+- Files are read as UTF-8, or as UTF-16 if they begin with its mark. In other encodings accents are lost, but words are still counted.
+- A word is whatever stands between spaces and has a letter or a digit, so languages that are written without spaces aren't counted usefully.
+- A paragraph ends at a blank line, a heading or an indent. Without those, each line is a paragraph, unless the lines look wrapped: they stop in mid-sentence, and are 55 to 120 characters long or are followed by a small letter. Rewrapping changes no count.
+- Bars compare the book with the morning's, so undoing a change shrinks its bar, and so does moving a paragraph back.
+- A sentence that was written today counts as fresh at its latest length, however often it's polished. Deleting a whole paragraph from today counts as both fresh and cut, but trimming one just lowers fresh writing.
+- A cut paragraph that comes back slightly changed counts as reworked, and is no longer cut.
+- Splitting or joining paragraphs between sentences, and moving a sentence, count as nothing.
+- A new paragraph that equals another is a copy, and so is a repeated sentence of six words or more. A shorter one is fresh.
+- When paragraphs change places, the ones that moved are those that were cut and pasted, or else the fewest, or else the shortest. Renaming a file moves nothing, unless it changes the order.
+- The summary names a paragraph once it has gone back to an earlier wording, or been cut and restored in place, twice. One run of undos counts once.
+- All bars share a scale, which steps up from 100 words to 250, 500, 1,000 and so on.
+- A save shows within about half a second, but a file that's emptied or removed is believed only after two. While any file can't be read, the screen says so and nothing is counted.
+- Changes that are made while the screen is closed count as one save when it's opened again that day.
+- If the day ends while the screen is open, the bars start again, and that day's summary is printed on quitting too.
+- The day is saved within five seconds of a change, and on quitting. If the saved day is damaged, the screen says so and the count begins again.
+- It exits with 1 if it can't start, or if at the end it can't read the book or save the day, and with 130 after Ctrl-C, which also prints the summary.
