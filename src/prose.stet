@@ -99,7 +99,10 @@ fn paragraphs_in_block(lines: [Str]) -> List<Passage> {
 
 // Leaves out those with no words, such as a scene break.
 pub fn paragraphs_of(text: Str) -> List<Passage> {
-  var paragraphs = blocks_of(text).flat_map(lines => paragraphs_in_block(lines))
+  // A byte-order mark that's left where two files were joined would vanish if its paragraph were
+  // moved to the top, so none of them is part of the text.
+  visible = text.replace("\u{feff}", "")
+  var paragraphs = blocks_of(visible).flat_map(lines => paragraphs_in_block(lines))
   paragraphs.retain(paragraph => paragraph.words > 0)
   paragraphs
 }

@@ -29,6 +29,11 @@ test "an indent begins a paragraph among wrapped lines" {
     == ["The rain came down all night.", "Mara trimmed the lamp."]
 }
 
+test "a byte-order mark isn't part of a paragraph, wherever that is" {
+  expect paragraph_texts("\u{feff}a") == ["a"]
+  expect paragraph_texts("It rained.\n\n\u{feff}a") == ["It rained.", "a"]
+}
+
 test "a sentence ends at a stop, unless it plainly goes on" {
   sentences = sentences_of(Passage.of("“Who?” asked Mr. Hale. “Me!” She left"))
   expect sentences.map(sentence => sentence.text) == ["“Who?” asked Mr. Hale.", "“Me!”", "She left"]
@@ -38,7 +43,8 @@ test "every word is in one paragraph and one sentence" (choices: List<u8>, endin
   pieces: [Str] = ["rain", "Mara", ".", " ", " ", "\n", "\n\n", "\r", "#", "*", "é", "\u{a0}", "”"]
   text = choices.map(choice => pieces[choice % pieces.size]).join("") + ending
   paragraphs = paragraphs_of(text)
-  expect paragraphs.flat_map(paragraph => words_of(paragraph.text)) == words_of(text)
+  visible = text.replace("\u{feff}", "")
+  expect paragraphs.flat_map(paragraph => words_of(paragraph.text)) == words_of(visible)
   expect word_count(paragraphs) == words_of(text).size
   for paragraph in paragraphs {
     expect word_count(sentences_of(paragraph)) == paragraph.words
