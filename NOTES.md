@@ -1,8 +1,7 @@
 # Notes
 
 ## Open questions
-- **When does a day end?** The spec says "that day". Here a day ends at 4 in the morning, local time, so that midnight doesn't fall in the middle of a late sitting.
-- **Is a paragraph that's pasted in a second time writing?** The book gets longer, but a move between two files looks just like this until the second file is saved. So it's counted as a copy, and never as writing.
+None.
 
 ## Rules that must always hold
 1. Moving an unchanged paragraph, even to another file, never counts as writing, whichever file I save first.
@@ -20,12 +19,12 @@
 - A sentence that was written today counts as fresh at its latest length, however often it's polished. Deleting a whole paragraph from today counts as both fresh and cut, but trimming one just lowers fresh writing.
 - A cut paragraph that comes back slightly changed counts as reworked, and is no longer cut.
 - Splitting or joining paragraphs between sentences, and moving a sentence, count as nothing.
-- A new paragraph that equals another is a copy, and so is a repeated sentence of six words or more. A shorter one is fresh.
+- A paragraph that's pasted a second time, or any new one that equals another, is a copy, and so is a repeated sentence of six words or more. A shorter one is fresh.
 - When paragraphs change places, the ones that moved are those that were cut and pasted, or else the fewest, or else the shortest. Renaming a file moves nothing, unless it changes the order.
 - The summary names a paragraph once it has gone back to an earlier wording, or been cut and restored in place, twice. One run of undos counts once.
 - All bars share a scale, which steps up from 100 words to 250, 500, 1,000 and so on.
 - A save shows within about half a second, but a file that's emptied or removed is believed only after two. While any file can't be read, the screen says so and nothing is counted.
 - Changes that are made while the screen is closed count as one save when it's opened again that day.
-- If the day ends while the screen is open, the bars start again, and that day's summary is printed on quitting too.
+- A day ends at 4 in the morning, local time. If it ends while the screen is open, the bars start again, and that day's summary is printed on quitting too.
 - The day is saved within five seconds of a change, and on quitting. If the saved day is damaged, the screen says so and the count begins again.
 - It exits with 1 if it can't start, or if at the end it can't read the book or save the day, and with 130 after Ctrl-C, which also prints the summary.
