@@ -65,3 +65,64 @@ test "the rules hold for the files themselves, after any edits" (
   today.record(chapters_of(paragraphs))
   expect today.figures().tally == before.tally
 }
+
+// Returns the tally and the Moves bar after the morning's book, and then each save.
+fn bars(saves: [Str]) -> (Tally, Size) {
+  figures = day_after(saves).figures()
+  (figures.tally, figures.moved)
+}
+
+// These are marked by an indent alone.
+const storm =
+  "    The storm came in over the headland a little after four, and\nMara did not light the lamp.\n"
+
+const reef = "    Her father's boat was still out beyond the reef, with two\ndozen pots aboard.\n"
+
+const village =
+  "    Nobody in the village slept that night, and the slates went\none after another.\n"
+
+const door =
+  "    In the morning there was a green door lying on the strand,\nwith its knocker still on.\n"
+
+const question = "    \"Where is he?\" she said.\n"
+const broken_off = "    \"But I only wanted—\"\n"
+
+test "an indented line of dialogue moves, whichever file is saved first" {
+  start = "1:{storm}{reef}{question}/2:{village}{door}"
+  pasted = "1:{storm}{reef}{question}/2:{village}{question}{door}"
+  end = "1:{storm}{reef}/2:{village}{question}{door}"
+  expect bars([start, pasted]) == (Tally { copied: 5 }, 0)
+  expect day_after([start, pasted, end]).figures()
+    == Figures { tally: Tally {}, moved: 5, morning_length: 68, length: 68 }
+  expect bars(["1:{storm}{question}{reef}/2:{village}{door}", end]) == (Tally {}, 5)
+}
+
+test "an indented line that breaks off is cut, and then moved" {
+  start = "1:{storm}{broken_off}{reef}/2:{village}{door}"
+  cut = "1:{storm}{reef}/2:{village}{door}"
+  expect bars([start, cut]) == (Tally { cut: 4 }, 0)
+  expect bars([start, cut, "1:{storm}{reef}/2:{village}{broken_off}{door}"]) == (Tally {}, 4)
+}
+
+test "a line with a tab moves from below a long line with no stop" {
+  log = "\tFrom the log of the Inishmore lifeboat, the ninth of November 1927\n"
+  (came, unlit) = ("\tThe storm came in after four.\n", "\tMara did not light the lamp.\n")
+  slept = "\tNobody slept that night.\n"
+  expect bars(["1:{log}{came}{unlit}/2:{slept}", "1:{log}{unlit}/2:{slept}{came}"]) == (Tally {}, 6)
+}
+
+// Returns a chapter with `middle` between two other paragraphs.
+fn around(middle: Str) -> Text {
+  "1:The storm came in after four.|{middle}|Mara did not light the lamp."
+}
+
+test "rewrapping a passage that's indented throughout counts as nothing" {
+  narrow = "    Her father's boat was still out beyond the reef. He had\n"
+    + "    left before dawn with the Keane boy and two dozen pots,\n"
+    + "    promising to be home for tea."
+  wide = "    Her father's boat was still out beyond the reef. He had left before\n"
+    + "    dawn with the Keane boy and two dozen pots, promising to be home for\n"
+    + "    tea."
+  expect bars([around(narrow), around(wide)]) == (Tally {}, 0)
+  expect day_after([around(narrow)]).ledger.book.size == 3
+}
