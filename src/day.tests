@@ -126,3 +126,53 @@ test "rewrapping a passage that's indented throughout counts as nothing" {
   expect bars([around(narrow), around(wide)]) == (Tally {}, 0)
   expect day_after([around(narrow)]).ledger.book.size == 3
 }
+
+type Marking = blank_line | tab | spaces | deeper_spaces
+
+// These are the ways of beginning and ending that could pass for a wrapped line.
+table Shape  | body: Str {
+  wrapped    | "The storm came in over the headland on day % of the month, and\nMara waited."
+  spoken     | "“Where is boat %?” she said."
+  broken     | "“But I only wanted %—”"
+  unstopped  | "From the log of the Inishmore lifeboat, the ninth of November, page %"
+  lower_case | "and so on for % days"
+}
+
+fn marked(number: Int, shape: Shape, marking: Marking) -> Text {
+  body = shape.body.replace("%", "{number}")
+  match marking {
+    :blank_line => "\n{body}\n"
+    :tab => "\t{body}\n"
+    :spaces => "  {body}\n"
+    :deeper_spaces => "    {body}\n"
+  }
+}
+
+test "any paragraph moves as itself, however it and its neighbors are marked" (
+  moving: (Shape, Marking),
+  others: [(Shape, Marking); 6],
+  from: u8,
+  to: u8,
+) {
+  // A line at the margin keeps each chapter from being a passage that's indented throughout.
+  var first: List<Text> = ["It began\n"], second: List<Text> = ["It went on\n"]
+  for at, (shape, marking) in others {
+    edit chapter = if at < 3 { first } else { second }
+    chapter.push(marked(at, shape, marking))
+  }
+
+  paragraph = marked(9, moving.0, moving.1)
+  words = paragraph.words().count()
+  (first_without, second_without) = (first.join(""), second.join(""))
+  first.insert(1 + from % 4, paragraph)
+  second.insert(1 + to % 4, paragraph)
+  start = "1:{first.join("")}/2:{second_without}"
+  cut = "1:{first_without}/2:{second_without}"
+  pasted = "1:{first.join("")}/2:{second.join("")}"
+  end = "1:{first_without}/2:{second.join("")}"
+
+  expect day_after([start]).ledger.book.size == 9
+  expect bars([start, cut]) == (Tally { cut: words }, 0)
+  expect bars([start, pasted]) == (Tally { copied: words }, 0)
+  for halfway in [start, cut, pasted] { expect bars([start, halfway, end]) == (Tally {}, words) }
+}
