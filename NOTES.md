@@ -1,7 +1,7 @@
 # Notes
 
 ## Open questions
-None.
+- **What if a whole chapter looks like a quoted letter?** If each paragraph is one line that starts with spaces, and there are no blank lines, the exception for indents covers all of it. The exception is followed, so a line there that looks wrapped is joined to the next, and moving it alone can break rule 1.
 
 ## Rules that must always hold
 1. Moving an unchanged paragraph, even to another file, never counts as writing, whichever file I save first.
@@ -14,7 +14,7 @@ None.
 - Chapters are the .txt, .text, .md and .markdown files in the folder and below it, in order of name, with 2 before 10. Symbolic links, and names that begin with `.`, `~` or `#`, are left out.
 - Files are read as UTF-8, or as UTF-16 if they begin with its mark. In other encodings accents are lost, but words are still counted.
 - A word is whatever stands between spaces and has a letter or a digit, so languages that are written without spaces aren't counted usefully.
-- A paragraph ends at a blank line, a heading or an indent. Without those, each line is a paragraph, unless the lines look wrapped: they stop in mid-sentence, and are 55 to 120 characters long or are followed by a small letter. Rewrapping changes no count.
+- A paragraph ends at a blank line, a heading or an indent, with the exception in README.md. Between those, each line is a paragraph, unless the lines look wrapped: they stop in mid-sentence, and are 55 to 120 characters long or are followed by a small letter. Rewrapping changes no count.
 - Bars compare the book with the morning's, so undoing a change shrinks its bar, and so does moving a paragraph back.
 - A sentence that was written today counts as fresh at its latest length, however often it's polished. Deleting a whole paragraph from today counts as both fresh and cut, but trimming one just lowers fresh writing.
 - A cut paragraph that comes back slightly changed counts as reworked, and is no longer cut.

@@ -53,19 +53,35 @@ pub fn sentences_of(paragraph: Passage) -> List<Passage> {
   sentences
 }
 
-fn indent(line: Str) -> Int { line.size - line.trim_start().size }
-
-// Splits text at blank lines, around headings and before an indented line.
-fn blocks_of(text: Str) -> List<List<Str>> {
-  var blocks = List<List<Str>>(), previous: Str = ""
+// Splits text at blank lines and around headings.
+fn stretches_of(text: Str) -> List<List<Str>> {
+  var stretches = List<List<Str>>(), previous: Str = ""
   for line in text.lines() {
     if not line.is_blank() {
       is_start = previous.is_blank() or previous.starts_with("#") or line.starts_with("#")
-      if is_start or indent(line) > indent(previous) { blocks.push([]) }
-      blocks[blocks.size - 1].push(line)
+      if is_start { stretches.push([]) }
+      stretches[stretches.size - 1].push(line)
     }
 
     previous = line
+  }
+
+  stretches
+}
+
+fn indent(line: Str) -> Int { line.size - line.trim_start().size }
+
+// Splits each stretch before its indented lines. If they all start with spaces, as in a quoted
+// letter, that's a margin, and only a line that's deeper than the one above begins a block.
+fn blocks_of(text: Str) -> List<List<Str>> {
+  var blocks = List<List<Str>>()
+  for lines in stretches_of(text) {
+    is_inset = lines.all(line => line.starts_with(" "))
+    for at, line in lines {
+      margin = if is_inset and at > 0 { indent(lines[at - 1]) } else { 0 }
+      if at == 0 or indent(line) > margin { blocks.push([]) }
+      blocks[blocks.size - 1].push(line)
+    }
   }
 
   blocks

@@ -29,6 +29,22 @@ test "an indent begins a paragraph among wrapped lines" {
     == ["The rain came down all night.", "Mara trimmed the lamp."]
 }
 
+test "a tab begins a paragraph, whatever is above it" {
+  above = each("", "\t", "\t\t", "    ")
+  expect paragraph_texts("{above}The rain came\n\tand went") == ["The rain came", "and went"]
+}
+
+test "spaces before every line of a passage are its margin" {
+  letter = "    Dear Mara, the rain\n  came down\n  all night."
+  whole = "Dear Mara, the rain came down all night."
+  expect paragraph_texts(letter) == [whole]
+  expect paragraph_texts("# One\n{letter}\n# Two") == ["# One", whole, "# Two"]
+  expect paragraph_texts("She read.\n \n{letter}\n\nShe wept.") == ["She read.", whole, "She wept."]
+  expect paragraph_texts("{letter}\n    and more") == [whole, "and more"]
+  expect paragraph_texts("{letter}\n{each("", "\t")}She wept.")
+    == ["Dear Mara, the rain", "came down", "all night.", "She wept."]
+}
+
 test "a byte-order mark isn't part of a paragraph, wherever that is" {
   expect paragraph_texts("\u{feff}a") == ["a"]
   expect paragraph_texts("It rained.\n\n\u{feff}a") == ["It rained.", "a"]
