@@ -1,4 +1,4 @@
-import ./samples { boat, book, day_after, gulls, lamp, rain, slate }
+import ./samples { boat, book, day_after, gulls, lamp, not_back, out_late, rain, slate }
 
 test "the day turns at 4 in the morning, local time" {
   tokyo = zone.parse_posix("JST-9") else panic("that's a valid rule")
@@ -175,4 +175,26 @@ test "any paragraph moves as itself, however it and its neighbors are marked" (
   expect bars([start, cut]) == (Tally { cut: words }, 0)
   expect bars([start, pasted]) == (Tally { copied: words }, 0)
   for halfway in [start, cut, pasted] { expect bars([start, halfway, end]) == (Tally {}, words) }
+}
+
+// Returns the bars after one paragraph has had each wording in turn, where "" is a cut.
+fn bars_in_place(wordings: [Str]) -> (Tally, Size) {
+  saves = wordings.map(wording => around(wording))
+  bars(saves.map(save => save[..]))
+}
+
+const reworking = Tally { reworked_in: 14, reworked_out: 15 }
+
+test "the morning's wording cancels a cut, and the reworking before it" {
+  expect bars_in_place([out_late, not_back]) == (reworking, 0)
+  expect bars_in_place([out_late, not_back, "", out_late]) == (Tally {}, 0)
+}
+
+test "a paragraph that's backspaced away can be pasted back whole" {
+  sentence = "Her father's boat was still out beyond the reef."
+  expect bars_in_place([out_late, sentence, "Her father's", "", out_late]) == (Tally {}, 0)
+}
+
+test "the wording that was cut cancels just the cut" {
+  expect bars_in_place([out_late, not_back, "", not_back]) == (reworking, 0)
 }

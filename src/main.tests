@@ -1,7 +1,7 @@
 // These tests run the real main on a simulated machine, where waiting takes no time.
 import extra/tui
 import server/scenarios { HostProcess, becomes_true, run_command, start_command, write_file }
-import ./samples { boat, gulls, lamp, rain, slate }
+import ./samples { boat, gulls, lamp, not_back, out_late, rain, slate }
 
 // Runs a story on a machine that has a manuscript of 22 words in the folder "book".
 fn with_book(story: fn()) {
@@ -126,6 +126,27 @@ test "a cut can be restored after the screen was closed, however that happened" 
     expect shows(second, "Cuts 0") and shows(second, "4 gained − 0 lost = +4")
     quit(second)
     expect scenarios.read_file("book/1.md") == "{rain}\n\n{lamp}"
+  })
+}
+
+test "either wording of a cut paragraph is restored after the screen was closed" with scenarios {
+  with_book(() => {
+    save("1.md", [rain, out_late, lamp])
+    first = open_book()
+    save("1.md", [rain, not_back, lamp])
+    expect shows(first, "Reworking +14 −15")
+    quit(first)
+
+    save("1.md", [rain, lamp])
+    second = open_book()
+    expect shows(second, "Cuts −27")
+    quit(second)
+
+    third = open_book()
+    (wording, balance) = each((out_late, " 0 gained − 0 lost"), (not_back, "14 gained − 15 lost"))
+    save("1.md", [rain, wording, lamp])
+    expect shows(third, balance) and shows(third, "Cuts 0") and shows(third, "Moves 0")
+    quit(third)
   })
 }
 

@@ -9,6 +9,13 @@ pub const lamp = "Mara trimmed the lamp and waited."  // 6 words
 pub const boat = "By morning the boat was gone."      // 6 words
 pub const gulls = "Gulls walked the quay."            // 4 words
 
+// A paragraph of 28 words, and a reworking of 27 that's too far from it to be taken for it.
+pub const out_late = "Her father's boat was still out beyond the reef. He had left before dawn "
+  + "with the Keane boy and two dozen pots, promising to be home for tea."
+
+pub const not_back = "Her father's boat had not come back from the reef. He had gone out before "
+  + "dawn with the Keane boy, and nobody had seen a sail since."
+
 // Reads a book such as "1:First.|Second./2:Third.", where a slash separates chapters, a colon
 // follows a chapter's name and a bar separates paragraphs.
 pub fn book(text: Str) -> List<Chapter> {
