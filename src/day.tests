@@ -198,3 +198,63 @@ test "a paragraph that's backspaced away can be pasted back whole" {
 test "the wording that was cut cancels just the cut" {
   expect bars_in_place([out_late, not_back, "", not_back]) == (reworking, 0)
 }
+
+type Revision =
+  | reword(at: u8)
+  | add_sentence
+  | split(at: u8)
+  | backspace(keep: u8)
+  | delete_from_start(keep: u8)
+  | delete_middle(keep: u8)
+
+// Each leaves some of the paragraph, but a few in a row can leave none of its words. `step` keeps
+// the new words apart from all others.
+fn revised(text: Str, revision: Revision, step: Int) -> List<Text> {
+  var words: List<Text> = text.words().map(word => copy word)
+  pieces: List<Text> = match revision {
+    :reword(at) if words.size >= 4 => {
+      words[at % words.size] = "word{step}"
+      [words.join(" ")]
+    }
+    :split(at) if words.size >= 4 => {
+      end = 2 + at % (words.size - 3)
+      [words[..end].join(" "), words[end..].join(" ")]
+    }
+    :reword(_) | :split(_) => [text]
+    :add_sentence => ["{text} Then{step} came{step} more{step}."]
+    :backspace(keep) => [text.first_bytes(1 + keep % text.size)]
+    :delete_from_start(keep) => [text.last_bytes(1 + keep % text.size)]
+    :delete_middle(keep) => [text.first_bytes(keep % text.size) + text.last_bytes(1)]
+  }
+
+  if pieces.any(piece => prose.words_of(piece).is_empty()) { [text] } else { pieces }
+}
+
+test "putting back the first wording undoes any changes and their cut, and no other work" (
+  revisions: List<(u8, Revision)>,
+  is_short: Bool,
+  is_from_today: Bool,
+  has_twin: Bool,
+  is_cut_saved: Bool,
+) {
+  original = if is_short { "\"Where is he?\" she said." } else { out_late }
+  twin = if has_twin and not is_from_today { original } else { "" }
+  morning = if is_from_today { "" } else { original }
+  var today = day_after(["{around(morning)}/2:{twin}|{rain}", "{around(original)}/2:{twin}|{rain}"])
+  var pieces: List<Text> = [original]
+  for step, (piece, revision) in revisions.first_items(10) {
+    at = piece % pieces.size
+    pieces = pieces[..at] + revised(pieces[at], revision, step) + pieces[at + 1..]
+    today.record(book("{around(pieces.join("|"))}/2:{twin}|{rain}"))
+  }
+
+  // Meanwhile one paragraph is reworked and another is written, and both are cut for good.
+  waiting = around(if is_cut_saved { "" } else { pieces.join("|") })
+  today.record(book("{waiting}/2:{twin}|{slate}|{gulls}"))
+  today.record(book("{waiting}/2:{twin}"))
+
+  today.record(book("{around(original)}/2:{twin}"))
+  fresh = 4 + if is_from_today { original.words().count() } else { 0 }
+  expect today.figures().tally == Tally { fresh, reworked_in: 1, reworked_out: 1, cut: 14 }
+  expect today.figures().moved == 0
+}
