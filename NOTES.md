@@ -2,11 +2,12 @@
 
 ## Open questions
 - **What if a whole chapter looks like a quoted letter?** If each paragraph is one line that starts with spaces, and there are no blank lines, the exception for indents covers all of it. The exception is followed, so a line there that looks wrapped is joined to the next, and moving it alone can break rule 1.
+- **What if the morning's wording is put back before the changed one is cut?** Once both have been saved in the book together, they count as two paragraphs, and cutting the changed one is an ordinary cut, which leaves its writing on the bars. It could be half of a move, and if the cut took that writing back, the paste would count as writing.
 
 ## Rules that must always hold
-1. Moving an unchanged paragraph, even to another file, never counts as writing, whichever file I save first.
+1. Moving an unchanged paragraph, even to another file, never counts as writing, whichever file I save first, and whether I mark my paragraphs by blank lines or by indents.
 2. Words gained minus words lost always equals the change in my manuscript's length.
-3. Restoring a paragraph that I cut earlier today cancels the cut, even if I closed the screen in between.
+3. Restoring a paragraph that I cut earlier today cancels the cut, even if I had changed it first, or closed the screen in between.
 4. My chapter files are never changed.
 5. A file that's half saved or can't be read isn't counted as a cut.
 
@@ -17,6 +18,9 @@
 - A paragraph ends at a blank line, a heading or an indent, with the exception in README.md. Between those, each line is a paragraph, unless the lines look wrapped: they stop in mid-sentence, and are 55 to 120 characters long or are followed by a small letter. Rewrapping changes no count.
 - Bars compare the book with the morning's, so undoing a change shrinks its bar, and so does moving a paragraph back.
 - A sentence that was written today counts as fresh at its latest length, however often it's polished. Deleting a whole paragraph from today counts as both fresh and cut, but trimming one just lowers fresh writing.
+- Putting back the wording that was cut cancels just the cut. Putting back the morning's wording, or any that was saved since, cancels the later changes too. The first four words or fewer of a paragraph that was typed today aren't such a wording.
+- A paragraph that's saved while it's being deleted has been shortened, however little is left, unless what's left equals another paragraph.
+- If the morning had a paragraph twice, and one was changed and cut, pasting that wording restores it and isn't a copy.
 - A cut paragraph that comes back slightly changed counts as reworked, and is no longer cut.
 - Splitting or joining paragraphs between sentences, and moving a sentence, count as nothing.
 - A paragraph that's pasted a second time, or any new one that equals another, is a copy, and so is a repeated sentence of six words or more. A shorter one is fresh.

@@ -2,7 +2,7 @@
 import time
 import zone { Zone }
 import ./bags { words_in }
-import ./ledger { Ledger, Tally }
+import ./ledger { Ledger, Memory, Tally }
 import ./prose { Chapter, Passage, word_count }
 import ./track { Spot, spots_of }
 import ./trail { Trail }
@@ -33,9 +33,10 @@ pub fn Day.resume(
   morning: [Passage],
   drafts: [Passage],
   take trail: Trail,
+  take memory: Memory,
 ) -> Day? {
   book = trail.spots().map(spot => spot.paragraph)
-  Day { date, ledger: try Ledger.resume(morning, drafts, book), trail }
+  Day { date, ledger: try Ledger.resume(morning, drafts, book, memory), trail }
 }
 
 // Takes in the whole manuscript as it stands after a save.

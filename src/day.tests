@@ -227,7 +227,8 @@ fn revised(text: Str, revision: Revision, step: Int) -> List<Text> {
     :delete_middle(keep) => [text.first_bytes(keep % text.size) + text.last_bytes(1)]
   }
 
-  if pieces.any(piece => prose.words_of(piece).is_empty()) { [text] } else { pieces }
+  if pieces.any(piece => prose.words_of(piece).is_empty()) { return [text] }
+  pieces.map(piece => Passage.of(piece).text)
 }
 
 test "putting back the first wording undoes any changes and their cut, and no other work" (
@@ -244,17 +245,27 @@ test "putting back the first wording undoes any changes and their cut, and no ot
   var pieces: List<Text> = [original]
   for step, (piece, revision) in revisions.first_items(10) {
     at = piece % pieces.size
-    pieces = pieces[..at] + revised(pieces[at], revision, step) + pieces[at + 1..]
+    next = pieces[..at] + revised(pieces[at], revision, step) + pieces[at + 1..]
+
+    // A piece that comes to equal another is counted as a copy of it.
+    if Set.of(next).size == next.size { pieces = next }
     today.record(book("{around(pieces.join("|"))}/2:{twin}|{rain}"))
+    if pieces.size > 1 and pieces.has(original) { break }
   }
 
-  // Meanwhile one paragraph is reworked and another is written, and both are cut for good.
+  // If a split left the first wording whole, the rest is new paragraphs, whose cut stands.
+  length = original.words().count()
+  apart = if pieces.has(original) { prose.words_of(pieces.join(" ")).size - length } else { 0 }
+
+  // Meanwhile one paragraph is written and another is reworked, and both are cut for good. The new
+  // one has its own save, since in the cut's it could be an edit of a piece such as "the".
+  today.record(book("{around(pieces.join("|"))}/2:{twin}|{rain}|{gulls}"))
   waiting = around(if is_cut_saved { "" } else { pieces.join("|") })
   today.record(book("{waiting}/2:{twin}|{slate}|{gulls}"))
   today.record(book("{waiting}/2:{twin}"))
 
   today.record(book("{around(original)}/2:{twin}"))
-  fresh = 4 + if is_from_today { original.words().count() } else { 0 }
-  expect today.figures().tally == Tally { fresh, reworked_in: 1, reworked_out: 1, cut: 14 }
+  fresh = 4 + apart + if is_from_today { length } else { 0 }
+  expect today.figures().tally == Tally { fresh, reworked_in: 1, reworked_out: 1, cut: 14 + apart }
   expect today.figures().moved == 0
 }

@@ -5,24 +5,32 @@ import fnv
 import io
 import time
 import ./day { Day }
+import ./ledger { Memory }
+import ./lineage { Lineage }
 import ./prose { Passage }
 import ./trail { Trail }
 
-data Entry { date: time.Date, morning: List<Passage>, drafts: List<Passage>, trail: Trail }
+data Entry {
+  date: time.Date,
+  morning: List<Passage>,
+  drafts: List<Passage>,
+  trail: Trail,
+  memory: Memory? = none,  // The first release didn't save this.
+}
 
 Entry is Bytes { is_saved = true }
 
 // It begins with a checksum, since one wrong byte could give wrong counts for the rest of the day.
 fn encode(today: Day) -> List<u8> {
-  (morning, drafts) = (today.ledger.morning, today.ledger.drafts)
-  body = bytes.encode(Entry { date: today.date, morning, drafts, trail: today.trail })
+  (morning, drafts, memory) = (today.ledger.morning, today.ledger.drafts, today.ledger.memory)
+  body = bytes.encode(Entry { date: today.date, morning, drafts, trail: today.trail, memory })
   concat([fnv.hash_64(body).le_bytes(), body])
 }
 
 fn decode(saved: [u8]) -> Day? {
   if (try saved.le64(0)) != fnv.hash_64(saved[8..]) { return none }
-  Entry { date, morning, drafts, trail } = try bytes.try_decode<Entry>(saved[8..])
-  Day.resume(date, morning, drafts, trail)
+  Entry { date, morning, drafts, trail, memory } = try bytes.try_decode<Entry>(saved[8..])
+  Day.resume(date, morning, drafts, trail, memory else Memory { lineage: Lineage.new() })
 }
 
 pub type Journal { manuscript: Path, folder: Path }

@@ -4,7 +4,9 @@
 // moving it can't touch the count of writing.
 import ./bags { is_part_of, unmatched, words_in }
 import ./likeness
+import ./lineage { Lineage, Step, is_first_keystrokes }
 import ./prose { Passage, word_count }
+import ./track { form_of }
 import ./writing { Writing, growth }
 
 pub data Tally {
@@ -18,11 +20,16 @@ pub data Tally {
 pub fn Tally.gained(self) -> Size { @fresh + @reworked_in + @copied }
 pub fn Tally.lost(self) -> Size { @cut + @reworked_out }
 
+// What tells an earlier wording that's put back from a new paragraph or a moved one. `last_removed`
+// has the forms of the paragraphs that left the book most recently.
+pub data Memory { lineage: Lineage, last_removed: Set<u64> = Set() }
+
 pub type Ledger {
   pub readonly morning: List<Passage>,
   pub readonly drafts: List<Passage>,
   pub readonly book: List<Passage>,
   pub readonly writing: Writing,
+  pub readonly memory: Memory,
 }
   claim growth(@writing) == words_in(@drafts) - words_in(@morning)
   claim every paragraph: Passage {
@@ -32,14 +39,20 @@ pub type Ledger {
 pub fn Ledger.new(morning: [Passage]) -> Ledger {
   claim result.morning == morning and result.book == morning
 
-  Ledger { morning, drafts: morning, book: morning, writing: Writing {} }
+  memory = Memory { lineage: Lineage.new() }
+  Ledger { morning, drafts: morning, book: morning, writing: Writing {}, memory }
 }
 
 // Returns none unless each paragraph of the book is among the drafts, as it is in any ledger.
-pub fn Ledger.resume(morning: [Passage], drafts: [Passage], book: [Passage]) -> Ledger? {
+pub fn Ledger.resume(
+  morning: [Passage],
+  drafts: [Passage],
+  book: [Passage],
+  take memory: Memory,
+) -> Ledger? {
   known = Set.of(drafts)
   if not book.all(paragraph => known.has(paragraph)) { return none }
-  Ledger { morning, drafts, book, writing: writing.compare(morning, drafts) }
+  Ledger { morning, drafts, book, writing: writing.compare(morning, drafts), memory }
 }
 
 // Returns the paragraphs that were cut today, and are still out of the book. The original of a
@@ -64,34 +77,70 @@ pub fn Ledger.tally(self) -> Tally {
   }
 }
 
-// A paragraph that was saved in the middle of its first few words may have no whole word in common
-// with its next form.
-fn is_first_keystrokes(before: Passage, after: Passage) -> Bool {
-  before.words <= 4 and after.text.starts_with(before.text)
+// A paragraph that's saved while it's being deleted may have too little left to resemble it.
+fn is_remnant(before: Passage, after: Passage) -> Bool {
+  start = before.text.common_prefix(after.text).size
+  before.text[start..].ends_with(after.text[start..])
 }
 
 // The missing drafts that have a new form, and the newcomers that were edited from one just now.
-data Succession { replaced: List<Passage>, edited: Set<Passage> }
+data Succession { steps: Set<Step> = Set(), edited: Set<Passage> = Set() }
 
-// A paragraph that left in this very save was probably edited, but one that was cut earlier is
-// replaced only if it's plainly back.
-fn find_succession(missing: [Passage], left: Set<Passage>, newcomers: [Passage]) -> Succession {
-  var replaced = Set<Size>(), edited = Set<Passage>()
-  for link in likeness.links(missing, newcomers) {
-    has_just_left = left.has(missing[link.before])
-    if has_just_left or link.overlap.is_return() { replaced.add(link.before) }
-    if has_just_left { edited.add(newcomers[link.after]) }
+fn Succession.add_edit(edit self, take step: Step) {
+  @edited.add(step.wording)
+  @steps.add(step)
+}
+
+// Adds the edits to or from a paragraph that's too short to resemble anything: a word that was
+// split off, the first keystrokes, or a remnant. One that's `known` may be half of a move.
+fn Succession.add_scraps(
+  edit self,
+  missing: [Passage],
+  left: Set<Passage>,
+  newcomers: [Passage],
+  known: Set<Passage>,
+) {
+  var words_carried = Map<Size, Size>()
+  for step in @steps {
+    words_carried.get_or_insert(step.draft, 0) += step.wording.words
   }
 
+  strays = newcomers.filter(newcomer => not known.has(newcomer) and not @edited.has(newcomer))
+  lone_words = strays.filter(stray => stray.words == 1)
   for at, draft in missing {
-    if replaced.has(at) or not left.has(draft) { continue }
-    if newcomers.first_where(newcomer => is_first_keystrokes(draft, newcomer)) is some(next) {
-      replaced.add(at)
-      edited.add(next)
+    if not left.has(draft) { continue }
+    wordings: List<Passage> = if words_carried.get(at) is some(carried) {
+      lone_words.filter(word => carried < draft.words and draft.text.contains(word.text))
+    } else if newcomers.first_where(next => is_first_keystrokes(draft, next)) is some(typed) {
+      [typed]
+    } else {
+      strays.filter(stray => is_remnant(draft, stray))
+    }
+
+    for wording in wordings { @add_edit(Step { draft: at, wording }) }
+  }
+}
+
+// A paragraph that left in this very save was probably edited, but one that was cut earlier is
+// replaced only if it's plainly back. `known` has all the drafts.
+fn find_succession(
+  missing: [Passage],
+  left: Set<Passage>,
+  newcomers: [Passage],
+  known: Set<Passage>,
+) -> Succession {
+  var found = Succession {}
+  for link in likeness.links(missing, newcomers) {
+    step = Step { draft: link.before, wording: newcomers[link.after] }
+    if left.has(missing[link.before]) {
+      found.add_edit(step)
+    } else if link.overlap.is_return() {
+      found.steps.add(step)
     }
   }
 
-  Succession { replaced: replaced.map(at => missing[at]), edited }
+  found.add_scraps(missing, left, newcomers, known)
+  found
 }
 
 // Returns the drafts with each new wording in place of its earlier form. A newcomer that equals
@@ -99,8 +148,8 @@ fn find_succession(missing: [Passage], left: Set<Passage>, newcomers: [Passage])
 fn redraft(
   drafts: [Passage],
   book: [Passage],
-  left: [Passage],
   newcomers: [Passage],
+  succession: Succession,
 ) -> List<Passage> {
   claim every paragraph: Passage {
     if book.count_of(paragraph) > 0
@@ -110,11 +159,11 @@ fn redraft(
   }
 
   missing = unmatched(drafts, book)
-  succession = find_succession(missing, Set.of(left), newcomers)
+  replaced = Set.of(succession.steps.map(step => step.draft)).map(at => missing[at])
   known = Set.of(drafts)
   wordings =
     newcomers.filter(newcomer => not known.has(newcomer) or succession.edited.has(newcomer))
-  unmatched(drafts, missing) + unmatched(missing, succession.replaced) + wordings
+  unmatched(drafts, missing) + unmatched(missing, replaced) + wordings
 }
 
 // Says that a save only cuts, restores and rearranges paragraphs.
@@ -132,19 +181,78 @@ pub spec fn only_pastes(ledger: Ledger, book: [Passage]) -> Bool {
   }
 }
 
+// Says that `book` has a paragraph more often than the ledger's book and cuts do, as the morning's
+// did. So it may be the morning's wording of one that was changed, put back.
+pub spec fn puts_back(ledger: Ledger, book: [Passage], paragraph: Passage) -> Bool {
+  ledger.book.count_of(paragraph) + ledger.cut_paragraphs().count_of(paragraph)
+    < min(book.count_of(paragraph), ledger.morning.count_of(paragraph))
+}
+
+// Says that a save takes nothing out, and adds only what was last taken out.
+pub spec fn finishes_move(ledger: Ledger, book: [Passage]) -> Bool {
+  is_part_of(ledger.book, book) and every paragraph: Passage {
+    if book.count_of(paragraph) > ledger.book.count_of(paragraph) {
+      ledger.memory.last_removed.has(form_of(paragraph))
+    }
+  }
+}
+
+// Returns the arrivals that may be a changed paragraph's earlier wording. One that equals a draft
+// is ordinarily a copy or a move, so it's among them only if the morning had more of it than are in
+// the book or cut, and it isn't what was last taken out.
+fn Ledger.possible_returns(self, arrivals: [Passage], known: Set<Passage>) -> List<Passage> {
+  claim every paragraph in result {
+    arrivals.count_of(paragraph) > 0
+      and if known.has(paragraph) {
+        arrivals.count_of(paragraph) > @cut_paragraphs().count_of(paragraph)
+          and @morning.count_of(paragraph)
+            > @book.count_of(paragraph) + @cut_paragraphs().count_of(paragraph)
+          and not @memory.last_removed.has(form_of(paragraph))
+      }
+  }
+
+  if not arrivals.any(arrival => known.has(arrival)) { return arrivals }
+  cut = @cut_paragraphs()
+  changed = Set.of(unmatched(@morning, @book + cut))
+  unmatched(arrivals, cut).filter(arrival => {
+    not known.has(arrival)
+      or (changed.has(arrival) and not @memory.last_removed.has(form_of(arrival)))
+  })
+}
+
 // Takes in the book as it stands after a save.
 pub fn Ledger.record(edit self, book: [Passage]) {
   claim @book == book and @morning == old @morning
   claim if only_shuffles(old self, book) or only_pastes(old self, book) {
+    words_in(@writing.new_sentences) <= words_in(old @writing.new_sentences)
+      and @writing.reworked_in <= old @writing.reworked_in
+      and @writing.reworked_out <= old @writing.reworked_out
+  }
+
+  claim if (only_shuffles(old self, book) or only_pastes(old self, book))
+      and (finishes_move(old self, book)
+        or every paragraph: Passage { not puts_back(old self, book, paragraph) }) {
     @drafts == old @drafts and @writing == old @writing
   }
 
-  left = unmatched(@book, book)
+  claim every paragraph: Passage {
+    if book.count_of(paragraph) < (old @book).count_of(paragraph) {
+      @memory.last_removed.has(form_of(paragraph))
+    }
+  }
+
+  (left, arrivals) = (unmatched(@book, book), unmatched(book, @book))
+  if not left.is_empty() {
+    @memory.last_removed = Set.of(left.map(paragraph => form_of(paragraph)))
+  }
 
   // These arrived in this save, and aren't cut paragraphs that came back.
-  newcomers = unmatched(unmatched(book, @book), unmatched(@drafts, @book))
-  known = Set.of(@drafts)
-  if newcomers.any(newcomer => not known.has(newcomer) or not left.is_empty()) {
+  newcomers = unmatched(arrivals, unmatched(@drafts, @book))
+  (known, missing) = (Set.of(@drafts), unmatched(@drafts, book))
+  is_edit = newcomers.any(newcomer => not known.has(newcomer) or not left.is_empty())
+  returns = @possible_returns(arrivals, known)
+  var succession = Succession { edited: Set.of(returns) }, lineage = @memory.lineage
+  if is_edit {
     // That newcomer, or a paragraph that left, shows that the save did more than shuffle or paste.
     prove newcomers.count_of(newcomers[0]) > 0
     prove not only_shuffles(self, book)
@@ -155,8 +263,27 @@ pub fn Ledger.record(edit self, book: [Passage]) {
 
     prove not only_pastes(self, book)
 
-    @drafts = redraft(@drafts, book, left, newcomers)
-    @writing = writing.compare(@morning, @drafts)
+    succession = find_succession(missing, Set.of(left), newcomers, known)
+  }
+
+  for step in lineage.revert(missing, returns) { succession.add_edit(step) }
+
+  if is_edit or not returns.is_empty() {
+    prove if not is_edit {
+      known.has(returns[0]) and puts_back(old self, book, returns[0])
+    }
+
+    prove if not left.is_empty() { left.count_of(left[0]) > 0 and not is_part_of(@book, book) }
+    prove is_edit or not finishes_move(old self, book)
+
+    drafts = redraft(@drafts, book, newcomers, succession)
+    recount = writing.compare(@morning, drafts)
+
+    // A mere paste may be half of a move, so it can take writing back, but never add any.
+    if is_edit or recount.is_within(@writing) {
+      lineage.follow(missing, succession.steps, @morning, drafts)
+      (@drafts, @writing, @memory.lineage) = (drafts, recount, lineage)
+    }
   }
 
   @book = book

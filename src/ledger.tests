@@ -1,4 +1,4 @@
-import ./samples { boat, lamp, rain, slate }
+import ./samples { boat, lamp, not_back, out_late, rain, slate }
 
 // A bar separates paragraphs.
 fn book_of(text: Str) -> List<Passage> { prose.paragraphs_of(text.replace("|", "\n\n")) }
@@ -58,6 +58,91 @@ test "a paragraph that's pasted before it's deleted is a copy until then" {
 test "joining paragraphs isn't a cut, in one save or two" {
   expect tally_after(["{rain}|{lamp}", "{rain} {lamp}"]) == Tally {}
   expect tally_after(["{rain}|{lamp}", rain, "{rain} {lamp}"]) == Tally {}
+}
+
+test "any wording that a cut paragraph has had restores it" {
+  reworking = Tally { reworked_in: 14, reworked_out: 15 }
+  expect tally_after([out_late, not_back, "Her fa", "", not_back]) == reworking
+  expect tally_after([out_late, not_back, "", out_late, "", not_back]) == reworking
+}
+
+test "a restored paragraph can be cut or copied like any other" {
+  saves: [Str] = [out_late, not_back, "", out_late]
+  expect tally_after(saves + [""]) == Tally { cut: 28 }
+  expect tally_after(saves + ["{out_late}|{out_late}"]) == Tally { copied: 28 }
+  expect tally_after(saves + saves) == Tally {}
+}
+
+test "paragraphs that were joined and cut come back one at a time, or together" {
+  both = "{rain}|{lamp}"
+  expect tally_after([both, "{rain} {lamp}", "The rain", "", lamp]) == Tally { cut: 10 }
+  expect tally_after([both, "{rain} {lamp}", "The rain", "", each("", rain, lamp), both])
+    == Tally {}
+}
+
+test "a word that was split off and cut comes back with its paragraph" {
+  split = each("No.|{rain}", "{rain}|No.|{lamp}", "No.|Never.")
+  whole = split.replace("|", " ")
+  expect tally_after([whole, split, "", whole]) == Tally {}
+  expect tally_after([out_late, "Her .", "Her . {lamp}", "Her .|{lamp}", "", out_late]) == Tally {}
+}
+
+test "paragraphs that were backspaced to the same word each come back" {
+  other = "The tide had turned by the time that she woke."
+  both = "{rain}|{other}"
+  back = each("", rain, other)
+  expect tally_after([both, "The|{other}", other, "The", "", back, both]) == Tally {}
+  expect tally_after([both, "The|The", "", back, both]) == Tally {}
+}
+
+test "beginning a paragraph as a cut one began doesn't restore that" {
+  other = "The tide had turned by the time that she woke."
+  expect tally_after(["", "The", rain, "", "The", other]) == Tally { fresh: 20, cut: 10 }
+}
+
+test "restoring one paragraph leaves another's reworking and cut" {
+  scrap = each("T", "came.")
+  expect tally_after(["Tom came.|{rain}", "{scrap}|{rain}", slate, "", "Tom came."])
+    == Tally { reworked_in: 1, reworked_out: 1, cut: 10 }
+}
+
+test "a pasted paragraph is a copy, even if it could be what's left of another" {
+  expect tally_after(["Nobody came.|No.", "No.|No."]) == Tally { cut: 2, copied: 1 }
+}
+
+test "each of two equal paragraphs is restored by itself" {
+  twins = "{out_late}|{out_late}"
+  expect tally_after([twins, "tea.|{out_late}", twins]) == Tally {}
+  saves: [Str] = [twins, "{not_back}|{not_back}", "", out_late]
+  expect tally_after(saves) == Tally { reworked_in: 14, reworked_out: 15, cut: 27 }
+  expect tally_after(saves + [twins]) == Tally {}
+
+  // Nothing is left of this one's cut draft, which is taken for part of the reworked paragraph.
+  expect tally_after([
+    "{twins}|{rain}",
+    "{out_late}|the reef.|{rain}",
+    "{out_late}|the|{rain}",
+    "{out_late}|{slate}",
+    "{twins}|{slate}",
+  ]) == Tally { reworked_in: 1, reworked_out: 1 }
+}
+
+test "moving the twin of a changed paragraph leaves the counts alone" {
+  changed = each(not_back, out_late.replace("tea", "supper"), out_late.first_bytes(48), "Her")
+  saves: List<Text> = ["{out_late}|{out_late}", "{changed}|{out_late}"]
+  expect tally_after([saves[0], saves[1], "{out_late}|{saves[1]}", "{out_late}|{changed}"])
+    == tally_after([saves[0], saves[1]])
+}
+
+test "moving the twin of a half-cut paragraph isn't writing" {
+  whole = "He ran. She stayed."
+  expect tally_after([
+    "{whole}|{whole}",
+    "He ran.|She stayed.|{whole}",
+    "He ran.|{whole}",
+    "{whole}|He ran.|{whole}",
+    "{whole}|He ran.",
+  ]) == Tally { cut: 2 }
 }
 
 fn jumble(choices: [u8]) -> List<Passage> {

@@ -1,11 +1,15 @@
 // The rules about moving and restoring, proved for every ledger. Each function plays some saves,
 // and returns whether its rule held. The program doesn't call them.
 import ./bags { is_part_of, words_in }
-import ./ledger { Ledger, Tally }
+import ./ledger { Ledger, Tally, puts_back }
 import ./prose { Passage }
 
 spec fn has_same_writing(a: Tally, b: Tally) -> Bool {
   a.fresh == b.fresh and a.reworked_in == b.reworked_in and a.reworked_out == b.reworked_out
+}
+
+spec fn has_no_more_writing(a: Tally, b: Tally) -> Bool {
+  a.fresh <= b.fresh and a.reworked_in <= b.reworked_in and a.reworked_out <= b.reworked_out
 }
 
 // If two ledgers have the same drafts, and the later book has just some cut paragraphs more, then
@@ -41,13 +45,15 @@ pub fn cut_and_paste(take day: Ledger, shorter: [Passage], moved: [Passage]) -> 
   proof_only(has_same_writing(between, before) and after == before)
 }
 
-// The file that they're pasted into is saved before the one that they're cut from.
+// The file that they're pasted into is saved before the one that they're cut from. If the
+// morning had a paragraph twice and one has been changed, pasting the other may restore that one.
 pub fn paste_and_cut(take day: Ledger, longer: [Passage], moved: [Passage]) -> ProofOnly<Bool> {
   proved require is_part_of(day.book, longer), is_permutation(moved, day.book)
   proved require every paragraph: Passage {
     if longer.count_of(paragraph) > 0 { day.book.count_of(paragraph) > 0 }
   }
 
+  proved require every paragraph: Passage { not puts_back(day, longer, paragraph) }
   claim result
 
   start = day
@@ -56,6 +62,23 @@ pub fn paste_and_cut(take day: Ledger, longer: [Passage], moved: [Passage]) -> P
   day.record(moved)
   (before, after) = compare_tallies(start, day, [])
   proof_only(has_same_writing(between, before) and after == before)
+}
+
+// Even a paste that does restore a changed paragraph adds no writing.
+pub fn paste_and_cut_any(take day: Ledger, longer: [Passage], moved: [Passage]) -> ProofOnly<Bool> {
+  proved require is_part_of(day.book, longer), is_permutation(moved, day.book)
+  proved require every paragraph: Passage {
+    if longer.count_of(paragraph) > 0 { day.book.count_of(paragraph) > 0 }
+  }
+
+  claim result
+
+  before = day.tally()
+  day.record(longer)
+  between = day.tally()
+  day.record(moved)
+  after = day.tally()
+  proof_only(has_no_more_writing(between, before) and has_same_writing(after, between))
 }
 
 // Any of the day's cut paragraphs are put back anywhere, however long ago they were cut.

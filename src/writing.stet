@@ -26,6 +26,14 @@ pub spec fn growth(writing: Writing) -> Int {
     - writing.trimmed
 }
 
+// Says that it has no more fresh writing, reworking or copying than `other`.
+pub fn Writing.is_within(self, other: Writing) -> Bool {
+  word_count(@new_sentences) <= word_count(other.new_sentences)
+    and @reworked_in <= other.reworked_in
+    and @reworked_out <= other.reworked_out
+    and @repeated + word_count(@borrowed) <= other.repeated + word_count(other.borrowed)
+}
+
 // A writer often types a shorter sentence than this, such as "He nodded.", a second time.
 const min_repeated_words = 6
 

@@ -1,0 +1,92 @@
+// Remembers what each of the day's wordings has become. A paragraph can be changed until it's
+// nothing like it was, so resemblance can't tell when an earlier wording of it is back.
+import bytes { Bytes }
+import ./prose { Passage }
+import ./track { form_of }
+
+// Says that the draft at this position, among those missing from the book, now has this wording.
+pub data Step { draft: Size, wording: Passage }
+
+// A wording that was replaced, and the forms of the drafts that it has become.
+data Ancestor { form: u64, heirs: List<u64> }
+
+// The latest ancestor is the last. Paragraphs that had the same wording have one each.
+pub type Lineage { ancestors: List<Ancestor> }
+
+pub Lineage is Bytes
+
+pub fn Lineage.new() -> Lineage { Lineage { ancestors: [] } }
+
+// A paragraph that was saved in the middle of its first few words may have no whole word in common
+// with its next form.
+pub fn is_first_keystrokes(before: Passage, after: Passage) -> Bool {
+  before.words <= 4 and after.text.starts_with(before.text)
+}
+
+fn positions_by_form(passages: [Passage]) -> Map<u64, List<Size>> {
+  var positions = Map<u64, List<Size>>()
+  for at, passage in passages { positions.get_or_insert(form_of(passage), []).push(at) }
+  positions
+}
+
+// Returns a step from each missing draft back to any of these wordings that it once had, and
+// forgets that descent.
+pub fn Lineage.revert(edit self, missing: [Passage], wordings: [Passage]) -> List<Step> {
+  var gone = positions_by_form(missing), back = positions_by_form(wordings), steps = List<Step>()
+  for edit ancestor in reverse @ancestors {
+    edit unclaimed = back.get(ancestor.form) else continue
+    if not ancestor.heirs.any(heir => gone.has(heir)) { continue }
+    wording = wordings[unclaimed.pop() else continue]
+    for heir in ancestor.heirs {
+      edit equals = gone.get(heir) else continue
+      steps.push(Step { draft: equals[equals.size - 1], wording })
+
+      // Paragraphs that were joined share their heir, so the last of its equals stays on offer.
+      if equals.size > 1 { _ = equals.pop() }
+    }
+
+    ancestor.heirs.retain(heir => not gone.has(heir))
+  }
+
+  steps
+}
+
+// Takes in one save's steps. `drafts` are all that there are afterward.
+pub fn Lineage.follow(
+  edit self,
+  missing: [Passage],
+  steps: Set<Step>,
+  morning: [Passage],
+  drafts: [Passage],
+) {
+  var longest_source = Map<Passage, Size>()
+  for step in steps {
+    edit longest = longest_source.get_or_insert(step.wording, 0)
+    longest = max(longest, missing[step.draft].words)
+  }
+
+  var successors = Map<u64, List<u64>>(), replaced = Map<Size, Ancestor>()
+  for step in steps {
+    draft = missing[step.draft]
+
+    // A scrap's words may be found in a paragraph by chance. If that didn't grow, they weren't
+    // joined.
+    has_grown = longest_source.get(step.wording) is some(longest) and longest < step.wording.words
+    if 2 * draft.words < step.wording.words and not has_grown { continue }
+    (form, heir) = (form_of(draft), form_of(step.wording))
+    successors.get_or_insert(form, [form]).push_unique(heir)
+
+    // Many new paragraphs begin with "She", and typing that again restores none of them.
+    if is_first_keystrokes(draft, step.wording) and not morning.has(draft) { continue }
+    replaced.get_or_insert(step.draft, Ancestor { form, heirs: [] }).heirs.push_unique(heir)
+  }
+
+  // A replaced form stays an heir only while another draft has it, which may be the true heir.
+  current = Set.of(drafts.map(draft => form_of(draft)))
+  for edit ancestor in @ancestors {
+    heirs = ancestor.heirs.flat_map(heir => copy (successors.get(heir) else [heir]))
+    ancestor.heirs = Set.of(heirs).keys().filter(heir => current.has(heir))
+  }
+
+  @ancestors.append(replaced.values())
+}
