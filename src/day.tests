@@ -199,6 +199,14 @@ test "the wording that was cut cancels just the cut" {
   expect bars_in_place([out_late, not_back, "", not_back]) == (reworking, 0)
 }
 
+test "a paragraph that was reworked halfway through a move, and then cut, can be restored" {
+  start = "1:{lamp}|{rain}/2:{boat}"
+  saves: [Str] = [start, "1:{lamp}|{rain}/2:{boat}|{slate}", "1:{lamp}/2:{boat}|{slate}"]
+  expect bars(saves) == (Tally { reworked_in: 1, reworked_out: 1 }, 10)
+  expect bars(saves + ["1:{lamp}/2:{boat}", start]) == (Tally {}, 0)
+  expect bars(saves + [start]) == (Tally {}, 0)
+}
+
 type Revision =
   | reword(at: u8)
   | add_sentence
