@@ -220,6 +220,15 @@ fn Ledger.possible_returns(self, arrivals: [Passage], known: Set<Passage>) -> Li
   })
 }
 
+// A reworked copy replaced no draft, so it has no lineage. Returns a step from each missing one to
+// its original, if that's among `returns`.
+fn Ledger.copies_given_up(self, missing: [Passage], returns: [Passage]) -> List<Step> {
+  originals = Set.of(returns).intersection(Set.of(@writing.borrowed)).keys()
+  likeness.links(missing, originals)
+    .filter(link => link.overlap.is_near_copy())
+    .map(link => Step { draft: link.before, wording: originals[link.after] })
+}
+
 // Takes in the book as it stands after a save.
 pub fn Ledger.record(edit self, book: [Passage]) {
   claim @book == book and @morning == old @morning
@@ -266,7 +275,9 @@ pub fn Ledger.record(edit self, book: [Passage]) {
     succession = find_succession(missing, Set.of(left), newcomers, known)
   }
 
-  for step in lineage.revert(missing, returns) { succession.add_edit(step) }
+  for step in lineage.revert(missing, returns) + @copies_given_up(missing, returns) {
+    succession.add_edit(step)
+  }
 
   if is_edit or not returns.is_empty() {
     prove if not is_edit {
