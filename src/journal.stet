@@ -30,7 +30,7 @@ fn encode(today: Day) -> List<u8> {
 fn decode(saved: [u8]) -> Day? {
   if (try saved.le64(0)) != fnv.hash_64(saved[8..]) { return none }
   Entry { date, morning, drafts, trail, memory } = try bytes.try_decode<Entry>(saved[8..])
-  Day.resume(date, morning, drafts, trail, memory else Memory { lineage: Lineage.new() })
+  Day.resume(date, morning, drafts, trail, memory else Memory { lineage: Lineage.of(trail.tracks) })
 }
 
 pub type Journal { manuscript: Path, folder: Path }

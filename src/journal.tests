@@ -1,4 +1,4 @@
-import ./samples { boat, day_after, gulls, lamp, rain, slate }
+import ./samples { boat, book, day_after, gulls, lamp, not_back, out_late, rain, slate }
 
 fn busy_day() -> Day {
   day_after([
@@ -10,6 +10,16 @@ fn busy_day() -> Day {
 }
 
 test "a day reads back as it was" { expect decode(encode(busy_day())) == busy_day() }
+
+test "a cut can be restored in a day that was saved without its memory" {
+  before = day_after(["1:{out_late}|{lamp}", "1:{not_back}|{lamp}", "1:{lamp}"])
+  (morning, drafts) = (before.ledger.morning, before.ledger.drafts)
+  body = bytes.encode(Entry { date: before.date, morning, drafts, trail: before.trail })
+  var today = decode(concat([fnv.hash_64(body).le_bytes(), body])) else panic("it didn't open")
+  expect today.figures() == before.figures()
+  today.record(book("1:{out_late}|{lamp}"))
+  expect today.figures().tally == ledger.Tally {}
+}
 
 test "damage is noticed" (place: u16, change: u8) {
   var saved = encode(busy_day())

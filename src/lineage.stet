@@ -2,7 +2,7 @@
 // nothing like it was, so resemblance can't tell when an earlier wording of it is back.
 import bytes { Bytes }
 import ./prose { Passage }
-import ./track { form_of }
+import ./track { Track, form_of }
 
 // Says that the draft at this position, among those missing from the book, now has this wording.
 pub data Step { draft: Size, wording: Passage }
@@ -16,6 +16,16 @@ pub type Lineage { ancestors: List<Ancestor> }
 pub Lineage is Bytes
 
 pub fn Lineage.new() -> Lineage { Lineage { ancestors: [] } }
+
+// Returns what these tracks know of what the morning's wordings have become.
+pub fn Lineage.of(tracks: [Track]) -> Lineage {
+  ancestors = tracks.filter_map(track => {
+    if track.is_new { return none }
+    Ancestor { form: try track.history.forms.first(), heirs: [form_of(track.spot.paragraph)] }
+  })
+
+  Lineage { ancestors }
+}
 
 // A paragraph that was saved in the middle of its first few words may have no whole word in common
 // with its next form.
