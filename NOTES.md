@@ -18,7 +18,7 @@
 - A paragraph ends at a blank line, a heading or an indent, with the exception in README.md. Between those, each line is a paragraph, unless the lines look wrapped: they stop in mid-sentence, and are 55 to 120 characters long or are followed by a small letter. Rewrapping changes no count.
 - Bars compare the book with the morning's, so undoing a change shrinks its bar, and so does moving a paragraph back.
 - A sentence that was written today counts as fresh at its latest length, however often it's polished. Deleting a whole paragraph from today counts as both fresh and cut, but trimming one just lowers fresh writing.
-- Putting back the wording that was cut cancels just the cut. Putting back the morning's wording, or any that was saved since, cancels the later changes too. The first four words or fewer of a paragraph that was typed today aren't such a wording.
+- Putting back the wording that was cut cancels just the cut. Putting back the morning's exact wording, or any that was saved since, cancels the later changes too. The first four words or fewer of a paragraph that was typed today aren't such a wording.
 - A paragraph that's saved while it's being deleted has been shortened, however little is left, unless what's left equals another paragraph.
 - If the morning had a paragraph twice, and one was changed and cut, pasting that wording restores it and isn't a copy.
 - A cut paragraph that comes back slightly changed counts as reworked, and is no longer cut.

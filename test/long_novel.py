@@ -102,6 +102,11 @@ book[7] += cut
 figures = sitting("restoring the cut", book)
 assert figures == fresh, figures
 
+sitting("backspacing half of the book", [[text[:30] for text in chapter] for chapter in book[:60]])
+sitting("cutting what's left of it", [["* * *"]] * 60)
+figures = sitting("restoring the morning's wording", book)
+assert figures == fresh, figures
+
 book = [[text.replace("Tom ", "Jim ") for text in chapter] for chapter in book]
 count = CHAPTERS * PARAGRAPHS
 reworked = {**fresh, "Reworking": f"+{count} −{count}"}
