@@ -1,7 +1,7 @@
 // The day's word counts. Writing is the difference between the morning's paragraphs and the latest
 // draft of every paragraph, whether or not that's in the book just now. Cuts and copies are the
 // difference between those drafts and the book. So taking a paragraph out, putting it back and
-// moving it can't touch the count of writing.
+// moving it can't touch the count of writing, though putting back an earlier wording of it does.
 import ./bags { is_part_of, unmatched, words_in }
 import ./likeness
 import ./lineage { Lineage, Step, is_first_keystrokes }
@@ -259,6 +259,15 @@ pub fn Ledger.record(edit self, book: [Passage]) {
   newcomers = unmatched(arrivals, unmatched(@drafts, @book))
   (known, missing) = (Set.of(@drafts), unmatched(@drafts, book))
   is_edit = newcomers.any(newcomer => not known.has(newcomer) or not left.is_empty())
+
+  // Only an edit can bring a paragraph that has no draft yet.
+  prove every paragraph: Passage {
+    if book.count_of(paragraph) > 0 and @drafts.count_of(paragraph) == 0 {
+      newcomers.count_of(paragraph) > 0 and is_edit
+    }
+  }
+
+  // In a mere paste, a morning wording that's back is taken for a draft and not for a copy.
   returns = @possible_returns(arrivals, known)
   var succession = Succession { edited: Set.of(returns) }, lineage = @memory.lineage
   if is_edit {
@@ -280,6 +289,7 @@ pub fn Ledger.record(edit self, book: [Passage]) {
   }
 
   if is_edit or not returns.is_empty() {
+    // If nothing was edited, a morning wording was put back, and that didn't finish a move.
     prove if not is_edit {
       known.has(returns[0]) and puts_back(old self, book, returns[0])
     }

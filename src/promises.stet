@@ -25,6 +25,8 @@ fn compare_tallies(earlier: Ledger, later: Ledger, restored: [Passage]) -> (Tall
   (copies, later_copies) = (earlier.copies(), later.copies())
 
   prove is_permutation(cut, still_cut + restored)
+
+  // The same paragraphs in another order have the same words.
   proof permutation_sum(cut, still_cut + restored, passage => passage.words)
   prove is_permutation(copies, later_copies)
   proof permutation_sum(copies, later_copies, passage => passage.words)
