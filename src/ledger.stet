@@ -144,7 +144,8 @@ fn find_succession(
 }
 
 // Returns the drafts with each new wording in place of its earlier form. A newcomer that equals
-// another paragraph is a copy and no draft, unless it was an edit that made them equal.
+// another paragraph is a copy and no draft, unless it was an edit that made them equal. The other
+// drafts keep their order, since the pieces of a split sentence are compared in that order.
 fn redraft(
   drafts: [Passage],
   book: [Passage],
@@ -163,7 +164,7 @@ fn redraft(
   known = Set.of(drafts)
   wordings =
     newcomers.filter(newcomer => not known.has(newcomer) or succession.edited.has(newcomer))
-  unmatched(drafts, missing) + unmatched(missing, replaced) + wordings
+  unmatched(drafts, replaced) + wordings
 }
 
 // Says that a save only cuts, restores and rearranges paragraphs.

@@ -145,6 +145,13 @@ test "moving the twin of a half-cut paragraph isn't writing" {
   ]) == Tally { cut: 2 }
 }
 
+test "half of a split sentence can move, with writing in between" {
+  (first, second) = ("The rain came down all", "night on the tin roof.")
+  written = "{second}|{lamp}"
+  expect tally_after([rain, "{first}|{second}", second, written, "{written}|{first}"])
+    == Tally { fresh: 6 }
+}
+
 fn jumble(choices: [u8]) -> List<Passage> {
   pieces: [Str] = [rain, slate, lamp, boat, "No.", "the", "Mara", "|", "|", "|"]
   book_of(choices.map(choice => pieces[choice % pieces.size]).join(" "))
