@@ -4,8 +4,9 @@
 // moving it can't touch the count of writing, though putting back an earlier wording of it does.
 import ./bags { is_part_of, unmatched, words_in }
 import ./likeness
-import ./lineage { Lineage, Step, is_first_keystrokes }
+import ./lineage { Lineage, Step }
 import ./prose { Passage, word_count }
+import ./succession { Succession, find_succession, redraft }
 import ./track { form_of }
 import ./writing { Writing, growth }
 
@@ -75,96 +76,6 @@ pub fn Ledger.tally(self) -> Tally {
     cut: @writing.trimmed + word_count(cut),
     copied: @writing.repeated + word_count(copies),
   }
-}
-
-// A paragraph that's saved while it's being deleted may have too little left to resemble it.
-fn is_remnant(before: Passage, after: Passage) -> Bool {
-  start = before.text.common_prefix(after.text).size
-  before.text[start..].ends_with(after.text[start..])
-}
-
-// The missing drafts that have a new form, and the newcomers that were edited from one just now.
-data Succession { steps: Set<Step> = Set(), edited: Set<Passage> = Set() }
-
-fn Succession.add_edit(edit self, take step: Step) {
-  @edited.add(step.wording)
-  @steps.add(step)
-}
-
-// Adds the edits to or from a paragraph that's too short to resemble anything: a word that was
-// split off, the first keystrokes, or a remnant. One that's `known` may be half of a move.
-fn Succession.add_scraps(
-  edit self,
-  missing: [Passage],
-  left: Set<Passage>,
-  newcomers: [Passage],
-  known: Set<Passage>,
-) {
-  var words_carried = Map<Size, Size>()
-  for step in @steps {
-    words_carried.get_or_insert(step.draft, 0) += step.wording.words
-  }
-
-  strays = newcomers.filter(newcomer => not known.has(newcomer) and not @edited.has(newcomer))
-  lone_words = strays.filter(stray => stray.words == 1)
-  for at, draft in missing {
-    if not left.has(draft) { continue }
-    wordings: List<Passage> = if words_carried.get(at) is some(carried) {
-      lone_words.filter(word => carried < draft.words and draft.text.contains(word.text))
-    } else if newcomers.first_where(next => is_first_keystrokes(draft, next)) is some(typed) {
-      [typed]
-    } else {
-      strays.filter(stray => is_remnant(draft, stray))
-    }
-
-    for wording in wordings { @add_edit(Step { draft: at, wording }) }
-  }
-}
-
-// A paragraph that left in this very save was probably edited, but one that was cut earlier is
-// replaced only if it's plainly back. `known` has all the drafts.
-fn find_succession(
-  missing: [Passage],
-  left: Set<Passage>,
-  newcomers: [Passage],
-  known: Set<Passage>,
-) -> Succession {
-  var found = Succession {}
-  for link in likeness.links(missing, newcomers) {
-    step = Step { draft: link.before, wording: newcomers[link.after] }
-    if left.has(missing[link.before]) {
-      found.add_edit(step)
-    } else if link.overlap.is_return() {
-      found.steps.add(step)
-    }
-  }
-
-  found.add_scraps(missing, left, newcomers, known)
-  found
-}
-
-// Returns the drafts with each new wording in place of its earlier form. A newcomer that equals
-// another paragraph is a copy and no draft, unless it was an edit that made them equal. The other
-// drafts keep their order, since the pieces of a split sentence are compared in that order.
-fn redraft(
-  drafts: [Passage],
-  book: [Passage],
-  newcomers: [Passage],
-  succession: Succession,
-) -> List<Passage> {
-  claim every paragraph: Passage {
-    if book.count_of(paragraph) > 0
-        and drafts.count_of(paragraph) + newcomers.count_of(paragraph) > 0 {
-      result.count_of(paragraph) > 0
-    }
-  }
-
-  missing = unmatched(drafts, book)
-  replaced = Set.of(succession.steps.map(step => step.draft)).map(at => missing[at])
-  known = Set.of(drafts)
-  wordings =
-    newcomers.filter(newcomer => not known.has(newcomer) or succession.edited.has(newcomer))
-  unmatched(drafts, replaced) + wordings
 }
 
 // Says that a save only cuts, restores and rearranges paragraphs.
@@ -270,7 +181,7 @@ pub fn Ledger.record(edit self, book: [Passage]) {
 
   // In a mere paste, a morning wording that's back is taken for a draft and not for a copy.
   returns = @possible_returns(arrivals, known)
-  var succession = Succession { edited: Set.of(returns) }, lineage = @memory.lineage
+  var found = Succession { edited: Set.of(returns) }, lineage = @memory.lineage
   if is_edit {
     // That newcomer, or a paragraph that left, shows that the save did more than shuffle or paste.
     prove newcomers.count_of(newcomers[0]) > 0
@@ -282,11 +193,11 @@ pub fn Ledger.record(edit self, book: [Passage]) {
 
     prove not only_pastes(self, book)
 
-    succession = find_succession(missing, Set.of(left), newcomers, known)
+    found = find_succession(missing, Set.of(left), newcomers, known)
   }
 
   for step in lineage.revert(missing, returns) + @copies_given_up(missing, returns) {
-    succession.add_edit(step)
+    found.add_edit(step)
   }
 
   if is_edit or not returns.is_empty() {
@@ -298,12 +209,12 @@ pub fn Ledger.record(edit self, book: [Passage]) {
     prove if not left.is_empty() { left.count_of(left[0]) > 0 and not is_part_of(@book, book) }
     prove is_edit or not finishes_move(old self, book)
 
-    drafts = redraft(@drafts, book, newcomers, succession)
+    drafts = redraft(@drafts, book, newcomers, found)
     recount = writing.compare(@morning, drafts)
 
     // A mere paste may be half of a move, so it can take writing back, but never add any.
     if is_edit or recount.is_within(@writing) {
-      lineage.follow(missing, succession.steps, @morning, drafts)
+      lineage.follow(missing, found.steps, @morning, drafts)
       (@drafts, @writing, @memory.lineage) = (drafts, recount, lineage)
     }
   }
