@@ -152,6 +152,28 @@ test "half of a split sentence can move, with writing in between" {
     == Tally { fresh: 6 }
 }
 
+// These resemble each other.
+const no = "“No,” she said."
+const yes = "“Yes,” she said."
+const yes_then = "“Yes,” she then said."
+
+test "a line that's pasted while a similar one is edited isn't part of that edit" {
+  (start, edited) = ("{no}|{yes}", each(yes_then, "“Ye", "{yes} {lamp}"))
+  expect tally_after([start, "{no}|{edited}|{no}", "{edited}|{no}"])
+    == tally_after([start, "{no}|{edited}"])
+}
+
+test "a line that's pasted during other writing doesn't replace a similar one that was cut" {
+  expect tally_after([no, "{no}|{yes}", no, "{no}|{lamp}|{no}", "{lamp}|{no}"])
+    == Tally { fresh: 9, cut: 3 }
+}
+
+test "an edit or a split can make a paragraph equal another" {
+  expect tally_after(["{no}|{yes}", "{no}|{no}"]) == Tally { reworked_in: 1, reworked_out: 1 }
+  expect tally_after([no, "{no}|“N", "{no}|{no}"]) == Tally { fresh: 3 }
+  expect tally_after(["{no}|{no} {lamp}", "{no}|{no}|{lamp}"]) == Tally {}
+}
+
 fn jumble(choices: [u8]) -> List<Passage> {
   pieces: [Str] = [rain, slate, lamp, boat, "No.", "the", "Mara", "|", "|", "|"]
   book_of(choices.map(choice => pieces[choice % pieces.size]).join(" "))

@@ -18,33 +18,52 @@ pub fn Succession.add_edit(edit self, take step: Step) {
   @steps.add(step)
 }
 
-// Adds the edits to or from a paragraph that's too short to resemble anything: a word that was
-// split off, the first keystrokes, or a remnant. One that's `known` may be half of a move.
-fn Succession.add_scraps(
-  edit self,
-  missing: [Passage],
-  left: Set<Passage>,
-  newcomers: [Passage],
-  known: Set<Passage>,
-) {
-  var words_carried = Map<Size, Size>()
-  for step in @steps {
-    words_carried.get_or_insert(step.draft, 0) += step.wording.words
-  }
+// Returns how many words each draft that has a new form has become.
+fn Succession.words_carried(self) -> Map<Size, Size> {
+  var carried = Map<Size, Size>()
+  for step in @steps { carried.get_or_insert(step.draft, 0) += step.wording.words }
+  carried
+}
 
-  strays = newcomers.filter(newcomer => not known.has(newcomer) and not @edited.has(newcomer))
+// Adds the edits to or from a paragraph that's too short to resemble anything: a word that was
+// split off, the first keystrokes, or a remnant.
+fn Succession.add_scraps(edit self, missing: [Passage], left: Set<Passage>, typed: [Passage]) {
+  words_carried = @words_carried()
+  strays = typed.filter(newcomer => not @edited.has(newcomer))
   lone_words = strays.filter(stray => stray.words == 1)
   for at, draft in missing {
     if not left.has(draft) { continue }
     wordings: List<Passage> = if words_carried.get(at) is some(carried) {
       lone_words.filter(word => carried < draft.words and draft.text.contains(word.text))
-    } else if newcomers.first_where(next => is_first_keystrokes(draft, next)) is some(typed) {
-      [typed]
+    } else if typed.first_where(next => is_first_keystrokes(draft, next)) is some(longer) {
+      [longer]
     } else {
       strays.filter(stray => is_remnant(draft, stray))
     }
 
     for wording in wordings { @add_edit(Step { draft: at, wording }) }
+  }
+}
+
+// Adds the edits that made a paragraph equal another. Such a repeat may also be half of a move, so
+// it's an edit only of a draft that has just left, and that became nothing else or was split.
+fn Succession.add_repeats(edit self, missing: [Passage], left: Set<Passage>, repeats: [Passage]) {
+  var steps = likeness.links(missing, repeats)
+    .map(link => Step { draft: link.before, wording: repeats[link.after] })
+  for at, draft in missing {
+    wording = repeats.first_where(next => is_first_keystrokes(draft, next)) else continue
+    steps.push(Step { draft: at, wording })
+  }
+
+  words_carried = @words_carried()
+  for step in steps {
+    draft = missing[step.draft]
+    if words_carried.get(step.draft) is some(carried) {
+      has_room = carried + step.wording.words <= draft.words
+      if not has_room or not draft.text.contains(step.wording.text) { continue }
+    }
+
+    if left.has(draft) { @add_edit(step) }
   }
 }
 
@@ -56,9 +75,10 @@ pub fn find_succession(
   newcomers: [Passage],
   known: Set<Passage>,
 ) -> Succession {
+  typed = newcomers.filter(newcomer => not known.has(newcomer))
   var found = Succession {}
-  for link in likeness.links(missing, newcomers) {
-    step = Step { draft: link.before, wording: newcomers[link.after] }
+  for link in likeness.links(missing, typed) {
+    step = Step { draft: link.before, wording: typed[link.after] }
     if left.has(missing[link.before]) {
       found.add_edit(step)
     } else if link.overlap.is_return() {
@@ -66,7 +86,8 @@ pub fn find_succession(
     }
   }
 
-  found.add_scraps(missing, left, newcomers, known)
+  found.add_scraps(missing, left, typed)
+  found.add_repeats(missing, left, newcomers.filter(newcomer => known.has(newcomer)))
   found
 }
 
