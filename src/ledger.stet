@@ -22,7 +22,8 @@ pub fn Tally.gained(self) -> Size { @fresh + @reworked_in + @copied }
 pub fn Tally.lost(self) -> Size { @cut + @reworked_out }
 
 // What tells an earlier wording that's put back from a new paragraph or a moved one. `last_removed`
-// has the forms of the paragraphs that left the book most recently.
+// has the forms of the copies among the paragraphs that left the book most recently, since deleting
+// a copy doesn't put it on the list of cuts.
 pub data Memory { lineage: Lineage, last_removed: Set<u64> = Set() }
 
 pub type Ledger {
@@ -157,14 +158,16 @@ pub fn Ledger.record(edit self, book: [Passage]) {
   }
 
   claim every paragraph: Passage {
-    if book.count_of(paragraph) < (old @book).count_of(paragraph) {
+    if book.count_of(paragraph) < (old @book).count_of(paragraph)
+        and (old self).copies().has(paragraph) {
       @memory.last_removed.has(form_of(paragraph))
     }
   }
 
   (left, arrivals) = (unmatched(@book, book), unmatched(book, @book))
   if not left.is_empty() {
-    @memory.last_removed = Set.of(left.map(paragraph => form_of(paragraph)))
+    copies = Set.of(@copies()).intersection(Set.of(left))
+    @memory.last_removed = Set.of(copies.map(paragraph => form_of(paragraph)))
   }
 
   // These arrived in this save, and aren't cut paragraphs that came back.

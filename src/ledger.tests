@@ -174,6 +174,19 @@ test "an edit or a split can make a paragraph equal another" {
   expect tally_after(["{no}|{no} {lamp}", "{no}|{no}|{lamp}"]) == Tally {}
 }
 
+test "a line that's in the book twice can be cut during an edit of a similar one, and put back" {
+  expect tally_after(["{no}|{no}|{yes}", "{no}|{yes_then}", "{no}|{yes_then}|{no}"])
+    == Tally { reworked_in: 1 }
+  (before, after) = ("There was no boat.", "There was still no boat.")
+  expect tally_after(["No.|No.|{before}", "No.|{after}", "No.|No.|{after}"])
+    == Tally { reworked_in: 1 }
+}
+
+test "two equal paragraphs that were cut together come back together, though one was changed" {
+  twins = "{out_late}|{out_late}"
+  expect tally_after([twins, "{not_back}|{out_late}", "", each("", out_late), twins]) == Tally {}
+}
+
 fn jumble(choices: [u8]) -> List<Passage> {
   pieces: [Str] = [rain, slate, lamp, boat, "No.", "the", "Mara", "|", "|", "|"]
   book_of(choices.map(choice => pieces[choice % pieces.size]).join(" "))
