@@ -95,42 +95,42 @@ pub spec fn only_pastes(ledger: Ledger, book: [Passage]) -> Bool {
 }
 
 // Says that `book` has a paragraph more often than the ledger's book and cuts do, as the morning's
-// did. So it may be the morning's wording of one that was changed, put back.
+// did, and doesn't just finish the move of a copy. So it may be the morning's wording of a twin
+// that was changed, put back.
 pub spec fn puts_back(ledger: Ledger, book: [Passage], paragraph: Passage) -> Bool {
   ledger.book.count_of(paragraph) + ledger.cut_paragraphs().count_of(paragraph)
-    < min(book.count_of(paragraph), ledger.morning.count_of(paragraph))
+      < min(book.count_of(paragraph), ledger.morning.count_of(paragraph))
+    and not (is_part_of(ledger.book, book) and ledger.memory.last_removed.has(form_of(paragraph)))
 }
 
-// Says that a save takes nothing out, and adds only what was last taken out.
-pub spec fn finishes_move(ledger: Ledger, book: [Passage]) -> Bool {
-  is_part_of(ledger.book, book) and every paragraph: Passage {
-    if book.count_of(paragraph) > ledger.book.count_of(paragraph) {
-      ledger.memory.last_removed.has(form_of(paragraph))
-    }
-  }
+// How a save differs from the day so far. It doesn't say where any paragraph is.
+pub data Change {
+  left: List<Passage>,       // These were in the book until this save.
+  missing: List<Passage>,    // the drafts that aren't in the book now
+  newcomers: List<Passage>,  // These arrived, and aren't cut paragraphs that came back.
+  twins: List<Passage>,      // the arrivals that equal a draft, but may be another one put back
 }
 
-// Returns the arrivals that may be a changed paragraph's earlier wording. One that equals a draft
-// is ordinarily a copy or a move, so it's among them only if the morning had more of it than are in
-// the book or cut, and it isn't what was last taken out.
-fn Ledger.possible_returns(self, arrivals: [Passage], known: Set<Passage>) -> List<Passage> {
-  claim every paragraph in result {
-    arrivals.count_of(paragraph) > 0
-      and if known.has(paragraph) {
-        arrivals.count_of(paragraph) > @cut_paragraphs().count_of(paragraph)
-          and @morning.count_of(paragraph)
-            > @book.count_of(paragraph) + @cut_paragraphs().count_of(paragraph)
-          and not @memory.last_removed.has(form_of(paragraph))
-      }
-  }
-
-  if not arrivals.any(arrival => known.has(arrival)) { return arrivals }
+// An arrival that equals a draft is ordinarily a copy or a move.
+fn Ledger.twins_among(self, arrivals: [Passage], left: [Passage]) -> List<Passage> {
+  known = Set.of(@drafts)
+  if not arrivals.any(arrival => known.has(arrival)) { return [] }
   cut = @cut_paragraphs()
   changed = Set.of(unmatched(@morning, @book + cut))
   unmatched(arrivals, cut).filter(arrival => {
-    not known.has(arrival)
-      or (changed.has(arrival) and not @memory.last_removed.has(form_of(arrival)))
+    finishes_move = left.is_empty() and @memory.last_removed.has(form_of(arrival))
+    known.has(arrival) and changed.has(arrival) and not finishes_move
   })
+}
+
+pub fn Ledger.change_to(self, book: [Passage]) -> Change {
+  (left, arrivals) = (unmatched(@book, book), unmatched(book, @book))
+  Change {
+    left,
+    missing: unmatched(@drafts, book),
+    newcomers: unmatched(arrivals, unmatched(@drafts, @book)),
+    twins: @twins_among(arrivals, left),
+  }
 }
 
 // A reworked copy replaced no draft, so it has no lineage. Returns a step from each missing one to
@@ -140,6 +140,40 @@ fn Ledger.copies_given_up(self, missing: [Passage], returns: [Passage]) -> List<
   likeness.links(missing, originals)
     .filter(link => link.overlap.is_near_copy())
     .map(link => Step { draft: link.before, wording: originals[link.after] })
+}
+
+// One way of counting a save.
+pub data Count { drafts: List<Passage>, writing: Writing, lineage: Lineage }
+
+// Counts the edits that were `found`, and takes `returns` for earlier wordings that are back.
+fn Ledger.recount(self, change: Change, take found: Succession, returns: [Passage]) -> Count {
+  missing = change.missing
+  var lineage = @memory.lineage
+  found.steps.extend(lineage.revert(missing, returns) + @copies_given_up(missing, returns))
+  found.edited.extend(returns)
+  drafts = redraft(@drafts, missing, change.newcomers, found)
+  lineage.follow(missing, found.steps, @morning, drafts)
+  Count { drafts, writing: writing.compare(@morning, drafts), lineage }
+}
+
+pub fn Ledger.count_after(self, change: Change) -> Count {
+  known = Set.of(@drafts)
+  typed = change.newcomers.filter(newcomer => not known.has(newcomer))
+  is_edit = not typed.is_empty() or not (change.newcomers.is_empty() or change.left.is_empty())
+  var found = Succession {}
+  plain = if is_edit {
+    found = find_succession(change.missing, Set.of(change.left), change.newcomers, known)
+    @recount(change, found, typed)
+  } else {
+    Count { drafts: @drafts, writing: @writing, lineage: @memory.lineage }
+  }
+
+  if change.twins.is_empty() { return plain }
+
+  // The paste may be half of a move, so it restores a twin only if that touches no other writing.
+  restoring = @recount(change, found, typed + change.twins)
+  given_up = word_count(unmatched(plain.drafts, restoring.drafts))
+  if restoring.writing.only_takes_back(plain.writing, given_up) { restoring } else { plain }
 }
 
 // Takes in the book as it stands after a save.
@@ -152,8 +186,7 @@ pub fn Ledger.record(edit self, book: [Passage]) {
   }
 
   claim if (only_shuffles(old self, book) or only_pastes(old self, book))
-      and (finishes_move(old self, book)
-        or every paragraph: Passage { not puts_back(old self, book, paragraph) }) {
+      and every paragraph: Passage { not puts_back(old self, book, paragraph) } {
     @drafts == old @drafts and @writing == old @writing
   }
 
@@ -164,63 +197,12 @@ pub fn Ledger.record(edit self, book: [Passage]) {
     }
   }
 
-  (left, arrivals) = (unmatched(@book, book), unmatched(book, @book))
-  if not left.is_empty() {
-    copies = Set.of(@copies()).intersection(Set.of(left))
+  change = @change_to(book)
+  Count { drafts, writing: counted, lineage } = take @count_after(change)
+  if not change.left.is_empty() {
+    copies = Set.of(@copies()).intersection(Set.of(change.left))
     @memory.last_removed = Set.of(copies.map(paragraph => form_of(paragraph)))
   }
 
-  // These arrived in this save, and aren't cut paragraphs that came back.
-  newcomers = unmatched(arrivals, unmatched(@drafts, @book))
-  (known, missing) = (Set.of(@drafts), unmatched(@drafts, book))
-  is_edit = newcomers.any(newcomer => not known.has(newcomer) or not left.is_empty())
-
-  // Only an edit can bring a paragraph that has no draft yet.
-  prove every paragraph: Passage {
-    if book.count_of(paragraph) > 0 and @drafts.count_of(paragraph) == 0 {
-      newcomers.count_of(paragraph) > 0 and is_edit
-    }
-  }
-
-  // In a mere paste, a morning wording that's back is taken for a draft and not for a copy.
-  returns = @possible_returns(arrivals, known)
-  var found = Succession { edited: Set.of(returns) }, lineage = @memory.lineage
-  if is_edit {
-    // That newcomer, or a paragraph that left, shows that the save did more than shuffle or paste.
-    prove newcomers.count_of(newcomers[0]) > 0
-    prove not only_shuffles(self, book)
-    prove if not left.is_empty() { left.count_of(left[0]) > 0 and not is_part_of(@book, book) }
-    prove every newcomer in newcomers {
-      newcomers.count_of(newcomer) > 0 and book.count_of(newcomer) > 0
-    }
-
-    prove not only_pastes(self, book)
-
-    found = find_succession(missing, Set.of(left), newcomers, known)
-  }
-
-  for step in lineage.revert(missing, returns) + @copies_given_up(missing, returns) {
-    found.add_edit(step)
-  }
-
-  if is_edit or not returns.is_empty() {
-    // If nothing was edited, a morning wording was put back, and that didn't finish a move.
-    prove if not is_edit {
-      known.has(returns[0]) and puts_back(old self, book, returns[0])
-    }
-
-    prove if not left.is_empty() { left.count_of(left[0]) > 0 and not is_part_of(@book, book) }
-    prove is_edit or not finishes_move(old self, book)
-
-    drafts = redraft(@drafts, book, newcomers, found)
-    recount = writing.compare(@morning, drafts)
-
-    // A mere paste may be half of a move, so it can take writing back, but never add any.
-    if is_edit or recount.is_within(@writing) {
-      lineage.follow(missing, found.steps, @morning, drafts)
-      (@drafts, @writing, @memory.lineage) = (drafts, recount, lineage)
-    }
-  }
-
-  @book = book
+  (@drafts, @writing, @memory.lineage, @book) = (drafts, counted, lineage, book)
 }

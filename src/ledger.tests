@@ -187,6 +187,19 @@ test "two equal paragraphs that were cut together come back together, though one
   expect tally_after([twins, "{not_back}|{out_late}", "", each("", out_late), twins]) == Tally {}
 }
 
+test "a paragraph can be pasted while its changed twin is edited again" {
+  saves: [Str] = ["{no}|{no}", "{no}|{yes}"]
+  go = "“Go,” she said."
+  expect tally_after(saves + ["{no}|{go}|{no}", "{go}|{no}"])
+    == Tally { reworked_in: 1, reworked_out: 1 }
+}
+
+test "a repeated line that was cut during one edit can be pasted during another" {
+  (before, after) = ("There was no boat.", "There was still no boat.")
+  expect tally_after(["No.|No.|{before}|{rain}", "No.|{after}|{rain}", "No.|{after}|{slate}|No."])
+    == Tally { reworked_in: 2, reworked_out: 1 }
+}
+
 fn jumble(choices: [u8]) -> List<Passage> {
   pieces: [Str] = [rain, slate, lamp, boat, "No.", "the", "Mara", "|", "|", "|"]
   book_of(choices.map(choice => pieces[choice % pieces.size]).join(" "))

@@ -13,7 +13,7 @@ fn is_remnant(before: Passage, after: Passage) -> Bool {
 // The missing drafts that have a new form, and the newcomers that were edited from one just now.
 pub data Succession { steps: Set<Step> = Set(), edited: Set<Passage> = Set() }
 
-pub fn Succession.add_edit(edit self, take step: Step) {
+fn Succession.add_edit(edit self, take step: Step) {
   @edited.add(step.wording)
   @steps.add(step)
 }
@@ -96,18 +96,17 @@ pub fn find_succession(
 // drafts keep their order, since the pieces of a split sentence are compared in that order.
 pub fn redraft(
   drafts: [Passage],
-  book: [Passage],
+  missing: [Passage],
   newcomers: [Passage],
   succession: Succession,
 ) -> List<Passage> {
   claim every paragraph: Passage {
-    if book.count_of(paragraph) > 0
-        and drafts.count_of(paragraph) + newcomers.count_of(paragraph) > 0 {
+    if drafts.count_of(paragraph) > missing.count_of(paragraph)
+        or (drafts.count_of(paragraph) == 0 and newcomers.count_of(paragraph) > 0) {
       result.count_of(paragraph) > 0
     }
   }
 
-  missing = unmatched(drafts, book)
   replaced = Set.of(succession.steps.map(step => step.draft)).map(at => missing[at])
   known = Set.of(drafts)
   wordings =

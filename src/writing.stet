@@ -26,12 +26,17 @@ pub spec fn growth(writing: Writing) -> Int {
     - writing.trimmed
 }
 
-// Says that it has no more fresh writing, reworking or copying than `other`.
-pub fn Writing.is_within(self, other: Writing) -> Bool {
-  word_count(@new_sentences) <= word_count(other.new_sentences)
-    and @reworked_in <= other.reworked_in
-    and @reworked_out <= other.reworked_out
-    and @repeated + word_count(@borrowed) <= other.repeated + word_count(other.borrowed)
+fn Writing.added(self) -> Size { word_count(@new_sentences) + @reworked_in + @repeated }
+
+// Says that it differs from `earlier` only as if drafts of `words` words had been given up. It has
+// no more fresh writing, reworking or copying, and at most that many added words fewer.
+pub fn Writing.only_takes_back(self, earlier: Writing, words: Size) -> Bool {
+  word_count(@new_sentences) <= word_count(earlier.new_sentences)
+    and @reworked_in <= earlier.reworked_in
+    and @reworked_out <= earlier.reworked_out
+    and @repeated + word_count(@borrowed) <= earlier.repeated + word_count(earlier.borrowed)
+    and earlier.added() - @added() <= words
+    and (words > 0 or @borrowed == earlier.borrowed)
 }
 
 // A writer often types a shorter sentence than this, such as "He nodded.", a second time.
