@@ -57,15 +57,33 @@ fn Pairing.pair_earlier_forms(edit self, tracks: [Track], spots: [Spot]) {
   }
 }
 
-// The links hold indexes of `tracks` and `spots`, and the closest come first.
-fn links_between(tracks: [Track], spots: [Spot], from: [Size], to: [Size]) -> List<likeness.Link> {
+// The links hold indexes of `tracks` and `spots`. The closest come first, and among equals those
+// that explain the save with the least movement.
+fn Pairing.links_between(
+  self,
+  tracks: [Track],
+  spots: [Spot],
+  from: [Size],
+  to: [Size],
+) -> List<likeness.Link> {
+  // A spot that has no track yet would have been just after the one before it.
+  var old_positions = List<Int>(), position = -1
+  for owner in @owners {
+    position = if owner is some(index) { tracks[index].position } else { position + 1 }
+    old_positions.push(position)
+  }
+
   likeness.links(from.map(at => tracks[at].spot.paragraph), to.map(at => spots[at].paragraph))
     .map(link => likeness.Link { ..link, before: from[link.before], after: to[link.after] })
-    .sorted_by(link => -link.overlap.likeness())
+    .sorted_by(link => {
+      track = tracks[link.before]
+      distance = (track.position - old_positions[link.after]).abs()
+      (-link.overlap.likeness(), track.spot.chapter != spots[link.after].chapter, distance)
+    })
 }
 
 fn Pairing.pair_similar(edit self, tracks: [Track], spots: [Spot]) {
-  for link in links_between(tracks, spots, @free_tracks(tracks), @free_spots()) {
+  for link in @links_between(tracks, spots, @free_tracks(tracks), @free_spots()) {
     if not tracks[link.before].is_cut() or link.overlap.is_return() {
       @pair(link.before, link.after)
     }
@@ -78,7 +96,7 @@ fn Pairing.take_over_copies(edit self, tracks: [Track], spots: [Spot]) -> Set<Si
   left = @free_tracks(tracks).filter(at => not tracks[at].is_cut())
   todays = indexes(spots.size).filter(at => @owners[at] is some(owner) and tracks[owner].is_new)
   var copies = Set<Size>()
-  for link in links_between(tracks, spots, left, todays) {
+  for link in @links_between(tracks, spots, left, todays) {
     original = tracks[link.before]
     owner = @owners[link.after] else panic("these spots were chosen by their owners")
     is_copy = link.overlap.is_near_copy() or original.spot.paragraph == spots[link.after].paragraph

@@ -24,6 +24,14 @@ test "a move to another file counts, whichever file is saved first" {
   expect moved(["1:{rain}/2:", "1:/2:{rain}"]) == 10
 }
 
+test "editing two equal lines at once moves neither" {
+  expect moved(["1:No.|{rain}|No.", "1:No. She left.|{rain}|Oh no."]) == 0
+}
+
+test "a line that's edited isn't taken for its equal, which left another chapter" {
+  expect moved(["1:No./2:No./3:", "1:No./2:No./3:No.", "1:/2:No. She left./3:No."]) == 1
+}
+
 test "today's paragraph can move too" {
   expect moved(["1:{lamp}/2:{boat}", "1:{lamp}|{rain}/2:{boat}", "1:{lamp}/2:{boat}|{rain}"]) == 10
   expect moved(["1:", "1:{rain}|{lamp}", "1:{lamp}", "1:{lamp}|{rain}"]) == 10
