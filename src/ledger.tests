@@ -1,4 +1,4 @@
-import ./samples { boat, lamp, not_back, out_late, rain, slate }
+import ./samples { boat, lamp, no, not_back, out_late, rain, slate, yes, yes_then }
 
 // A bar separates paragraphs.
 fn book_of(text: Str) -> List<Passage> { prose.paragraphs_of(text.replace("|", "\n\n")) }
@@ -152,11 +152,6 @@ test "half of a split sentence can move, with writing in between" {
     == Tally { fresh: 6 }
 }
 
-// These resemble each other.
-const no = "“No,” she said."
-const yes = "“Yes,” she said."
-const yes_then = "“Yes,” she then said."
-
 test "a line that's pasted while a similar one is edited isn't part of that edit" {
   (start, edited) = ("{no}|{yes}", each(yes_then, "“Ye", "{yes} {lamp}"))
   expect tally_after([start, "{no}|{edited}|{no}", "{edited}|{no}"])
@@ -198,6 +193,20 @@ test "a repeated line that was cut during one edit can be pasted during another"
   (before, after) = ("There was no boat.", "There was still no boat.")
   expect tally_after(["No.|No.|{before}|{rain}", "No.|{after}|{rain}", "No.|{after}|{slate}|No."])
     == Tally { reworked_in: 2, reworked_out: 1 }
+}
+
+test "a cut stays a cut when a similar line is edited, in that save or a later one" {
+  go = "“Go,” she said."
+  halfway = each("{no}|{yes}", yes)
+  expect tally_after(["{no}|{yes}", halfway, go])
+    == Tally { reworked_in: 1, reworked_out: 1, cut: 3 }
+  expect tally_after(["", "{no}|{yes}", halfway, go]) == Tally { fresh: 6, cut: 3 }
+  expect tally_after(["{yes}|{yes}", go]) == Tally { reworked_in: 1, reworked_out: 1, cut: 3 }
+}
+
+test "similar lines can still be joined" {
+  expect tally_after(["{no}|{yes}", "{no} {yes}"]) == Tally {}
+  expect tally_after(["No.|{no}", each("No. {no}", "{no} No.")]) == Tally {}
 }
 
 fn jumble(choices: [u8]) -> List<Passage> {

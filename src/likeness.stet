@@ -37,6 +37,10 @@ fn Overlap.of(before: [u64], after: [u64]) -> Overlap {
   Overlap { shared, before: before.size, after: after.size }
 }
 
+pub fn overlap_of(before: Passage, after: Passage) -> Overlap {
+  Overlap.of(features_of(before), features_of(after))
+}
+
 // Goes from 0, for nothing in common, to 1, for the same words in the same order.
 pub fn Overlap.likeness(self) -> F64 { F64(2 * @shared) / F64(@before + @after) }
 
@@ -95,7 +99,7 @@ fn Index.candidates(self, features: [u64], near: Size) -> List<Size> {
   ranked.first_items(max_candidates).map(vote => vote.key)
 }
 
-fn best(links: [Link]) -> Link? { links.min_by(link => -link.overlap.likeness()) }
+pub fn best(links: [Link]) -> Link? { links.min_by(link => -link.overlap.likeness()) }
 
 // Links each earlier passage to the later one that it most resembles or is a part of, and each
 // later one likewise to an earlier. So a passage that was split or joined has several links.

@@ -9,6 +9,11 @@ pub const lamp = "Mara trimmed the lamp and waited."  // 6 words
 pub const boat = "By morning the boat was gone."      // 6 words
 pub const gulls = "Gulls walked the quay."            // 4 words
 
+// Each of these resembles the next.
+pub const no = "“No,” she said."
+pub const yes = "“Yes,” she said."
+pub const yes_then = "“Yes,” she then said."
+
 // A paragraph of 28 words, and a reworking of 27 that's too far from it to be taken for it.
 pub const out_late = "Her father's boat was still out beyond the reef. He had left before dawn "
   + "with the Keane boy and two dozen pots, promising to be home for tea."

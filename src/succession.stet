@@ -1,6 +1,6 @@
 // Decides which of the drafts that are missing from a save became which of its new paragraphs.
 import ./bags { unmatched }
-import ./likeness
+import ./likeness { Link }
 import ./lineage { Step, is_first_keystrokes }
 import ./prose { Passage }
 
@@ -67,6 +67,26 @@ fn Succession.add_repeats(edit self, missing: [Passage], left: Set<Passage>, rep
   }
 }
 
+// Leaves out each link whose resemblance comes mostly from the draft that was really edited.
+// Otherwise a cut "No." would seem to be joined to any edited paragraph that has that word.
+fn without_bystanders(links: [Link], missing: [Passage], typed: [Passage]) -> List<Link> {
+  sources = links.group_by(link => link.after)
+  var heirs = Map<Passage, Set<Size>>()
+  for link in links {
+    heirs.get_or_insert(missing[link.before], Set()).add(link.after)
+  }
+
+  links.filter(link => {
+    closest = likeness.best(sources[link.after]) else panic("this link is one of them")
+    (draft, edited) = (missing[link.before], missing[closest.before])
+
+    // If that wording became several paragraphs, this draft may be the true source of one.
+    if link.before == closest.before or heirs[edited].size > 1 { return true }
+    together = likeness.overlap_of(Passage.of("{edited.text} {draft.text}"), typed[link.after])
+    2 * (together.shared - closest.overlap.shared) >= link.overlap.shared
+  })
+}
+
 // A paragraph that left in this very save was probably edited, but one that was cut earlier is
 // replaced only if it's plainly back. `known` has all the drafts.
 pub fn find_succession(
@@ -77,7 +97,7 @@ pub fn find_succession(
 ) -> Succession {
   typed = newcomers.filter(newcomer => not known.has(newcomer))
   var found = Succession {}
-  for link in likeness.links(missing, typed) {
+  for link in without_bystanders(likeness.links(missing, typed), missing, typed) {
     step = Step { draft: link.before, wording: typed[link.after] }
     if left.has(missing[link.before]) {
       found.add_edit(step)
