@@ -1,3 +1,4 @@
+import ./bags
 import ./samples { boat, book, day_after, gulls, lamp, not_back, out_late, rain, slate }
 
 test "the day turns at 4 in the morning, local time" {
@@ -58,8 +59,19 @@ test "the rules hold for the files themselves, after any edits" (
   today.record(chapters_of(paragraphs))
   expect today.figures().tally == before.tally
 
+  cut = today.ledger.cut_paragraphs()
   paragraphs.insert(target, paragraph)
   today.record(chapters_of(paragraphs))
+
+  // The morning had "No." twice. If the other was changed and cut, the paste restores that.
+  given_up =
+    word_count(bags.unmatched(cut, today.ledger.cut_paragraphs() + [Passage.of(paragraph)]))
+  if given_up > 0 {
+    expect paragraph == "No." and today.ledger.drafts.count(draft => draft.text == "No.") == 2
+    expect 0 <= before.tally.fresh - today.figures().tally.fresh <= given_up
+    return
+  }
+
   expect today.figures().tally.fresh == before.tally.fresh
   _ = paragraphs.remove(if target <= source { source + 1 } else { source })
   today.record(chapters_of(paragraphs))

@@ -209,6 +209,13 @@ test "similar lines can still be joined" {
   expect tally_after(["No.|{no}", each("No. {no}", "{no} No.")]) == Tally {}
 }
 
+test "moving a line leaves the reworking that its changed twin was counted in" {
+  changed = "And {no}|Oh no. She ran off."
+  saves: [Str] = ["No.|{no}|No.", "No.|{no}|Oh no.", "No.|{changed}"]
+  expect tally_after(saves).reworked_out == 1
+  expect tally_after(saves + ["No.|{changed}|No.", "{changed}|No."]) == tally_after(saves)
+}
+
 fn jumble(choices: [u8]) -> List<Passage> {
   pieces: [Str] = [rain, slate, lamp, boat, "No.", "the", "Mara", "|", "|", "|"]
   book_of(choices.map(choice => pieces[choice % pieces.size]).join(" "))

@@ -29,14 +29,15 @@ pub spec fn growth(writing: Writing) -> Int {
 fn Writing.added(self) -> Size { word_count(@new_sentences) + @reworked_in + @repeated }
 
 // Says that it differs from `earlier` only as if drafts of `words` words had been given up. It has
-// no more fresh writing, reworking or copying, and at most that many added words fewer.
+// no more fresh writing, reworking or copying, and at most that many added words fewer. If none
+// were given up, only its trimming differs.
 pub fn Writing.only_takes_back(self, earlier: Writing, words: Size) -> Bool {
   word_count(@new_sentences) <= word_count(earlier.new_sentences)
     and @reworked_in <= earlier.reworked_in
     and @reworked_out <= earlier.reworked_out
     and @repeated + word_count(@borrowed) <= earlier.repeated + word_count(earlier.borrowed)
     and earlier.added() - @added() <= words
-    and (words > 0 or @borrowed == earlier.borrowed)
+    and (words > 0 or (@reworked_out == earlier.reworked_out and @borrowed == earlier.borrowed))
 }
 
 // A writer often types a shorter sentence than this, such as "He nodded.", a second time.
