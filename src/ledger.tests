@@ -201,6 +201,8 @@ test "a cut stays a cut when a similar line is edited, in that save or a later o
   expect tally_after(["{no}|{yes}", halfway, go])
     == Tally { reworked_in: 1, reworked_out: 1, cut: 3 }
   expect tally_after(["", "{no}|{yes}", halfway, go]) == Tally { fresh: 6, cut: 3 }
+  expect tally_after(["No.|{no}|{no}", "And {no}|{no} {lamp}"])
+    == Tally { fresh: 6, reworked_in: 1, cut: 1 }
   expect tally_after(["{yes}|{yes}", go]) == Tally { reworked_in: 1, reworked_out: 1, cut: 3 }
 }
 

@@ -70,7 +70,7 @@ fn Succession.add_repeats(edit self, missing: [Passage], left: Set<Passage>, rep
 // Leaves out each link whose resemblance comes mostly from the draft that was really edited.
 // Otherwise a cut "No." would seem to be joined to any edited paragraph that has that word.
 fn without_bystanders(links: [Link], missing: [Passage], typed: [Passage]) -> List<Link> {
-  sources = links.group_by(link => link.after)
+  (sources, equals) = (links.group_by(link => link.after), missing.group_by(draft => draft))
   var heirs = Map<Passage, Set<Size>>()
   for link in links {
     heirs.get_or_insert(missing[link.before], Set()).add(link.after)
@@ -80,8 +80,9 @@ fn without_bystanders(links: [Link], missing: [Passage], typed: [Passage]) -> Li
     closest = likeness.best(sources[link.after]) else panic("this link is one of them")
     (draft, edited) = (missing[link.before], missing[closest.before])
 
-    // If that wording became several paragraphs, this draft may be the true source of one.
-    if link.before == closest.before or heirs[edited].size > 1 { return true }
+    // If that wording has heirs to spare, this draft may be the true source of one.
+    needed = if draft == edited { 1 } else { equals[edited].size }
+    if link.before == closest.before or heirs[edited].size > needed { return true }
     together = likeness.overlap_of(Passage.of("{edited.text} {draft.text}"), typed[link.after])
     2 * (together.shared - closest.overlap.shared) >= link.overlap.shared
   })
