@@ -1,0 +1,63 @@
+// The promises leave resemblance to the tests, so these try them on paragraphs that are much alike.
+import ./day { Day }
+import ./samples { book, day_after, lamp, no, rain, slate, yes }
+
+type Typing = add_sentence(at: u8) | add_word(at: u8) | write(at: u8)
+type Way = at_once | cut_first | paste_first
+
+const alike: List<Text> = [rain, no, "No.", yes, slate, lamp, "There was no boat.", no, "No."]
+
+// `step` keeps the new words apart from all others.
+fn typed(take paragraphs: List<Text>, typing: Typing, step: Int) -> List<Text> {
+  size = paragraphs.size
+  match typing {
+    :add_sentence(at) => paragraphs[at % size].add(" Then{step} came{step} more{step}.")
+    :add_word(at) => paragraphs[at % size].insert(0, "And{step} ")
+    :write(at) => paragraphs.insert(at % size, "New{step} words{step} here{step}.")
+  }
+
+  paragraphs
+}
+
+fn save(edit today: Day, source: Str, others: [Text], target: Str) {
+  today.record(book("1:{source}/2:{others.join("|")}/3:{target}"))
+}
+
+test "a day with a move has the counts of one without it, whatever is typed meanwhile" (
+  which: u8,
+  way: Way,
+  typings: [List<Typing>; 4],
+) {
+  var others = alike
+  line = others.remove(which % others.size)
+  var still = day_after(["1:{line}/2:{others.join("|")}/3:"])
+  var moving = copy still
+  halfway: (Str, Str) = match way {
+    :at_once => (line, "")
+    :cut_first => ("", "")
+    :paste_first => (line, line)
+  }
+
+  places: [(Str, Str)] = [(line, ""), halfway, halfway, ("", line)]
+  pasted_at = if way is :paste_first { 1 } else { 3 }
+  for at, (source, target) in places {
+    for step, typing in typings[at].first_items(2) {
+      next = typed(others, typing, 2 * at + step)
+
+      // The next test has this case, which is an open question in NOTES.md.
+      edits_twin = next.count(text => text == line) < others.count(text => text == line)
+      if not (edits_twin and at >= pasted_at) { others = next }
+    }
+
+    save(edit still, line, others, "")
+    save(edit moving, source, others, target)
+  }
+
+  expect moving.figures() == day.Figures { ..still.figures(), moved: line.words().count() }
+}
+
+test "an edit of a line's twin, halfway through its move, is taken for an edit of the copy" {
+  (start, rest) = ("1:{no}/2:{no}/3:", "2:{no} He left./3:{no}")
+  today = day_after([start, each(start, start + no), "1:{no}/{rest}", "1:/{rest}"])
+  expect today.figures().tally == Tally { fresh: 5, cut: 3 }
+}
