@@ -15,9 +15,19 @@ pub spec fn is_remainder(rest: [Passage], these: [Passage], those: [Passage]) ->
   }
 }
 
+// The same in order, where it's the earliest of several equal passages that are canceled.
+pub spec fn remainder(these: [Passage], those: [Passage]) -> [Passage] {
+  claim is_remainder(result, these, those)
+
+  last = these.last() else return []
+  rest = remainder(these[..these.size - 1], those)
+  if these.count_of(last) > those.count_of(last) { rest + [last] } else { rest }
+}
+
 // Returns the passages in `these` that have no partner in `those`, in their order.
 pub fn unmatched(these: [Passage], those: [Passage]) -> List<Passage> {
   claim is_remainder(result, these, those)
+  claim result == remainder(these, those)
 
   var partners = Map<Passage, Int>()
   for at, passage in those {
@@ -28,7 +38,7 @@ pub fn unmatched(these: [Passage], those: [Passage]) -> List<Passage> {
 
   var rest = List<Passage>()
   for at, passage in these {
-    invariant is_remainder(rest, these[..at], those)
+    invariant rest == remainder(these[..at], those)
     invariant every other: Passage {
       (partners.get(other) else 0) == max(those.count_of(other) - these[..at].count_of(other), 0)
     }
@@ -54,6 +64,13 @@ pub proof fn remainders_balance(
   claim words_in(came) - words_in(gone) == words_in(after) - words_in(before)
 
   prove is_permutation(came + before, gone + after)
+}
+
+pub proof fn part_has_fewer_words(part: [Passage], whole: [Passage]) {
+  require is_part_of(part, whole)
+  claim 0 <= words_in(part) <= words_in(whole)
+
+  remainders_balance(part, whole, [], remainder(whole, part))
 }
 
 test "a repeated passage needs a partner for each time that it appears" {

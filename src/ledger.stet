@@ -2,13 +2,13 @@
 // draft of every paragraph, whether or not that's in the book just now. Cuts and copies are the
 // difference between those drafts and the book. So taking a paragraph out, putting it back and
 // moving it can't touch the count of writing, though putting back an earlier wording of it does.
-import ./bags { is_part_of, unmatched, words_in }
+import ./bags { is_part_of, is_remainder, remainder, unmatched, words_in }
 import ./likeness
 import ./lineage { Lineage, Step }
 import ./prose { Passage, word_count }
-import ./succession { Succession, find_succession, redraft }
+import ./succession { Succession, comes_back_as, find_succession, may_become, redraft, replaces }
 import ./track { form_of }
-import ./writing { Writing, growth }
+import ./writing { Writing, growth, takes_back }
 
 pub data Tally {
   fresh: Size = 0,
@@ -33,6 +33,8 @@ pub type Ledger {
   pub readonly writing: Writing,
   pub readonly memory: Memory,
 }
+  // The count of writing is never stale.
+  claim @writing == writing.compare(@morning, @drafts)
   claim growth(@writing) == words_in(@drafts) - words_in(@morning)
   claim every paragraph: Passage {
     if @book.count_of(paragraph) > 0 { @drafts.count_of(paragraph) > 0 }
@@ -42,7 +44,13 @@ pub fn Ledger.new(morning: [Passage]) -> Ledger {
   claim result.morning == morning and result.book == morning
 
   memory = Memory { lineage: Lineage.new() }
-  Ledger { morning, drafts: morning, book: morning, writing: Writing {}, memory }
+  Ledger {
+    morning,
+    drafts: morning,
+    book: morning,
+    writing: writing.compare(morning, morning),
+    memory,
+  }
 }
 
 // Returns none unless each paragraph of the book is among the drafts, as it is in any ledger.
@@ -79,6 +87,11 @@ pub fn Ledger.tally(self) -> Tally {
   }
 }
 
+// Says that a save brings a paragraph, and doesn't just put a cut one back.
+pub spec fn is_newcomer(ledger: Ledger, book: [Passage], paragraph: Passage) -> Bool {
+  book.count_of(paragraph) > max(ledger.drafts.count_of(paragraph), ledger.book.count_of(paragraph))
+}
+
 // Says that a save only cuts, restores and rearranges paragraphs.
 pub spec fn only_shuffles(ledger: Ledger, book: [Passage]) -> Bool {
   every paragraph: Passage {
@@ -103,6 +116,34 @@ pub spec fn puts_back(ledger: Ledger, book: [Passage], paragraph: Passage) -> Bo
     and not (is_part_of(ledger.book, book) and ledger.memory.last_removed.has(form_of(paragraph)))
 }
 
+// Says that `draft` was made from a paragraph with the wording `earlier`, or from a copy of one.
+pub spec fn descends(ledger: Ledger, earlier: Passage, draft: Passage) -> Bool {
+  opaque
+  ledger.memory.lineage.leads_to(earlier, draft)
+    or (ledger.writing.borrowed.has(earlier) and likeness.overlap_of(draft, earlier).is_near_copy())
+}
+
+// Says that a save brings something that could be taken for a new form of `draft`: an edit of it,
+// its return in other words, or an earlier wording.
+pub spec fn may_replace(ledger: Ledger, book: [Passage], draft: Passage) -> Bool {
+  has_left = book.count_of(draft) < ledger.book.count_of(draft)
+  any wording: Passage {
+    is_typed = ledger.drafts.count_of(wording) == 0
+    book.count_of(wording) > ledger.book.count_of(wording)
+      and ((has_left and is_newcomer(ledger, book, wording) and may_become(draft, wording))
+        or (is_typed and comes_back_as(draft, wording))
+        or ((is_typed or puts_back(ledger, book, wording)) and descends(ledger, wording, draft)))
+  }
+}
+
+// Says that a save's extra copy of a paragraph could be taken for an edit of one that left in that
+// save, or for its twin put back.
+pub spec fn may_repeat(ledger: Ledger, book: [Passage], paragraph: Passage) -> Bool {
+  puts_back(ledger, book, paragraph) or any other: Passage {
+    book.count_of(other) < ledger.book.count_of(other) and may_become(other, paragraph)
+  }
+}
+
 // How a save differs from the day so far. It doesn't say where any paragraph is.
 pub data Change {
   left: List<Passage>,       // These were in the book until this save.
@@ -113,18 +154,44 @@ pub data Change {
 
 // An arrival that equals a draft is ordinarily a copy or a move.
 fn Ledger.twins_among(self, arrivals: [Passage], left: [Passage]) -> List<Passage> {
+  claim every twin in result {
+    on_list = @cut_paragraphs().count_of(twin)
+    arrivals.count_of(twin) > on_list
+      and @morning.count_of(twin) > @book.count_of(twin) + on_list
+      and not (left.is_empty() and @memory.last_removed.has(form_of(twin)))
+  }
+
   known = Set.of(@drafts)
   if not arrivals.any(arrival => known.has(arrival)) { return [] }
   cut = @cut_paragraphs()
-  changed = Set.of(unmatched(@morning, @book + cut))
-  unmatched(arrivals, cut).filter(arrival => {
+  (lacking, extra) = (unmatched(@morning, @book + cut), unmatched(arrivals, cut))
+  changed = Set.of(lacking)
+  prove every twin in changed { lacking.count_of(twin) > 0 }
+  prove every twin in changed {
+    @morning.count_of(twin) > @book.count_of(twin) + cut.count_of(twin)
+  }
+
+  prove every twin in extra {
+    extra.count_of(twin) > 0 and arrivals.count_of(twin) > cut.count_of(twin)
+  }
+
+  extra.filter(arrival => {
     finishes_move = left.is_empty() and @memory.last_removed.has(form_of(arrival))
     known.has(arrival) and changed.has(arrival) and not finishes_move
   })
 }
 
 pub fn Ledger.change_to(self, book: [Passage]) -> Change {
+  claim is_remainder(result.left, @book, book) and is_remainder(result.missing, @drafts, book)
+  claim every paragraph: Passage {
+    had = max(@drafts.count_of(paragraph), @book.count_of(paragraph))
+    result.newcomers.count_of(paragraph) == max(book.count_of(paragraph) - had, 0)
+  }
+
+  claim every twin in result.twins { puts_back(self, book, twin) }
+
   (left, arrivals) = (unmatched(@book, book), unmatched(book, @book))
+  prove if left.size > 0 { left.count_of(left[0]) > 0 and not is_part_of(@book, book) }
   Change {
     left,
     missing: unmatched(@drafts, book),
@@ -134,9 +201,15 @@ pub fn Ledger.change_to(self, book: [Passage]) -> Change {
 }
 
 // A reworked copy replaced no draft, so it has no lineage. Returns a step from each missing one to
-// its original, if that's among `returns`.
-fn Ledger.copies_given_up(self, missing: [Passage], returns: [Passage]) -> List<Step> {
-  originals = Set.of(returns).intersection(Set.of(@writing.borrowed)).keys()
+// its original, if that's among `restored`.
+fn Ledger.copies_given_up(self, missing: [Passage], restored: [Passage]) -> List<Step> {
+  claim every step in result {
+    step.draft < missing.size
+      and restored.has(step.wording)
+      and descends(self, step.wording, missing[step.draft])
+  }
+
+  originals = Set.of(restored).intersection(Set.of(@writing.borrowed)).keys()
   likeness.links(missing, originals)
     .filter(link => link.overlap.is_near_copy())
     .map(link => Step { draft: link.before, wording: originals[link.after] })
@@ -145,18 +218,85 @@ fn Ledger.copies_given_up(self, missing: [Passage], returns: [Passage]) -> List<
 // One way of counting a save.
 pub data Count { drafts: List<Passage>, writing: Writing, lineage: Lineage }
 
-// Counts the edits that were `found`, and takes `returns` for earlier wordings that are back.
-fn Ledger.recount(self, change: Change, take found: Succession, returns: [Passage]) -> Count {
+// Says that only missing drafts are dropped, that only newcomers are added, and that each one that
+// was typed is.
+pub spec fn Ledger.is_count_of(self, count: Count, change: Change) -> Bool {
+  count.writing == writing.compare(@morning, count.drafts)
+    and growth(count.writing) == words_in(count.drafts) - words_in(@morning)
+    and every draft: Passage {
+      (had, has) = (@drafts.count_of(draft), count.drafts.count_of(draft))
+      had - change.missing.count_of(draft) <= has <= had + change.newcomers.count_of(draft)
+        and (had > 0 or has == change.newcomers.count_of(draft))
+    }
+}
+
+// Counts the edits that were `found`, and takes `restored` for earlier wordings that are back.
+fn Ledger.recount(self, change: Change, take found: Succession, restored: [Passage]) -> Count {
+  proved require is_part_of(change.missing, @drafts)
+  claim @is_count_of(result, change)
+  claim every draft: Passage {
+    if result.drafts.count_of(draft) < @drafts.count_of(draft) {
+      replaces(old found.steps, change.missing, draft)
+        or any wording in restored { descends(self, wording, draft) }
+    }
+  }
+
+  claim every draft: Passage {
+    if result.drafts.count_of(draft) > @drafts.count_of(draft) > 0 {
+      (old found.edited).has(draft) or restored.has(draft)
+    }
+  }
+
   missing = change.missing
   var lineage = @memory.lineage
-  found.steps.extend(lineage.revert(missing, returns) + @copies_given_up(missing, returns))
-  found.edited.extend(returns)
+  undone = lineage.revert(missing, restored) + @copies_given_up(missing, restored)
+  prove every step in undone {
+    step.draft < missing.size
+      and restored.has(step.wording)
+      and descends(self, step.wording, missing[step.draft])
+  }
+
+  found.steps.extend(undone)
+  prove every step in found.steps { (old found.steps).has(step) or undone.has(step) }
+  found.edited.extend(restored)
   drafts = redraft(@drafts, missing, change.newcomers, found)
   lineage.follow(missing, found.steps, @morning, drafts)
   Count { drafts, writing: writing.compare(@morning, drafts), lineage }
 }
 
+// Says that a change has a new wording, or a newcomer in the place of a paragraph that left.
+pub spec fn Ledger.is_edited_by(self, change: Change) -> Bool {
+  any newcomer in change.newcomers { @drafts.count_of(newcomer) == 0 or change.left.size > 0 }
+}
+
 pub fn Ledger.count_after(self, change: Change) -> Count {
+  proved require is_part_of(change.missing, @drafts)
+  claim @is_count_of(result, change)
+  claim every draft: Passage {
+    if result.drafts.count_of(draft) < @drafts.count_of(draft) {
+      (any twin in change.twins { descends(self, twin, draft) })
+        or any wording in change.newcomers {
+          (change.left.has(draft) and may_become(draft, wording))
+            or (@drafts.count_of(wording) == 0
+              and (comes_back_as(draft, wording) or descends(self, wording, draft)))
+        }
+    }
+  }
+
+  claim every draft: Passage {
+    if result.drafts.count_of(draft) > @drafts.count_of(draft) > 0 {
+      change.twins.has(draft) or any other in change.left { may_become(other, draft) }
+    }
+  }
+
+  claim if not @is_edited_by(change) {
+    takes_back(result.writing, @writing, words_in(remainder(@drafts, result.drafts)))
+  }
+
+  claim if not @is_edited_by(change) and change.twins.size == 0 {
+    result == Count { drafts: @drafts, writing: @writing, lineage: @memory.lineage }
+  }
+
   known = Set.of(@drafts)
   typed = change.newcomers.filter(newcomer => not known.has(newcomer))
   is_edit = not typed.is_empty() or not (change.newcomers.is_empty() or change.left.is_empty())
@@ -176,18 +316,51 @@ pub fn Ledger.count_after(self, change: Change) -> Count {
   if restoring.writing.only_takes_back(plain.writing, given_up) { restoring } else { plain }
 }
 
+fn forms_in_both(these: [Passage], those: [Passage]) -> Set<u64> {
+  claim every passage: Passage {
+    if these.count_of(passage) > 0 and those.has(passage) { result.has(form_of(passage)) }
+  }
+
+  others = Set.of(those)
+  var forms = Set<u64>()
+  for passage in these {
+    if others.has(passage) { forms.add(form_of(passage)) }
+  }
+
+  forms
+}
+
 // Takes in the book as it stands after a save.
 pub fn Ledger.record(edit self, book: [Passage]) {
   claim @book == book and @morning == old @morning
+
+  // Whatever else a save does, a paragraph keeps its draft unless it's out of the book and
+  // something may have replaced it. It gets another only if it's typed, or may have been.
+  claim every paragraph: Passage {
+    (had, has) = ((old @drafts).count_of(paragraph), @drafts.count_of(paragraph))
+    min(had, book.count_of(paragraph)) <= has <= max(had, book.count_of(paragraph))
+      and (had > 0 or has == book.count_of(paragraph))
+  }
+
+  claim every paragraph: Passage {
+    if @drafts.count_of(paragraph) < (old @drafts).count_of(paragraph) {
+      may_replace(old self, book, paragraph)
+    }
+  }
+
+  claim every paragraph: Passage {
+    if @drafts.count_of(paragraph) > (old @drafts).count_of(paragraph) > 0 {
+      is_newcomer(old self, book, paragraph) and may_repeat(old self, book, paragraph)
+    }
+  }
+
   claim if only_shuffles(old self, book) or only_pastes(old self, book) {
-    words_in(@writing.new_sentences) <= words_in(old @writing.new_sentences)
-      and @writing.reworked_in <= old @writing.reworked_in
-      and @writing.reworked_out <= old @writing.reworked_out
+    takes_back(@writing, old @writing, words_in(remainder(old @drafts, @drafts)))
   }
 
   claim if (only_shuffles(old self, book) or only_pastes(old self, book))
       and every paragraph: Passage { not puts_back(old self, book, paragraph) } {
-    @drafts == old @drafts and @writing == old @writing
+    @drafts == old @drafts and @writing == old @writing and @memory.lineage == old @memory.lineage
   }
 
   claim every paragraph: Passage {
@@ -198,11 +371,25 @@ pub fn Ledger.record(edit self, book: [Passage]) {
   }
 
   change = @change_to(book)
-  Count { drafts, writing: counted, lineage } = take @count_after(change)
-  if not change.left.is_empty() {
-    copies = Set.of(@copies()).intersection(Set.of(change.left))
-    @memory.last_removed = Set.of(copies.map(paragraph => form_of(paragraph)))
+
+  // A newcomer, or a paragraph that left, shows that the save did more than shuffle or paste.
+  prove if change.left.size > 0 {
+    change.left.count_of(change.left[0]) > 0 and not is_part_of(@book, book)
   }
 
+  prove every newcomer in change.newcomers {
+    change.newcomers.count_of(newcomer) > 0 and is_newcomer(self, book, newcomer)
+  }
+
+  prove every other in change.left {
+    change.left.count_of(other) > 0 and book.count_of(other) < @book.count_of(other)
+  }
+
+  prove if @is_edited_by(change) {
+    not only_shuffles(self, book) and not only_pastes(self, book)
+  }
+
+  Count { drafts, writing: counted, lineage } = take @count_after(change)
+  if not change.left.is_empty() { @memory.last_removed = forms_in_both(change.left, @copies()) }
   (@drafts, @writing, @memory.lineage, @book) = (drafts, counted, lineage, book)
 }

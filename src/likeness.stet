@@ -37,8 +37,13 @@ fn Overlap.of(before: [u64], after: [u64]) -> Overlap {
   Overlap { shared, before: before.size, after: after.size }
 }
 
-pub fn overlap_of(before: Passage, after: Passage) -> Overlap {
+pub spec fn overlap_of(before: Passage, after: Passage) -> Overlap {
   Overlap.of(features_of(before), features_of(after))
+}
+
+// Returns how many of a passage's features are in two earlier ones together.
+pub fn shared_with_both(first: Passage, second: Passage, after: Passage) -> Size {
+  Overlap.of((features_of(first) + features_of(second)).sorted(), features_of(after)).shared
 }
 
 // Goes from 0, for nothing in common, to 1, for the same words in the same order.
@@ -55,8 +60,20 @@ pub fn Overlap.is_return(self) -> Bool { @likeness() >= 0.6 or (@covers(@before)
 // Says that the two are too long and too much alike for one to have been written afresh.
 pub fn Overlap.is_near_copy(self) -> Bool { @likeness() >= 0.7 and @shared >= 11 }
 
+// Says that two passages are alike, or that one is mostly a part of the other.
+pub fn Overlap.is_resemblance(self) -> Bool {
+  @is_similar() or @covers(@before) or @covers(max(@after, 3))
+}
+
 // The positions of an earlier passage and a later one that resembles it.
 pub data Link { before: Size, after: Size, overlap: Overlap }
+
+pub spec fn is_link(link: Link, before: [Passage], after: [Passage]) -> Bool {
+  link.before < before.size
+    and link.after < after.size
+    and link.overlap == overlap_of(before[link.before], after[link.after])
+    and link.overlap.is_resemblance()
+}
 
 // These bound the search for one passage's partner. Without them, a name that's replaced throughout
 // the book would have every paragraph compared with every other.
@@ -104,6 +121,8 @@ pub fn best(links: [Link]) -> Link? { links.min_by(link => -link.overlap.likenes
 // Links each earlier passage to the later one that it most resembles or is a part of, and each
 // later one likewise to an earlier. So a passage that was split or joined has several links.
 pub fn links(before: [Passage], after: [Passage]) -> List<Link> {
+  claim every link in result { is_link(link, before, after) }
+
   if before.is_empty() or after.is_empty() { return [] }
   earlier = before.map(passage => features_of(passage))
   later = after.map(passage => features_of(passage))
@@ -111,6 +130,8 @@ pub fn links(before: [Passage], after: [Passage]) -> List<Link> {
 
   var found = List<Link>()
   for from, features in earlier {
+    invariant every link in found { is_link(link, before, after) }
+
     options = later_index.candidates(features, from)
       .map(to => Link { before: from, after: to, overlap: Overlap.of(features, later[to]) })
       .filter(link => link.overlap.is_similar() or link.overlap.covers(link.overlap.before))
@@ -119,6 +140,8 @@ pub fn links(before: [Passage], after: [Passage]) -> List<Link> {
 
   // A new line of one word is no sign that a long passage with that word in it has survived.
   for to, features in later {
+    invariant every link in found { is_link(link, before, after) }
+
     options = earlier_index.candidates(features, to)
       .map(from => Link { before: from, after: to, overlap: Overlap.of(earlier[from], features) })
       .filter(link => link.overlap.is_similar() or link.overlap.covers(max(link.overlap.after, 3)))

@@ -15,6 +15,13 @@ pub type Lineage { ancestors: List<Ancestor> }
 
 pub Lineage is Bytes
 
+// Says that a draft with the wording `earlier` has become `later`.
+pub spec fn Lineage.leads_to(self, earlier: Passage, later: Passage) -> Bool {
+  any ancestor in @ancestors {
+    ancestor.form == form_of(earlier) and ancestor.heirs.has(form_of(later))
+  }
+}
+
 pub fn Lineage.new() -> Lineage { Lineage { ancestors: [] } }
 
 // Returns what these tracks know of what the morning's wordings have become.
@@ -33,28 +40,72 @@ pub fn is_first_keystrokes(before: Passage, after: Passage) -> Bool {
   before.words <= 4 and after.text.starts_with(before.text)
 }
 
-fn positions_by_form(passages: [Passage]) -> Map<u64, List<Size>> {
-  var positions = Map<u64, List<Size>>()
-  for at, passage in passages { positions.get_or_insert(form_of(passage), []).push(at) }
+type Positions = Map<u64, List<Size>>
+
+spec fn points_into(positions: Positions, passages: [Passage]) -> Bool {
+  every form, found in positions {
+    every at in found { at < passages.size and form_of(passages[at]) == form }
+  }
+}
+
+fn positions_by_form(passages: [Passage]) -> Positions {
+  claim points_into(result, passages)
+
+  var positions: Positions = Map()
+  for at, passage in passages {
+    invariant points_into(positions, passages)
+
+    positions.get_or_insert(form_of(passage), []).push(at)
+  }
+
   positions
+}
+
+// Returns the position of one missing draft for each of these heirs that's `gone`.
+fn take_heirs(edit gone: Positions, heirs: [u64], missing: ProofOnly<List<Passage>>) -> List<Size> {
+  proved require points_into(gone, missing)
+  claim points_into(gone, missing)
+  claim every at in result { at < missing.size and heirs.has(form_of(missing[at])) }
+
+  var taken = List<Size>()
+  for heir in heirs {
+    invariant points_into(gone, missing)
+    invariant every at in taken { at < missing.size and heirs.has(form_of(missing[at])) }
+
+    edit equals = gone.get(heir) else continue
+    taken.push(equals[equals.size - 1])
+
+    // Paragraphs that were joined share their heir, so the last of its equals stays on offer.
+    if equals.size > 1 { _ = equals.pop() }
+  }
+
+  taken
+}
+
+spec fn Lineage.goes_back(self, step: Step, missing: [Passage], wordings: [Passage]) -> Bool {
+  step.draft < missing.size
+    and wordings.has(step.wording)
+    and @leads_to(step.wording, missing[step.draft])
 }
 
 // Returns a step from each missing draft back to any of these wordings that it once had, and
 // forgets that descent.
 pub fn Lineage.revert(edit self, missing: [Passage], wordings: [Passage]) -> List<Step> {
+  claim every step in result { (old self).goes_back(step, missing, wordings) }
+
   var gone = positions_by_form(missing), back = positions_by_form(wordings), steps = List<Step>()
-  for edit ancestor in reverse @ancestors {
+  for at in reverse 0..@ancestors.size {
+    invariant points_into(gone, missing) and points_into(back, wordings)
+    invariant @ancestors.size == old @ancestors.size
+    invariant every i in 0..at { @ancestors[i] == (old @ancestors)[i] }
+    invariant every step in steps { (old self).goes_back(step, missing, wordings) }
+
+    edit ancestor = @ancestors[at]
     edit unclaimed = back.get(ancestor.form) else continue
     if not ancestor.heirs.any(heir => gone.has(heir)) { continue }
     wording = wordings[unclaimed.pop() else continue]
-    for heir in ancestor.heirs {
-      edit equals = gone.get(heir) else continue
-      steps.push(Step { draft: equals[equals.size - 1], wording })
-
-      // Paragraphs that were joined share their heir, so the last of its equals stays on offer.
-      if equals.size > 1 { _ = equals.pop() }
-    }
-
+    drafts = take_heirs(edit gone, ancestor.heirs, proof_only(missing))
+    steps.append(drafts.map(draft => Step { draft, wording }))
     ancestor.heirs.retain(heir => not gone.has(heir))
   }
 

@@ -42,6 +42,16 @@ pub fn cut_and_paste(take day: Ledger, shorter: [Passage], moved: [Passage]) -> 
   start = day
   day.record(shorter)
   between = day.tally()
+
+  // Each paragraph that left is on the list of cuts, or else it was a copy.
+  (cut, copies) = (day.cut_paragraphs(), start.copies())
+  prove day.drafts == start.drafts and day.writing == start.writing and is_part_of(shorter, moved)
+  prove every paragraph: Passage { not puts_back(day, moved, paragraph) } by {
+    prove copies.count_of(paragraph) > 0
+      or shorter.count_of(paragraph) + cut.count_of(paragraph) >= moved.count_of(paragraph)
+    count_of_positive(copies, paragraph)
+  }
+
   day.record(moved)
   (before, after) = compare_tallies(start, day, [])
   proof_only(has_same_writing(between, before) and after == before)

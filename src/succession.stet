@@ -1,5 +1,5 @@
 // Decides which of the drafts that are missing from a save became which of its new paragraphs.
-import ./bags { unmatched }
+import ./bags { is_part_of, remainder, unmatched }
 import ./likeness { Link }
 import ./lineage { Step, is_first_keystrokes }
 import ./prose { Passage }
@@ -13,9 +13,48 @@ fn is_remnant(before: Passage, after: Passage) -> Bool {
 // The missing drafts that have a new form, and the newcomers that were edited from one just now.
 pub data Succession { steps: Set<Step> = Set(), edited: Set<Passage> = Set() }
 
-fn Succession.add_edit(edit self, take step: Step) {
-  @edited.add(step.wording)
-  @steps.add(step)
+// Says that `wording` is enough like `draft` that it could be taken for an edit of it.
+pub spec fn may_become(draft: Passage, wording: Passage) -> Bool {
+  opaque
+  likeness.overlap_of(draft, wording).is_resemblance()
+    or is_first_keystrokes(draft, wording)
+    or is_remnant(draft, wording)
+    or (wording.words == 1 and draft.text.contains(wording.text))
+}
+
+// Says that a paragraph that was cut earlier is plainly back, as `wording` or inside it.
+pub spec fn comes_back_as(draft: Passage, wording: Passage) -> Bool {
+  likeness.overlap_of(draft, wording).is_return()
+}
+
+// Says that a step leads from a draft that has just left to one of `wordings` that's like it.
+pub spec fn is_edit(
+  step: Step,
+  missing: [Passage],
+  left: Set<Passage>,
+  wordings: [Passage],
+) -> Bool {
+  step.draft < missing.size
+    and wordings.has(step.wording)
+    and left.has(missing[step.draft])
+    and may_become(missing[step.draft], step.wording)
+}
+
+// Says that it leads from an earlier cut to one of `wordings` in which that's plainly back.
+pub spec fn is_return(step: Step, missing: [Passage], wordings: [Passage]) -> Bool {
+  step.draft < missing.size
+    and wordings.has(step.wording)
+    and comes_back_as(missing[step.draft], step.wording)
+}
+
+fn Succession.add_edits(edit self, steps: [Step]) {
+  claim every step in @steps { (old @steps).has(step) or steps.has(step) }
+  claim every wording in @edited {
+    (old @edited).has(wording) or any step in steps { step.wording == wording }
+  }
+
+  @edited.extend(steps.map(step => step.wording))
+  @steps.extend(steps)
 }
 
 // Returns how many words each draft that has a new form has become.
@@ -25,13 +64,18 @@ fn Succession.words_carried(self) -> Map<Size, Size> {
   carried
 }
 
-// Adds the edits to or from a paragraph that's too short to resemble anything: a word that was
+// Returns the edits to or from a paragraph that's too short to resemble anything: a word that was
 // split off, the first keystrokes, or a remnant.
-fn Succession.add_scraps(edit self, missing: [Passage], left: Set<Passage>, typed: [Passage]) {
+fn Succession.scraps(self, missing: [Passage], left: Set<Passage>, typed: [Passage]) -> List<Step> {
+  claim every step in result { is_edit(step, missing, left, typed) }
+
   words_carried = @words_carried()
   strays = typed.filter(newcomer => not @edited.has(newcomer))
   lone_words = strays.filter(stray => stray.words == 1)
+  var steps = List<Step>()
   for at, draft in missing {
+    invariant every step in steps { is_edit(step, missing, left, typed) }
+
     if not left.has(draft) { continue }
     wordings: List<Passage> = if words_carried.get(at) is some(carried) {
       lone_words.filter(word => carried < draft.words and draft.text.contains(word.text))
@@ -41,35 +85,47 @@ fn Succession.add_scraps(edit self, missing: [Passage], left: Set<Passage>, type
       strays.filter(stray => is_remnant(draft, stray))
     }
 
-    for wording in wordings { @add_edit(Step { draft: at, wording }) }
+    prove every wording in wordings { typed.has(wording) and may_become(draft, wording) }
+    steps.append(wordings.map(wording => Step { draft: at, wording }))
   }
+
+  steps
 }
 
-// Adds the edits that made a paragraph equal another. Such a repeat may also be half of a move, so
-// it's an edit only of a draft that has just left, and that became nothing else or was split.
-fn Succession.add_repeats(edit self, missing: [Passage], left: Set<Passage>, repeats: [Passage]) {
+// Returns the edits that made a paragraph equal another. Such a repeat may also be half of a move,
+// so it's an edit only of a draft that has just left, and that became nothing else or was split.
+fn Succession.edits_into(
+  self,
+  missing: [Passage],
+  left: Set<Passage>,
+  repeats: [Passage],
+) -> List<Step> {
+  claim every step in result { is_edit(step, missing, left, repeats) }
+
   var steps = likeness.links(missing, repeats)
+    .filter(link => left.has(missing[link.before]))
     .map(link => Step { draft: link.before, wording: repeats[link.after] })
   for at, draft in missing {
+    invariant every step in steps { is_edit(step, missing, left, repeats) }
+
+    if not left.has(draft) { continue }
     wording = repeats.first_where(next => is_first_keystrokes(draft, next)) else continue
     steps.push(Step { draft: at, wording })
   }
 
   words_carried = @words_carried()
-  for step in steps {
+  steps.filter(step => {
+    carried = words_carried.get(step.draft) else return true
     draft = missing[step.draft]
-    if words_carried.get(step.draft) is some(carried) {
-      has_room = carried + step.wording.words <= draft.words
-      if not has_room or not draft.text.contains(step.wording.text) { continue }
-    }
-
-    if left.has(draft) { @add_edit(step) }
-  }
+    carried + step.wording.words <= draft.words and draft.text.contains(step.wording.text)
+  })
 }
 
 // Leaves out each link whose resemblance comes mostly from the draft that was really edited.
 // Otherwise a cut "No." would seem to be joined to any edited paragraph that has that word.
 fn without_bystanders(links: [Link], missing: [Passage], typed: [Passage]) -> List<Link> {
+  claim every link in result { links.has(link) }
+
   (sources, equals) = (links.group_by(link => link.after), missing.group_by(draft => draft))
   var heirs = Map<Passage, Set<Size>>()
   for link in links {
@@ -83,33 +139,94 @@ fn without_bystanders(links: [Link], missing: [Passage], typed: [Passage]) -> Li
     // If that wording has heirs to spare, this draft may be the true source of one.
     needed = if draft == edited { 1 } else { equals[edited].size }
     if link.before == closest.before or heirs[edited].size > needed { return true }
-    together = likeness.overlap_of(Passage.of("{edited.text} {draft.text}"), typed[link.after])
-    2 * (together.shared - closest.overlap.shared) >= link.overlap.shared
+    together = likeness.shared_with_both(edited, draft, typed[link.after])
+    2 * (together - closest.overlap.shared) >= link.overlap.shared
   })
 }
 
 // A paragraph that left in this very save was probably edited, but one that was cut earlier is
-// replaced only if it's plainly back. `known` has all the drafts.
+// replaced only if it's plainly back.
+fn resemblances(missing: [Passage], left: Set<Passage>, typed: [Passage]) -> List<Step> {
+  claim every step in result {
+    is_edit(step, missing, left, typed)
+      or (is_return(step, missing, typed) and not left.has(missing[step.draft]))
+  }
+
+  var steps = List<Step>()
+  for link in without_bystanders(likeness.links(missing, typed), missing, typed) {
+    invariant every step in steps {
+      is_edit(step, missing, left, typed)
+        or (is_return(step, missing, typed) and not left.has(missing[step.draft]))
+    }
+
+    prove likeness.is_link(link, missing, typed)
+    if left.has(missing[link.before]) or link.overlap.is_return() {
+      steps.push(Step { draft: link.before, wording: typed[link.after] })
+    }
+  }
+
+  steps
+}
+
+pub spec fn is_edited_from(wording: Passage, left: Set<Passage>) -> Bool {
+  any draft in left { may_become(draft, wording) }
+}
+
+// `known` has all the drafts.
 pub fn find_succession(
   missing: [Passage],
   left: Set<Passage>,
   newcomers: [Passage],
   known: Set<Passage>,
 ) -> Succession {
-  typed = newcomers.filter(newcomer => not known.has(newcomer))
-  var found = Succession {}
-  for link in without_bystanders(likeness.links(missing, typed), missing, typed) {
-    step = Step { draft: link.before, wording: typed[link.after] }
-    if left.has(missing[link.before]) {
-      found.add_edit(step)
-    } else if link.overlap.is_return() {
-      found.steps.add(step)
-    }
+  claim every step in result.steps {
+    is_edit(step, missing, left, newcomers)
+      or (is_return(step, missing, newcomers) and not known.has(step.wording))
   }
 
-  found.add_scraps(missing, left, typed)
-  found.add_repeats(missing, left, newcomers.filter(newcomer => known.has(newcomer)))
+  claim every wording in result.edited { is_edited_from(wording, left) }
+
+  typed = newcomers.filter(newcomer => not known.has(newcomer))
+  repeats = newcomers.filter(newcomer => known.has(newcomer))
+  steps = resemblances(missing, left, typed)
+  var found = Succession { steps: Set.of(steps) }
+  edits = steps.filter(step => left.has(missing[step.draft]))
+  prove every step in edits { is_edit(step, missing, left, typed) }
+  found.add_edits(edits)
+  scraps = found.scraps(missing, left, typed)
+  found.add_edits(scraps)
+  others = found.edits_into(missing, left, repeats)
+  found.add_edits(others)
+  prove every step in edits + scraps + others { is_edited_from(step.wording, left) } by {
+    prove is_edit(step, missing, left, typed) or is_edit(step, missing, left, repeats)
+  }
+
+  prove every step in found.steps { steps.has(step) or scraps.has(step) or others.has(step) }
   found
+}
+
+// Says that one of the steps leads from this draft.
+pub spec fn replaces(steps: Set<Step>, missing: [Passage], draft: Passage) -> Bool {
+  any step in steps { missing.get(step.draft) == draft }
+}
+
+fn replaced_by(steps: Set<Step>, missing: [Passage]) -> List<Passage> {
+  claim is_part_of(result, missing)
+  claim every draft: Passage { result.has(draft) == replaces(steps, missing, draft) }
+
+  positions = Set.of(steps.map(step => step.draft))
+  var replaced = List<Passage>()
+  for at, draft in missing {
+    invariant is_part_of(replaced, missing[..at])
+    invariant every other in replaced { replaces(steps, missing, other) }
+    invariant every step in steps {
+      if step.draft < at { replaced.has(missing[step.draft]) }
+    }
+
+    if positions.has(at) { replaced.push(draft) }
+  }
+
+  replaced
 }
 
 // Returns the drafts with each new wording in place of its earlier form. A newcomer that equals
@@ -121,16 +238,19 @@ pub fn redraft(
   newcomers: [Passage],
   succession: Succession,
 ) -> List<Passage> {
+  proved require is_part_of(missing, drafts)
   claim every paragraph: Passage {
-    if drafts.count_of(paragraph) > missing.count_of(paragraph)
-        or (drafts.count_of(paragraph) == 0 and newcomers.count_of(paragraph) > 0) {
-      result.count_of(paragraph) > 0
-    }
+    had = drafts.count_of(paragraph)
+    is_wording = had == 0 or succession.edited.has(paragraph)
+    dropped = had
+      + (if is_wording { newcomers.count_of(paragraph) } else { 0 })
+      - result.count_of(paragraph)
+    0 <= dropped <= missing.count_of(paragraph)
+      and (dropped > 0) == replaces(succession.steps, missing, paragraph)
   }
 
-  replaced = Set.of(succession.steps.map(step => step.draft)).map(at => missing[at])
   known = Set.of(drafts)
   wordings =
     newcomers.filter(newcomer => not known.has(newcomer) or succession.edited.has(newcomer))
-  unmatched(drafts, replaced) + wordings
+  unmatched(drafts, replaced_by(succession.steps, missing)) + wordings
 }

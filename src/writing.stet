@@ -26,12 +26,27 @@ pub spec fn growth(writing: Writing) -> Int {
     - writing.trimmed
 }
 
+// Says that `later` differs from `earlier` only as if drafts of `words` words had been given up. It
+// has no more fresh writing, reworking or copying, and at most that many added words fewer. If none
+// were given up, only its trimming differs.
+pub spec fn takes_back(later: Writing, earlier: Writing, words: Int) -> Bool {
+  less_fresh = words_in(earlier.new_sentences) - words_in(later.new_sentences)
+  less_in = earlier.reworked_in - later.reworked_in
+  less_repeated = earlier.repeated - later.repeated
+  less_fresh >= 0
+    and less_in >= 0
+    and later.reworked_out <= earlier.reworked_out
+    and words_in(later.borrowed) <= words_in(earlier.borrowed) + less_repeated
+    and less_fresh + less_in + less_repeated <= words
+    and (words > 0
+      or (later.reworked_out == earlier.reworked_out and later.borrowed == earlier.borrowed))
+}
+
 fn Writing.added(self) -> Size { word_count(@new_sentences) + @reworked_in + @repeated }
 
-// Says that it differs from `earlier` only as if drafts of `words` words had been given up. It has
-// no more fresh writing, reworking or copying, and at most that many added words fewer. If none
-// were given up, only its trimming differs.
 pub fn Writing.only_takes_back(self, earlier: Writing, words: Size) -> Bool {
+  claim result == takes_back(self, earlier, words)
+
   word_count(@new_sentences) <= word_count(earlier.new_sentences)
     and @reworked_in <= earlier.reworked_in
     and @reworked_out <= earlier.reworked_out
@@ -131,6 +146,7 @@ pub fn compare(morning: [Passage], drafts: [Passage]) -> Writing {
 
   (gone, came) = (unmatched(morning, drafts), unmatched(drafts, morning))
   proof bags.remainders_balance(morning, drafts, gone, came)
+  if gone.is_empty() and came.is_empty() { return Writing {} }
   borrowed = originals_of_copies(morning, gone, came)
   Sorting { new_sentences, repeated, trimmed, kept } =
     take sort_sentences(morning, gone + borrowed, came)
