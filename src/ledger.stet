@@ -21,6 +21,9 @@ pub data Tally {
 pub fn Tally.gained(self) -> Size { @fresh + @reworked_in + @copied }
 pub fn Tally.lost(self) -> Size { @cut + @reworked_out }
 
+// Words gained minus words lost, even if one of those is too large to hold.
+pub spec fn Tally.net(self) -> Int { @fresh + @reworked_in + @copied - @cut - @reworked_out }
+
 // What tells an earlier wording that's put back from a new paragraph or a moved one. `last_removed`
 // has the forms of the copies among the paragraphs that left the book most recently, since deleting
 // a copy doesn't put it on the list of cuts.
@@ -65,16 +68,23 @@ pub fn Ledger.resume(
   Ledger { morning, drafts, book, writing: writing.compare(morning, drafts), memory }
 }
 
+pub spec fn Ledger.times_cut(self, paragraph: Passage) -> Int {
+  in_use = @book.count_of(paragraph) + @writing.borrowed.count_of(paragraph)
+  max(@drafts.count_of(paragraph) - in_use, 0)
+}
+
 // Returns the paragraphs that were cut today, and are still out of the book. The original of a
 // reworked copy isn't one of them, since deleting it only finishes a move.
 pub fn Ledger.cut_paragraphs(self) -> List<Passage> {
+  claim every paragraph: Passage { result.count_of(paragraph) == @times_cut(paragraph) }
+
   unmatched(@drafts, @book + @writing.borrowed)
 }
 
 pub fn Ledger.copies(self) -> List<Passage> { unmatched(@book + @writing.borrowed, @drafts) }
 
 pub fn Ledger.tally(self) -> Tally {
-  claim result.gained() - result.lost() == words_in(@book) - words_in(@morning)
+  claim result.net() == words_in(@book) - words_in(@morning)
 
   (cut, copies) = (@cut_paragraphs(), @copies())
   proof bags.remainders_balance(@drafts, @book + @writing.borrowed, cut, copies)
@@ -111,7 +121,7 @@ pub spec fn only_pastes(ledger: Ledger, book: [Passage]) -> Bool {
 // did, and doesn't just finish the move of a copy. So it may be the morning's wording of a twin
 // that was changed, put back.
 pub spec fn puts_back(ledger: Ledger, book: [Passage], paragraph: Passage) -> Bool {
-  ledger.book.count_of(paragraph) + ledger.cut_paragraphs().count_of(paragraph)
+  ledger.book.count_of(paragraph) + ledger.times_cut(paragraph)
       < min(book.count_of(paragraph), ledger.morning.count_of(paragraph))
     and not (is_part_of(ledger.book, book) and ledger.memory.last_removed.has(form_of(paragraph)))
 }
@@ -155,7 +165,7 @@ pub data Change {
 // An arrival that equals a draft is ordinarily a copy or a move.
 fn Ledger.twins_among(self, arrivals: [Passage], left: [Passage]) -> List<Passage> {
   claim every twin in result {
-    on_list = @cut_paragraphs().count_of(twin)
+    on_list = @times_cut(twin)
     arrivals.count_of(twin) > on_list
       and @morning.count_of(twin) > @book.count_of(twin) + on_list
       and not (left.is_empty() and @memory.last_removed.has(form_of(twin)))

@@ -1,8 +1,9 @@
 // The rules about moving and restoring, proved for every ledger. Each function plays some saves,
 // and returns whether its rule held. The program doesn't call them.
-import ./bags { is_part_of, words_in }
-import ./ledger { Ledger, Tally, puts_back }
+import ./bags { is_part_of, remainder, words_in }
+import ./ledger { Ledger, Tally, descends, puts_back }
 import ./prose { Passage }
+import ./writing { takes_back }
 
 spec fn has_same_writing(a: Tally, b: Tally) -> Bool {
   a.fresh == b.fresh and a.reworked_in == b.reworked_in and a.reworked_out == b.reworked_out
@@ -57,40 +58,113 @@ pub fn cut_and_paste(take day: Ledger, shorter: [Passage], moved: [Passage]) -> 
   proof_only(has_same_writing(between, before) and after == before)
 }
 
-// The file that they're pasted into is saved before the one that they're cut from. If the
-// morning had a paragraph twice and one has been changed, pasting the other may restore that one.
-pub fn paste_and_cut(take day: Ledger, longer: [Passage], moved: [Passage]) -> ProofOnly<Bool> {
-  proved require is_part_of(day.book, longer), is_permutation(moved, day.book)
-  proved require every paragraph: Passage {
+// Says that `longer` is the day's book with second copies of some of its paragraphs.
+spec fn is_paste(day: Ledger, longer: [Passage]) -> Bool {
+  is_part_of(day.book, longer) and every paragraph: Passage {
     if longer.count_of(paragraph) > 0 { day.book.count_of(paragraph) > 0 }
   }
-
-  proved require every paragraph: Passage { not puts_back(day, longer, paragraph) }
-  claim result
-
-  start = day
-  day.record(longer)
-  between = day.tally()
-  day.record(moved)
-  (before, after) = compare_tallies(start, day, [])
-  proof_only(has_same_writing(between, before) and after == before)
 }
 
-// Even a paste that does restore a changed paragraph adds no writing.
-pub fn paste_and_cut_any(take day: Ledger, longer: [Passage], moved: [Passage]) -> ProofOnly<Bool> {
-  proved require is_part_of(day.book, longer), is_permutation(moved, day.book)
-  proved require every paragraph: Passage {
-    if longer.count_of(paragraph) > 0 { day.book.count_of(paragraph) > 0 }
+// Says that `draft` is cut, and was made from the morning's twin of a pasted paragraph.
+spec fn is_cut_twin(day: Ledger, longer: [Passage], draft: Passage) -> Bool {
+  day.book.count_of(draft) < day.drafts.count_of(draft) and any pasted: Passage {
+    puts_back(day, longer, pasted) and descends(day, pasted, draft)
+  }
+}
+
+// Returns the day halfway through a move that begins with the paste, and after it.
+fn paste_then_cut(day: Ledger, longer: [Passage], moved: [Passage]) -> (Ledger, Ledger) {
+  proved require is_paste(day, longer), is_permutation(moved, day.book)
+  claim result.0.writing == result.1.writing
+    and result.1.book == moved
+    and result.1.morning == day.morning
+  claim takes_back(result.1.writing, day.writing, words_in(remainder(day.drafts, result.1.drafts)))
+  claim every draft: Passage {
+    (had, has) = (day.drafts.count_of(draft), result.1.drafts.count_of(draft))
+    if has < had {
+      has >= day.book.count_of(draft) and is_cut_twin(day, longer, draft)
+    }
+  }
+
+  claim every draft: Passage {
+    if result.1.drafts.count_of(draft) > day.drafts.count_of(draft) {
+      puts_back(day, longer, draft)
+    }
+  }
+
+  var between = copy day
+  between.record(longer)
+  prove ledger.only_shuffles(between, moved)
+    and every paragraph: Passage { not puts_back(between, moved, paragraph) }
+  var after = copy between
+  after.record(moved)
+  prove after.drafts == between.drafts
+  (between, after)
+}
+
+// The file that they're pasted into is saved before the one that they're cut from. If the morning
+// had a paragraph twice, and one has been changed and cut, pasting the other restores that one. If
+// it's already counted as a copy, that copy may be taken for the twin instead.
+pub fn paste_and_cut(day: Ledger, longer: [Passage], moved: [Passage]) -> ProofOnly<Bool> {
+  proved require is_paste(day, longer), is_permutation(moved, day.book)
+  proved require every draft: Passage { not is_cut_twin(day, longer, draft) }
+  claim result
+
+  (halfway, end) = paste_then_cut(day, longer, moved)
+  proof bags.part_has_fewer_words(remainder(day.drafts, end.drafts), [])
+  prove end.writing.borrowed == day.writing.borrowed and is_part_of(day.drafts, end.drafts)
+  (copies, later_copies) = (day.copies(), end.copies())
+  spec has_copy_of_twin = any twin: Passage {
+    puts_back(day, longer, twin) and copies.count_of(twin) > 0
+  }
+
+  prove has_copy_of_twin or is_permutation(copies, later_copies)
+  proof permutation_sum(copies, later_copies, passage => passage.words)
+
+  (before, between, after) = (day.tally(), halfway.tally(), end.tally())
+  proof_only(
+    has_same_writing(between, before)
+      and has_same_writing(after, before)
+      and (after == before or has_copy_of_twin)
+  )
+}
+
+// Even a paste that does restore a twin adds no writing, and takes back no more than the `twins`
+// that were cut have words. It adds nothing to Copies or to the words lost. Those three limits
+// allow for the originals of any reworked copies, which the restoring may judge differently.
+pub fn paste_and_cut_any(
+  day: Ledger,
+  longer: [Passage],
+  moved: [Passage],
+  twins: [Passage],
+) -> ProofOnly<Bool> {
+  proved require is_paste(day, longer), is_permutation(moved, day.book)
+  proved require every draft: Passage {
+    if is_cut_twin(day, longer, draft) {
+      twins.count_of(draft) == day.drafts.count_of(draft) - day.book.count_of(draft)
+    }
   }
 
   claim result
 
-  before = day.tally()
-  day.record(longer)
-  between = day.tally()
-  day.record(moved)
-  after = day.tally()
-  proof_only(has_no_more_writing(between, before) and has_same_writing(after, between))
+  (halfway, end) = paste_then_cut(day, longer, moved)
+  proof bags.part_has_fewer_words(remainder(day.drafts, end.drafts), twins)
+  (copies, later_copies) = (day.copies(), end.copies())
+  proof bags.part_has_fewer_words(later_copies, copies + end.writing.borrowed)
+
+  (before, between, after) = (day.tally(), halfway.tally(), end.tally())
+  proof permutation_sum(moved, day.book, passage => passage.words)
+  prove after.net() == before.net()
+  prove words_in(end.writing.borrowed) >= 0
+  spec originals = words_in(day.writing.borrowed)
+  proof_only(
+    has_no_more_writing(between, before)
+      and has_same_writing(after, between)
+      and before.fresh + before.reworked_in - after.fresh - after.reworked_in
+        <= words_in(twins) + originals
+      and after.copied <= before.copied + originals
+      and after.cut + after.reworked_out <= before.cut + before.reworked_out + originals
+  )
 }
 
 // Any of the day's cut paragraphs are put back anywhere, however long ago they were cut.
