@@ -73,6 +73,27 @@ pub proof fn part_has_fewer_words(part: [Passage], whole: [Passage]) {
   remainders_balance(part, whole, [], remainder(whole, part))
 }
 
+pub proof fn partners_may_move(these: [Passage], those: [Passage], moved: [Passage]) {
+  require is_permutation(moved, those)
+  claim remainder(these, moved) == remainder(these, those)
+
+  if these.size > 0 { partners_may_move(these[..these.size - 1], those, moved) }
+}
+
+// Passages that all have partners can be left out, so it doesn't matter where they are.
+pub proof fn matched_may_move(these: [Passage], those: [Passage], is_kept: fn(Passage) -> Bool) {
+  require every passage: Passage {
+    is_kept(passage) or these.count_of(passage) <= those.count_of(passage)
+  }
+
+  claim remainder(these.filter(is_kept), those) == remainder(these, those)
+
+  if these.last() is some(last) {
+    matched_may_move(these[..these.size - 1], those, is_kept)
+    prove if is_kept(last) { these.filter(is_kept).count_of(last) == these.count_of(last) }
+  }
+}
+
 test "a repeated passage needs a partner for each time that it appears" {
   (yes, no) = (Passage.of("Yes."), Passage.of("No."))
   expect unmatched([yes, no, yes, yes], [no, yes, no]) == [yes, yes]

@@ -343,6 +343,8 @@ fn forms_in_both(these: [Passage], those: [Passage]) -> Set<u64> {
 // Takes in the book as it stands after a save.
 pub fn Ledger.record(edit self, book: [Passage]) {
   claim @book == book and @morning == old @morning
+  claim Count { drafts: @drafts, writing: @writing, lineage: @memory.lineage }
+    == (old self).count_after((old self).change_to(book))
 
   // Whatever else a save does, a paragraph keeps its draft unless it's out of the book and
   // something may have replaced it. It gets another only if it's typed, or may have been.

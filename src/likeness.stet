@@ -156,15 +156,25 @@ pub data Family { before: List<Passage> = [], after: List<Passage> = [] }
 
 // Puts each passage in one family, with all those that it's linked to.
 pub fn families(before: [Passage], after: [Passage]) -> List<Family> {
+  claim every family in result {
+    every passage in family.after { after.has(passage) }
+  }
+
   var sets = graph.UnionFind.new()
   for link in links(before, after) { _ = sets.union(link.before, before.size + link.after) }
 
   var by_root = Map<Size, Family>()
   for at, passage in before {
+    invariant every _, family in by_root { family.after.is_empty() }
+
     by_root.get_or_insert(sets.find(at), Family {}).before.push(passage)
   }
 
   for at, passage in after {
+    invariant every _, family in by_root {
+      every member in family.after { after.has(member) }
+    }
+
     by_root.get_or_insert(sets.find(before.size + at), Family {}).after.push(passage)
   }
 

@@ -1,7 +1,7 @@
 // The rules about moving and restoring, proved for every ledger. Each function plays some saves,
 // and returns whether its rule held. The program doesn't call them.
 import ./bags { is_part_of, remainder, words_in }
-import ./ledger { Ledger, Tally, descends, puts_back }
+import ./ledger { Ledger, Tally, descends, is_newcomer, may_repeat, may_replace, puts_back }
 import ./prose { Passage }
 import ./writing { takes_back }
 
@@ -164,6 +164,82 @@ pub fn paste_and_cut_any(
         <= words_in(twins) + originals
       and after.copied <= before.copied + originals
       and after.cut + after.reworked_out <= before.cut + before.reworked_out + originals
+  )
+}
+
+spec fn is_arrival(day: Ledger, book: [Passage], paragraph: Passage) -> Bool {
+  book.count_of(paragraph) > day.book.count_of(paragraph)
+}
+
+// One save has any typing at all, and another has the same typing and moves any other paragraphs.
+// They're counted alike.
+pub fn move_and_type(day: Ledger, typed: [Passage], moved: [Passage]) -> ProofOnly<Bool> {
+  proved require is_permutation(moved, typed)
+  proved require moved.filter(paragraph => is_arrival(day, typed, paragraph))
+    == typed.filter(paragraph => is_arrival(day, typed, paragraph))
+  claim result
+
+  proof bags.matched_may_move(typed, day.book, paragraph => is_arrival(day, typed, paragraph))
+  proof bags.matched_may_move(moved, day.book, paragraph => is_arrival(day, typed, paragraph))
+  proof bags.partners_may_move(day.book, typed, moved)
+  proof bags.partners_may_move(day.drafts, typed, moved)
+  (typing, both) = (day.change_to(typed), day.change_to(moved))
+  prove both == typing
+
+  var still = copy day, moving = copy day
+  still.record(typed)
+  moving.record(moved)
+  (without_move, with_move) = compare_tallies(still, moving, [])
+  proof_only(with_move == without_move)
+}
+
+// A paragraph is moved in the course of any saves, with any typing in them. After each, it has just
+// the drafts that it had, so none of it is counted as written, reworked or trimmed. That holds
+// until a save brings something that could be a form of it, or pastes it as something like it
+// leaves.
+pub fn move_amid_typing(
+  take day: Ledger,
+  paragraph: Passage,
+  saves: [List<Passage>],
+) -> ProofOnly<Bool> {
+  proved require day.book.count_of(paragraph) > 0
+  claim result
+
+  spec had = day.drafts.count_of(paragraph)
+  spec var is_in_doubt = false
+  for book in saves {
+    invariant is_in_doubt or day.drafts.count_of(paragraph) == had
+
+    spec is_in_doubt = is_in_doubt
+      or (book.count_of(paragraph) < had and may_replace(day, book, paragraph))
+      or (is_newcomer(day, book, paragraph) and may_repeat(day, book, paragraph))
+    day.record(book)
+  }
+
+  proof_only(is_in_doubt or day.drafts.count_of(paragraph) == had)
+}
+
+// If it's never in the book twice, as when it's cut first, then no resemblance matters once it's
+// back. It has its one draft again, and isn't cut.
+pub fn cut_first_amid_typing(
+  take day: Ledger,
+  paragraph: Passage,
+  saves: [List<Passage>],
+) -> ProofOnly<Bool> {
+  proved require day.drafts.count_of(paragraph) == 1
+  proved require every book in saves { book.count_of(paragraph) <= 1 }
+  claim result
+
+  for book in saves {
+    invariant day.drafts.count_of(paragraph) <= 1
+
+    day.record(book)
+  }
+
+  proof_only(
+    if day.book.count_of(paragraph) > 0 {
+      day.drafts.count_of(paragraph) == 1 and day.times_cut(paragraph) == 0
+    }
   )
 }
 

@@ -2,7 +2,7 @@
 // reworking and trimming. It looks at nothing in between, so it doesn't matter how often the writer
 // saved, and undoing a change undoes its count.
 import diff
-import ./bags { unmatched, words_in }
+import ./bags { remainder, unmatched, words_in }
 import ./likeness { Family }
 import ./prose { Passage, sentences_of, word_count }
 
@@ -58,15 +58,24 @@ pub fn Writing.only_takes_back(self, earlier: Writing, words: Size) -> Bool {
 // A writer often types a shorter sentence than this, such as "He nodded.", a second time.
 const min_repeated_words = 6
 
+pub spec fn has_near_copy(original: Passage, passages: [Passage]) -> Bool {
+  any passage in passages { likeness.overlap_of(original, passage).is_near_copy() }
+}
+
 // Returns the paragraphs that the newcomers are nearly copies of, leaving out newcomers that took
 // the place of a paragraph that's gone.
 fn originals_of_copies(morning: [Passage], gone: [Passage], came: [Passage]) -> List<Passage> {
+  claim every original in result { has_near_copy(original, came) }
+
   strangers = likeness.families(gone, came)
     .filter(family => family.before.is_empty())
     .flat_map(family => copy family.after)
 
+  prove every stranger in strangers { came.has(stranger) }
   var originals = Map<Size, Passage>()
   for link in likeness.links(morning, strangers) {
+    invariant every _, original in originals { has_near_copy(original, came) }
+
     if link.overlap.is_near_copy() { originals[link.after] = morning[link.before] }
   }
 
@@ -143,6 +152,13 @@ fn sort_sentences(morning: [Passage], gone: [Passage], came: [Passage]) -> Sorti
 
 pub fn compare(morning: [Passage], drafts: [Passage]) -> Writing {
   claim growth(result) == words_in(drafts) - words_in(morning)
+
+  // Nothing is counted for a draft that the morning had, wherever it is now.
+  claim words_in(result.new_sentences) + result.repeated + result.reworked_in
+    <= words_in(remainder(drafts, morning))
+  claim result.trimmed + result.reworked_out
+    <= words_in(remainder(morning, drafts)) + words_in(result.borrowed)
+  claim every original in result.borrowed { has_near_copy(original, remainder(drafts, morning)) }
 
   (gone, came) = (unmatched(morning, drafts), unmatched(drafts, morning))
   proof bags.remainders_balance(morning, drafts, gone, came)
