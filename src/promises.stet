@@ -1,9 +1,11 @@
-// The rules about moving and restoring, proved for every ledger. Each function plays some saves,
-// and returns whether its rule held. The program doesn't call them.
+// The rules about moving, proved for every ledger. Each public function plays some saves, and
+// returns whether its rule held. The program doesn't call them.
 import ./bags { is_part_of, remainder, words_in }
 import ./ledger { Ledger, Tally, descends, is_newcomer, may_repeat, may_replace, puts_back }
 import ./prose { Passage }
-import ./writing { takes_back }
+import ./writing { has_near_copy, takes_back }
+
+part restoring
 
 spec fn has_same_writing(a: Tally, b: Tally) -> Bool {
   a.fresh == b.fresh and a.reworked_in == b.reworked_in and a.reworked_out == b.reworked_out
@@ -240,21 +242,5 @@ pub fn cut_first_amid_typing(
     if day.book.count_of(paragraph) > 0 {
       day.drafts.count_of(paragraph) == 1 and day.times_cut(paragraph) == 0
     }
-  )
-}
-
-// Any of the day's cut paragraphs are put back anywhere, however long ago they were cut.
-pub fn restore(take day: Ledger, restored: [Passage], book: [Passage]) -> ProofOnly<Bool> {
-  proved require is_part_of(restored, day.cut_paragraphs())
-  proved require is_permutation(book, day.book + restored)
-  claim result
-
-  start = day
-  day.record(book)
-  (before, after) = compare_tallies(start, day, restored)
-  proof_only(
-    has_same_writing(after, before)
-      and after.copied == before.copied
-      and after.cut == before.cut - words_in(restored)
   )
 }
