@@ -22,6 +22,23 @@ pub spec fn Lineage.leads_to(self, earlier: Passage, later: Passage) -> Bool {
   }
 }
 
+spec fn is_latest(ancestors: [Ancestor], at: Int, form: u64) -> Bool {
+  0 <= at < ancestors.size
+    and ancestors[at].form == form
+    and every later in at + 1..ancestors.size { ancestors[later].form != form }
+}
+
+// The same, of the last draft to have had that wording, which is the one that it would restore.
+pub spec fn Lineage.last_led_to(self, earlier: Passage, later: Passage) -> Bool {
+  any at in 0..@ancestors.size {
+    is_latest(@ancestors, at, form_of(earlier)) and @ancestors[at].heirs.has(form_of(later))
+  }
+}
+
+pub spec fn has_form_of(passages: [Passage], wording: Passage) -> Bool {
+  any passage in passages { form_of(passage) == form_of(wording) }
+}
+
 pub fn Lineage.new() -> Lineage { Lineage { ancestors: [] } }
 
 // Returns what these tracks know of what the morning's wordings have become.
@@ -50,10 +67,16 @@ spec fn points_into(positions: Positions, passages: [Passage]) -> Bool {
 
 fn positions_by_form(passages: [Passage]) -> Positions {
   claim points_into(result, passages)
+  claim every passage in passages {
+    result.get(form_of(passage)) is some(found) and found.size > 0
+  }
 
   var positions: Positions = Map()
   for at, passage in passages {
     invariant points_into(positions, passages)
+    invariant every done in passages[..at] {
+      positions.get(form_of(done)) is some(found) and found.size > 0
+    }
 
     positions.get_or_insert(form_of(passage), []).push(at)
   }
@@ -64,12 +87,25 @@ fn positions_by_form(passages: [Passage]) -> Positions {
 // Returns the position of one missing draft for each of these heirs that's `gone`.
 fn take_heirs(edit gone: Positions, heirs: [u64], missing: ProofOnly<List<Passage>>) -> List<Size> {
   proved require points_into(gone, missing)
-  claim points_into(gone, missing)
+  claim points_into(gone, missing) and every form: u64 { gone.has(form) == (old gone).has(form) }
+  claim every heir in heirs {
+    if gone.has(heir) {
+      any at in result { missing.get(at) is some(draft) and form_of(draft) == heir }
+    }
+  }
+
   claim every at in result { at < missing.size and heirs.has(form_of(missing[at])) }
 
   var taken = List<Size>()
-  for heir in heirs {
+  for done, heir in heirs {
     invariant points_into(gone, missing)
+      and every form: u64 { gone.has(form) == (old gone).has(form) }
+    invariant every form in heirs[..done] {
+      if gone.has(form) {
+        any at in taken { missing.get(at) is some(draft) and form_of(draft) == form }
+      }
+    }
+
     invariant every at in taken { at < missing.size and heirs.has(form_of(missing[at])) }
 
     edit equals = gone.get(heir) else continue
@@ -88,28 +124,277 @@ spec fn Lineage.goes_back(self, step: Step, missing: [Passage], wordings: [Passa
     and @leads_to(step.wording, missing[step.draft])
 }
 
+// Says that one of the steps is from a draft that has this form.
+pub spec fn has_step_from(steps: [Step], missing: [Passage], form: u64) -> Bool {
+  any step in steps {
+    missing.get(step.draft) is some(draft) and form_of(draft) == form
+  }
+}
+
 // Returns a step from each missing draft back to any of these wordings that it once had, and
 // forgets that descent.
 pub fn Lineage.revert(edit self, missing: [Passage], wordings: [Passage]) -> List<Step> {
   claim every step in result { (old self).goes_back(step, missing, wordings) }
+  claim every wording in wordings {
+    every draft in missing {
+      if (old self).last_led_to(wording, draft) { has_step_from(result, missing, form_of(draft)) }
+    }
+  }
 
+  claim every earlier: Passage {
+    every later: Passage {
+      if (old self).last_led_to(earlier, later) and not has_form_of(wordings, earlier) {
+        @last_led_to(earlier, later)
+      }
+    }
+  }
+
+  spec was = @ancestors
   var gone = positions_by_form(missing), back = positions_by_form(wordings), steps = List<Step>()
   for at in reverse 0..@ancestors.size {
     invariant points_into(gone, missing) and points_into(back, wordings)
-    invariant @ancestors.size == old @ancestors.size
-    invariant every i in 0..at { @ancestors[i] == (old @ancestors)[i] }
+    invariant every draft in missing { gone.has(form_of(draft)) }
+    invariant @ancestors.size == was.size
+    invariant every i in 0..was.size {
+      @ancestors[i].form == was[i].form
+        and (@ancestors[i] == was[i]
+          or (i >= at and any back_now in wordings { form_of(back_now) == was[i].form }))
+    }
+
     invariant every step in steps { (old self).goes_back(step, missing, wordings) }
+
+    // A wording is on offer until the last ancestor that had it, which then takes it.
+    invariant every offered in wordings {
+      (back.get(form_of(offered)) is some(found) and found.size > 0)
+        or any i in at..was.size { was[i].form == form_of(offered) }
+    }
+
+    invariant every i in at..was.size { is_reverted(was, i, steps, missing, wordings) }
 
     edit ancestor = @ancestors[at]
     edit unclaimed = back.get(ancestor.form) else continue
     if not ancestor.heirs.any(heir => gone.has(heir)) { continue }
     wording = wordings[unclaimed.pop() else continue]
     drafts = take_heirs(edit gone, ancestor.heirs, proof_only(missing))
-    steps.append(drafts.map(draft => Step { draft, wording }))
+    undone = drafts.map(draft => Step { draft, wording })
+    prove is_reverted(was, at, undone, missing, wordings)
+    steps.append(undone)
     ancestor.heirs.retain(heir => not gone.has(heir))
   }
 
   steps
+}
+
+// Says that if this ancestor was the last to have one of the wordings, its missing heirs have
+// steps.
+spec fn is_reverted(
+  ancestors: [Ancestor],
+  at: Int,
+  steps: [Step],
+  missing: [Passage],
+  wordings: [Passage],
+) -> Bool {
+  if any wording in wordings { is_latest(ancestors, at, form_of(wording)) } {
+    every draft in missing {
+      if ancestors[at].heirs.has(form_of(draft)) { has_step_from(steps, missing, form_of(draft)) }
+    }
+  }
+}
+
+// A scrap's words may be found in a paragraph by chance. If that didn't grow, they weren't joined.
+fn without_chance_steps(missing: [Passage], steps: Set<Step>) -> List<Step> {
+  claim every step in result { steps.has(step) }
+  claim every step in steps {
+    if missing.get(step.draft) is some(draft) and step.wording.words <= 2 * draft.words {
+      result.has(step)
+    }
+  }
+
+  var longest_source = Map<Passage, Size>()
+  for step in steps {
+    edit longest = longest_source.get_or_insert(step.wording, 0)
+    longest = max(longest, missing[step.draft].words)
+  }
+
+  steps.keys().filter(step => {
+    has_grown = longest_source.get(step.wording) is some(longest) and longest < step.wording.words
+    step.wording.words <= 2 * missing[step.draft].words or has_grown
+  })
+}
+
+// Returns what each replaced form has become. It's among its own successors, since another draft
+// that has it may be the true heir.
+fn successors_of(missing: [Passage], steps: [Step]) -> Map<u64, List<u64>> {
+  claim every form, heirs in result { heirs.has(form) }
+  claim every step in steps { is_listed(step, missing, result) }
+
+  var successors = Map<u64, List<u64>>()
+  for at, step in steps {
+    invariant every form, heirs in successors { heirs.has(form) }
+    invariant every done in steps[..at] { is_listed(done, missing, successors) }
+
+    replaced = form_of(missing[step.draft])
+    successors.get_or_insert(replaced, [replaced]).push_unique(form_of(step.wording))
+  }
+
+  successors
+}
+
+spec fn is_listed(step: Step, missing: [Passage], successors: Map<u64, List<u64>>) -> Bool {
+  missing.get(step.draft) is some(draft)
+    and successors.get(form_of(draft)) is some(heirs)
+    and heirs.has(form_of(step.wording))
+}
+
+// Returns what these heirs have become, among the `current` forms.
+fn passed_on(heirs: [u64], successors: Map<u64, List<u64>>, current: Set<u64>) -> List<u64> {
+  claim is_passed_on(heirs, result, successors, current)
+
+  var next = List<u64>()
+  for at, heir in heirs {
+    invariant is_passed_on(heirs[..at], next, successors, current)
+
+    if successors.get(heir) is some(forms) { next.extend(forms) } else { next.push(heir) }
+  }
+
+  Set.of(next).keys().filter(heir => current.has(heir))
+}
+
+spec fn is_passed_on(
+  heirs: [u64],
+  next: [u64],
+  successors: Map<u64, List<u64>>,
+  current: Set<u64>,
+) -> Bool {
+  every heir in heirs {
+    every form in current {
+      is_successor = if successors.get(heir) is some(forms) {
+        forms.has(form)
+      } else {
+        form == heir
+      }
+
+      if is_successor { next.has(form) }
+    }
+  }
+}
+
+// Many new paragraphs begin with "She", and typing that again restores none of them.
+pub fn is_worth_remembering(draft: Passage, wording: Passage, morning: [Passage]) -> Bool {
+  not is_first_keystrokes(draft, wording) or morning.has(draft)
+}
+
+spec fn records(ancestor: Ancestor, step: Step, missing: [Passage]) -> Bool {
+  missing.get(step.draft) is some(draft)
+    and ancestor.form == form_of(draft)
+    and ancestor.heirs.has(form_of(step.wording))
+}
+
+// Returns an ancestor for each draft that the steps replace.
+fn ancestors_of(missing: [Passage], steps: [Step]) -> List<Ancestor> {
+  claim every ancestor in result {
+    any step in steps { records(ancestor, step, missing) }
+  }
+
+  claim every step in steps {
+    any ancestor in result { records(ancestor, step, missing) }
+  }
+
+  var replaced = Map<Size, Ancestor>()
+  for at, step in steps {
+    invariant every draft, ancestor in replaced {
+      any done in steps { done.draft == draft and records(ancestor, done, missing) }
+    }
+
+    invariant every done in steps[..at] {
+      replaced.get(done.draft) is some(ancestor) and records(ancestor, done, missing)
+    }
+
+    form = form_of(missing[step.draft])
+    replaced.get_or_insert(step.draft, Ancestor { form, heirs: [] }).heirs
+      .push_unique(form_of(step.wording))
+  }
+
+  replaced.values()
+}
+
+// Says that the steps lead from `draft` to `wording` and to nothing else, and no more than double
+// it.
+pub spec fn rewords(
+  steps: Set<Step>,
+  missing: [Passage],
+  draft: Passage,
+  wording: Passage,
+) -> Bool {
+  wording.words <= 2 * draft.words
+    and (any step in steps { missing.get(step.draft) == draft })
+    and every step in steps {
+      if missing.get(step.draft) is some(from) and form_of(from) == form_of(draft) {
+        step.wording == wording
+      }
+    }
+}
+
+// Has each earlier wording lead to what its heirs have now become.
+fn Lineage.pass_on(edit self, missing: [Passage], steps: [Step], drafts: [Passage]) {
+  claim every earlier: Passage {
+    every later in drafts {
+      is_heir = (old self).last_led_to(earlier, later) or any step in steps {
+        step.wording == later
+          and missing.get(step.draft) is some(draft)
+          and (old self).last_led_to(earlier, draft)
+      }
+
+      if is_heir { @last_led_to(earlier, later) }
+    }
+  }
+
+  spec was = @ancestors
+  successors = successors_of(missing, steps)
+  current = Set.of(drafts.map(draft => form_of(draft)))
+  prove every draft in drafts { current.has(form_of(draft)) }
+  @ancestors = @ancestors.map(ancestor => Ancestor {
+    form: ancestor.form,
+    heirs: passed_on(ancestor.heirs, successors, current),
+  })
+
+  prove every at in 0..was.size {
+    @ancestors[at].form == was[at].form
+      and is_passed_on(was[at].heirs, @ancestors[at].heirs, successors, current)
+  }
+}
+
+// Remembers the wordings that these steps replace.
+fn Lineage.add_ancestors(edit self, missing: [Passage], steps: [Step]) {
+  claim every earlier: Passage {
+    every later: Passage {
+      if (old self).last_led_to(earlier, later) and not has_form_of(missing, earlier) {
+        @last_led_to(earlier, later)
+      }
+    }
+  }
+
+  claim every draft in missing {
+    if has_step_from(steps, missing, form_of(draft)) {
+      any step in steps {
+        has_step_from([step], missing, form_of(draft)) and @last_led_to(draft, step.wording)
+      }
+    }
+  }
+
+  spec was = @ancestors
+  added = ancestors_of(missing, steps)
+  @ancestors.extend(added)
+  prove every draft in missing {
+    if has_step_from(steps, missing, form_of(draft)) {
+      any at in 0..added.size {
+        added[at].form == form_of(draft) and is_latest(@ancestors, was.size + at, form_of(draft))
+      }
+    }
+  } by {
+    prove added.find_last_where(ancestor => ancestor.form == form_of(draft)) is some(at)
+      and is_latest(@ancestors, was.size + at, form_of(draft))
+  }
 }
 
 // Takes in one save's steps. `drafts` are all that there are afterward.
@@ -120,34 +405,26 @@ pub fn Lineage.follow(
   morning: [Passage],
   drafts: [Passage],
 ) {
-  var longest_source = Map<Passage, Size>()
-  for step in steps {
-    edit longest = longest_source.get_or_insert(step.wording, 0)
-    longest = max(longest, missing[step.draft].words)
+  claim every earlier: Passage {
+    every later in drafts {
+      is_heir = (old self).last_led_to(earlier, later) or any draft in missing {
+        (old self).last_led_to(earlier, draft) and rewords(steps, missing, draft, later)
+      }
+
+      if is_heir and not has_form_of(missing, earlier) { @last_led_to(earlier, later) }
+    }
   }
 
-  var successors = Map<u64, List<u64>>(), replaced = Map<Size, Ancestor>()
-  for step in steps {
-    draft = missing[step.draft]
-
-    // A scrap's words may be found in a paragraph by chance. If that didn't grow, they weren't
-    // joined.
-    has_grown = longest_source.get(step.wording) is some(longest) and longest < step.wording.words
-    if 2 * draft.words < step.wording.words and not has_grown { continue }
-    (form, heir) = (form_of(draft), form_of(step.wording))
-    successors.get_or_insert(form, [form]).push_unique(heir)
-
-    // Many new paragraphs begin with "She", and typing that again restores none of them.
-    if is_first_keystrokes(draft, step.wording) and not morning.has(draft) { continue }
-    replaced.get_or_insert(step.draft, Ancestor { form, heirs: [] }).heirs.push_unique(heir)
+  claim every draft in missing {
+    every later in drafts {
+      if rewords(steps, missing, draft, later) and is_worth_remembering(draft, later, morning) {
+        @last_led_to(draft, later)
+      }
+    }
   }
 
-  // A replaced form stays an heir only while another draft has it, which may be the true heir.
-  current = Set.of(drafts.map(draft => form_of(draft)))
-  for edit ancestor in @ancestors {
-    heirs = ancestor.heirs.flat_map(heir => copy (successors.get(heir) else [heir]))
-    ancestor.heirs = Set.of(heirs).keys().filter(heir => current.has(heir))
-  }
-
-  @ancestors.append(replaced.values())
+  descents = without_chance_steps(missing, steps)
+  kept = descents.filter(step => is_worth_remembering(missing[step.draft], step.wording, morning))
+  @pass_on(missing, descents, drafts)
+  @add_ancestors(missing, kept)
 }
