@@ -4,7 +4,9 @@
 // moving it can't touch the count of writing, though putting back an earlier wording of it does.
 import ./bags { is_part_of, is_remainder, remainder, unmatched, words_in }
 import ./likeness
-import ./lineage { Lineage, Step }
+import ./lineage {
+  Lineage, Step, has_form_of, has_own_form, has_step_from, is_worth_remembering, rewords,
+}
 import ./prose { Passage, word_count }
 import ./succession { Succession, comes_back_as, find_succession, may_become, redraft, replaces }
 import ./track { form_of }
@@ -162,6 +164,11 @@ pub data Change {
   twins: List<Passage>,      // the arrivals that equal a draft, but may be another one put back
 }
 
+pub spec fn Ledger.is_change(self, change: Change) -> Bool {
+  is_part_of(change.missing, @drafts)
+    and every draft in change.missing { change.newcomers.count_of(draft) == 0 }
+}
+
 // An arrival that equals a draft is ordinarily a copy or a move.
 fn Ledger.twins_among(self, arrivals: [Passage], left: [Passage]) -> List<Passage> {
   claim every twin in result {
@@ -192,6 +199,7 @@ fn Ledger.twins_among(self, arrivals: [Passage], left: [Passage]) -> List<Passag
 }
 
 pub fn Ledger.change_to(self, book: [Passage]) -> Change {
+  claim @is_change(result)
   claim is_remainder(result.left, @book, book) and is_remainder(result.missing, @drafts, book)
   claim every paragraph: Passage {
     had = max(@drafts.count_of(paragraph), @book.count_of(paragraph))
@@ -240,14 +248,80 @@ pub spec fn Ledger.is_count_of(self, count: Count, change: Change) -> Bool {
     }
 }
 
+// Says that `wording` arrives in a change, and could be taken for a new form of `draft`.
+pub spec fn Ledger.may_succeed(self, change: Change, draft: Passage, wording: Passage) -> Bool {
+  is_typed = change.newcomers.has(wording) and @drafts.count_of(wording) == 0
+  (change.newcomers.has(wording) and change.left.has(draft) and may_become(draft, wording))
+    or (is_typed and comes_back_as(draft, wording))
+    or ((is_typed or change.twins.has(wording)) and descends(self, wording, draft))
+}
+
+// Says that a change was counted as an edit of `draft`, which could only have become `wording`, and
+// that this no more than doubled it.
+pub spec fn Ledger.is_reworded(
+  self,
+  count: Count,
+  change: Change,
+  draft: Passage,
+  wording: Passage,
+) -> Bool {
+  count.drafts.count_of(draft) < @drafts.count_of(draft)
+    and count.drafts.has(wording)
+    and wording.words <= 2 * draft.words
+    and has_own_form(change.missing, draft)
+    and every other: Passage { other == wording or not @may_succeed(change, draft, other) }
+}
+
+// Says that a wording neither arrives in a change, nor is a missing draft.
+pub spec fn Change.leaves_out(self, wording: Passage) -> Bool {
+  not has_form_of(@missing, wording)
+    and not has_form_of(@newcomers, wording)
+    and not has_form_of(@twins, wording)
+}
+
+// Says that the count remembers each rewording, and follows earlier wordings through it.
+pub spec fn Ledger.is_remembered_in(self, count: Count, change: Change) -> Bool {
+  every earlier: Passage {
+    every later in count.drafts {
+      was_heir = @memory.lineage.last_led_to(earlier, later) or any draft: Passage {
+        @memory.lineage.last_led_to(earlier, draft) and @is_reworded(count, change, draft, later)
+      }
+
+      is_new_heir = @is_reworded(count, change, earlier, later)
+        and is_worth_remembering(earlier, later, @morning)
+      if is_new_heir or (was_heir and change.leaves_out(earlier)) {
+        count.lineage.last_led_to(earlier, later)
+      }
+    }
+  }
+}
+
+// Says that each earlier wording that's back has replaced the missing drafts that it had become.
+pub spec fn Ledger.is_restored_in(self, count: Count, change: Change) -> Bool {
+  every earlier in change.newcomers {
+    every draft in change.missing {
+      if @drafts.count_of(earlier) == 0
+          and @memory.lineage.last_led_to(earlier, draft)
+          and has_own_form(change.missing, draft) {
+        count.drafts.count_of(draft) < @drafts.count_of(draft)
+      }
+    }
+  }
+}
+
 // Counts the edits that were `found`, and takes `restored` for earlier wordings that are back.
 fn Ledger.recount(self, change: Change, take found: Succession, restored: [Passage]) -> Count {
-  proved require is_part_of(change.missing, @drafts)
+  proved require @is_change(change), @are_plausible(found.steps, change)
+  proved require every wording: Passage {
+    is_typed = change.newcomers.has(wording) and @drafts.count_of(wording) == 0
+    if restored.has(wording) { is_typed or change.twins.has(wording) } else { not is_typed }
+  }
+
   claim @is_count_of(result, change)
+  claim @is_remembered_in(result, change) and @is_restored_in(result, change)
   claim every draft: Passage {
     if result.drafts.count_of(draft) < @drafts.count_of(draft) {
-      replaces(old found.steps, change.missing, draft)
-        or any wording in restored { descends(self, wording, draft) }
+      any wording: Passage { @may_succeed(change, draft, wording) }
     }
   }
 
@@ -259,7 +333,9 @@ fn Ledger.recount(self, change: Change, take found: Succession, restored: [Passa
 
   missing = change.missing
   var lineage = @memory.lineage
-  undone = lineage.revert(missing, restored) + @copies_given_up(missing, restored)
+  var undone = lineage.revert(missing, restored)
+  spec reverted = undone
+  undone.append(@copies_given_up(missing, restored))
   prove every step in undone {
     step.draft < missing.size
       and restored.has(step.wording)
@@ -268,10 +344,37 @@ fn Ledger.recount(self, change: Change, take found: Succession, restored: [Passa
 
   found.steps.extend(undone)
   prove every step in found.steps { (old found.steps).has(step) or undone.has(step) }
+  prove @are_plausible(found.steps, change)
+  prove every step in reverted { found.steps.has(step) }
   found.edited.extend(restored)
   drafts = redraft(@drafts, missing, change.newcomers, found)
+  prove every draft in missing {
+    if has_step_from(reverted, missing, form_of(draft)) and has_own_form(missing, draft) {
+      replaces(found.steps, missing, draft) and drafts.count_of(draft) < @drafts.count_of(draft)
+    }
+  }
+
   lineage.follow(missing, found.steps, @morning, drafts)
-  Count { drafts, writing: writing.compare(@morning, drafts), lineage }
+  count = Count { drafts, writing: writing.compare(@morning, drafts), lineage }
+  prove every draft: Passage {
+    every later: Passage {
+      if @is_reworded(count, change, draft, later) {
+        missing.has(draft) and rewords(found.steps, missing, draft, later)
+      }
+    }
+  }
+
+  prove every earlier: Passage {
+    if change.leaves_out(earlier) { not has_form_of(restored, earlier) }
+  }
+
+  count
+}
+
+spec fn Ledger.are_plausible(self, steps: Set<Step>, change: Change) -> Bool {
+  every step in steps {
+    change.missing.get(step.draft) is some(draft) and @may_succeed(change, draft, step.wording)
+  }
 }
 
 // Says that a change has a new wording, or a newcomer in the place of a paragraph that left.
@@ -280,16 +383,12 @@ pub spec fn Ledger.is_edited_by(self, change: Change) -> Bool {
 }
 
 pub fn Ledger.count_after(self, change: Change) -> Count {
-  proved require is_part_of(change.missing, @drafts)
+  proved require @is_change(change)
   claim @is_count_of(result, change)
+  claim @is_remembered_in(result, change) and @is_restored_in(result, change)
   claim every draft: Passage {
     if result.drafts.count_of(draft) < @drafts.count_of(draft) {
-      (any twin in change.twins { descends(self, twin, draft) })
-        or any wording in change.newcomers {
-          (change.left.has(draft) and may_become(draft, wording))
-            or (@drafts.count_of(wording) == 0
-              and (comes_back_as(draft, wording) or descends(self, wording, draft)))
-        }
+      any wording: Passage { @may_succeed(change, draft, wording) }
     }
   }
 

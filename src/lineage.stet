@@ -39,6 +39,11 @@ pub spec fn has_form_of(passages: [Passage], wording: Passage) -> Bool {
   any passage in passages { form_of(passage) == form_of(wording) }
 }
 
+// Says that no other passage has the same hash, which is all but certain.
+pub spec fn has_own_form(passages: [Passage], wording: Passage) -> Bool {
+  every passage in passages { passage == wording or form_of(passage) != form_of(wording) }
+}
+
 pub fn Lineage.new() -> Lineage { Lineage { ancestors: [] } }
 
 // Returns what these tracks know of what the morning's wordings have become.

@@ -2,6 +2,7 @@
 // returns whether its rule held. The program doesn't call them.
 import ./bags { is_part_of, remainder, words_in }
 import ./ledger { Ledger, Tally, descends, is_newcomer, may_repeat, may_replace, puts_back }
+import ./lineage { has_own_form, is_worth_remembering }
 import ./prose { Passage }
 import ./writing { has_near_copy, takes_back }
 

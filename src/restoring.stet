@@ -53,3 +53,100 @@ pub fn cut_and_restore(
   if not cut.has(paragraph) { return proof_only(is_in_doubt or is_copied) }
   restore(day, [paragraph], whole)
 }
+
+// A save, and the wording that one paragraph has after it, whether or not that's in the book.
+pub data Stage { book: List<Passage>, wording: Passage }
+
+// Records a stage. Returns whether it plainly left the paragraph as it was, or cut it, or else was
+// counted as a rewording of it.
+fn Stage.play(self, edit day: Ledger, original: Passage, latest: Passage) -> ProofOnly<Bool> {
+  claim day.morning == old day.morning
+  claim if result and has_become(old day, original, latest) { has_become(day, original, @wording) }
+
+  start = copy day
+  change = start.change_to(@book)
+  count = start.count_after(change)
+  day.record(@book)
+  prove day.drafts == count.drafts and day.memory.lineage == count.lineage
+  spec is_plain = if @wording == latest {
+    @book.count_of(latest) > 0 or not may_replace(start, @book, latest)
+  } else {
+    start.is_reworded(count, change, latest, @wording)
+  }
+
+  proof_only(
+    is_plain
+      and if latest == original {
+        @wording == original or is_worth_remembering(original, @wording, start.morning)
+      } else {
+        change.leaves_out(original)
+      }
+  )
+}
+
+spec fn has_become(day: Ledger, original: Passage, latest: Passage) -> Bool {
+  day.drafts.count_of(latest) > 0
+    and (latest == original or day.memory.lineage.last_led_to(original, latest))
+}
+
+// A paragraph is reworded or shortened any number of times and cut, amid any other typing. When its
+// original wording is put back, that's its draft again, and its last wording is neither a draft nor
+// a cut. Writing is counted from the drafts alone, so the changes are canceled too.
+pub fn change_and_restore(
+  take day: Ledger,
+  original: Passage,
+  stages: [Stage],
+  book: [Passage],
+) -> ProofOnly<Bool> {
+  proved require day.book.count_of(original) > 0, book.count_of(original) == 1
+  claim result
+
+  var latest = original
+  spec var is_plain = true
+  for stage in stages {
+    invariant if is_plain { has_become(day, original, latest) }
+
+    was_plain = stage.play(edit day, original, latest)
+    spec is_plain = is_plain and was_plain
+    latest = stage.wording
+  }
+
+  // Neither wording is shared with another paragraph.
+  change = day.change_to(book)
+  spec is_alone = day.drafts.count_of(original) == 0
+    and day.drafts.count_of(latest) == 1
+    and book.count_of(latest) == 0
+    and has_own_form(change.missing, latest)
+  prove if is_alone {
+    change.newcomers.count_of(original) > 0 and change.missing.count_of(latest) > 0
+  }
+
+  prove if is_alone {
+    change.newcomers.has(original) and change.missing.has(latest)
+  }
+
+  count = day.count_after(change)
+  day.record(book)
+  prove day.drafts == count.drafts
+  proof_only(
+    if is_plain and is_alone {
+      day.drafts.count_of(original) == 1
+        and day.drafts.count_of(latest) == 0
+        and day.times_cut(original) + day.times_cut(latest) == 0
+    }
+  )
+}
+
+// Once every change has been canceled like that, nothing is counted at all.
+pub fn back_to_morning(day: Ledger) -> ProofOnly<Bool> {
+  proved require is_permutation(day.drafts, day.morning), is_permutation(day.book, day.morning)
+  claim result
+
+  counted = writing.compare(day.morning, day.drafts)
+  prove counted == day.writing
+  (cut, copies) = (day.cut_paragraphs(), day.copies())
+  proof bags.part_has_fewer_words(cut, [])
+  proof bags.part_has_fewer_words(copies, [])
+  tally = day.tally()
+  proof_only(tally == Tally {})
+}

@@ -154,6 +154,7 @@ pub fn compare(morning: [Passage], drafts: [Passage]) -> Writing {
   claim growth(result) == words_in(drafts) - words_in(morning)
 
   // Nothing is counted for a draft that the morning had, wherever it is now.
+  claim if is_permutation(drafts, morning) { result == Writing {} }
   claim words_in(result.new_sentences) + result.repeated + result.reworked_in
     <= words_in(remainder(drafts, morning))
   claim result.trimmed + result.reworked_out
@@ -162,6 +163,14 @@ pub fn compare(morning: [Passage], drafts: [Passage]) -> Writing {
 
   (gone, came) = (unmatched(morning, drafts), unmatched(drafts, morning))
   proof bags.remainders_balance(morning, drafts, gone, came)
+  prove if gone.size > 0 {
+    gone.count_of(gone[0]) > 0 and not is_permutation(drafts, morning)
+  }
+
+  prove if came.size > 0 {
+    came.count_of(came[0]) > 0 and not is_permutation(drafts, morning)
+  }
+
   if gone.is_empty() and came.is_empty() { return Writing {} }
   borrowed = originals_of_copies(morning, gone, came)
   Sorting { new_sentences, repeated, trimmed, kept } =
