@@ -1,0 +1,271 @@
+// Works out the drafts, the writing and the lineage after a save.
+part of ledger
+
+// How a save differs from the day so far. It doesn't say where any paragraph is.
+pub data Change {
+  left: List<Passage>,       // These were in the book until this save.
+  missing: List<Passage>,    // the drafts that aren't in the book now
+  newcomers: List<Passage>,  // These arrived, and aren't cut paragraphs that came back.
+  twins: List<Passage>,      // the arrivals that equal a draft, but may be another one put back
+}
+
+pub spec fn Ledger.is_change(self, change: Change) -> Bool {
+  is_part_of(change.missing, @drafts)
+    and every draft in change.missing { change.newcomers.count_of(draft) == 0 }
+}
+
+// An arrival that equals a draft is ordinarily a copy or a move.
+fn Ledger.twins_among(self, arrivals: [Passage], left: [Passage]) -> List<Passage> {
+  claim every twin in result {
+    on_list = @times_cut(twin)
+    arrivals.count_of(twin) > on_list
+      and @morning.count_of(twin) > @book.count_of(twin) + on_list
+      and not (left.is_empty() and @memory.last_removed.has(form_of(twin)))
+  }
+
+  known = Set.of(@drafts)
+  if not arrivals.any(arrival => known.has(arrival)) { return [] }
+  cut = @cut_paragraphs()
+  (lacking, extra) = (unmatched(@morning, @book + cut), unmatched(arrivals, cut))
+  changed = Set.of(lacking)
+  prove every twin in changed { lacking.count_of(twin) > 0 }
+  prove every twin in changed {
+    @morning.count_of(twin) > @book.count_of(twin) + cut.count_of(twin)
+  }
+
+  prove every twin in extra {
+    extra.count_of(twin) > 0 and arrivals.count_of(twin) > cut.count_of(twin)
+  }
+
+  extra.filter(arrival => {
+    finishes_move = left.is_empty() and @memory.last_removed.has(form_of(arrival))
+    known.has(arrival) and changed.has(arrival) and not finishes_move
+  })
+}
+
+pub fn Ledger.change_to(self, book: [Passage]) -> Change {
+  claim @is_change(result)
+  claim is_remainder(result.left, @book, book) and is_remainder(result.missing, @drafts, book)
+  claim every paragraph: Passage {
+    had = max(@drafts.count_of(paragraph), @book.count_of(paragraph))
+    result.newcomers.count_of(paragraph) == max(book.count_of(paragraph) - had, 0)
+  }
+
+  claim every twin in result.twins { puts_back(self, book, twin) }
+
+  (left, arrivals) = (unmatched(@book, book), unmatched(book, @book))
+  prove if left.size > 0 { left.count_of(left[0]) > 0 and not is_part_of(@book, book) }
+  Change {
+    left,
+    missing: unmatched(@drafts, book),
+    newcomers: unmatched(arrivals, unmatched(@drafts, @book)),
+    twins: @twins_among(arrivals, left),
+  }
+}
+
+// A reworked copy replaced no draft, so it has no lineage. Returns a step from each missing one to
+// its original, if that's among `restored`.
+fn Ledger.copies_given_up(self, missing: [Passage], restored: [Passage]) -> List<Step> {
+  claim every step in result {
+    step.draft < missing.size
+      and restored.has(step.wording)
+      and descends(self, step.wording, missing[step.draft])
+  }
+
+  originals = Set.of(restored).intersection(Set.of(@writing.borrowed)).keys()
+  likeness.links(missing, originals)
+    .filter(link => link.overlap.is_near_copy())
+    .map(link => Step { draft: link.before, wording: originals[link.after] })
+}
+
+// One way of counting a save.
+pub data Count { drafts: List<Passage>, writing: Writing, lineage: Lineage }
+
+// Says that only missing drafts are dropped, that only newcomers are added, and that each one that
+// was typed is.
+pub spec fn Ledger.is_count_of(self, count: Count, change: Change) -> Bool {
+  count.writing == writing.compare(@morning, count.drafts)
+    and growth(count.writing) == words_in(count.drafts) - words_in(@morning)
+    and every draft: Passage {
+      (had, has) = (@drafts.count_of(draft), count.drafts.count_of(draft))
+      had - change.missing.count_of(draft) <= has <= had + change.newcomers.count_of(draft)
+        and (had > 0 or has == change.newcomers.count_of(draft))
+    }
+}
+
+// Says that `wording` arrives in a change, and could be taken for a new form of `draft`.
+pub spec fn Ledger.may_succeed(self, change: Change, draft: Passage, wording: Passage) -> Bool {
+  is_typed = change.newcomers.has(wording) and @drafts.count_of(wording) == 0
+  (change.newcomers.has(wording) and change.left.has(draft) and may_become(draft, wording))
+    or (is_typed and comes_back_as(draft, wording))
+    or ((is_typed or change.twins.has(wording)) and descends(self, wording, draft))
+}
+
+// Says that a change was counted as an edit of `draft`, which could only have become `wording`, and
+// that this no more than doubled it.
+pub spec fn Ledger.is_reworded(
+  self,
+  count: Count,
+  change: Change,
+  draft: Passage,
+  wording: Passage,
+) -> Bool {
+  count.drafts.count_of(draft) < @drafts.count_of(draft)
+    and count.drafts.has(wording)
+    and wording.words <= 2 * draft.words
+    and has_own_form(change.missing, draft)
+    and every other: Passage { other == wording or not @may_succeed(change, draft, other) }
+}
+
+// Says that a wording neither arrives in a change, nor is a missing draft.
+pub spec fn Change.leaves_out(self, wording: Passage) -> Bool {
+  not has_form_of(@missing, wording)
+    and not has_form_of(@newcomers, wording)
+    and not has_form_of(@twins, wording)
+}
+
+// Says that the count remembers each rewording, and follows earlier wordings through it.
+pub spec fn Ledger.is_remembered_in(self, count: Count, change: Change) -> Bool {
+  every earlier: Passage {
+    every later in count.drafts {
+      was_heir = @memory.lineage.last_led_to(earlier, later) or any draft: Passage {
+        @memory.lineage.last_led_to(earlier, draft) and @is_reworded(count, change, draft, later)
+      }
+
+      is_new_heir = @is_reworded(count, change, earlier, later)
+        and is_worth_remembering(earlier, later, @morning)
+      if is_new_heir or (was_heir and change.leaves_out(earlier)) {
+        count.lineage.last_led_to(earlier, later)
+      }
+    }
+  }
+}
+
+// Says that each earlier wording that's back has replaced the missing drafts that it had become.
+pub spec fn Ledger.is_restored_in(self, count: Count, change: Change) -> Bool {
+  every earlier in change.newcomers {
+    every draft in change.missing {
+      if @drafts.count_of(earlier) == 0
+          and @memory.lineage.last_led_to(earlier, draft)
+          and has_own_form(change.missing, draft) {
+        count.drafts.count_of(draft) < @drafts.count_of(draft)
+      }
+    }
+  }
+}
+
+// Counts the edits that were `found`, and takes `restored` for earlier wordings that are back.
+fn Ledger.recount(self, change: Change, take found: Succession, restored: [Passage]) -> Count {
+  proved require @is_change(change), @are_plausible(found.steps, change)
+  proved require every wording: Passage {
+    is_typed = change.newcomers.has(wording) and @drafts.count_of(wording) == 0
+    if restored.has(wording) { is_typed or change.twins.has(wording) } else { not is_typed }
+  }
+
+  claim @is_count_of(result, change)
+  claim @is_remembered_in(result, change) and @is_restored_in(result, change)
+  claim every draft: Passage {
+    if result.drafts.count_of(draft) < @drafts.count_of(draft) {
+      any wording: Passage { @may_succeed(change, draft, wording) }
+    }
+  }
+
+  claim every draft: Passage {
+    if result.drafts.count_of(draft) > @drafts.count_of(draft) > 0 {
+      (old found.edited).has(draft) or restored.has(draft)
+    }
+  }
+
+  missing = change.missing
+  var lineage = @memory.lineage
+  var undone = lineage.revert(missing, restored)
+  spec reverted = undone
+  undone.append(@copies_given_up(missing, restored))
+  prove every step in undone {
+    step.draft < missing.size
+      and restored.has(step.wording)
+      and descends(self, step.wording, missing[step.draft])
+  }
+
+  found.steps.extend(undone)
+  prove every step in found.steps { (old found.steps).has(step) or undone.has(step) }
+  prove @are_plausible(found.steps, change)
+  prove every step in reverted { found.steps.has(step) }
+  found.edited.extend(restored)
+  drafts = redraft(@drafts, missing, change.newcomers, found)
+  prove every draft in missing {
+    if has_step_from(reverted, missing, form_of(draft)) and has_own_form(missing, draft) {
+      replaces(found.steps, missing, draft) and drafts.count_of(draft) < @drafts.count_of(draft)
+    }
+  }
+
+  lineage.follow(missing, found.steps, @morning, drafts)
+  count = Count { drafts, writing: writing.compare(@morning, drafts), lineage }
+  prove every draft: Passage {
+    every later: Passage {
+      if @is_reworded(count, change, draft, later) {
+        missing.has(draft) and rewords(found.steps, missing, draft, later)
+      }
+    }
+  }
+
+  prove every earlier: Passage {
+    if change.leaves_out(earlier) { not has_form_of(restored, earlier) }
+  }
+
+  count
+}
+
+spec fn Ledger.are_plausible(self, steps: Set<Step>, change: Change) -> Bool {
+  every step in steps {
+    change.missing.get(step.draft) is some(draft) and @may_succeed(change, draft, step.wording)
+  }
+}
+
+// Says that a change has a new wording, or a newcomer in the place of a paragraph that left.
+pub spec fn Ledger.is_edited_by(self, change: Change) -> Bool {
+  any newcomer in change.newcomers { @drafts.count_of(newcomer) == 0 or change.left.size > 0 }
+}
+
+pub fn Ledger.count_after(self, change: Change) -> Count {
+  proved require @is_change(change)
+  claim @is_count_of(result, change)
+  claim @is_remembered_in(result, change) and @is_restored_in(result, change)
+  claim every draft: Passage {
+    if result.drafts.count_of(draft) < @drafts.count_of(draft) {
+      any wording: Passage { @may_succeed(change, draft, wording) }
+    }
+  }
+
+  claim every draft: Passage {
+    if result.drafts.count_of(draft) > @drafts.count_of(draft) > 0 {
+      change.twins.has(draft) or any other in change.left { may_become(other, draft) }
+    }
+  }
+
+  claim if not @is_edited_by(change) {
+    takes_back(result.writing, @writing, words_in(remainder(@drafts, result.drafts)))
+  }
+
+  claim if not @is_edited_by(change) and change.twins.size == 0 {
+    result == Count { drafts: @drafts, writing: @writing, lineage: @memory.lineage }
+  }
+
+  known = Set.of(@drafts)
+  typed = change.newcomers.filter(newcomer => not known.has(newcomer))
+  is_edit = not typed.is_empty() or not (change.newcomers.is_empty() or change.left.is_empty())
+  var found = Succession {}
+  plain = if is_edit {
+    found = find_succession(change.missing, Set.of(change.left), change.newcomers, known)
+    @recount(change, found, typed)
+  } else {
+    Count { drafts: @drafts, writing: @writing, lineage: @memory.lineage }
+  }
+
+  if change.twins.is_empty() { return plain }
+
+  // The paste may be half of a move, so it restores a twin only if that touches no other writing.
+  restoring = @recount(change, found, typed + change.twins)
+  given_up = word_count(unmatched(plain.drafts, restoring.drafts))
+  if restoring.writing.only_takes_back(plain.writing, given_up) { restoring } else { plain }
+}
