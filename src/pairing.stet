@@ -95,13 +95,15 @@ fn Pairing.pair_similar(edit self, tracks: [Track], spots: [Spot]) {
 fn Pairing.take_over_copies(edit self, tracks: [Track], spots: [Spot]) -> Set<Size> {
   left = @free_tracks(tracks).filter(at => not tracks[at].is_cut())
   todays = indexes(spots.size).filter(at => @owners[at] is some(owner) and tracks[owner].is_new)
-  var copies = Set<Size>()
+  var copies = Set<Size>(), taken = Set<Size>()
   for link in @links_between(tracks, spots, left, todays) {
+    if taken.has(link.after) { continue }
     original = tracks[link.before]
     owner = @owners[link.after] else panic("these spots were chosen by their owners")
     is_copy = link.overlap.is_near_copy() or original.spot.paragraph == spots[link.after].paragraph
     if is_copy and tracks[owner].id > original.id and not @is_paired[link.before] {
       copies.add(owner)
+      taken.add(link.after)
       (@owners[link.after], @is_paired[link.before]) = (link.before, true)
     }
   }

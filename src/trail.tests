@@ -32,6 +32,11 @@ test "a line that's edited isn't taken for its equal, which left another chapter
   expect moved(["1:No./2:No./3:", "1:No./2:No./3:No.", "1:/2:No. She left./3:No."]) == 1
 }
 
+test "a pasted paragraph is taken over by its own original, and not by a similar one too" {
+  saves: [Str] = ["1:{rain}|{slate}/2:", "1:{rain}|{slate}/2:{slate}", "1:/2:{slate}"]
+  expect moved(saves + ["1:/2:{slate}|{rain}"]) == 20
+}
+
 test "today's paragraph can move too" {
   expect moved(["1:{lamp}/2:{boat}", "1:{lamp}|{rain}/2:{boat}", "1:{lamp}/2:{boat}|{rain}"]) == 10
   expect moved(["1:", "1:{rain}|{lamp}", "1:{lamp}", "1:{lamp}|{rain}"]) == 10
