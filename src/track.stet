@@ -62,6 +62,12 @@ pub fn Track.new(id: Size, spot: Spot, position: Size, save: Size = 0) -> Track 
 
 pub fn Track.is_cut(self) -> Bool { @cut_before is not none }
 
+pub fn Track.is_steady(self) -> Bool { not @is_cut() and not @is_moved }
+
+pub fn Track.moved_words(self) -> Size {
+  if @is_moved and not @is_cut() { @spot.paragraph.words } else { 0 }
+}
+
 // Records where and how the paragraph stands after a save.
 pub fn Track.continue_at(edit self, spot: Spot, position: Size, is_moved: Bool, save: Size) {
   if spot != @spot or is_moved != @is_moved or @is_cut() { @touched_in = save }

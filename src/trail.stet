@@ -12,9 +12,23 @@ pub type Trail { pub readonly tracks: List<Track>, next_id: Size, saves: Size = 
 
 pub Trail is Bytes
 
+spec fn in_book(tracks: [Track]) -> [Track] { tracks.filter(track => not track.is_cut()) }
+
+// Says that `placed` has a track at each of the spots, in order.
+spec fn is_placed(placed: [Track], spots: [Spot]) -> Bool {
+  placed.size == spots.size and every at in 0..spots.size {
+    placed[at].spot == spots[at] and placed[at].position == at and not placed[at].is_cut()
+  }
+}
+
 pub fn Trail.new(spots: [Spot]) -> Trail {
+  claim result.spots() == spots and moved_in(result.tracks) == 0
+
   tracks = List.filled_by(spots.size, at => Track.new(at, spots[at], at))
-  Trail { tracks, next_id: spots.size }
+  trail = Trail { tracks, next_id: spots.size }
+  prove in_book(trail.tracks) == trail.tracks
+  proof gives_back_its_spots(trail, trail.tracks, spots)
+  trail
 }
 
 // Returns the book as it stood at the last save.
@@ -25,12 +39,28 @@ pub fn Trail.spots(self) -> List<Spot> {
     .map(track => track.spot)
 }
 
+proof fn gives_back_its_spots(trail: Trail, placed: [Track], spots: [Spot]) {
+  require is_placed(placed, spots), is_permutation(in_book(trail.tracks), placed)
+  claim trail.spots() == spots
+
+  ordered = in_book(trail.tracks).sorted_by(track => track.position)
+  permutation_sorted(ordered, placed, (a, b) => a.position < b.position)
+}
+
+pub spec fn moved_in(tracks: [Track]) -> Int { tracks.sum(track => track.moved_words()) }
+
 pub fn Trail.moved_words(self) -> Size {
-  @tracks.sum(track => if track.is_moved and not track.is_cut() {
-    track.spot.paragraph.words
-  } else {
-    0
-  })
+  claim result == moved_in(@tracks)
+  claim result <= @spots().sum(spot => spot.paragraph.words)
+
+  spec present = in_book(@tracks)
+  prove moved_in(@tracks) <= present.sum(track => track.spot.paragraph.words)
+  proof permutation_sum(
+    present.sorted_by(track => track.position),
+    present,
+    track => track.spot.paragraph.words,
+  )
+  @tracks.sum(track => track.moved_words())
 }
 
 // Returns the paragraphs that were changed back more than once, with the most changed first.
@@ -64,77 +94,250 @@ fn Trail.follow_renames(edit self, chapters: [Chapter], spots: [Spot], owners: [
   }
 }
 
-// Returns the tracks that need a new place in the order. They were written while a paragraph that's
-// now restored was away, so nobody knew which side of it they were on.
-fn Trail.unsettled(self, spots: [Spot], owners: [Size?]) -> Set<Size> {
-  first = owners.filter_map(owner => @tracks[try owner].cut_before).min() else return Set()
-  var found = Set<Size>()
-  for at, owner in owners {
-    index = owner else continue
-    track = @tracks[index]
-    is_at_home = not track.is_moved and not track.is_cut() and track.home == spots[at].chapter
-    if track.id >= first and is_at_home { found.add(index) }
-  }
+// How a paragraph of a save stands to the order of the tracks. An unsettled one needs a new place
+// in it. It was written while one that's now restored was away, so nobody knew which side it was
+// on.
+type Standing = new | unsettled | in_place | moved
 
-  found
+// Says that the paragraph at this position has a track, and is in that track's own chapter.
+spec fn Trail.is_at_home(self, spots: [Spot], owners: [Size?], at: Int) -> Bool {
+  0 <= at < min(owners.size, spots.size)
+    and owners[at] is some(owner)
+    and owner < @tracks.size
+    and @tracks[owner].home == spots[at].chapter
 }
 
-// Returns the tracks that are in their own chapter and in order. When two have changed places, the
-// one that moved is the one that was cut or moved before, or else the shorter.
-fn Trail.in_place(self, spots: [Spot], owners: [Size?], unsettled: Set<Size>) -> Set<Size> {
-  var items = List<order.Item>()
-  for at, owner in owners {
-    rank = owner else continue
-    track = @tracks[rank]
-    if track.home == spots[at].chapter and not unsettled.has(rank) {
-      is_steady = not track.is_cut() and not track.is_moved
-      items.push(order.Item { rank, weight: (Int(is_steady), spots[at].paragraph.words) })
+// Says that the paragraphs at two positions aren't in the opposite order to their tracks.
+spec fn keep_order(owners: [Size?], first: Int, second: Int) -> Bool {
+  if 0 <= first < second < owners.size and owners[first] is some(a) and owners[second] is some(b) {
+    a < b
+  }
+}
+
+// Judges each paragraph by its chapter alone.
+fn Trail.standings_by_chapter(self, spots: [Spot], owners: [Size?]) -> List<Standing> {
+  claim result.size == owners.size
+  claim every at in 0..owners.size {
+    (result[at] is :new) == (owners[at] is none)
+      and (result[at] is :unsettled | :in_place) == @is_at_home(spots, owners, at)
+      and if result[at] is :unsettled { @is_newer_than_a_return(owners, at) }
+  }
+
+  returns_from = owners.filter_map(owner => @tracks[try owner].cut_before)
+  first = returns_from.min()
+  var standings = List<Standing>()
+  for position, owner in owners {
+    standings.push(
+      if owner is some(index) {
+        track = @tracks[index]
+        is_newer = first is some(id) and track.id >= id
+        if track.home != spots[position].chapter {
+          :moved
+        } else if is_newer and track.is_steady() {
+          :unsettled
+        } else {
+          :in_place
+        }
+      } else {
+        :new
+      }
+    )
+  }
+
+  standings
+}
+
+spec fn Trail.is_newer_than_a_return(self, owners: [Size?], at: Int) -> Bool {
+  0 <= at < owners.size and owners[at] is some(own) and own < @tracks.size and any owner in owners {
+    owner is some(other)
+      and other < @tracks.size
+      and @tracks[other].cut_before is some(id)
+      and @tracks[own].id >= id
+  }
+}
+
+// When two paragraphs have changed places, the one that moved is the one that was cut or moved
+// before, or else the shorter.
+fn Trail.standings(self, spots: [Spot], owners: [Size?]) -> List<Standing> {
+  claim result.size == owners.size
+
+  // No move is missed. A paragraph in another chapter has moved, and so has one of any two that
+  // have changed places.
+  claim every at in 0..owners.size {
+    (result[at] is :new) == (owners[at] is none)
+      and (result[at] is :new | :moved or @is_at_home(spots, owners, at))
+      and if result[at] is :unsettled { @is_newer_than_a_return(owners, at) }
+  }
+
+  claim every j in 0..owners.size {
+    every i in 0..j {
+      if result[i] is :in_place and result[j] is :in_place { keep_order(owners, i, j) }
     }
   }
 
-  var found = Set<Size>()
-  for at, has_stayed in order.unmoved(items) {
-    if has_stayed { found.add(items[at].rank) }
+  // And none is made up. If they're all in order, only one in another chapter has moved.
+  claim if every j in 0..owners.size {
+    every i in 0..j { keep_order(owners, i, j) }
+  } {
+    every at in 0..owners.size {
+      if result[at] is :moved { not @is_at_home(spots, owners, at) }
+    }
   }
 
-  found
+  by_chapter = @standings_by_chapter(spots, owners)
+  var items = List<order.Item>(), item_at = List<Size>()
+  spec var positions = List<Int>()
+  for at, owner in owners {
+    invariant item_at.size == at and positions.size == items.size
+    invariant every i in 0..items.size {
+      0 <= positions[i] < at and owners[positions[i]] == items[i].rank
+    }
+
+    invariant every j in 0..items.size {
+      every i in 0..j { positions[i] < positions[j] }
+    }
+
+    invariant every done in 0..at {
+      if by_chapter[done] is :in_place {
+        item_at[done] < items.size and positions[item_at[done]] == done
+      }
+    }
+
+    item_at.push(items.size)
+    if by_chapter[at] is :in_place and owner is some(rank) {
+      weight: (Size, Size) = (Int(@tracks[rank].is_steady()), spots[at].paragraph.words)
+      items.push(order.Item { rank, weight })
+      spec positions = positions + [at]
+    }
+  }
+
+  prove every i in 1..items.size {
+    if keep_order(owners, positions[i - 1], positions[i]) { items[i - 1].rank < items[i].rank }
+  }
+
+  stayed = order.unmoved(items)
+  List.filled_by(owners.size, at => {
+    if by_chapter[at] is :in_place and not stayed[item_at[at]] {
+      Standing.moved
+    } else {
+      by_chapter[at]
+    }
+  })
+}
+
+// Returns the track of each spot, as it now is.
+fn Trail.placed(self, spots: [Spot], owners: [Size?], standings: [Standing]) -> List<Track> {
+  claim is_placed(result, spots)
+  claim every at in 0..result.size { result[at].is_moved == (standings.get(at) == :moved) }
+
+  var placed = List<Track>(), id = @next_id
+  for position, spot in spots {
+    invariant is_placed(placed, spots[..position])
+    invariant every at in 0..placed.size { placed[at].is_moved == (standings.get(at) == :moved) }
+
+    is_moved = standings[position] is :moved
+    if owners[position] is some(owner) {
+      var track = copy @tracks[owner]
+      track.continue_at(spot, position, is_moved, @saves)
+      placed.push(track)
+    } else {
+      placed.push(Track { ..Track.new(id, spot, position, @saves), is_moved })
+      id += 1
+    }
+  }
+
+  placed
+}
+
+// Returns the tracks that are out of the book, with their indexes.
+fn Trail.cut_tracks(self, pairs: Pairs) -> List<(Size, Track)> {
+  claim every entry in result { entry.1.is_cut() }
+
+  present = Set.of(pairs.owners.filter_map(owner => owner))
+  var cut = List<(Size, Track)>()
+  for at, track in @tracks {
+    if present.has(at) or pairs.merged.has(at) { continue }
+    cut.push(
+      (
+        at,
+        if track.is_cut() {
+          track
+        } else {
+          Track { ..track, cut_before: @next_id, touched_in: @saves }
+        },
+      )
+    )
+  }
+
+  cut
+}
+
+// Puts a save's tracks in the old tracks' order. One that has no place there goes after the last
+// one before it that's in place.
+fn in_order(
+  cut: [(Size, Track)],
+  placed: [Track],
+  owners: [Size?],
+  standings: [Standing],
+) -> List<Track> {
+  claim is_permutation(result, cut.map(entry => entry.1) + placed)
+
+  var ranked = cut.map(entry => (Int(entry.0), entry.1)), last_in_place = -1
+  for at, track in placed {
+    invariant ranked.map(entry => entry.1) == cut.map(entry => entry.1) + placed[..at]
+
+    rank: Int = if standings[at] is :unsettled {
+      last_in_place
+    } else {
+      owners[at] else last_in_place
+    }
+
+    if standings[at] is :in_place { last_in_place = rank }
+    ranked.push((rank, track))
+  }
+
+  spec unsorted = ranked
+  ranked.sort_by_int(entry => entry.0)
+  proof permutation_map(ranked, unsorted, entry => entry.1)
+  ranked.map(entry => entry.1)
+}
+
+spec fn words_moved(spots: [Spot], standings: [Standing]) -> Int {
+  range_list(0, spots.size).sum(at => {
+    if standings.get(at) == :moved and spots.get(at) is some(spot) {
+      spot.paragraph.words
+    } else {
+      0
+    }
+  })
+}
+
+fn Trail.rearrange(edit self, spots: [Spot], pairs: Pairs) {
+  claim @spots() == spots
+  claim moved_in(@tracks) == words_moved(spots, (old self).standings(spots, pairs.owners))
+
+  standings = @standings(spots, pairs.owners)
+  (cut, placed) = (@cut_tracks(pairs), @placed(spots, pairs.owners, standings))
+  @tracks = in_order(cut, placed, pairs.owners, standings)
+  @next_id += pairs.owners.count(owner => owner is none)
+
+  spec gone = cut.map(entry => entry.1)
+  proof permutation_filter(@tracks, gone + placed, track => not track.is_cut())
+  prove in_book(gone).size == 0 and in_book(placed) == placed
+  proof gives_back_its_spots(self, placed, spots)
+  proof permutation_sum(@tracks, gone + placed, track => track.moved_words())
+  prove gone.sum(track => track.moved_words()) == 0
+  prove placed.sum(track => track.moved_words()) == words_moved(spots, standings)
 }
 
 // Takes in the book as it stands after a save. `spots` are the paragraphs of `chapters`.
 pub fn Trail.follow(edit self, chapters: [Chapter], spots: [Spot]) {
+  claim @spots() == spots
+  claim if spots == (old self).spots() { self == old self }
+
+  if spots == @spots() { return }
   @saves += 1
-  Pairs { owners, merged } = pairing.pair_up(@tracks, spots)
-  @follow_renames(chapters, spots, owners)
-  unsettled = @unsettled(spots, owners)
-  in_place = @in_place(spots, owners, unsettled)
-
-  present = Set.of(owners.filter_map(owner => owner))
-  for at, edit track in @tracks {
-    if not present.has(at) and not track.is_cut() {
-      (track.cut_before, track.touched_in) = (@next_id, @saves)
-    }
-  }
-
-  // A new track goes after the last one before it that's in place. `insertions[0]` is the start.
-  var insertions = List.filled(@tracks.size + 1, List<Track>()), slot = 0
-  for position, spot in spots {
-    index = owners[position] else {
-      insertions[slot].push(Track.new(@next_id, spot, position, @saves))
-      @next_id += 1
-      continue
-    }
-
-    is_moved = not in_place.has(index) and not unsettled.has(index)
-    @tracks[index].continue_at(spot, position, is_moved, @saves)
-    if unsettled.has(index) { insertions[slot].push(@tracks[index]) }
-    if in_place.has(index) { slot = index + 1 }
-  }
-
-  var tracks = replace(edit insertions[0], [])
-  for at, track in replace(edit @tracks, []) {
-    if not merged.has(at) and not unsettled.has(at) { tracks.push(track) }
-    tracks.extend(insertions[at + 1])
-  }
-
-  @tracks = tracks
+  pairs = pairing.pair_up(@tracks, spots)
+  @follow_renames(chapters, spots, pairs.owners)
+  @rearrange(spots, pairs)
 }

@@ -110,3 +110,25 @@ test "the tracks that aren't cut are always the book" (saves: List<List<u8>>) {
     expect trail.spots() == spots
   }
 }
+
+test "whatever isn't on the Moves bar is where the morning had it" (steps: List<(u8, u8, Bool)>) {
+  // The slash ends the first chapter. Each has a heading that stays, so that neither is renamed.
+  morning: List<Text> = [rain, lamp, "No.", "/2:# Two", boat, gulls]
+  var paragraphs = copy morning, saves: List<Text> = ["1:# One|{morning.join("|")}"]
+  for (from, to, is_cut_saved) in steps.first_items(6) {
+    if paragraphs[from % 6] == morning[3] { continue }
+    paragraph = paragraphs.remove(from % 6)
+    if is_cut_saved { saves.push("1:# One|{paragraphs.join("|")}") }
+    paragraphs.insert(to % 6, paragraph)
+    saves.push("1:# One|{paragraphs.join("|")}")
+  }
+
+  texts = saves.map(save => save[..])
+  gone = trail_after(texts).tracks
+    .filter(found => found.is_moved)
+    .map(found => found.spot.paragraph.text)
+  expect moved(texts) == prose.words_of(gone.join(" ")).size
+  stayed = morning.filter(text => not gone.has(text.trim_prefix("/2:")))
+  expect paragraphs.filter(text => stayed.has(text)) == stayed
+  expect moved(texts + [texts[0]]) == 0
+}
