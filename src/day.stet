@@ -5,7 +5,7 @@ import ./bags { words_in }
 import ./ledger { Ledger, Memory, Tally }
 import ./prose { Chapter, Passage, word_count }
 import ./track { Spot, spots_of }
-import ./trail { Trail }
+import ./trail { Trail, moved_in }
 
 // A day lasts until 4 in the morning, so that midnight doesn't divide a late sitting.
 pub fn writing_date(now: Moment, local: Zone) -> time.Date {
@@ -17,15 +17,31 @@ pub type Day {
   pub readonly ledger: Ledger,
   pub readonly trail: Trail,
 }
+  // Only the trail's copy of the book is saved, or handed to the next day.
+  claim @ledger.book == @trail.spots().map(spot => spot.paragraph)
+
+// Says that the day has these paragraphs as its morning, and that nothing has been done to them.
+pub spec fn Day.begins_with(self, spots: [Spot]) -> Bool {
+  @trail.spots() == spots
+    and @ledger.morning == @ledger.book
+    and @ledger.drafts == @ledger.book
+    and moved_in(@trail.tracks) == 0
+}
 
 fn begin(date: time.Date, spots: [Spot]) -> Day {
+  claim result.begins_with(spots)
+
   Day { date, ledger: Ledger.new(spots.map(spot => spot.paragraph)), trail: Trail.new(spots) }
 }
 
 pub fn Day.new(date: time.Date, chapters: [Chapter]) -> Day { begin(date, spots_of(chapters)) }
 
 // Returns a day that begins with the book as this one left it.
-pub fn Day.next(self, date: time.Date) -> Day { begin(date, @trail.spots()) }
+pub fn Day.next(self, date: time.Date) -> Day {
+  claim result.begins_with(@trail.spots()) and result.ledger.morning == @ledger.book
+
+  begin(date, @trail.spots())
+}
 
 // Puts a saved day together again, or returns none if its parts don't agree.
 pub fn Day.resume(
@@ -35,6 +51,14 @@ pub fn Day.resume(
   take trail: Trail,
   take memory: Memory,
 ) -> Day? {
+  claim every saved: Day {
+    has_parts = saved.date == date
+      and saved.trail == old trail
+      and saved.ledger.morning == morning
+      and saved.ledger.drafts == drafts
+    if has_parts and saved.ledger.memory == old memory { result == saved }
+  }
+
   book = trail.spots().map(spot => spot.paragraph)
   Day { date, ledger: try Ledger.resume(morning, drafts, book, memory), trail }
 }
@@ -52,6 +76,8 @@ pub data Figures { tally: Tally, moved: Size, morning_length: Size, length: Size
 pub fn Day.figures(self) -> Figures {
   claim result.morning_length == words_in(@ledger.morning)
   claim result.length == words_in(@ledger.book)
+  claim result.moved == moved_in(@trail.tracks) <= result.length
+  claim result.tally == @ledger.tally()
   claim result.tally.gained() - result.tally.lost() == result.length - result.morning_length
 
   Figures {

@@ -33,6 +33,14 @@ fn decode(saved: [u8]) -> Day? {
   Day.resume(date, morning, drafts, trail, memory else Memory { lineage: Lineage.of(trail.tracks) })
 }
 
+// A day is reopened exactly as it was saved, so every rule holds across closing the screen. The
+// program doesn't call this.
+pub fn reads_back(today: Day) -> Bool {
+  claim result
+
+  decode(encode(today)) == today
+}
+
 pub type Journal { manuscript: Path, folder: Path }
 
 pub fn Journal.of(manuscript: Path) -> Journal {

@@ -48,7 +48,7 @@ pub type Ledger {
   }
 
 pub fn Ledger.new(morning: [Passage]) -> Ledger {
-  claim result.morning == morning and result.book == morning
+  claim result.morning == morning and result.drafts == morning and result.book == morning
 
   memory = Memory { lineage: Lineage.new() }
   Ledger {
@@ -67,6 +67,14 @@ pub fn Ledger.resume(
   book: [Passage],
   take memory: Memory,
 ) -> Ledger? {
+  claim (result is not none) == every paragraph in book { drafts.has(paragraph) }
+  claim if result is some(found) {
+    found.morning == morning
+      and found.drafts == drafts
+      and found.book == book
+      and found.memory == old memory
+  }
+
   known = Set.of(drafts)
   if not book.all(paragraph => known.has(paragraph)) { return none }
   Ledger { morning, drafts, book, writing: writing.compare(morning, drafts), memory }
