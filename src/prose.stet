@@ -1,6 +1,8 @@
 // Reads plain text or Markdown as paragraphs, sentences and words.
 import unicode
 
+part word_rules
+
 pub data Chapter { name: Text, text: Text }
 
 // A paragraph or a sentence. Its text has single spaces, so wrapping it differently doesn't change
@@ -8,18 +10,10 @@ pub data Chapter { name: Text, text: Text }
 pub data Passage { text: Text, words: Size }
 
 pub fn Passage.of(text: Str) -> Passage {
-  Passage { text: unicode.words(text).join(" "), words: words_of(text).size }
+  Passage { text: split_at_spaces(text).join(" "), words: words_of(text).size }
 }
 
 pub fn word_count(passages: [Passage]) -> Size { passages.sum(passage => passage.words) }
-
-pub fn is_word_character(c: Char) -> Bool { unicode.is_letter(c) or unicode.is_digit(c) }
-
-// A word is whatever stands between spaces and has a letter or a digit in it, so the marks in
-// "# One" and "* * *" aren't words.
-pub fn words_of(text: Str) -> List<Str> {
-  unicode.words(text).filter(word => word.chars.any(c => is_word_character(c)))
-}
 
 fn begins_in_lower_case(text: Str) -> Bool {
   text.chars.first_where(c => is_word_character(c)) is some(c) and unicode.is_lower(c)

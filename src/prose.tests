@@ -3,6 +3,11 @@ fn paragraph_texts(text: Str) -> List<Text> { paragraphs_of(text).map(paragraph 
 expect words_of("# One\n\n* * *\n“It's 9,” she said — twice.").size == 6
 expect words_of(" \n").is_empty()
 
+test "text is split at every kind of space" (first: Text, second: Text) {
+  text = first + each(" ", "\t\n", "\u{a0}", "\u{3000}", "\u{200b}") + second
+  expect split_at_spaces(text) == unicode.words(text)
+}
+
 test "blank lines and headings separate paragraphs" {
   expect paragraph_texts("# One\r\nit rained.\r\n\r\n* * *\r\n\r\n  She   left.  ")
     == ["# One", "it rained.", "She left."]
