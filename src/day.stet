@@ -3,8 +3,8 @@ import time
 import zone { Zone }
 import ./bags { words_in }
 import ./ledger { Ledger, Memory, Tally }
-import ./prose { Chapter, Passage, word_count }
-import ./track { Spot, spots_of }
+import ./prose { Chapter, Passage, have_words, word_count }
+import ./track { Spot, spots_of, words_of_book }
 import ./trail { Trail, moved_in }
 
 // A day lasts until 4 in the morning, so that midnight doesn't divide a late sitting.
@@ -34,7 +34,12 @@ fn begin(date: time.Date, spots: [Spot]) -> Day {
   Day { date, ledger: Ledger.new(spots.map(spot => spot.paragraph)), trail: Trail.new(spots) }
 }
 
-pub fn Day.new(date: time.Date, chapters: [Chapter]) -> Day { begin(date, spots_of(chapters)) }
+pub fn Day.new(date: time.Date, chapters: [Chapter]) -> Day {
+  claim have_words(result.ledger.morning, words_of_book(chapters))
+  claim result.begins_with(spots_of(chapters))
+
+  begin(date, spots_of(chapters))
+}
 
 // Returns a day that begins with the book as this one left it.
 pub fn Day.next(self, date: time.Date) -> Day {
@@ -65,6 +70,9 @@ pub fn Day.resume(
 
 // Takes in the whole manuscript as it stands after a save.
 pub fn Day.record(edit self, chapters: [Chapter]) {
+  claim have_words(@ledger.book, words_of_book(chapters))
+  claim @ledger.morning == old @ledger.morning and @trail.spots() == spots_of(chapters)
+
   spots = spots_of(chapters)
   @ledger.record(spots.map(spot => spot.paragraph))
   @trail.follow(chapters, spots)

@@ -1,12 +1,49 @@
-// The rules about moving, proved for every ledger. Each public function plays some saves, and
-// returns whether its rule held. The program doesn't call them.
+// The rules about the book's length and about moving, proved for every ledger. Each public function
+// plays some saves, and returns whether its rule held. The program doesn't call them.
+import time
 import ./bags { is_part_of, remainder, words_in }
+import ./day { Day }
 import ./ledger { Ledger, Tally, descends, is_newcomer, may_repeat, may_replace, puts_back }
 import ./lineage { has_own_form, is_worth_remembering }
-import ./prose { Passage }
+import ./prose { Chapter, Passage, have_words }
+import ./track { words_of_book }
 import ./writing { has_near_copy, takes_back }
 
 part restoring
+
+proof fn length_is_word_count(paragraphs: [Passage]) {
+  require every paragraph in paragraphs { paragraph.is_counted() }
+  claim words_in(paragraphs)
+    == paragraphs.flat_map(paragraph => prose.word_list(paragraph.text)).size
+}
+
+// After any saves, words gained minus words lost is the change in the number of words in the files.
+pub fn balances(
+  date: time.Date,
+  morning: [Chapter],
+  saves: [List<Chapter>],
+  now: [Chapter],
+) -> ProofOnly<Bool> {
+  claim result
+
+  var today = Day.new(date, morning)
+  for chapters in saves {
+    invariant have_words(today.ledger.morning, words_of_book(morning))
+
+    today.record(chapters)
+  }
+
+  today.record(now)
+  proof length_is_word_count(today.ledger.morning)
+  proof length_is_word_count(today.ledger.book)
+  figures = today.figures()
+  net = figures.tally.gained() - figures.tally.lost()
+  proof_only(
+    figures.morning_length == words_of_book(morning).size
+      and figures.length == words_of_book(now).size
+      and net == figures.length - figures.morning_length
+  )
+}
 
 spec fn has_same_writing(a: Tally, b: Tally) -> Bool {
   a.fresh == b.fresh and a.reworked_in == b.reworked_in and a.reworked_out == b.reworked_out

@@ -9,8 +9,24 @@ pub data Chapter { name: Text, text: Text }
 // it.
 pub data Passage { text: Text, words: Size }
 
+pub spec fn Passage.is_counted(self) -> Bool { @words == word_list(@text).size }
+
 pub fn Passage.of(text: Str) -> Passage {
-  Passage { text: split_at_spaces(text).join(" "), words: words_of(text).size }
+  claim word_list(result.text) == word_list(text) and result.is_counted()
+
+  pieces = split_at_spaces(text)
+  proof joining_keeps_words(pieces)
+  Passage { text: pieces.join(" "), words: words_of(text).size }
+}
+
+// Says that the paragraphs have exactly these words, in order, and that each knows how many it has.
+pub spec fn have_words(paragraphs: [Passage], words: [List<Int>]) -> Bool {
+  paragraphs.flat_map(paragraph => word_list(paragraph.text)) == words
+    and every paragraph in paragraphs { paragraph.is_counted() }
+}
+
+spec fn words_of_groups(groups: [[[u8]]]) -> List<List<Int>> {
+  groups.flat_map(lines => all_words(lines))
 }
 
 pub fn word_count(passages: [Passage]) -> Size { passages.sum(passage => passage.words) }
@@ -47,14 +63,32 @@ pub fn sentences_of(paragraph: Passage) -> List<Passage> {
   sentences
 }
 
+// Adds a line to the last group, or to a new one.
+fn add_line(edit groups: List<List<Str>>, line: Str, is_start: Bool) {
+  from line
+
+  claim words_of_groups(groups) == words_of_groups(old groups) + word_list(line)
+
+  if is_start { groups.push([]) }
+  groups[groups.size - 1].push(line)
+}
+
 // Splits text at blank lines and around headings.
 fn stretches_of(text: Str) -> List<List<Str>> {
+  proved require not text.starts_with("\u{feff}")
+  claim words_of_groups(result) == word_list(text)
+
+  lines = text.lines()
+  proof lines_keep_words(text)
   var stretches = List<List<Str>>(), previous: Str = ""
-  for line in text.lines() {
-    if not line.is_blank() {
+  for at, line in lines {
+    invariant words_of_groups(stretches) == all_words(lines[..at])
+
+    if line.is_blank() {
+      proof blank_has_no_words(line)
+    } else {
       is_start = previous.is_blank() or previous.starts_with("#") or line.starts_with("#")
-      if is_start { stretches.push([]) }
-      stretches[stretches.size - 1].push(line)
+      add_line(edit stretches, line, is_start)
     }
 
     previous = line
@@ -68,13 +102,21 @@ fn indent(line: Str) -> Int { line.size - line.trim_start().size }
 // Splits each stretch before its indented lines. If they all start with spaces, as in a quoted
 // letter, that's a margin, and only a line that's deeper than the one above begins a block.
 fn blocks_of(text: Str) -> List<List<Str>> {
+  proved require not text.starts_with("\u{feff}")
+  claim words_of_groups(result) == word_list(text)
+
+  stretches = stretches_of(text)
   var blocks = List<List<Str>>()
-  for lines in stretches_of(text) {
+  for done, lines in stretches {
+    invariant words_of_groups(blocks) == words_of_groups(stretches[..done])
+
     is_inset = lines.all(line => line.starts_with(" "))
     for at, line in lines {
+      invariant words_of_groups(blocks)
+        == words_of_groups(stretches[..done]) + all_words(lines[..at])
+
       margin = if is_inset and at > 0 { indent(lines[at - 1]) } else { 0 }
-      if at == 0 or indent(line) > margin { blocks.push([]) }
-      blocks[blocks.size - 1].push(line)
+      add_line(edit blocks, line, at == 0 or indent(line) > margin)
     }
   }
 
@@ -94,11 +136,19 @@ fn is_wrapped(line: Str, next: Str) -> Bool {
 // Some people put each paragraph on one line, with no blank line after it, and others wrap theirs.
 // Each block is judged by itself, so that a paragraph reads the same in any file.
 fn paragraphs_in_block(lines: [Str]) -> List<Passage> {
+  claim have_words(result, all_words(lines))
+
   wraps = List.filled_by(lines.size - 1, at => is_wrapped(lines[at], lines[at + 1]))
   is_one_paragraph = 2 * wraps.count(wrap => wrap) >= wraps.size
   var paragraphs = List<Passage>(), start = 0
-  for end in 1..=lines.size {
-    if end == lines.size or not (is_one_paragraph or wraps[end - 1]) {
+  for at in 0..lines.size {
+    invariant 0 <= start <= at and (at < lines.size or start == at)
+    invariant have_words(paragraphs, all_words(lines[..start]))
+
+    end = at + 1
+    if end == lines.size or not (is_one_paragraph or wraps[at]) {
+      proof joining_keeps_words(lines[start..end])
+      prove lines[..end] == lines[..start] + lines[start..end]
       paragraphs.push(Passage.of(lines[start..end].join(" ")))
       start = end
     }
@@ -107,12 +157,39 @@ fn paragraphs_in_block(lines: [Str]) -> List<Passage> {
   paragraphs
 }
 
-// Leaves out those with no words, such as a scene break.
+// A byte-order mark that's left where two files were joined would vanish if its paragraph were
+// moved to the top, so none of them is part of the text.
+pub spec fn words_of_file(text: Str) -> List<List<Int>> { word_list(text.replace("\u{feff}", "")) }
+
+// Each of the file's words is in exactly one paragraph. Those with no words, such as a scene break,
+// are left out.
 pub fn paragraphs_of(text: Str) -> List<Passage> {
-  // A byte-order mark that's left where two files were joined would vanish if its paragraph were
-  // moved to the top, so none of them is part of the text.
+  claim have_words(result, words_of_file(text))
+
   visible = text.replace("\u{feff}", "")
-  var paragraphs = blocks_of(visible).flat_map(lines => paragraphs_in_block(lines))
+  proof leaves_no_mark(text)
+  blocks = blocks_of(visible)
+  var paragraphs = List<Passage>()
+  for at, lines in blocks {
+    invariant have_words(paragraphs, words_of_groups(blocks[..at]))
+
+    paragraphs.append(paragraphs_in_block(lines))
+  }
+
+  proof filter_flat_map(
+    paragraphs,
+    paragraph => paragraph.words > 0,
+    paragraph => word_list(paragraph.text),
+  )
   paragraphs.retain(paragraph => paragraph.words > 0)
   paragraphs
+}
+
+proof fn leaves_no_mark(text: [u8]) {
+  require is_utf8(text)
+  claim not text.replace("\u{feff}", "").starts_with("\u{feff}")
+  decreases text.size
+
+  if text.size > 0 { utf8_rest(text) }
+  if text.find_bytes("\u{feff}") == 0 { leaves_no_mark(text[3..]) }
 }

@@ -1,14 +1,28 @@
 // What the day remembers about one paragraph.
 import fnv
-import ./prose { Chapter, Passage }
+import ./prose { Chapter, Passage, have_words }
 
 // A paragraph in the book, and the name of its chapter.
 pub data Spot { chapter: Text, paragraph: Passage }
 
+pub spec fn words_of_book(chapters: [Chapter]) -> List<List<Int>> {
+  chapters.flat_map(chapter => prose.words_of_file(chapter.text))
+}
+
 pub fn spots_of(chapters: [Chapter]) -> List<Spot> {
-  chapters.flat_map(chapter => {
-    prose.paragraphs_of(chapter.text).map(paragraph => Spot { chapter: chapter.name, paragraph })
-  })
+  claim have_words(result.map(spot => spot.paragraph), words_of_book(chapters))
+
+  var spots = List<Spot>()
+  for at, chapter in chapters {
+    invariant have_words(spots.map(spot => spot.paragraph), words_of_book(chapters[..at]))
+
+    paragraphs = prose.paragraphs_of(chapter.text)
+    found = paragraphs.map(paragraph => Spot { chapter: chapter.name, paragraph })
+    prove found.map(spot => spot.paragraph) == paragraphs
+    spots.append(found)
+  }
+
+  spots
 }
 
 // What a paragraph was last changed back from.
