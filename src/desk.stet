@@ -37,6 +37,8 @@ pub type Desk {
   read_problem: Text? = none,
   save_problem: Text? = none,
 }
+  // The figures on the screen are never stale.
+  claim @report.figures == @day.figures()
 
 pub type KeepsChanging {}
 
@@ -77,6 +79,8 @@ pub fn Desk.is_behind(self) -> Bool { @read_problem is not none or not @is_saved
 
 // Nothing is counted while any file can't be read, since its paragraphs would look cut.
 fn Desk.read(edit self, poll: fn(edit Watch) -> Poll fails io.Error) {
+  claim if @read_problem is not none { @day == old @day }
+
   found = poll(edit @watch) catch e {
     @read_problem = "Can't read {e.unquoted()}"
     return

@@ -67,3 +67,43 @@ test "a file that can't be read is tried again" {
   Fs.denied = []
   expect watch.settle() == :saved([Chapter { name: "1.md", text: "It poured down." }])
 }
+
+test "a file that vanishes just as it's read is waited for" {
+  var watch = watch_book()
+  io.save("book/1.md", "It poured down.")
+  expect watch.poll() == :being_saved
+  Fs.read.answer_next(:failed(:missing))
+  expect watch.poll() == :being_saved
+  expect watch.poll() == :saved([Chapter { name: "1.md", text: "It poured down." }])
+}
+
+// An editor that has written half of chapter 2 by the time that any file has been read.
+type BusyEditor {}
+
+BusyEditor is Fs {
+  forward begin,
+    write,
+    list,
+    list_with_stat,
+    stat_path,
+    prefetch,
+    mkdir,
+    mkdir_above,
+    rename,
+    remove
+
+  fn read(self, at: system.At, max_bytes: Int) -> Fs.read {
+    :ok(contents) = Fs.read(at, max_bytes) else panic("the chapters are there")
+    io.save("book/2.md", "She") catch _ { panic("the disk has room") }
+    :ok(contents)
+  }
+}
+
+test "a save that begins while the chapters are being read isn't read half done" {
+  var watch = watch_book()
+  io.save("book/2.md", "She left.")
+  expect watch.poll() == :being_saved
+  with Fs = BusyEditor {} { expect watch.poll() == :being_saved }
+  io.save("book/2.md", "She left at dawn.")
+  expect watch.settle() is :saved(chapters) and chapters[1].text == "She left at dawn."
+}
