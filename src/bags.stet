@@ -88,10 +88,7 @@ pub proof fn matched_may_move(these: [Passage], those: [Passage], is_kept: fn(Pa
 
   claim remainder(these.filter(is_kept), those) == remainder(these, those)
 
-  if these.last() is some(last) {
-    matched_may_move(these[..these.size - 1], those, is_kept)
-    prove if is_kept(last) { these.filter(is_kept).count_of(last) == these.count_of(last) }
-  }
+  if these.size > 0 { matched_may_move(these[..these.size - 1], those, is_kept) }
 }
 
 test "a repeated passage needs a partner for each time that it appears" {

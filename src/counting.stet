@@ -181,16 +181,9 @@ fn Ledger.recount(self, change: Change, take found: Succession, restored: [Passa
   var undone = lineage.revert(missing, restored)
   spec reverted = undone
   undone.append(@copies_given_up(missing, restored))
-  prove every step in undone {
-    step.draft < missing.size
-      and restored.has(step.wording)
-      and descends(self, step.wording, missing[step.draft])
-  }
 
   found.steps.extend(undone)
-  prove every step in found.steps { (old found.steps).has(step) or undone.has(step) }
   prove @are_plausible(found.steps, change)
-  prove every step in reverted { found.steps.has(step) }
   found.edited.extend(restored)
   drafts = redraft(@drafts, missing, change.newcomers, found)
   prove every draft in missing {
@@ -254,6 +247,10 @@ pub fn Ledger.count_after(self, change: Change) -> Count {
   known = Set.of(@drafts)
   typed = change.newcomers.filter(newcomer => not known.has(newcomer))
   is_edit = not typed.is_empty() or not (change.newcomers.is_empty() or change.left.is_empty())
+
+  // The code and the claims mean the same by an edit.
+  prove is_edit == @is_edited_by(change)
+
   var found = Succession {}
   plain = if is_edit {
     found = find_succession(change.missing, Set.of(change.left), change.newcomers, known)

@@ -237,6 +237,7 @@ pub fn Ledger.record(edit self, book: [Passage]) {
     change.left.count_of(other) > 0 and book.count_of(other) < @book.count_of(other)
   }
 
+  // So only a save that does more than that is searched for edits.
   prove if @is_edited_by(change) {
     not only_shuffles(self, book) and not only_pastes(self, book)
   }

@@ -140,8 +140,6 @@ pub fn links(before: [Passage], after: [Passage]) -> List<Link> {
 
   // A new line of one word is no sign that a long passage with that word in it has survived.
   for to, features in later {
-    invariant every link in found { is_link(link, before, after) }
-
     options = earlier_index.candidates(features, to)
       .map(from => Link { before: from, after: to, overlap: Overlap.of(earlier[from], features) })
       .filter(link => link.overlap.is_similar() or link.overlap.covers(max(link.overlap.after, 3)))

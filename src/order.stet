@@ -39,7 +39,6 @@ fn heaviest_runs(items: [Item]) -> (List<Size?>, Size?) {
     node = item.rank + 1
     while node < tree.size {
       invariant node > item.rank
-      invariant every rank in 0..tree.size { ends_below(tree[rank].last, items, at + 1, rank) }
 
       if run.weight > tree[node].weight { tree[node] = run }
       node += node & -node
@@ -68,15 +67,8 @@ pub fn unmoved(items: [Item]) -> List<Bool> {
   (previous, last) = heaviest_runs(items)
   var stayed = List.filled(items.size, false), next = last
   while next is some(at) {
-    invariant stayed.size == items.size
     invariant every j in 0..items.size {
       if stayed[j] { ends_below(next, items, j, items[j].rank) }
-    }
-
-    invariant every j in 0..items.size {
-      every i in 0..j {
-        if stayed[i] and stayed[j] { items[i].rank < items[j].rank }
-      }
     }
 
     stayed[at] = true

@@ -27,11 +27,7 @@ pub fn balances(
   claim result
 
   var today = Day.new(date, morning)
-  for chapters in saves {
-    invariant have_words(today.ledger.morning, words_of_book(morning))
-
-    today.record(chapters)
-  }
+  for chapters in saves { today.record(chapters) }
 
   today.record(now)
   proof length_is_word_count(today.ledger.morning)
@@ -134,11 +130,8 @@ fn paste_then_cut(day: Ledger, longer: [Passage], moved: [Passage]) -> (Ledger, 
 
   var between = copy day
   between.record(longer)
-  prove ledger.only_shuffles(between, moved)
-    and every paragraph: Passage { not puts_back(between, moved, paragraph) }
   var after = copy between
   after.record(moved)
-  prove after.drafts == between.drafts
   (between, after)
 }
 

@@ -190,6 +190,5 @@ proof fn leaves_no_mark(text: [u8]) {
   claim not text.replace("\u{feff}", "").starts_with("\u{feff}")
   decreases text.size
 
-  if text.size > 0 { utf8_rest(text) }
   if text.find_bytes("\u{feff}") == 0 { leaves_no_mark(text[3..]) }
 }

@@ -118,10 +118,6 @@ pub fn change_and_restore(
     and book.count_of(latest) == 0
     and has_own_form(change.missing, latest)
   prove if is_alone {
-    change.newcomers.count_of(original) > 0 and change.missing.count_of(latest) > 0
-  }
-
-  prove if is_alone {
     change.newcomers.has(original) and change.missing.has(latest)
   }
 

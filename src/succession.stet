@@ -74,8 +74,6 @@ fn Succession.scraps(self, missing: [Passage], left: Set<Passage>, typed: [Passa
   lone_words = strays.filter(stray => stray.words == 1)
   var steps = List<Step>()
   for at, draft in missing {
-    invariant every step in steps { is_edit(step, missing, left, typed) }
-
     if not left.has(draft) { continue }
     wordings: List<Passage> = if words_carried.get(at) is some(carried) {
       lone_words.filter(word => carried < draft.words and draft.text.contains(word.text))
@@ -85,7 +83,6 @@ fn Succession.scraps(self, missing: [Passage], left: Set<Passage>, typed: [Passa
       strays.filter(stray => is_remnant(draft, stray))
     }
 
-    prove every wording in wordings { typed.has(wording) and may_become(draft, wording) }
     steps.append(wordings.map(wording => Step { draft: at, wording }))
   }
 
@@ -159,7 +156,6 @@ fn resemblances(missing: [Passage], left: Set<Passage>, typed: [Passage]) -> Lis
         or (is_return(step, missing, typed) and not left.has(missing[step.draft]))
     }
 
-    prove likeness.is_link(link, missing, typed)
     if left.has(missing[link.before]) or link.overlap.is_return() {
       steps.push(Step { draft: link.before, wording: typed[link.after] })
     }
@@ -197,9 +193,7 @@ pub fn find_succession(
   found.add_edits(scraps)
   others = found.edits_into(missing, left, repeats)
   found.add_edits(others)
-  prove every step in edits + scraps + others { is_edited_from(step.wording, left) } by {
-    prove is_edit(step, missing, left, typed) or is_edit(step, missing, left, repeats)
-  }
+  prove every step in edits + scraps + others { is_edited_from(step.wording, left) }
 
   prove every step in found.steps { steps.has(step) or scraps.has(step) or others.has(step) }
   found

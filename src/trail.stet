@@ -26,7 +26,6 @@ pub fn Trail.new(spots: [Spot]) -> Trail {
 
   tracks = List.filled_by(spots.size, at => Track.new(at, spots[at], at))
   trail = Trail { tracks, next_id: spots.size }
-  prove in_book(trail.tracks) == trail.tracks
   proof gives_back_its_spots(trail, trail.tracks, spots)
   trail
 }
@@ -211,10 +210,6 @@ fn Trail.standings(self, spots: [Spot], owners: [Size?]) -> List<Standing> {
     }
   }
 
-  prove every i in 1..items.size {
-    if keep_order(owners, positions[i - 1], positions[i]) { items[i - 1].rank < items[i].rank }
-  }
-
   stayed = order.unmoved(items)
   List.filled_by(owners.size, at => {
     if by_chapter[at] is :in_place and not stayed[item_at[at]] {
@@ -232,9 +227,6 @@ fn Trail.placed(self, spots: [Spot], owners: [Size?], standings: [Standing]) -> 
 
   var placed = List<Track>(), id = @next_id
   for position, spot in spots {
-    invariant is_placed(placed, spots[..position])
-    invariant every at in 0..placed.size { placed[at].is_moved == (standings.get(at) == :moved) }
-
     is_moved = standings[position] is :moved
     if owners[position] is some(owner) {
       var track = copy @tracks[owner]
@@ -296,9 +288,7 @@ fn in_order(
     ranked.push((rank, track))
   }
 
-  spec unsorted = ranked
   ranked.sort_by_int(entry => entry.0)
-  proof permutation_map(ranked, unsorted, entry => entry.1)
   ranked.map(entry => entry.1)
 }
 

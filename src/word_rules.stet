@@ -38,13 +38,8 @@ proof fn splits_at_space(before: [Int], space: Int, after: [Int]) {
     == before.split_where(code => is_space(code)) + after.split_where(code => is_space(code))
   decreases before.size
 
-  whole = before + [space] + after
   if before.find_where(code => is_space(code)) is some(end) {
-    find_at(whole, code => is_space(code), end)
-    prove whole[end + 1..] == before[end + 1..] + [space] + after
     splits_at_space(before[end + 1..], space, after)
-  } else {
-    find_at(whole, code => is_space(code), before.size)
   }
 }
 
@@ -56,10 +51,6 @@ proof fn words_around(before: [u8], space: [u8], after: [u8]) {
     is_space(utf8_chars(space)[0])
   claim word_list(before + space + after) == word_list(before) + word_list(after)
 
-  utf8_chars_join(space, after)
-  utf8_chars_join(before, space + after)
-  prove utf8_chars(before + space + after)
-    == utf8_chars(before) + [utf8_chars(space)[0]] + utf8_chars(after)
   splits_at_space(utf8_chars(before), utf8_chars(space)[0], utf8_chars(after))
 }
 
@@ -77,8 +68,6 @@ proof fn words_around_line_end(text: [u8], at: Int) {
   require is_utf8(text), 0 <= at < text.size, text[at] is '\n' | '\r'
   claim is_utf8(text[..at]) and is_utf8(text[at + 1..])
   claim word_list(text) == word_list(text[..at]) + word_list(text[at + 1..])
-
-  prove text == text[..at] + [text[at]] + text[at + 1..]
 
   words_around(text[..at], [text[at]], text[at + 1..])
 }
@@ -103,7 +92,6 @@ proof fn needs_a_word_character(codes: [Int]) {
 
   if codes.find_where(code => is_space(code)) is some(end) {
     needs_a_word_character(codes[end + 1..])
-    prove not is_word(codes[..end])
   }
 }
 
@@ -124,11 +112,9 @@ fn split_at_spaces(text: Str) -> List<Str> {
     invariant 0 <= start <= end <= text.size and _rest == text.bytes[end..]
     invariant is_utf8(text.bytes[start..end]) and has_no_space(text.bytes[start..end])
     invariant all_words(pieces) + word_list(text.bytes[start..]) == word_list(text)
-    invariant every piece in pieces { has_no_space(piece) }
 
     next = end + c.utf8_size()
     spec encoded = text.bytes[end..next]
-    prove is_utf8(encoded) and utf8_chars(encoded) == [Int(c)]
     proof utf8_chars_join(text.bytes[start..end], encoded)
     prove text.bytes[start..next] == text.bytes[start..end] + encoded
     if c.is_space() {
@@ -151,7 +137,6 @@ fn has_word_character(piece: Str) -> Bool {
   for c in piece.chars {
     invariant is_word(utf8_chars(piece)) == is_word(utf8_chars(_rest))
 
-    prove char_of(Int(c)) == c
     if is_word_character(c) { return true }
   }
 
