@@ -61,3 +61,10 @@ test "an edit of a line's twin, halfway through its move, is taken for an edit o
   today = day_after([start, each(start, start + no), "1:{no}/{rest}", "1:/{rest}"])
   expect today.figures().tally == Tally { fresh: 5, cut: 3 }
 }
+
+test "half of a move that could also be an edit is taken for one" {
+  pasted_over = day_after(["1:{no}/2:{yes}", "1:{no}/2:{no}", "1:/2:{no}"])
+  expect pasted_over.figures().tally == Tally { reworked_in: 1, reworked_out: 1, cut: 3 }
+  typed_over = day_after(["1:{no}|{no}/2:", "1:{no}|{yes}/2:", "1:{no}|{yes}/2:{no}"])
+  expect typed_over.figures().tally == Tally { reworked_in: 1, reworked_out: 1, copied: 3 }
+}
