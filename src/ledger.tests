@@ -1,4 +1,4 @@
-import ./samples { boat, lamp, no, not_back, out_late, rain, slate, yes, yes_then }
+import ./samples { boat, lamp, no, not_back, out_late, rain, slate, sleepless, yes, yes_then }
 
 // A bar separates paragraphs.
 fn book_of(text: Str) -> List<Passage> { prose.paragraphs_of(text.replace("|", "\n\n")) }
@@ -156,6 +156,17 @@ test "a line that's pasted while a similar one is edited isn't part of that edit
   (start, edited) = ("{no}|{yes}", each(yes_then, "“Ye", "{yes} {lamp}"))
   expect tally_after([start, "{no}|{edited}|{no}", "{edited}|{no}"])
     == tally_after([start, "{no}|{edited}"])
+}
+
+test "a paragraph that's pasted as a short line is deleted isn't an edit of that line" {
+  pasted = each("{lamp}|{boat}|{sleepless}", "{lamp}|{sleepless}|{boat}")
+  expect tally_after(["{sleepless}|{lamp}|No.|{boat}", "{sleepless}|{pasted}", pasted])
+    == Tally { cut: 1 }
+}
+
+test "a line that's pasted as a similar one is deleted somewhere else isn't an edit of it" {
+  pasted = "{lamp}|{boat}|{no}"
+  expect tally_after(["{no}|{lamp}|{yes}|{boat}", "{no}|{pasted}", pasted]) == Tally { cut: 3 }
 }
 
 test "a line that's pasted during other writing doesn't replace a similar one that was cut" {

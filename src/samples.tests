@@ -21,6 +21,10 @@ pub const out_late = "Her father's boat was still out beyond the reef. He had le
 pub const not_back = "Her father's boat had not come back from the reef. He had gone out before "
   + "dawn with the Keane boy, and nobody had seen a sail since."
 
+// A paragraph of 27 words, which has a short sentence and the word "no" in it.
+pub const sleepless = "Nobody in the village slept that night, and no lamp was put out. "
+  + "She waited. The slates went one after another, and the dogs howled until dawn."
+
 // Reads a book such as "1:First.|Second./2:Third.", where a slash separates chapters, a colon
 // follows a chapter's name and a bar separates paragraphs.
 pub fn book(text: Str) -> List<Chapter> {
