@@ -1,6 +1,7 @@
 // The promises leave resemblance to the tests, so these try them on paragraphs that are much alike.
 import ./day { Day }
-import ./samples { book, day_after, lamp, no, rain, slate, yes }
+import ./ledger { Tally }
+import ./samples { boat, book, day_after, lamp, no, rain, slate, sleepless, yes }
 
 type Typing = add_sentence(at: u8) | add_word(at: u8) | write(at: u8)
 type Way = at_once | cut_first | paste_first
@@ -54,6 +55,30 @@ test "a day with a move has the counts of one without it, whatever is typed mean
   }
 
   expect moving.figures() == day.Figures { ..still.figures(), moved: line.words().count() }
+}
+
+const mixed: List<Text> = alike + [sleepless, "She waited.", "{rain} {lamp}"]
+
+test "whatever is deleted as a paragraph is pasted, the move leaves just that cut" (
+  which: u8,
+  is_deleted: [Bool; 11],
+  is_from_today: Bool,
+) {
+  var others = mixed
+  line = others.remove(which % others.size)
+  var kept = List<Text>(), deleted = 0
+  for at, other in others {
+    if is_deleted[at] { deleted += other.words().count() } else { kept.push(other) }
+  }
+
+  var today = day_after(["1:{if is_from_today { "" } else { line }}/2:{others.join("|")}/3:{boat}"])
+  save(edit today, line, others, boat)
+  var still = copy today
+  save(edit still, line, kept, boat)
+  save(edit today, line, kept, "{boat}|{line}")
+  save(edit today, "", kept, "{boat}|{line}")
+  expect today.figures().tally == still.figures().tally
+  if not is_from_today { expect today.figures().tally == Tally { cut: deleted } }
 }
 
 test "an edit of a line's twin, halfway through its move, is taken for an edit of the copy" {
