@@ -1,17 +1,20 @@
 // Works out the drafts, the writing and the lineage after a save.
 part of ledger
 
-// How a save differs from the day so far. It doesn't say where any paragraph is.
+// How a save differs from the day so far. Only `overwrites` depends on where any paragraph is.
 pub data Change {
   left: List<Passage>,       // These were in the book until this save.
   missing: List<Passage>,    // the drafts that aren't in the book now
   newcomers: List<Passage>,  // These arrived, and aren't cut paragraphs that came back.
   twins: List<Passage>,      // the arrivals that equal a draft, but may be another one put back
+  overwrites: List<Overwrite>,
 }
 
 pub spec fn Ledger.is_change(self, change: Change) -> Bool {
   is_part_of(change.missing, @drafts)
-    and every draft in change.missing { change.newcomers.count_of(draft) == 0 }
+    and (every draft in change.missing { change.newcomers.count_of(draft) == 0 })
+    and are_overwrites(change.overwrites, change.left, change.newcomers)
+    and every overwrite in change.overwrites { @drafts.has(overwrite.wording) }
 }
 
 // An arrival that equals a draft is ordinarily a copy or a move.
@@ -55,11 +58,14 @@ pub fn Ledger.change_to(self, book: [Passage]) -> Change {
 
   (left, arrivals) = (unmatched(@book, book), unmatched(book, @book))
   prove if left.size > 0 { left.count_of(left[0]) > 0 and not is_part_of(@book, book) }
+  newcomers = unmatched(arrivals, unmatched(@drafts, @book))
+  known = Set.of(@drafts)
   Change {
     left,
     missing: unmatched(@drafts, book),
-    newcomers: unmatched(arrivals, unmatched(@drafts, @book)),
+    newcomers,
     twins: @twins_among(arrivals, left),
+    overwrites: find_overwrites(@book, book, left, newcomers.filter(next => known.has(next))),
   }
 }
 
@@ -215,9 +221,9 @@ spec fn Ledger.are_plausible(self, steps: Set<Step>, change: Change) -> Bool {
   }
 }
 
-// Says that a change has a new wording, or a newcomer in the place of a paragraph that left.
+// Says that a change has a new wording, or a repeat in the place of a paragraph that's like it.
 pub spec fn Ledger.is_edited_by(self, change: Change) -> Bool {
-  any newcomer in change.newcomers { @drafts.count_of(newcomer) == 0 or change.left.size > 0 }
+  change.overwrites.size > 0 or any newcomer in change.newcomers { @drafts.count_of(newcomer) == 0 }
 }
 
 pub fn Ledger.count_after(self, change: Change) -> Count {
@@ -246,14 +252,20 @@ pub fn Ledger.count_after(self, change: Change) -> Count {
 
   known = Set.of(@drafts)
   typed = change.newcomers.filter(newcomer => not known.has(newcomer))
-  is_edit = not typed.is_empty() or not (change.newcomers.is_empty() or change.left.is_empty())
+  is_edit = not typed.is_empty() or not change.overwrites.is_empty()
 
   // The code and the claims mean the same by an edit.
   prove is_edit == @is_edited_by(change)
 
   var found = Succession {}
   plain = if is_edit {
-    found = find_succession(change.missing, Set.of(change.left), change.newcomers, known)
+    found = find_succession(
+      change.missing,
+      Set.of(change.left),
+      change.newcomers,
+      known,
+      change.overwrites,
+    )
     @recount(change, found, typed)
   } else {
     Count { drafts: @drafts, writing: @writing, lineage: @memory.lineage }

@@ -8,7 +8,10 @@ import ./lineage {
   Lineage, Step, has_form_of, has_own_form, has_step_from, is_worth_remembering, rewords,
 }
 import ./prose { Passage, word_count }
-import ./succession { Succession, comes_back_as, find_succession, may_become, redraft, replaces }
+import ./succession {
+  Overwrite, Succession, are_overwrites, comes_back_as, find_overwrites, find_succession,
+  may_become, redraft, replaces,
+}
 import ./track { form_of }
 import ./writing { Writing, growth, takes_back }
 

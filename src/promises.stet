@@ -3,9 +3,10 @@
 import time
 import ./bags { is_part_of, remainder, words_in }
 import ./day { Day }
-import ./ledger { Ledger, Tally, descends, is_newcomer, may_repeat, may_replace, puts_back }
+import ./ledger { Change, Ledger, Tally, descends, is_newcomer, may_repeat, may_replace, puts_back }
 import ./lineage { has_own_form, is_worth_remembering }
 import ./prose { Chapter, Passage, have_words }
+import ./succession { may_become }
 import ./track { words_of_book }
 import ./writing { has_near_copy, takes_back }
 
@@ -204,10 +205,35 @@ spec fn is_arrival(day: Ledger, book: [Passage], paragraph: Passage) -> Bool {
   book.count_of(paragraph) > day.book.count_of(paragraph)
 }
 
-// One save has any typing at all, and another has the same typing and moves any other paragraphs.
+// Says that a save brings a repeat of a paragraph as one like it leaves. Only their places can tell
+// whether that's an edit, or a paste and a cut.
+spec fn may_overwrite(day: Ledger, book: [Passage]) -> Bool {
+  any repeat: Passage {
+    day.drafts.count_of(repeat) > 0 and is_newcomer(day, book, repeat) and any other: Passage {
+      book.count_of(other) < day.book.count_of(other) and may_become(other, repeat)
+    }
+  }
+}
+
+proof fn needs_an_overwrite(day: Ledger, typed: [Passage], book: [Passage], change: Change) {
+  require is_permutation(book, typed), day.is_change(change), not may_overwrite(day, typed)
+  require bags.is_remainder(change.left, day.book, book)
+  require every paragraph: Passage {
+    if change.newcomers.count_of(paragraph) > 0 { is_newcomer(day, book, paragraph) }
+  }
+
+  claim change.overwrites.size == 0
+
+  if change.overwrites.first() is some(first) {
+    prove change.left.count_of(first.draft) > 0 and change.newcomers.count_of(first.wording) > 0
+    prove day.drafts.count_of(first.wording) > 0 and is_newcomer(day, typed, first.wording)
+  }
+}
+
+// One save has any other typing, and another has the same typing and moves any other paragraphs.
 // They're counted alike.
 pub fn move_and_type(day: Ledger, typed: [Passage], moved: [Passage]) -> ProofOnly<Bool> {
-  proved require is_permutation(moved, typed)
+  proved require is_permutation(moved, typed), not may_overwrite(day, typed)
   proved require moved.filter(paragraph => is_arrival(day, typed, paragraph))
     == typed.filter(paragraph => is_arrival(day, typed, paragraph))
   claim result
@@ -217,6 +243,8 @@ pub fn move_and_type(day: Ledger, typed: [Passage], moved: [Passage]) -> ProofOn
   proof bags.partners_may_move(day.book, typed, moved)
   proof bags.partners_may_move(day.drafts, typed, moved)
   (typing, both) = (day.change_to(typed), day.change_to(moved))
+  proof needs_an_overwrite(day, typed, typed, typing)
+  proof needs_an_overwrite(day, typed, moved, both)
   prove both == typing
 
   var still = copy day, moving = copy day

@@ -1,8 +1,10 @@
 // Decides which of the drafts that are missing from a save became which of its new paragraphs.
+import diff
 import ./bags { is_part_of, remainder, unmatched }
-import ./likeness { Link }
+import ./likeness { Family, Link }
 import ./lineage { Step, is_first_keystrokes }
 import ./prose { Passage }
+import ./writing { min_repeated_words }
 
 // A paragraph that's saved while it's being deleted may have too little left to resemble it.
 fn is_remnant(before: Passage, after: Passage) -> Bool {
@@ -89,33 +91,107 @@ fn Succession.scraps(self, missing: [Passage], left: Set<Passage>, typed: [Passa
   steps
 }
 
+// Returns each stretch in which two books differ, as each of them has it.
+fn changed_stretches(before: [Passage], after: [Passage]) -> List<Family> {
+  var stretches = List<Family>(), stretch = Family {}
+  for change in diff.items(before, after) {
+    match change {
+      :removed(at) => stretch.before.push(before[at])
+      :added(at) => stretch.after.push(after[at])
+      :same(_, _) => if stretch != Family {} { stretches.push(replace(edit stretch, Family {})) }
+    }
+  }
+
+  stretches + [stretch]
+}
+
+// A paragraph that has left, and a repeat of another paragraph that it was edited into.
+pub data Overwrite { draft: Passage, wording: Passage }
+
+pub spec fn are_overwrites(found: [Overwrite], left: [Passage], repeats: [Passage]) -> Bool {
+  every overwrite in found {
+    left.has(overwrite.draft)
+      and repeats.has(overwrite.wording)
+      and may_become(overwrite.draft, overwrite.wording)
+  }
+}
+
+fn overwrites_in(left: [Passage], repeats: [Passage]) -> List<Overwrite> {
+  claim are_overwrites(result, left, repeats)
+
+  var found = likeness.links(left, repeats)
+    .map(link => Overwrite { draft: left[link.before], wording: repeats[link.after] })
+  for draft in left {
+    invariant are_overwrites(found, left, repeats)
+
+    wording = repeats.first_where(next => is_first_keystrokes(draft, next)) else continue
+    found.push(Overwrite { draft, wording })
+  }
+
+  // Nobody types most of a long paragraph a second time.
+  found.filter(overwrite => {
+    overwrite.wording.words <= max(2 * overwrite.draft.words, min_repeated_words - 1)
+  })
+}
+
 // Returns the edits that made a paragraph equal another. Such a repeat may also be half of a move,
-// so it's an edit only of a draft that has just left, and that became nothing else or was split.
+// so it's an edit only if it stands where the paragraph stood.
+pub fn find_overwrites(
+  before: [Passage],
+  after: [Passage],
+  left: [Passage],
+  repeats: [Passage],
+) -> List<Overwrite> {
+  claim are_overwrites(result, left, repeats)
+
+  if left.is_empty() or repeats.is_empty() { return [] }
+  (gone, repeated) = (Set.of(left), Set.of(repeats))
+  var found = List<Overwrite>()
+  for stretch in changed_stretches(before, after) {
+    invariant are_overwrites(found, left, repeats)
+
+    drafts = stretch.before.filter(draft => gone.has(draft))
+    found.append(overwrites_in(drafts, stretch.after.filter(wording => repeated.has(wording))))
+  }
+
+  found
+}
+
+// Returns the steps to repeats from drafts that have just left. One that became nothing else was
+// overwritten, and one that did become something else was split.
 fn Succession.edits_into(
   self,
   missing: [Passage],
   left: Set<Passage>,
   repeats: [Passage],
+  overwrites: [Overwrite],
 ) -> List<Step> {
+  proved require every overwrite in overwrites {
+    repeats.has(overwrite.wording) and may_become(overwrite.draft, overwrite.wording)
+  }
+
   claim every step in result { is_edit(step, missing, left, repeats) }
 
+  words_carried = @words_carried()
   var steps = likeness.links(missing, repeats)
     .filter(link => left.has(missing[link.before]))
     .map(link => Step { draft: link.before, wording: repeats[link.after] })
+    .filter(step => {
+      carried = words_carried.get(step.draft) else return false
+      draft = missing[step.draft]
+      carried + step.wording.words <= draft.words and draft.text.contains(step.wording.text)
+    })
+
+  by_draft = overwrites.group_by(overwrite => overwrite.draft)
   for at, draft in missing {
     invariant every step in steps { is_edit(step, missing, left, repeats) }
 
-    if not left.has(draft) { continue }
-    wording = repeats.first_where(next => is_first_keystrokes(draft, next)) else continue
-    steps.push(Step { draft: at, wording })
+    if not left.has(draft) or words_carried.has(at) { continue }
+    found = by_draft.get(draft) else continue
+    steps.append(found.map(overwrite => Step { draft: at, wording: overwrite.wording }))
   }
 
-  words_carried = @words_carried()
-  steps.filter(step => {
-    carried = words_carried.get(step.draft) else return true
-    draft = missing[step.draft]
-    carried + step.wording.words <= draft.words and draft.text.contains(step.wording.text)
-  })
+  steps
 }
 
 // Leaves out each link whose resemblance comes mostly from the draft that was really edited.
@@ -174,7 +250,14 @@ pub fn find_succession(
   left: Set<Passage>,
   newcomers: [Passage],
   known: Set<Passage>,
+  overwrites: [Overwrite],
 ) -> Succession {
+  proved require every overwrite in overwrites {
+    newcomers.has(overwrite.wording)
+      and known.has(overwrite.wording)
+      and may_become(overwrite.draft, overwrite.wording)
+  }
+
   claim every step in result.steps {
     is_edit(step, missing, left, newcomers)
       or (is_return(step, missing, newcomers) and not known.has(step.wording))
@@ -191,7 +274,7 @@ pub fn find_succession(
   found.add_edits(edits)
   scraps = found.scraps(missing, left, typed)
   found.add_edits(scraps)
-  others = found.edits_into(missing, left, repeats)
+  others = found.edits_into(missing, left, repeats, overwrites)
   found.add_edits(others)
   prove every step in edits + scraps + others { is_edited_from(step.wording, left) }
 

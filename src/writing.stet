@@ -56,7 +56,7 @@ pub fn Writing.only_takes_back(self, earlier: Writing, words: Size) -> Bool {
 }
 
 // A writer often types a shorter sentence than this, such as "He nodded.", a second time.
-const min_repeated_words = 6
+pub const min_repeated_words = 6
 
 pub spec fn has_near_copy(original: Passage, passages: [Passage]) -> Bool {
   any passage in passages { likeness.overlap_of(original, passage).is_near_copy() }
