@@ -1,4 +1,6 @@
-import ./samples { boat, lamp, no, not_back, out_late, rain, slate, sleepless, yes, yes_then }
+import ./samples {
+  boat, gulls, lamp, no, not_back, out_late, rain, slate, sleepless, yes, yes_then,
+}
 
 // A bar separates paragraphs.
 fn book_of(text: Str) -> List<Passage> { prose.paragraphs_of(text.replace("|", "\n\n")) }
@@ -167,6 +169,18 @@ test "a paragraph that's pasted as a short line is deleted isn't an edit of that
 test "a line that's pasted as a similar one is deleted somewhere else isn't an edit of it" {
   pasted = "{lamp}|{boat}|{no}"
   expect tally_after(["{no}|{lamp}|{yes}|{boat}", "{no}|{pasted}", pasted]) == Tally { cut: 3 }
+}
+
+test "a pasted paragraph that's saved before it has a line of its own isn't writing" {
+  pasted = "{boat}|{gulls}"
+  expect tally_after(["{gulls}|{boat}", "{gulls}|{boat} {gulls}", "{gulls}|{pasted}", pasted])
+    == Tally {}
+}
+
+test "a slip of the finger in a pasted paragraph, once it's undone, isn't writing" {
+  start = "{gulls}|{boat}"
+  saves: List<Text> = ["{start}|{gulls}", "{start}|{gulls} j", "{start}|{gulls}", "{boat}|{gulls}"]
+  expect tally_after([start, saves[0], saves[1], saves[2], saves[3]]) == Tally {}
 }
 
 test "a line that's pasted during other writing doesn't replace a similar one that was cut" {
