@@ -81,6 +81,34 @@ test "whatever is deleted as a paragraph is pasted, the move leaves just that cu
   if not is_from_today { expect today.figures().tally == Tally { cut: deleted } }
 }
 
+type Untidy = after_neighbor | before_neighbor | stray_key(at: u8) | stray_sentence
+
+test "however a paste is saved before it's tidied, the move ends with the counts as they were" (
+  which: u8,
+  untidy: Untidy,
+  is_from_today: Bool,
+) {
+  var others = mixed
+  line = others.remove(which % others.size)
+  var today = day_after(["1:{if is_from_today { "" } else { line }}/2:{others.join("|")}/3:{boat}"])
+  save(edit today, line, others, boat)
+  before = today.figures().tally
+
+  (halfway, tidy) = match untidy {
+    :after_neighbor => ("{boat} {line}", "{boat}|{line}")
+    :before_neighbor => ("{line} {boat}", "{line}|{boat}")
+    :stray_key(at) => {
+      start = line.first_bytes(at % line.size)
+      ("{boat}|{start} j{line[start.size..]}", "{boat}|{line}")
+    }
+    :stray_sentence => ("{boat}|{line} Then came more.", "{boat}|{line}")
+  }
+
+  for target in [halfway, tidy] { save(edit today, line, others, target) }
+  save(edit today, "", others, tidy)
+  expect today.figures().tally == before
+}
+
 test "an edit of a line's twin, halfway through its move, is taken for an edit of the copy" {
   (start, rest) = ("1:{no}/2:{no}/3:", "2:{no} He left./3:{no}")
   today = day_after([start, each(start, start + no), "1:{no}/{rest}", "1:/{rest}"])
