@@ -23,12 +23,12 @@
 - Bars compare the book with the morning's, so undoing a change shrinks its bar, and so does moving a paragraph back.
 - A sentence that was written today counts as fresh at its latest length, however often it's polished. Deleting a whole paragraph from today counts as both fresh and cut, but trimming one just lowers fresh writing.
 - Putting back the wording that was cut cancels just the cut. Putting back the morning's exact wording, or any that was saved since, cancels the later changes too. The first four words or fewer of a paragraph that was typed today aren't such a wording.
-- A paragraph that's saved while it's being deleted has been shortened, however little is left, unless what's left equals another paragraph.
+- A paragraph that's saved while it's being deleted has been shortened, however little is left.
 - If the morning had a paragraph twice, and one was changed and cut, pasting that wording restores it and isn't a copy. But if that would add to the writing that's counted, it's a copy, since it may be half of a move.
 - A cut paragraph counts as joined to an edited one only if the edit brought its words in. Editing a line that was already like it leaves the cut standing.
 - A cut paragraph that comes back slightly changed counts as reworked, and is no longer cut.
 - Splitting or joining paragraphs between sentences, and moving a sentence, count as nothing.
-- A paragraph that's pasted a second time, or any new one that equals another, is a copy, and so is a repeated sentence of six words or more. A shorter one is fresh. A paragraph that's edited in its place or split until it equals another isn't a copy.
+- A paragraph that's pasted a second time, or any new one that equals another, is a copy, and so is a repeated sentence of six words or more. A shorter one is fresh. A paragraph that's edited in its place or split until it equals another isn't a copy if it has some of the morning's words, or was saved during its first four.
 - When paragraphs change places, the ones that moved are those that were cut and pasted, or else the fewest, or else the shortest. Renaming a file moves nothing, unless it changes the order.
 - The summary names a paragraph once it has gone back to an earlier wording, or been cut and restored in place, twice. One run of undos counts once.
 - All bars share a scale, which steps up from 100 words to 250, 500, 1,000 and so on.

@@ -266,6 +266,15 @@ pub fn Ledger.count_after(self, change: Change) -> Count {
       known,
       change.overwrites,
     )
+
+    // A repeat that carries on none of the morning's words is a copy, which may be half of a move.
+    copying = found.without_repeats(known, change.overwrites)
+    if copying.edited.size < found.edited.size {
+      (as_edits, as_copies) = (@recount(change, found, typed), @recount(change, copying, typed))
+      if not as_edits.writing.keeps_more_than(as_copies.writing) { found = copying }
+    }
+
+    prove every wording in found.edited { is_edited_from(wording, Set.of(change.left)) }
     @recount(change, found, typed)
   } else {
     Count { drafts: @drafts, writing: @writing, lineage: @memory.lineage }

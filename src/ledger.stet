@@ -10,7 +10,7 @@ import ./lineage {
 import ./prose { Passage, word_count }
 import ./succession {
   Overwrite, Succession, are_overwrites, comes_back_as, find_overwrites, find_succession,
-  may_become, redraft, replaces,
+  is_edited_from, may_become, redraft, replaces,
 }
 import ./track { form_of }
 import ./writing { Writing, growth, takes_back }

@@ -124,7 +124,9 @@ fn overwrites_in(left: [Passage], repeats: [Passage]) -> List<Overwrite> {
   for draft in left {
     invariant are_overwrites(found, left, repeats)
 
-    wording = repeats.first_where(next => is_first_keystrokes(draft, next)) else continue
+    wording = repeats.first_where(
+      next => is_first_keystrokes(draft, next) or is_remnant(draft, next)
+    ) else continue
     found.push(Overwrite { draft, wording })
   }
 
@@ -280,6 +282,22 @@ pub fn find_succession(
 
   prove every step in found.steps { steps.has(step) or scraps.has(step) or others.has(step) }
   found
+}
+
+// Returns the same steps, with each repeat that they lead to taken for a copy, unless it was seen
+// being typed.
+pub fn Succession.without_repeats(
+  self,
+  known: Set<Passage>,
+  overwrites: [Overwrite],
+) -> Succession {
+  claim identical(result.steps, @steps)
+  claim every wording in result.edited { @edited.has(wording) }
+
+  begun = overwrites.filter(overwrite => is_first_keystrokes(overwrite.draft, overwrite.wording))
+  typed = Set.of(begun.map(overwrite => overwrite.wording))
+  edited = @edited.filter(wording => typed.has(wording) or not known.has(wording))
+  Succession { steps: @steps, edited }
 }
 
 // Says that one of the steps leads from this draft.
