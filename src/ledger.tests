@@ -183,6 +183,13 @@ test "a slip of the finger in a pasted paragraph, once it's undone, isn't writin
   expect tally_after([start, saves[0], saves[1], saves[2], saves[3]]) == Tally {}
 }
 
+test "a paragraph that's written or reworked, and pasted before it's saved, is counted once" {
+  expect tally_after([boat, "{sleepless}|{boat}|{sleepless}", "{boat}|{sleepless}"])
+    == Tally { fresh: 27 }
+  expect tally_after(["{rain}|{boat}", "{slate}|{boat}|{slate}", "{boat}|{slate}"])
+    == Tally { reworked_in: 1, reworked_out: 1 }
+}
+
 test "a line that's pasted during other writing doesn't replace a similar one that was cut" {
   expect tally_after([no, "{no}|{yes}", no, "{no}|{lamp}|{no}", "{lamp}|{no}"])
     == Tally { fresh: 9, cut: 3 }
