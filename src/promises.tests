@@ -109,6 +109,23 @@ test "however a paste is saved before it's tidied, the move ends with the counts
   expect today.figures().tally == before
 }
 
+test "a paste counts the same, whether or not the typing before it was saved first" (
+  typings: List<Typing>,
+  which: u8,
+) {
+  var paragraphs = mixed
+  for step, typing in typings.first_items(4) { paragraphs = typed(paragraphs, typing, step) }
+  line = paragraphs[which % paragraphs.size]
+
+  // The day that saves the typing first shows what's right.
+  var at_once = day_after(["1:/2:{mixed.join("|")}/3:{boat}"])
+  var in_turn = copy at_once
+  save(edit in_turn, "", paragraphs, boat)
+  save(edit in_turn, "", paragraphs, "{boat}|{line}")
+  save(edit at_once, "", paragraphs, "{boat}|{line}")
+  expect at_once.figures().tally == in_turn.figures().tally
+}
+
 test "an edit of a line's twin, halfway through its move, is taken for an edit of the copy" {
   (start, rest) = ("1:{no}/2:{no}/3:", "2:{no} He left./3:{no}")
   today = day_after([start, each(start, start + no), "1:{no}/{rest}", "1:/{rest}"])
