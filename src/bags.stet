@@ -53,6 +53,26 @@ pub fn unmatched(these: [Passage], those: [Passage]) -> List<Passage> {
   rest
 }
 
+// Returns the first of each wording.
+pub fn distinct(passages: [Passage]) -> List<Passage> {
+  claim every passage: Passage {
+    result.count_of(passage) == min(passages.count_of(passage), 1)
+  }
+
+  var seen = Set<Passage>(), firsts = List<Passage>()
+  for at, passage in passages {
+    invariant every other: Passage {
+      seen.has(other) == (passages[..at].count_of(other) > 0)
+        and firsts.count_of(other) == min(passages[..at].count_of(other), 1)
+    }
+
+    if not seen.has(passage) { firsts.push(passage) }
+    seen.add(passage)
+  }
+
+  firsts
+}
+
 // What two lists have in common makes no difference to which is longer.
 pub proof fn remainders_balance(
   before: [Passage],

@@ -95,7 +95,7 @@ pub spec fn Ledger.is_count_of(self, count: Count, change: Change) -> Bool {
     and every draft: Passage {
       (had, has) = (@drafts.count_of(draft), count.drafts.count_of(draft))
       had - change.missing.count_of(draft) <= has <= had + change.newcomers.count_of(draft)
-        and (had > 0 or has == change.newcomers.count_of(draft))
+        and (had > 0 or has > 0 or change.newcomers.count_of(draft) == 0)
     }
 }
 
@@ -191,7 +191,8 @@ fn Ledger.recount(self, change: Change, take found: Succession, restored: [Passa
   found.steps.extend(undone)
   prove @are_plausible(found.steps, change)
   found.edited.extend(restored)
-  drafts = redraft(@drafts, missing, change.newcomers, found)
+  wordings = if found.has_copies { distinct(change.newcomers) } else { copy change.newcomers }
+  drafts = redraft(@drafts, missing, wordings, found)
   prove every draft in missing {
     if has_step_from(reverted, missing, form_of(draft)) and has_own_form(missing, draft) {
       replaces(found.steps, missing, draft) and drafts.count_of(draft) < @drafts.count_of(draft)
@@ -226,6 +227,29 @@ pub spec fn Ledger.is_edited_by(self, change: Change) -> Bool {
   change.overwrites.size > 0 or any newcomer in change.newcomers { @drafts.count_of(newcomer) == 0 }
 }
 
+// A newcomer that equals another paragraph is a copy, which may be half of a move, unless it
+// carries on some of the morning's words.
+fn Ledger.succession_in(self, change: Change, known: Set<Passage>, typed: [Passage]) -> Succession {
+  proved require @is_change(change), every draft: Passage { known.has(draft) == @drafts.has(draft) }
+  proved require every wording: Passage {
+    typed.has(wording) == (change.newcomers.has(wording) and @drafts.count_of(wording) == 0)
+  }
+
+  claim @are_plausible(result.steps, change)
+  claim every wording in result.edited {
+    any other in change.left { may_become(other, wording) }
+  }
+
+  (left, firsts) = (Set.of(change.left), distinct(change.newcomers))
+  editing = find_succession(change.missing, left, change.newcomers, known, change.overwrites)
+  if firsts.size == change.newcomers.size and not editing.edited.has_any(known) { return editing }
+
+  copying = find_succession(change.missing, left, firsts, known, change.overwrites)
+    .without_repeats(known, change.overwrites)
+  (as_edits, as_copies) = (@recount(change, editing, typed), @recount(change, copying, typed))
+  if as_edits.writing.keeps_more_than(as_copies.writing) { editing } else { copying }
+}
+
 pub fn Ledger.count_after(self, change: Change) -> Count {
   proved require @is_change(change)
   claim @is_count_of(result, change)
@@ -257,24 +281,8 @@ pub fn Ledger.count_after(self, change: Change) -> Count {
   // The code and the claims mean the same by an edit.
   prove is_edit == @is_edited_by(change)
 
-  var found = Succession {}
+  found = if is_edit { @succession_in(change, known, typed) } else { Succession {} }
   plain = if is_edit {
-    found = find_succession(
-      change.missing,
-      Set.of(change.left),
-      change.newcomers,
-      known,
-      change.overwrites,
-    )
-
-    // A repeat that carries on none of the morning's words is a copy, which may be half of a move.
-    copying = found.without_repeats(known, change.overwrites)
-    if copying.edited.size < found.edited.size {
-      (as_edits, as_copies) = (@recount(change, found, typed), @recount(change, copying, typed))
-      if not as_edits.writing.keeps_more_than(as_copies.writing) { found = copying }
-    }
-
-    prove every wording in found.edited { is_edited_from(wording, Set.of(change.left)) }
     @recount(change, found, typed)
   } else {
     Count { drafts: @drafts, writing: @writing, lineage: @memory.lineage }

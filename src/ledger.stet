@@ -2,7 +2,7 @@
 // draft of every paragraph, whether or not that's in the book just now. Cuts and copies are the
 // difference between those drafts and the book. So taking a paragraph out, putting it back and
 // moving it can't touch the count of writing, though putting back an earlier wording of it does.
-import ./bags { is_part_of, is_remainder, remainder, unmatched, words_in }
+import ./bags { distinct, is_part_of, is_remainder, remainder, unmatched, words_in }
 import ./likeness
 import ./lineage {
   Lineage, Step, has_form_of, has_own_form, has_step_from, is_worth_remembering, rewords,
@@ -10,7 +10,7 @@ import ./lineage {
 import ./prose { Passage, word_count }
 import ./succession {
   Overwrite, Succession, are_overwrites, comes_back_as, find_overwrites, find_succession,
-  is_edited_from, may_become, redraft, replaces,
+  may_become, redraft, replaces,
 }
 import ./track { form_of }
 import ./writing { Writing, growth, takes_back }
@@ -193,8 +193,7 @@ pub fn Ledger.record(edit self, book: [Passage]) {
   // something may have replaced it. It gets another only if it's typed, or may have been.
   claim every paragraph: Passage {
     (had, has) = ((old @drafts).count_of(paragraph), @drafts.count_of(paragraph))
-    min(had, book.count_of(paragraph)) <= has <= max(had, book.count_of(paragraph))
-      and (had > 0 or has == book.count_of(paragraph))
+    min(max(had, 1), book.count_of(paragraph)) <= has <= max(had, book.count_of(paragraph))
   }
 
   claim every paragraph: Passage {

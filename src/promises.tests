@@ -45,7 +45,7 @@ test "a day with a move has the counts of one without it, whatever is typed mean
     for step, typing in typings[at].first_items(2) {
       next = typed(others, typing, 2 * at + step)
 
-      // The next test has this case, which is an open question in NOTES.md.
+      // A test below has this case, which is an open question in NOTES.md.
       edits_twin = next.count(text => text == line) < others.count(text => text == line)
       if not (edits_twin and at >= pasted_at) { others = next }
     }
@@ -117,7 +117,9 @@ test "a paste counts the same, whether or not the typing before it was saved fir
   for step, typing in typings.first_items(4) { paragraphs = typed(paragraphs, typing, step) }
   line = paragraphs[which % paragraphs.size]
 
-  // The day that saves the typing first shows what's right.
+  // The next test has an edit of the line's twin, which is an open question in NOTES.md.
+  if paragraphs.count(text => text == line) < mixed.count(text => text == line) { return }
+
   var at_once = day_after(["1:/2:{mixed.join("|")}/3:{boat}"])
   var in_turn = copy at_once
   save(edit in_turn, "", paragraphs, boat)

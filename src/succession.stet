@@ -13,7 +13,11 @@ fn is_remnant(before: Passage, after: Passage) -> Bool {
 }
 
 // The missing drafts that have a new form, and the newcomers that were edited from one just now.
-pub data Succession { steps: Set<Step> = Set(), edited: Set<Passage> = Set() }
+pub data Succession {
+  steps: Set<Step> = Set(),
+  edited: Set<Passage> = Set(),
+  has_copies: Bool = false,  // Newcomers that equal each other are one draft and its copies.
+}
 
 // Says that `wording` is enough like `draft` that it could be taken for an edit of it.
 pub spec fn may_become(draft: Passage, wording: Passage) -> Bool {
@@ -284,8 +288,8 @@ pub fn find_succession(
   found
 }
 
-// Returns the same steps, with each repeat that they lead to taken for a copy, unless it was seen
-// being typed.
+// Returns the same steps, with each newcomer that equals a draft or another newcomer taken for a
+// copy, unless it was seen being typed.
 pub fn Succession.without_repeats(
   self,
   known: Set<Passage>,
@@ -297,7 +301,7 @@ pub fn Succession.without_repeats(
   begun = overwrites.filter(overwrite => is_first_keystrokes(overwrite.draft, overwrite.wording))
   typed = Set.of(begun.map(overwrite => overwrite.wording))
   edited = @edited.filter(wording => typed.has(wording) or not known.has(wording))
-  Succession { steps: @steps, edited }
+  Succession { steps: @steps, edited, has_copies: true }
 }
 
 // Says that one of the steps leads from this draft.
