@@ -238,6 +238,12 @@ test "a cut stays a cut when a similar line is edited, in that save or a later o
   expect tally_after(["{yes}|{yes}", go]) == Tally { reworked_in: 1, reworked_out: 1, cut: 3 }
 }
 
+test "deleting a short line doesn't turn a new paragraph that has its word into reworking" {
+  expect tally_after(["No.|{boat}", "{boat}|{sleepless}"]) == Tally { fresh: 27, cut: 1 }
+  expect tally_after(["No.|{boat}|No.", "{boat}|No.|{sleepless}", "No.|{boat}|No.|{sleepless}"])
+    == Tally { fresh: 27 }
+}
+
 test "similar lines can still be joined" {
   expect tally_after(["{no}|{yes}", "{no} {yes}"]) == Tally {}
   expect tally_after(["No.|{no}", each("No. {no}", "{no} No.")]) == Tally {}
