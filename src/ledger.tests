@@ -256,6 +256,18 @@ test "moving a line leaves the reworking that its changed twin was counted in" {
   expect tally_after(saves + ["No.|{changed}|No.", "{changed}|No."]) == tally_after(saves)
 }
 
+test "new prose is fresh, whichever few of its words were in a line that's deleted" (
+  start: u8,
+  length: u8,
+  is_cut_earlier: Bool,
+) {
+  words = prose.words_of(not_back)[1..]
+  line = words[start % words.size..].first_items(1 + length % 3)
+  morning = "“{line.join(" ")}?”|{lamp}"
+  expect tally_after([morning, if is_cut_earlier { lamp } else { morning }, "{lamp}|{not_back}"])
+    == Tally { fresh: 27, cut: line.size }
+}
+
 fn jumble(choices: [u8]) -> List<Passage> {
   pieces: [Str] = [rain, slate, lamp, boat, "No.", "the", "Mara", "|", "|", "|"]
   book_of(choices.map(choice => pieces[choice % pieces.size]).join(" "))
