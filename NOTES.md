@@ -26,6 +26,7 @@
 - A paragraph that's saved while it's being deleted has been shortened, however little is left.
 - If the morning had a paragraph twice, and one was changed and cut, pasting that wording restores it and isn't a copy. But if that would add to the writing that's counted, it's a copy, since it may be half of a move.
 - A cut paragraph counts as joined to an edited one only if the edit brought its words in. Editing a line that was already like it leaves the cut standing.
+- A short line isn't taken to have become a paragraph that's many times as long just because that has its words. The paragraph has to have the line exactly, or begin with the same word.
 - A cut paragraph that comes back slightly changed counts as reworked, and is no longer cut.
 - Splitting or joining paragraphs between sentences, and moving a sentence, count as nothing.
 - A paragraph that's pasted a second time, or any new one that equals another, is a copy, and so is a repeated sentence of six words or more. A shorter one is fresh. A paragraph that's edited in its place or split until it equals another isn't a copy if it has some of the morning's words, or was saved during its first four.

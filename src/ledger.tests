@@ -244,6 +244,12 @@ test "deleting a short line doesn't turn a new paragraph that has its word into 
     == Tally { fresh: 27 }
 }
 
+test "a short line can still be carried on, or joined to a long paragraph" {
+  expect tally_after(["No.", "No, I never said that to him."])
+    == Tally { reworked_in: 7, reworked_out: 1 }
+  expect tally_after(["{out_late}|No.", "{out_late} No."]) == Tally {}
+}
+
 test "similar lines can still be joined" {
   expect tally_after(["{no}|{yes}", "{no} {yes}"]) == Tally {}
   expect tally_after(["No.|{no}", each("No. {no}", "{no} No.")]) == Tally {}

@@ -149,6 +149,27 @@ pub fn links(before: [Passage], after: [Passage]) -> List<Link> {
   found
 }
 
+fn first_word(paragraph: Passage) -> List<Char> {
+  prose.words_of(paragraph.text)[0].chars.filter(c => prose.is_word_character(c))
+}
+
+// A long paragraph often has a short line's few words. It's that line's heir only if the line was
+// joined to it as it stood, or if it goes on from the line's beginning.
+fn is_coincidence(overlap: Overlap, before: Passage, after: Passage) -> Bool {
+  overlap.after > 8 * overlap.before
+    and not overlap.is_return()
+    and not after.text.contains(before.text)
+    and first_word(after) != first_word(before)
+}
+
+// Like `links`, for paragraphs that may be anywhere in the book.
+pub fn paragraph_links(before: [Passage], after: [Passage]) -> List<Link> {
+  claim every link in result { is_link(link, before, after) }
+
+  links(before, after)
+    .filter(link => not is_coincidence(link.overlap, before[link.before], after[link.after]))
+}
+
 // Earlier passages and the later ones that they became. Either side may be empty.
 pub data Family { before: List<Passage> = [], after: List<Passage> = [] }
 

@@ -73,7 +73,10 @@ fn Pairing.links_between(
     old_positions.push(position)
   }
 
-  likeness.links(from.map(at => tracks[at].spot.paragraph), to.map(at => spots[at].paragraph))
+  likeness.paragraph_links(
+    from.map(at => tracks[at].spot.paragraph),
+    to.map(at => spots[at].paragraph),
+  )
     .map(link => likeness.Link { ..link, before: from[link.before], after: to[link.after] })
     .sorted_by(link => {
       track = tracks[link.before]

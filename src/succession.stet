@@ -232,7 +232,7 @@ fn resemblances(missing: [Passage], left: Set<Passage>, typed: [Passage]) -> Lis
   }
 
   var steps = List<Step>()
-  for link in without_bystanders(likeness.links(missing, typed), missing, typed) {
+  for link in without_bystanders(likeness.paragraph_links(missing, typed), missing, typed) {
     invariant every step in steps {
       is_edit(step, missing, left, typed)
         or (is_return(step, missing, typed) and not left.has(missing[step.draft]))

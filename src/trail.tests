@@ -1,4 +1,4 @@
-import ./samples { boat, book, gulls, lamp, rain, slate }
+import ./samples { boat, book, gulls, lamp, rain, slate, sleepless }
 
 // Returns the trail after the morning's book, which comes first, and then each save.
 fn trail_after(saves: [Str]) -> Trail {
@@ -35,6 +35,10 @@ test "a line that's edited isn't taken for its equal, which left another chapter
 test "a pasted paragraph is taken over by its own original, and not by a similar one too" {
   saves: [Str] = ["1:{rain}|{slate}/2:", "1:{rain}|{slate}/2:{slate}", "1:/2:{slate}"]
   expect moved(saves + ["1:/2:{slate}|{rain}"]) == 20
+}
+
+test "a new paragraph isn't taken for a deleted line that shares a word with it" {
+  expect moved(["1:No.|{boat}", "1:{boat}|{sleepless}"]) == 0
 }
 
 test "today's paragraph can move too" {
