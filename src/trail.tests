@@ -1,4 +1,4 @@
-import ./samples { boat, book, gulls, lamp, rain, slate, sleepless }
+import ./samples { boat, book, gulls, lamp, no, rain, slate, sleepless, yes }
 
 // Returns the trail after the morning's book, which comes first, and then each save.
 fn trail_after(saves: [Str]) -> Trail {
@@ -39,6 +39,22 @@ test "a pasted paragraph is taken over by its own original, and not by a similar
 
 test "a new paragraph isn't taken for a deleted line that shares a word with it" {
   expect moved(["1:No.|{boat}", "1:{boat}|{sleepless}"]) == 0
+}
+
+test "a repeated line that's put back where it was cut hasn't moved" {
+  start = "1:No.|{rain}|No."
+  expect moved([start, "1:{rain}", "1:{rain}|No."]) == 0
+  expect moved([start, "1:{rain}", "1:{rain}|No.", start]) == 0
+}
+
+test "typing a paragraph above a line that it begins like moves nothing" {
+  rest = "{no}|{rain}"
+  expect moved(["1:{rest}", "1:{no}|{rest}", "1:{no} “I will not go.”|{rest}"]) == 0
+}
+
+test "a line that's pasted as a similar one is deleted is still the one that moved" {
+  pasted = "2:# Two|Go.|{no}"
+  expect moved(["1:{no}/2:# Two|{yes}|Go.", "1:{no}/{pasted}", "1:/{pasted}"]) == 3
 }
 
 test "today's paragraph can move too" {
