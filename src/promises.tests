@@ -77,7 +77,7 @@ test "whatever is deleted as a paragraph is pasted, the move leaves just that cu
   save(edit still, line, kept, boat)
   save(edit today, line, kept, "{boat}|{line}")
   save(edit today, "", kept, "{boat}|{line}")
-  expect today.figures().tally == still.figures().tally
+  expect today.figures() == day.Figures { ..still.figures(), moved: line.words().count() }
   if not is_from_today { expect today.figures().tally == Tally { cut: deleted } }
 }
 
@@ -92,7 +92,7 @@ test "however a paste is saved before it's tidied, the move ends with the counts
   line = others.remove(which % others.size)
   var today = day_after(["1:{if is_from_today { "" } else { line }}/2:{others.join("|")}/3:{boat}"])
   save(edit today, line, others, boat)
-  before = today.figures().tally
+  before = today.figures()
 
   (halfway, tidy) = match untidy {
     :after_neighbor => ("{boat} {line}", "{boat}|{line}")
@@ -106,7 +106,7 @@ test "however a paste is saved before it's tidied, the move ends with the counts
 
   for target in [halfway, tidy] { save(edit today, line, others, target) }
   save(edit today, "", others, tidy)
-  expect today.figures().tally == before
+  expect today.figures() == day.Figures { ..before, moved: line.words().count() }
 }
 
 test "a paste counts the same, whether or not the typing before it was saved first" (

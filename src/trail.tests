@@ -152,3 +152,30 @@ test "whatever isn't on the Moves bar is where the morning had it" (steps: List<
   expect paragraphs.filter(text => stayed.has(text)) == stayed
   expect moved(texts + [texts[0]]) == 0
 }
+
+const repetitive: List<Text> = [no, rain, "No.", no, yes, "No.", "No.", lamp, no, sleepless]
+
+test "cutting, restoring and typing in place never show as moves" (
+  steps: List<(u8, Bool)>,
+  place: u8,
+  strides: List<u8>,
+) {
+  var paragraphs = repetitive, saves: List<Text> = ["1:{paragraphs.join("|")}"]
+  for (at, is_saved) in steps.first_items(16) {
+    paragraphs[at % 10] = if paragraphs[at % 10] == "" { repetitive[at % 10] } else { "" }
+    if is_saved { saves.push("1:{paragraphs.join("|")}") }
+  }
+
+  saves.push(saves[0])
+  paragraphs = repetitive
+  paragraphs.insert(place % 11, "")
+  var length = 0
+  for stride in strides.first_items(6) {
+    length += stride % 12
+    paragraphs[place % 11] = "{no} Then came more.".first_bytes(length)
+    saves.push("1:{paragraphs.join("|")}")
+  }
+
+  texts = saves.map(save => save[..])
+  for count in 1..=texts.size { expect moved(texts[..count]) == 0 }
+}
