@@ -30,7 +30,7 @@
 - A cut paragraph that comes back slightly changed counts as reworked, and is no longer cut.
 - Splitting or joining paragraphs between sentences, and moving a sentence, count as nothing.
 - A paragraph that's pasted a second time, or any new one that equals another, is a copy, and so is a repeated sentence of six words or more. A shorter one is fresh. A paragraph that's edited in its place or split until it equals another isn't a copy if it has some of the morning's words, or was saved during its first four.
-- When paragraphs change places, the ones that moved are those that were cut and pasted, or else the fewest, or else the shortest. Renaming a file moves nothing, unless it changes the order.
+- When paragraphs change places, the ones that moved are those that were cut and pasted, or else the fewest, or else the shortest. Equal lines aren't said to have moved if they could have stayed. Renaming a file moves nothing, unless it changes the order.
 - The summary names a paragraph once it has gone back to an earlier wording, or been cut and restored in place, twice. One run of undos counts once.
 - All bars share a scale, which steps up from 100 words to 250, 500, 1,000 and so on.
 - A save shows within about half a second, but a file that's emptied or removed is believed only after two. While any file can't be read, the screen says so and nothing is counted.

@@ -57,6 +57,18 @@ fn Pairing.pair_earlier_forms(edit self, tracks: [Track], spots: [Spot]) {
   }
 }
 
+// Returns where each spot was before the save. One that has no track yet would have been just after
+// the one before it.
+fn Pairing.old_positions(self, tracks: [Track]) -> List<Int> {
+  var positions = List<Int>(), position = -1
+  for owner in @owners {
+    position = if owner is some(index) { tracks[index].position } else { position + 1 }
+    positions.push(position)
+  }
+
+  positions
+}
+
 // The links hold indexes of `tracks` and `spots`. The closest come first, and among equals those
 // that explain the save with the least movement.
 fn Pairing.links_between(
@@ -66,30 +78,65 @@ fn Pairing.links_between(
   from: [Size],
   to: [Size],
 ) -> List<likeness.Link> {
-  // A spot that has no track yet would have been just after the one before it.
-  var old_positions = List<Int>(), position = -1
-  for owner in @owners {
-    position = if owner is some(index) { tracks[index].position } else { position + 1 }
-    old_positions.push(position)
+  old_positions = @old_positions(tracks)
+  was_at = Map.of(from.filter(at => not tracks[at].is_cut()), at => (Int(tracks[at].position), at))
+  var links = List<likeness.Link>()
+  (earlier, later) = (from.map(at => tracks[at].spot.paragraph), to.map(at => spots[at].paragraph))
+  for link in likeness.paragraph_links(earlier, later) {
+    (before, after) = (from[link.before], to[link.after])
+    links.push(likeness.Link { ..link, before, after })
+
+    // The link is as good for an equal paragraph that stood in that very place.
+    local = was_at.get(old_positions[after]) else continue
+    if local != before and tracks[local].spot.paragraph == earlier[link.before] {
+      links.push(likeness.Link { ..link, before: local, after })
+    }
   }
 
-  likeness.paragraph_links(
-    from.map(at => tracks[at].spot.paragraph),
-    to.map(at => spots[at].paragraph),
-  )
-    .map(link => likeness.Link { ..link, before: from[link.before], after: to[link.after] })
-    .sorted_by(link => {
-      track = tracks[link.before]
-      distance = (track.position - old_positions[link.after]).abs()
-      (-link.overlap.likeness(), track.spot.chapter != spots[link.after].chapter, distance)
-    })
+  links.sorted_by(link => {
+    track = tracks[link.before]
+    distance = (track.position - old_positions[link.after]).abs()
+    (-link.overlap.likeness(), track.spot.chapter != spots[link.after].chapter, distance)
+  })
 }
 
+// Returns the first and last position that each spot could have had before the save, since equal
+// neighbors could be in any order.
+fn Pairing.old_places(self, tracks: [Track], spots: [Spot]) -> List<(Int, Int)> {
+  old_positions = @old_positions(tracks)
+  var places = List<(Int, Int)>()
+  for run in spots.chunks_by(spot => spot) {
+    before = old_positions.get(places.size - 1) else -1
+    places.grow_by(run.size, (before + 1, before + run.size))
+  }
+
+  places
+}
+
+// A repeat of a paragraph that's still there may be half of a move, so it's an edit only of the one
+// whose place it has.
 fn Pairing.pair_similar(edit self, tracks: [Track], spots: [Spot]) {
+  known = Set.of(@owners.filter_map(owner => tracks[try owner].spot.paragraph))
+  places = @old_places(tracks, spots)
   for link in @links_between(tracks, spots, @free_tracks(tracks), @free_spots()) {
-    if not tracks[link.before].is_cut() or link.overlap.is_return() {
+    (track, (first, last)) = (tracks[link.before], places[link.after])
+    is_paste = known.has(spots[link.after].paragraph) and not (first <= track.position <= last)
+    if not is_paste and (not track.is_cut() or link.overlap.is_return()) {
       @pair(link.before, link.after)
     }
+  }
+}
+
+// Equal lines that stood together can't be told apart, so they keep their order.
+fn Pairing.untangle_neighbors(edit self, tracks: [Track]) {
+  var placed = List<(Size, Size)>()
+  for at, owner in @owners {
+    if owner is some(track) and not tracks[track].is_cut() { placed.push((track, at)) }
+  }
+
+  placed.sort_by_int(((track, _)) => tracks[track].position)
+  for run in placed.chunks_by(((track, _)) => tracks[track].spot) {
+    for turn, at in run.map(((_, spot)) => spot).sorted() { @owners[at] = run[turn].0 }
   }
 }
 
@@ -129,6 +176,37 @@ pub fn pair_up(tracks: [Track], spots: [Spot]) -> Pairs {
   pairing.pair_equal(tracks, spots, spot => spot.paragraph.text)
   pairing.pair_earlier_forms(tracks, spots)
   pairing.pair_similar(tracks, spots)
+  pairing.untangle_neighbors(tracks)
   merged = pairing.take_over_copies(tracks, spots)
   Pairs { owners: pairing.owners, merged }
+}
+
+// Returns the same pairs, with equal paragraphs exchanged so that as many as can be are where the
+// order of the tracks has them.
+pub fn Pairs.with_equals_in_order(self, tracks: [Track], spots: [Spot]) -> Pairs {
+  var owners = copy @owners, places: List<Size?> = List.filled(tracks.size, none)
+  for at, owner in owners {
+    if owner is some(track) { places[track] = at }
+  }
+
+  standing = indexes(tracks.size).filter(at => not @merged.has(at))
+  at_home = standing.map(at => Spot {
+    chapter: tracks[at].home,
+    paragraph: if places[at] is some(spot) {
+      spots[spot].paragraph
+    } else {
+      tracks[at].spot.paragraph
+    },
+  })
+
+  for change in diff.items(at_home, spots) {
+    :same(index, spot) = change else continue
+    track = standing[index]
+    (other_track, other_spot) = (owners[spot], places[track])
+    if other_spot is some(at) { owners[at] = other_track }
+    if other_track is some(at) { places[at] = other_spot }
+    (owners[spot], places[track]) = (track, spot)
+  }
+
+  Pairs { owners, merged: @merged }
 }

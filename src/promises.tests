@@ -57,6 +57,13 @@ test "a day with a move has the counts of one without it, whatever is typed mean
   expect moving.figures() == day.Figures { ..still.figures(), moved: line.words().count() }
 }
 
+test "an edited line isn't taken for its equal that was cut, when another edit is as like them" {
+  others = alike.first_items(8)
+  edited = typed(typed(others, :add_sentence(2), 0), :add_word(7), 1).join("|")
+  today = day_after(["1:No./2:{others.join("|")}/3:", "1:/2:{edited}/3:", "1:/2:{edited}/3:No."])
+  expect today.figures().moved == 1
+}
+
 const mixed: List<Text> = alike + [sleepless, "She waited.", "{rain} {lamp}"]
 
 test "whatever is deleted as a paragraph is pasted, the move leaves just that cut" (

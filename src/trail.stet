@@ -320,6 +320,24 @@ fn Trail.rearrange(edit self, spots: [Spot], pairs: Pairs) {
   prove placed.sum(track => track.moved_words()) == words_moved(spots, standings)
 }
 
+fn Trail.words_that_move(self, spots: [Spot], pairs: Pairs) -> Size {
+  var words = 0
+  for at, standing in @standings(spots, pairs.owners) {
+    if standing is :moved { words += spots[at].paragraph.words }
+  }
+
+  words
+}
+
+// Nobody can tell which of several equal lines was cut or put back, so they aren't said to have
+// moved if they could have stayed.
+fn Trail.with_fewest_moves(self, spots: [Spot], take pairs: Pairs) -> Pairs {
+  moved = @words_that_move(spots, pairs)
+  if moved == 0 { return pairs }
+  exchanged = pairs.with_equals_in_order(@tracks, spots)
+  if @words_that_move(spots, exchanged) < moved { exchanged } else { pairs }
+}
+
 // Takes in the book as it stands after a save. `spots` are the paragraphs of `chapters`.
 pub fn Trail.follow(edit self, chapters: [Chapter], spots: [Spot]) {
   claim @spots() == spots
@@ -329,5 +347,5 @@ pub fn Trail.follow(edit self, chapters: [Chapter], spots: [Spot]) {
   @saves += 1
   pairs = pairing.pair_up(@tracks, spots)
   @follow_renames(chapters, spots, pairs.owners)
-  @rearrange(spots, pairs)
+  @rearrange(spots, @with_fewest_moves(spots, pairs))
 }

@@ -52,6 +52,11 @@ test "typing a paragraph above a line that it begins like moves nothing" {
   expect moved(["1:{rest}", "1:{no}|{rest}", "1:{no} “I will not go.”|{rest}"]) == 0
 }
 
+test "nor does typing it a few letters at a time" {
+  typed = [18, 20, 21, 22].map(size => "1:{"{no} Then".first_bytes(size)}|{no}|{rain}")
+  expect moved(["1:{no}|{rain}", typed[0], typed[1], typed[2], typed[3]]) == 0
+}
+
 test "a line that's pasted as a similar one is deleted is still the one that moved" {
   pasted = "2:# Two|Go.|{no}"
   expect moved(["1:{no}/2:# Two|{yes}|Go.", "1:{no}/{pasted}", "1:/{pasted}"]) == 3
