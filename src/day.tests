@@ -123,6 +123,16 @@ test "a line with a tab moves from below a long line with no stop" {
   expect bars(["1:{log}{came}{unlit}/2:{slept}", "1:{log}{unlit}/2:{slept}{came}"]) == (Tally {}, 6)
 }
 
+test "a paragraph moves as itself when the indents are em spaces or no-break spaces" {
+  indent = each("\u{2003}", "\u{a0}\u{a0}")
+  (first, second) = (storm.replace("    ", indent), reef.replace("    ", indent))
+  (third, line) = (village.replace("    ", indent), question.replace("    ", indent))
+  start = "1:{first}{line}{second}/2:{third}"
+  pasted = "1:{first}{line}{second}/2:{third}{line}"
+  expect bars([start, pasted]) == (Tally { copied: 5 }, 0)
+  expect bars([start, pasted, "1:{first}{second}/2:{third}{line}"]) == (Tally {}, 5)
+}
+
 // Returns a chapter with `middle` between two other paragraphs.
 fn around(middle: Str) -> Text {
   "1:The storm came in after four.|{middle}|Mara did not light the lamp."

@@ -26,6 +26,12 @@ test "text is read in the encodings that editors save" {
   expect decode(['C', 'a', 'f', 0xe9, ' ', 'x']) == "Caf\u{fffd} x"
 }
 
+test "paragraphs are found in a file that doesn't end its lines with LF" {
+  text = each("It rained.\r\rShe left.\r", "It rained.\u{2029}She left.")
+  expect prose.paragraphs_of(decode(text)).map(paragraph => paragraph.text)
+    == ["It rained.", "She left."]
+}
+
 fn watch_book() -> Watch {
   Fs.files["book/1.md"] = copy "It rained.".bytes
   var watch = Watch.new("book")
