@@ -149,7 +149,7 @@ test "rewrapping a passage that's indented throughout counts as nothing" {
   expect day_after([around(narrow)]).ledger.book.size == 3
 }
 
-type Marking = blank_line | tab | spaces | deeper_spaces
+type Marking = blank_line | tab | spaces | deeper_spaces | other_space(which: u8)
 
 // These are the ways of beginning and ending that could pass for a wrapped line.
 table Shape  | body: Str {
@@ -160,6 +160,8 @@ table Shape  | body: Str {
   lower_case | "and so on for % days"
 }
 
+const other_spaces = "\u{a0}\u{2002}\u{2003}\u{2007}\u{2009}\u{202f}\u{3000}".char_list()
+
 fn marked(number: Int, shape: Shape, marking: Marking) -> Text {
   body = shape.body.replace("%", "{number}")
   match marking {
@@ -167,6 +169,7 @@ fn marked(number: Int, shape: Shape, marking: Marking) -> Text {
     :tab => "\t{body}\n"
     :spaces => "  {body}\n"
     :deeper_spaces => "    {body}\n"
+    :other_space(which) => "{other_spaces[which % other_spaces.size]}{body}\n"
   }
 }
 

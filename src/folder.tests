@@ -32,6 +32,13 @@ test "paragraphs are found in a file that doesn't end its lines with LF" {
     == ["It rained.", "She left."]
 }
 
+test "a file has the same paragraphs, whatever ends its lines" (choices: List<u8>) {
+  pieces: [Str] = ["It rained.", "and", "Mara", " ", "\t", "#", "\n", "\n"]
+  text = choices.map(choice => pieces[choice % pieces.size]).join("")
+  ending = each("\r\n", "\r", "\u{2028}")
+  expect prose.paragraphs_of(decode(text.replace("\n", ending))) == prose.paragraphs_of(text)
+}
+
 fn watch_book() -> Watch {
   Fs.files["book/1.md"] = copy "It rained.".bytes
   var watch = Watch.new("book")
