@@ -17,7 +17,7 @@
 
 ## Other rules that a writer would notice
 - Chapters are the .txt, .text, .md and .markdown files in the folder and below it, in order of name, with 2 before 10. Symbolic links, and names that begin with `.`, `~` or `#`, are left out.
-- Files are read as UTF-8, or as UTF-16 if they begin with its mark. In other encodings accents are lost, but words are still counted.
+- Files are read as UTF-8, or as UTF-16 if they begin with its mark. In other encodings accents are lost, but words are still counted. Lines may end with LF, CR LF, CR or Unicode's line and paragraph separators.
 - A word is whatever stands between spaces and has a letter or a digit, so languages that are written without spaces aren't counted usefully.
 - A paragraph ends at a blank line, a heading or an indent, with the exception in README.md. Between those, each line is a paragraph, unless the lines look wrapped: they stop in mid-sentence, and are 55 to 120 characters long or are followed by a small letter. Rewrapping changes no count.
 - Bars compare the book with the morning's, so undoing a change shrinks its bar, and so does moving a paragraph back.

@@ -41,6 +41,12 @@ fn chapter_files(folder: Path) -> List<io.WalkEntry> {
   files
 }
 
+// Ends every line with LF or CR LF. A CR is a line's end by itself only in a file that has no LF.
+fn with_plain_line_ends(text: Str) -> Text {
+  lines: Text = if text.has('\n') { text } else { text.replace("\r", "\n") }
+  lines.replace("\u{2028}", "\n").replace("\u{2029}", "\n\n")
+}
+
 // Reads UTF-8, or UTF-16 that begins with its byte-order mark. In any other encoding the accents
 // are lost, but the words are still counted.
 fn decode(bytes: [u8]) -> Text {
@@ -50,7 +56,7 @@ fn decode(bytes: [u8]) -> Text {
     else => none
   }
 
-  utf16 else (bytes.strip_prefix("\u{feff}") else bytes).utf8_lossy()
+  with_plain_line_ends(utf16 else (bytes.strip_prefix("\u{feff}") else bytes).utf8_lossy())
 }
 
 fn read_files(files: [io.WalkEntry]) -> List<Chapter> {

@@ -97,7 +97,9 @@ fn stretches_of(text: Str) -> List<List<Str>> {
   stretches
 }
 
-fn indent(line: Str) -> Int { line.size - line.trim_start().size }
+fn indent(line: Str) -> Int {
+  unicode.split_prefix_where(line, c => c.is_space()).0.char_count()
+}
 
 // Splits each stretch before its indented lines. If they all start with spaces, as in a quoted
 // letter, that's a margin, and only a line that's deeper than the one above begins a block.
