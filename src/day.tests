@@ -149,6 +149,11 @@ test "rewrapping a passage that's indented throughout counts as nothing" {
   expect day_after([around(narrow)]).ledger.book.size == 3
 }
 
+test "a line that's wrapped after a title isn't writing" {
+  (start, name) = ("“Have you seen anything of the Keane boy today?” she asked Mrs.", "Doyle.")
+  expect bars([around("{start} {name}"), around("{start}\n{name}")]) == (Tally {}, 0)
+}
+
 type Marking = blank_line | tab | spaces | deeper_spaces | other_space(which: u8)
 
 // These are the ways of beginning and ending that could pass for a wrapped line.
