@@ -154,6 +154,22 @@ test "a line that's wrapped after a title isn't writing" {
   expect bars([around("{start} {name}"), around("{start}\n{name}")]) == (Tally {}, 0)
 }
 
+fn wrapped_at(text: Str, width: Int) -> Text {
+  var lines: List<Text> = [""]
+  for word in text.words() {
+    if lines[lines.size - 1].char_count() + word.char_count() > width { lines.push("") }
+    lines[lines.size - 1].add("{word} ")
+  }
+
+  lines.map(line => line.trim()).join("\n")
+}
+
+test "rewrapping at any usual width counts as nothing" (choices: List<u8>, width: u8) {
+  sentences: [Str] = [rain, lamp, "No.", "“Who?” she asked Mrs. Doyle.", "Dr. Hale saw St. Bride."]
+  text = choices.first_items(12).map(choice => sentences[choice % sentences.size]).join(" ")
+  expect bars([around(text), around(wrapped_at(text, 66 + width % 55))]) == (Tally {}, 0)
+}
+
 type Marking = blank_line | tab | spaces | deeper_spaces | other_space(which: u8)
 
 // These are the ways of beginning and ending that could pass for a wrapped line.
