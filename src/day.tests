@@ -149,9 +149,12 @@ test "rewrapping a passage that's indented throughout counts as nothing" {
   expect day_after([around(narrow)]).ledger.book.size == 3
 }
 
-test "a line that's wrapped after a title isn't writing" {
-  (start, name) = ("“Have you seen anything of the Keane boy today?” she asked Mrs.", "Doyle.")
-  expect bars([around("{start} {name}"), around("{start}\n{name}")]) == (Tally {}, 0)
+test "a line that's wrapped after a title or a question isn't writing" {
+  (start, rest) = each(
+    ("“Have you seen anything of the Keane boy today?” she asked Mrs.", "Doyle."),
+    ("{rain} {lamp} “Who?”", "she asked him."),
+  )
+  expect bars([around("{start} {rest}"), around("{start}\n{rest}")]) == (Tally {}, 0)
 }
 
 fn wrapped_at(text: Str, width: Int) -> Text {

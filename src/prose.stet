@@ -129,7 +129,13 @@ fn blocks_of(text: Str) -> List<List<Str>> {
 // a stop, as when a speaker is interrupted.
 fn is_wrapped(line: Str, next: Str) -> Bool {
   width = line.char_count()
-  if width > 120 or ends_with_stop(line) { return false }
+  if width > 120 { return false }
+  if ends_with_stop(line) {
+    // The sentence goes on after a title, or after a question that's followed by "she asked".
+    is_tagged = width >= 55 and not line.trim_end().ends_with(".") and begins_in_lower_case(next)
+    return is_tagged or (line.words().last() is some(word) and titles.has(word))
+  }
+
   breaks_off =
     ["—", "–", "--", ":", "\"", "”", "’", "»"].any(mark => line.trim_end().ends_with(mark))
   begins_in_lower_case(next) or (width >= 55 and not breaks_off)
