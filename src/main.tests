@@ -158,6 +158,17 @@ test "what was saved while the screen was closed is counted" with scenarios {
   })
 }
 
+test "a chapter that's being saved as the day begins isn't fresh writing" with scenarios {
+  with_book(() => {
+    save("1.md", [])
+    app = start_command("book", has_terminal: true)
+    scenarios.wait(1s)
+    save("1.md", [rain, lamp])
+    expect shows(app, "22 → 22 words")
+    quit(app)
+  })
+}
+
 test "two screens on one manuscript agree" with scenarios {
   with_book(() => {
     screens = [open_book(), open_book()]
