@@ -24,6 +24,29 @@ fn busy_desk() -> Desk {
   desk
 }
 
+type Absence = emptied | removed | emptied_on_a_new_day
+
+test "a chapter that's away for under two seconds at the opening changes nothing" (
+  absence: Absence,
+  polls: u8,
+) {
+  var desk = busy_desk()
+  _ = desk.close()
+  if absence is :emptied_on_a_new_day { io.remove_tree("book/.realwriting") }
+  expected = Desk.open("book", Zone.new_utc()).report
+
+  if absence is :removed { io.remove("book/1.md") } else { io.save("book/1.md", "") }
+  (opened, _) = tasks.all(
+    () => Desk.open("book", Zone.new_utc()),
+    () => {
+      _ = tasks.sleep(folder.poll_interval * (polls % 8))
+      io.save("book/1.md", rain)
+    },
+  )
+
+  expect opened.report == expected
+}
+
 test "a manuscript's folder that goes away for a while isn't a cut" {
   var desk = busy_desk()
   before = desk.report
