@@ -33,7 +33,7 @@
 - When paragraphs change places, the ones that moved are those that were cut and pasted, or else the fewest, or else the shortest. Equal lines aren't said to have moved if they could have stayed. Renaming a file moves nothing, unless it changes the order.
 - The summary names a paragraph once it has gone back to an earlier wording, or been cut and restored in place, twice. One run of undos counts once.
 - All bars share a scale, which steps up from 100 words to 250, 500, 1,000 and so on.
-- A save shows within about half a second, but a file that's emptied or removed is believed only after two. While any file can't be read, the screen says so and nothing is counted.
+- A save shows within about half a second, but a file that's emptied or removed is believed only after two, even at the opening, which then waits. While any file can't be read, the screen says so and nothing is counted.
 - Changes that are made while the screen is closed count as one save when it's opened again that day.
 - A day ends at 4 in the morning, local time. If it ends while the screen is open, the bars start again, and that day's summary is printed on quitting too.
 - The day is saved within five seconds of a change, and on quitting. If the saved day is damaged, the screen says so and the count begins again.

@@ -7,6 +7,7 @@ import ./book_map { BookMap }
 import ./folder { Poll, Watch }
 import ./journal { Journal }
 import ./summary
+import ./track
 
 // All that the screen shows of a day. It takes a pass over the whole book, so it's made once for
 // each save and not for each frame.
@@ -48,10 +49,11 @@ KeepsChanging is Shown {
 
 // Carries on with today if it was saved, and counts what has changed since as one save.
 pub fn Desk.open(manuscript: Path, local: Zone) -> Desk {
-  var watch = Watch.new(manuscript)
-  :saved(chapters) = watch.settle() else fail KeepsChanging {}
   journal = Journal.of(manuscript)
   found = journal.load()
+  last_seen: List<track.Spot> = if found is :day(earlier) { earlier.trail.spots() } else { [] }
+  var watch = Watch.new(manuscript, Set.of(last_seen.map(spot => spot.chapter)))
+  :saved(chapters) = watch.settle() else fail KeepsChanging {}
   was_damaged = found is :damaged
   date = writing_date(Clock.now(), local)
   var today = if found is :day(saved) and saved.date == date {

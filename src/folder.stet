@@ -1,5 +1,6 @@
 // Finds the chapter files in a manuscript's folder, and rereads them when they've been saved.
 import io
+import system
 import tasks
 import ./prose { Chapter }
 
@@ -73,14 +74,25 @@ type Listing = Map<Text, io.Stat>
 
 fn listing_of(files: [io.WalkEntry]) -> Listing { Map.of(files, file => (file.name, file.stat)) }
 
-fn has_lost_a_file(before: Listing, after: Listing) -> Bool {
-  before.any((name, stat) => stat.size > 0 and (after.get(name)?.size else 0) == 0)
+// `seen` is what the last poll found, and `read` is what was there when the files were last read.
+pub type Watch {
+  folder: Path,
+  written: Set<Text>,  // the files that had text when they were last read, even in another sitting
+  seen: Listing? = none,
+  read: Listing? = none,
+  polls_lost: Size = 0,
 }
 
-// `seen` is what the last poll found, and `read` is what was there when the files were last read.
-pub type Watch { folder: Path, seen: Listing? = none, read: Listing? = none, polls_lost: Size = 0 }
+pub fn Watch.new(take folder: Path, take written: Set<Text> = Set()) -> Watch {
+  Watch { folder, written }
+}
 
-pub fn Watch.new(take folder: Path) -> Watch { Watch { folder } }
+// Before the first reading, an empty file that has only just been changed may have had text too.
+fn Watch.has_lost_a_file(self, listing: Listing) -> Bool {
+  recently = system.FileTime.of(Clock.now() - poll_interval * polls_to_vanish)
+  @written.any(name => (listing.get(name)?.size else 0) == 0)
+    or (@read is none and listing.any((_, stat) => stat.size == 0 and stat.modified >= recently))
+}
 
 pub type Poll = unchanged | being_saved | saved(List<Chapter>)
 
@@ -91,7 +103,7 @@ pub fn Watch.poll(edit self) -> Poll {
   listing = listing_of(files)
   is_still = @seen == listing
   @seen = listing
-  is_lost = @read is some(earlier) and has_lost_a_file(earlier, listing)
+  is_lost = @has_lost_a_file(listing)
   @polls_lost = if is_lost { @polls_lost + 1 } else { 0 }
   if @read == listing { return :unchanged }
   if not is_still or (is_lost and @polls_lost <= polls_to_vanish) { return :being_saved }
@@ -101,6 +113,7 @@ pub fn Watch.poll(edit self) -> Poll {
   }
 
   if listing_of(chapter_files(@folder)) != listing { return :being_saved }
+  @written = Set.of(files.filter(file => file.stat.size > 0).map(file => file.name))
   (@read, @polls_lost) = (listing, 0)
   :saved(chapters)
 }
