@@ -169,6 +169,20 @@ test "a chapter that's being saved as the day begins isn't fresh writing" with s
   })
 }
 
+test "it says so if the book can't be read at the end because it keeps changing" with scenarios {
+  with_book(() => {
+    app = open_book()
+    save("2.md", [boat, gulls])
+    app.type_text("q")
+    for count in 1..60 {
+      save("3.md", ["word ".repeat(count)])
+      scenarios.wait(100ms)
+    }
+
+    expect app.wait_for_exit(2s) == 1 and screen(app).contains("Can't read book")
+  })
+}
+
 test "two screens on one manuscript agree" with scenarios {
   with_book(() => {
     screens = [open_book(), open_book()]
