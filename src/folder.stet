@@ -120,6 +120,9 @@ pub fn Watch.poll(edit self) -> Poll {
 
 // Like `poll`, but waits a few seconds for a save that's under way.
 pub fn Watch.settle(edit self) -> Poll {
+  // No caller can take a book that wasn't read for one that didn't change.
+  claim if succeeds { result is not :being_saved }
+
   for _ in 0..2 * polls_to_vanish {
     found = @poll()
     if found is not :being_saved or tasks.sleep(poll_interval) is not :woke { return found }
