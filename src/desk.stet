@@ -41,19 +41,13 @@ pub type Desk {
   // The figures on the screen are never stale.
   claim @report.figures == @day.figures()
 
-pub type KeepsChanging {}
-
-KeepsChanging is Shown {
-  fn text(self) -> LogLine { "its files never stop changing" }
-}
-
 // Carries on with today if it was saved, and counts what has changed since as one save.
 pub fn Desk.open(manuscript: Path, local: Zone) -> Desk {
   journal = Journal.of(manuscript)
   found = journal.load()
   last_seen: List<track.Spot> = if found is :day(earlier) { earlier.trail.spots() } else { [] }
   var watch = Watch.new(manuscript, Set.of(last_seen.map(spot => spot.chapter)))
-  :saved(chapters) = watch.settle() else fail KeepsChanging {}
+  :saved(chapters) = watch.settle() else panic("a new watch has read nothing yet")
   was_damaged = found is :damaged
   date = writing_date(Clock.now(), local)
   var today = if found is :day(saved) and saved.date == date {

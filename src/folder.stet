@@ -125,8 +125,9 @@ pub fn Watch.settle(edit self) -> Poll {
 
   for _ in 0..2 * polls_to_vanish {
     found = @poll()
-    if found is not :being_saved or tasks.sleep(poll_interval) is not :woke { return found }
+    if found is not :being_saved { return found }
+    if tasks.sleep(poll_interval) is not :woke { break }
   }
 
-  :being_saved
+  fail io.error(@folder, :changed)
 }
