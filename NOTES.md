@@ -5,7 +5,7 @@
 - **What if the morning's wording is put back before the changed one is cut?** Once both have been saved in the book together, they count as two paragraphs, and cutting the changed one is an ordinary cut, which leaves its writing on the bars. It could be half of a move, and if the cut took that writing back, the paste would count as writing.
 - **What if half of a move could also be an edit?** These are taken for edits, and can break rule 1:
   - A paragraph is pasted over one that's much like it, and the original is cut afterward. The saves are then the same, byte for byte, as if she had edited the one and cut the other.
-  - A line that's in the book twice is pasted, and its twin is edited before the move is finished. That's taken for an edit of the copy, or else any new paragraph that was saved at "No." would stay partly a copy.
+  - A line that's in the book twice is pasted, and its twin is edited before the move is finished. That's taken for an edit of the copy, or else any new paragraph that was saved at "No." would stay partly a copy. Likewise, if a line is edited and pasted in the save that rewrites its twin beyond recognition, the paste is taken for the twin.
   - A line that's in the book twice is cut, and a new one much like it is typed before the paste. The paste is then a copy.
 
 ## Rules that must always hold
@@ -29,7 +29,7 @@
 - A short line isn't taken to have become a paragraph that's many times as long just because that has its words. The paragraph has to have the line exactly, or begin with the same word.
 - A cut paragraph that comes back slightly changed counts as reworked, and is no longer cut.
 - Splitting or joining paragraphs between sentences, and moving a sentence, count as nothing.
-- A paragraph that's pasted a second time, or any new one that equals another, is a copy, and so is a repeated sentence of six words or more. A shorter one is fresh. A paragraph that's edited in its place or split until it equals another isn't a copy if it has some of the morning's words, or was saved during its first four.
+- A paragraph that's pasted a second time, or any new one that equals another, is a copy, and so is a repeated sentence of six words or more. A shorter one is fresh. A paragraph that's edited in its place or split until it equals another isn't a copy if it keeps words that would otherwise be lost, or was saved during its first four.
 - When paragraphs change places, the ones that moved are those that were cut and pasted, or else the fewest, or else the shortest. Equal lines aren't said to have moved if they could have stayed. Renaming a file moves nothing, unless it changes the order.
 - The summary names a paragraph once it has gone back to an earlier wording, or been cut and restored in place, twice. One run of undos counts once.
 - All bars share a scale, which steps up from 100 words to 250, 500, 1,000 and so on.

@@ -53,6 +53,13 @@ pub fn unmatched(these: [Passage], those: [Passage]) -> List<Passage> {
   rest
 }
 
+// The same, where it's the latest of several equal passages that are canceled.
+pub fn without_last(these: [Passage], those: [Passage]) -> List<Passage> {
+  claim is_remainder(result, these, those)
+
+  unmatched(these.reversed(), those).reversed()
+}
+
 // Returns the first of each wording.
 pub fn distinct(passages: [Passage]) -> List<Passage> {
   claim every passage: Passage {
@@ -71,6 +78,15 @@ pub fn distinct(passages: [Passage]) -> List<Passage> {
   }
 
   firsts
+}
+
+// Returns each passage as often as the list that has more of it does.
+pub fn either(these: [Passage], those: [Passage]) -> List<Passage> {
+  claim every passage: Passage {
+    result.count_of(passage) == max(these.count_of(passage), those.count_of(passage))
+  }
+
+  unmatched(these, those) + those
 }
 
 // What two lists have in common makes no difference to which is longer.

@@ -163,6 +163,7 @@ pub spec fn Ledger.is_restored_in(self, count: Count, change: Change) -> Bool {
 // Counts the edits that were `found`, and takes `restored` for earlier wordings that are back.
 fn Ledger.recount(self, change: Change, take found: Succession, restored: [Passage]) -> Count {
   proved require @is_change(change), @are_plausible(found.steps, change)
+  proved require @are_copies(found.copies, change)
   proved require every wording: Passage {
     is_typed = change.newcomers.has(wording) and @drafts.count_of(wording) == 0
     if restored.has(wording) { is_typed or change.twins.has(wording) } else { not is_typed }
@@ -191,8 +192,7 @@ fn Ledger.recount(self, change: Change, take found: Succession, restored: [Passa
   found.steps.extend(undone)
   prove @are_plausible(found.steps, change)
   found.edited.extend(restored)
-  wordings = if found.has_copies { distinct(change.newcomers) } else { copy change.newcomers }
-  drafts = redraft(@drafts, missing, wordings, found)
+  drafts = redraft(@drafts, missing, without_last(change.newcomers, found.copies), found)
   prove every draft in missing {
     if has_step_from(reverted, missing, form_of(draft)) and has_own_form(missing, draft) {
       replaces(found.steps, missing, draft) and drafts.count_of(draft) < @drafts.count_of(draft)
@@ -227,27 +227,77 @@ pub spec fn Ledger.is_edited_by(self, change: Change) -> Bool {
   change.overwrites.size > 0 or any newcomer in change.newcomers { @drafts.count_of(newcomer) == 0 }
 }
 
+// Says that the first of each new wording isn't among these.
+spec fn Ledger.are_copies(self, copies: [Passage], change: Change) -> Bool {
+  every wording: Passage {
+    if @drafts.count_of(wording) == 0 and copies.count_of(wording) > 0 {
+      copies.count_of(wording) < change.newcomers.count_of(wording)
+    }
+  }
+}
+
+// Returns the newcomers that equal a draft or an earlier newcomer, apart from any that were seen
+// being typed, or that the morning had, or that one of its paragraphs plainly became.
+fn Ledger.likely_copies(
+  self,
+  change: Change,
+  found: Succession,
+  typed: [Passage],
+) -> List<Passage> {
+  claim every wording: Passage {
+    if typed.has(wording) and result.count_of(wording) > 0 {
+      result.count_of(wording) < change.newcomers.count_of(wording)
+    }
+  }
+
+  claim is_part_of(result, change.newcomers)
+
+  begun = change.overwrites
+    .filter(overwrite => is_first_keystrokes(overwrite.draft, overwrite.wording))
+    .map(overwrite => overwrite.wording)
+  firsts = distinct(typed + begun)
+  if firsts.size == change.newcomers.size { return [] }
+  wordings = Set.of(typed)
+  put_back = @morning.filter(paragraph => wordings.has(paragraph))
+  heirs = found.sole_heirs(change.missing, @morning, typed)
+  unmatched(change.newcomers, either(firsts, either(put_back, heirs)))
+}
+
+fn Ledger.words_lost(self, count: Count, change: Change) -> Size {
+  still_cut = unmatched(change.missing, unmatched(@drafts, count.drafts))
+  word_count(still_cut) + count.writing.trimmed + count.writing.reworked_out
+}
+
 // A newcomer that equals another paragraph is a copy, which may be half of a move, unless it
-// carries on some of the morning's words.
+// carries on some words that would otherwise be lost.
 fn Ledger.succession_in(self, change: Change, known: Set<Passage>, typed: [Passage]) -> Succession {
   proved require @is_change(change), every draft: Passage { known.has(draft) == @drafts.has(draft) }
   proved require every wording: Passage {
     typed.has(wording) == (change.newcomers.has(wording) and @drafts.count_of(wording) == 0)
   }
 
-  claim @are_plausible(result.steps, change)
+  claim @are_plausible(result.steps, change) and @are_copies(result.copies, change)
   claim every wording in result.edited {
     any other in change.left { may_become(other, wording) }
   }
 
-  (left, firsts) = (Set.of(change.left), distinct(change.newcomers))
+  left = Set.of(change.left)
   editing = find_succession(change.missing, left, change.newcomers, known, change.overwrites)
-  if firsts.size == change.newcomers.size and not editing.edited.has_any(known) { return editing }
+  copies = @likely_copies(change, editing, typed)
+  if copies.all(wording => known.has(wording) and not editing.edited.has(wording)) {
+    return editing
+  }
 
-  copying = find_succession(change.missing, left, firsts, known, change.overwrites)
-    .without_repeats(known, change.overwrites)
+  // Look again, since a copy may have been taken for the heir of a line that was really cut.
+  others = without_last(change.newcomers, copies.filter(wording => not known.has(wording)))
+  found = find_succession(change.missing, left, others, known, change.overwrites)
+  copying = Succession { ..found, copies }
+  sources = editing.steps.keys().group_by(step => step.wording)
+  may_be_edit = copies.any(wording => known.has(wording) or (sources.get(wording)?.size else 0) > 1)
+  if not may_be_edit { return copying }
+
   (as_edits, as_copies) = (@recount(change, editing, typed), @recount(change, copying, typed))
-  if as_edits.writing.keeps_more_than(as_copies.writing) { editing } else { copying }
+  if @words_lost(as_edits, change) < @words_lost(as_copies, change) { editing } else { copying }
 }
 
 pub fn Ledger.count_after(self, change: Change) -> Count {
@@ -291,7 +341,8 @@ pub fn Ledger.count_after(self, change: Change) -> Count {
   if change.twins.is_empty() { return plain }
 
   // The paste may be half of a move, so it restores a twin only if that touches no other writing.
-  restoring = @recount(change, found, typed + change.twins)
+  with_twins = Succession { ..found, copies: unmatched(found.copies, change.twins) }
+  restoring = @recount(change, with_twins, typed + change.twins)
   given_up = word_count(unmatched(plain.drafts, restoring.drafts))
   if restoring.writing.only_takes_back(plain.writing, given_up) { restoring } else { plain }
 }

@@ -2,10 +2,13 @@
 // draft of every paragraph, whether or not that's in the book just now. Cuts and copies are the
 // difference between those drafts and the book. So taking a paragraph out, putting it back and
 // moving it can't touch the count of writing, though putting back an earlier wording of it does.
-import ./bags { distinct, is_part_of, is_remainder, remainder, unmatched, words_in }
+import ./bags {
+  distinct, either, is_part_of, is_remainder, remainder, unmatched, without_last, words_in,
+}
 import ./likeness
 import ./lineage {
-  Lineage, Step, has_form_of, has_own_form, has_step_from, is_worth_remembering, rewords,
+  Lineage, Step, has_form_of, has_own_form, has_step_from, is_first_keystrokes,
+  is_worth_remembering, rewords,
 }
 import ./prose { Passage, word_count }
 import ./succession {

@@ -190,6 +190,32 @@ test "a paragraph that's written or reworked, and pasted before it's saved, is c
     == Tally { reworked_in: 1, reworked_out: 1 }
 }
 
+test "equal lines that are all changed alike are each reworked" {
+  (before, after) = each(("No.", "No!"), (no, yes), (rain, slate))
+  times = each(2..=4)
+  expect tally_after(["{before}|".repeat(times), "{after}|".repeat(times)])
+    == Tally { reworked_in: times, reworked_out: times }
+}
+
+test "a line is edited into a repeat, even beside that line and another edit" {
+  (said, then_said) = ("“Go,” he said.", "“Go,” he then said.")
+  expect tally_after(["{yes}|{said}|{no}", "{no}|{then_said}|{no}"])
+    == Tally { reworked_in: 2, reworked_out: 1 }
+  expect tally_after(["“No.”|{boat}|'No.'", "“No.”|{boat}|“No.”"])
+    == Tally { reworked_in: 1, reworked_out: 1 }
+}
+
+test "one of two equal lines that are changed differently can be pasted in that save" {
+  expect tally_after(["No.|No.", "And No.|No. Then came more.|And No."])
+    == Tally { fresh: 3, reworked_in: 1, copied: 2 }
+}
+
+test "a line that's edited and pasted in one save isn't the heir of one that's cut" {
+  cut = each("No.", yes)
+  expect tally_after(["{cut}|{no}", "And {no}|And {no}"])
+    == Tally { reworked_in: 1, cut: cut.words().count(), copied: 4 }
+}
+
 test "a line that's pasted during other writing doesn't replace a similar one that was cut" {
   expect tally_after([no, "{no}|{yes}", no, "{no}|{lamp}|{no}", "{lamp}|{no}"])
     == Tally { fresh: 9, cut: 3 }
@@ -212,6 +238,12 @@ test "a line that's in the book twice can be cut during an edit of a similar one
 test "two equal paragraphs that were cut together come back together, though one was changed" {
   twins = "{out_late}|{out_late}"
   expect tally_after([twins, "{not_back}|{out_late}", "", each("", out_late), twins]) == Tally {}
+}
+
+test "two equal paragraphs that were both changed come back together" {
+  twins = "{out_late}|{out_late}"
+  expect tally_after([twins, "{not_back}|{not_back}", "", twins]) == Tally {}
+  expect tally_after(["No.|No.", "No. No.", "No.|No."]) == Tally {}
 }
 
 test "a paragraph can be pasted while its changed twin is edited again" {

@@ -125,7 +125,12 @@ test "a paste counts the same, whether or not the typing before it was saved fir
   line = paragraphs[which % paragraphs.size]
 
   // The next test has an edit of the line's twin, which is an open question in NOTES.md.
-  if paragraphs.count(text => text == line) < mixed.count(text => text == line) { return }
+  edits_twin = alike.any(twin => {
+    edits = mixed.count(text => text == twin) - paragraphs.count(text => text == twin)
+    line.contains(twin) and edits >= (if line == twin { 1 } else { 2 })
+  })
+
+  if edits_twin { return }
 
   var at_once = day_after(["1:/2:{mixed.join("|")}/3:{boat}"])
   var in_turn = copy at_once
@@ -139,6 +144,11 @@ test "an edit of a line's twin, halfway through its move, is taken for an edit o
   (start, rest) = ("1:{no}/2:{no}/3:", "2:{no} He left./3:{no}")
   today = day_after([start, each(start, start + no), "1:{no}/{rest}", "1:/{rest}"])
   expect today.figures().tally == Tally { fresh: 5, cut: 3 }
+}
+
+test "a paste of an edited line is taken for its twin, if that's changed beyond recognition" {
+  today = day_after(["1:No.|No./2:", "1:And No.|And so he said No./2:And No."])
+  expect today.figures().tally == Tally { fresh: 5, reworked_in: 2 }
 }
 
 test "half of a move that could also be an edit is taken for one" {

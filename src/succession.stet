@@ -16,7 +16,7 @@ fn is_remnant(before: Passage, after: Passage) -> Bool {
 pub data Succession {
   steps: Set<Step> = Set(),
   edited: Set<Passage> = Set(),
-  has_copies: Bool = false,  // Newcomers that equal each other are one draft and its copies.
+  copies: List<Passage> = [],  // the newcomers that are only copies of others
 }
 
 // Says that `wording` is enough like `draft` that it could be taken for an edit of it.
@@ -95,14 +95,17 @@ fn Succession.scraps(self, missing: [Passage], left: Set<Passage>, typed: [Passa
   steps
 }
 
-// Returns each stretch in which two books differ, as each of them has it.
-fn changed_stretches(before: [Passage], after: [Passage]) -> List<Family> {
+// Returns each stretch in which two books differ, as each of them has it. One of the `unsure`
+// wordings can't end a stretch, since the diff may have matched the wrong one of several.
+fn changed_stretches(before: [Passage], after: [Passage], unsure: Set<Passage>) -> List<Family> {
   var stretches = List<Family>(), stretch = Family {}
   for change in diff.items(before, after) {
     match change {
       :removed(at) => stretch.before.push(before[at])
       :added(at) => stretch.after.push(after[at])
-      :same(_, _) => if stretch != Family {} { stretches.push(replace(edit stretch, Family {})) }
+      :same(at, _) => if stretch != Family {} and not unsure.has(before[at]) {
+        stretches.push(replace(edit stretch, Family {}))
+      }
     }
   }
 
@@ -153,7 +156,7 @@ pub fn find_overwrites(
   if left.is_empty() or repeats.is_empty() { return [] }
   (gone, repeated) = (Set.of(left), Set.of(repeats))
   var found = List<Overwrite>()
-  for stretch in changed_stretches(before, after) {
+  for stretch in changed_stretches(before, after, gone.union(repeated)) {
     invariant are_overwrites(found, left, repeats)
 
     drafts = stretch.before.filter(draft => gone.has(draft))
@@ -206,18 +209,25 @@ fn without_bystanders(links: [Link], missing: [Passage], typed: [Passage]) -> Li
   claim every link in result { links.has(link) }
 
   (sources, equals) = (links.group_by(link => link.after), missing.group_by(draft => draft))
-  var heirs = Map<Passage, Set<Size>>()
+  var heirs = Map<Passage, Set<Size>>(), wordings = Map<Passage, Set<Passage>>()
   for link in links {
     heirs.get_or_insert(missing[link.before], Set()).add(link.after)
+    wordings.get_or_insert(missing[link.before], Set()).add(typed[link.after])
   }
 
   links.filter(link => {
     closest = likeness.best(sources[link.after]) else panic("this link is one of them")
     (draft, edited) = (missing[link.before], missing[closest.before])
 
-    // If that wording has heirs to spare, this draft may be the true source of one.
-    needed = if draft == edited { 1 } else { equals[edited].size }
-    if link.before == closest.before or heirs[edited].size > needed { return true }
+    // If that wording has heirs to spare, this draft may be the true source of one. Equal heirs may
+    // be copies, so only an equal draft gets one of those.
+    has_spare = if draft == edited {
+      heirs[edited].size > 1
+    } else {
+      wordings[edited].size > equals[edited].size
+    }
+
+    if link.before == closest.before or has_spare { return true }
     together = likeness.shared_with_both(edited, draft, typed[link.after])
     2 * (together - closest.overlap.shared) >= link.overlap.shared
   })
@@ -270,6 +280,7 @@ pub fn find_succession(
   }
 
   claim every wording in result.edited { is_edited_from(wording, left) }
+  claim result.copies.size == 0
 
   typed = newcomers.filter(newcomer => not known.has(newcomer))
   repeats = newcomers.filter(newcomer => known.has(newcomer))
@@ -288,20 +299,31 @@ pub fn find_succession(
   found
 }
 
-// Returns the same steps, with each newcomer that equals a draft or another newcomer taken for a
-// copy, unless it was seen being typed.
-pub fn Succession.without_repeats(
+// Returns a wording once for each of several equal paragraphs of the morning that plainly became
+// it.
+pub fn Succession.sole_heirs(
   self,
-  known: Set<Passage>,
-  overwrites: [Overwrite],
-) -> Succession {
-  claim identical(result.steps, @steps)
-  claim every wording in result.edited { @edited.has(wording) }
+  missing: [Passage],
+  morning: [Passage],
+  typed: [Passage],
+) -> List<Passage> {
+  strays = typed.filter(wording => not @edited.has(wording))
+  (old_ones, carried) = (Set.of(morning), @words_carried())
+  sole = @steps.keys().filter(step => {
+    draft = missing[step.draft]
+    old_ones.has(draft)
+      and carried[step.draft] == step.wording.words
+      and not is_remnant(draft, step.wording)
+      and not strays.any(stray => is_first_keystrokes(draft, stray))
+  })
 
-  begun = overwrites.filter(overwrite => is_first_keystrokes(overwrite.draft, overwrite.wording))
-  typed = Set.of(begun.map(overwrite => overwrite.wording))
-  edited = @edited.filter(wording => typed.has(wording) or not known.has(wording))
-  Succession { steps: @steps, edited, has_copies: true }
+  var heirs = List<Passage>()
+  for _, steps in sole.group_by(step => step.wording) {
+    equals = steps.group_by(step => missing[step.draft]).map((_, found) => found.size)
+    heirs.grow_by(equals.max() else panic("a group isn't empty"), steps[0].wording)
+  }
+
+  heirs
 }
 
 // Says that one of the steps leads from this draft.

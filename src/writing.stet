@@ -55,11 +55,6 @@ pub fn Writing.only_takes_back(self, earlier: Writing, words: Size) -> Bool {
     and (words > 0 or (@reworked_out == earlier.reworked_out and @borrowed == earlier.borrowed))
 }
 
-// Says that it finds more of the morning's sentences or words to be still there than `other` does.
-pub fn Writing.keeps_more_than(self, other: Writing) -> Bool {
-  @trimmed < other.trimmed or @trimmed + @reworked_out < other.trimmed + other.reworked_out
-}
-
 // A writer often types a shorter sentence than this, such as "He nodded.", a second time.
 pub const min_repeated_words = 6
 
