@@ -282,6 +282,13 @@ test "a short line can still be carried on, or joined to a long paragraph" {
   expect tally_after(["{out_late}|No.", "{out_late} No."]) == Tally {}
 }
 
+test "a line stays cut when two others that equal it are edited, and can be put back" {
+  edited = "No sir.|No sir.|No."
+  saves: [Str] = ["No.|No.|No.|No.", "No.|No.|No.", edited]
+  expect tally_after(saves) == Tally { reworked_in: 4, reworked_out: 2, cut: 1 }
+  expect tally_after(saves + ["{edited}|No."]) == Tally { reworked_in: 4, reworked_out: 2 }
+}
+
 test "similar lines can still be joined" {
   expect tally_after(["{no}|{yes}", "{no} {yes}"]) == Tally {}
   expect tally_after(["No.|{no}", each("No. {no}", "{no} No.")]) == Tally {}
