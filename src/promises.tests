@@ -157,3 +157,33 @@ test "half of a move that could also be an edit is taken for one" {
   typed_over = day_after(["1:{no}|{no}/2:", "1:{no}|{yes}/2:", "1:{no}|{yes}/2:{no}"])
   expect typed_over.figures().tally == Tally { reworked_in: 1, reworked_out: 1, copied: 3 }
 }
+
+test "a cut and its restoring leave no trace, whatever is typed among equal lines" (
+  which: u8,
+  typings: [List<Typing>; 2],
+  is_cut_saved: Bool,
+) {
+  var others = alike + alike
+  line = others.remove(which % others.size)
+  var still = day_after(["1:{line}/2:{others.join("|")}/3:"])
+  var cutting = copy still
+  if is_cut_saved { save(edit cutting, "", others, "") }
+  for at, some_typing in typings {
+    for step, typing in some_typing.first_items(3) {
+      next = typed(others, typing, 3 * at + step)
+
+      // Each line is changed just once, so that it's always recognized.
+      if next.count(text => alike.has(text)) < others.count(text => alike.has(text)) {
+        others = next
+      }
+    }
+
+    save(edit still, line, others, "")
+    save(edit cutting, "", others, "")
+    before = still.figures().tally
+    expect cutting.figures().tally == Tally { ..before, cut: before.cut + line.words().count() }
+  }
+
+  save(edit cutting, line, others, "")
+  expect cutting.figures() == still.figures()
+}
