@@ -282,7 +282,8 @@ fn Ledger.succession_in(self, change: Change, known: Set<Passage>, typed: [Passa
   }
 
   left = Set.of(change.left)
-  editing = find_succession(change.missing, left, change.newcomers, known, change.overwrites)
+  var editing = find_succession(change.missing, left, change.newcomers, known, change.overwrites)
+  editing.spare_cut_equals(change.missing, change.left, change.newcomers)
   copies = @likely_copies(change, editing, typed)
   if copies.all(wording => known.has(wording) and not editing.edited.has(wording)) {
     return editing
@@ -290,8 +291,9 @@ fn Ledger.succession_in(self, change: Change, known: Set<Passage>, typed: [Passa
 
   // Look again, since a copy may have been taken for the heir of a line that was really cut.
   others = without_last(change.newcomers, copies.filter(wording => not known.has(wording)))
-  found = find_succession(change.missing, left, others, known, change.overwrites)
-  copying = Succession { ..found, copies }
+  var copying = find_succession(change.missing, left, others, known, change.overwrites)
+  copying.spare_cut_equals(change.missing, change.left, others)
+  copying.copies = copies
   sources = editing.steps.keys().group_by(step => step.wording)
   may_be_edit = copies.any(wording => known.has(wording) or (sources.get(wording)?.size else 0) > 1)
   if not may_be_edit { return copying }

@@ -289,6 +289,10 @@ test "a line stays cut when two others that equal it are edited, and can be put 
   expect tally_after(saves + ["{edited}|No."]) == Tally { reworked_in: 4, reworked_out: 2 }
 }
 
+test "equal lines that are each carried on aren't cut" {
+  expect tally_after(["No.|No.", "No. Then came more.|No. Nobody else did."]) == Tally { fresh: 6 }
+}
+
 test "similar lines can still be joined" {
   expect tally_after(["{no}|{yes}", "{no} {yes}"]) == Tally {}
   expect tally_after(["No.|{no}", each("No. {no}", "{no} No.")]) == Tally {}

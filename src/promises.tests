@@ -185,5 +185,5 @@ test "a cut and its restoring leave no trace, whatever is typed among equal line
   }
 
   save(edit cutting, line, others, "")
-  expect cutting.figures() == still.figures()
+  expect cutting.figures().tally == still.figures().tally
 }

@@ -299,6 +299,73 @@ pub fn find_succession(
   found
 }
 
+// Returns how many drafts with each wording the steps can account for. That's no more than have
+// heirs, nor than have just `left`, if any have.
+fn Succession.room_for_equals(
+  self,
+  missing: [Passage],
+  left: [Passage],
+  newcomers: [Passage],
+) -> Map<Passage, Int> {
+  (arrivals, departures) = (newcomers.group_by(next => next), left.group_by(draft => draft))
+  var room = Map<Passage, Int>()
+  for (draft, wording) in Set.of(@steps.map(step => (missing[step.draft], step.wording))) {
+    joined = if wording.words >= 2 * draft.words { wording.text.count(draft.text) } else { 1 }
+    room.get_or_insert(draft, 0) += arrivals[wording].size * max(joined, 1)
+  }
+
+  // Equal drafts all link to the closest heir, so one that has the draft whole may have no step.
+  strays = newcomers.filter(next => not @edited.has(next))
+  for draft, equals in departures {
+    edit count = room.get(draft) else continue
+    if count < equals.size {
+      count += strays.count(stray => stray.text.contains(draft.text))
+    }
+
+    count = min(count, equals.size)
+  }
+
+  room
+}
+
+// Equal drafts all resemble the same heirs, so one that was cut would seem to be edited along with
+// the others. Hands its steps to one of those.
+pub fn Succession.spare_cut_equals(
+  edit self,
+  missing: [Passage],
+  left: [Passage],
+  newcomers: [Passage],
+) {
+  claim identical(@edited, old @edited) and @copies == old @copies
+  claim every step in @steps {
+    any was in old @steps {
+      was.wording == step.wording and missing.get(was.draft) == missing.get(step.draft)
+    }
+  }
+
+  room = @room_for_equals(missing, left, newcomers)
+  var replaced = Map<Passage, Set<Size>>(), latest = Map<Passage, Size>(), steps = Set<Step>()
+  for step in @steps.keys() {
+    invariant every draft, at in latest { missing.get(at) == draft }
+    invariant every kept in steps {
+      any was in @steps {
+        was.wording == kept.wording and missing.get(was.draft) == missing.get(kept.draft)
+      }
+    }
+
+    draft = missing[step.draft]
+    edit positions = replaced.get_or_insert(draft, Set())
+    if positions.has(step.draft) or positions.size < room[draft] {
+      positions.add(step.draft)
+      latest[draft] = step.draft
+    }
+
+    steps.add(Step { draft: latest[draft], wording: step.wording })
+  }
+
+  @steps = steps
+}
+
 // Returns a wording once for each of several equal paragraphs of the morning that plainly became
 // it.
 pub fn Succession.sole_heirs(
