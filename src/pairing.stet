@@ -79,17 +79,19 @@ fn Pairing.links_between(
   to: [Size],
 ) -> List<likeness.Link> {
   old_positions = @old_positions(tracks)
-  was_at = Map.of(from.filter(at => not tracks[at].is_cut()), at => (Int(tracks[at].position), at))
+  equals = from.filter(at => not tracks[at].is_cut()).group_by(at => tracks[at].spot)
   var links = List<likeness.Link>()
   (earlier, later) = (from.map(at => tracks[at].spot.paragraph), to.map(at => spots[at].paragraph))
   for link in likeness.paragraph_links(earlier, later) {
     (before, after) = (from[link.before], to[link.after])
     links.push(likeness.Link { ..link, before, after })
 
-    // The link is as good for an equal paragraph that stood in that very place.
-    local = was_at.get(old_positions[after]) else continue
-    if local != before and tracks[local].spot.paragraph == earlier[link.before] {
-      links.push(likeness.Link { ..link, before: local, after })
+    // The link is as good for the equal paragraphs that stood nearest, in the same chapter.
+    spot = Spot { chapter: spots[after].chapter, paragraph: earlier[link.before] }
+    local = equals.get(spot) else continue
+    next = local.partition_point(at => tracks[at].position < old_positions[after])
+    for at in local[max(next - 1, 0)..].first_items(2) {
+      links.push(likeness.Link { ..link, before: at, after })
     }
   }
 

@@ -32,6 +32,11 @@ test "a line that's edited isn't taken for its equal, which left another chapter
   expect moved(["1:No./2:No./3:", "1:No./2:No./3:No.", "1:/2:No. She left./3:No."]) == 1
 }
 
+test "nor for its equal that was cut just before a run of edits" {
+  edited = "2:{rain} {gulls}|{no} Then came more.|{lamp}|And {no}"
+  expect moved(["1:{no}/2:{rain}|{no}|{lamp}|{no}", "1:/{edited}", "1:{no}/{edited}"]) == 0
+}
+
 test "a pasted paragraph is taken over by its own original, and not by a similar one too" {
   saves: [Str] = ["1:{rain}|{slate}/2:", "1:{rain}|{slate}/2:{slate}", "1:/2:{slate}"]
   expect moved(saves + ["1:/2:{slate}|{rain}"]) == 20
