@@ -73,6 +73,9 @@ pub fn Day.record(edit self, chapters: [Chapter]) {
   claim have_words(@ledger.book, words_of_book(chapters))
   claim @ledger.morning == old @ledger.morning and @trail.spots() == spots_of(chapters)
 
+  // The rules on moving and restoring are proved of ledgers, and this makes them the day's.
+  claim @ledger == (old @ledger).after(@ledger.book)
+
   spots = spots_of(chapters)
   @ledger.record(spots.map(spot => spot.paragraph))
   @trail.follow(chapters, spots)

@@ -251,3 +251,10 @@ pub fn Ledger.record(edit self, book: [Passage]) {
   if not change.left.is_empty() { @memory.last_removed = forms_in_both(change.left, @copies()) }
   (@drafts, @writing, @memory.lineage, @book) = (drafts, counted, lineage, book)
 }
+
+// Returns the ledger after a save. Only claims call this.
+pub fn Ledger.after(self, book: [Passage]) -> Ledger {
+  var next = copy self
+  next.record(book)
+  next
+}
