@@ -4,9 +4,12 @@
 - **What if a whole chapter looks like a quoted letter?** If each paragraph is one line that starts with spaces, and there are no blank lines, the exception for indents covers all of it. The exception is followed, so a line there that looks wrapped is joined to the next, and moving it alone can break rule 1.
 - **What if the morning's wording is put back before the changed one is cut?** Once both have been saved in the book together, they count as two paragraphs, and cutting the changed one is an ordinary cut, which leaves its writing on the bars. It could be half of a move, and if the cut took that writing back, the paste would count as writing.
 - **What if half of a move could also be an edit?** These are taken for edits, and can break rule 1:
-  - A paragraph is pasted over one that's much like it, and the original is cut afterward. The saves are then the same, byte for byte, as if she had edited the one and cut the other.
+  - A paragraph is pasted in the very place of one that's much like it, and the original is cut afterward. The saves are then the same, byte for byte, as if she had edited the one and cut the other.
   - A line that's in the book twice is pasted, and its twin is edited before the move is finished. That's taken for an edit of the copy, or else any new paragraph that was saved at "No." would stay partly a copy. Likewise, if a line is edited and pasted in the save that rewrites its twin beyond recognition, the paste is taken for the twin.
-  - A line that's in the book twice is cut, and a new one much like it is typed before the paste. The paste is then a copy.
+  - A line that's in the book twice is cut, and a new one much like it is typed before the paste, or its twins are split, joined or changed back. The paste can then be a copy, and leave the cut standing.
+- **Should each of several equal lines be followed by its place?** That would settle the last two cases, but a move could then change how other typing in its save is counted. As it is, editing or splitting several equal lines in one save can also show as a small move.
+- **What if a copy is reworked, and then it or its original is deleted?** Deleting the original of a lightly reworked morning paragraph finishes a move. Otherwise they count as two paragraphs, so Copies and Cuts both stay up, and a changed sentence of one that was written today is fresh twice. The same goes for a sentence that's taken from a cut paragraph. The alternative is to cancel the copy against the cut, but then restoring that paragraph would change more than Cuts.
+- **What if a move spans two days?** A paragraph that's cut before 4 in the morning and pasted after it is fresh writing, against rule 1, since a day knows nothing of the one before. The alternative is to keep yesterday's cuts, and count such a paste as a copy.
 
 ## Rules that must always hold
 1. Moving an unchanged paragraph, even to another file, never counts as writing, whichever file I save first, and whether I mark my paragraphs by blank lines or by indents.
@@ -28,7 +31,7 @@
 - A cut paragraph counts as joined to an edited one only if the edit brought its words in. Editing a line that was already like it leaves the cut standing.
 - A short line isn't taken to have become a paragraph that's many times as long just because that has its words. The paragraph has to have the line exactly, or begin with the same word.
 - A cut paragraph that comes back slightly changed counts as reworked, and is no longer cut.
-- Splitting or joining paragraphs between sentences, and moving a sentence, count as nothing.
+- Splitting or joining paragraphs between sentences, and moving a sentence out of one that stays, count as nothing.
 - A paragraph that's pasted a second time, or any new one that equals another, is a copy, and so is a repeated sentence of six words or more. A shorter one is fresh. A paragraph that's edited in its place or split until it equals another isn't a copy if it keeps words that would otherwise be lost, or was saved during its first four.
 - When paragraphs change places, the ones that moved are those that were cut and pasted, or else the fewest, or else the shortest. Equal lines aren't said to have moved if they could have stayed. Renaming a file moves nothing, unless it changes the order.
 - The summary names a paragraph once it has gone back to an earlier wording, or been cut and restored in place, twice. One run of undos counts once.
@@ -37,4 +40,4 @@
 - Changes that are made while the screen is closed count as one save when it's opened again that day.
 - A day ends at 4 in the morning, local time. If it ends while the screen is open, the bars start again, and that day's summary is printed on quitting too.
 - The day is saved within five seconds of a change, and on quitting. If the saved day is damaged, the screen says so and the count begins again.
-- It exits with 1 if it can't start, or if at the end it can't read the book or save the day, and with 130 after Ctrl-C, which also prints the summary.
+- It exits with 1 if it can't start, or if at the end it can't read the book, as when a file never stops changing, or can't save the day, and with 130 after Ctrl-C, which also prints the summary.
