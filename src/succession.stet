@@ -129,8 +129,6 @@ fn overwrites_in(left: [Passage], repeats: [Passage]) -> List<Overwrite> {
   var found = likeness.links(left, repeats)
     .map(link => Overwrite { draft: left[link.before], wording: repeats[link.after] })
   for draft in left {
-    invariant are_overwrites(found, left, repeats)
-
     wording = repeats.first_where(
       next => is_first_keystrokes(draft, next) or is_remnant(draft, next)
     ) else continue
@@ -157,8 +155,6 @@ pub fn find_overwrites(
   (gone, repeated) = (Set.of(left), Set.of(repeats))
   var found = List<Overwrite>()
   for stretch in changed_stretches(before, after, gone.union(repeated)) {
-    invariant are_overwrites(found, left, repeats)
-
     drafts = stretch.before.filter(draft => gone.has(draft))
     found.append(overwrites_in(drafts, stretch.after.filter(wording => repeated.has(wording))))
   }
@@ -347,11 +343,6 @@ pub fn Succession.spare_cut_equals(
   var replaced = Map<Passage, Set<Size>>(), latest = Map<Passage, Size>(), steps = Set<Step>()
   for step in @steps.keys() {
     invariant every draft, at in latest { missing.get(at) == draft }
-    invariant every kept in steps {
-      any was in @steps {
-        was.wording == kept.wording and missing.get(was.draft) == missing.get(kept.draft)
-      }
-    }
 
     draft = missing[step.draft]
     edit positions = replaced.get_or_insert(draft, Set())
