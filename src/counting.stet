@@ -294,9 +294,11 @@ fn Ledger.succession_in(self, change: Change, known: Set<Passage>, typed: [Passa
   var copying = find_succession(change.missing, left, others, known, change.overwrites)
   copying.spare_cut_equals(change.missing, change.left, others)
   copying.copies = copies
-  sources = editing.steps.keys().group_by(step => step.wording)
-  may_be_edit = copies.any(wording => known.has(wording) or (sources.get(wording)?.size else 0) > 1)
-  if not may_be_edit { return copying }
+  if not copies.any(
+    wording => known.has(wording) or editing.explains_twins(change.missing, wording)
+  ) {
+    return copying
+  }
 
   (as_edits, as_copies) = (@recount(change, editing, typed), @recount(change, copying, typed))
   if @words_lost(as_edits, change) < @words_lost(as_copies, change) { editing } else { copying }

@@ -293,6 +293,11 @@ test "equal lines that are each carried on aren't cut" {
   expect tally_after(["No.|No.", "No. Then came more.|No. Nobody else did."]) == Tally { fresh: 6 }
 }
 
+test "a paragraph can be split into equal halves" {
+  half = each("No.", rain)
+  expect tally_after(["{half} {half}", "{half}|{half}"]) == Tally {}
+}
+
 test "similar lines can still be joined" {
   expect tally_after(["{no}|{yes}", "{no} {yes}"]) == Tally {}
   expect tally_after(["No.|{no}", each("No. {no}", "{no} No.")]) == Tally {}

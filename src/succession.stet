@@ -357,6 +357,13 @@ pub fn Succession.spare_cut_equals(
   @steps = steps
 }
 
+// Says that a wording could be there twice without being copied, since two drafts became it, or one
+// that had it twice was split.
+pub fn Succession.explains_twins(self, missing: [Passage], wording: Passage) -> Bool {
+  sources = @steps.filter(step => step.wording == wording).map(step => missing[step.draft])
+  sources.size > 1 or sources.any(draft => draft.text.count(wording.text) > 1)
+}
+
 // Returns a wording once for each of several equal paragraphs of the morning that plainly became
 // it.
 pub fn Succession.sole_heirs(
