@@ -1,0 +1,32 @@
+#!/usr/bin/env python3
+"""Joins a book of 100,000 words into one paragraph, and splits it, within the time and memory."""
+import os
+import random
+import shutil
+
+from sittings import save, sitting
+
+SECONDS, MEGABYTES = 5, 500
+rng = random.Random(1)
+VOCABULARY = ["".join(rng.choices("abcdefghijklmnop", k=rng.randint(2, 8))) for _ in range(5000)]
+
+
+def sentence():
+    return " ".join(rng.choices(VOCABULARY, k=10)).capitalize() + "."
+
+
+def check_day(name, morning, *saves):
+    """Each save is a chapter's paragraphs, and has to leave every bar at 0."""
+    shutil.rmtree("book", ignore_errors=True)
+    os.mkdir("book")
+    save([morning])
+    for number, chapter in enumerate(saves, 1):
+        figures, seconds, megabytes = sitting(f"{name}, save {number}", [chapter])
+        assert figures == {}, figures
+        assert seconds < SECONDS and megabytes < MEGABYTES
+
+
+paragraphs = [" ".join(sentence() for _ in range(5)) for _ in range(2000)]
+joined = [" ".join(paragraphs)]
+check_day("joining", paragraphs, joined)
+check_day("splitting", joined, paragraphs)
