@@ -30,3 +30,23 @@ paragraphs = [" ".join(sentence() for _ in range(5)) for _ in range(2000)]
 joined = [" ".join(paragraphs)]
 check_day("joining", paragraphs, joined)
 check_day("splitting", joined, paragraphs)
+
+# The cost has to follow the book's length, however it's regrouped, and whatever is repeated in it.
+lines = ["No.", "“No,” she said.", "“Yes,” she said.", sentence()]
+mixed = [rng.choice(lines) if rng.random() < 0.2 else text for text in paragraphs]
+
+
+def regrouped(most):
+    """Returns the mixed book with up to that many neighbors joined at a time."""
+    groups, at = [], 0
+    while at < len(mixed):
+        size = rng.randint(1, most)
+        groups.append(" ".join(mixed[at : at + size]))
+        at += size
+    return groups
+
+
+whole = [" ".join(mixed)]
+check_day("joining and undoing", mixed, whole, mixed)
+check_day("splitting and undoing", whole, mixed, whole)
+check_day("regrouping", mixed, whole, regrouped(4), regrouped(1000), regrouped(2), whole)
