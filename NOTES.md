@@ -1,6 +1,7 @@
 # Notes
 
 ## Open questions
+- **Should paragraph breaks be followed sentence by sentence?** Moving breaks back and forth over several saves, or joining equal lines to different neighbors, can show a few lines as Moves, or as both fresh and cut. Paragraphs are matched whole, so one whose halves both went into longer ones, or whose equal was matched instead, is lost.
 - **What if a whole chapter looks like a quoted letter?** If each paragraph is one line that starts with spaces, and there are no blank lines, the exception for indents covers all of it. The exception is followed, so a line there that looks wrapped is joined to the next, and moving it alone can break rule 1.
 - **What if the morning's wording is put back before the changed one is cut?** Once both have been saved in the book together, they count as two paragraphs, and cutting the changed one is an ordinary cut, which leaves its writing on the bars. It could be half of a move, and if the cut took that writing back, the paste would count as writing.
 - **What if half of a move could also be an edit?** These are taken for edits, and can break rule 1:

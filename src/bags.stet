@@ -80,6 +80,23 @@ pub fn distinct(passages: [Passage]) -> List<Passage> {
   firsts
 }
 
+// Returns the position of each passage's first equal, which is a cheaper key than a long text.
+pub fn first_equals(passages: [Passage]) -> List<Size> {
+  claim result.size == passages.size
+  claim every at in 0..passages.size { passages.get(result[at]) == passages[at] }
+
+  var seen = Map<Passage, Size>(), firsts = List<Size>()
+  for at, passage in passages {
+    invariant firsts.size == at
+    invariant every other, first in seen { passages.get(first) == other }
+    invariant every done in 0..at { passages.get(firsts[done]) == passages[done] }
+
+    firsts.push(seen.get_or_insert(passage, at))
+  }
+
+  firsts
+}
+
 // Returns each passage as often as the list that has more of it does.
 pub fn either(these: [Passage], those: [Passage]) -> List<Passage> {
   claim every passage: Passage {

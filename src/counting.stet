@@ -74,14 +74,15 @@ pub fn Ledger.change_to(self, book: [Passage]) -> Change {
 fn Ledger.copies_given_up(self, missing: [Passage], restored: [Passage]) -> List<Step> {
   claim every step in result {
     step.draft < missing.size
-      and restored.has(step.wording)
-      and descends(self, step.wording, missing[step.draft])
+      and restored.has(step.wording())
+      and descends(self, step.wording(), missing[step.draft])
   }
 
   originals = Set.of(restored).intersection(Set.of(@writing.borrowed)).keys()
+  heirs = originals.map(original => Heir.of(original))
   likeness.links(missing, originals)
     .filter(link => link.overlap.is_near_copy())
-    .map(link => Step { draft: link.before, wording: originals[link.after] })
+    .map(link => Step { draft: link.before, heir: heirs[link.after] })
 }
 
 // One way of counting a save.
@@ -216,9 +217,9 @@ fn Ledger.recount(self, change: Change, take found: Succession, restored: [Passa
   count
 }
 
-spec fn Ledger.are_plausible(self, steps: Set<Step>, change: Change) -> Bool {
+spec fn Ledger.are_plausible(self, steps: [Step], change: Change) -> Bool {
   every step in steps {
-    change.missing.get(step.draft) is some(draft) and @may_succeed(change, draft, step.wording)
+    change.missing.get(step.draft) is some(draft) and @may_succeed(change, draft, step.wording())
   }
 }
 

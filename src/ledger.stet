@@ -7,7 +7,7 @@ import ./bags {
 }
 import ./likeness
 import ./lineage {
-  Lineage, Step, has_form_of, has_own_form, has_step_from, is_first_keystrokes,
+  Heir, Lineage, Step, has_form_of, has_own_form, has_step_from, is_first_keystrokes,
   is_worth_remembering, rewords,
 }
 import ./prose { Passage, word_count }

@@ -6,7 +6,7 @@ import ./prose { Passage }
 
 // Returns a sorted hash of each word and each pair of neighboring words, ignoring case and
 // punctuation. Any two long paragraphs share many words, but few pairs.
-fn features_of(passage: Passage) -> List<u64> {
+pub fn features_of(passage: Passage) -> List<u64> {
   var features = List<u64>(), previous: u64? = none
   for word in prose.words_of(passage.text) {
     var letters = ""
@@ -27,23 +27,39 @@ fn features_of(passage: Passage) -> List<u64> {
 // How many features two passages have in common, and how many each of them has.
 pub data Overlap { shared: Size, before: Size, after: Size }
 
-fn Overlap.of(before: [u64], after: [u64]) -> Overlap {
+// Returns how many features two sorted lists have in common. One may be a whole book's, so that's
+// searched and not walked.
+pub fn count_shared(these: [u64], those: [u64]) -> Size {
+  (few, many) = if these.size <= those.size { (these, those) } else { (those, these) }
+  is_lopsided = many.size > 16 * few.size
   var shared = 0, at = 0
-  for feature in before {
-    while at < after.size and after[at] < feature { at += 1 }
-    if after.get(at) == feature { (shared, at) = (shared + 1, at + 1) }
+  for feature in few {
+    if is_lopsided { at += many[at..].partition_point(other => other < feature) }
+    while at < many.size and many[at] < feature { at += 1 }
+    if many.get(at) == feature { (shared, at) = (shared + 1, at + 1) }
   }
 
-  Overlap { shared, before: before.size, after: after.size }
+  shared
+}
+
+fn Overlap.of(before: [u64], after: [u64]) -> Overlap {
+  Overlap { shared: count_shared(before, after), before: before.size, after: after.size }
 }
 
 pub spec fn overlap_of(before: Passage, after: Passage) -> Overlap {
   Overlap.of(features_of(before), features_of(after))
 }
 
-// Returns how many of a passage's features are in two earlier ones together.
-pub fn shared_with_both(first: Passage, second: Passage, after: Passage) -> Size {
-  Overlap.of((features_of(first) + features_of(second)).sorted(), features_of(after)).shared
+// Returns the features of a passage that its source doesn't account for.
+pub fn features_beyond(passage: Passage, source: Passage) -> List<u64> {
+  known = features_of(source)
+  var rest = List<u64>(), at = 0
+  for feature in features_of(passage) {
+    while at < known.size and known[at] < feature { at += 1 }
+    if known.get(at) == feature { at += 1 } else { rest.push(feature) }
+  }
+
+  rest
 }
 
 // Goes from 0, for nothing in common, to 1, for the same words in the same order.
@@ -150,7 +166,8 @@ pub fn links(before: [Passage], after: [Passage]) -> List<Link> {
 }
 
 fn first_word(paragraph: Passage) -> List<Char> {
-  prose.words_of(paragraph.text)[0].chars.filter(c => prose.is_word_character(c))
+  word = paragraph.text.split(' ').first_where(piece => prose.words_of(piece).size > 0)
+  (word else panic("a paragraph has a word")).chars.filter(c => prose.is_word_character(c))
 }
 
 // A long paragraph often has a short line's few words. It's that line's heir only if the line was

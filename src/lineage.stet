@@ -4,8 +4,21 @@ import bytes { Bytes }
 import ./prose { Passage }
 import ./track { Track, form_of }
 
-// Says that the draft at this position, among those missing from the book, now has this wording.
-pub data Step { draft: Size, wording: Passage }
+// A new wording. Thousands of paragraphs may have been joined into it, so their steps share its
+// text and its form.
+pub type Heir { pub readonly wording: Frozen<Passage>, pub readonly form: u64 }
+  claim @form == form_of(@wording.value)
+
+pub fn Heir.of(wording: Passage) -> Heir {
+  claim result.wording.value == wording
+
+  Heir { wording: Frozen.of(copy wording), form: form_of(wording) }
+}
+
+// Says that the draft at this position, among those missing from the book, has become its heir.
+pub data Step { draft: Size, heir: Heir }
+
+pub fn Step.wording(self) -> read Passage { @heir.wording.value }
 
 // A wording that was replaced, and the forms of the drafts that it has become.
 data Ancestor { form: u64, heirs: List<u64> }
@@ -125,8 +138,8 @@ fn take_heirs(edit gone: Positions, heirs: [u64], missing: ProofOnly<List<Passag
 
 spec fn Lineage.goes_back(self, step: Step, missing: [Passage], wordings: [Passage]) -> Bool {
   step.draft < missing.size
-    and wordings.has(step.wording)
-    and @leads_to(step.wording, missing[step.draft])
+    and wordings.has(step.wording())
+    and @leads_to(step.wording(), missing[step.draft])
 }
 
 // Says that one of the steps is from a draft that has this form.
@@ -179,9 +192,9 @@ pub fn Lineage.revert(edit self, missing: [Passage], wordings: [Passage]) -> Lis
     edit ancestor = @ancestors[at]
     edit unclaimed = back.get(ancestor.form) else continue
     if not ancestor.heirs.any(heir => gone.has(heir)) { continue }
-    wording = wordings[unclaimed.pop() else continue]
+    restored = Heir.of(wordings[unclaimed.pop() else continue])
     drafts = take_heirs(edit gone, ancestor.heirs, proof_only(missing))
-    undone = drafts.map(draft => Step { draft, wording })
+    undone = drafts.map(draft => Step { draft, heir: restored })
     prove is_reverted(was, at, undone, missing, wordings)
     steps.append(undone)
     ancestor.heirs.retain(heir => not gone.has(heir))
@@ -207,23 +220,24 @@ spec fn is_reverted(
 }
 
 // A scrap's words may be found in a paragraph by chance. If that didn't grow, they weren't joined.
-fn without_chance_steps(missing: [Passage], steps: Set<Step>) -> List<Step> {
+fn without_chance_steps(missing: [Passage], steps: [Step]) -> List<Step> {
   claim every step in result { steps.has(step) }
   claim every step in steps {
-    if missing.get(step.draft) is some(draft) and step.wording.words <= 2 * draft.words {
+    if missing.get(step.draft) is some(draft) and step.wording().words <= 2 * draft.words {
       result.has(step)
     }
   }
 
-  var longest_source = Map<Passage, Size>()
+  var longest_source = Map<u64, Size>()
   for step in steps {
-    edit longest = longest_source.get_or_insert(step.wording, 0)
+    edit longest = longest_source.get_or_insert(step.heir.form, 0)
     longest = max(longest, missing[step.draft].words)
   }
 
-  steps.keys().filter(step => {
-    has_grown = longest_source.get(step.wording) is some(longest) and longest < step.wording.words
-    step.wording.words <= 2 * missing[step.draft].words or has_grown
+  steps.filter(step => {
+    words = step.wording().words
+    has_grown = longest_source.get(step.heir.form) is some(longest) and longest < words
+    words <= 2 * missing[step.draft].words or has_grown
   })
 }
 
@@ -233,13 +247,14 @@ fn successors_of(missing: [Passage], steps: [Step]) -> Map<u64, List<u64>> {
   claim every form, heirs in result { heirs.has(form) }
   claim every step in steps { is_listed(step, missing, result) }
 
+  forms = missing.map(draft => form_of(draft))
   var successors = Map<u64, List<u64>>()
   for at, step in steps {
     invariant every form, heirs in successors { heirs.has(form) }
     invariant every done in steps[..at] { is_listed(done, missing, successors) }
 
-    replaced = form_of(missing[step.draft])
-    successors.get_or_insert(replaced, [replaced]).push_unique(form_of(step.wording))
+    replaced = forms[step.draft]
+    successors.get_or_insert(replaced, [replaced]).push_unique(step.heir.form)
   }
 
   successors
@@ -248,7 +263,7 @@ fn successors_of(missing: [Passage], steps: [Step]) -> Map<u64, List<u64>> {
 spec fn is_listed(step: Step, missing: [Passage], successors: Map<u64, List<u64>>) -> Bool {
   missing.get(step.draft) is some(draft)
     and successors.get(form_of(draft)) is some(heirs)
-    and heirs.has(form_of(step.wording))
+    and heirs.has(form_of(step.wording()))
 }
 
 // Returns what these heirs have become, among the `current` forms.
@@ -292,7 +307,7 @@ pub fn is_worth_remembering(draft: Passage, wording: Passage, morning: [Passage]
 spec fn records(ancestor: Ancestor, step: Step, missing: [Passage]) -> Bool {
   missing.get(step.draft) is some(draft)
     and ancestor.form == form_of(draft)
-    and ancestor.heirs.has(form_of(step.wording))
+    and ancestor.heirs.has(form_of(step.wording()))
 }
 
 // Returns an ancestor for each draft that the steps replace.
@@ -305,6 +320,7 @@ fn ancestors_of(missing: [Passage], steps: [Step]) -> List<Ancestor> {
     any ancestor in result { records(ancestor, step, missing) }
   }
 
+  forms = missing.map(draft => form_of(draft))
   var replaced = Map<Size, Ancestor>()
   for at, step in steps {
     invariant every draft, ancestor in replaced {
@@ -315,9 +331,9 @@ fn ancestors_of(missing: [Passage], steps: [Step]) -> List<Ancestor> {
       replaced.get(done.draft) is some(ancestor) and records(ancestor, done, missing)
     }
 
-    form = form_of(missing[step.draft])
+    form = forms[step.draft]
     replaced.get_or_insert(step.draft, Ancestor { form, heirs: [] }).heirs
-      .push_unique(form_of(step.wording))
+      .push_unique(step.heir.form)
   }
 
   replaced.values()
@@ -325,17 +341,12 @@ fn ancestors_of(missing: [Passage], steps: [Step]) -> List<Ancestor> {
 
 // Says that the steps lead from `draft` to `wording` and to nothing else, and no more than double
 // it.
-pub spec fn rewords(
-  steps: Set<Step>,
-  missing: [Passage],
-  draft: Passage,
-  wording: Passage,
-) -> Bool {
+pub spec fn rewords(steps: [Step], missing: [Passage], draft: Passage, wording: Passage) -> Bool {
   wording.words <= 2 * draft.words
     and (any step in steps { missing.get(step.draft) == draft })
     and every step in steps {
       if missing.get(step.draft) is some(from) and form_of(from) == form_of(draft) {
-        step.wording == wording
+        step.wording() == wording
       }
     }
 }
@@ -345,7 +356,7 @@ fn Lineage.pass_on(edit self, missing: [Passage], steps: [Step], drafts: [Passag
   claim every earlier: Passage {
     every later in drafts {
       is_heir = (old self).last_led_to(earlier, later) or any step in steps {
-        step.wording == later
+        step.wording() == later
           and missing.get(step.draft) is some(draft)
           and (old self).last_led_to(earlier, draft)
       }
@@ -369,6 +380,38 @@ fn Lineage.pass_on(edit self, missing: [Passage], steps: [Step], drafts: [Passag
   }
 }
 
+const max_shared_heirs = 10_000
+
+// If thousands of paragraphs were joined into one that's now split into thousands, each of them
+// would have every piece as an heir. Then they get just the first, and resemblance does the rest.
+fn Lineage.without_crowds(self, missing: [Passage], steps: [Step]) -> List<Step> {
+  claim every step in steps {
+    if missing.get(step.draft) is some(draft) and rewords(steps, missing, draft, step.wording()) {
+      result.has(step)
+    }
+  }
+
+  forms = missing.map(draft => form_of(draft))
+  var sources = Map<u64, Int>(), pieces = Map<Size, Int>(), firsts = Map<Size, u64>()
+  for ancestor in @ancestors {
+    for heir in ancestor.heirs { sources.increment(heir) }
+  }
+
+  for step in steps {
+    invariant every draft, form in firsts {
+      any first in steps { first.draft == draft and first.heir.form == form }
+    }
+
+    pieces.increment(step.draft)
+    _ = firsts.get_or_insert(step.draft, step.heir.form)
+  }
+
+  steps.filter(step => {
+    heirs = (sources.get(forms[step.draft]) else 0) * pieces[step.draft]
+    heirs <= max_shared_heirs or firsts[step.draft] == step.heir.form
+  })
+}
+
 // Remembers the wordings that these steps replace.
 fn Lineage.add_ancestors(edit self, missing: [Passage], steps: [Step]) {
   claim every earlier: Passage {
@@ -382,7 +425,7 @@ fn Lineage.add_ancestors(edit self, missing: [Passage], steps: [Step]) {
   claim every draft in missing {
     if has_step_from(steps, missing, form_of(draft)) {
       any step in steps {
-        has_step_from([step], missing, form_of(draft)) and @last_led_to(draft, step.wording)
+        has_step_from([step], missing, form_of(draft)) and @last_led_to(draft, step.wording())
       }
     }
   }
@@ -406,7 +449,7 @@ fn Lineage.add_ancestors(edit self, missing: [Passage], steps: [Step]) {
 pub fn Lineage.follow(
   edit self,
   missing: [Passage],
-  steps: Set<Step>,
+  steps: [Step],
   morning: [Passage],
   drafts: [Passage],
 ) {
@@ -429,7 +472,7 @@ pub fn Lineage.follow(
   }
 
   descents = without_chance_steps(missing, steps)
-  kept = descents.filter(step => is_worth_remembering(missing[step.draft], step.wording, morning))
-  @pass_on(missing, descents, drafts)
+  kept = descents.filter(step => is_worth_remembering(missing[step.draft], step.wording(), morning))
+  @pass_on(missing, @without_crowds(missing, descents), drafts)
   @add_ancestors(missing, kept)
 }

@@ -1,5 +1,6 @@
 // Decides which paragraph of the last save, or which cut one, each paragraph of a new save is.
 import diff
+import ./bags
 import ./likeness
 import ./track { Spot, Track, form_of }
 
@@ -79,16 +80,20 @@ fn Pairing.links_between(
   to: [Size],
 ) -> List<likeness.Link> {
   old_positions = @old_positions(tracks)
-  equals = from.filter(at => not tracks[at].is_cut()).group_by(at => tracks[at].spot)
-  var links = List<likeness.Link>()
   (earlier, later) = (from.map(at => tracks[at].spot.paragraph), to.map(at => spots[at].paragraph))
+  firsts = bags.first_equals(earlier)
+  var equals = Map<(Text, Size), List<Size>>(), links = List<likeness.Link>()
+  for index, at in from {
+    if tracks[at].is_cut() { continue }
+    equals.get_or_insert((tracks[at].spot.chapter, firsts[index]), []).push(at)
+  }
+
   for link in likeness.paragraph_links(earlier, later) {
     (before, after) = (from[link.before], to[link.after])
     links.push(likeness.Link { ..link, before, after })
 
     // The link is as good for the equal paragraphs that stood nearest, in the same chapter.
-    spot = Spot { chapter: spots[after].chapter, paragraph: earlier[link.before] }
-    local = equals.get(spot) else continue
+    local = equals.get((spots[after].chapter, firsts[link.before])) else continue
     next = local.partition_point(at => tracks[at].position < old_positions[after])
     for at in local[max(next - 1, 0)..].first_items(2) {
       links.push(likeness.Link { ..link, before: at, after })
@@ -119,10 +124,10 @@ fn Pairing.old_places(self, tracks: [Track], spots: [Spot]) -> List<(Int, Int)> 
 // whose place it has.
 fn Pairing.pair_similar(edit self, tracks: [Track], spots: [Spot]) {
   known = Set.of(@owners.filter_map(owner => tracks[try owner].spot.paragraph))
-  places = @old_places(tracks, spots)
+  (is_repeat, places) = (spots.map(spot => known.has(spot.paragraph)), @old_places(tracks, spots))
   for link in @links_between(tracks, spots, @free_tracks(tracks), @free_spots()) {
     (track, (first, last)) = (tracks[link.before], places[link.after])
-    is_paste = known.has(spots[link.after].paragraph) and not (first <= track.position <= last)
+    is_paste = is_repeat[link.after] and not (first <= track.position <= last)
     if not is_paste and (not track.is_cut() or link.overlap.is_return()) {
       @pair(link.before, link.after)
     }

@@ -1,9 +1,10 @@
 // Decides which of the drafts that are missing from a save became which of its new paragraphs.
 import diff
-import ./bags { is_part_of, remainder, unmatched }
+import ./bags { first_equals, is_part_of, remainder, unmatched }
 import ./likeness { Family, Link }
-import ./lineage { Step, is_first_keystrokes }
+import ./lineage { Heir, Step, is_first_keystrokes }
 import ./prose { Passage }
+import ./track { form_of }
 import ./writing { min_repeated_words }
 
 // A paragraph that's saved while it's being deleted may have too little left to resemble it.
@@ -14,7 +15,7 @@ fn is_remnant(before: Passage, after: Passage) -> Bool {
 
 // The missing drafts that have a new form, and the newcomers that were edited from one just now.
 pub data Succession {
-  steps: Set<Step> = Set(),
+  steps: List<Step> = [],
   edited: Set<Passage> = Set(),
   copies: List<Passage> = [],  // the newcomers that are only copies of others
 }
@@ -41,32 +42,49 @@ pub spec fn is_edit(
   wordings: [Passage],
 ) -> Bool {
   step.draft < missing.size
-    and wordings.has(step.wording)
+    and wordings.has(step.wording())
     and left.has(missing[step.draft])
-    and may_become(missing[step.draft], step.wording)
+    and may_become(missing[step.draft], step.wording())
 }
 
 // Says that it leads from an earlier cut to one of `wordings` in which that's plainly back.
 pub spec fn is_return(step: Step, missing: [Passage], wordings: [Passage]) -> Bool {
   step.draft < missing.size
-    and wordings.has(step.wording)
-    and comes_back_as(missing[step.draft], step.wording)
+    and wordings.has(step.wording())
+    and comes_back_as(missing[step.draft], step.wording())
+}
+
+// Returns the first of the steps that have each key.
+fn distinct_by(steps: [Step], key: fn(Step) -> (Size, u64)) -> List<Step> {
+  claim every step in result { steps.has(step) }
+
+  var seen = Set<(Size, u64)>(), firsts = List<Step>()
+  for step in steps {
+    if not seen.has(key(step)) { firsts.push(step) }
+    seen.add(key(step))
+  }
+
+  firsts
+}
+
+fn distinct_steps(steps: [Step]) -> List<Step> {
+  distinct_by(steps, step => (step.draft, step.heir.form))
 }
 
 fn Succession.add_edits(edit self, steps: [Step]) {
   claim every step in @steps { (old @steps).has(step) or steps.has(step) }
   claim every wording in @edited {
-    (old @edited).has(wording) or any step in steps { step.wording == wording }
+    (old @edited).has(wording) or any step in steps { step.wording() == wording }
   }
 
-  @edited.extend(steps.map(step => step.wording))
-  @steps.extend(steps)
+  @edited.extend(distinct_by(steps, step => (0, step.heir.form)).map(step => copy step.wording()))
+  @steps = distinct_steps(@steps + steps)
 }
 
 // Returns how many words each draft that has a new form has become.
 fn Succession.words_carried(self) -> Map<Size, Size> {
   var carried = Map<Size, Size>()
-  for step in @steps { carried.get_or_insert(step.draft, 0) += step.wording.words }
+  for step in @steps { carried.get_or_insert(step.draft, 0) += step.wording().words }
   carried
 }
 
@@ -89,7 +107,7 @@ fn Succession.scraps(self, missing: [Passage], left: Set<Passage>, typed: [Passa
       strays.filter(stray => is_remnant(draft, stray))
     }
 
-    steps.append(wordings.map(wording => Step { draft: at, wording }))
+    steps.append(wordings.map(wording => Step { draft: at, heir: Heir.of(wording) }))
   }
 
   steps
@@ -178,13 +196,14 @@ fn Succession.edits_into(
   claim every step in result { is_edit(step, missing, left, repeats) }
 
   words_carried = @words_carried()
+  (has_left, heirs) = (missing.map(draft => left.has(draft)), repeats.map(next => Heir.of(next)))
   var steps = likeness.links(missing, repeats)
-    .filter(link => left.has(missing[link.before]))
-    .map(link => Step { draft: link.before, wording: repeats[link.after] })
+    .filter(link => has_left[link.before])
+    .map(link => Step { draft: link.before, heir: heirs[link.after] })
     .filter(step => {
       carried = words_carried.get(step.draft) else return false
       draft = missing[step.draft]
-      carried + step.wording.words <= draft.words and draft.text.contains(step.wording.text)
+      carried + step.wording().words <= draft.words and draft.text.contains(step.wording().text)
     })
 
   by_draft = overwrites.group_by(overwrite => overwrite.draft)
@@ -193,7 +212,7 @@ fn Succession.edits_into(
 
     if not left.has(draft) or words_carried.has(at) { continue }
     found = by_draft.get(draft) else continue
-    steps.append(found.map(overwrite => Step { draft: at, wording: overwrite.wording }))
+    steps.append(found.map(overwrite => Step { draft: at, heir: Heir.of(overwrite.wording) }))
   }
 
   steps
@@ -204,29 +223,40 @@ fn Succession.edits_into(
 fn without_bystanders(links: [Link], missing: [Passage], typed: [Passage]) -> List<Link> {
   claim every link in result { links.has(link) }
 
-  (sources, equals) = (links.group_by(link => link.after), missing.group_by(draft => draft))
-  var heirs = Map<Passage, Set<Size>>(), wordings = Map<Passage, Set<Passage>>()
+  (drafts, wordings) = (first_equals(missing), first_equals(typed))
+  var equals = Map<Size, Int>(), heirs = Map<Size, Set<Size>>(), forms = Map<Size, Set<Size>>()
+  for draft in drafts { equals.increment(draft) }
   for link in links {
-    heirs.get_or_insert(missing[link.before], Set()).add(link.after)
-    wordings.get_or_insert(missing[link.before], Set()).add(typed[link.after])
+    heirs.get_or_insert(drafts[link.before], Set()).add(link.after)
+    forms.get_or_insert(drafts[link.before], Set()).add(wordings[link.after])
   }
 
-  links.filter(link => {
-    closest = likeness.best(sources[link.after]) else panic("this link is one of them")
-    (draft, edited) = (missing[link.before], missing[closest.before])
+  var bystanders = Set<(Size, Size)>()
+  for after, sources in links.group_by(link => link.after) {
+    closest = likeness.best(sources) else panic("a group isn't empty")
+    edited = drafts[closest.before]
 
-    // If that wording has heirs to spare, this draft may be the true source of one. Equal heirs may
-    // be copies, so only an equal draft gets one of those.
-    has_spare = if draft == edited {
-      heirs[edited].size > 1
-    } else {
-      wordings[edited].size > equals[edited].size
+    // If that wording has heirs to spare, another draft may be the true source of one. Equal heirs
+    // may be copies, so only an equal draft gets one of those.
+    doubtful = sources.filter(link => {
+      has_spare = if drafts[link.before] == edited {
+        heirs[edited].size > 1
+      } else {
+        forms[edited].size > equals[edited]
+      }
+
+      link.before != closest.before and not has_spare
+    })
+
+    if doubtful.is_empty() { continue }
+    rest = likeness.features_beyond(typed[after], missing[edited])
+    for link in doubtful {
+      brought = likeness.count_shared(likeness.features_of(missing[link.before]), rest)
+      if 2 * brought < link.overlap.shared { bystanders.add((link.before, after)) }
     }
+  }
 
-    if link.before == closest.before or has_spare { return true }
-    together = likeness.shared_with_both(edited, draft, typed[link.after])
-    2 * (together - closest.overlap.shared) >= link.overlap.shared
-  })
+  links.filter(link => not bystanders.has((link.before, link.after)))
 }
 
 // A paragraph that left in this very save was probably edited, but one that was cut earlier is
@@ -237,6 +267,7 @@ fn resemblances(missing: [Passage], left: Set<Passage>, typed: [Passage]) -> Lis
       or (is_return(step, missing, typed) and not left.has(missing[step.draft]))
   }
 
+  (has_left, heirs) = (missing.map(draft => left.has(draft)), typed.map(next => Heir.of(next)))
   var steps = List<Step>()
   for link in without_bystanders(likeness.paragraph_links(missing, typed), missing, typed) {
     invariant every step in steps {
@@ -244,8 +275,8 @@ fn resemblances(missing: [Passage], left: Set<Passage>, typed: [Passage]) -> Lis
         or (is_return(step, missing, typed) and not left.has(missing[step.draft]))
     }
 
-    if left.has(missing[link.before]) or link.overlap.is_return() {
-      steps.push(Step { draft: link.before, wording: typed[link.after] })
+    if has_left[link.before] or link.overlap.is_return() {
+      steps.push(Step { draft: link.before, heir: heirs[link.after] })
     }
   }
 
@@ -272,7 +303,7 @@ pub fn find_succession(
 
   claim every step in result.steps {
     is_edit(step, missing, left, newcomers)
-      or (is_return(step, missing, newcomers) and not known.has(step.wording))
+      or (is_return(step, missing, newcomers) and not known.has(step.wording()))
   }
 
   claim every wording in result.edited { is_edited_from(wording, left) }
@@ -281,44 +312,51 @@ pub fn find_succession(
   typed = newcomers.filter(newcomer => not known.has(newcomer))
   repeats = newcomers.filter(newcomer => known.has(newcomer))
   steps = resemblances(missing, left, typed)
-  var found = Succession { steps: Set.of(steps) }
-  edits = steps.filter(step => left.has(missing[step.draft]))
+  var found = Succession { steps }
+  has_left = missing.map(draft => left.has(draft))
+  edits = steps.filter(step => has_left[step.draft])
   prove every step in edits { is_edit(step, missing, left, typed) }
   found.add_edits(edits)
   scraps = found.scraps(missing, left, typed)
   found.add_edits(scraps)
   others = found.edits_into(missing, left, repeats, overwrites)
   found.add_edits(others)
-  prove every step in edits + scraps + others { is_edited_from(step.wording, left) }
+  prove every step in edits + scraps + others { is_edited_from(step.wording(), left) }
 
   prove every step in found.steps { steps.has(step) or scraps.has(step) or others.has(step) }
   found
 }
 
-// Returns how many drafts with each wording the steps can account for. That's no more than have
-// heirs, nor than have just `left`, if any have.
+// Returns how many drafts with each wording the steps can account for, by the position of the first
+// of them. That's no more than have heirs, nor than have just `left`, if any have.
 fn Succession.room_for_equals(
   self,
   missing: [Passage],
   left: [Passage],
   newcomers: [Passage],
-) -> Map<Passage, Int> {
-  (arrivals, departures) = (newcomers.group_by(next => next), left.group_by(draft => draft))
-  var room = Map<Passage, Int>()
-  for (draft, wording) in Set.of(@steps.map(step => (missing[step.draft], step.wording))) {
-    joined = if wording.words >= 2 * draft.words { wording.text.count(draft.text) } else { 1 }
-    room.get_or_insert(draft, 0) += arrivals[wording].size * max(joined, 1)
+) -> Map<Size, Int> {
+  (firsts, departures) = (first_equals(missing), left.group_by(draft => draft))
+  var arrivals = Map<u64, Int>(), equals = Map<Size, Int>(), room = Map<Size, Int>()
+  for next in newcomers { arrivals.increment(form_of(next)) }
+  for first in firsts { equals.increment(first) }
+  for step in distinct_by(@steps, step => (firsts[step.draft], step.heir.form)) {
+    (first, draft, wording) = (firsts[step.draft], missing[step.draft], step.wording())
+    may_join_equals = equals[first] > 1 and wording.words >= 2 * draft.words
+    joined = if may_join_equals { wording.text.count(draft.text) } else { 1 }
+    room.get_or_insert(first, 0) += arrivals[step.heir.form] * max(joined, 1)
   }
 
   // Equal drafts all link to the closest heir, so one that has the draft whole may have no step.
   strays = newcomers.filter(next => not @edited.has(next))
-  for draft, equals in departures {
-    edit count = room.get(draft) else continue
-    if count < equals.size {
+  for first in room.keys() {
+    draft = missing[first]
+    departed = departures.get(draft)?.size else continue
+    edit count = room[first]
+    if count < departed {
       count += strays.count(stray => stray.text.contains(draft.text))
     }
 
-    count = min(count, equals.size)
+    count = min(count, departed)
   }
 
   room
@@ -335,33 +373,34 @@ pub fn Succession.spare_cut_equals(
   claim identical(@edited, old @edited) and @copies == old @copies
   claim every step in @steps {
     any was in old @steps {
-      was.wording == step.wording and missing.get(was.draft) == missing.get(step.draft)
+      was.wording() == step.wording() and missing.get(was.draft) == missing.get(step.draft)
     }
   }
 
-  room = @room_for_equals(missing, left, newcomers)
-  var replaced = Map<Passage, Set<Size>>(), latest = Map<Passage, Size>(), steps = Set<Step>()
-  for step in @steps.keys() {
-    invariant every draft, at in latest { missing.get(at) == draft }
+  (room, firsts) = (@room_for_equals(missing, left, newcomers), first_equals(missing))
+  var replaced = Map<Size, Set<Size>>(), latest = Map<Size, Size>(), steps = List<Step>()
+  for step in @steps {
+    invariant every first, at in latest { missing.get(at) == missing.get(first) }
 
-    draft = missing[step.draft]
-    edit positions = replaced.get_or_insert(draft, Set())
-    if positions.has(step.draft) or positions.size < room[draft] {
+    first = firsts[step.draft]
+    edit positions = replaced.get_or_insert(first, Set())
+    if positions.has(step.draft) or positions.size < room[first] {
       positions.add(step.draft)
-      latest[draft] = step.draft
+      latest[first] = step.draft
     }
 
-    steps.add(Step { draft: latest[draft], wording: step.wording })
+    steps.push(Step { ..step, draft: latest[first] })
   }
 
-  @steps = steps
+  @steps = distinct_steps(steps)
 }
 
 // Says that a wording could be there twice without being copied, since two drafts became it, or one
 // that had it twice was split.
 pub fn Succession.explains_twins(self, missing: [Passage], wording: Passage) -> Bool {
-  sources = @steps.filter(step => step.wording == wording).map(step => missing[step.draft])
-  sources.size > 1 or sources.any(draft => draft.text.count(wording.text) > 1)
+  form = form_of(wording)
+  sources = @steps.filter(step => step.heir.form == form)
+  sources.size > 1 or sources.any(step => missing[step.draft].text.count(wording.text) > 1)
 }
 
 // Returns a wording once for each of several equal paragraphs of the morning that plainly became
@@ -374,29 +413,29 @@ pub fn Succession.sole_heirs(
 ) -> List<Passage> {
   strays = typed.filter(wording => not @edited.has(wording))
   (old_ones, carried) = (Set.of(morning), @words_carried())
-  sole = @steps.keys().filter(step => {
+  sole = @steps.filter(step => {
     draft = missing[step.draft]
-    old_ones.has(draft)
-      and carried[step.draft] == step.wording.words
-      and not is_remnant(draft, step.wording)
+    carried[step.draft] == step.wording().words
+      and old_ones.has(draft)
+      and not is_remnant(draft, step.wording())
       and not strays.any(stray => is_first_keystrokes(draft, stray))
   })
 
   var heirs = List<Passage>()
-  for _, steps in sole.group_by(step => step.wording) {
+  for _, steps in sole.group_by(step => step.heir.form) {
     equals = steps.group_by(step => missing[step.draft]).map((_, found) => found.size)
-    heirs.grow_by(equals.max() else panic("a group isn't empty"), steps[0].wording)
+    heirs.grow_by(equals.max() else panic("a group isn't empty"), steps[0].wording())
   }
 
   heirs
 }
 
 // Says that one of the steps leads from this draft.
-pub spec fn replaces(steps: Set<Step>, missing: [Passage], draft: Passage) -> Bool {
+pub spec fn replaces(steps: [Step], missing: [Passage], draft: Passage) -> Bool {
   any step in steps { missing.get(step.draft) == draft }
 }
 
-fn replaced_by(steps: Set<Step>, missing: [Passage]) -> List<Passage> {
+fn replaced_by(steps: [Step], missing: [Passage]) -> List<Passage> {
   claim is_part_of(result, missing)
   claim every draft: Passage { result.has(draft) == replaces(steps, missing, draft) }
 
