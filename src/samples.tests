@@ -14,6 +14,11 @@ pub const no = "“No,” she said."
 pub const yes = "“Yes,” she said."
 pub const yes_then = "“Yes,” she then said."
 
+// These resemble `no` too.
+pub const whisper = "“No,” she whispered."
+pub const home = "“Go home,” she said."
+pub const he_left = "“No,” she said. He left."
+
 // A paragraph of 28 words, and a reworking of 27 that's too far from it to be taken for it.
 pub const out_late = "Her father's boat was still out beyond the reef. He had left before dawn "
   + "with the Keane boy and two dozen pots, promising to be home for tea."
