@@ -16,3 +16,57 @@ test "new dialogue is fresh, before or after a line like it is changed" {
   expect bars([start, "{start}|{yes}", "{start}|{yes}|{home}", end]) == expected
   expect bars([start, end]) == expected
 }
+
+const speeches: List<Text> = [
+  no,
+  yes,
+  home,
+  whisper,
+  he_left,
+  "“No,” he said.",
+  "“Never,” she said softly.",
+  "“Not yet,” he said softly.",
+  "“Come home,” she whispered.",
+]
+
+fn speech(which: u8) -> Text { speeches[which % speeches.size] }
+
+fn words_in(lines: [Text]) -> Size { lines.join(" ").words().count() }
+
+// Changes one word, or adds a sentence. `step` keeps the new words apart from all others.
+fn changed(line: Str, at: u8, step: Int) -> Text {
+  var words: List<Text> = line.words().map(word => copy word)
+  edit word = words.get(at % (words.size + 1)) else return "{line} Then{step} came{step}."
+  word = if word.ends_with(".") { "Word{step}." } else { "Word{step}" }
+  words.join(" ")
+}
+
+type Work = change(at: u8) | write(which: u8, is_beside: Bool)
+
+test "new lines add their words to Fresh writing, whatever is done to a line like them" (
+  which: u8,
+  works: List<Work>,
+) {
+  var line = speech(which), beside = List<Text>(), elsewhere = List<Text>()
+  var seen = Set.of([line])
+  var plain: List<Text> = ["1:{boat}|{line}/2:{gulls}"]
+  var busy = copy plain
+  for step, work in works.first_items(8) {
+    match work {
+      :change(at) => line = changed(line, at, step)
+      :write(next, is_beside) => {
+        // A line that repeats another, or puts back a wording, isn't new.
+        if seen.has(speech(next)) { continue }
+        seen.add(speech(next))
+        if is_beside { beside.push(speech(next)) } else { elsewhere.push(speech(next)) }
+      }
+    }
+
+    plain.push("1:{boat}|{line}/2:{gulls}")
+    busy.push("1:{boat}|{line}|{beside.join("|")}/2:{gulls}|{elsewhere.join("|")}")
+  }
+
+  (without, moved) = bars(plain)
+  fresh = without.fresh + words_in(beside + elsewhere)
+  expect bars(busy) == (Tally { ..without, fresh }, moved)
+}
