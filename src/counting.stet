@@ -91,7 +91,7 @@ pub data Count { drafts: List<Passage>, writing: Writing, lineage: Lineage }
 // Says that only missing drafts are dropped, that only newcomers are added, and that each one that
 // was typed is.
 pub spec fn Ledger.is_count_of(self, count: Count, change: Change) -> Bool {
-  count.writing == writing.compare(@morning, count.drafts)
+  count.writing == writing.compare(@morning, count.drafts, count.lineage)
     and growth(count.writing) == words_in(count.drafts) - words_in(@morning)
     and every draft: Passage {
       (had, has) = (@drafts.count_of(draft), count.drafts.count_of(draft))
@@ -201,7 +201,7 @@ fn Ledger.recount(self, change: Change, take found: Succession, restored: [Passa
   }
 
   lineage.follow(missing, found.steps, @morning, drafts)
-  count = Count { drafts, writing: writing.compare(@morning, drafts), lineage }
+  count = Count { drafts, writing: writing.compare(@morning, drafts, lineage), lineage }
   prove every draft: Passage {
     every later: Passage {
       if @is_reworded(count, change, draft, later) {

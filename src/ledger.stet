@@ -47,7 +47,7 @@ pub type Ledger {
   pub readonly memory: Memory,
 }
   // The count of writing is never stale.
-  claim @writing == writing.compare(@morning, @drafts)
+  claim @writing == writing.compare(@morning, @drafts, @memory.lineage)
   claim growth(@writing) == words_in(@drafts) - words_in(@morning)
   claim every paragraph: Passage {
     if @book.count_of(paragraph) > 0 { @drafts.count_of(paragraph) > 0 }
@@ -61,7 +61,7 @@ pub fn Ledger.new(morning: [Passage]) -> Ledger {
     morning,
     drafts: morning,
     book: morning,
-    writing: writing.compare(morning, morning),
+    writing: writing.compare(morning, morning, memory.lineage),
     memory,
   }
 }
@@ -83,7 +83,13 @@ pub fn Ledger.resume(
 
   known = Set.of(drafts)
   if not book.all(paragraph => known.has(paragraph)) { return none }
-  Ledger { morning, drafts, book, writing: writing.compare(morning, drafts), memory }
+  Ledger {
+    morning,
+    drafts,
+    book,
+    writing: writing.compare(morning, drafts, memory.lineage),
+    memory,
+  }
 }
 
 pub spec fn Ledger.times_cut(self, paragraph: Passage) -> Int {

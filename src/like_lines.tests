@@ -67,6 +67,36 @@ test "new lines add their words to Fresh writing, whatever is done to a line lik
   }
 
   (without, moved) = bars(plain)
-  fresh = without.fresh + words_in(beside + elsewhere)
-  expect bars(busy) == (Tally { ..without, fresh }, moved)
+  written = beside + elsewhere
+
+  // A sentence that was rewritten beyond recognition is cut, so a line that has it exactly moved
+  // it.
+  (lost, _) = bars([plain[0], "{plain[plain.size - 1]}|{no}"])
+  is_carried = speech(which).contains(no) and written.any(next => next.contains(no))
+  carried = if is_carried and lost.cut < without.cut { 3 } else { 0 }
+  fresh = without.fresh + words_in(written) - carried
+  expect bars(busy) == (Tally { ..without, fresh, cut: without.cut - carried }, moved)
+}
+
+test "a line is reworked in its own chapter, though a closer one is typed in the same save" {
+  expect bars(["1:{no}/2:{gulls}", "1:“No,” he said./2:{gulls}|{yes}|{home}"])
+    == (Tally { fresh: 7, reworked_in: 1, reworked_out: 1 }, 0)
+}
+
+test "a new sentence is fresh beside the changed one that it's like" {
+  expect bars(["1:{no}", "1:{whisper}", "1:{whisper} {yes}"])
+    == (Tally { fresh: 3, reworked_in: 1, reworked_out: 1 }, 0)
+}
+
+test "a line that's split still gives its words, even over two saves" {
+  (first, second) =
+    each(("The rain came down all", "night on the tin roof."), ("“No,”", "she said."))
+  start = "1:{first} {second}"
+  expect bars([start, each(start, "1:{first}"), "1:{first}|{second}"]) == (Tally {}, 0)
+}
+
+test "a sentence that's carried to a new paragraph in two saves can be reworked there" {
+  saves: List<Text> = ["1:{lamp} {rain}", "1:{lamp}", "1:{lamp}|{rain}"]
+  expect bars(saves + ["1:{lamp}|{rain.replace("tin", "slate")}"])
+    == (Tally { reworked_in: 1, reworked_out: 1 }, 0)
 }

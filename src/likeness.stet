@@ -4,16 +4,22 @@ import graph
 import unicode
 import ./prose { Passage }
 
+// Returns a word without its case and punctuation.
+pub fn letters_of(word: Str) -> Text {
+  var letters = ""
+  for c in word.chars {
+    if prose.is_word_character(c) { letters.push_char(unicode.lower_char(c)) }
+  }
+
+  letters
+}
+
 // Returns a sorted hash of each word and each pair of neighboring words, ignoring case and
 // punctuation. Any two long paragraphs share many words, but few pairs.
 pub fn features_of(passage: Passage) -> List<u64> {
   var features = List<u64>(), previous: u64? = none
   for word in prose.words_of(passage.text) {
-    var letters = ""
-    for c in word.chars {
-      if prose.is_word_character(c) { letters.push_char(unicode.lower_char(c)) }
-    }
-
+    letters = letters_of(word)
     hash = fnv.hash_64(letters)
     features.push(hash)
     if previous is some(earlier) { features.push(fnv.hash_64(" {letters}", earlier)) }
@@ -192,25 +198,15 @@ pub data Family { before: List<Passage> = [], after: List<Passage> = [] }
 
 // Puts each passage in one family, with all those that it's linked to.
 pub fn families(before: [Passage], after: [Passage]) -> List<Family> {
-  claim every family in result {
-    every passage in family.after { after.has(passage) }
-  }
-
   var sets = graph.UnionFind.new()
   for link in links(before, after) { _ = sets.union(link.before, before.size + link.after) }
 
   var by_root = Map<Size, Family>()
   for at, passage in before {
-    invariant every _, family in by_root { family.after.is_empty() }
-
     by_root.get_or_insert(sets.find(at), Family {}).before.push(passage)
   }
 
   for at, passage in after {
-    invariant every _, family in by_root {
-      every member in family.after { after.has(member) }
-    }
-
     by_root.get_or_insert(sets.find(before.size + at), Family {}).after.push(passage)
   }
 

@@ -69,6 +69,21 @@ pub fn Lineage.of(tracks: [Track]) -> Lineage {
   Lineage { ancestors }
 }
 
+// Returns the forms that these wordings have become, by the form of each one that has any. If more
+// paragraphs have had a wording than are given, it's the latest of them that are meant.
+pub fn Lineage.heirs_of(self, wordings: [Passage]) -> Map<u64, Set<u64>> {
+  var wanted = Map<u64, Int>(), heirs = Map<u64, Set<u64>>()
+  for wording in wordings { wanted.increment(form_of(wording)) }
+  for ancestor in reverse @ancestors {
+    edit count = wanted.get(ancestor.form) else continue
+    if count == 0 or ancestor.heirs.is_empty() { continue }
+    count -= 1
+    heirs.get_or_insert(ancestor.form, Set()).extend(ancestor.heirs)
+  }
+
+  heirs
+}
+
 // A paragraph that was saved in the middle of its first few words may have no whole word in common
 // with its next form.
 pub fn is_first_keystrokes(before: Passage, after: Passage) -> Bool {

@@ -71,7 +71,7 @@ fn Pairing.old_positions(self, tracks: [Track]) -> List<Int> {
 }
 
 // The links hold indexes of `tracks` and `spots`. The closest come first, and among equals those
-// that explain the save with the least movement.
+// that explain the save with the least movement. A mere likeness in another chapter comes last.
 fn Pairing.links_between(
   self,
   tracks: [Track],
@@ -103,7 +103,8 @@ fn Pairing.links_between(
   links.sorted_by(link => {
     track = tracks[link.before]
     distance = (track.position - old_positions[link.after]).abs()
-    (-link.overlap.likeness(), track.spot.chapter != spots[link.after].chapter, distance)
+    is_away = track.spot.chapter != spots[link.after].chapter
+    (is_away and not link.overlap.is_near_copy(), -link.overlap.likeness(), is_away, distance)
   })
 }
 

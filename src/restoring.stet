@@ -47,7 +47,7 @@ pub fn cut_and_restore(
 
   cut = day.cut_paragraphs()
   spec is_copied = has_near_copy(paragraph, remainder(day.drafts, day.morning))
-  originals = writing.compare(day.morning, day.drafts).borrowed
+  originals = writing.compare(day.morning, day.drafts, day.memory.lineage).borrowed
   prove originals == day.writing.borrowed and (is_copied or originals.count_of(paragraph) == 0)
   prove is_in_doubt or is_copied or cut.count_of(paragraph) > 0
   if not cut.has(paragraph) { return proof_only(is_in_doubt or is_copied) }
@@ -138,7 +138,7 @@ pub fn back_to_morning(day: Ledger) -> ProofOnly<Bool> {
   proved require is_permutation(day.drafts, day.morning), is_permutation(day.book, day.morning)
   claim result
 
-  counted = writing.compare(day.morning, day.drafts)
+  counted = writing.compare(day.morning, day.drafts, day.memory.lineage)
   prove counted == day.writing
   (cut, copies) = (day.cut_paragraphs(), day.copies())
   proof bags.part_has_fewer_words(cut, [])

@@ -3,9 +3,9 @@ import diff
 import ./bags { first_equals, is_part_of, remainder, unmatched }
 import ./likeness { Family, Link }
 import ./lineage { Heir, Step, is_first_keystrokes }
+import ./lookalikes { min_repeated_words }
 import ./prose { Passage }
 import ./track { form_of }
-import ./writing { min_repeated_words }
 
 // A paragraph that's saved while it's being deleted may have too little left to resemble it.
 fn is_remnant(before: Passage, after: Passage) -> Bool {

@@ -1,10 +1,13 @@
 // Sorts the differences between the morning's paragraphs and their latest drafts into new prose,
-// reworking and trimming. It looks at nothing in between, so it doesn't matter how often the writer
-// saved, and undoing a change undoes its count.
+// reworking and trimming. It looks at no wording in between, so it doesn't matter how often the
+// writer saved, and undoing a change undoes its count.
 import diff
-import ./bags { remainder, unmatched, words_in }
+import ./bags { is_part_of, remainder, unmatched, words_in }
 import ./likeness { Family }
+import ./lineage { Lineage }
+import ./lookalikes { min_repeated_words, split_off_lookalikes }
 import ./prose { Passage, sentences_of, word_count }
+import ./track { form_of }
 
 pub data Writing {
   new_sentences: List<Passage> = [],
@@ -55,26 +58,51 @@ pub fn Writing.only_takes_back(self, earlier: Writing, words: Size) -> Bool {
     and (words > 0 or (@reworked_out == earlier.reworked_out and @borrowed == earlier.borrowed))
 }
 
-// A writer often types a shorter sentence than this, such as "He nodded.", a second time.
-pub const min_repeated_words = 6
-
 pub spec fn has_near_copy(original: Passage, passages: [Passage]) -> Bool {
   any passage in passages { likeness.overlap_of(original, passage).is_near_copy() }
 }
 
-// Returns the paragraphs that the newcomers are nearly copies of, leaving out newcomers that took
-// the place of a paragraph that's gone.
-fn originals_of_copies(morning: [Passage], gone: [Passage], came: [Passage]) -> List<Passage> {
-  claim every original in result { has_near_copy(original, came) }
+// The paragraphs that are gone and what they became, and the new ones that only look like them.
+data Kinship { families: List<Family> = [], lookalikes: List<Passage> = [] }
 
-  strangers = likeness.families(gone, came)
-    .filter(family => family.before.is_empty())
+// `heirs` has the forms that the gone paragraphs were seen to become.
+fn Kinship.of(gone: [Passage], came: [Passage], heirs: Map<u64, Set<u64>>) -> Kinship {
+  var kinship = Kinship { families: likeness.families(gone, came) }
+  for edit family in kinship.families {
+    var descendants = Set<u64>(), is_known = true
+    for paragraph in family.before {
+      if heirs.get(form_of(paragraph)) is some(forms) {
+        descendants.add_all(forms)
+      } else {
+        is_known = false
+      }
+    }
+
+    kinship.lookalikes.append(split_off_lookalikes(edit family, paragraph => {
+      is_known and not descendants.has(form_of(paragraph))
+    }))
+  }
+
+  kinship
+}
+
+// Returns those of `came` that didn't take the place of a paragraph that's gone.
+fn Kinship.strangers(self, came: [Passage]) -> List<Passage> {
+  claim is_part_of(result, came)
+
+  kin = @families
+    .filter(family => not family.before.is_empty())
     .flat_map(family => copy family.after)
+  unmatched(came, kin)
+}
 
-  prove every stranger in strangers { came.has(stranger) }
+// Returns the morning's paragraphs that these are nearly copies of.
+fn originals_of_copies(morning: [Passage], strangers: [Passage]) -> List<Passage> {
+  claim every original in result { has_near_copy(original, strangers) }
+
   var originals = Map<Size, Passage>()
   for link in likeness.links(morning, strangers) {
-    invariant every _, original in originals { has_near_copy(original, came) }
+    invariant every _, original in originals { has_near_copy(original, strangers) }
 
     if link.overlap.is_near_copy() { originals[link.after] = morning[link.before] }
   }
@@ -93,9 +121,9 @@ fn cancel(edit sentences: List<Passage>, edit partners: Map<Passage, Int>) {
 
 // Returns the families of the sentences that differ. One that's the same but in another paragraph
 // doesn't count as differing.
-fn changed_sentences(gone: [Passage], came: [Passage]) -> List<Family> {
+fn changed_sentences(kinship: Kinship) -> List<Family> {
   var groups = List<Family>(), departures = Map<Passage, Int>(), arrivals = Map<Passage, Int>()
-  for family in likeness.families(gone, came) {
+  for family in kinship.families {
     before = family.before.flat_map(paragraph => sentences_of(paragraph))
     after = family.after.flat_map(paragraph => sentences_of(paragraph))
     group = Family { before: unmatched(before, after), after: unmatched(after, before) }
@@ -109,7 +137,20 @@ fn changed_sentences(gone: [Passage], came: [Passage]) -> List<Family> {
     cancel(edit group.after, edit departures)
   }
 
-  groups.flat_map(group => likeness.families(group.before, group.after))
+  var changed = List<Family>(), dropped = List<Passage>(), added = List<Passage>()
+  for group in groups {
+    for found in take likeness.families(group.before, group.after) {
+      var family = found
+      added.append(split_off_lookalikes(edit family, _ => false))
+      if family.after.is_empty() { dropped.append(family.before) } else { changed.push(family) }
+    }
+  }
+
+  // A lookalike may have a reworked sentence's old wording, so it gets only those that were
+  // dropped.
+  added.append(kinship.lookalikes.flat_map(paragraph => sentences_of(paragraph)))
+  changed
+    + [Family { before: unmatched(dropped, added) }, Family { after: unmatched(added, dropped) }]
 }
 
 fn words_kept(family: Family) -> Size {
@@ -126,8 +167,8 @@ data Sorting {
   kept: Size,
 }
 
-fn sort_sentences(morning: [Passage], gone: [Passage], came: [Passage]) -> Sorting {
-  changed = changed_sentences(gone, came)
+fn sort_sentences(morning: [Passage], came: [Passage], kinship: Kinship) -> Sorting {
+  changed = changed_sentences(kinship)
   var sorting = Sorting { kept: word_count(came) - changed.sum(family => word_count(family.after)) }
   var seen = Set.of(morning.flat_map(paragraph => sentences_of(paragraph)))
   for family in changed {
@@ -150,7 +191,7 @@ fn sort_sentences(morning: [Passage], gone: [Passage], came: [Passage]) -> Sorti
   sorting
 }
 
-pub fn compare(morning: [Passage], drafts: [Passage]) -> Writing {
+pub fn compare(morning: [Passage], drafts: [Passage], lineage: Lineage) -> Writing {
   claim growth(result) == words_in(drafts) - words_in(morning)
 
   // Nothing is counted for a draft that the morning had, wherever it is now.
@@ -172,9 +213,11 @@ pub fn compare(morning: [Passage], drafts: [Passage]) -> Writing {
   }
 
   if gone.is_empty() and came.is_empty() { return Writing {} }
-  borrowed = originals_of_copies(morning, gone, came)
-  Sorting { new_sentences, repeated, trimmed, kept } =
-    take sort_sentences(morning, gone + borrowed, came)
+  heirs = lineage.heirs_of(gone)
+  var kinship = Kinship.of(gone, came, heirs)
+  borrowed = originals_of_copies(morning, kinship.strangers(came))
+  if not borrowed.is_empty() { kinship = Kinship.of(gone + borrowed, came, heirs) }
+  Sorting { new_sentences, repeated, trimmed, kept } = take sort_sentences(morning, came, kinship)
 
   // A word that was neither kept, nor added or removed with its whole sentence, was reworked.
   reworked_in = word_count(came) - kept - word_count(new_sentences) - repeated

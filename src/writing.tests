@@ -7,6 +7,7 @@ fn counts(morning: Str, drafts: Str) -> Counts {
   writing = compare(
     prose.paragraphs_of(morning.replace("|", "\n\n")),
     prose.paragraphs_of(drafts.replace("|", "\n\n")),
+    Lineage.new(),
   )
 
   Counts {
