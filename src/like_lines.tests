@@ -100,3 +100,18 @@ test "a sentence that's carried to a new paragraph in two saves can be reworked 
   expect bars(saves + ["1:{lamp}|{rain.replace("tin", "slate")}"])
     == (Tally { reworked_in: 1, reworked_out: 1 }, 0)
 }
+
+test "restoring a line cancels its cut, after a like one was typed elsewhere" {
+  twin = each(no, "")
+  start = "1:{boat}|{no}|{lamp}/2:{gulls}|{twin}"
+  rest = "2:{yes}|{gulls}|{twin}"
+  cut = each("1:{boat}|{lamp}/2:{gulls}|{twin}", start)
+  expect bars([start, cut, "1:{boat}|{lamp}/{rest}", "1:{boat}|{no}|{lamp}/{rest}"])
+    == (Tally { fresh: 3 }, 0)
+}
+
+test "a line's twin can be edited halfway through its move" {
+  (whole, edited) = ("1:{boat}|{no}|{lamp}", "2:{no}|{gulls}|{he_left}")
+  saves: List<Text> = ["{whole}/2:{gulls}|{no}", "{whole}/2:{no}|{gulls}|{no}", "{whole}/{edited}"]
+  expect bars(saves + ["1:{boat}|{lamp}/{edited}"]) == (Tally { fresh: 2 }, 3)
+}
