@@ -115,3 +115,52 @@ test "a line's twin can be edited halfway through its move" {
   saves: List<Text> = ["{whole}/2:{gulls}|{no}", "{whole}/2:{no}|{gulls}|{no}", "{whole}/{edited}"]
   expect bars(saves + ["1:{boat}|{lamp}/{edited}"]) == (Tally { fresh: 2 }, 3)
 }
+
+type Errand = restore | cut_first | paste_first
+type Typing = edit_twin(which: Bool, at: u8) | write(which: u8, chapter: u8)
+
+// The line leaves the first chapter, and a move takes it to the third. Typing may be saved with the
+// cut, or before it.
+test "a cut and restoring, or a move, leave no trace on the typing among like lines" (
+  which: u8,
+  twin_count: u8,
+  errand: Errand,
+  typings: [List<Typing>; 3],
+) {
+  line = speech(which)
+  var twins: List<Text> = List.filled_by(2, at => if at < twin_count % 3 { line } else { "" })
+  var written: List<List<Text>> = [[], [], []], seen = Set.of([line])
+  var still = List<Text>(), busy = List<Text>()
+  (halfway, end): ((Str, Str), (Str, Str)) = match errand {
+    :restore => (("", ""), (line, ""))
+    :cut_first => (("", ""), ("", line))
+    :paste_first => ((line, line), ("", line))
+  }
+
+  stages: [(Str, Str)] = [(line, ""), (line, ""), halfway, halfway, end]
+  for stage, (source, target) in stages {
+    some_typing = if 1 <= stage <= 3 { typings[stage - 1].first_items(2) } else { [] }
+    for step, typing in some_typing {
+      match typing {
+        :edit_twin(is_last, at) => {
+          // A paste in the very save that edits a twin could be that twin, moved out of the way.
+          is_in_doubt = stage == 2 and errand is :paste_first
+          edit twin = twins[Int(is_last)]
+          if twin == line and not is_in_doubt { twin = changed(twin, at, 2 * stage + step) }
+        }
+        :write(next, chapter) => if not seen.has(speech(next)) {
+          seen.add(speech(next))
+          written[chapter % 3].push(speech(next))
+        }
+      }
+    }
+
+    [first, second, third] = written.map(lines => lines.join("|")) else panic("there are three")
+    middle = "2:{second}|# Two|{twins[0]}|{gulls}|{twins[1]}|# End"
+    still.push("1:{first}|{boat}|{line}/{middle}/3:{lamp}|{third}")
+    busy.push("1:{first}|{boat}|{source}/{middle}/3:{target}|{lamp}|{third}")
+  }
+
+  (tally, moved) = bars(still)
+  expect bars(busy) == (tally, moved + if errand is :restore { 0 } else { words_in([line]) })
+}
