@@ -80,6 +80,15 @@ pub fn distinct(passages: [Passage]) -> List<Passage> {
   firsts
 }
 
+// Returns all but the first of each wording.
+pub fn extras(passages: [Passage]) -> List<Passage> {
+  claim every passage: Passage {
+    result.count_of(passage) == max(passages.count_of(passage) - 1, 0)
+  }
+
+  unmatched(passages, distinct(passages))
+}
+
 // Returns the position of each passage's first equal, which is a cheaper key than a long text.
 pub fn first_equals(passages: [Passage]) -> List<Size> {
   claim result.size == passages.size
@@ -104,6 +113,15 @@ pub fn either(these: [Passage], those: [Passage]) -> List<Passage> {
   }
 
   unmatched(these, those) + those
+}
+
+// Returns each passage as often as the list that has fewer of it does.
+pub fn in_both(these: [Passage], those: [Passage]) -> List<Passage> {
+  claim every passage: Passage {
+    result.count_of(passage) == min(these.count_of(passage), those.count_of(passage))
+  }
+
+  unmatched(these, unmatched(these, those))
 }
 
 // What two lists have in common makes no difference to which is longer.

@@ -1,13 +1,15 @@
 // Works out the drafts, the writing and the lineage after a save.
 part of ledger
 
-// How a save differs from the day so far. Only `overwrites` depends on where any paragraph is.
+// How a save differs from the day so far. Only `overwrites`, `rewritten` and any originals
+// in `missing` depend on where a paragraph is.
 pub data Change {
   left: List<Passage>,       // These were in the book until this save.
-  missing: List<Passage>,    // the drafts that aren't in the book now
+  missing: List<Passage>,    // the drafts that aren't in the book now, though a copy may be
   newcomers: List<Passage>,  // These arrived, and aren't cut paragraphs that came back.
   twins: List<Passage>,      // the arrivals that equal a draft, but may be another one put back
   overwrites: List<Overwrite>,
+  rewritten: List<Passage>,  // those of `left` that have equals, and were changed in their places
 }
 
 pub spec fn Ledger.is_change(self, change: Change) -> Bool {
@@ -46,7 +48,18 @@ fn Ledger.twins_among(self, arrivals: [Passage], left: [Passage]) -> List<Passag
   })
 }
 
-pub fn Ledger.change_to(self, book: [Passage]) -> Change {
+// Says that several paragraphs have this wording, or had it this morning.
+pub spec fn Ledger.has_equal(self, line: Passage) -> Bool {
+  @drafts.count_of(line) > 1 or @morning.count_of(line) > 1
+}
+
+fn Ledger.equal_lines(self) -> Set<Passage> {
+  claim every line in result { @has_equal(line) }
+
+  Set.of(extras(@drafts) + extras(@morning))
+}
+
+pub fn Ledger.change_to(self, book: [Passage], places: [Place]) -> Change {
   claim @is_change(result)
   claim is_remainder(result.left, @book, book) and is_remainder(result.missing, @drafts, book)
   claim every paragraph: Passage {
@@ -60,9 +73,15 @@ pub fn Ledger.change_to(self, book: [Passage]) -> Change {
   prove if left.size > 0 { left.count_of(left[0]) > 0 and not is_part_of(@book, book) }
   newcomers = unmatched(arrivals, unmatched(@drafts, @book))
   known = Set.of(@drafts)
+  equals = @equal_lines()
+  rewrites = find_rewrites(places, left.filter(line => equals.has(line)), newcomers)
+
+  // A copy doesn't stand in for a line that was changed, so long as it has another original.
+  displaced = in_both(in_both(rewrites.originals, left), extras(@drafts))
   Change {
     left,
-    missing: unmatched(@drafts, book),
+    missing: either(displaced, unmatched(@drafts, book)),
+    rewritten: in_both(rewrites.lines, left),
     newcomers,
     twins: @twins_among(arrivals, left),
     overwrites: find_overwrites(@book, book, left, newcomers.filter(next => known.has(next))),
@@ -269,6 +288,29 @@ fn Ledger.words_lost(self, count: Count, change: Change) -> Size {
   word_count(still_cut) + count.writing.trimmed + count.writing.reworked_out
 }
 
+// Returns which of the missing drafts became which of these newcomers.
+fn Ledger.search(self, change: Change, newcomers: [Passage], known: Set<Passage>) -> Succession {
+  proved require @is_change(change), every draft: Passage { known.has(draft) == @drafts.has(draft) }
+  proved require every wording in newcomers { change.newcomers.has(wording) }
+  proved require every overwrite in change.overwrites { newcomers.has(overwrite.wording) }
+  claim @are_plausible(result.steps, change) and result.copies.size == 0
+  claim every wording in result.edited {
+    any other in change.left { may_become(other, wording) }
+  }
+
+  (left, equals) = (Set.of(change.left), @equal_lines())
+  cut = equals.difference(Set.of(change.rewritten))
+  var found = find_succession(change.missing, left, cut, newcomers, known, change.overwrites)
+
+  // An earlier wording that's put back isn't the return of some other paragraph that was cut.
+  (has_left, replaced) =
+    (change.missing.map(draft => left.has(draft)), @memory.lineage.replaced_forms())
+  found.steps.retain(step => has_left[step.draft] or not replaced.has(step.heir.form))
+  changed = change.left.filter(line => not equals.has(line)) + change.rewritten
+  found.spare_cut_equals(change.missing, changed, newcomers)
+  found
+}
+
 // A newcomer that equals another paragraph is a copy, which may be half of a move, unless it
 // carries on some words that would otherwise be lost.
 fn Ledger.succession_in(self, change: Change, known: Set<Passage>, typed: [Passage]) -> Succession {
@@ -282,9 +324,7 @@ fn Ledger.succession_in(self, change: Change, known: Set<Passage>, typed: [Passa
     any other in change.left { may_become(other, wording) }
   }
 
-  left = Set.of(change.left)
-  var editing = find_succession(change.missing, left, change.newcomers, known, change.overwrites)
-  editing.spare_cut_equals(change.missing, change.left, change.newcomers)
+  editing = @search(change, change.newcomers, known)
   copies = @likely_copies(change, editing, typed)
   if copies.all(wording => known.has(wording) and not editing.edited.has(wording)) {
     return editing
@@ -292,8 +332,7 @@ fn Ledger.succession_in(self, change: Change, known: Set<Passage>, typed: [Passa
 
   // Look again, since a copy may have been taken for the heir of a line that was really cut.
   others = without_last(change.newcomers, copies.filter(wording => not known.has(wording)))
-  var copying = find_succession(change.missing, left, others, known, change.overwrites)
-  copying.spare_cut_equals(change.missing, change.left, others)
+  var copying = @search(change, others, known)
   copying.copies = copies
   if not copies.any(
     wording => known.has(wording) or editing.explains_twins(change.missing, wording)

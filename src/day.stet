@@ -1,8 +1,9 @@
 // One day's work on a manuscript.
 import time
 import zone { Zone }
-import ./bags { words_in }
+import ./bags { unmatched, words_in }
 import ./ledger { Ledger, Memory, Tally }
+import ./places { Place, changed_places }
 import ./prose { Chapter, Passage, have_words, word_count }
 import ./track { Spot, spots_of, words_of_book }
 import ./trail { Trail, moved_in }
@@ -68,16 +69,20 @@ pub fn Day.resume(
   Day { date, ledger: try Ledger.resume(morning, drafts, book, memory), trail }
 }
 
+fn Day.places_in(self, spots: [Spot]) -> List<Place> {
+  changed_places(@trail.tracks, spots, unmatched(@ledger.book, @ledger.drafts))
+}
+
 // Takes in the whole manuscript as it stands after a save.
 pub fn Day.record(edit self, chapters: [Chapter]) {
   claim have_words(@ledger.book, words_of_book(chapters))
   claim @ledger.morning == old @ledger.morning and @trail.spots() == spots_of(chapters)
 
   // The rules on moving and restoring are proved of ledgers, and this makes them the day's.
-  claim @ledger == (old @ledger).after(@ledger.book)
+  claim @ledger == (old @ledger).after(@ledger.book, (old self).places_in(spots_of(chapters)))
 
   spots = spots_of(chapters)
-  @ledger.record(spots.map(spot => spot.paragraph))
+  @ledger.record(spots.map(spot => spot.paragraph), @places_in(spots))
   @trail.follow(chapters, spots)
 }
 

@@ -3,17 +3,19 @@
 // difference between those drafts and the book. So taking a paragraph out, putting it back and
 // moving it can't touch the count of writing, though putting back an earlier wording of it does.
 import ./bags {
-  distinct, either, is_part_of, is_remainder, remainder, unmatched, without_last, words_in,
+  distinct, either, extras, in_both, is_part_of, is_remainder, remainder, unmatched, without_last,
+  words_in,
 }
 import ./likeness
 import ./lineage {
   Heir, Lineage, Step, has_form_of, has_own_form, has_step_from, is_first_keystrokes,
   is_worth_remembering, rewords,
 }
+import ./places { Place }
 import ./prose { Passage, word_count }
 import ./succession {
-  Overwrite, Succession, are_overwrites, comes_back_as, find_overwrites, find_succession,
-  may_become, redraft, replaces,
+  Overwrite, Succession, are_overwrites, comes_back_as, find_overwrites, find_rewrites,
+  find_succession, may_become, redraft, replaces,
 }
 import ./track { form_of }
 import ./writing { Writing, growth, takes_back }
@@ -192,11 +194,11 @@ fn forms_in_both(these: [Passage], those: [Passage]) -> Set<u64> {
   forms
 }
 
-// Takes in the book as it stands after a save.
-pub fn Ledger.record(edit self, book: [Passage]) {
+// Takes in the book as it stands after a save, which changed it in these places.
+pub fn Ledger.record(edit self, book: [Passage], places: [Place]) {
   claim @book == book and @morning == old @morning
   claim Count { drafts: @drafts, writing: @writing, lineage: @memory.lineage }
-    == (old self).count_after((old self).change_to(book))
+    == (old self).count_after((old self).change_to(book, places))
 
   // Whatever else a save does, a paragraph keeps its draft unless it's out of the book and
   // something may have replaced it. It gets another only if it's typed, or may have been.
@@ -233,7 +235,7 @@ pub fn Ledger.record(edit self, book: [Passage]) {
     }
   }
 
-  change = @change_to(book)
+  change = @change_to(book, places)
 
   // A newcomer, or a paragraph that left, shows that the save did more than shuffle or paste.
   prove if change.left.size > 0 {
@@ -259,8 +261,8 @@ pub fn Ledger.record(edit self, book: [Passage]) {
 }
 
 // Returns the ledger after a save. Only claims call this.
-pub fn Ledger.after(self, book: [Passage]) -> Ledger {
+pub fn Ledger.after(self, book: [Passage], places: [Place]) -> Ledger {
   var next = copy self
-  next.record(book)
+  next.record(book, places)
   next
 }

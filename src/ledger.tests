@@ -1,5 +1,5 @@
 import ./samples {
-  boat, gulls, lamp, no, not_back, out_late, rain, slate, sleepless, yes, yes_then,
+  boat, day_after, gulls, lamp, no, not_back, out_late, rain, slate, sleepless, yes, yes_then,
 }
 
 // A bar separates paragraphs.
@@ -7,9 +7,8 @@ fn book_of(text: Str) -> List<Passage> { prose.paragraphs_of(text.replace("|", "
 
 // Returns the tally after the morning's book, which comes first, and then each save.
 fn tally_after(saves: [Str]) -> Tally {
-  var ledger = Ledger.new(book_of(saves[0]))
-  for save in saves[1..] { ledger.record(book_of(save)) }
-  ledger.tally()
+  books = saves.map(save => "1:{save}")
+  day_after(books.map(book => book[..])).figures().tally
 }
 
 test "a paragraph is fresh however often it's saved while it's typed" {
@@ -332,12 +331,12 @@ test "after any day, the counts balance and a cut can be undone" (saves: List<Li
   var ledger = Ledger.new(morning)
   for save in saves.first_items(8) {
     book = jumble(save.first_items(30))
-    ledger.record(book)
+    ledger.record(book, [Place { before: ledger.book, after: book }])
     tally = ledger.tally()
     expect tally.gained() - tally.lost() == word_count(book) - word_count(morning)
 
-    ledger.record(book.first_items(at % 4))
-    ledger.record(book.reversed())
+    ledger.record(book.first_items(at % 4), [Place { before: book }])
+    ledger.record(book.reversed(), [Place { after: book }])
     expect ledger.tally() == tally
   }
 }

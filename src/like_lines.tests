@@ -164,3 +164,43 @@ test "a cut and restoring, or a move, leave no trace on the typing among like li
   (tally, moved) = bars(still)
   expect bars(busy) == (tally, moved + if errand is :restore { 0 } else { words_in([line]) })
 }
+
+test "a restored line isn't taken for another that was cut" {
+  written = each("", whisper)
+  saves: List<Text> = ["1:{no}|{lamp}|{written}/2:{gulls}", "1:{no}|{lamp}|{whisper}/2:{gulls}"]
+  cuts: List<Text> = ["1:{no}|{lamp}/2:{gulls}", "1:{lamp}/2:{gulls}", "1:{lamp}/2:{gulls}|{yes}"]
+  expect bars(saves + cuts + ["1:{no}|{lamp}/2:{gulls}|{yes}"])
+    == (Tally { fresh: if written == "" { 6 } else { 3 }, cut: 3 }, 0)
+}
+
+test "a line is restored after its twin was changed, and a like one was typed" {
+  edited = "2:{gulls}|{whisper}"
+  saves: List<Text> = [
+    "1:{no}|{lamp}/2:{gulls}|{no}",
+    "1:{no}|{lamp}/{edited}",
+    "1:{lamp}/{edited}",
+  ]
+  expect bars(saves + ["1:{lamp}|{yes}/{edited}", "1:{no}|{lamp}|{yes}/{edited}"])
+    == (Tally { fresh: 3, reworked_in: 1, reworked_out: 1 }, 0)
+}
+
+test "a line that's cut from the end of a chapter isn't edited at the start of the next" {
+  expect bars(["1:{boat}|{no}/2:{gulls}|{no}", "1:{boat}/2:{yes}|{gulls}|{no}"])
+    == (Tally { fresh: 3, cut: 3 }, 0)
+}
+
+test "an equal line is still reworked in the save that renames its file, or moves its scene" {
+  end = each(
+    "0:{boat}|{whisper}|{lamp}/2:{gulls}|{no}",
+    "1:/2:{gulls}|{no}|{boat}|{whisper}|{lamp}",
+  )
+  expect bars(["1:{boat}|{no}|{lamp}/2:{gulls}|{no}", end]).0
+    == Tally { reworked_in: 1, reworked_out: 1 }
+}
+
+test "when a copy and its twin stand together, it's the twin that's edited" {
+  edited = each("{no}|{he_left}", "{he_left}|{no}")
+  saves: List<Text> = ["1:{no}/2:{gulls}|{no}", "1:{no}/2:{gulls}|{no}|{no}"]
+  expect bars(saves + ["1:{no}/2:{gulls}|{edited}", "1:/2:{gulls}|{edited}"]).0
+    == Tally { fresh: 2 }
+}

@@ -69,6 +69,13 @@ pub fn Lineage.of(tracks: [Track]) -> Lineage {
   Lineage { ancestors }
 }
 
+// Returns the forms of the wordings that live on as others.
+pub fn Lineage.replaced_forms(self) -> Set<u64> {
+  Set.of(
+    @ancestors.filter(ancestor => not ancestor.heirs.is_empty()).map(ancestor => ancestor.form)
+  )
+}
+
 // Returns the forms that these wordings have become, by the form of each one that has any. If more
 // paragraphs have had a wording than are given, it's the latest of them that are meant.
 pub fn Lineage.heirs_of(self, wordings: [Passage]) -> Map<u64, Set<u64>> {

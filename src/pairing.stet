@@ -2,6 +2,9 @@
 import diff
 import ./bags
 import ./likeness
+import ./lookalikes { min_repeated_words }
+import ./places { changed_places }
+import ./prose { Passage }
 import ./track { Spot, Track, form_of }
 
 // `owners` has the index of each spot's track, and `is_paired` says which tracks are taken.
@@ -121,17 +124,53 @@ fn Pairing.old_places(self, tracks: [Track], spots: [Spot]) -> List<(Int, Int)> 
   places
 }
 
+// Leaves out the links from a line that has or had equals to a mere likeness that isn't in its
+// place.
+fn without_strays(links: [likeness.Link], tracks: [Track], spots: [Spot]) -> List<likeness.Link> {
+  if links.is_empty() { return [] }
+  forms = tracks.map(track => form_of(track.spot.paragraph))
+  var holders = Map<u64, Int>()
+  for at, track in tracks {
+    holders.increment(forms[at])
+    if track.history.forms.first() is some(first) and first != forms[at] {
+      holders.increment(first)
+    }
+  }
+
+  if links.all(link => holders[forms[link.before]] == 1) { return copy links }
+  var left_from = Map<Passage, Set<Size>>(), came_to = Map<Passage, Set<Size>>()
+  for at, place in changed_places(tracks, spots) {
+    for line in place.before { left_from.get_or_insert(line, Set()).add(at) }
+    for line in place.after { came_to.get_or_insert(line, Set()).add(at) }
+  }
+
+  links.filter(link => {
+    (line, wording) = (tracks[link.before].spot.paragraph, spots[link.after].paragraph)
+    if holders[forms[link.before]] == 1 or link.overlap.is_near_copy() { return true }
+    if line.words >= min_repeated_words and wording.text.contains(line.text) { return true }
+    not tracks[link.before].is_cut()
+      and left_from.get(line) is some(from)
+      and came_to.get(wording) is some(to)
+      and from.has_any(to)
+  })
+}
+
 // A repeat of a paragraph that's still there may be half of a move, so it's an edit only of the one
 // whose place it has.
 fn Pairing.pair_similar(edit self, tracks: [Track], spots: [Spot]) {
   known = Set.of(@owners.filter_map(owner => tracks[try owner].spot.paragraph))
   (is_repeat, places) = (spots.map(spot => known.has(spot.paragraph)), @old_places(tracks, spots))
-  for link in @links_between(tracks, spots, @free_tracks(tracks), @free_spots()) {
+  wordings = Set.of(tracks.flat_map(track => copy track.history.forms))
+  is_put_back = List.filled_by(spots.size, at => {
+    @owners[at] is none and wordings.has(form_of(spots[at].paragraph))
+  })
+
+  links = @links_between(tracks, spots, @free_tracks(tracks), @free_spots())
+  for link in without_strays(links, tracks, spots) {
     (track, (first, last)) = (tracks[link.before], places[link.after])
     is_paste = is_repeat[link.after] and not (first <= track.position <= last)
-    if not is_paste and (not track.is_cut() or link.overlap.is_return()) {
-      @pair(link.before, link.after)
-    }
+    is_return = link.overlap.is_return() and not is_put_back[link.after]
+    if not is_paste and (not track.is_cut() or is_return) { @pair(link.before, link.after) }
   }
 }
 
@@ -217,4 +256,36 @@ pub fn Pairs.with_equals_in_order(self, tracks: [Track], spots: [Spot]) -> Pairs
   }
 
   Pairs { owners, merged: @merged }
+}
+
+// A spot that has no track, and one whose track once had its wording.
+pub data Comeback { spot: Size, holder: Size }
+
+// Returns the spots that have an earlier wording of a track for which `may_go_back` is true.
+pub fn Pairs.comebacks(
+  self,
+  tracks: [Track],
+  spots: [Spot],
+  may_go_back: fn(Track, Spot) -> Bool,
+) -> List<Comeback> {
+  var had_by = Map<u64, List<(Size, Size)>>(), taken = Set<Size>(), found = List<Comeback>()
+  for at, owner in @owners {
+    index = owner else continue
+    for form in tracks[index].history.forms { had_by.get_or_insert(form, []).push((at, index)) }
+  }
+
+  for at, spot in spots {
+    if @owners[at] is not none { continue }
+    holders = had_by.get(form_of(spot.paragraph)) else continue
+    (holder, _) = holders.first_where(((other, index)) => {
+      not taken.has(other)
+        and spots[other].paragraph != spot.paragraph
+        and may_go_back(tracks[index], spot)
+    }) else continue
+
+    taken.add(holder)
+    found.push(Comeback { spot: at, holder })
+  }
+
+  found
 }

@@ -5,12 +5,16 @@ import ./bags { is_part_of, remainder, words_in }
 import ./day { Day }
 import ./ledger { Change, Ledger, Tally, descends, is_newcomer, may_repeat, may_replace, puts_back }
 import ./lineage { has_own_form, is_worth_remembering }
+import ./places { Place }
 import ./prose { Chapter, Passage, have_words }
 import ./succession { may_become }
 import ./track { words_of_book }
 import ./writing { has_near_copy, takes_back }
 
 part restoring
+
+// The book after a save, and where it changed. The rules hold whatever those places are.
+pub data Save { book: List<Passage>, places: List<Place> }
 
 proof fn length_is_word_count(paragraphs: [Passage]) {
   require every paragraph in paragraphs { paragraph.is_counted() }
@@ -73,24 +77,27 @@ fn compare_tallies(earlier: Ledger, later: Ledger, restored: [Passage]) -> (Tall
 
 // Paragraphs are cut in one save, and pasted anywhere in the next. If nothing is cut, this is a
 // move in a single save.
-pub fn cut_and_paste(take day: Ledger, shorter: [Passage], moved: [Passage]) -> ProofOnly<Bool> {
-  proved require is_part_of(shorter, day.book), is_permutation(moved, day.book)
+pub fn cut_and_paste(take day: Ledger, shorter: Save, moved: Save) -> ProofOnly<Bool> {
+  proved require is_part_of(shorter.book, day.book), is_permutation(moved.book, day.book)
   claim result
 
   start = day
-  day.record(shorter)
+  day.record(shorter.book, shorter.places)
   between = day.tally()
 
   // Each paragraph that left is on the list of cuts, or else it was a copy.
   (cut, copies) = (day.cut_paragraphs(), start.copies())
-  prove day.drafts == start.drafts and day.writing == start.writing and is_part_of(shorter, moved)
-  prove every paragraph: Passage { not puts_back(day, moved, paragraph) } by {
+  prove day.drafts == start.drafts
+    and day.writing == start.writing
+    and is_part_of(shorter.book, moved.book)
+  prove every paragraph: Passage { not puts_back(day, moved.book, paragraph) } by {
     prove copies.count_of(paragraph) > 0
-      or shorter.count_of(paragraph) + cut.count_of(paragraph) >= moved.count_of(paragraph)
+      or shorter.book.count_of(paragraph) + cut.count_of(paragraph)
+        >= moved.book.count_of(paragraph)
     count_of_positive(copies, paragraph)
   }
 
-  day.record(moved)
+  day.record(moved.book, moved.places)
   (before, after) = compare_tallies(start, day, [])
   proof_only(has_same_writing(between, before) and after == before)
 }
@@ -110,38 +117,38 @@ spec fn is_cut_twin(day: Ledger, longer: [Passage], draft: Passage) -> Bool {
 }
 
 // Returns the day halfway through a move that begins with the paste, and after it.
-fn paste_then_cut(day: Ledger, longer: [Passage], moved: [Passage]) -> (Ledger, Ledger) {
-  proved require is_paste(day, longer), is_permutation(moved, day.book)
+fn paste_then_cut(day: Ledger, longer: Save, moved: Save) -> (Ledger, Ledger) {
+  proved require is_paste(day, longer.book), is_permutation(moved.book, day.book)
   claim result.0.writing == result.1.writing
-    and result.1.book == moved
+    and result.1.book == moved.book
     and result.1.morning == day.morning
   claim takes_back(result.1.writing, day.writing, words_in(remainder(day.drafts, result.1.drafts)))
   claim every draft: Passage {
     (had, has) = (day.drafts.count_of(draft), result.1.drafts.count_of(draft))
     if has < had {
-      has >= day.book.count_of(draft) and is_cut_twin(day, longer, draft)
+      has >= day.book.count_of(draft) and is_cut_twin(day, longer.book, draft)
     }
   }
 
   claim every draft: Passage {
     if result.1.drafts.count_of(draft) > day.drafts.count_of(draft) {
-      puts_back(day, longer, draft)
+      puts_back(day, longer.book, draft)
     }
   }
 
   var between = copy day
-  between.record(longer)
+  between.record(longer.book, longer.places)
   var after = copy between
-  after.record(moved)
+  after.record(moved.book, moved.places)
   (between, after)
 }
 
 // The file that they're pasted into is saved before the one that they're cut from. If the morning
 // had a paragraph twice, and one has been changed and cut, pasting the other restores that one. If
 // it's already counted as a copy, that copy may be taken for the twin instead.
-pub fn paste_and_cut(day: Ledger, longer: [Passage], moved: [Passage]) -> ProofOnly<Bool> {
-  proved require is_paste(day, longer), is_permutation(moved, day.book)
-  proved require every draft: Passage { not is_cut_twin(day, longer, draft) }
+pub fn paste_and_cut(day: Ledger, longer: Save, moved: Save) -> ProofOnly<Bool> {
+  proved require is_paste(day, longer.book), is_permutation(moved.book, day.book)
+  proved require every draft: Passage { not is_cut_twin(day, longer.book, draft) }
   claim result
 
   (halfway, end) = paste_then_cut(day, longer, moved)
@@ -149,7 +156,7 @@ pub fn paste_and_cut(day: Ledger, longer: [Passage], moved: [Passage]) -> ProofO
   prove end.writing.borrowed == day.writing.borrowed and is_part_of(day.drafts, end.drafts)
   (copies, later_copies) = (day.copies(), end.copies())
   spec has_copy_of_twin = any twin: Passage {
-    puts_back(day, longer, twin) and copies.count_of(twin) > 0
+    puts_back(day, longer.book, twin) and copies.count_of(twin) > 0
   }
 
   prove has_copy_of_twin or is_permutation(copies, later_copies)
@@ -168,13 +175,13 @@ pub fn paste_and_cut(day: Ledger, longer: [Passage], moved: [Passage]) -> ProofO
 // allow for the originals of any reworked copies, which the restoring may judge differently.
 pub fn paste_and_cut_any(
   day: Ledger,
-  longer: [Passage],
-  moved: [Passage],
+  longer: Save,
+  moved: Save,
   twins: [Passage],
 ) -> ProofOnly<Bool> {
-  proved require is_paste(day, longer), is_permutation(moved, day.book)
+  proved require is_paste(day, longer.book), is_permutation(moved.book, day.book)
   proved require every draft: Passage {
-    if is_cut_twin(day, longer, draft) {
+    if is_cut_twin(day, longer.book, draft) {
       twins.count_of(draft) == day.drafts.count_of(draft) - day.book.count_of(draft)
     }
   }
@@ -187,7 +194,7 @@ pub fn paste_and_cut_any(
   proof bags.part_has_fewer_words(later_copies, copies + end.writing.borrowed)
 
   (before, between, after) = (day.tally(), halfway.tally(), end.tally())
-  proof permutation_sum(moved, day.book, passage => passage.words)
+  proof permutation_sum(moved.book, day.book, passage => passage.words)
   prove after.net() == before.net()
   prove words_in(end.writing.borrowed) >= 0
   spec originals = words_in(day.writing.borrowed)
@@ -232,24 +239,33 @@ proof fn needs_an_overwrite(day: Ledger, typed: [Passage], book: [Passage], chan
 
 // One save has any other typing, and another has the same typing and moves any other paragraphs.
 // They're counted alike.
-pub fn move_and_type(day: Ledger, typed: [Passage], moved: [Passage]) -> ProofOnly<Bool> {
-  proved require is_permutation(moved, typed), not may_overwrite(day, typed)
-  proved require moved.filter(paragraph => is_arrival(day, typed, paragraph))
-    == typed.filter(paragraph => is_arrival(day, typed, paragraph))
+pub fn move_and_type(day: Ledger, typed: Save, moved: Save) -> ProofOnly<Bool> {
+  proved require is_permutation(moved.book, typed.book), not may_overwrite(day, typed.book)
+  proved require moved.book.filter(paragraph => is_arrival(day, typed.book, paragraph))
+    == typed.book.filter(paragraph => is_arrival(day, typed.book, paragraph))
   claim result
 
-  proof bags.matched_may_move(typed, day.book, paragraph => is_arrival(day, typed, paragraph))
-  proof bags.matched_may_move(moved, day.book, paragraph => is_arrival(day, typed, paragraph))
-  proof bags.partners_may_move(day.book, typed, moved)
-  proof bags.partners_may_move(day.drafts, typed, moved)
-  (typing, both) = (day.change_to(typed), day.change_to(moved))
-  proof needs_an_overwrite(day, typed, typed, typing)
-  proof needs_an_overwrite(day, typed, moved, both)
+  proof bags.matched_may_move(
+    typed.book,
+    day.book,
+    paragraph => is_arrival(day, typed.book, paragraph),
+  )
+  proof bags.matched_may_move(
+    moved.book,
+    day.book,
+    paragraph => is_arrival(day, typed.book, paragraph),
+  )
+  proof bags.partners_may_move(day.book, typed.book, moved.book)
+  proof bags.partners_may_move(day.drafts, typed.book, moved.book)
+  (typing, both) =
+    (day.change_to(typed.book, typed.places), day.change_to(moved.book, moved.places))
+  proof needs_an_overwrite(day, typed.book, typed.book, typing)
+  proof needs_an_overwrite(day, typed.book, moved.book, both)
   prove both == typing
 
   var still = copy day, moving = copy day
-  still.record(typed)
-  moving.record(moved)
+  still.record(typed.book, typed.places)
+  moving.record(moved.book, moved.places)
   (without_move, with_move) = compare_tallies(still, moving, [])
   proof_only(with_move == without_move)
 }
@@ -258,23 +274,20 @@ pub fn move_and_type(day: Ledger, typed: [Passage], moved: [Passage]) -> ProofOn
 // the drafts that it had, so none of it is counted as written, reworked or trimmed. That holds
 // until a save brings something that could be a form of it, or pastes it as something like it
 // leaves.
-pub fn move_amid_typing(
-  take day: Ledger,
-  paragraph: Passage,
-  saves: [List<Passage>],
-) -> ProofOnly<Bool> {
+pub fn move_amid_typing(take day: Ledger, paragraph: Passage, saves: [Save]) -> ProofOnly<Bool> {
   proved require day.book.count_of(paragraph) > 0
   claim result
 
   spec had = day.drafts.count_of(paragraph)
   spec var is_in_doubt = false
-  for book in saves {
+  for save in saves {
     invariant is_in_doubt or day.drafts.count_of(paragraph) == had
 
+    book = save.book
     spec is_in_doubt = is_in_doubt
       or (book.count_of(paragraph) < had and may_replace(day, book, paragraph))
       or (is_newcomer(day, book, paragraph) and may_repeat(day, book, paragraph))
-    day.record(book)
+    day.record(save.book, save.places)
   }
 
   proof_only(is_in_doubt or day.drafts.count_of(paragraph) == had)
@@ -285,16 +298,16 @@ pub fn move_amid_typing(
 pub fn cut_first_amid_typing(
   take day: Ledger,
   paragraph: Passage,
-  saves: [List<Passage>],
+  saves: [Save],
 ) -> ProofOnly<Bool> {
   proved require day.drafts.count_of(paragraph) == 1
-  proved require every book in saves { book.count_of(paragraph) <= 1 }
+  proved require every save in saves { save.book.count_of(paragraph) <= 1 }
   claim result
 
-  for book in saves {
+  for save in saves {
     invariant day.drafts.count_of(paragraph) <= 1
 
-    day.record(book)
+    day.record(save.book, save.places)
   }
 
   proof_only(

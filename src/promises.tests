@@ -45,9 +45,9 @@ test "a day with a move has the counts of one without it, whatever is typed mean
     for step, typing in typings[at].first_items(2) {
       next = typed(others, typing, 2 * at + step)
 
-      // A test below has this case, which is an open question in NOTES.md.
+      // A test below has this case, which the saves can't settle.
       edits_twin = next.count(text => text == line) < others.count(text => text == line)
-      if not (edits_twin and at >= pasted_at) { others = next }
+      if not (edits_twin and at == pasted_at) { others = next }
     }
 
     save(edit still, line, others, "")
@@ -124,7 +124,7 @@ test "a paste counts the same, whether or not the typing before it was saved fir
   for step, typing in typings.first_items(4) { paragraphs = typed(paragraphs, typing, step) }
   line = paragraphs[which % paragraphs.size]
 
-  // The next test has an edit of the line's twin, which is an open question in NOTES.md.
+  // The next test has an edit of the line's twin, which the saves can't settle.
   edits_twin = alike.any(twin => {
     edits = mixed.count(text => text == twin) - paragraphs.count(text => text == twin)
     line.contains(twin) and edits >= (if line == twin { 1 } else { 2 })
@@ -140,10 +140,13 @@ test "a paste counts the same, whether or not the typing before it was saved fir
   expect at_once.figures().tally == in_turn.figures().tally
 }
 
-test "an edit of a line's twin, halfway through its move, is taken for an edit of the copy" {
+test "an edit of a line's twin is told from an edit of its copy, unless it's saved with the paste" {
   (start, rest) = ("1:{no}/2:{no}/3:", "2:{no} He left./3:{no}")
-  today = day_after([start, each(start, start + no), "1:{no}/{rest}", "1:/{rest}"])
-  expect today.figures().tally == Tally { fresh: 5, cut: 3 }
+  later: List<Text> = ["1:{no}/{rest}", "1:/{rest}"]
+  expect day_after([start, start + no, later[0], later[1]]).figures().tally == Tally { fresh: 2 }
+  expect day_after([start, later[0], later[1]]).figures().tally == Tally { fresh: 5, cut: 3 }
+  expect day_after([start, start + no, "{start}{no} He left."]).figures().tally
+    == Tally { fresh: 5 }
 }
 
 test "a paste of an edited line is taken for its twin, if that's changed beyond recognition" {

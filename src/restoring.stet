@@ -2,13 +2,13 @@
 part of promises
 
 // Any of the day's cut paragraphs are put back anywhere, however long ago they were cut.
-pub fn restore(take day: Ledger, restored: [Passage], book: [Passage]) -> ProofOnly<Bool> {
+pub fn restore(take day: Ledger, restored: [Passage], save: Save) -> ProofOnly<Bool> {
   proved require is_part_of(restored, day.cut_paragraphs())
-  proved require is_permutation(book, day.book + restored)
+  proved require is_permutation(save.book, day.book + restored)
   claim result
 
   start = day
-  day.record(book)
+  day.record(save.book, save.places)
   (before, after) = compare_tallies(start, day, restored)
   proof_only(
     has_same_writing(after, before)
@@ -22,27 +22,28 @@ pub fn restore(take day: Ledger, restored: [Passage], book: [Passage]) -> ProofO
 pub fn cut_and_restore(
   take day: Ledger,
   paragraph: Passage,
-  saves: [List<Passage>],
-  whole: [Passage],
+  saves: [Save],
+  whole: Save,
 ) -> ProofOnly<Bool> {
   proved require saves.size > 0
 
   // It isn't just a copy that's deleted.
-  proved require saves[saves.size - 1].count_of(paragraph)
+  proved require saves[saves.size - 1].book.count_of(paragraph)
     < day.book.count_of(paragraph)
     <= day.drafts.count_of(paragraph)
-  proved require is_permutation(whole, saves[saves.size - 1] + [paragraph])
+  proved require is_permutation(whole.book, saves[saves.size - 1].book + [paragraph])
   claim result
 
   spec had = day.drafts.count_of(paragraph)
   spec var is_in_doubt = false
-  for at, book in saves {
+  for at, save in saves {
     invariant is_in_doubt or day.drafts.count_of(paragraph) >= had
-    invariant at == 0 or day.book == saves[at - 1]
+    invariant at == 0 or day.book == saves[at - 1].book
 
+    book = save.book
     spec is_in_doubt =
       is_in_doubt or (book.count_of(paragraph) < had and may_replace(day, book, paragraph))
-    day.record(book)
+    day.record(book, save.places)
   }
 
   cut = day.cut_paragraphs()
@@ -55,7 +56,7 @@ pub fn cut_and_restore(
 }
 
 // A save, and the wording that one paragraph has after it, whether or not that's in the book.
-pub data Stage { book: List<Passage>, wording: Passage }
+pub data Stage { book: List<Passage>, places: List<Place>, wording: Passage }
 
 // Records a stage. Returns whether it plainly left the paragraph as it was, or cut it, or else was
 // counted as a rewording of it.
@@ -64,9 +65,9 @@ fn Stage.play(self, edit day: Ledger, original: Passage, latest: Passage) -> Pro
   claim if result and has_become(old day, original, latest) { has_become(day, original, @wording) }
 
   start = copy day
-  change = start.change_to(@book)
+  change = start.change_to(@book, @places)
   count = start.count_after(change)
-  day.record(@book)
+  day.record(@book, @places)
   prove day.drafts == count.drafts and day.memory.lineage == count.lineage
   spec is_plain = if @wording == latest {
     @book.count_of(latest) > 0 or not may_replace(start, @book, latest)
@@ -97,6 +98,7 @@ pub fn change_and_restore(
   original: Passage,
   stages: [Stage],
   book: [Passage],
+  places: [Place],
 ) -> ProofOnly<Bool> {
   proved require day.book.count_of(original) > 0, book.count_of(original) == 1
   claim result
@@ -112,7 +114,7 @@ pub fn change_and_restore(
   }
 
   // Neither wording is shared with another paragraph.
-  change = day.change_to(book)
+  change = day.change_to(book, places)
   spec is_alone = day.drafts.count_of(original) == 0
     and day.drafts.count_of(latest) == 1
     and book.count_of(latest) == 0
@@ -122,7 +124,7 @@ pub fn change_and_restore(
   }
 
   count = day.count_after(change)
-  day.record(book)
+  day.record(book, places)
   prove day.drafts == count.drafts
   proof_only(
     if is_plain and is_alone {

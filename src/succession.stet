@@ -4,6 +4,7 @@ import ./bags { first_equals, is_part_of, remainder, unmatched }
 import ./likeness { Family, Link }
 import ./lineage { Heir, Step, is_first_keystrokes }
 import ./lookalikes { min_repeated_words }
+import ./places { Place }
 import ./prose { Passage }
 import ./track { form_of }
 
@@ -180,6 +181,45 @@ pub fn find_overwrites(
   found
 }
 
+// Returns those of a place's `lines` that one of its `newcomers` could be an edit of.
+fn rewritten_in(lines: [Passage], newcomers: [Passage]) -> List<Passage> {
+  claim every line in result {
+    lines.has(line) and any wording in newcomers { may_become(line, wording) }
+  }
+
+  alike = Set.of(likeness.paragraph_links(lines, newcomers).map(link => lines[link.before]))
+  lines.filter(line => {
+    alike.has(line)
+      or newcomers.any(next => is_first_keystrokes(line, next) or is_remnant(line, next))
+  })
+}
+
+// The equal lines that were changed where they stood, and those of them that weren't just copies.
+pub data Rewrites { lines: List<Passage> = [], originals: List<Passage> = [] }
+
+// `equals` are the paragraphs that have left, and that have had equals today.
+pub fn find_rewrites(places: [Place], equals: [Passage], newcomers: [Passage]) -> Rewrites {
+  claim every line in result.lines {
+    equals.has(line) and any wording in newcomers { may_become(line, wording) }
+  }
+
+  claim is_part_of(result.originals, result.lines)
+
+  if equals.is_empty() { return Rewrites {} }
+  (gone, come) = (Set.of(equals), Set.of(newcomers))
+  var found = Rewrites {}
+  for place in places {
+    lines = rewritten_in(
+      place.before.filter(line => gone.has(line)),
+      place.after.filter(next => come.has(next)),
+    )
+    found.originals.append(unmatched(lines, place.copies))
+    found.lines.append(lines)
+  }
+
+  found
+}
+
 // Returns the steps to repeats from drafts that have just left. One that became nothing else was
 // overwritten, and one that did become something else was split.
 fn Succession.edits_into(
@@ -259,17 +299,45 @@ fn without_bystanders(links: [Link], missing: [Passage], typed: [Passage]) -> Li
   links.filter(link => not bystanders.has((link.before, link.after)))
 }
 
+// Leaves out the links from equal lines that were `cut`, since a new line that's like one is as
+// like the others. Such a line can still come back whole, joined to another or too long to be
+// retyped.
+fn without_cut_equals(
+  links: [Link],
+  missing: [Passage],
+  cut: Set<Passage>,
+  typed: [Passage],
+) -> List<Link> {
+  claim every link in result { links.has(link) }
+
+  is_cut = missing.map(draft => cut.has(draft))
+  whole = links.filter(link => link.overlap.shared == link.overlap.before)
+  joins = Set.of(whole.filter(link => not is_cut[link.before]).map(link => link.after))
+  links.filter(link => {
+    draft = missing[link.before]
+    not is_cut[link.before]
+      or ((joins.has(link.after) or draft.words >= min_repeated_words)
+        and typed[link.after].text.contains(draft.text))
+  })
+}
+
 // A paragraph that left in this very save was probably edited, but one that was cut earlier is
 // replaced only if it's plainly back.
-fn resemblances(missing: [Passage], left: Set<Passage>, typed: [Passage]) -> List<Step> {
+fn resemblances(
+  missing: [Passage],
+  left: Set<Passage>,
+  cut_equals: Set<Passage>,
+  typed: [Passage],
+) -> List<Step> {
   claim every step in result {
     is_edit(step, missing, left, typed)
       or (is_return(step, missing, typed) and not left.has(missing[step.draft]))
   }
 
   (has_left, heirs) = (missing.map(draft => left.has(draft)), typed.map(next => Heir.of(next)))
+  links = without_cut_equals(likeness.paragraph_links(missing, typed), missing, cut_equals, typed)
   var steps = List<Step>()
-  for link in without_bystanders(likeness.paragraph_links(missing, typed), missing, typed) {
+  for link in without_bystanders(links, missing, typed) {
     invariant every step in steps {
       is_edit(step, missing, left, typed)
         or (is_return(step, missing, typed) and not left.has(missing[step.draft]))
@@ -287,10 +355,11 @@ pub spec fn is_edited_from(wording: Passage, left: Set<Passage>) -> Bool {
   any draft in left { may_become(draft, wording) }
 }
 
-// `known` has all the drafts.
+// `known` has all the drafts, and `cut_equals` those with equals that weren't changed in place.
 pub fn find_succession(
   missing: [Passage],
   left: Set<Passage>,
+  cut_equals: Set<Passage>,
   newcomers: [Passage],
   known: Set<Passage>,
   overwrites: [Overwrite],
@@ -311,13 +380,13 @@ pub fn find_succession(
 
   typed = newcomers.filter(newcomer => not known.has(newcomer))
   repeats = newcomers.filter(newcomer => known.has(newcomer))
-  steps = resemblances(missing, left, typed)
+  steps = resemblances(missing, left, cut_equals, typed)
   var found = Succession { steps }
   has_left = missing.map(draft => left.has(draft))
   edits = steps.filter(step => has_left[step.draft])
   prove every step in edits { is_edit(step, missing, left, typed) }
   found.add_edits(edits)
-  scraps = found.scraps(missing, left, typed)
+  scraps = found.scraps(missing, left.difference(cut_equals), typed)
   found.add_edits(scraps)
   others = found.edits_into(missing, left, repeats, overwrites)
   found.add_edits(others)

@@ -76,6 +76,14 @@ pub fn Track.new(id: Size, spot: Spot, position: Size, save: Size = 0) -> Track 
 
 pub fn Track.is_cut(self) -> Bool { @cut_before is not none }
 
+// Returns the book that these tracks were last in.
+pub fn spots_in_book(tracks: [Track]) -> List<Spot> {
+  tracks
+    .filter(track => not track.is_cut())
+    .sorted_by(track => track.position)
+    .map(track => track.spot)
+}
+
 pub fn Track.is_steady(self) -> Bool { not @is_cut() and not @is_moved }
 
 pub fn Track.moved_words(self) -> Size {
@@ -92,4 +100,12 @@ pub fn Track.continue_at(edit self, spot: Spot, position: Size, is_moved: Bool, 
   }
 
   (@spot, @position, @is_moved, @cut_before) = (spot, position, is_moved, none)
+}
+
+// Takes it that the paragraph was cut when it had this earlier wording, and never had the later
+// ones.
+pub fn Track.rewind(edit self, wording: Passage, cut_before: Size) {
+  at = @history.forms.find(form_of(wording)) else panic("it has had that wording")
+  @history.forms.truncate(if at == 0 { 0 } else { at + 1 })
+  (@spot.paragraph, @cut_before) = (wording, cut_before)
 }

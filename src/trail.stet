@@ -1,7 +1,7 @@
 // Follows each paragraph through the day's saves, to tell which have moved or been changed back.
 import bytes { Bytes }
 import ./order
-import ./pairing { Pairs }
+import ./pairing { Comeback, Pairs }
 import ./prose { Chapter }
 import ./track { Spot, Track }
 
@@ -31,12 +31,7 @@ pub fn Trail.new(spots: [Spot]) -> Trail {
 }
 
 // Returns the book as it stood at the last save.
-pub fn Trail.spots(self) -> List<Spot> {
-  @tracks
-    .filter(track => not track.is_cut())
-    .sorted_by(track => track.position)
-    .map(track => track.spot)
-}
+pub fn Trail.spots(self) -> List<Spot> { track.spots_in_book(@tracks) }
 
 proof fn gives_back_its_spots(trail: Trail, placed: [Track], spots: [Spot]) {
   require is_placed(placed, spots), is_permutation(in_book(trail.tracks), placed)
@@ -338,6 +333,36 @@ fn Trail.with_fewest_moves(self, spots: [Spot], take pairs: Pairs) -> Pairs {
   if @words_that_move(spots, exchanged) < moved { exchanged } else { pairs }
 }
 
+// Gives each track to its earlier wording, as a cut that's restored, and leaves its holder as new.
+fn Trail.give_back(edit self, spots: [Spot], edit pairs: Pairs, comebacks: [Comeback]) {
+  first_new = @tracks.filter(track => track.is_new).map(track => track.id).min() else @next_id
+  for comeback in comebacks {
+    owner = pairs.owners[comeback.holder] else panic("a holder has a track")
+    @tracks[owner].rewind(spots[comeback.spot].paragraph, max(first_new, @tracks[owner].id + 1))
+    pairs.owners.swap(comeback.spot, comeback.holder)
+  }
+}
+
+// A cut paragraph is taken to have become a like one that's typed somewhere else, until its own
+// wording is back. One that the book still has may be half of another move, so that's believed only
+// if less has then moved.
+fn Trail.undo_guesses(edit self, spots: [Spot], edit pairs: Pairs) {
+  if not pairs.owners.has(none) or not @tracks.any(track => track.is_moved) { return }
+  present = Set.of(pairs.owners.filter_map(owner => @tracks[try owner].spot.paragraph))
+  sure = pairs.comebacks(@tracks, spots, (track, spot) => {
+    track.is_moved and not present.has(spot.paragraph)
+  })
+
+  @give_back(spots, edit pairs, sure)
+  likely = pairs.comebacks(@tracks, spots, (track, spot) => track.home == spot.chapter)
+  if likely.is_empty() { return }
+  var trial = copy self, trial_pairs = copy pairs
+  trial.give_back(spots, edit trial_pairs, likely)
+  if trial.words_that_move(spots, trial_pairs) < @words_that_move(spots, pairs) {
+    @give_back(spots, edit pairs, likely)
+  }
+}
+
 // Takes in the book as it stands after a save. `spots` are the paragraphs of `chapters`.
 pub fn Trail.follow(edit self, chapters: [Chapter], spots: [Spot]) {
   claim @spots() == spots
@@ -345,7 +370,8 @@ pub fn Trail.follow(edit self, chapters: [Chapter], spots: [Spot]) {
 
   if spots == @spots() { return }
   @saves += 1
-  pairs = pairing.pair_up(@tracks, spots)
+  var pairs = pairing.pair_up(@tracks, spots)
   @follow_renames(chapters, spots, pairs.owners)
+  @undo_guesses(spots, edit pairs)
   @rearrange(spots, @with_fewest_moves(spots, pairs))
 }

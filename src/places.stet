@@ -1,0 +1,70 @@
+// Finds where in the book a save's changes were, which is all that tells equal lines apart.
+import diff
+import ./bags { unmatched }
+import ./prose { Passage }
+import ./track { Spot, Track }
+
+// A run of changes in one chapter: the paragraphs that it had, and those that it has now. `copies`
+// are those of `before` that were only copies of a paragraph somewhere else.
+pub data Place { before: List<Passage> = [], after: List<Passage> = [], copies: List<Passage> = [] }
+
+// Returns the positions of the `copies` in the book. Among equal lines, they're the latest to have
+// arrived. One that stands beside an original can't be told from it, and is left out.
+fn positions_of(copies: [Passage], tracks: [Track], book: [Spot]) -> Set<Size> {
+  var wanted = Map<Passage, Int>(), positions = Set<Size>()
+  for paragraph in copies { wanted.increment(paragraph) }
+  equals = tracks.filter(track => not track.is_cut() and wanted.has(track.spot.paragraph))
+  for track in reverse equals.sorted_by(track => (track.is_new, track.touched_in, track.id)) {
+    edit count = wanted[track.spot.paragraph]
+    if count > 0 { positions.add(track.position) }
+    count -= 1
+  }
+
+  Set.of(positions.keys().filter(at => {
+    [at - 1, at + 1].all(next => book.get(next) != book[at] or positions.has(next))
+  }))
+}
+
+// Returns the places in which `spots` differ from the book that the tracks were last in.
+pub fn changed_places(tracks: [Track], spots: [Spot], copies: [Passage] = []) -> List<Place> {
+  before = track.spots_in_book(tracks)
+  left = Set.of(unmatched(before.map(spot => spot.paragraph), spots.map(spot => spot.paragraph)))
+  copy_positions = positions_of(copies, tracks, before)
+
+  // A line whose equal has left can't end a run, since the diff may have matched the wrong one.
+  var runs = Map<(Size, Text), Place>(), run = 0
+  for change in diff.items(before, spots) {
+    match change {
+      :removed(at) => {
+        edit place = runs.get_or_insert((run, before[at].chapter), Place {})
+        place.before.push(before[at].paragraph)
+        if copy_positions.has(at) { place.copies.push(before[at].paragraph) }
+      }
+      :added(at) => {
+        runs.get_or_insert((run, spots[at].chapter), Place {}).after.push(spots[at].paragraph)
+      }
+      :same(at, _) => if not left.has(before[at].paragraph) { run += 1 }
+    }
+  }
+
+  with_moves_as_one(runs.values())
+}
+
+// A line may have been edited and carried off with its neighbors, as when its file is renamed. So
+// all the places that paragraphs moved from or to count as one.
+fn with_moves_as_one(take places: List<Place>) -> List<Place> {
+  removed = Set.of(places.flat_map(place => copy place.before))
+  moved = Set.of(places.flat_map(place => place.after.filter(next => removed.has(next))))
+  var still = List<Place>(), moving = Place {}
+  for place in take places {
+    if place.before.any(line => moved.has(line)) or place.after.any(line => moved.has(line)) {
+      moving.before.extend(place.before)
+      moving.after.extend(place.after)
+      moving.copies.extend(place.copies)
+    } else {
+      still.push(place)
+    }
+  }
+
+  still + [moving]
+}
