@@ -1,5 +1,7 @@
 import ./bags
-import ./samples { boat, book, day_after, gulls, lamp, not_back, out_late, rain, slate }
+import ./samples {
+  apron, boat, book, day_after, gulls, lamp, not_back, out_late, rain, shawl, slate,
+}
 
 test "the day turns at 4 in the morning, local time" {
   tokyo = zone.parse_posix("JST-9") else panic("that's a valid rule")
@@ -254,6 +256,13 @@ test "a paragraph that was reworked halfway through a move, and then cut, can be
   expect bars(saves) == (Tally { reworked_in: 1, reworked_out: 1 }, 10)
   expect bars(saves + ["1:{lamp}/2:{boat}", start]) == (Tally {}, 0)
   expect bars(saves + [start]) == (Tally {}, 0)
+}
+
+test "deleting today's paragraph finishes the move of its reworked copy" {
+  (written, moved) = ("1:{boat}|{apron}/2:{gulls}", "2:{gulls}|{shawl}")
+  pasted = each("{written}|{apron}", written)
+  saves: [Str] = ["1:{boat}/2:{gulls}", written, pasted, "1:{boat}|{apron}/{moved}"]
+  expect bars(saves + ["1:{boat}/{moved}"]) == (Tally { fresh: 22 }, 22)
 }
 
 type Revision =

@@ -26,6 +26,12 @@ pub const out_late = "Her father's boat was still out beyond the reef. He had le
 pub const not_back = "Her father's boat had not come back from the reef. He had gone out before "
   + "dawn with the Keane boy, and nobody had seen a sail since."
 
+// A paragraph of 22 words, and a light reworking of it.
+pub const apron = "Mara carried the knocker home in her apron and hid it under the stairs. "
+  + "Years later she could not have said why."
+
+pub const shawl = apron.replace("apron", "shawl")
+
 // A paragraph of 27 words, which has a short sentence and the word "no" in it.
 pub const sleepless = "Nobody in the village slept that night, and no lamp was put out. "
   + "She waited. The slates went one after another, and the dogs howled until dawn."
