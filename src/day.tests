@@ -265,6 +265,50 @@ test "deleting today's paragraph finishes the move of its reworked copy" {
   expect bars(saves + ["1:{boat}/{moved}"]) == (Tally { fresh: 22 }, 22)
 }
 
+type Origin = morning | today | reworked_today
+type Touch = reword(at: u8) | reword_and_move(at: u8, is_paste_saved: Bool) | add_sentence
+
+test "a paragraph counts the same if it's reworked in place, or in a copy that replaces it" (
+  origin: Origin,
+  touches: List<Touch>,
+) {
+  var text = apron, chapter = 0
+  first = match origin {
+    :morning => apron
+    :today => ""
+    :reworked_today => shawl
+  }
+
+  var still = day_after(["1:{boat}|{first}/2:{gulls}", "1:{boat}|{text}/2:{gulls}"])
+  var moving = copy still, places: List<Text> = [text, ""]
+  for step, touch in touches.first_items(4) {
+    var words: List<Text> = text.words().map(word => copy word)
+    match touch {
+      :reword(at) | :reword_and_move(at, _) => words[1 + at % 12] = "word{step}"
+      :add_sentence => words.push("Then{step} came{step} many{step} more{step} words{step} too.")
+    }
+
+    var saves = List<List<Text>>()
+    next = words.join(" ")
+    if touch is :reword_and_move(_, is_paste_saved) {
+      if is_paste_saved { saves.push([text, text]) }
+      chapter = 1 - chapter
+      places[chapter] = next
+      saves.push(places)
+      places[1 - chapter] = ""
+    }
+
+    (text, places[chapter]) = (next, next)
+    for save in saves + [places] {
+      moving.record(book("1:{boat}|{save[0]}/2:{gulls}|{save[1]}"))
+    }
+
+    still.record(book("1:{boat}|{text}/2:{gulls}"))
+    expect moving.figures().tally == still.figures().tally
+    expect moving.figures().moved == chapter * text.words().count()
+  }
+}
+
 type Revision =
   | reword(at: u8)
   | add_sentence
