@@ -24,19 +24,18 @@ fn Ledger.twins_among(self, arrivals: [Passage], left: [Passage]) -> List<Passag
   claim every twin in result {
     on_list = @times_cut(twin)
     arrivals.count_of(twin) > on_list
-      and @morning.count_of(twin) > @book.count_of(twin) + on_list
+      and @times_had(twin) > @book.count_of(twin) + on_list
       and not (left.is_empty() and @memory.last_removed.has(form_of(twin)))
   }
 
   known = Set.of(@drafts)
   if not arrivals.any(arrival => known.has(arrival)) { return [] }
   cut = @cut_paragraphs()
-  (lacking, extra) = (unmatched(@morning, @book + cut), unmatched(arrivals, cut))
+  had = either(distinct(@writing.borrowed), @morning)
+  (lacking, extra) = (unmatched(had, @book + cut), unmatched(arrivals, cut))
   changed = Set.of(lacking)
   prove every twin in changed { lacking.count_of(twin) > 0 }
-  prove every twin in changed {
-    @morning.count_of(twin) > @book.count_of(twin) + cut.count_of(twin)
-  }
+  prove every twin in changed { @times_had(twin) > @book.count_of(twin) + cut.count_of(twin) }
 
   prove every twin in extra {
     extra.count_of(twin) > 0 and arrivals.count_of(twin) > cut.count_of(twin)
@@ -288,6 +287,38 @@ fn Ledger.words_lost(self, count: Count, change: Change) -> Size {
   word_count(still_cut) + count.writing.trimmed + count.writing.reworked_out
 }
 
+// Once its original is deleted, a reworked copy has moved, however much more it's changed. Returns
+// a step from each such original to what its copy has just become.
+fn Ledger.finished_moves(
+  self,
+  missing: [Passage],
+  steps: [Step],
+  known: Set<Passage>,
+) -> List<Step> {
+  claim every step in result {
+    step.draft < missing.size
+      and comes_back_as(missing[step.draft], step.wording())
+      and not known.has(step.wording())
+      and any other in steps { other.heir == step.heir }
+  }
+
+  originals = in_both(missing, @writing.borrowed)
+  if originals.is_empty() { return [] }
+  by_draft = steps.group_by(step => step.draft)
+  (edited, positions) =
+    (by_draft.keys(), Map.of_pairs(List.filled_by(missing.size, at => (missing[at], at))))
+  var finished = List<Step>()
+  for link in likeness.links(originals, edited.map(at => copy missing[at])) {
+    draft = positions[originals[link.before]]
+    if not link.overlap.is_near_copy() or by_draft.has(draft) { continue }
+    heir = by_draft[edited[link.after]].max_by(step => step.wording().words)?.heir else continue
+    is_back = likeness.overlap(missing[draft], heir.wording.value).is_return()
+    if is_back and not known.has(heir.wording.value) { finished.push(Step { draft, heir }) }
+  }
+
+  finished
+}
+
 // Returns which of the missing drafts became which of these newcomers.
 fn Ledger.search(self, change: Change, newcomers: [Passage], known: Set<Passage>) -> Succession {
   proved require @is_change(change), every draft: Passage { known.has(draft) == @drafts.has(draft) }
@@ -299,7 +330,10 @@ fn Ledger.search(self, change: Change, newcomers: [Passage], known: Set<Passage>
   }
 
   (left, equals) = (Set.of(change.left), @equal_lines())
+
+  // Something like these is in the book already: an equal, or the copy that one was moved by.
   cut = equals.difference(Set.of(change.rewritten))
+    .union(Set.of(@writing.borrowed).difference(left))
   var found = find_succession(change.missing, left, cut, newcomers, known, change.overwrites)
 
   // An earlier wording that's put back isn't the return of some other paragraph that was cut.
@@ -308,6 +342,7 @@ fn Ledger.search(self, change: Change, newcomers: [Passage], known: Set<Passage>
   found.steps.retain(step => has_left[step.draft] or not replaced.has(step.heir.form))
   changed = change.left.filter(line => not equals.has(line)) + change.rewritten
   found.spare_cut_equals(change.missing, changed, newcomers)
+  found.steps.append(@finished_moves(change.missing, found.steps, known))
   found
 }
 

@@ -1,6 +1,6 @@
 import ./bags
 import ./samples {
-  apron, boat, book, day_after, gulls, lamp, not_back, out_late, rain, shawl, slate,
+  apron, boat, book, day_after, gulls, lamp, not_back, out_late, rain, shawl, slate, sleepless,
 }
 
 test "the day turns at 4 in the morning, local time" {
@@ -263,6 +263,22 @@ test "deleting today's paragraph finishes the move of its reworked copy" {
   pasted = each("{written}|{apron}", written)
   saves: [Str] = ["1:{boat}/2:{gulls}", written, pasted, "1:{boat}|{apron}/{moved}"]
   expect bars(saves + ["1:{boat}/{moved}"]) == (Tally { fresh: 22 }, 22)
+}
+
+test "a reworked copy of today's paragraph is a copy until one of them is deleted" {
+  start = "1:{boat}|{apron}/2:{gulls}"
+  saves: [Str] = ["1:{boat}/2:{gulls}", start, "{start}|{shawl}"]
+  expect bars(saves) == (Tally { fresh: 22, copied: 22 }, 0)
+  expect bars(saves + [start]) == (Tally { fresh: 22, cut: 22, copied: 22 }, 0)
+  moved = "1:{boat}/2:{gulls}|{shawl}"
+  expect bars(saves + [moved, each(moved, saves[0]), start]) == (Tally { fresh: 22 }, 0)
+}
+
+test "a paragraph that was moved by a reworked copy can grow to any length" {
+  (start, moved) = ("1:{boat}|{apron}/2:{gulls}", "1:{boat}/2:{gulls}|{shawl}")
+  saves: [Str] = ["1:{boat}/2:{gulls}", start, "{start}|{shawl}", moved, "{moved} {sleepless}"]
+  expect bars(saves) == (Tally { fresh: 49 }, 49)
+  expect bars(saves[1..]) == (Tally { fresh: 27, reworked_in: 1, reworked_out: 1 }, 49)
 }
 
 type Origin = morning | today | reworked_today

@@ -143,12 +143,17 @@ pub spec fn only_pastes(ledger: Ledger, book: [Passage]) -> Bool {
   }
 }
 
+// How often the morning had a paragraph. The original of a reworked copy counts as one of those.
+pub spec fn Ledger.times_had(self, paragraph: Passage) -> Int {
+  max(@morning.count_of(paragraph), min(@writing.borrowed.count_of(paragraph), 1))
+}
+
 // Says that `book` has a paragraph more often than the ledger's book and cuts do, as the morning's
 // did, and doesn't just finish the move of a copy. So it may be the morning's wording of a twin
 // that was changed, put back.
 pub spec fn puts_back(ledger: Ledger, book: [Passage], paragraph: Passage) -> Bool {
   ledger.book.count_of(paragraph) + ledger.times_cut(paragraph)
-      < min(book.count_of(paragraph), ledger.morning.count_of(paragraph))
+      < min(book.count_of(paragraph), ledger.times_had(paragraph))
     and not (is_part_of(ledger.book, book) and ledger.memory.last_removed.has(form_of(paragraph)))
 }
 

@@ -56,6 +56,12 @@ pub spec fn overlap_of(before: Passage, after: Passage) -> Overlap {
   Overlap.of(features_of(before), features_of(after))
 }
 
+pub fn overlap(before: Passage, after: Passage) -> Overlap {
+  claim result == overlap_of(before, after)
+
+  Overlap.of(features_of(before), features_of(after))
+}
+
 // Returns the features of a passage that its source doesn't account for.
 pub fn features_beyond(passage: Passage, source: Passage) -> List<u64> {
   known = features_of(source)
@@ -166,6 +172,36 @@ pub fn links(before: [Passage], after: [Passage]) -> List<Link> {
       .map(from => Link { before: from, after: to, overlap: Overlap.of(earlier[from], features) })
       .filter(link => link.overlap.is_similar() or link.overlap.covers(max(link.overlap.after, 3)))
     if best(options) is some(link) { found.push(link) }
+  }
+
+  found
+}
+
+// Links each passage from the position `first` on to the closest earlier one that it's nearly a
+// copy of, but doesn't equal. None is the original of two, and the latest wins a tie.
+pub fn near_copies(passages: [Passage], first: Size) -> List<Link> {
+  claim every link in result {
+    is_link(link, passages, passages)
+      and link.overlap.is_near_copy()
+      and passages[link.before] != passages[link.after]
+  }
+
+  if first >= passages.size { return [] }
+  features = passages.map(passage => features_of(passage))
+  index = Index.of(features)
+  var found = List<Link>(), taken = Set<Size>()
+  for to in first..passages.size {
+    options = index.candidates(features[to], to)
+      .filter(from => from < to and not taken.has(from) and passages[from] != passages[to])
+      .map(from => Link {
+        before: from,
+        after: to,
+        overlap: Overlap.of(features[from], features[to]),
+      })
+      .filter(link => link.overlap.is_near_copy() and link.overlap.is_resemblance())
+    link = options.max_by(option => (option.overlap.likeness(), option.before)) else continue
+    taken.add(link.before)
+    found.push(link)
   }
 
   found

@@ -2,8 +2,8 @@
 // reworking and trimming. It looks at no wording in between, so it doesn't matter how often the
 // writer saved, and undoing a change undoes its count.
 import diff
-import ./bags { is_part_of, remainder, unmatched, words_in }
-import ./likeness { Family }
+import ./bags { in_both, is_part_of, remainder, unmatched, words_in }
+import ./likeness { Family, Link, is_link }
 import ./lineage { Lineage }
 import ./lookalikes { min_repeated_words, split_off_lookalikes }
 import ./prose { Passage, sentences_of, word_count }
@@ -16,7 +16,7 @@ pub data Writing {
   reworked_in: Size = 0,   // the words that were put into sentences that were already there
   reworked_out: Size = 0,  // and those that were taken out of them
 
-  // The morning's paragraphs that were copied, and then reworked in their new place.
+  // The paragraphs that were copied, and then reworked in their new place.
   borrowed: List<Passage> = [],
 }
 
@@ -96,18 +96,72 @@ fn Kinship.strangers(self, came: [Passage]) -> List<Passage> {
   unmatched(came, kin)
 }
 
-// Returns the morning's paragraphs that these are nearly copies of.
-fn originals_of_copies(morning: [Passage], strangers: [Passage]) -> List<Passage> {
-  claim every original in result { has_near_copy(original, strangers) }
-
-  var originals = Map<Size, Passage>()
-  for link in likeness.links(morning, strangers) {
-    invariant every _, original in originals { has_near_copy(original, strangers) }
-
-    if link.overlap.is_near_copy() { originals[link.after] = morning[link.before] }
+// Links some of the strangers, by their positions, to the morning's paragraphs that they're nearly
+// copies of.
+fn links_to_originals(morning: [Passage], strangers: [Passage]) -> List<Link> {
+  claim every link in result {
+    is_link(link, morning, strangers) and link.overlap.is_near_copy()
   }
 
-  originals.values()
+  var found = Map<Size, Link>()
+  for link in likeness.links(morning, strangers) {
+    invariant every _, kept in found {
+      is_link(kept, morning, strangers) and kept.overlap.is_near_copy()
+    }
+
+    if link.overlap.is_near_copy() { found[link.after] = link }
+  }
+
+  found.values()
+}
+
+// Returns those of today's wordings that a later stranger is nearly a copy of. Only that copy is
+// then counted as writing. One that's closer to a paragraph of the `morning` was made from that.
+fn todays_originals(came: [Passage], strangers: [Passage], morning: [Link]) -> List<Passage> {
+  proved require is_part_of(strangers, came)
+  claim is_part_of(result, came)
+  claim every original in result { has_near_copy(original, came) }
+
+  wordings = unmatched(came, strangers) + strangers
+  first = wordings.size - strangers.size
+  rivals = Map.of(morning, link => (first + link.after, link.overlap.likeness()))
+  originals = likeness.near_copies(wordings, first)
+    .filter(link => not (rivals.get(link.after) is some(rival) and rival > link.overlap.likeness()))
+    .map(link => copy wordings[link.before])
+  in_both(originals, came)
+}
+
+// The originals of the reworked copies, and the paragraphs' families once those are allowed for.
+data Borrowing { mornings: List<Passage>, todays: List<Passage>, kinship: Kinship }
+
+fn Borrowing.of(
+  morning: [Passage],
+  gone: [Passage],
+  came: [Passage],
+  lineage: Lineage,
+) -> Borrowing {
+  claim is_part_of(result.todays, came)
+  claim every original in result.mornings + result.todays { has_near_copy(original, came) }
+
+  var heirs = lineage.heirs_of(gone)
+  var kinship = Kinship.of(gone, came, heirs)
+  var strangers = kinship.strangers(came)
+  var links = links_to_originals(morning, strangers)
+  todays = todays_originals(came, strangers, links)
+  latest = unmatched(came, todays)
+
+  // Each copy takes its original's place, which may be that of an heir or of another copy.
+  if not todays.is_empty() {
+    forms = Set.of(todays.map(original => form_of(original)))
+    heirs.retain((_, found) => not found.has_any(forms))
+    kinship = Kinship.of(gone, latest, heirs)
+    strangers = kinship.strangers(latest)
+    links = links_to_originals(morning, strangers)
+  }
+
+  mornings = links.map(link => copy morning[link.before])
+  if not mornings.is_empty() { kinship = Kinship.of(gone + mornings, latest, heirs) }
+  Borrowing { mornings, todays, kinship }
 }
 
 // Removes each sentence that `partners` has a partner for, and uses that partner up.
@@ -213,14 +267,20 @@ pub fn compare(morning: [Passage], drafts: [Passage], lineage: Lineage) -> Writi
   }
 
   if gone.is_empty() and came.is_empty() { return Writing {} }
-  heirs = lineage.heirs_of(gone)
-  var kinship = Kinship.of(gone, came, heirs)
-  borrowed = originals_of_copies(morning, kinship.strangers(came))
-  if not borrowed.is_empty() { kinship = Kinship.of(gone + borrowed, came, heirs) }
-  Sorting { new_sentences, repeated, trimmed, kept } = take sort_sentences(morning, came, kinship)
+  Borrowing { mornings, todays, kinship } = take Borrowing.of(morning, gone, came, lineage)
+  latest = unmatched(came, todays)
+  proof bags.remainders_balance(todays, came, [], latest)
+  Sorting { new_sentences, repeated, trimmed, kept } = take sort_sentences(morning, latest, kinship)
 
   // A word that was neither kept, nor added or removed with its whole sentence, was reworked.
-  reworked_in = word_count(came) - kept - word_count(new_sentences) - repeated
-  reworked_out = word_count(gone) + word_count(borrowed) - kept - trimmed
-  Writing { new_sentences, repeated, trimmed, reworked_in, reworked_out, borrowed }
+  reworked_in = word_count(latest) - kept - word_count(new_sentences) - repeated
+  reworked_out = word_count(gone) + word_count(mornings) - kept - trimmed
+  Writing {
+    new_sentences,
+    repeated,
+    trimmed,
+    reworked_in,
+    reworked_out,
+    borrowed: mornings + todays,
+  }
 }
