@@ -1,7 +1,7 @@
 // These tests run the real main on a simulated machine, where waiting takes no time.
 import extra/tui
 import server/scenarios { HostProcess, becomes_true, run_command, start_command, write_file }
-import ./samples { boat, gulls, lamp, not_back, out_late, rain, slate }
+import ./samples { apron, boat, gulls, lamp, not_back, out_late, rain, slate }
 
 // Runs a story on a machine that has a manuscript of 22 words in the folder "book".
 fn with_book(story: fn()) {
@@ -230,6 +230,34 @@ test "a new day starts from the book as it was left" with scenarios {
 
     scenarios.move_clock(24h)
     expect shows(open_book(), "16 → 16 words")
+  })
+}
+
+test "yesterday's cut is a copy when it's pasted, however the day turned" with scenarios {
+  with_book(() => {
+    save("1.md", [boat, apron])
+    save("2.md", [gulls])
+    var app = open_book()
+    save("1.md", [boat])
+    expect shows(app, "Cuts −22")
+
+    way = each("open", "closed", "reopened")
+    if way == "closed" { quit(app) }
+    scenarios.move_clock(24h)
+    if way == "closed" { app = open_book() }
+    expect shows(app, "10 → 10 words")
+    if way == "reopened" {
+      quit(app)
+      app = open_book()
+    }
+
+    save("2.md", [gulls, apron])
+    expect shows(app, "Copies +22") and shows(app, "Fresh writing 0")
+    expect shows(app, "22 gained − 0 lost = +22 10 → 32 words")
+    quit(app)
+    if way == "open" {
+      expect app.terminal_output().contains("0 gained − 22 lost = −22")
+    }
   })
 }
 
