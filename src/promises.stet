@@ -102,6 +102,23 @@ pub fn cut_and_paste(take day: Ledger, shorter: Save, moved: Save) -> ProofOnly<
   proof_only(has_same_writing(between, before) and after == before)
 }
 
+// Any of the paragraphs that were still cut when a day ended are pasted anywhere on the next.
+pub fn cut_and_paste_next_day(
+  yesterday: Day,
+  date: time.Date,
+  pasted: [Passage],
+  save: Save,
+) -> ProofOnly<Bool> {
+  proved require is_part_of(pasted, yesterday.ledger.cut_paragraphs())
+  proved require is_permutation(save.book, yesterday.ledger.book + pasted)
+  claim result
+
+  var today = copy yesterday.next(date).ledger
+  today.record(save.book, save.places)
+  tally = today.tally()
+  proof_only(tally == Tally { copied: tally.copied } and tally.copied == words_in(pasted))
+}
+
 // Says that `longer` is the day's book with second copies of some of its paragraphs.
 spec fn is_paste(day: Ledger, longer: [Passage]) -> Bool {
   is_part_of(day.book, longer) and every paragraph: Passage {
