@@ -16,7 +16,7 @@ pub spec fn Ledger.is_change(self, change: Change) -> Bool {
   is_part_of(change.missing, @drafts)
     and (every draft in change.missing { change.newcomers.count_of(draft) == 0 })
     and are_overwrites(change.overwrites, change.left, change.newcomers)
-    and every overwrite in change.overwrites { @drafts.has(overwrite.wording) }
+    and every overwrite in change.overwrites { @knows(overwrite.wording) }
 }
 
 // An arrival that equals a draft is ordinarily a copy or a move.
@@ -28,7 +28,7 @@ fn Ledger.twins_among(self, arrivals: [Passage], left: [Passage]) -> List<Passag
       and not (left.is_empty() and @memory.last_removed.has(form_of(twin)))
   }
 
-  known = Set.of(@drafts)
+  known = @known()
   if not arrivals.any(arrival => known.has(arrival)) { return [] }
   cut = @cut_paragraphs()
   had = either(distinct(@writing.borrowed), @morning)
@@ -47,15 +47,15 @@ fn Ledger.twins_among(self, arrivals: [Passage], left: [Passage]) -> List<Passag
   })
 }
 
-// Says that several paragraphs have this wording, or had it this morning.
+// Says that several paragraphs have this wording or had it this morning, counting the old cuts.
 pub spec fn Ledger.has_equal(self, line: Passage) -> Bool {
-  @drafts.count_of(line) > 1 or @morning.count_of(line) > 1
+  @drafts.count_of(line) + @memory.old_cuts.count_of(line) > 1 or @morning.count_of(line) > 1
 }
 
 fn Ledger.equal_lines(self) -> Set<Passage> {
   claim every line in result { @has_equal(line) }
 
-  Set.of(extras(@drafts) + extras(@morning))
+  Set.of(extras(@drafts + @memory.old_cuts) + extras(@morning))
 }
 
 pub fn Ledger.change_to(self, book: [Passage], places: [Place]) -> Change {
@@ -71,12 +71,13 @@ pub fn Ledger.change_to(self, book: [Passage], places: [Place]) -> Change {
   (left, arrivals) = (unmatched(@book, book), unmatched(book, @book))
   prove if left.size > 0 { left.count_of(left[0]) > 0 and not is_part_of(@book, book) }
   newcomers = unmatched(arrivals, unmatched(@drafts, @book))
-  known = Set.of(@drafts)
+  known = @known()
   equals = @equal_lines()
   rewrites = find_rewrites(places, left.filter(line => equals.has(line)), newcomers)
 
   // A copy doesn't stand in for a line that was changed, so long as it has another original.
-  displaced = in_both(in_both(rewrites.originals, left), extras(@drafts))
+  spare = in_both(@drafts, extras(@drafts + @memory.old_cuts))
+  displaced = in_both(in_both(rewrites.originals, left), spare)
   Change {
     left,
     missing: either(displaced, unmatched(@drafts, book)),
@@ -109,18 +110,18 @@ pub data Count { drafts: List<Passage>, writing: Writing, lineage: Lineage }
 // Says that only missing drafts are dropped, that only newcomers are added, and that each one that
 // was typed is.
 pub spec fn Ledger.is_count_of(self, count: Count, change: Change) -> Bool {
-  count.writing == writing.compare(@morning, count.drafts, count.lineage)
+  count.writing == writing.compare(@morning, count.drafts, count.lineage, @memory.old_cuts)
     and growth(count.writing) == words_in(count.drafts) - words_in(@morning)
     and every draft: Passage {
       (had, has) = (@drafts.count_of(draft), count.drafts.count_of(draft))
       had - change.missing.count_of(draft) <= has <= had + change.newcomers.count_of(draft)
-        and (had > 0 or has > 0 or change.newcomers.count_of(draft) == 0)
+        and (@knows(draft) or has > 0 or change.newcomers.count_of(draft) == 0)
     }
 }
 
 // Says that `wording` arrives in a change, and could be taken for a new form of `draft`.
 pub spec fn Ledger.may_succeed(self, change: Change, draft: Passage, wording: Passage) -> Bool {
-  is_typed = change.newcomers.has(wording) and @drafts.count_of(wording) == 0
+  is_typed = change.newcomers.has(wording) and not @knows(wording)
   (change.newcomers.has(wording) and change.left.has(draft) and may_become(draft, wording))
     or (is_typed and comes_back_as(draft, wording))
     or ((is_typed or change.twins.has(wording)) and descends(self, wording, draft))
@@ -170,7 +171,7 @@ pub spec fn Ledger.is_remembered_in(self, count: Count, change: Change) -> Bool 
 pub spec fn Ledger.is_restored_in(self, count: Count, change: Change) -> Bool {
   every earlier in change.newcomers {
     every draft in change.missing {
-      if @drafts.count_of(earlier) == 0
+      if not @knows(earlier)
           and @memory.lineage.last_led_to(earlier, draft)
           and has_own_form(change.missing, draft) {
         count.drafts.count_of(draft) < @drafts.count_of(draft)
@@ -184,7 +185,7 @@ fn Ledger.recount(self, change: Change, take found: Succession, restored: [Passa
   proved require @is_change(change), @are_plausible(found.steps, change)
   proved require @are_copies(found.copies, change)
   proved require every wording: Passage {
-    is_typed = change.newcomers.has(wording) and @drafts.count_of(wording) == 0
+    is_typed = change.newcomers.has(wording) and not @knows(wording)
     if restored.has(wording) { is_typed or change.twins.has(wording) } else { not is_typed }
   }
 
@@ -197,7 +198,7 @@ fn Ledger.recount(self, change: Change, take found: Succession, restored: [Passa
   }
 
   claim every draft: Passage {
-    if result.drafts.count_of(draft) > @drafts.count_of(draft) > 0 {
+    if result.drafts.count_of(draft) > @drafts.count_of(draft) and @knows(draft) {
       (old found.edited).has(draft) or restored.has(draft)
     }
   }
@@ -211,7 +212,7 @@ fn Ledger.recount(self, change: Change, take found: Succession, restored: [Passa
   found.steps.extend(undone)
   prove @are_plausible(found.steps, change)
   found.edited.extend(restored)
-  drafts = redraft(@drafts, missing, without_last(change.newcomers, found.copies), found)
+  drafts = redraft(@drafts, @known(), missing, without_last(change.newcomers, found.copies), found)
   prove every draft in missing {
     if has_step_from(reverted, missing, form_of(draft)) and has_own_form(missing, draft) {
       replaces(found.steps, missing, draft) and drafts.count_of(draft) < @drafts.count_of(draft)
@@ -219,7 +220,12 @@ fn Ledger.recount(self, change: Change, take found: Succession, restored: [Passa
   }
 
   lineage.follow(missing, found.steps, @morning, drafts)
-  count = Count { drafts, writing: writing.compare(@morning, drafts, lineage), lineage }
+  count = Count {
+    drafts,
+    writing: writing.compare(@morning, drafts, lineage, @memory.old_cuts),
+    lineage,
+  }
+
   prove every draft: Passage {
     every later: Passage {
       if @is_reworded(count, change, draft, later) {
@@ -243,13 +249,13 @@ spec fn Ledger.are_plausible(self, steps: [Step], change: Change) -> Bool {
 
 // Says that a change has a new wording, or a repeat in the place of a paragraph that's like it.
 pub spec fn Ledger.is_edited_by(self, change: Change) -> Bool {
-  change.overwrites.size > 0 or any newcomer in change.newcomers { @drafts.count_of(newcomer) == 0 }
+  change.overwrites.size > 0 or any newcomer in change.newcomers { not @knows(newcomer) }
 }
 
 // Says that the first of each new wording isn't among these.
 spec fn Ledger.are_copies(self, copies: [Passage], change: Change) -> Bool {
   every wording: Passage {
-    if @drafts.count_of(wording) == 0 and copies.count_of(wording) > 0 {
+    if not @knows(wording) and copies.count_of(wording) > 0 {
       copies.count_of(wording) < change.newcomers.count_of(wording)
     }
   }
@@ -321,7 +327,7 @@ fn Ledger.finished_moves(
 
 // Returns which of the missing drafts became which of these newcomers.
 fn Ledger.search(self, change: Change, newcomers: [Passage], known: Set<Passage>) -> Succession {
-  proved require @is_change(change), every draft: Passage { known.has(draft) == @drafts.has(draft) }
+  proved require @is_change(change), every draft: Passage { known.has(draft) == @knows(draft) }
   proved require every wording in newcomers { change.newcomers.has(wording) }
   proved require every overwrite in change.overwrites { newcomers.has(overwrite.wording) }
   claim @are_plausible(result.steps, change) and result.copies.size == 0
@@ -349,9 +355,9 @@ fn Ledger.search(self, change: Change, newcomers: [Passage], known: Set<Passage>
 // A newcomer that equals another paragraph is a copy, which may be half of a move, unless it
 // carries on some words that would otherwise be lost.
 fn Ledger.succession_in(self, change: Change, known: Set<Passage>, typed: [Passage]) -> Succession {
-  proved require @is_change(change), every draft: Passage { known.has(draft) == @drafts.has(draft) }
+  proved require @is_change(change), every draft: Passage { known.has(draft) == @knows(draft) }
   proved require every wording: Passage {
-    typed.has(wording) == (change.newcomers.has(wording) and @drafts.count_of(wording) == 0)
+    typed.has(wording) == (change.newcomers.has(wording) and not @knows(wording))
   }
 
   claim @are_plausible(result.steps, change) and @are_copies(result.copies, change)
@@ -390,7 +396,7 @@ pub fn Ledger.count_after(self, change: Change) -> Count {
   }
 
   claim every draft: Passage {
-    if result.drafts.count_of(draft) > @drafts.count_of(draft) > 0 {
+    if result.drafts.count_of(draft) > @drafts.count_of(draft) and @knows(draft) {
       change.twins.has(draft) or any other in change.left { may_become(other, draft) }
     }
   }
@@ -403,7 +409,7 @@ pub fn Ledger.count_after(self, change: Change) -> Count {
     result == Count { drafts: @drafts, writing: @writing, lineage: @memory.lineage }
   }
 
-  known = Set.of(@drafts)
+  known = @known()
   typed = change.newcomers.filter(newcomer => not known.has(newcomer))
   is_edit = not typed.is_empty() or not change.overwrites.is_empty()
 

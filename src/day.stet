@@ -1,12 +1,13 @@
 // One day's work on a manuscript.
 import time
 import zone { Zone }
-import ./bags { unmatched, words_in }
+import ./bags { in_both, is_part_of, unmatched, words_in }
 import ./ledger { Ledger, Memory, Tally }
 import ./places { Place, changed_places }
 import ./prose { Chapter, Passage, have_words, word_count }
 import ./track { Spot, spots_of, words_of_book }
 import ./trail { Trail, moved_in }
+import ./writing
 
 // A day lasts until 4 in the morning, so that midnight doesn't divide a late sitting.
 pub fn writing_date(now: Moment, local: Zone) -> time.Date {
@@ -26,27 +27,56 @@ pub spec fn Day.begins_with(self, spots: [Spot]) -> Bool {
   @trail.spots() == spots
     and @ledger.morning == @ledger.book
     and @ledger.drafts == @ledger.book
+    and @ledger.writing == writing.Writing {}
     and moved_in(@trail.tracks) == 0
 }
 
-fn begin(date: time.Date, spots: [Spot]) -> Day {
-  claim result.begins_with(spots)
+fn begin(date: time.Date, spots: [Spot], old_cuts: [Passage]) -> Day {
+  claim result.begins_with(spots) and result.ledger.memory.old_cuts == old_cuts
 
-  Day { date, ledger: Ledger.new(spots.map(spot => spot.paragraph)), trail: Trail.new(spots) }
+  Day {
+    date,
+    ledger: Ledger.new(spots.map(spot => spot.paragraph), old_cuts),
+    trail: Trail.new(spots),
+  }
 }
 
 pub fn Day.new(date: time.Date, chapters: [Chapter]) -> Day {
   claim have_words(result.ledger.morning, words_of_book(chapters))
   claim result.begins_with(spots_of(chapters))
 
-  begin(date, spots_of(chapters))
+  begin(date, spots_of(chapters), [])
+}
+
+// Returns the cuts that the next day has to know. Older ones are forgotten after a day's work,
+// unless it pasted them and cut them again.
+fn Day.cuts_to_keep(self) -> List<Passage> {
+  claim is_part_of(@ledger.cut_paragraphs(), result)
+
+  is_idle = @trail.tracks.all(track => track.touched_in == 0)
+  removed = @trail.tracks.filter(track => track.is_cut()).map(track => track.spot.paragraph)
+  old_cuts = @ledger.memory.old_cuts
+  @ledger.cut_paragraphs() + if is_idle { old_cuts } else { in_both(old_cuts, removed) }
 }
 
 // Returns a day that begins with the book as this one left it.
 pub fn Day.next(self, date: time.Date) -> Day {
   claim result.begins_with(@trail.spots()) and result.ledger.morning == @ledger.book
+  claim is_part_of(@ledger.cut_paragraphs(), result.ledger.memory.old_cuts)
 
-  begin(date, @trail.spots())
+  begin(date, @trail.spots(), @cuts_to_keep())
+}
+
+// Like `next`, when the screen was closed in between. The day begins with the book as it now is,
+// and whatever was cut meanwhile is an old cut too.
+pub fn Day.next_after_break(self, date: time.Date, chapters: [Chapter]) -> Day {
+  claim have_words(result.ledger.morning, words_of_book(chapters))
+  claim result.begins_with(spots_of(chapters))
+  claim is_part_of(@ledger.cut_paragraphs(), result.ledger.memory.old_cuts)
+
+  var unseen = @next(date)
+  unseen.record(chapters)
+  begin(date, spots_of(chapters), unseen.ledger.memory.old_cuts + unseen.ledger.cut_paragraphs())
 }
 
 // Puts a saved day together again, or returns none if its parts don't agree.
@@ -76,6 +106,7 @@ fn Day.places_in(self, spots: [Spot]) -> List<Place> {
 // Takes in the whole manuscript as it stands after a save.
 pub fn Day.record(edit self, chapters: [Chapter]) {
   claim have_words(@ledger.book, words_of_book(chapters))
+  claim @ledger.memory.old_cuts == old @ledger.memory.old_cuts
   claim @ledger.morning == old @ledger.morning and @trail.spots() == spots_of(chapters)
 
   // The rules on moving and restoring are proved of ledgers, and this makes them the day's.
@@ -83,7 +114,7 @@ pub fn Day.record(edit self, chapters: [Chapter]) {
 
   spots = spots_of(chapters)
   @ledger.record(spots.map(spot => spot.paragraph), @places_in(spots))
-  @trail.follow(chapters, spots)
+  @trail.follow(chapters, spots, @ledger.memory.old_cuts)
 }
 
 // The numbers that the screen and the summary show.

@@ -1,6 +1,7 @@
 import ./bags
 import ./samples {
-  apron, boat, book, day_after, gulls, lamp, not_back, out_late, rain, shawl, slate, sleepless,
+  apron, boat, book, day_after, gulls, he_left, lamp, no, not_back, out_late, rain, shawl, slate,
+  sleepless, yes,
 }
 
 test "the day turns at 4 in the morning, local time" {
@@ -279,6 +280,64 @@ test "a paragraph that was moved by a reworked copy can grow to any length" {
   saves: [Str] = ["1:{boat}/2:{gulls}", start, "{start}|{shawl}", moved, "{moved} {sleepless}"]
   expect bars(saves) == (Tally { fresh: 49 }, 49)
   expect bars(saves[1..]) == (Tally { fresh: 27, reworked_in: 1, reworked_out: 1 }, 49)
+}
+
+// Returns the next day's bars after its saves, when the first day had `yesterday`.
+fn bars_next_day(yesterday: [Str], saves: [Str]) -> (Tally, Size) {
+  first = day_after(yesterday)
+  var today = first.next(first.date)
+  for save in saves { today.record(book(save)) }
+  (today.figures().tally, today.figures().moved)
+}
+
+test "yesterday's cut is a copy like any other, once it's pasted" {
+  (cut, pasted) = ("1:{boat}/2:{gulls}", "1:{boat}/2:{gulls}|{apron}")
+  yesterday: [Str] = ["1:{boat}|{each(apron, "")}/2:{gulls}", "1:{boat}|{apron}/2:{gulls}", cut]
+  expect bars_next_day(yesterday, ["{cut} {apron}", pasted]) == (Tally { copied: 22 }, 0)
+  expect bars_next_day(yesterday, [pasted, cut]) == (Tally {}, 0)
+  expect bars_next_day(yesterday, [pasted, "{cut}|{shawl}"])
+    == (Tally { reworked_in: 1, reworked_out: 1, copied: 22 }, 0)
+}
+
+test "yesterday's short line isn't an edit of one that's cut today, unless it takes its place" {
+  yesterday: [Str] = ["1:{no}|{boat}|{yes}/2:{gulls}", "1:{boat}|{yes}/2:{gulls}"]
+  expect bars_next_day(yesterday, [
+    each(yesterday[1], "1:{boat}/2:{gulls}"),
+    "1:{boat}/2:{gulls}|{no}",
+  ]) == (Tally { cut: 3, copied: 3 }, 0)
+  expect bars_next_day(yesterday, ["1:{boat}|{no}/2:{gulls}"])
+    == (Tally { reworked_in: 1, reworked_out: 1 }, 0)
+}
+
+test "yesterday's cut is a copy, whatever is done to its twin" {
+  yesterday: [Str] = ["1:{no}|{boat}|{no}/2:{gulls}", "1:{boat}|{no}/2:{gulls}"]
+  halfway = each("{yesterday[1]}|{no}", "1:{boat}|{he_left}/2:{gulls}")
+  expect bars_next_day(yesterday, [halfway, "1:{boat}|{he_left}/2:{gulls}|{no}"])
+    == (Tally { fresh: 2, copied: 3 }, 0)
+}
+
+test "an old cut is kept through an idle day, or one that cuts it again, and else forgotten" {
+  (cut, pasted) = ("1:{boat}/2:{gulls}", "1:{boat}/2:{gulls}|{apron}")
+  (saves, expected): ([Str], Tally) = each(
+    ([cut, cut], Tally { copied: 22 }),
+    ([pasted, cut], Tally { copied: 22 }),
+    (["{cut}|{lamp}", cut], Tally { fresh: 22 }),
+  )
+
+  first = day_after([pasted, cut])
+  var today = first.next(first.date)
+  for save in saves { today.record(book(save)) }
+  today = today.next(first.date)
+  today.record(book(pasted))
+  expect today.figures().tally == expected
+}
+
+test "a paragraph that's cut while the screen is closed overnight is an old cut too" {
+  first = day_after(["1:{boat}|{apron}/2:{gulls}"])
+  var today = first.next_after_break(first.date, book("1:{boat}/2:{gulls}"))
+  today.record(book("1:{boat}/2:{gulls}|{apron}"))
+  expect today.figures()
+    == Figures { tally: Tally { copied: 22 }, moved: 0, morning_length: 10, length: 32 }
 }
 
 type Origin = morning | today | reworked_today

@@ -50,10 +50,9 @@ pub fn Desk.open(manuscript: Path, local: Zone) -> Desk {
   :saved(chapters) = watch.settle() else panic("a new watch has read nothing yet")
   was_damaged = found is :damaged
   date = writing_date(Clock.now(), local)
-  var today = if found is :day(saved) and saved.date == date {
-    saved
-  } else {
-    Day.new(date, chapters)
+  var today = match take found {
+    :day(saved) => if saved.date == date { saved } else { saved.next_after_break(date, chapters) }
+    :nothing | :damaged => Day.new(date, chapters)
   }
 
   today.record(chapters)
@@ -105,8 +104,8 @@ fn Desk.turn_the_day(edit self) {
   date = writing_date(Clock.now(), @local)
   if date == @day.date { return }
   if not @report.map.visits.is_empty() { @earlier_summaries.push(summary.text_of(@report.summary)) }
-  @day = @day.next(date)
-  (@report, @is_saved, @was_damaged) = (Report.of(@day), false, false)
+  today = @day.next(date)
+  (@report, @day, @is_saved, @was_damaged) = (Report.of(today), today, false, false)
 }
 
 // Call this every `folder.poll_interval`.

@@ -38,8 +38,9 @@ pub spec fn Tally.net(self) -> Int { @fresh + @reworked_in + @copied - @cut - @r
 
 // What tells an earlier wording that's put back from a new paragraph or a moved one. `last_removed`
 // has the forms of the copies among the paragraphs that left the book most recently, since deleting
-// a copy doesn't put it on the list of cuts.
-pub data Memory { lineage: Lineage, last_removed: Set<u64> = Set() }
+// a copy doesn't put it on the list of cuts. `old_cuts` were still cut when the day began. They
+// have no drafts, so one that's pasted is a copy.
+pub data Memory { lineage: Lineage, last_removed: Set<u64> = Set(), old_cuts: List<Passage> = [] }
 
 pub type Ledger {
   pub readonly morning: List<Passage>,
@@ -49,33 +50,50 @@ pub type Ledger {
   pub readonly memory: Memory,
 }
   // The count of writing is never stale.
-  claim @writing == writing.compare(@morning, @drafts, @memory.lineage)
+  claim @writing == writing.compare(@morning, @drafts, @memory.lineage, @memory.old_cuts)
   claim growth(@writing) == words_in(@drafts) - words_in(@morning)
   claim every paragraph: Passage {
-    if @book.count_of(paragraph) > 0 { @drafts.count_of(paragraph) > 0 }
+    if @book.count_of(paragraph) > 0 {
+      @drafts.count_of(paragraph) > 0 or @memory.old_cuts.has(paragraph)
+    }
   }
 
-pub fn Ledger.new(morning: [Passage]) -> Ledger {
-  claim result.morning == morning and result.drafts == morning and result.book == morning
+// Says that a paragraph with this wording would be a repeat, and not new writing.
+pub spec fn Ledger.knows(self, wording: Passage) -> Bool {
+  @drafts.count_of(wording) > 0 or @memory.old_cuts.has(wording)
+}
 
-  memory = Memory { lineage: Lineage.new() }
+fn Ledger.known(self) -> Set<Passage> {
+  claim every wording: Passage { result.has(wording) == @knows(wording) }
+
+  Set.of(@drafts).union(Set.of(@memory.old_cuts))
+}
+
+pub fn Ledger.new(morning: [Passage], old_cuts: [Passage] = []) -> Ledger {
+  claim result.morning == morning and result.drafts == morning and result.book == morning
+  claim result.writing == Writing {} and result.memory.old_cuts == old_cuts
+
+  memory = Memory { lineage: Lineage.new(), old_cuts }
   Ledger {
     morning,
     drafts: morning,
     book: morning,
-    writing: writing.compare(morning, morning, memory.lineage),
+    writing: writing.compare(morning, morning, memory.lineage, old_cuts),
     memory,
   }
 }
 
-// Returns none unless each paragraph of the book is among the drafts, as it is in any ledger.
+// Returns none unless each paragraph of the book is a draft or an old cut, as in any ledger.
 pub fn Ledger.resume(
   morning: [Passage],
   drafts: [Passage],
   book: [Passage],
   take memory: Memory,
 ) -> Ledger? {
-  claim (result is not none) == every paragraph in book { drafts.has(paragraph) }
+  claim (result is not none) == every paragraph in book {
+    drafts.has(paragraph) or (old memory.old_cuts).has(paragraph)
+  }
+
   claim if result is some(found) {
     found.morning == morning
       and found.drafts == drafts
@@ -83,13 +101,13 @@ pub fn Ledger.resume(
       and found.memory == old memory
   }
 
-  known = Set.of(drafts)
+  known = Set.of(drafts).union(Set.of(memory.old_cuts))
   if not book.all(paragraph => known.has(paragraph)) { return none }
   Ledger {
     morning,
     drafts,
     book,
-    writing: writing.compare(morning, drafts, memory.lineage),
+    writing: writing.compare(morning, drafts, memory.lineage, memory.old_cuts),
     memory,
   }
 }
@@ -139,7 +157,7 @@ pub spec fn only_shuffles(ledger: Ledger, book: [Passage]) -> Bool {
 // Says that a save takes nothing out, and adds only paragraphs that the day has already seen.
 pub spec fn only_pastes(ledger: Ledger, book: [Passage]) -> Bool {
   is_part_of(ledger.book, book) and every paragraph: Passage {
-    if book.count_of(paragraph) > 0 { ledger.drafts.count_of(paragraph) > 0 }
+    if book.count_of(paragraph) > 0 { ledger.knows(paragraph) }
   }
 }
 
@@ -169,7 +187,7 @@ pub spec fn descends(ledger: Ledger, earlier: Passage, draft: Passage) -> Bool {
 pub spec fn may_replace(ledger: Ledger, book: [Passage], draft: Passage) -> Bool {
   has_left = book.count_of(draft) < ledger.book.count_of(draft)
   any wording: Passage {
-    is_typed = ledger.drafts.count_of(wording) == 0
+    is_typed = not ledger.knows(wording)
     book.count_of(wording) > ledger.book.count_of(wording)
       and ((has_left and is_newcomer(ledger, book, wording) and may_become(draft, wording))
         or (is_typed and comes_back_as(draft, wording))
@@ -201,7 +219,7 @@ fn forms_in_both(these: [Passage], those: [Passage]) -> Set<u64> {
 
 // Takes in the book as it stands after a save, which changed it in these places.
 pub fn Ledger.record(edit self, book: [Passage], places: [Place]) {
-  claim @book == book and @morning == old @morning
+  claim @book == book and @morning == old @morning and @memory.old_cuts == old @memory.old_cuts
   claim Count { drafts: @drafts, writing: @writing, lineage: @memory.lineage }
     == (old self).count_after((old self).change_to(book, places))
 
@@ -219,7 +237,8 @@ pub fn Ledger.record(edit self, book: [Passage], places: [Place]) {
   }
 
   claim every paragraph: Passage {
-    if @drafts.count_of(paragraph) > (old @drafts).count_of(paragraph) > 0 {
+    if @drafts.count_of(paragraph) > (old @drafts).count_of(paragraph)
+        and (old self).knows(paragraph) {
       is_newcomer(old self, book, paragraph) and may_repeat(old self, book, paragraph)
     }
   }

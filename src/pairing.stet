@@ -155,10 +155,10 @@ fn without_strays(links: [likeness.Link], tracks: [Track], spots: [Spot]) -> Lis
   })
 }
 
-// A repeat of a paragraph that's still there may be half of a move, so it's an edit only of the one
-// whose place it has.
-fn Pairing.pair_similar(edit self, tracks: [Track], spots: [Spot]) {
-  known = Set.of(@owners.filter_map(owner => tracks[try owner].spot.paragraph))
+// A repeat of an old cut, or of a paragraph that's still there, may be half of a move, so it's an
+// edit only of the one whose place it has.
+fn Pairing.pair_similar(edit self, tracks: [Track], spots: [Spot], old_cuts: [Passage]) {
+  known = Set.of(@owners.filter_map(owner => tracks[try owner].spot.paragraph) + old_cuts)
   (is_repeat, places) = (spots.map(spot => known.has(spot.paragraph)), @old_places(tracks, spots))
   wordings = Set.of(tracks.flat_map(track => copy track.history.forms))
   is_put_back = List.filled_by(spots.size, at => {
@@ -212,7 +212,7 @@ fn Pairing.take_over_copies(edit self, tracks: [Track], spots: [Spot]) -> Set<Si
 // turned out to be copies of others, and are no longer needed.
 pub data Pairs { owners: List<Size?>, merged: Set<Size> }
 
-pub fn pair_up(tracks: [Track], spots: [Spot]) -> Pairs {
+pub fn pair_up(tracks: [Track], spots: [Spot], old_cuts: [Passage] = []) -> Pairs {
   var pairing = Pairing {
     owners: List.filled(spots.size, none),
     is_paired: List.filled(tracks.size, false),
@@ -222,7 +222,7 @@ pub fn pair_up(tracks: [Track], spots: [Spot]) -> Pairs {
   pairing.pair_equal(tracks, spots, spot => "{spot.chapter}\n{spot.paragraph.text}")
   pairing.pair_equal(tracks, spots, spot => spot.paragraph.text)
   pairing.pair_earlier_forms(tracks, spots)
-  pairing.pair_similar(tracks, spots)
+  pairing.pair_similar(tracks, spots, old_cuts)
   pairing.untangle_neighbors(tracks)
   merged = pairing.take_over_copies(tracks, spots)
   Pairs { owners: pairing.owners, merged }

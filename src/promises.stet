@@ -233,7 +233,7 @@ spec fn is_arrival(day: Ledger, book: [Passage], paragraph: Passage) -> Bool {
 // whether that's an edit, or a paste and a cut.
 spec fn may_overwrite(day: Ledger, book: [Passage]) -> Bool {
   any repeat: Passage {
-    day.drafts.count_of(repeat) > 0 and is_newcomer(day, book, repeat) and any other: Passage {
+    day.knows(repeat) and is_newcomer(day, book, repeat) and any other: Passage {
       book.count_of(other) < day.book.count_of(other) and may_become(other, repeat)
     }
   }
@@ -250,7 +250,7 @@ proof fn needs_an_overwrite(day: Ledger, typed: [Passage], book: [Passage], chan
 
   if change.overwrites.first() is some(first) {
     prove change.left.count_of(first.draft) > 0 and change.newcomers.count_of(first.wording) > 0
-    prove day.drafts.count_of(first.wording) > 0 and is_newcomer(day, typed, first.wording)
+    prove day.knows(first.wording) and is_newcomer(day, typed, first.wording)
   }
 }
 

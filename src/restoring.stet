@@ -48,7 +48,8 @@ pub fn cut_and_restore(
 
   cut = day.cut_paragraphs()
   spec is_copied = has_near_copy(paragraph, remainder(day.drafts, day.morning))
-  originals = writing.compare(day.morning, day.drafts, day.memory.lineage).borrowed
+  originals =
+    writing.compare(day.morning, day.drafts, day.memory.lineage, day.memory.old_cuts).borrowed
   prove originals == day.writing.borrowed and (is_copied or originals.count_of(paragraph) == 0)
   prove is_in_doubt or is_copied or cut.count_of(paragraph) > 0
   if not cut.has(paragraph) { return proof_only(is_in_doubt or is_copied) }
@@ -115,7 +116,7 @@ pub fn change_and_restore(
 
   // Neither wording is shared with another paragraph.
   change = day.change_to(book, places)
-  spec is_alone = day.drafts.count_of(original) == 0
+  spec is_alone = not day.knows(original)
     and day.drafts.count_of(latest) == 1
     and book.count_of(latest) == 0
     and has_own_form(change.missing, latest)
@@ -140,7 +141,7 @@ pub fn back_to_morning(day: Ledger) -> ProofOnly<Bool> {
   proved require is_permutation(day.drafts, day.morning), is_permutation(day.book, day.morning)
   claim result
 
-  counted = writing.compare(day.morning, day.drafts, day.memory.lineage)
+  counted = writing.compare(day.morning, day.drafts, day.memory.lineage, day.memory.old_cuts)
   prove counted == day.writing
   (cut, copies) = (day.cut_paragraphs(), day.copies())
   proof bags.part_has_fewer_words(cut, [])

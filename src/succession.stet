@@ -355,7 +355,8 @@ pub spec fn is_edited_from(wording: Passage, left: Set<Passage>) -> Bool {
   any draft in left { may_become(draft, wording) }
 }
 
-// `known` has all the drafts, and `cut_equals` those with equals that weren't changed in place.
+// `known` has the drafts and the old cuts. `cut_equals` are the drafts that have an equal or a
+// reworked copy, and weren't changed in place.
 pub fn find_succession(
   missing: [Passage],
   left: Set<Passage>,
@@ -528,6 +529,7 @@ fn replaced_by(steps: [Step], missing: [Passage]) -> List<Passage> {
 // drafts keep their order, since the pieces of a split sentence are compared in that order.
 pub fn redraft(
   drafts: [Passage],
+  known: Set<Passage>,
   missing: [Passage],
   newcomers: [Passage],
   succession: Succession,
@@ -535,7 +537,7 @@ pub fn redraft(
   proved require is_part_of(missing, drafts)
   claim every paragraph: Passage {
     had = drafts.count_of(paragraph)
-    is_wording = had == 0 or succession.edited.has(paragraph)
+    is_wording = not known.has(paragraph) or succession.edited.has(paragraph)
     dropped = had
       + (if is_wording { newcomers.count_of(paragraph) } else { 0 })
       - result.count_of(paragraph)
@@ -543,7 +545,6 @@ pub fn redraft(
       and (dropped > 0) == replaces(succession.steps, missing, paragraph)
   }
 
-  known = Set.of(drafts)
   wordings =
     newcomers.filter(newcomer => not known.has(newcomer) or succession.edited.has(newcomer))
   unmatched(drafts, replaced_by(succession.steps, missing)) + wordings

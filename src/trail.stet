@@ -2,7 +2,7 @@
 import bytes { Bytes }
 import ./order
 import ./pairing { Comeback, Pairs }
-import ./prose { Chapter }
+import ./prose { Chapter, Passage }
 import ./track { Spot, Track }
 
 // The tracks are in the order that the book would have if nothing had been moved or cut. So a
@@ -364,13 +364,13 @@ fn Trail.undo_guesses(edit self, spots: [Spot], edit pairs: Pairs) {
 }
 
 // Takes in the book as it stands after a save. `spots` are the paragraphs of `chapters`.
-pub fn Trail.follow(edit self, chapters: [Chapter], spots: [Spot]) {
+pub fn Trail.follow(edit self, chapters: [Chapter], spots: [Spot], old_cuts: [Passage] = []) {
   claim @spots() == spots
   claim if spots == (old self).spots() { self == old self }
 
   if spots == @spots() { return }
   @saves += 1
-  var pairs = pairing.pair_up(@tracks, spots)
+  var pairs = pairing.pair_up(@tracks, spots, old_cuts)
   @follow_renames(chapters, spots, pairs.owners)
   @undo_guesses(spots, edit pairs)
   @rearrange(spots, @with_fewest_moves(spots, pairs))

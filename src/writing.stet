@@ -245,7 +245,13 @@ fn sort_sentences(morning: [Passage], came: [Passage], kinship: Kinship) -> Sort
   sorting
 }
 
-pub fn compare(morning: [Passage], drafts: [Passage], lineage: Lineage) -> Writing {
+// Text that repeats the morning's, or that of the `old_cuts`, isn't new.
+pub fn compare(
+  morning: [Passage],
+  drafts: [Passage],
+  lineage: Lineage,
+  old_cuts: [Passage],
+) -> Writing {
   claim growth(result) == words_in(drafts) - words_in(morning)
 
   // Nothing is counted for a draft that the morning had, wherever it is now.
@@ -267,10 +273,11 @@ pub fn compare(morning: [Passage], drafts: [Passage], lineage: Lineage) -> Writi
   }
 
   if gone.is_empty() and came.is_empty() { return Writing {} }
-  Borrowing { mornings, todays, kinship } = take Borrowing.of(morning, gone, came, lineage)
+  earlier = morning + old_cuts
+  Borrowing { mornings, todays, kinship } = take Borrowing.of(earlier, gone, came, lineage)
   latest = unmatched(came, todays)
   proof bags.remainders_balance(todays, came, [], latest)
-  Sorting { new_sentences, repeated, trimmed, kept } = take sort_sentences(morning, latest, kinship)
+  Sorting { new_sentences, repeated, trimmed, kept } = take sort_sentences(earlier, latest, kinship)
 
   // A word that was neither kept, nor added or removed with its whole sentence, was reworked.
   reworked_in = word_count(latest) - kept - word_count(new_sentences) - repeated

@@ -8,6 +8,7 @@ fn counts(morning: Str, drafts: Str) -> Counts {
     prose.paragraphs_of(morning.replace("|", "\n\n")),
     prose.paragraphs_of(drafts.replace("|", "\n\n")),
     Lineage.new(),
+    [],
   )
 
   Counts {
