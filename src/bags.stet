@@ -112,6 +112,8 @@ pub fn either(these: [Passage], those: [Passage]) -> List<Passage> {
     result.count_of(passage) == max(these.count_of(passage), those.count_of(passage))
   }
 
+  claim if these.size == 0 { result == those }
+
   unmatched(these, those) + those
 }
 
@@ -120,6 +122,9 @@ pub fn in_both(these: [Passage], those: [Passage]) -> List<Passage> {
   claim every passage: Passage {
     result.count_of(passage) == min(these.count_of(passage), those.count_of(passage))
   }
+
+  claim every passage in result { these.has(passage) and those.has(passage) }
+  claim result.size <= these.size
 
   unmatched(these, unmatched(these, those))
 }

@@ -60,7 +60,14 @@ fn Ledger.equal_lines(self) -> Set<Passage> {
 
 pub fn Ledger.change_to(self, book: [Passage], places: [Place]) -> Change {
   claim @is_change(result)
-  claim is_remainder(result.left, @book, book) and is_remainder(result.missing, @drafts, book)
+  claim is_remainder(result.left, @book, book)
+  claim every draft: Passage {
+    (had, missing) = (@drafts.count_of(draft), result.missing.count_of(draft))
+    had - book.count_of(draft) <= missing <= had - fewest_kept(self, book, draft)
+  }
+
+  claim every line in result.rewritten { may_rewrite(self, book, line) }
+  claim if result.rewritten.size == 0 { result.missing == remainder(@drafts, book) }
   claim every paragraph: Passage {
     had = max(@drafts.count_of(paragraph), @book.count_of(paragraph))
     result.newcomers.count_of(paragraph) == max(book.count_of(paragraph) - had, 0)
@@ -74,14 +81,24 @@ pub fn Ledger.change_to(self, book: [Passage], places: [Place]) -> Change {
   known = @known()
   equals = @equal_lines()
   rewrites = find_rewrites(places, left.filter(line => equals.has(line)), newcomers)
+  prove every next in newcomers {
+    newcomers.count_of(next) > 0 and is_newcomer(self, book, next)
+  }
+
+  prove every line in left {
+    left.count_of(line) > 0 and book.count_of(line) < @book.count_of(line)
+  }
+
+  prove every line in rewrites.lines { may_rewrite(self, book, line) }
 
   // A copy doesn't stand in for a line that was changed, so long as it has another original.
   spare = in_both(@drafts, extras(@drafts + @memory.old_cuts))
-  displaced = in_both(in_both(rewrites.originals, left), spare)
+  rewritten = in_both(rewrites.lines, left)
+  displaced = in_both(in_both(rewritten, rewrites.originals), spare)
   Change {
     left,
     missing: either(displaced, unmatched(@drafts, book)),
-    rewritten: in_both(rewrites.lines, left),
+    rewritten,
     newcomers,
     twins: @twins_among(arrivals, left),
     overwrites: find_overwrites(@book, book, left, newcomers.filter(next => known.has(next))),
@@ -315,6 +332,13 @@ fn Ledger.finished_moves(
     (by_draft.keys(), Map.of_pairs(List.filled_by(missing.size, at => (missing[at], at))))
   var finished = List<Step>()
   for link in likeness.links(originals, edited.map(at => copy missing[at])) {
+    invariant every step in finished {
+      step.draft < missing.size
+        and comes_back_as(missing[step.draft], step.wording())
+        and not known.has(step.wording())
+        and any other in steps { other.heir == step.heir }
+    }
+
     draft = positions[originals[link.before]]
     if not link.overlap.is_near_copy() or by_draft.has(draft) { continue }
     heir = by_draft[edited[link.after]].max_by(step => step.wording().words)?.heir else continue

@@ -146,6 +146,24 @@ pub spec fn is_newcomer(ledger: Ledger, book: [Passage], paragraph: Passage) -> 
   book.count_of(paragraph) > max(ledger.drafts.count_of(paragraph), ledger.book.count_of(paragraph))
 }
 
+// How many of a paragraph's drafts a save can't replace. Each one that's in the book keeps its own,
+// but a copy doesn't stand in for one of several originals.
+pub spec fn fewest_kept(ledger: Ledger, book: [Passage], paragraph: Passage) -> Int {
+  (had, now) = (ledger.drafts.count_of(paragraph), book.count_of(paragraph))
+  departed = max(ledger.book.count_of(paragraph) - now, 0)
+  min(min(had, now), max(had - departed, if ledger.memory.old_cuts.has(paragraph) { 0 } else { 1 }))
+}
+
+// Says that a save takes out one of several equal lines, and brings something like it. Only their
+// places can tell whether that's an edit.
+pub spec fn may_rewrite(ledger: Ledger, book: [Passage], line: Passage) -> Bool {
+  ledger.has_equal(line)
+    and book.count_of(line) < ledger.book.count_of(line)
+    and any wording: Passage {
+      is_newcomer(ledger, book, wording) and may_become(line, wording)
+    }
+}
+
 // Says that a save only cuts, restores and rearranges paragraphs.
 pub spec fn only_shuffles(ledger: Ledger, book: [Passage]) -> Bool {
   every paragraph: Passage {
@@ -227,7 +245,8 @@ pub fn Ledger.record(edit self, book: [Passage], places: [Place]) {
   // something may have replaced it. It gets another only if it's typed, or may have been.
   claim every paragraph: Passage {
     (had, has) = ((old @drafts).count_of(paragraph), @drafts.count_of(paragraph))
-    min(max(had, 1), book.count_of(paragraph)) <= has <= max(had, book.count_of(paragraph))
+    fewest_kept(old self, book, paragraph) <= has <= max(had, book.count_of(paragraph))
+      and (has > 0 or book.count_of(paragraph) == 0 or (old self).memory.old_cuts.has(paragraph))
   }
 
   claim every paragraph: Passage {

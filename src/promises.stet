@@ -3,7 +3,10 @@
 import time
 import ./bags { is_part_of, remainder, words_in }
 import ./day { Day }
-import ./ledger { Change, Ledger, Tally, descends, is_newcomer, may_repeat, may_replace, puts_back }
+import ./ledger {
+  Change, Ledger, Tally, descends, fewest_kept, is_newcomer, may_repeat, may_replace, may_rewrite,
+  puts_back,
+}
 import ./lineage { has_own_form, is_worth_remembering }
 import ./places { Place }
 import ./prose { Chapter, Passage, have_words }
@@ -114,7 +117,20 @@ pub fn cut_and_paste_next_day(
   claim result
 
   var today = copy yesterday.next(date).ledger
+  start = copy today
+  prove every paragraph: Passage { not puts_back(start, save.book, paragraph) }
+  prove every paragraph: Passage {
+    if pasted.count_of(paragraph) > 0 {
+      start.memory.old_cuts.count_of(paragraph) > 0 and start.knows(paragraph)
+    }
+  }
+
   today.record(save.book, save.places)
+  prove today.drafts == start.book and today.writing == start.writing
+  (cut, copies) = (today.cut_paragraphs(), today.copies())
+  proof bags.part_has_fewer_words(cut, [])
+  prove is_permutation(copies, pasted)
+  proof permutation_sum(copies, pasted, passage => passage.words)
   tally = today.tally()
   proof_only(tally == Tally { copied: tally.copied } and tally.copied == words_in(pasted))
 }
@@ -258,6 +274,7 @@ proof fn needs_an_overwrite(day: Ledger, typed: [Passage], book: [Passage], chan
 // They're counted alike.
 pub fn move_and_type(day: Ledger, typed: Save, moved: Save) -> ProofOnly<Bool> {
   proved require is_permutation(moved.book, typed.book), not may_overwrite(day, typed.book)
+  proved require every line: Passage { not may_rewrite(day, typed.book, line) }
   proved require moved.book.filter(paragraph => is_arrival(day, typed.book, paragraph))
     == typed.book.filter(paragraph => is_arrival(day, typed.book, paragraph))
   claim result
@@ -278,6 +295,8 @@ pub fn move_and_type(day: Ledger, typed: Save, moved: Save) -> ProofOnly<Bool> {
     (day.change_to(typed.book, typed.places), day.change_to(moved.book, moved.places))
   proof needs_an_overwrite(day, typed.book, typed.book, typing)
   proof needs_an_overwrite(day, typed.book, moved.book, both)
+  prove every line: Passage { not may_rewrite(day, moved.book, line) }
+  prove typing.rewritten.size == 0 and both.rewritten.size == 0
   prove both == typing
 
   var still = copy day, moving = copy day
@@ -302,7 +321,7 @@ pub fn move_amid_typing(take day: Ledger, paragraph: Passage, saves: [Save]) -> 
 
     book = save.book
     spec is_in_doubt = is_in_doubt
-      or (book.count_of(paragraph) < had and may_replace(day, book, paragraph))
+      or (fewest_kept(day, book, paragraph) < had and may_replace(day, book, paragraph))
       or (is_newcomer(day, book, paragraph) and may_repeat(day, book, paragraph))
     day.record(save.book, save.places)
   }
@@ -317,12 +336,12 @@ pub fn cut_first_amid_typing(
   paragraph: Passage,
   saves: [Save],
 ) -> ProofOnly<Bool> {
-  proved require day.drafts.count_of(paragraph) == 1
+  proved require day.drafts.count_of(paragraph) == 1, not day.memory.old_cuts.has(paragraph)
   proved require every save in saves { save.book.count_of(paragraph) <= 1 }
   claim result
 
   for save in saves {
-    invariant day.drafts.count_of(paragraph) <= 1
+    invariant day.drafts.count_of(paragraph) <= 1 and not day.memory.old_cuts.has(paragraph)
 
     day.record(save.book, save.places)
   }

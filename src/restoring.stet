@@ -42,7 +42,7 @@ pub fn cut_and_restore(
 
     book = save.book
     spec is_in_doubt =
-      is_in_doubt or (book.count_of(paragraph) < had and may_replace(day, book, paragraph))
+      is_in_doubt or (fewest_kept(day, book, paragraph) < had and may_replace(day, book, paragraph))
     day.record(book, save.places)
   }
 
@@ -71,7 +71,7 @@ fn Stage.play(self, edit day: Ledger, original: Passage, latest: Passage) -> Pro
   day.record(@book, @places)
   prove day.drafts == count.drafts and day.memory.lineage == count.lineage
   spec is_plain = if @wording == latest {
-    @book.count_of(latest) > 0 or not may_replace(start, @book, latest)
+    fewest_kept(start, @book, latest) > 0 or not may_replace(start, @book, latest)
   } else {
     start.is_reworded(count, change, latest, @wording)
   }
@@ -101,7 +101,7 @@ pub fn change_and_restore(
   book: [Passage],
   places: [Place],
 ) -> ProofOnly<Bool> {
-  proved require day.book.count_of(original) > 0, book.count_of(original) == 1
+  proved require day.drafts.count_of(original) > 0, book.count_of(original) == 1
   claim result
 
   var latest = original

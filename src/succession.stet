@@ -69,6 +69,8 @@ fn distinct_by(steps: [Step], key: fn(Step) -> (Size, u64)) -> List<Step> {
 }
 
 fn distinct_steps(steps: [Step]) -> List<Step> {
+  claim every step in result { steps.has(step) }
+
   distinct_by(steps, step => (step.draft, step.heir.form))
 }
 
@@ -202,8 +204,6 @@ pub fn find_rewrites(places: [Place], equals: [Passage], newcomers: [Passage]) -
   claim every line in result.lines {
     equals.has(line) and any wording in newcomers { may_become(line, wording) }
   }
-
-  claim is_part_of(result.originals, result.lines)
 
   if equals.is_empty() { return Rewrites {} }
   (gone, come) = (Set.of(equals), Set.of(newcomers))
@@ -443,7 +443,7 @@ pub fn Succession.spare_cut_equals(
   claim identical(@edited, old @edited) and @copies == old @copies
   claim every step in @steps {
     any was in old @steps {
-      was.wording() == step.wording() and missing.get(was.draft) == missing.get(step.draft)
+      was.heir == step.heir and missing.get(was.draft) == missing.get(step.draft)
     }
   }
 
@@ -451,6 +451,11 @@ pub fn Succession.spare_cut_equals(
   var replaced = Map<Size, Set<Size>>(), latest = Map<Size, Size>(), steps = List<Step>()
   for step in @steps {
     invariant every first, at in latest { missing.get(at) == missing.get(first) }
+    invariant every done in steps {
+      any was in @steps {
+        was.heir == done.heir and missing.get(was.draft) == missing.get(done.draft)
+      }
+    }
 
     first = firsts[step.draft]
     edit positions = replaced.get_or_insert(first, Set())

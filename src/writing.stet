@@ -125,9 +125,13 @@ fn todays_originals(came: [Passage], strangers: [Passage], morning: [Link]) -> L
   wordings = unmatched(came, strangers) + strangers
   first = wordings.size - strangers.size
   rivals = Map.of(morning, link => (first + link.after, link.overlap.likeness()))
-  originals = likeness.near_copies(wordings, first)
+  links = likeness.near_copies(wordings, first)
+  prove every wording in wordings { wordings.count_of(wording) > 0 and came.has(wording) }
+  prove every link in links { has_near_copy(wordings[link.before], came) }
+  originals = links
     .filter(link => not (rivals.get(link.after) is some(rival) and rival > link.overlap.likeness()))
     .map(link => copy wordings[link.before])
+  prove every original in originals { has_near_copy(original, came) }
   in_both(originals, came)
 }
 
