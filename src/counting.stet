@@ -58,6 +58,25 @@ fn Ledger.equal_lines(self) -> Set<Passage> {
   Set.of(extras(@drafts + @memory.old_cuts) + extras(@morning))
 }
 
+// Returns the newcomers in a save that equal a draft or an old cut.
+fn Ledger.repeats_in(self, book: [Passage]) -> List<Passage> {
+  claim every repeat in result { @knows(repeat) and is_newcomer(self, book, repeat) }
+
+  known = @known()
+  unmatched(unmatched(book, @book), unmatched(@drafts, @book)).filter(next => known.has(next))
+}
+
+// Says that a save brings a repeat of a paragraph in the very place of a like one that it takes
+// out.
+pub spec fn Ledger.is_overwritten(self, book: [Passage], draft: Passage, repeat: Passage) -> Bool {
+  stretches = changed_stretches(@book, book, unmatched(@book, book), @repeats_in(book))
+  @knows(repeat)
+    and is_newcomer(self, book, repeat)
+    and book.count_of(draft) < @book.count_of(draft)
+    and may_become(draft, repeat)
+    and share_a_stretch(stretches, draft, repeat)
+}
+
 pub fn Ledger.change_to(self, book: [Passage], places: [Place]) -> Change {
   claim @is_change(result)
   claim is_remainder(result.left, @book, book)
@@ -74,11 +93,11 @@ pub fn Ledger.change_to(self, book: [Passage], places: [Place]) -> Change {
   }
 
   claim every twin in result.twins { puts_back(self, book, twin) }
+  claim every found in result.overwrites { @is_overwritten(book, found.draft, found.wording) }
 
   (left, arrivals) = (unmatched(@book, book), unmatched(book, @book))
   prove if left.size > 0 { left.count_of(left[0]) > 0 and not is_part_of(@book, book) }
   newcomers = unmatched(arrivals, unmatched(@drafts, @book))
-  known = @known()
   equals = @equal_lines()
   rewrites = find_rewrites(places, left.filter(line => equals.has(line)), newcomers)
   prove every next in newcomers {
@@ -101,7 +120,7 @@ pub fn Ledger.change_to(self, book: [Passage], places: [Place]) -> Change {
     rewritten,
     newcomers,
     twins: @twins_among(arrivals, left),
-    overwrites: find_overwrites(@book, book, left, newcomers.filter(next => known.has(next))),
+    overwrites: find_overwrites(@book, book, left, @repeats_in(book)),
   }
 }
 

@@ -14,8 +14,8 @@ import ./lineage {
 import ./places { Place }
 import ./prose { Passage, word_count }
 import ./succession {
-  Overwrite, Succession, are_overwrites, comes_back_as, find_overwrites, find_rewrites,
-  find_succession, may_become, redraft, replaces,
+  Overwrite, Succession, are_overwrites, changed_stretches, share_a_stretch, comes_back_as,
+  find_overwrites, find_rewrites, find_succession, may_become, redraft, replaces,
 }
 import ./track { form_of }
 import ./writing { Writing, growth, takes_back }

@@ -204,3 +204,8 @@ test "when a copy and its twin stand together, it's the twin that's edited" {
   expect bars(saves + ["1:{no}/2:{gulls}|{edited}", "1:/2:{gulls}|{edited}"]).0
     == Tally { fresh: 2 }
 }
+
+test "a paste isn't an edit of a like line that's deleted somewhere else" {
+  saves: List<Text> = ["1:{boat}|{no}/2:{gulls}|{yes}", "1:{boat}|{no}/2:{no}|{gulls}"]
+  expect bars(saves + ["1:{boat}/2:{no}|{gulls}"]) == (Tally { cut: 3 }, 3)
+}

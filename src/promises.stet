@@ -4,13 +4,12 @@ import time
 import ./bags { is_part_of, remainder, words_in }
 import ./day { Day }
 import ./ledger {
-  Change, Ledger, Tally, descends, fewest_kept, is_newcomer, may_repeat, may_replace, may_rewrite,
+  Ledger, Tally, descends, fewest_kept, is_newcomer, may_repeat, may_replace, may_rewrite,
   puts_back,
 }
 import ./lineage { has_own_form, is_worth_remembering }
 import ./places { Place }
 import ./prose { Chapter, Passage, have_words }
-import ./succession { may_become }
 import ./track { words_of_book }
 import ./writing { has_near_copy, takes_back }
 
@@ -245,35 +244,42 @@ spec fn is_arrival(day: Ledger, book: [Passage], paragraph: Passage) -> Bool {
   book.count_of(paragraph) > day.book.count_of(paragraph)
 }
 
-// Says that a save brings a repeat of a paragraph as one like it leaves. Only their places can tell
-// whether that's an edit, or a paste and a cut.
-spec fn may_overwrite(day: Ledger, book: [Passage]) -> Bool {
-  any repeat: Passage {
-    day.knows(repeat) and is_newcomer(day, book, repeat) and any other: Passage {
-      book.count_of(other) < day.book.count_of(other) and may_become(other, repeat)
-    }
+// Says that no repeat in a save stands in the very place of a like paragraph that has left. One
+// that does is taken for an edit.
+spec fn overwrites_nothing(day: Ledger, book: [Passage]) -> Bool {
+  every draft: Passage {
+    every repeat: Passage { not day.is_overwritten(book, draft, repeat) }
   }
 }
 
-proof fn needs_an_overwrite(day: Ledger, typed: [Passage], book: [Passage], change: Change) {
-  require is_permutation(book, typed), day.is_change(change), not may_overwrite(day, typed)
-  require bags.is_remainder(change.left, day.book, book)
-  require every paragraph: Passage {
-    if change.newcomers.count_of(paragraph) > 0 { is_newcomer(day, book, paragraph) }
+// A save pastes some paragraphs and deletes any others, however alike they are. Unless a paste
+// takes the place of one of those, or may restore a twin, it's no edit of them: each keeps its
+// draft, so its cut is counted whole, and nothing is written or reworked.
+pub fn paste_and_delete(take day: Ledger, save: Save) -> ProofOnly<Bool> {
+  proved require every paragraph in save.book { day.knows(paragraph) }
+  proved require overwrites_nothing(day, save.book)
+  proved require every paragraph: Passage { not puts_back(day, save.book, paragraph) }
+  claim result
+
+  start = copy day
+  change = start.change_to(save.book, save.places)
+  prove change.overwrites.size == 0 and change.twins.size == 0
+  prove every next in change.newcomers {
+    change.newcomers.count_of(next) > 0 and save.book.has(next)
   }
 
-  claim change.overwrites.size == 0
-
-  if change.overwrites.first() is some(first) {
-    prove change.left.count_of(first.draft) > 0 and change.newcomers.count_of(first.wording) > 0
-    prove day.knows(first.wording) and is_newcomer(day, typed, first.wording)
-  }
+  count = start.count_after(change)
+  day.record(save.book, save.places)
+  prove day.drafts == count.drafts and day.writing == count.writing
+  (before, after) = (start.tally(), day.tally())
+  proof_only(day.drafts == start.drafts and has_same_writing(after, before))
 }
 
 // One save has any other typing, and another has the same typing and moves any other paragraphs.
 // They're counted alike.
 pub fn move_and_type(day: Ledger, typed: Save, moved: Save) -> ProofOnly<Bool> {
-  proved require is_permutation(moved.book, typed.book), not may_overwrite(day, typed.book)
+  proved require is_permutation(moved.book, typed.book)
+  proved require overwrites_nothing(day, typed.book), overwrites_nothing(day, moved.book)
   proved require every line: Passage { not may_rewrite(day, typed.book, line) }
   proved require moved.book.filter(paragraph => is_arrival(day, typed.book, paragraph))
     == typed.book.filter(paragraph => is_arrival(day, typed.book, paragraph))
@@ -293,8 +299,7 @@ pub fn move_and_type(day: Ledger, typed: Save, moved: Save) -> ProofOnly<Bool> {
   proof bags.partners_may_move(day.drafts, typed.book, moved.book)
   (typing, both) =
     (day.change_to(typed.book, typed.places), day.change_to(moved.book, moved.places))
-  proof needs_an_overwrite(day, typed.book, typed.book, typing)
-  proof needs_an_overwrite(day, typed.book, moved.book, both)
+  prove typing.overwrites.size == 0 and both.overwrites.size == 0
   prove every line: Passage { not may_rewrite(day, moved.book, line) }
   prove typing.rewritten.size == 0 and both.rewritten.size == 0
   prove both == typing

@@ -116,9 +116,15 @@ fn Succession.scraps(self, missing: [Passage], left: Set<Passage>, typed: [Passa
   steps
 }
 
-// Returns each stretch in which two books differ, as each of them has it. One of the `unsure`
-// wordings can't end a stretch, since the diff may have matched the wrong one of several.
-fn changed_stretches(before: [Passage], after: [Passage], unsure: Set<Passage>) -> List<Family> {
+// Returns each stretch in which two books differ, as each of them has it. A wording that has left
+// or is repeated can't end a stretch, since the diff may have matched the wrong one of several.
+pub fn changed_stretches(
+  before: [Passage],
+  after: [Passage],
+  left: [Passage],
+  repeats: [Passage],
+) -> List<Family> {
+  unsure = Set.of(left).union(Set.of(repeats))
   var stretches = List<Family>(), stretch = Family {}
   for change in diff.items(before, after) {
     match change {
@@ -131,6 +137,11 @@ fn changed_stretches(before: [Passage], after: [Passage], unsure: Set<Passage>) 
   }
 
   stretches + [stretch]
+}
+
+// Says that no paragraph that stayed put stands between where `draft` was and where `wording` is.
+pub spec fn share_a_stretch(stretches: [Family], draft: Passage, wording: Passage) -> Bool {
+  any stretch in stretches { stretch.before.has(draft) and stretch.after.has(wording) }
 }
 
 // A paragraph that has left, and a repeat of another paragraph that it was edited into.
@@ -171,11 +182,24 @@ pub fn find_overwrites(
   repeats: [Passage],
 ) -> List<Overwrite> {
   claim are_overwrites(result, left, repeats)
+  claim every overwrite in result {
+    share_a_stretch(
+      changed_stretches(before, after, left, repeats),
+      overwrite.draft,
+      overwrite.wording,
+    )
+  }
 
   if left.is_empty() or repeats.is_empty() { return [] }
   (gone, repeated) = (Set.of(left), Set.of(repeats))
   var found = List<Overwrite>()
-  for stretch in changed_stretches(before, after, gone.union(repeated)) {
+  stretches = changed_stretches(before, after, left, repeats)
+  for stretch in stretches {
+    invariant are_overwrites(found, left, repeats)
+    invariant every overwrite in found {
+      share_a_stretch(stretches, overwrite.draft, overwrite.wording)
+    }
+
     drafts = stretch.before.filter(draft => gone.has(draft))
     found.append(overwrites_in(drafts, stretch.after.filter(wording => repeated.has(wording))))
   }
