@@ -1,5 +1,6 @@
 import ./samples {
-  boat, day_after, gulls, lamp, no, not_back, out_late, rain, slate, sleepless, yes, yes_then,
+  apron, boat, day_after, gulls, lamp, no, not_back, out_late, rain, slate, sleepless, yes,
+  yes_then,
 }
 
 // A bar separates paragraphs.
@@ -187,6 +188,15 @@ test "a paragraph that's written or reworked, and pasted before it's saved, is c
     == Tally { fresh: 27 }
   expect tally_after(["{rain}|{boat}", "{slate}|{boat}|{slate}", "{boat}|{slate}"])
     == Tally { reworked_in: 1, reworked_out: 1 }
+}
+
+test "a new paragraph that's pasted before its first save is written once, whatever else is saved" {
+  (before, after) = each((boat, boat), ("No. No.", "No.|No."))
+  expect tally_after([
+    "{before}|{gulls}",
+    "{after}|{apron}|{gulls}|{apron}",
+    "{after}|{apron}|{gulls}",
+  ]) == Tally { fresh: 22 }
 }
 
 test "equal lines that are all changed alike are each reworked" {
