@@ -213,6 +213,18 @@ pub spec fn may_replace(ledger: Ledger, book: [Passage], draft: Passage) -> Bool
   }
 }
 
+// Says that a wording is new today, and that nothing which is out of the book could have become it.
+pub spec fn is_brand_new(ledger: Ledger, book: [Passage], wording: Passage) -> Bool {
+  not ledger.knows(wording) and not ledger.morning.has(wording) and every draft: Passage {
+    has_left = book.count_of(draft) < ledger.book.count_of(draft)
+    if has_left or book.count_of(draft) < ledger.drafts.count_of(draft) {
+      not (has_left and may_become(draft, wording))
+        and not comes_back_as(draft, wording)
+        and not descends(ledger, wording, draft)
+    }
+  }
+}
+
 // Says that a save's extra copy of a paragraph could be taken for an edit of one that left in that
 // save, or for its twin put back.
 pub spec fn may_repeat(ledger: Ledger, book: [Passage], paragraph: Passage) -> Bool {
@@ -260,6 +272,11 @@ pub fn Ledger.record(edit self, book: [Passage], places: [Place]) {
         and (old self).knows(paragraph) {
       is_newcomer(old self, book, paragraph) and may_repeat(old self, book, paragraph)
     }
+  }
+
+  // A new paragraph is written once, however many times it's pasted before its first save.
+  claim every paragraph in book {
+    if is_brand_new(old self, book, paragraph) { @drafts.count_of(paragraph) == 1 }
   }
 
   claim if only_shuffles(old self, book) or only_pastes(old self, book) {
