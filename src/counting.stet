@@ -16,6 +16,7 @@ pub spec fn Ledger.is_change(self, change: Change) -> Bool {
   is_part_of(change.missing, @drafts)
     and (every draft in change.missing { change.newcomers.count_of(draft) == 0 })
     and are_overwrites(change.overwrites, change.left, change.newcomers)
+    and (every twin in change.twins { @knows(twin) })
     and every overwrite in change.overwrites { @knows(overwrite.wording) }
 }
 
@@ -23,7 +24,8 @@ pub spec fn Ledger.is_change(self, change: Change) -> Bool {
 fn Ledger.twins_among(self, arrivals: [Passage], left: [Passage]) -> List<Passage> {
   claim every twin in result {
     on_list = @times_cut(twin)
-    arrivals.count_of(twin) > on_list
+    @knows(twin)
+      and arrivals.count_of(twin) > on_list
       and @times_had(twin) > @book.count_of(twin) + on_list
       and not (left.is_empty() and @memory.last_removed.has(form_of(twin)))
   }
@@ -216,10 +218,27 @@ pub spec fn Ledger.is_restored_in(self, count: Count, change: Change) -> Bool {
   }
 }
 
+// Says that a change brings a new wording that no missing draft could have become.
+pub spec fn Ledger.is_written_in(self, change: Change, wording: Passage) -> Bool {
+  change.newcomers.has(wording)
+    and not @knows(wording)
+    and not @morning.has(wording)
+    and every draft in change.missing { not @may_succeed(change, draft, wording) }
+}
+
+// Says that all but the first of each such wording are among the `copies`.
+spec fn Ledger.has_every_copy(self, copies: [Passage], change: Change) -> Bool {
+  every wording: Passage {
+    if @is_written_in(change, wording) {
+      copies.count_of(wording) == change.newcomers.count_of(wording) - 1
+    }
+  }
+}
+
 // Counts the edits that were `found`, and takes `restored` for earlier wordings that are back.
 fn Ledger.recount(self, change: Change, take found: Succession, restored: [Passage]) -> Count {
   proved require @is_change(change), @are_plausible(found.steps, change)
-  proved require @are_copies(found.copies, change)
+  proved require @are_copies(found.copies, change), @has_every_copy(found.copies, change)
   proved require every wording: Passage {
     is_typed = change.newcomers.has(wording) and not @knows(wording)
     if restored.has(wording) { is_typed or change.twins.has(wording) } else { not is_typed }
@@ -227,6 +246,10 @@ fn Ledger.recount(self, change: Change, take found: Succession, restored: [Passa
 
   claim @is_count_of(result, change)
   claim @is_remembered_in(result, change) and @is_restored_in(result, change)
+  claim every wording: Passage {
+    if @is_written_in(change, wording) { result.drafts.count_of(wording) == 1 }
+  }
+
   claim every draft: Passage {
     if result.drafts.count_of(draft) < @drafts.count_of(draft) {
       any wording: Passage { @may_succeed(change, draft, wording) }
@@ -311,13 +334,19 @@ fn Ledger.likely_copies(
     }
   }
 
+  claim every wording in typed {
+    if not @morning.has(wording) and not leads_to(found.steps, wording) {
+      result.count_of(wording) == max(change.newcomers.count_of(wording) - 1, 0)
+    }
+  }
+
   claim is_part_of(result, change.newcomers)
 
   begun = change.overwrites
     .filter(overwrite => is_first_keystrokes(overwrite.draft, overwrite.wording))
     .map(overwrite => overwrite.wording)
   firsts = distinct(typed + begun)
-  if firsts.size == change.newcomers.size { return [] }
+  if unmatched(change.newcomers, firsts).is_empty() { return [] }
   wordings = Set.of(typed)
   put_back = @morning.filter(paragraph => wordings.has(paragraph))
   heirs = found.sole_heirs(change.missing, @morning, typed)
@@ -404,12 +433,19 @@ fn Ledger.succession_in(self, change: Change, known: Set<Passage>, typed: [Passa
   }
 
   claim @are_plausible(result.steps, change) and @are_copies(result.copies, change)
+  claim @has_every_copy(result.copies, change)
   claim every wording in result.edited {
     any other in change.left { may_become(other, wording) }
   }
 
-  editing = @search(change, change.newcomers, known)
+  var editing = @search(change, change.newcomers, known)
   copies = @likely_copies(change, editing, typed)
+
+  // However the other repeats are counted, a new wording that nothing explains twice was pasted.
+  editing.copies = copies.filter(wording => {
+    not known.has(wording) and not editing.explains_twins(change.missing, wording)
+  })
+
   if copies.all(wording => known.has(wording) and not editing.edited.has(wording)) {
     return editing
   }
@@ -432,6 +468,10 @@ pub fn Ledger.count_after(self, change: Change) -> Count {
   proved require @is_change(change)
   claim @is_count_of(result, change)
   claim @is_remembered_in(result, change) and @is_restored_in(result, change)
+  claim every wording: Passage {
+    if @is_written_in(change, wording) { result.drafts.count_of(wording) == 1 }
+  }
+
   claim every draft: Passage {
     if result.drafts.count_of(draft) < @drafts.count_of(draft) {
       any wording: Passage { @may_succeed(change, draft, wording) }

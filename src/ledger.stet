@@ -15,7 +15,7 @@ import ./places { Place }
 import ./prose { Passage, word_count }
 import ./succession {
   Overwrite, Succession, are_overwrites, changed_stretches, share_a_stretch, comes_back_as,
-  find_overwrites, find_rewrites, find_succession, may_become, redraft, replaces,
+  find_overwrites, find_rewrites, find_succession, leads_to, may_become, redraft, replaces,
 }
 import ./track { form_of }
 import ./writing { Writing, growth, takes_back }
@@ -308,6 +308,17 @@ pub fn Ledger.record(edit self, book: [Passage], places: [Place]) {
 
   prove every other in change.left {
     change.left.count_of(other) > 0 and book.count_of(other) < @book.count_of(other)
+  }
+
+  prove every draft in change.missing {
+    change.missing.count_of(draft) > 0
+      and book.count_of(draft) < max(@drafts.count_of(draft), @book.count_of(draft))
+  }
+
+  prove every paragraph in book {
+    if is_brand_new(self, book, paragraph) {
+      change.newcomers.count_of(paragraph) > 0 and @is_written_in(change, paragraph)
+    }
   }
 
   // So only a save that does more than that is searched for edits.

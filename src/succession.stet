@@ -494,11 +494,18 @@ pub fn Succession.spare_cut_equals(
   @steps = distinct_steps(steps)
 }
 
+pub spec fn leads_to(steps: [Step], wording: Passage) -> Bool {
+  any step in steps { step.wording() == wording }
+}
+
 // Says that a wording could be there twice without being copied, since two drafts became it, or one
 // that had it twice was split.
 pub fn Succession.explains_twins(self, missing: [Passage], wording: Passage) -> Bool {
+  claim if result { leads_to(@steps, wording) }
+
   form = form_of(wording)
-  sources = @steps.filter(step => step.heir.form == form)
+  sources = @steps.filter(step => step.heir.form == form and step.wording() == wording)
+  prove if sources.size > 0 { @steps.has(sources[0]) and sources[0].wording() == wording }
   sources.size > 1 or sources.any(step => missing[step.draft].text.count(wording.text) > 1)
 }
 
@@ -510,6 +517,8 @@ pub fn Succession.sole_heirs(
   morning: [Passage],
   typed: [Passage],
 ) -> List<Passage> {
+  claim every heir in result { leads_to(@steps, heir) }
+
   strays = typed.filter(wording => not @edited.has(wording))
   (old_ones, carried) = (Set.of(morning), @words_carried())
   sole = @steps.filter(step => {
@@ -522,7 +531,10 @@ pub fn Succession.sole_heirs(
 
   var heirs = List<Passage>()
   for _, steps in sole.group_by(step => step.heir.form) {
+    invariant every heir in heirs { leads_to(@steps, heir) }
+
     equals = steps.group_by(step => missing[step.draft]).map((_, found) => found.size)
+    prove sole.has(steps[0]) and leads_to(@steps, steps[0].wording())
     heirs.grow_by(equals.max() else panic("a group isn't empty"), steps[0].wording())
   }
 
