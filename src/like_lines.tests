@@ -209,3 +209,8 @@ test "a paste isn't an edit of a like line that's deleted somewhere else" {
   saves: List<Text> = ["1:{boat}|{no}/2:{gulls}|{yes}", "1:{boat}|{no}/2:{no}|{gulls}"]
   expect bars(saves + ["1:{boat}/2:{no}|{gulls}"]) == (Tally { cut: 3 }, 3)
 }
+
+test "nor of one that's deleted from the end of the chapter before" {
+  saves: List<Text> = ["1:{boat}|{yes}/2:{gulls}|{no}", "1:{boat}/2:{no}|{gulls}|{no}"]
+  expect bars(saves + ["1:{boat}/2:{no}|{gulls}"]) == (Tally { cut: 3 }, 3)
+}
