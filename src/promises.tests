@@ -69,6 +69,7 @@ const mixed: List<Text> = alike + [sleepless, "She waited.", "{rain} {lamp}"]
 test "whatever is deleted as a paragraph is pasted, the move leaves just that cut" (
   which: u8,
   is_deleted: [Bool; 11],
+  is_at_top: Bool,
   is_from_today: Bool,
 ) {
   var others = mixed
@@ -82,8 +83,9 @@ test "whatever is deleted as a paragraph is pasted, the move leaves just that cu
   save(edit today, line, others, boat)
   var still = copy today
   save(edit still, line, kept, boat)
-  save(edit today, line, kept, "{boat}|{line}")
-  save(edit today, "", kept, "{boat}|{line}")
+  target = if is_at_top { "{line}|{boat}" } else { "{boat}|{line}" }
+  save(edit today, line, kept, target)
+  save(edit today, "", kept, target)
   expect today.figures() == day.Figures { ..still.figures(), moved: line.words().count() }
   if not is_from_today { expect today.figures().tally == Tally { cut: deleted } }
 }
