@@ -122,7 +122,7 @@ pub fn Ledger.change_to(self, book: [Passage], places: [Place]) -> Change {
     rewritten,
     newcomers,
     twins: @twins_among(arrivals, left),
-    overwrites: find_overwrites(@book, book, left, @repeats_in(book)),
+    overwrites: within_places(find_overwrites(@book, book, left, @repeats_in(book)), places),
   }
 }
 

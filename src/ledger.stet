@@ -16,6 +16,7 @@ import ./prose { Passage, word_count }
 import ./succession {
   Overwrite, Succession, are_overwrites, changed_stretches, share_a_stretch, comes_back_as,
   find_overwrites, find_rewrites, find_succession, leads_to, may_become, redraft, replaces,
+  within_places,
 }
 import ./track { form_of }
 import ./writing { Writing, growth, takes_back }

@@ -3,7 +3,7 @@ import diff
 import ./bags
 import ./likeness
 import ./lookalikes { min_repeated_words }
-import ./places { changed_places }
+import ./places { Whereabouts, changed_places }
 import ./prose { Passage }
 import ./track { Spot, Track, form_of }
 
@@ -138,20 +138,12 @@ fn without_strays(links: [likeness.Link], tracks: [Track], spots: [Spot]) -> Lis
   }
 
   if links.all(link => holders[forms[link.before]] == 1) { return copy links }
-  var left_from = Map<Passage, Set<Size>>(), came_to = Map<Passage, Set<Size>>()
-  for at, place in changed_places(tracks, spots) {
-    for line in place.before { left_from.get_or_insert(line, Set()).add(at) }
-    for line in place.after { came_to.get_or_insert(line, Set()).add(at) }
-  }
-
+  whereabouts = Whereabouts.of(changed_places(tracks, spots))
   links.filter(link => {
     (line, wording) = (tracks[link.before].spot.paragraph, spots[link.after].paragraph)
     if holders[forms[link.before]] == 1 or link.overlap.is_near_copy() { return true }
     if line.words >= min_repeated_words and wording.text.contains(line.text) { return true }
-    not tracks[link.before].is_cut()
-      and left_from.get(line) is some(from)
-      and came_to.get(wording) is some(to)
-      and from.has_any(to)
+    not tracks[link.before].is_cut() and whereabouts.is_in_place_of(wording, line)
   })
 }
 
@@ -168,7 +160,9 @@ fn Pairing.pair_similar(edit self, tracks: [Track], spots: [Spot], old_cuts: [Pa
   links = @links_between(tracks, spots, @free_tracks(tracks), @free_spots())
   for link in without_strays(links, tracks, spots) {
     (track, (first, last)) = (tracks[link.before], places[link.after])
-    is_paste = is_repeat[link.after] and not (first <= track.position <= last)
+    is_in_place =
+      first <= track.position <= last and track.spot.chapter == spots[link.after].chapter
+    is_paste = is_repeat[link.after] and not is_in_place
     is_return = link.overlap.is_return() and not is_put_back[link.after]
     if not is_paste and (not track.is_cut() or is_return) { @pair(link.before, link.after) }
   }

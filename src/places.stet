@@ -28,10 +28,12 @@ fn positions_of(copies: [Passage], tracks: [Track], book: [Spot]) -> Set<Size> {
 // Returns the places in which `spots` differ from the book that the tracks were last in.
 pub fn changed_places(tracks: [Track], spots: [Spot], copies: [Passage] = []) -> List<Place> {
   before = track.spots_in_book(tracks)
-  left = Set.of(unmatched(before.map(spot => spot.paragraph), spots.map(spot => spot.paragraph)))
+  (was, now) = (before.map(spot => spot.paragraph), spots.map(spot => spot.paragraph))
+  unsure = Set.of(unmatched(was, now) + unmatched(now, was))
   copy_positions = positions_of(copies, tracks, before)
 
-  // A line whose equal has left can't end a run, since the diff may have matched the wrong one.
+  // A line whose equal has left or arrived can't end a run, since the diff may have matched the
+  // wrong one.
   var runs = Map<(Size, Text), Place>(), run = 0
   for change in diff.items(before, spots) {
     match change {
@@ -43,7 +45,7 @@ pub fn changed_places(tracks: [Track], spots: [Spot], copies: [Passage] = []) ->
       :added(at) => {
         runs.get_or_insert((run, spots[at].chapter), Place {}).after.push(spots[at].paragraph)
       }
-      :same(at, _) => if not left.has(before[at].paragraph) { run += 1 }
+      :same(at, _) => if not unsure.has(before[at].paragraph) { run += 1 }
     }
   }
 
@@ -67,4 +69,22 @@ fn with_moves_as_one(take places: List<Place>) -> List<Place> {
   }
 
   still + [moving]
+}
+
+// The places that each wording left, and those that it came to.
+pub type Whereabouts { left: Map<Passage, Set<Size>>, came: Map<Passage, Set<Size>> }
+
+pub fn Whereabouts.of(places: [Place]) -> Whereabouts {
+  var found = Whereabouts { left: Map(), came: Map() }
+  for at, place in places {
+    for line in place.before { found.left.get_or_insert(line, Set()).add(at) }
+    for line in place.after { found.came.get_or_insert(line, Set()).add(at) }
+  }
+
+  found
+}
+
+// Says that `wording` came to a place that `line` left.
+pub fn Whereabouts.is_in_place_of(self, wording: Passage, line: Passage) -> Bool {
+  @left.get(line) is some(from) and @came.get(wording) is some(to) and from.has_any(to)
 }

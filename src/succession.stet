@@ -4,7 +4,7 @@ import ./bags { first_equals, is_part_of, remainder, unmatched }
 import ./likeness { Family, Link }
 import ./lineage { Heir, Step, is_first_keystrokes }
 import ./lookalikes { min_repeated_words }
-import ./places { Place }
+import ./places { Place, Whereabouts }
 import ./prose { Passage }
 import ./track { form_of }
 
@@ -205,6 +205,16 @@ pub fn find_overwrites(
   }
 
   found
+}
+
+// A ledger's book has no chapters, so a stretch of it can run from one into the next. Leaves out
+// the overwrites that do.
+pub fn within_places(overwrites: [Overwrite], places: [Place]) -> List<Overwrite> {
+  claim every overwrite in result { overwrites.has(overwrite) }
+
+  if overwrites.is_empty() { return [] }
+  whereabouts = Whereabouts.of(places)
+  overwrites.filter(found => whereabouts.is_in_place_of(found.wording, found.draft))
 }
 
 // Returns those of a place's `lines` that one of its `newcomers` could be an edit of.
