@@ -47,7 +47,8 @@ pub fn cut_and_restore(
   }
 
   cut = day.cut_paragraphs()
-  spec is_copied = has_near_copy(paragraph, remainder(day.drafts, day.morning))
+  spec is_copied =
+    has_near_copy(paragraph, remainder(day.drafts, day.morning), day.morning + day.memory.old_cuts)
   originals =
     writing.compare(day.morning, day.drafts, day.memory.lineage, day.memory.old_cuts).borrowed
   prove originals == day.writing.borrowed and (is_copied or originals.count_of(paragraph) == 0)

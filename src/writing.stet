@@ -58,8 +58,13 @@ pub fn Writing.only_takes_back(self, earlier: Writing, words: Size) -> Bool {
     and (words > 0 or (@reworked_out == earlier.reworked_out and @borrowed == earlier.borrowed))
 }
 
-pub spec fn has_near_copy(original: Passage, passages: [Passage]) -> Bool {
-  any passage in passages { likeness.overlap_of(original, passage).is_near_copy() }
+// Says that one of the passages is nearly a copy of `original`. One that equals it is that very
+// paragraph, unless it's among the `earlier` ones.
+pub spec fn has_near_copy(original: Passage, passages: [Passage], earlier: [Passage]) -> Bool {
+  any passage in passages {
+    likeness.overlap_of(original, passage).is_near_copy()
+      and (passage != original or earlier.has(original))
+  }
 }
 
 // The paragraphs that are gone and what they became, and the new ones that only look like them.
@@ -96,17 +101,17 @@ fn Kinship.strangers(self, came: [Passage]) -> List<Passage> {
   unmatched(came, kin)
 }
 
-// Links some of the strangers, by their positions, to the morning's paragraphs that they're nearly
+// Links some of the strangers, by their positions, to the earlier paragraphs that they're nearly
 // copies of.
-fn links_to_originals(morning: [Passage], strangers: [Passage]) -> List<Link> {
+fn links_to_originals(earlier: [Passage], strangers: [Passage]) -> List<Link> {
   claim every link in result {
-    is_link(link, morning, strangers) and link.overlap.is_near_copy()
+    is_link(link, earlier, strangers) and link.overlap.is_near_copy()
   }
 
   var found = Map<Size, Link>()
-  for link in likeness.links(morning, strangers) {
+  for link in likeness.links(earlier, strangers) {
     invariant every _, kept in found {
-      is_link(kept, morning, strangers) and kept.overlap.is_near_copy()
+      is_link(kept, earlier, strangers) and kept.overlap.is_near_copy()
     }
 
     if link.overlap.is_near_copy() { found[link.after] = link }
@@ -116,41 +121,42 @@ fn links_to_originals(morning: [Passage], strangers: [Passage]) -> List<Link> {
 }
 
 // Returns those of today's wordings that a later stranger is nearly a copy of. Only that copy is
-// then counted as writing. One that's closer to a paragraph of the `morning` was made from that.
-fn todays_originals(came: [Passage], strangers: [Passage], morning: [Link]) -> List<Passage> {
+// then counted as writing. One that has a closer link to an `earlier` paragraph was made from that.
+fn todays_originals(came: [Passage], strangers: [Passage], earlier: [Link]) -> List<Passage> {
   proved require is_part_of(strangers, came)
   claim is_part_of(result, came)
-  claim every original in result { has_near_copy(original, came) }
+  claim every original in result { has_near_copy(original, came, []) }
 
   wordings = unmatched(came, strangers) + strangers
   first = wordings.size - strangers.size
-  rivals = Map.of(morning, link => (first + link.after, link.overlap.likeness()))
+  rivals = Map.of(earlier, link => (first + link.after, link.overlap.likeness()))
   links = likeness.near_copies(wordings, first)
   prove every wording in wordings { wordings.count_of(wording) > 0 and came.has(wording) }
-  prove every link in links { has_near_copy(wordings[link.before], came) }
+  prove every link in links { has_near_copy(wordings[link.before], came, []) }
   originals = links
     .filter(link => not (rivals.get(link.after) is some(rival) and rival > link.overlap.likeness()))
     .map(link => copy wordings[link.before])
-  prove every original in originals { has_near_copy(original, came) }
+  prove every original in originals { has_near_copy(original, came, []) }
   in_both(originals, came)
 }
 
 // The originals of the reworked copies, and the paragraphs' families once those are allowed for.
-data Borrowing { mornings: List<Passage>, todays: List<Passage>, kinship: Kinship }
+// The `older` ones are from before today.
+data Borrowing { older: List<Passage>, todays: List<Passage>, kinship: Kinship }
 
 fn Borrowing.of(
-  morning: [Passage],
+  earlier: [Passage],
   gone: [Passage],
   came: [Passage],
   lineage: Lineage,
 ) -> Borrowing {
   claim is_part_of(result.todays, came)
-  claim every original in result.mornings + result.todays { has_near_copy(original, came) }
+  claim every original in result.older + result.todays { has_near_copy(original, came, earlier) }
 
   var heirs = lineage.heirs_of(gone)
   var kinship = Kinship.of(gone, came, heirs)
   var strangers = kinship.strangers(came)
-  var links = links_to_originals(morning, strangers)
+  var links = links_to_originals(earlier, strangers)
   todays = todays_originals(came, strangers, links)
   latest = unmatched(came, todays)
 
@@ -160,12 +166,12 @@ fn Borrowing.of(
     heirs.retain((_, found) => not found.has_any(forms))
     kinship = Kinship.of(gone, latest, heirs)
     strangers = kinship.strangers(latest)
-    links = links_to_originals(morning, strangers)
+    links = links_to_originals(earlier, strangers)
   }
 
-  mornings = links.map(link => copy morning[link.before])
-  if not mornings.is_empty() { kinship = Kinship.of(gone + mornings, latest, heirs) }
-  Borrowing { mornings, todays, kinship }
+  older = links.map(link => copy earlier[link.before])
+  if not older.is_empty() { kinship = Kinship.of(gone + older, latest, heirs) }
+  Borrowing { older, todays, kinship }
 }
 
 // Removes each sentence that `partners` has a partner for, and uses that partner up.
@@ -225,10 +231,10 @@ data Sorting {
   kept: Size,
 }
 
-fn sort_sentences(morning: [Passage], came: [Passage], kinship: Kinship) -> Sorting {
+fn sort_sentences(earlier: [Passage], came: [Passage], kinship: Kinship) -> Sorting {
   changed = changed_sentences(kinship)
   var sorting = Sorting { kept: word_count(came) - changed.sum(family => word_count(family.after)) }
-  var seen = Set.of(morning.flat_map(paragraph => sentences_of(paragraph)))
+  var seen = Set.of(earlier.flat_map(paragraph => sentences_of(paragraph)))
   for family in changed {
     if family.after.is_empty() {
       sorting.trimmed += word_count(family.before)
@@ -264,7 +270,9 @@ pub fn compare(
     <= words_in(remainder(drafts, morning))
   claim result.trimmed + result.reworked_out
     <= words_in(remainder(morning, drafts)) + words_in(result.borrowed)
-  claim every original in result.borrowed { has_near_copy(original, remainder(drafts, morning)) }
+  claim every original in result.borrowed {
+    has_near_copy(original, remainder(drafts, morning), morning + old_cuts)
+  }
 
   (gone, came) = (unmatched(morning, drafts), unmatched(drafts, morning))
   proof bags.remainders_balance(morning, drafts, gone, came)
@@ -278,20 +286,13 @@ pub fn compare(
 
   if gone.is_empty() and came.is_empty() { return Writing {} }
   earlier = morning + old_cuts
-  Borrowing { mornings, todays, kinship } = take Borrowing.of(earlier, gone, came, lineage)
+  Borrowing { older, todays, kinship } = take Borrowing.of(earlier, gone, came, lineage)
   latest = unmatched(came, todays)
   proof bags.remainders_balance(todays, came, [], latest)
   Sorting { new_sentences, repeated, trimmed, kept } = take sort_sentences(earlier, latest, kinship)
 
   // A word that was neither kept, nor added or removed with its whole sentence, was reworked.
   reworked_in = word_count(latest) - kept - word_count(new_sentences) - repeated
-  reworked_out = word_count(gone) + word_count(mornings) - kept - trimmed
-  Writing {
-    new_sentences,
-    repeated,
-    trimmed,
-    reworked_in,
-    reworked_out,
-    borrowed: mornings + todays,
-  }
+  reworked_out = word_count(gone) + word_count(older) - kept - trimmed
+  Writing { new_sentences, repeated, trimmed, reworked_in, reworked_out, borrowed: older + todays }
 }
