@@ -5,7 +5,7 @@ import ./bags { in_both, is_part_of, unmatched, words_in }
 import ./ledger { Ledger, Memory, Tally }
 import ./places { Place, changed_places }
 import ./prose { Chapter, Passage, have_words, word_count }
-import ./track { Spot, spots_of, words_of_book }
+import ./track { Spot, form_of, spots_of, words_of_book }
 import ./trail { Trail, moved_in }
 import ./writing
 
@@ -48,6 +48,14 @@ pub fn Day.new(date: time.Date, chapters: [Chapter]) -> Day {
   begin(date, spots_of(chapters), [])
 }
 
+// Returns the morning's paragraphs that seem to have been moved and reworded. Each may really be
+// cut, with only a like one typed somewhere else.
+fn Day.doubtful_cuts(self) -> List<Passage> {
+  moved = @trail.tracks.filter(track => track.is_moved and not track.is_new)
+  forms = Set.of(moved.filter_map(track => track.history.forms.first()))
+  unmatched(@ledger.morning, @ledger.drafts).filter(paragraph => forms.has(form_of(paragraph)))
+}
+
 // Returns the cuts that the next day has to know. Older ones are forgotten after a day's work,
 // unless it pasted them and cut them again.
 fn Day.cuts_to_keep(self) -> List<Passage> {
@@ -56,7 +64,8 @@ fn Day.cuts_to_keep(self) -> List<Passage> {
   is_idle = @trail.tracks.all(track => track.touched_in == 0)
   removed = @trail.tracks.filter(track => track.is_cut()).map(track => track.spot.paragraph)
   old_cuts = @ledger.memory.old_cuts
-  @ledger.cut_paragraphs() + if is_idle { old_cuts } else { in_both(old_cuts, removed) }
+  older = if is_idle { old_cuts } else { in_both(old_cuts, removed) }
+  @ledger.cut_paragraphs() + @doubtful_cuts() + older
 }
 
 // Returns a day that begins with the book as this one left it.

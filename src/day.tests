@@ -316,6 +316,12 @@ test "yesterday's cut is a copy, whatever is done to its twin" {
     == (Tally { fresh: 2, copied: 3 }, 0)
 }
 
+test "yesterday's cut is a copy, though a like line was typed somewhere else and taken for it" {
+  typed = "1:{boat}/2:{gulls}|{yes}"
+  yesterday: [Str] = ["1:{boat}|{no}/2:{gulls}", "1:{boat}/2:{gulls}", typed]
+  expect bars_next_day(yesterday, ["{typed}|{no}"]) == (Tally { copied: 3 }, 0)
+}
+
 test "an old cut is kept through an idle day, or one that cuts it again, and else forgotten" {
   (cut, pasted) = ("1:{boat}/2:{gulls}", "1:{boat}/2:{gulls}|{apron}")
   (saves, expected): ([Str], Tally) = each(
