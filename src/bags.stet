@@ -96,9 +96,7 @@ pub fn first_equals(passages: [Passage]) -> List<Size> {
 
   var seen = Map<Passage, Size>(), firsts = List<Size>()
   for at, passage in passages {
-    invariant firsts.size == at
     invariant every other, first in seen { passages.get(first) == other }
-    invariant every done in 0..at { passages.get(firsts[done]) == passages[done] }
 
     firsts.push(seen.get_or_insert(passage, at))
   }

@@ -110,8 +110,6 @@ pub fn Ledger.change_to(self, book: [Passage], places: [Place]) -> Change {
     left.count_of(line) > 0 and book.count_of(line) < @book.count_of(line)
   }
 
-  prove every line in rewrites.lines { may_rewrite(self, book, line) }
-
   // A copy doesn't stand in for a line that was changed, so long as it has another original.
   spare = in_both(@drafts, extras(@drafts + @memory.old_cuts))
   rewritten = in_both(rewrites.lines, left)

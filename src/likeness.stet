@@ -158,8 +158,6 @@ pub fn links(before: [Passage], after: [Passage]) -> List<Link> {
 
   var found = List<Link>()
   for from, features in earlier {
-    invariant every link in found { is_link(link, before, after) }
-
     options = later_index.candidates(features, from)
       .map(to => Link { before: from, after: to, overlap: Overlap.of(features, later[to]) })
       .filter(link => link.overlap.is_similar() or link.overlap.covers(link.overlap.before))

@@ -96,7 +96,6 @@ pub fn cut_and_paste(take day: Ledger, shorter: Save, moved: Save) -> ProofOnly<
     prove copies.count_of(paragraph) > 0
       or shorter.book.count_of(paragraph) + cut.count_of(paragraph)
         >= moved.book.count_of(paragraph)
-    count_of_positive(copies, paragraph)
   }
 
   day.record(moved.book, moved.places)

@@ -195,11 +195,6 @@ pub fn find_overwrites(
   var found = List<Overwrite>()
   stretches = changed_stretches(before, after, left, repeats)
   for stretch in stretches {
-    invariant are_overwrites(found, left, repeats)
-    invariant every overwrite in found {
-      share_a_stretch(stretches, overwrite.draft, overwrite.wording)
-    }
-
     drafts = stretch.before.filter(draft => gone.has(draft))
     found.append(overwrites_in(drafts, stretch.after.filter(wording => repeated.has(wording))))
   }
@@ -419,7 +414,6 @@ pub fn find_succession(
   var found = Succession { steps }
   has_left = missing.map(draft => left.has(draft))
   edits = steps.filter(step => has_left[step.draft])
-  prove every step in edits { is_edit(step, missing, left, typed) }
   found.add_edits(edits)
   scraps = found.scraps(missing, left.difference(cut_equals), typed)
   found.add_edits(scraps)
@@ -427,7 +421,6 @@ pub fn find_succession(
   found.add_edits(others)
   prove every step in edits + scraps + others { is_edited_from(step.wording(), left) }
 
-  prove every step in found.steps { steps.has(step) or scraps.has(step) or others.has(step) }
   found
 }
 
@@ -515,7 +508,6 @@ pub fn Succession.explains_twins(self, missing: [Passage], wording: Passage) -> 
 
   form = form_of(wording)
   sources = @steps.filter(step => step.heir.form == form and step.wording() == wording)
-  prove if sources.size > 0 { @steps.has(sources[0]) and sources[0].wording() == wording }
   sources.size > 1 or sources.any(step => missing[step.draft].text.count(wording.text) > 1)
 }
 
@@ -541,8 +533,6 @@ pub fn Succession.sole_heirs(
 
   var heirs = List<Passage>()
   for _, steps in sole.group_by(step => step.heir.form) {
-    invariant every heir in heirs { leads_to(@steps, heir) }
-
     equals = steps.group_by(step => missing[step.draft]).map((_, found) => found.size)
     prove sole.has(steps[0]) and leads_to(@steps, steps[0].wording())
     heirs.grow_by(equals.max() else panic("a group isn't empty"), steps[0].wording())

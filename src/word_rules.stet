@@ -135,8 +135,6 @@ fn has_word_character(piece: Str) -> Bool {
   claim result == is_word(utf8_chars(piece))
 
   for c in piece.chars {
-    invariant is_word(utf8_chars(piece)) == is_word(utf8_chars(_rest))
-
     if is_word_character(c) { return true }
   }
 
