@@ -1,15 +1,17 @@
 # Notes
 
 ## Open questions
-- **Should paragraph breaks be followed sentence by sentence?** Moving breaks back and forth over several saves, or joining equal lines to different neighbors, can show a few lines as Moves, or as both fresh and cut. Paragraphs are matched whole, so one whose halves both went into longer ones, or whose equal was matched instead, is lost.
-- **Should a line that's changed back be told from its cut twin by its place?** If one of two equal lines is cut, and the other is changed and then changed back, that's taken for the cut one coming back, and the changed wording for a cut. Putting the first line back settles it, but editing or cutting the second again before then can leave a few words miscounted. The proofs take any cut wording that arrives for a restoring.
+- **Is a long sentence that two typed paragraphs share still a copy?** Two nearly identical paragraphs that are typed today are "both fresh, as they used to be". A whole sentence of six words or more that's repeated exactly was a copy then too, so it still is. Typing the ticket's Apron and then its Shawl gives Fresh +36 and Copies +8.
 
 ## Rules that must always hold
-1. Moving an unchanged paragraph, even to another file, never counts as writing, whichever file I save first, whether I mark my paragraphs by blank lines or by indents, and even if the book has it twice, or the day turns between the cut and the paste. README.md gives the limits.
+1. Moving an unchanged paragraph, even to another file, never counts as writing, on the bars or in any row of the record, whichever file I save first, whether I mark my paragraphs by blank lines or by indents, and even if the book has it twice, or the day turns between the cut and the paste. README.md gives the limits.
 2. Words gained minus words lost always equals the change in my manuscript's length, on each day.
 3. Restoring a paragraph that I cut earlier today cancels the cut, whatever I typed meanwhile, and even if I had changed it first, or closed the screen in between.
 4. My chapter files are never changed.
 5. A file that's half saved or can't be read isn't counted as a cut.
+6. Each row of the record starts at the length at which the one before ended. Unless it's lost, its words gained minus words lost equals its change in length.
+7. A finished row never changes, vanishes or appears twice, even if the program is killed as the day turns.
+8. The record holds none of my text, and `--history` reads no chapter and writes nothing.
 
 ## Other rules that a writer would notice
 - Chapters are the .txt, .text, .md and .markdown files in the folder and below it, in order of name, with 2 before 10. Symbolic links, and names that begin with `.`, `~` or `#`, are left out.
@@ -30,7 +32,8 @@
 - A paste in the very place of a like paragraph is an edit. A place ends with its chapter.
 - A chapter with spaces before every line is read as a quoted letter.
 - The morning's wording and a changed one, once saved together, are two paragraphs. So are a heavily reworked copy and its original.
-- A new paragraph that's nearly the same as another, and about seven words or longer, is a lightly reworked copy, whether the other is the morning's or today's. Deleting the original finishes a move.
+- A new paragraph that's nearly the same as another, and about seven words or longer, is a lightly reworked copy if the other is from before today, changed or not. Deleting the original finishes a move.
+- Two such paragraphs that were both typed today are both fresh, and deleting one is a cut, unless one was first saved as an exact copy of the other. A day that was saved before there was a record keeps the copies that it had found.
 - Deleting a reworked copy, or reusing a sentence from a cut paragraph, leaves Copies and Cuts.
 - Splitting or joining paragraphs between sentences, and moving a sentence out of one that stays, count as nothing.
 - A paragraph that's pasted a second time, or any new one that equals another, is a copy, and so is a repeated sentence of six words or more. A shorter one is fresh. A paragraph that's edited in its place or split until it equals another isn't a copy if it keeps words that would otherwise be lost, or was saved during its first four.
@@ -38,8 +41,14 @@
 - The summary names a paragraph once it has gone back to an earlier wording, or been cut and restored in place, twice. One run of undos counts once.
 - All bars share a scale, which steps up from 100 words to 250, 500, 1,000 and so on.
 - A save shows within about half a second, but a file that's emptied or removed is believed only after two, even at the opening, which then waits. While any file can't be read, the screen says so and nothing is counted.
-- Changes that are made while the screen is closed count as one save when it's opened again that day.
+- Changes that are made while the screen is closed count as one save when it's opened again that day. On any other day they're the only save of a day in between, which is an "unwatched" row, dated the day on which it's found.
 - A day ends at 4 in the morning, local time. If it ends while the screen is open, the bars start again, and that day's summary is printed on quitting too.
 - A paragraph that was still cut when the last counted day ended is a copy when it's pasted, and can be reworked or deleted as any copy can. So is one that was cut while the screen was closed between the two days, and the morning's wording of one that seemed to be moved and reworded. A day with no changes passes them all on, and any other passes on just those that it pasted and cut again.
 - The day is saved within five seconds of a change, and on quitting. If the saved day is damaged, the screen says so and the count begins again.
-- It exits with 1 if it can't start, or if at the end it can't read the book, as when a file never stops changing, or can't save the day, and with 130 after Ctrl-C, which also prints the summary.
+- A day that ends is a "day" row, with the bars and lengths of its last summary. Rows stay in the order in which they were counted, so a date can have several if the clock goes back. A row with nothing on its bars and equal lengths is left out.
+- If the saved day is damaged, deleted or older than the record, a "lost" row, dated the day on which that's found, goes from the last row's end to the book's length. It has no bars, and is never the first row.
+- A damaged record is set aside intact, none of its rows is trusted, and another is begun. If the damage is found by a screen that had already read the rows, the new record has them.
+- While the record can't be read or written, the screen says so and keeps trying, and finished rows wait in the saved day.
+- If two screens are open, the first to see the day end writes its row, and the other carries on from what that one saved.
+- The streak is the number of consecutive dates, ending today or yesterday, that have a "day" row. A week runs from Monday to Sunday. Its totals include unwatched work, and its change in length includes lost rows. If the clock went back and divided a week, each part is headed by the whole week's totals.
+- It exits with 1 if it can't start, or if at the end it can't read the book, as when a file never stops changing, or can't save the day or the record, and with 130 after Ctrl-C, which also prints the summary.
