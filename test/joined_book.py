@@ -55,6 +55,6 @@ check_day("splitting and undoing", whole, mixed, whole)
 sentences = re.split(r"(?<=\.) ", joined[0])
 check_day("splitting finer", paragraphs, joined, sentences, joined, limit=3 * SECONDS)
 
-# Moving the breaks about can miscount a few lines, as NOTES.md says, so this checks just the cost.
+# Moving the breaks about can miscount a few lines, as README.md says, so this checks just the cost.
 groupings = [regrouped(most) for most in (4, 1000, 2)]
 check_day("moving the breaks", mixed, whole, *groupings, whole, bars=None, limit=3 * SECONDS)
