@@ -76,16 +76,19 @@ pub fn Day.next(self, date: time.Date) -> Day {
   begin(date, @trail.spots(), @cuts_to_keep())
 }
 
-// Like `next`, when the screen was closed in between. The day begins with the book as it now is,
-// and whatever was cut meanwhile is an old cut too.
-pub fn Day.next_after_break(self, date: time.Date, chapters: [Chapter]) -> Day {
-  claim have_words(result.ledger.morning, words_of_book(chapters))
-  claim result.begins_with(spots_of(chapters))
-  claim is_part_of(@ledger.cut_paragraphs(), result.ledger.memory.old_cuts)
+// Like `next`, when the screen was closed in between. Returns a day whose only save is what changed
+// meanwhile, and then the new day. That begins with the book as it now is, and whatever was cut
+// meanwhile is an old cut too.
+pub fn Day.next_after_break(self, date: time.Date, chapters: [Chapter]) -> (Day, Day) {
+  claim result.0.ledger.morning == @ledger.book and result.0.ledger.book == result.1.ledger.morning
+  claim have_words(result.1.ledger.morning, words_of_book(chapters))
+  claim result.1.begins_with(spots_of(chapters))
+  claim is_part_of(@ledger.cut_paragraphs(), result.1.ledger.memory.old_cuts)
 
   var unseen = @next(date)
   unseen.record(chapters)
-  begin(date, spots_of(chapters), unseen.ledger.memory.old_cuts + unseen.ledger.cut_paragraphs())
+  cuts = unseen.ledger.memory.old_cuts + unseen.ledger.cut_paragraphs() + unseen.doubtful_cuts()
+  (unseen, begin(date, spots_of(chapters), cuts))
 }
 
 // Puts a saved day together again, or returns none if its parts don't agree.

@@ -340,7 +340,7 @@ test "an old cut is kept through an idle day, or one that cuts it again, and els
 
 test "a paragraph that's cut while the screen is closed overnight is an old cut too" {
   first = day_after(["1:{boat}|{apron}/2:{gulls}"])
-  var today = first.next_after_break(first.date, book("1:{boat}/2:{gulls}"))
+  var today = first.next_after_break(first.date, book("1:{boat}/2:{gulls}")).1
   today.record(book("1:{boat}/2:{gulls}|{apron}"))
   expect today.figures()
     == Figures { tally: Tally { copied: 22 }, moved: 0, morning_length: 10, length: 32 }

@@ -51,7 +51,7 @@ pub fn Desk.open(manuscript: Path, local: Zone) -> Desk {
   was_damaged = found is :damaged
   date = writing_date(Clock.now(), local)
   var today = match take found {
-    :day(saved) => if saved.date == date { saved } else { saved.next_after_break(date, chapters) }
+    :day(saved) => if saved.date == date { saved } else { saved.next_after_break(date, chapters).1 }
     :nothing | :damaged => Day.new(date, chapters)
   }
 

@@ -1,0 +1,38 @@
+// Today, and the finished days that are on their way to the record. They're saved as one, so a day
+// ends at the very moment that the next begins, whenever the program is killed.
+import time
+import ./day { Day }
+import ./prose { Chapter }
+import ./record { Record, Row }
+
+// `number` is today's. The record may have some of the `finished` days already.
+pub data Diary { today: Day, number: Size, finished: List<Row> = [] }
+
+// Starts counting afresh. It begins with a blank day, from which the record sees what was lost.
+pub fn Diary.new(date: time.Date, chapters: [Chapter], record: Record) -> Diary {
+  today = Day.new(date, chapters)
+  Diary { number: record.next + 1, finished: [Row.of(today, record.next, :day)], today }
+}
+
+// Returns a row for each of its days, and today's is the last.
+pub fn Diary.rows(self) -> List<Row> { @finished + [Row.of(@today, @number, :day)] }
+
+// Ends the day while the screen is open.
+pub fn Diary.turn(edit self, date: time.Date) {
+  claim @finished == (old self).rows() and @number == old @number + 1
+  claim @today == (old @today).next(date)
+
+  self = Diary { finished: @rows(), number: @number + 1, today: @today.next(date) }
+}
+
+// Takes in the book as the screen finds it when it opens.
+pub fn Diary.reopen(edit self, date: time.Date, chapters: [Chapter]) {
+  if date == @today.date {
+    @today.record(chapters)
+    return
+  }
+
+  (unwatched, today) = @today.next_after_break(date, chapters)
+  finished = @rows() + [Row.of(unwatched, @number + 1, :unwatched)]
+  self = Diary { finished, number: @number + 2, today }
+}
