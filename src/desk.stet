@@ -1,11 +1,13 @@
-// Keeps the day up to date with the manuscript's folder, and saves it.
+// Keeps the day up to date with the manuscript's folder, and saves it and the record.
 import io
 import zone { Zone }
 import extra/tui
 import ./day { Day, Figures, writing_date }
 import ./book_map { BookMap }
+import ./diary { Diary }
 import ./folder { Poll, Watch }
-import ./journal { Journal }
+import ./journal { Found, Journal }
+import ./record { Record }
 import ./summary
 import ./track
 
@@ -29,52 +31,73 @@ pub type Desk {
   watch: Watch,
   journal: Journal,
   local: Zone,
-  day: Day,
+  diary: Diary,
+  record: Record,  // as it was last read or written
   pub readonly report: Report,
   earlier_summaries: List<Text> = [],  // of the days that ended while the screen was open
   is_saved: Bool = false,
   last_save: MonotonicTime? = none,
   was_damaged: Bool,
+  was_record_damaged: Bool,
   read_problem: Text? = none,
   save_problem: Text? = none,
+  record_problem: Text? = none,
 }
   // The figures on the screen are never stale.
-  claim @report.figures == @day.figures()
+  claim @report.figures == @diary.today.figures()
 
-// Carries on with today if it was saved, and counts what has changed since as one save.
+// Carries on from the saved day, and counts what has changed since as one save.
 pub fn Desk.open(manuscript: Path, local: Zone) -> Desk {
   journal = Journal.of(manuscript)
-  found = journal.load()
-  last_seen: List<track.Spot> = if found is :day(earlier) { earlier.trail.spots() } else { [] }
-  var watch = Watch.new(manuscript, Set.of(last_seen.map(spot => spot.chapter)))
-  :saved(chapters) = watch.settle() else panic("a new watch has read nothing yet")
-  was_damaged = found is :damaged
-  date = writing_date(Clock.now(), local)
-  var today = match take found {
-    :day(saved) => if saved.date == date { saved } else { saved.next_after_break(date, chapters).1 }
-    :nothing | :damaged => Day.new(date, chapters)
+  var unreadable: io.Error? = none
+  kept: Found<Record> = journal.load_record() catch e {
+    unreadable = e
+    :nothing
   }
 
-  today.record(chapters)
-  Desk { watch, journal, local, report: Report.of(today), day: today, was_damaged }
+  record = if kept is :intact(intact) { intact } else { Record.new() }
+  found = journal.load()
+  was_saved = found is not :nothing
+
+  // A day that the record has finished with, as one from a backup is, can't be carried on.
+  saved: Diary? = match take found {
+    :intact(diary) if diary.number >= record.next => diary
+    else => none
+  }
+
+  // A saved day can wait for the record, but a new one takes its number from it.
+  if saved is none and unreadable is some(e) { fail e }
+
+  last_seen: List<track.Spot> = saved?.today.trail.spots() else []
+  var watch = Watch.new(manuscript, Set.of(last_seen.map(spot => spot.chapter)))
+  :saved(chapters) = watch.settle() else panic("a new watch has read nothing yet")
+  (was_damaged, was_record_damaged) = (was_saved and saved is none, kept is :damaged)
+  date = writing_date(Clock.now(), local)
+  var diary = saved else Diary.new(date, chapters, record)
+  diary.reopen(date, chapters)
+  report = Report.of(diary.today)
+  Desk { watch, journal, local, diary, record, report, was_damaged, was_record_damaged }
 }
 
 pub fn Desk.problems(self) -> List<Text> {
-  damage: Text? = if @was_damaged {
-    "The saved day was damaged, so the count began again."
-  } else {
-    none
+  var damage = List<Text>()
+  if @was_damaged {
+    damage.push("The saved day was damaged, so the count began again.")
   }
 
-  [damage, @read_problem, @save_problem].filter_map(problem => problem)
+  if @was_record_damaged {
+    damage.push("The record is damaged, so it's set aside in .realwriting and another begins.")
+  }
+
+  damage + [@read_problem, @save_problem, @record_problem].filter_map(problem => problem)
 }
 
-// Says that the summary or the saved day may be missing something.
+// Says that the summary, the saved day or the record may be missing something.
 pub fn Desk.is_behind(self) -> Bool { @read_problem is not none or not @is_saved }
 
 // Nothing is counted while any file can't be read, since its paragraphs would look cut.
 fn Desk.read(edit self, poll: fn(edit Watch) -> Poll fails io.Error) {
-  claim if @read_problem is not none { @day == old @day }
+  claim if @read_problem is not none { @diary == old @diary }
 
   found = poll(edit @watch) catch e {
     @read_problem = "Can't read {e.unquoted()}"
@@ -83,29 +106,58 @@ fn Desk.read(edit self, poll: fn(edit Watch) -> Poll fails io.Error) {
 
   @read_problem = none
   if found is :saved(chapters) {
-    @day.record(chapters)
-    (@report, @is_saved) = (Report.of(@day), false)
+    @diary.today.record(chapters)
+    (@report, @is_saved) = (Report.of(@diary.today), false)
   }
 }
 
+// Returns whether it could.
+fn Desk.save_day(edit self) -> Bool {
+  @journal.save(@diary) catch e {
+    waiting = if @diary.finished.is_empty() { "" } else { " and the record" }
+    @save_problem = "The day's counts{waiting} aren't saved: {e.unquoted()}"
+    return false
+  }
+
+  @save_problem = none
+  true
+}
+
+// Adds the finished days to the record.
+fn Desk.save_record(edit self) {
+  found = @journal.load_record()
+  if found is :intact(record) { @record = record }
+  if found is :damaged {
+    @was_record_damaged = true
+    @journal.set_record_aside()
+  }
+
+  longer = @record.including(@diary.finished)
+  if found != :intact(longer) { @journal.save_record(longer) }
+  @record = longer
+}
+
+// The finished days are saved with today first, and leave its file only once the record has them.
 // The counting goes on after a failure, and the save is tried again.
 fn Desk.save(edit self) {
   if @is_saved { return }
   @last_save = Clock.monotonic()
-  @journal.save(@day) catch e {
-    @save_problem = "The day's counts aren't saved: {e.unquoted()}"
+  if not @save_day() { return }
+  @save_record() catch e {
+    @record_problem = "The record isn't saved: {e.unquoted()}"
     return
   }
 
-  (@is_saved, @save_problem) = (true, none)
+  @record_problem = none
+  @is_saved = replace(edit @diary.finished, []).is_empty() or @save_day()
 }
 
 fn Desk.turn_the_day(edit self) {
   date = writing_date(Clock.now(), @local)
-  if date == @day.date { return }
+  if date == @diary.today.date { return }
   if not @report.map.visits.is_empty() { @earlier_summaries.push(summary.text_of(@report.summary)) }
-  today = @day.next(date)
-  (@report, @day, @is_saved, @was_damaged) = (Report.of(today), today, false, false)
+  @diary.turn(date)
+  (@report, @is_saved, @last_save, @was_damaged) = (Report.of(@diary.today), false, none, false)
 }
 
 // Call this every `folder.poll_interval`.

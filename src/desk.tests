@@ -76,3 +76,86 @@ test "a chapter that can't be read isn't a cut" {
   run_for(edit desk, 2)
   expect desk.report.figures.tally.fresh == 6 and desk.problems().is_empty()
 }
+
+fn sleep_a_day() { _ = tasks.sleep(24h) }
+
+// Returns the kind, the fresh writing and the lengths of each row that's in the record's file.
+fn filed() -> List<Text> {
+  :intact(record) = Journal.of("book").load_record() else panic("there's no record")
+  record.rows.map(row => "{row.kind} {row.figures.tally.fresh} {row.start()}-{row.end()}")
+}
+
+fn sit_down() {
+  var desk = Desk.open("book", Zone.new_utc())
+  _ = desk.close()
+  expect not desk.is_behind()
+}
+
+test "a day is in the record as soon as it ends, even with a change that wasn't saved yet" {
+  var desk = busy_desk()
+  sleep_a_day()
+  desk.tick()
+  expect filed() == ["day 4 16-20"] and not desk.is_behind()
+  expect Journal.of("book").load() is :intact(saved) and saved.finished.is_empty()
+}
+
+test "a row is kept once, wherever the power or the disk fails as the day turns" {
+  var desk = busy_desk()
+  _ = desk.close()
+  is_open = each(true, false)
+  if not is_open { io.save("book/1.md", "{rain} It stopped.") }
+  sleep_a_day()
+  if not is_open { desk = Desk.open("book", Zone.new_utc()) }
+
+  (is_power, changes) = (each(true, false), each(0..24))
+  if is_power { Disk.power_loss_after = changes } else { Fs.failing_changes = [changes] }
+  desk.tick()
+  if changes == 23 { expect not desk.is_behind() }  // So every earlier change has been tried.
+  if is_power { Disk.restart(each(0..3)) } else { Fs.failing_changes = [] }
+
+  if each(true, false) { sleep_a_day() }
+  sit_down()
+  expect filed() == if is_open { ["day 4 16-20"] } else { ["day 4 16-20", "unwatched 2 20-22"] }
+}
+
+test "finished days wait with the saved one while the record can't be written" {
+  var desk = busy_desk()
+  Fs.denied = ["book/.realwriting/record"]
+  sleep_a_day()
+  io.save("book/1.md", "{rain} It stopped.")
+  run_for(edit desk, 60)
+  expect desk.problems()[0].starts_with("The record isn't saved") and desk.is_behind()
+
+  sleep_a_day()
+  if each(true, false) { desk = Desk.open("book", Zone.new_utc()) }
+  run_for(edit desk, 1)
+  expect desk.problems().size == 1
+  Fs.denied = []
+  run_for(edit desk, 60)
+  expect filed() == ["day 4 16-20", "day 2 20-22"] and desk.problems().is_empty()
+}
+
+test "each damaged record is set aside, and an open screen keeps the rows that it had read" {
+  var desk = busy_desk()
+  for damage in ["one", "two"] {
+    sleep_a_day()
+    io.save("book/.realwriting/record", damage)
+    desk.tick()
+    expect filed() == ["day 4 16-20"] and desk.problems()[0].starts_with("The record is damaged")
+  }
+
+  expect io.read_text("book/.realwriting/damaged-record-1") == "one"
+  expect io.read_text("book/.realwriting/damaged-record-2") == "two"
+}
+
+test "a saved day that's put back from a backup isn't counted again" {
+  var desk = busy_desk()
+  _ = desk.close()
+  backup = io.read("book/.realwriting/day")
+  sleep_a_day()
+  sit_down()
+  io.save("book/1.md", "{rain} It stopped.")
+  io.save("book/.realwriting/day", backup)
+  sit_down()
+  expect filed() == ["day 4 16-20", "lost 0 20-22"]
+}

@@ -22,7 +22,8 @@ pub fn Diary.turn(edit self, date: time.Date) {
   claim @finished == (old self).rows() and @number == old @number + 1
   claim @today == (old @today).next(date)
 
-  self = Diary { finished: @rows(), number: @number + 1, today: @today.next(date) }
+  today = @today.next(date)
+  self = Diary { finished: @rows(), number: @number + 1, today }
 }
 
 // Takes in the book as the screen finds it when it opens.

@@ -1,13 +1,15 @@
-// Keeps the day in a hidden folder beside the chapters, so that the screen can be closed and opened
-// again.
+// Keeps the day and the record in a hidden folder beside the chapters. They're separate files, so
+// that either outlives the other.
 import bytes { Bytes }
 import fnv
 import io
 import time
 import ./day { Day }
+import ./diary { Diary }
 import ./ledger { Memory }
 import ./lineage { Lineage }
 import ./prose { Passage }
+import ./record { Record, Row }
 import ./trail { Trail }
 
 data Entry {
@@ -16,29 +18,51 @@ data Entry {
   drafts: List<Passage>,
   trail: Trail,
   memory: Memory? = none,  // The first release didn't save this.
+  number: Size? = none,    // Nor did any before there was a record.
+  finished: List<Row> = [],
 }
 
 Entry is Bytes { is_saved = true }
 
-// It begins with a checksum, since one wrong byte could give wrong counts for the rest of the day.
-fn encode(today: Day) -> List<u8> {
-  (morning, drafts, memory) = (today.ledger.morning, today.ledger.drafts, today.ledger.memory)
-  body = bytes.encode(Entry { date: today.date, morning, drafts, trail: today.trail, memory })
-  concat([fnv.hash_64(body).le_bytes(), body])
+// Each file begins with a checksum, since one wrong byte could give wrong counts for good.
+fn sealed(body: [u8]) -> List<u8> { concat([fnv.hash_64(body).le_bytes(), body]) }
+
+fn unsealed(saved: [u8]) -> [u8]? {
+  if (try saved.le64(0)) != fnv.hash_64(saved[8..]) { return none }
+  saved[8..]
 }
 
-fn decode(saved: [u8]) -> Day? {
-  if (try saved.le64(0)) != fnv.hash_64(saved[8..]) { return none }
-  Entry { date, morning, drafts, trail, memory } = try bytes.try_decode<Entry>(saved[8..])
-  Day.resume(date, morning, drafts, trail, memory else Memory { lineage: Lineage.of(trail.tracks) })
+fn encode(diary: Diary) -> List<u8> {
+  Diary { today, number, finished } = diary
+  (morning, drafts, memory) = (today.ledger.morning, today.ledger.drafts, today.ledger.memory)
+  entry = Entry { date: today.date, morning, drafts, trail: today.trail, memory, number, finished }
+  sealed(bytes.encode(entry))
 }
+
+fn decode(saved: [u8]) -> Diary? {
+  Entry { date, morning, drafts, trail, memory, number, finished } =
+    try bytes.try_decode<Entry>(try unsealed(saved))
+  remembered = memory else Memory { lineage: Lineage.of(trail.tracks) }
+  today = try Day.resume(date, morning, drafts, trail, remembered)
+  Diary { today, number: number else 0, finished }
+}
+
+fn encode_record(record: Record) -> List<u8> { sealed(bytes.encode(record)) }
+fn decode_record(saved: [u8]) -> Record? { bytes.try_decode<Record>(try unsealed(saved)) }
 
 // A day is reopened exactly as it was saved, so every rule holds across closing the screen. The
 // program doesn't call this.
-pub fn reads_back(today: Day) -> Bool {
+pub fn reads_back(diary: Diary) -> Bool {
   claim result
 
-  decode(encode(today)) == today
+  decode(encode(diary)) == diary
+}
+
+// So is the record.
+pub fn record_reads_back(record: Record) -> Bool {
+  claim result
+
+  decode_record(encode_record(record)) == record
 }
 
 pub type Journal { manuscript: Path, folder: Path }
@@ -47,16 +71,32 @@ pub fn Journal.of(manuscript: Path) -> Journal {
   Journal { manuscript, folder: "{manuscript}/.realwriting" }
 }
 
-pub type Found = nothing | damaged | day(Day)
+pub type Found<T> = nothing | damaged | intact(T)
 
-pub fn Journal.load(self) -> Found {
+pub fn Journal.load(self) -> Found<Diary> {
   saved = io.read("{@folder}/day") catch io.Error { reason: :missing, .. } { return :nothing }
-  :day(decode(saved) else return :damaged)
+  :intact(decode(saved) else return :damaged)
 }
 
-pub fn Journal.save(self, today: Day) {
+pub fn Journal.load_record(self) -> Found<Record> {
+  saved = io.read("{@folder}/record") catch io.Error { reason: :missing, .. } { return :nothing }
+  :intact(decode_record(saved) else return :damaged)
+}
+
+pub fn Journal.save(self, diary: Diary) {
   // If the manuscript's folder has gone, making it again would look as if the whole book were cut.
   if not io.exists(@manuscript) { fail io.error(@manuscript, :missing) }
   io.make_private_folders(@folder)
-  io.save("{@folder}/day", encode(today))
+  io.save("{@folder}/day", encode(diary))
+}
+
+pub fn Journal.save_record(self, record: Record) {
+  io.save("{@folder}/record", encode_record(record))
+}
+
+// Gives a damaged record a name that no earlier one has.
+pub fn Journal.set_record_aside(self) {
+  var count = 1
+  while io.exists("{@folder}/damaged-record-{count}") { count += 1 }
+  io.rename_new("{@folder}/record", "{@folder}/damaged-record-{count}")
 }

@@ -1,12 +1,14 @@
 import ./samples { boat, book, day_after, gulls, lamp, not_back, out_late, rain, slate }
 
-fn busy_day() -> Day {
-  day_after([
+fn busy_day() -> Diary {
+  today = day_after([
     "1:{rain}|{lamp}/2:{boat}",
     "1:{slate}/2:{boat}|{gulls}",
     "1:{rain}|{boat}/2:{boat}",
     "1:{boat}/2:{boat}|{slate}",
   ])
+
+  Diary { today, number: 1, finished: [Row.of(today, 0, :unwatched)] }
 }
 
 test "a day reads back as it was" { expect decode(encode(busy_day())) == busy_day() }
@@ -15,7 +17,8 @@ test "a cut can be restored in a day that was saved without its memory" {
   before = day_after(["1:{out_late}|{lamp}", "1:{not_back}|{lamp}", "1:{lamp}"])
   (morning, drafts) = (before.ledger.morning, before.ledger.drafts)
   body = bytes.encode(Entry { date: before.date, morning, drafts, trail: before.trail })
-  var today = decode(concat([fnv.hash_64(body).le_bytes(), body])) else panic("it didn't open")
+  var today =
+    decode(concat([fnv.hash_64(body).le_bytes(), body]))?.today else panic("it didn't open")
   expect today.figures() == before.figures()
   today.record(book("1:{out_late}|{lamp}"))
   expect today.figures().tally == ledger.Tally {}
@@ -27,4 +30,13 @@ test "damage is noticed" (place: u16, change: u8) {
   expect decode(saved[..at]) is none
   saved[at] ^= change
   expect (decode(saved) is none) == (change != 0)
+}
+
+test "damage to the record is noticed" (place: u16, change: u8) {
+  record = Record.new().including(busy_day().rows())
+  var saved = encode_record(record)
+  at = place % saved.size
+  expect decode_record(saved[..at]) is none
+  saved[at] ^= change
+  expect decode_record(saved) == if change == 0 { record } else { none }
 }

@@ -1,4 +1,5 @@
 // The record of earlier days: a row for each, with its figures and none of the writer's text.
+import bytes { Bytes }
 import time
 import ./day { Day, Figures }
 import ./ledger { Tally }
@@ -15,6 +16,8 @@ pub type Row {
   pub readonly figures: Figures,
 }
   claim if @kind is :lost { has_no_bars(@figures) } else { is_balanced(@figures) }
+
+pub Row is Bytes
 
 fn is_balanced(figures: Figures) -> Bool {
   Tally { fresh, reworked_in, reworked_out, cut, copied } = figures.tally
@@ -38,6 +41,8 @@ pub type Record { pub readonly rows: List<Row>, pub readonly next: Size }
   claim every at in 1..@rows.size { @rows[at].start() == @rows[at - 1].end() }
   claim every row in @rows { not row.is_blank() }
   claim if @rows.size > 0 { @rows[0].kind is not :lost }
+
+pub Record is Bytes { is_saved = true }
 
 pub fn Record.new() -> Record { Record { rows: [], next: 0 } }
 
