@@ -1,4 +1,4 @@
-// realwriting FOLDER
+// realwriting FOLDER [--history]
 //
 // Watches the chapter files in FOLDER, and shows what kind of work the day's saves have been.
 import cli
@@ -10,11 +10,13 @@ import zone
 import extra/term_ui as ui
 import ./desk { Desk }
 import ./folder
+import ./spreadsheet { Spreadsheet }
 import ./view
 
 // Watches a manuscript being saved, and tells new prose from reworking, cuts and moves.
 data Options {
   manuscript: cli.File,  // the folder that holds the chapters, as .txt or .md files
+  history: Bool,         // print a row for each day, for a spreadsheet
 }
 
 Options is cli.Cli { manuscript as "FOLDER" }
@@ -37,8 +39,19 @@ fn run_on_screen(edit desk: Desk) -> ui.Ending {
   ending
 }
 
+fn print_history(manuscript: Path) -> u8 {
+  sheet = Spreadsheet.of(manuscript) catch e {
+    return io.report(1, "realwriting: can't read the manuscript: {e}")
+  }
+
+  Console.print(sheet.text)
+  for problem in sheet.problems { io.print_error("realwriting: {problem}") }
+  if sheet.problems.is_empty() { 0 } else { 1 }
+}
+
 fn main() -> u8 {
   options = cli.read<Options>("realwriting") catch e { return cli.report(e) }
+  if options.history { return print_history(options.manuscript.path()) }
   local = zone.local(system.time_zone()) catch e { return io.report(1, "realwriting: {e}") }
   var desk = Desk.open(options.manuscript.path(), local) catch e {
     return io.report(1, "realwriting: can't read the manuscript: {e}")

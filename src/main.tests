@@ -1,6 +1,9 @@
 // These tests run the real main on a simulated machine, where waiting takes no time.
+import time
 import extra/tui
-import server/scenarios { HostProcess, becomes_true, run_command, start_command, write_file }
+import server/scenarios {
+  CommandResult, HostProcess, becomes_true, run_command, start_command, write_file,
+}
 import ./samples { apron, boat, gulls, lamp, not_back, out_late, rain, slate }
 
 // Runs a story on a machine that has a manuscript of 22 words in the folder "book".
@@ -275,5 +278,178 @@ test "it says so if there's no such folder, or no terminal" with scenarios {
     expect missing.exit_code == 1 and missing.stderr.contains("can't read the manuscript")
     piped = run_command("book")
     expect piped.exit_code == 1 and piped.stderr.contains("can't use the terminal")
+  })
+}
+
+const storm = "The storm came in after four."  // 6 words
+const unlit = "Mara did not light the lamp."   // 6 words
+const stove = "Mara did not light the stove."
+const slept = "Nobody slept that night."  // 4 words
+
+fn save_both(first: [Str], second: [Str]) {
+  save("1.md", first)
+  save("2.md", second)
+  scenarios.wait(1s)
+}
+
+// Runs a story that begins at noon on Friday 8 January 2027, with these two chapters.
+fn on_friday(first: [Str], second: [Str], story: fn()) {
+  with_book(() => {
+    noon = time.parse("2027-01-08T12:00:00Z") else panic("that's a valid time")
+    scenarios.move_clock(noon - Moment.from_ms(scenarios.checkpoint().at))
+    save_both(first, second)
+    story()
+  })
+}
+
+fn days_pass(count: Int) {
+  scenarios.move_clock(24h * count)
+  scenarios.wait(1s)
+}
+
+fn history() -> CommandResult { run_command("book --history") }
+
+fn printed(rows: [Str]) -> CommandResult {
+  heading = "date,kind,fresh,reworked_in,reworked_out,cuts,moves,copies,start,end\n"
+  CommandResult { stdout: heading + rows.map(row => "{row}\n").join("") }
+}
+
+fn change_a_byte(name: Str) -> List<u8> {
+  var saved = scenarios.read_file_bytes("book/.realwriting/{name}") else panic("it isn't there")
+  saved[saved.size / 2] ^= 1
+  write_file("book/.realwriting/{name}", saved)
+  saved
+}
+
+const friday_row = "2027-01-08,day,22,0,0,0,0,0,16,38"
+const saturday_row = "2027-01-09,day,0,1,1,0,22,0,38,38"
+
+fn after_two_days(stays_open: Bool, story: fn()) {
+  on_friday([storm, unlit], [slept], () => {
+    var app = open_book()
+    save_both([storm, unlit, apron], [slept])
+    if not stays_open { quit(app) }
+    days_pass(1)
+    if not stays_open { app = open_book() }
+    save_both([storm, stove, apron], [slept])
+    save_both([storm, stove], [slept, apron])
+    quit(app)
+    story()
+  })
+}
+
+test "--history has a row for each day, and none of the text is in the record" with scenarios {
+  after_two_days(each(true, false), () => {
+    expect history() == printed([friday_row, saturday_row])
+    expect scenarios.read_file_bytes("book/.realwriting/record")?.contains("Mara") == false
+  })
+}
+
+test "unwatched work is one row, whenever the opening is killed" with scenarios {
+  on_friday([storm, unlit], [slept], () => {
+    friday = open_book()
+    save_both([storm], [slept])
+    quit(friday)
+    save_both([storm, apron], [unlit, slept])
+    days_pass(3)
+
+    if each(none, 100ms, 400ms, 600ms) is some(delay) {
+      killed = start_command("book", has_terminal: true)
+      scenarios.wait(delay)
+      killed.signal(:kill)
+    }
+
+    monday = open_book()
+    expect shows(monday, " 0 gained − 0 lost = 0 38 → 38 words")
+    save_both([storm, apron], [unlit])
+    quit(monday)
+    expect history() == printed([
+      "2027-01-08,day,0,0,0,6,0,0,16,10",
+      "2027-01-11,unwatched,22,0,0,0,0,6,10,38",
+      "2027-01-11,day,0,0,0,4,0,0,38,34",
+    ])
+  })
+}
+
+test "a move with the screen closed is just a move, on that day or the next" with scenarios {
+  on_friday([storm, apron], [slept], () => {
+    quit(open_book())
+    save_both([storm], [slept, apron])
+    (days, start) = each((1, "2027-01-09,unwatched"), (0, "2027-01-08,day"))
+    days_pass(days)
+    quit(open_book())
+    expect history() == printed(["{start},0,0,0,0,22,0,32,32"])
+  })
+}
+
+test "the record survives a day that's started over or damaged" with scenarios {
+  on_friday([storm], [slept], () => {
+    first = open_book()
+    save_both([storm, apron], [slept])
+    days_pass(1)
+    save_both([storm, unlit, apron], [slept])
+    quit(first)
+
+    friday = "2027-01-08,day,22,0,0,0,0,0,10,32"
+    if each(true, false) {
+      scenarios.remove_file("book/.realwriting/day")
+      expect history() == printed([friday])
+    } else {
+      _ = change_a_byte("day")
+      stderr = "realwriting: the saved day is damaged, so rows may be missing\n"
+      expect history() == CommandResult { ..printed([friday]), exit_code: 1, stderr }
+    }
+
+    second = open_book()
+    expect shows(second, " 0 gained − 0 lost = 0 38 → 38 words")
+    quit(second)
+    expect history() == printed([friday, "2027-01-09,lost,,,,,,,32,38"])
+  })
+}
+
+test "a damaged record is set aside, and today's count goes on" with scenarios {
+  after_two_days(true, () => {
+    damaged = change_a_byte("record")
+    stderr = "realwriting: the record is damaged, so rows may be missing\n"
+    expect history() == CommandResult { ..printed([saturday_row]), exit_code: 1, stderr }
+
+    app = open_book()
+    expect shows(app, "The record is damaged")
+    expect shows(app, "Reworking +1 −1") and shows(app, "Moves 22")
+    quit(app)
+    expect scenarios.read_file_bytes("book/.realwriting/damaged-record-1") == damaged
+    expect history() == printed([saturday_row])
+  })
+}
+
+test "--history has just the heading if nothing is kept, and needs a folder" with scenarios {
+  on_friday([storm], [slept], () => {
+    changes = scenarios.main_host().edit_disk((edit disk) => disk.changes_tried)
+    expect history() == printed([])
+    expect scenarios.main_host().edit_disk((edit disk) => disk.changes_tried) == changes
+
+    missing = run_command("{each("novel", "book/1.md")} --history")
+    expect missing.exit_code == 1 and missing.stdout == ""
+    expect missing.stderr.contains("can't read the manuscript")
+  })
+}
+
+test "--history ends with the day as an open screen saved it, and reads no chapter" with scenarios {
+  on_friday([storm, unlit], [slept], () => {
+    _ = open_book()
+    save_both([storm, unlit, apron], [slept])
+    scenarios.wait(5s)
+    scenarios.main_host().edit_disk((edit disk) => disk.denied = ["book/1.md", "book/2.md"])
+    expect history() == printed([friday_row])
+  })
+}
+
+test "rows stay in the order in which they were counted when the clock goes back" with scenarios {
+  after_two_days(true, () => {
+    app = open_book()
+    days_pass(-1)
+    save_both([storm, stove], [apron])
+    quit(app)
+    expect history() == printed([friday_row, saturday_row, "2027-01-08,day,0,0,0,4,0,0,38,34"])
   })
 }
