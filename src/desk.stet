@@ -32,7 +32,8 @@ pub type Desk {
   journal: Journal,
   local: Zone,
   diary: Diary,
-  record: Record,  // as it was last read or written
+  record: Record,      // as it was last read or written
+  saved_number: Size,  // the saved day's, likewise
   pub readonly report: Report,
   earlier_summaries: List<Text> = [],  // of the days that ended while the screen was open
   is_saved: Bool = false,
@@ -48,6 +49,7 @@ pub type Desk {
 
 // Carries on from the saved day, and counts what has changed since as one save.
 pub fn Desk.open(manuscript: Path, local: Zone) -> Desk {
+  // Another screen may be ending a day. In this order the saved one never seems out of date.
   journal = Journal.of(manuscript)
   var unreadable: io.Error? = none
   kept: Found<Record> = journal.load_record() catch e {
@@ -73,10 +75,22 @@ pub fn Desk.open(manuscript: Path, local: Zone) -> Desk {
   :saved(chapters) = watch.settle() else panic("a new watch has read nothing yet")
   (was_damaged, was_record_damaged) = (was_saved and saved is none, kept is :damaged)
   date = writing_date(Clock.now(), local)
+  saved_number = saved?.number else record.next
   var diary = saved else Diary.new(date, chapters, record)
+  diary.finished.retain(row => row.number >= record.next)
   diary.reopen(date, chapters)
   report = Report.of(diary.today)
-  Desk { watch, journal, local, diary, record, report, was_damaged, was_record_damaged }
+  Desk {
+    watch,
+    journal,
+    local,
+    diary,
+    record,
+    saved_number,
+    report,
+    was_damaged,
+    was_record_damaged,
+  }
 }
 
 pub fn Desk.problems(self) -> List<Text> {
@@ -111,16 +125,25 @@ fn Desk.read(edit self, poll: fn(edit Watch) -> Poll fails io.Error) {
   }
 }
 
-// Returns whether it could.
-fn Desk.save_day(edit self) -> Bool {
-  @journal.save(@diary) catch e {
-    waiting = if @diary.finished.is_empty() { "" } else { " and the record" }
-    @save_problem = "The day's counts{waiting} aren't saved: {e.unquoted()}"
-    return false
-  }
+// Says that another screen has already ended one of this one's days. Its row may not have reached
+// the record, but the saved day is slow to read, so that's looked at only as a day ends.
+fn Desk.is_overtaken(self) -> Bool {
+  kept: Found<Record> = @journal.load_record() catch _ { :nothing }
+  if kept is :intact(record) and @diary.overlaps(record) { return true }
+  @diary.number > @saved_number
+    and @journal.load() is :intact(saved)
+    and saved.number > @saved_number
+}
 
-  @save_problem = none
-  true
+// Goes on from what's saved, as if the screen had just been opened.
+fn Desk.catch_up(edit self) {
+  latest = Desk.open(@journal.manuscript, @local)
+  self = Desk {
+    ..latest,
+    earlier_summaries: @earlier_summaries,
+    last_save: @last_save,
+    was_record_damaged: @was_record_damaged,
+  }
 }
 
 // Adds the finished days to the record.
@@ -138,18 +161,29 @@ fn Desk.save_record(edit self) {
 }
 
 // The finished days are saved with today first, and leave its file only once the record has them.
-// The counting goes on after a failure, and the save is tried again.
-fn Desk.save(edit self) {
-  if @is_saved { return }
-  @last_save = Clock.monotonic()
-  if not @save_day() { return }
+fn Desk.save_both(edit self) {
+  _lock = @journal.lock()
+  if @is_overtaken() { @catch_up() }
+  @journal.save(@diary)
+  (@saved_number, @save_problem) = (@diary.number, none)
   @save_record() catch e {
     @record_problem = "The record isn't saved: {e.unquoted()}"
     return
   }
 
   @record_problem = none
-  @is_saved = replace(edit @diary.finished, []).is_empty() or @save_day()
+  if not replace(edit @diary.finished, []).is_empty() { @journal.save(@diary) }
+  @is_saved = true
+}
+
+// The counting goes on after a failure, and the save is tried again.
+fn Desk.save(edit self) {
+  if @is_saved { return }
+  @last_save = Clock.monotonic()
+  @save_both() catch e {
+    waiting = if @diary.finished.is_empty() { "" } else { " and the record" }
+    @save_problem = "The day's counts{waiting} aren't saved: {e.unquoted()}"
+  }
 }
 
 fn Desk.turn_the_day(edit self) {

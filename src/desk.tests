@@ -159,3 +159,38 @@ test "a saved day that's put back from a backup isn't counted again" {
   sit_down()
   expect filed() == ["day 4 16-20", "lost 0 20-22"]
 }
+
+test "a screen that slept through the days of another carries on from those" {
+  var sleeper = busy_desk()
+  run_for(edit sleeper, 30)
+  if each(false, true) { Fs.denied = ["book/.realwriting/record"] }
+  sleep_a_day()
+  var other = Desk.open("book", Zone.new_utc())
+  io.save("book/1.md", "{rain} It stopped.")
+  _ = other.close()
+  Fs.denied = []
+
+  if each(true, false) { sleep_a_day() }
+  run_for(edit sleeper, 30)
+  sleep_a_day()
+  sleeper.tick()
+  expect filed() == ["day 4 16-20", "day 2 20-22"] and sleeper.problems().is_empty()
+}
+
+test "two screens that saw different saves agree once the day turns, and count each save once" {
+  var ahead = busy_desk()
+  run_for(edit ahead, 30)
+  var behind = Desk.open("book", Zone.new_utc())
+  io.save("book/1.md", "{rain} It stopped.")
+  run_for(edit ahead, 2)
+  sleep_a_day()
+
+  is_ahead_first = each(true, false)
+  if is_ahead_first { run_for(edit ahead, 30) }
+  run_for(edit behind, 30)
+  run_for(edit ahead, 30)
+  expect ahead.report.figures == behind.report.figures
+  sleep_a_day()
+  sit_down()
+  expect filed() == if is_ahead_first { ["day 6 16-22"] } else { ["day 4 16-20", "day 2 20-22"] }
+}

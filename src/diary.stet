@@ -17,6 +17,11 @@ pub fn Diary.new(date: time.Date, chapters: [Chapter], record: Record) -> Diary 
 // Returns a row for each of its days, and today's is the last.
 pub fn Diary.rows(self) -> List<Row> { @finished + [Row.of(@today, @number, :day)] }
 
+// Says that the record already has one of its days.
+pub fn Diary.overlaps(self, record: Record) -> Bool {
+  (@finished.first()?.number else @number) < record.next
+}
+
 // Ends the day while the screen is open.
 pub fn Diary.turn(edit self, date: time.Date) {
   claim @finished == (old self).rows() and @number == old @number + 1

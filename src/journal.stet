@@ -65,7 +65,7 @@ pub fn record_reads_back(record: Record) -> Bool {
   decode_record(encode_record(record)) == record
 }
 
-pub type Journal { manuscript: Path, folder: Path }
+pub type Journal { pub readonly manuscript: Path, folder: Path }
 
 pub fn Journal.of(manuscript: Path) -> Journal {
   Journal { manuscript, folder: "{manuscript}/.realwriting" }
@@ -83,12 +83,16 @@ pub fn Journal.load_record(self) -> Found<Record> {
   :intact(decode_record(saved) else return :damaged)
 }
 
-pub fn Journal.save(self, diary: Diary) {
+// Two screens on one manuscript take turns to save. One may be suspended in its turn, so the wait
+// has an end.
+pub fn Journal.lock(self) -> io.Lock {
   // If the manuscript's folder has gone, making it again would look as if the whole book were cut.
   if not io.exists(@manuscript) { fail io.error(@manuscript, :missing) }
   io.make_private_folders(@folder)
-  io.save("{@folder}/day", encode(diary))
+  io.lock("{@folder}/", wait: 2s)
 }
+
+pub fn Journal.save(self, diary: Diary) { io.save("{@folder}/day", encode(diary)) }
 
 pub fn Journal.save_record(self, record: Record) {
   io.save("{@folder}/record", encode_record(record))

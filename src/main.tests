@@ -453,3 +453,23 @@ test "rows stay in the order in which they were counted when the clock goes back
     expect history() == printed([friday_row, saturday_row, "2027-01-08,day,0,0,0,4,0,0,38,34"])
   })
 }
+
+test "two screens and --history can all run as the day turns" with scenarios {
+  on_friday([storm, unlit], [slept], () => {
+    screens = [open_book(), open_book()]
+    save_both([storm, unlit, apron], [slept])
+    scenarios.wait(6s)
+    simulate(only: [:slow], () => {
+      scenarios.move_clock(24h)
+      for _ in 0..3 {
+        expect history() == printed([friday_row])
+        scenarios.wait(folder.poll_interval)
+      }
+    })
+
+    scenarios.wait(30s)
+    save_both([storm, stove], [slept, apron])
+    for app in screens { quit(app) }
+    expect history() == printed([friday_row, saturday_row])
+  })
+}
