@@ -2,6 +2,7 @@
 import time
 import ./day { Day }
 import ./prose { Chapter }
+import ./record { Row, RowKind }
 
 pub const rain = "The rain came down all night on the tin roof."  // 10 words
 pub const slate = "The rain came down all night on the slate roof."
@@ -50,4 +51,14 @@ pub fn day_after(saves: [Str]) -> Day {
   var today = Day.new(time.Date { year: 2027, month: 1, day: 8 }, book(saves[0]))
   for save in saves[1..] { today.record(book(save)) }
   today
+}
+
+// Returns a date in January 2027, whose Mondays are the 4th, 11th, 18th and 25th.
+pub fn january(day: Int) -> time.Date { time.Date.of(2027, 1, day) else panic("no such day") }
+
+// Returns the row of a day in that month, after the morning's book and then each save.
+pub fn row_on(day: Int, kind: RowKind, saves: [Str]) -> Row {
+  var today = Day.new(january(day), book(saves[0]))
+  for save in saves[1..] { today.record(book(save)) }
+  Row.of(today, day, kind)
 }
