@@ -5,7 +5,7 @@ import ./day { Figures }
 import ./kinds { shown_kinds }
 
 // Returns how many words fill a bar. It goes up in steps, so that the longest bar is seen to grow.
-fn full_scale(longest: Size) -> Int {
+pub fn full_scale(longest: Size) -> Int {
   var decade = 100
   loop {
     if [decade, decade * 5 / 2, decade * 5].first_where(step => step >= longest) is some(step) {
@@ -21,7 +21,7 @@ expect [0, 100, 101, 251, 501, 1001].map(full_scale) == [100, 100, 250, 500, 100
 const eighths: List<Text> = ["", "▏", "▎", "▍", "▌", "▋", "▊", "▉"]
 
 // It's rounded up, so that a single word shows.
-fn bar(words: Size, scale: Int, columns: Size) -> Text {
+pub fn bar(words: Size, scale: Int, columns: Size) -> Text {
   length = (words * columns * 8).ceil_div(scale)
   "█".repeat(length / 8) + eighths[length % 8]
 }

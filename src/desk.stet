@@ -2,25 +2,35 @@
 import io
 import zone { Zone }
 import extra/tui
-import ./day { Day, Figures, writing_date }
+import ./day { Figures, writing_date }
 import ./book_map { BookMap }
 import ./diary { Diary }
 import ./folder { Poll, Watch }
+import ./history { Sheet }
 import ./journal { Found, Journal }
+import ./overview { Overview }
 import ./record { Record }
 import ./summary
 import ./track
 
 // All that the screen shows of a day. It takes a pass over the whole book, so it's made once for
 // each save and not for each frame.
-pub data Report { date: Text, figures: Figures, map: BookMap, summary: List<tui.Run> }
+pub data Report {
+  date: Text,
+  figures: Figures,
+  map: BookMap,
+  summary: List<tui.Run>,
+  history: Sheet,
+}
 
-fn Report.of(today: Day) -> Report {
+fn Report.of(diary: Diary, record: Record) -> Report {
+  today = diary.today
   Report {
     date: summary.date_of(today),
     figures: today.figures(),
     map: BookMap.of(today),
     summary: summary.lines_of(today),
+    history: Sheet.of(Overview.of(record.including(diary.rows()).rows, today.date)),
   }
 }
 
@@ -79,7 +89,7 @@ pub fn Desk.open(manuscript: Path, local: Zone) -> Desk {
   var diary = saved else Diary.new(date, chapters, record)
   diary.finished.retain(row => row.number >= record.next)
   diary.reopen(date, chapters)
-  report = Report.of(diary.today)
+  report = Report.of(diary, record)
   Desk {
     watch,
     journal,
@@ -121,7 +131,7 @@ fn Desk.read(edit self, poll: fn(edit Watch) -> Poll fails io.Error) {
   @read_problem = none
   if found is :saved(chapters) {
     @diary.today.record(chapters)
-    (@report, @is_saved) = (Report.of(@diary.today), false)
+    (@report, @is_saved) = (Report.of(@diary, @record), false)
   }
 }
 
@@ -149,7 +159,10 @@ fn Desk.catch_up(edit self) {
 // Adds the finished days to the record.
 fn Desk.save_record(edit self) {
   found = @journal.load_record()
-  if found is :intact(record) { @record = record }
+  if found is :intact(record) and record != @record {
+    (@report, @record) = (Report.of(@diary, record), record)
+  }
+
   if found is :damaged {
     @was_record_damaged = true
     @journal.set_record_aside()
@@ -191,7 +204,7 @@ fn Desk.turn_the_day(edit self) {
   if date == @diary.today.date { return }
   if not @report.map.visits.is_empty() { @earlier_summaries.push(summary.text_of(@report.summary)) }
   @diary.turn(date)
-  (@report, @is_saved, @last_save, @was_damaged) = (Report.of(@diary.today), false, none, false)
+  (@report, @is_saved, @last_save, @was_damaged) = (Report.of(@diary, @record), false, none, false)
 }
 
 // Call this every `folder.poll_interval`.

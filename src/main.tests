@@ -4,7 +4,7 @@ import extra/tui
 import server/scenarios {
   CommandResult, HostProcess, becomes_true, run_command, start_command, write_file,
 }
-import ./samples { apron, boat, gulls, lamp, not_back, out_late, rain, slate }
+import ./samples { apron, boat, gulls, home, lamp, not_back, out_late, rain, slate }
 
 // Runs a story on a machine that has a manuscript of 22 words in the folder "book".
 fn with_book(story: fn()) {
@@ -471,5 +471,43 @@ test "two screens and --history can all run as the day turns" with scenarios {
     save_both([storm, stove], [slept, apron])
     for app in screens { quit(app) }
     expect history() == printed([friday_row, saturday_row])
+  })
+}
+
+test "h opens the history from either page, and h or Escape returns to the bars" with scenarios {
+  on_friday([storm], [slept], () => {
+    app = open_book()
+    app.type_text(each("h", "sh"))
+    expect shows(app, "There are no days yet.")
+    app.type_text(each("h", "\x1b"))
+    expect shows(app, "Where you've been")
+  })
+}
+
+test "the history has the totals, the weeks and the streak, and keeps up with today"
+    with scenarios {
+  on_friday([storm], [slept], () => {
+    days_pass(1)
+    weekend = open_book()
+    save_both([storm, apron], [slept])
+    days_pass(1)
+    save_both([storm, unlit, apron], [slept])
+    quit(weekend)
+    save_both([storm, unlit, apron], [slept, home])
+    days_pass(1)
+
+    app = open_book()
+    app.type_text("h")
+    expect shows(app, "Total fresh writing: 32 words Streak: 2 days")
+    expect shows(app, "Week of 11 January +4 0 0 0 0 +4 2027-01-11 unwatched +4 0 0 0 0 +4")
+    expect shows(app, "Week of 4 January +28 0 0 0 0 +28 2027-01-10 day +6")
+    if each(true, false) {
+      save_both([storm, unlit, apron], [home])
+      expect shows(app, "January +4 0 −4 0 0 0 2027-01-11 day 0 0 −4 0 0 −4 2027-01-11 unwatched")
+      expect shows(app, "Streak: 3 days")
+    } else {
+      days_pass(1)
+      expect shows(app, "Streak: 0 days")
+    }
   })
 }

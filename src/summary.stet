@@ -14,7 +14,7 @@ const dim = Style { dim: true }
 
 pub fn date_of(day: Day) -> Text { zone.format("%A %-d %B", day.date.start_of_day()) }
 
-fn count(words: Int) -> Text {
+pub fn count(words: Int) -> Text {
   if words == 1 { "1 word" } else { "{words.with_commas()} words" }
 }
 

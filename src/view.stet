@@ -67,7 +67,14 @@ fn show_summary(desk: Desk) {
   })
 }
 
-pub type Page = bars | summary
+fn show_history(desk: Desk) {
+  ui.column(height: :fill, padding: (1, 0), () => {
+    notices(desk)
+    desk.report.history.show()
+  })
+}
+
+pub type Page = bars | summary | history
 
 // This runs again after every key or timer, so it changes state only inside a handler.
 pub fn show(desk: Desk, edit page: Page) {
@@ -75,10 +82,19 @@ pub fn show(desk: Desk, edit page: Page) {
     :bars => {
       show_bars(desk)
       if ui.is_pressed(:char('s'), help: "summary") { page = :summary }
+      if ui.is_pressed(:char('h'), help: "history") { page = :history }
     }
     :summary => {
       show_summary(desk)
       if ui.is_pressed(:char('s'), help: "back to the bars") or ui.is_pressed(:escape) {
+        page = :bars
+      }
+
+      if ui.is_pressed(:char('h'), help: "history") { page = :history }
+    }
+    :history => {
+      show_history(desk)
+      if ui.is_pressed(:char('h'), help: "back to the bars") or ui.is_pressed(:escape) {
         page = :bars
       }
     }
