@@ -277,6 +277,7 @@ fn Ledger.recount(self, change: Change, take found: Succession, restored: [Passa
   }
 
   lineage.follow(missing, found.steps, @morning, drafts)
+  lineage.pastes.follow(change.left, missing, change.newcomers, found.steps, @writing.borrowed)
   count = Count {
     drafts,
     writing: writing.compare(@morning, drafts, lineage, @memory.old_cuts),

@@ -126,7 +126,7 @@ pub fn Day.record(edit self, chapters: [Chapter]) {
 
   spots = spots_of(chapters)
   @ledger.record(spots.map(spot => spot.paragraph), @places_in(spots))
-  @trail.follow(chapters, spots, @ledger.memory.old_cuts)
+  @trail.follow(chapters, spots, @ledger.memory.old_cuts, @ledger.cut_paragraphs())
 }
 
 // The numbers that the screen and the summary show.

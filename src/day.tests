@@ -261,14 +261,20 @@ test "a paragraph that was reworked halfway through a move, and then cut, can be
 
 test "deleting today's paragraph finishes the move of its reworked copy" {
   (written, moved) = ("1:{boat}|{apron}/2:{gulls}", "2:{gulls}|{shawl}")
-  pasted = each("{written}|{apron}", written)
+
+  // If the paste wasn't saved, the copy can't be told from a paragraph that was typed.
+  (pasted, expected): (Text, (Tally, Size)) = each(
+    ("{written}|{apron}", (Tally { fresh: 22 }, 22)),
+    (written, (Tally { fresh: 36, cut: 22, copied: 8 }, 0)),
+  )
+
   saves: [Str] = ["1:{boat}/2:{gulls}", written, pasted, "1:{boat}|{apron}/{moved}"]
-  expect bars(saves + ["1:{boat}/{moved}"]) == (Tally { fresh: 22 }, 22)
+  expect bars(saves + ["1:{boat}/{moved}"]) == expected
 }
 
 test "a reworked copy of today's paragraph is a copy until one of them is deleted" {
   start = "1:{boat}|{apron}/2:{gulls}"
-  saves: [Str] = ["1:{boat}/2:{gulls}", start, "{start}|{shawl}"]
+  saves: [Str] = ["1:{boat}/2:{gulls}", start, "{start}|{apron}", "{start}|{shawl}"]
   expect bars(saves) == (Tally { fresh: 22, copied: 22 }, 0)
   expect bars(saves + [start]) == (Tally { fresh: 22, cut: 22, copied: 22 }, 0)
   moved = "1:{boat}/2:{gulls}|{shawl}"
@@ -277,9 +283,10 @@ test "a reworked copy of today's paragraph is a copy until one of them is delete
 
 test "a paragraph that was moved by a reworked copy can grow to any length" {
   (start, moved) = ("1:{boat}|{apron}/2:{gulls}", "1:{boat}/2:{gulls}|{shawl}")
-  saves: [Str] = ["1:{boat}/2:{gulls}", start, "{start}|{shawl}", moved, "{moved} {sleepless}"]
-  expect bars(saves) == (Tally { fresh: 49 }, 49)
-  expect bars(saves[1..]) == (Tally { fresh: 27, reworked_in: 1, reworked_out: 1 }, 49)
+  saves: [Str] = [start, "{start}|{shawl}", moved, "{moved} {sleepless}"]
+  pasted: [Str] = ["1:{boat}/2:{gulls}", start, "{start}|{apron}"]
+  expect bars(pasted + saves[1..]) == (Tally { fresh: 49 }, 49)
+  expect bars(saves) == (Tally { fresh: 27, reworked_in: 1, reworked_out: 1 }, 49)
 }
 
 // Returns the next day's bars after its saves, when the first day had `yesterday`.
@@ -372,7 +379,8 @@ test "a paragraph counts the same if it's reworked in place, or in a copy that r
     var saves = List<List<Text>>()
     next = words.join(" ")
     if touch is :reword_and_move(_, is_paste_saved) {
-      if is_paste_saved { saves.push([text, text]) }
+      // A near copy of today's own paragraph is fresh unless it's first saved as an exact one.
+      if is_paste_saved or origin is :today { saves.push([text, text]) }
       chapter = 1 - chapter
       places[chapter] = next
       saves.push(places)

@@ -4,10 +4,12 @@ import bytes { Bytes }
 import fnv
 import io
 import time
+import ./bags { unmatched }
 import ./day { Day }
 import ./diary { Diary }
 import ./ledger { Memory }
 import ./lineage { Lineage }
+import ./pastes { Pastes }
 import ./prose { Passage }
 import ./record { Record, Row }
 import ./trail { Trail }
@@ -42,7 +44,13 @@ fn encode(diary: Diary) -> List<u8> {
 fn decode(saved: [u8]) -> Diary? {
   Entry { date, morning, drafts, trail, memory, number, finished } =
     try bytes.try_decode<Entry>(try unsealed(saved))
-  remembered = memory else Memory { lineage: Lineage.of(trail.tracks) }
+  var remembered = memory else Memory { lineage: Lineage.of(trail.tracks) }
+
+  // A day from before the record took any near copy for a paste, and keeps the figures that it had.
+  if number is none {
+    remembered.lineage.pastes = Pastes.among(unmatched(drafts, morning))
+  }
+
   today = try Day.resume(date, morning, drafts, trail, remembered)
   Diary { today, number: number else 0, finished }
 }

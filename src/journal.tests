@@ -1,4 +1,6 @@
-import ./samples { boat, book, day_after, gulls, lamp, not_back, out_late, rain, slate }
+import ./samples {
+  boat, book, day_after, gulls, harbour, lamp, not_back, out_late, pub_line, rain, slate,
+}
 
 fn busy_day() -> Diary {
   today = day_after([
@@ -22,6 +24,16 @@ test "a cut can be restored in a day that was saved without its memory" {
   expect today.figures() == before.figures()
   today.record(book("1:{out_late}|{lamp}"))
   expect today.figures().tally == ledger.Tally {}
+}
+
+test "a day from before the record is its first row, with the figures that it had then" {
+  before = day_after(["1:{boat}", "1:{boat}|{harbour}|{pub_line}"])
+  (morning, drafts, memory) = (before.ledger.morning, before.ledger.drafts, before.ledger.memory)
+  entry = Entry { date: before.date, morning, drafts, trail: before.trail, memory }
+  diary = decode(sealed(bytes.encode(entry))) else panic("it didn't open")
+  expect Record.new().including(diary.rows()).rows.map(row => row.figures.tally)
+    == [ledger.Tally { fresh: 8, copied: 8 }]
+  expect decode(encode(diary)) == diary
 }
 
 test "damage is noticed" (place: u16, change: u8) {

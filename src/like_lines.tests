@@ -1,6 +1,9 @@
 // Tests of whole days among lines that are equal or much alike.
 import ./ledger { Tally }
-import ./samples { boat, day_after, gulls, he_left, home, lamp, no, rain, whisper, yes }
+import ./samples {
+  apron, boat, day_after, gulls, harbour, he_left, home, lamp, no, pub_line, rain, shawl, whisper,
+  yes,
+}
 
 // Returns the tally and the Moves bar after the morning's book, and then each save.
 fn bars(saves: [Text]) -> (Tally, Size) {
@@ -213,4 +216,68 @@ test "a paste isn't an edit of a like line that's deleted somewhere else" {
 test "nor of one that's deleted from the end of the chapter before" {
   saves: List<Text> = ["1:{boat}|{yes}/2:{gulls}|{no}", "1:{boat}/2:{no}|{gulls}|{no}"]
   expect bars(saves + ["1:{boat}/2:{no}|{gulls}"]) == (Tally { cut: 3 }, 3)
+}
+
+test "two nearly identical lines that are typed today are both fresh, and deleting one is a cut" {
+  (start, first) = ("1:{boat}/2:{gulls}", "1:{boat}|{harbour}/2:{gulls}")
+  both = each("1:{boat}|{harbour}|{pub_line}/2:{gulls}", "{first}|{pub_line}")
+  saves: List<Text> = [start, each(start, first), both]
+  expect bars(saves) == (Tally { fresh: 16 }, 0)
+  expect bars(saves + [both.replace(harbour, "")]) == (Tally { fresh: 16, cut: 8 }, 0)
+}
+
+test "a long sentence that two typed paragraphs share is still a copy" {
+  expect bars(["1:{boat}", "1:{boat}|{apron}|{shawl}"]) == (Tally { fresh: 36, copied: 8 }, 0)
+}
+
+test "a line that's pasted and deleted again isn't the original of one that's typed later" {
+  first = "1:{boat}|{harbour}/2:{gulls}"
+  saves: List<Text> = ["1:{boat}/2:{gulls}", first, "{first}|{harbour}", "{first}|{lamp}"]
+  expect bars(saves + ["{first}|{lamp}|{pub_line}"]) == (Tally { fresh: 22 }, 0)
+}
+
+test "a paste stays a copy if it and its original are reworked in one save" {
+  saves: List<Text> = ["1:{boat}/2:{gulls}", "1:{boat}|{apron}/2:{gulls}|{apron}"]
+  expect bars(saves + ["1:{boat}|{apron.replace("knocker", "key")}/2:{gulls}|{shawl}"])
+    == (Tally { fresh: 22, copied: 22 }, 0)
+}
+
+test "a typed line stays fresh when it's edited after a like one has moved by a reworked copy" {
+  (church, quay) = (harbour.replace("harbour", "church"), harbour.replace("harbour", "quay"))
+  saves: List<Text> = [
+    "1:{boat}/2:{gulls}/3:{lamp}",
+    "1:{boat}|{harbour}/2:{gulls}|{harbour}/3:{lamp}",
+    "1:{boat}|{harbour}/2:{gulls}|{pub_line}/3:{lamp}",
+    "1:{boat}|{harbour}/2:{gulls}|{pub_line}/3:{lamp}|{church}",
+    "1:{boat}/2:{gulls}|{pub_line}/3:{lamp}|{church}",
+  ]
+
+  expect bars(saves).0 == Tally { fresh: 16 }
+  expect bars(saves + ["1:{boat}/2:{gulls}|{pub_line}/3:{lamp}|{quay}"]).0 == Tally { fresh: 16 }
+}
+
+type Drafting = type_one | paste_and_rework(from: u8) | rework(at: u8)
+
+test "among nearly identical lines, each that's typed is fresh and each that's pasted is a copy" (
+  steps: List<Drafting>,
+) {
+  var lines = List<Text>(), saves: List<Text> = ["1:{boat}"], typed = 0
+  for at, step in steps.first_items(14) {
+    wording = harbour.replace("harbour", "place{at}")
+    match step {
+      :paste_and_rework(from) if lines.size > 0 => {
+        saves.push("1:{boat}|{lines.join("|")}|{lines[from % lines.size]}")
+        lines.push(wording)
+      }
+      :rework(which) if lines.size > 0 => lines[which % lines.size] = wording
+      else => {
+        lines.push(wording)
+        typed += 1
+      }
+    }
+
+    saves.push("1:{boat}|{lines.join("|")}")
+  }
+
+  expect bars(saves) == (Tally { fresh: 8 * typed, copied: 8 * (lines.size - typed) }, 0)
 }

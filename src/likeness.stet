@@ -176,8 +176,15 @@ pub fn links(before: [Passage], after: [Passage]) -> List<Link> {
 }
 
 // Links each passage from the position `first` on to the closest earlier one that it's nearly a
-// copy of, but doesn't equal. None is the original of two, and the latest wins a tie.
-pub fn near_copies(passages: [Passage], first: Size) -> List<Link> {
+// copy of, but doesn't equal. None is the original of two, and the latest wins a tie. One that
+// `is_typed` is an original only if the two have the same root, or if it's a copy of one that
+// isn't.
+pub fn near_copies(
+  passages: [Passage],
+  first: Size,
+  take is_typed: List<Bool>,
+  roots: [u64],
+) -> List<Link> {
   claim every link in result {
     is_link(link, passages, passages)
       and link.overlap.is_near_copy()
@@ -187,10 +194,15 @@ pub fn near_copies(passages: [Passage], first: Size) -> List<Link> {
   if first >= passages.size { return [] }
   features = passages.map(passage => features_of(passage))
   index = Index.of(features)
+  by_root = List.filled_by(roots.size, at => Size(at)).group_by(at => roots[at])
   var found = List<Link>(), taken = Set<Size>()
   for to in first..passages.size {
-    options = index.candidates(features[to], to)
+    // Among many like lines, the index may not offer the one that was pasted.
+    kin = by_root[roots[to]]
+    nearest = kin[..kin.partition_point(at => at < to)].last_items(max_candidates)
+    options = (index.candidates(features[to], to) + nearest)
       .filter(from => from < to and not taken.has(from) and passages[from] != passages[to])
+      .filter(from => not is_typed[from] or roots[from] == roots[to])
       .map(from => Link {
         before: from,
         after: to,
@@ -199,6 +211,7 @@ pub fn near_copies(passages: [Passage], first: Size) -> List<Link> {
       .filter(link => link.overlap.is_near_copy() and link.overlap.is_resemblance())
     link = options.max_by(option => (option.overlap.likeness(), option.before)) else continue
     taken.add(link.before)
+    is_typed[to] = is_typed[to] and is_typed[link.before]
     found.push(link)
   }
 

@@ -1,6 +1,7 @@
 // Remembers what each of the day's wordings has become. A paragraph can be changed until it's
 // nothing like it was, so resemblance can't tell when an earlier wording of it is back.
 import bytes { Bytes }
+import ./pastes { Pastes }
 import ./prose { Passage }
 import ./track { Track, form_of }
 
@@ -24,7 +25,7 @@ pub fn Step.wording(self) -> read Passage { @heir.wording.value }
 data Ancestor { form: u64, heirs: List<u64> }
 
 // The latest ancestor is the last. Paragraphs that had the same wording have one each.
-pub type Lineage { ancestors: List<Ancestor> }
+pub type Lineage { ancestors: List<Ancestor>, pub pastes: Pastes = Pastes.new() }
 
 pub Lineage is Bytes
 

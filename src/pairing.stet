@@ -182,8 +182,14 @@ fn Pairing.untangle_neighbors(edit self, tracks: [Track]) {
 }
 
 // A paragraph that has just left takes the place of a later copy of itself, which finishes a move
-// that began with the paste. Returns the indexes of the copies' tracks.
-fn Pairing.take_over_copies(edit self, tracks: [Track], spots: [Spot]) -> Set<Size> {
+// that began with the paste. One of today's that's among the `cuts` had no reworked copy. Returns
+// the indexes of the copies' tracks.
+fn Pairing.take_over_copies(
+  edit self,
+  tracks: [Track],
+  spots: [Spot],
+  cuts: Set<Passage>,
+) -> Set<Size> {
   left = @free_tracks(tracks).filter(at => not tracks[at].is_cut())
   todays = indexes(spots.size).filter(at => @owners[at] is some(owner) and tracks[owner].is_new)
   var copies = Set<Size>(), taken = Set<Size>()
@@ -191,7 +197,9 @@ fn Pairing.take_over_copies(edit self, tracks: [Track], spots: [Spot]) -> Set<Si
     if taken.has(link.after) { continue }
     original = tracks[link.before]
     owner = @owners[link.after] else panic("these spots were chosen by their owners")
-    is_copy = link.overlap.is_near_copy() or original.spot.paragraph == spots[link.after].paragraph
+    is_cut = original.is_new and cuts.has(original.spot.paragraph)
+    is_copy = (link.overlap.is_near_copy() and not is_cut)
+      or original.spot.paragraph == spots[link.after].paragraph
     if is_copy and tracks[owner].id > original.id and not @is_paired[link.before] {
       copies.add(owner)
       taken.add(link.after)
@@ -206,7 +214,12 @@ fn Pairing.take_over_copies(edit self, tracks: [Track], spots: [Spot]) -> Set<Si
 // turned out to be copies of others, and are no longer needed.
 pub data Pairs { owners: List<Size?>, merged: Set<Size> }
 
-pub fn pair_up(tracks: [Track], spots: [Spot], old_cuts: [Passage] = []) -> Pairs {
+pub fn pair_up(
+  tracks: [Track],
+  spots: [Spot],
+  old_cuts: [Passage] = [],
+  cuts: [Passage] = [],
+) -> Pairs {
   var pairing = Pairing {
     owners: List.filled(spots.size, none),
     is_paired: List.filled(tracks.size, false),
@@ -218,7 +231,7 @@ pub fn pair_up(tracks: [Track], spots: [Spot], old_cuts: [Passage] = []) -> Pair
   pairing.pair_earlier_forms(tracks, spots)
   pairing.pair_similar(tracks, spots, old_cuts)
   pairing.untangle_neighbors(tracks)
-  merged = pairing.take_over_copies(tracks, spots)
+  merged = pairing.take_over_copies(tracks, spots, Set.of(cuts))
   Pairs { owners: pairing.owners, merged }
 }
 

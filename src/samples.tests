@@ -33,6 +33,10 @@ pub const apron = "Mara carried the knocker home in her apron and hid it under t
 
 pub const shawl = apron.replace("apron", "shawl")
 
+// Lines of 8 words, which are nearly the same.
+pub const harbour = "\"I was down at the harbour,\" he said."
+pub const pub_line = harbour.replace("harbour", "pub")
+
 // A paragraph of 27 words, which has a short sentence and the word "no" in it.
 pub const sleepless = "Nobody in the village slept that night, and no lamp was put out. "
   + "She waited. The slates went one after another, and the dogs howled until dawn."

@@ -363,14 +363,21 @@ fn Trail.undo_guesses(edit self, spots: [Spot], edit pairs: Pairs) {
   }
 }
 
-// Takes in the book as it stands after a save. `spots` are the paragraphs of `chapters`.
-pub fn Trail.follow(edit self, chapters: [Chapter], spots: [Spot], old_cuts: [Passage] = []) {
+// Takes in the book as it stands after a save. `spots` are the paragraphs of `chapters`, and
+// `cuts` are those that the ledger now has as cut.
+pub fn Trail.follow(
+  edit self,
+  chapters: [Chapter],
+  spots: [Spot],
+  old_cuts: [Passage] = [],
+  cuts: [Passage] = [],
+) {
   claim @spots() == spots
   claim if spots == (old self).spots() { self == old self }
 
   if spots == @spots() { return }
   @saves += 1
-  var pairs = pairing.pair_up(@tracks, spots, old_cuts)
+  var pairs = pairing.pair_up(@tracks, spots, old_cuts, cuts)
   @follow_renames(chapters, spots, pairs.owners)
   @undo_guesses(spots, edit pairs)
   @rearrange(spots, @with_fewest_moves(spots, pairs))

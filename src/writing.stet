@@ -6,6 +6,7 @@ import ./bags { in_both, is_part_of, remainder, unmatched, words_in }
 import ./likeness { Family, Link, is_link }
 import ./lineage { Lineage }
 import ./lookalikes { min_repeated_words, split_off_lookalikes }
+import ./pastes { Pastes }
 import ./prose { Passage, sentences_of, word_count }
 import ./track { form_of }
 
@@ -122,7 +123,13 @@ fn links_to_originals(earlier: [Passage], strangers: [Passage]) -> List<Link> {
 
 // Returns those of today's wordings that a later stranger is nearly a copy of. Only that copy is
 // then counted as writing. One that has a closer link to an `earlier` paragraph was made from that.
-fn todays_originals(came: [Passage], strangers: [Passage], earlier: [Link]) -> List<Passage> {
+// Two that were both typed today are both fresh, unless one began as a paste of the other.
+fn todays_originals(
+  came: [Passage],
+  strangers: [Passage],
+  earlier: [Link],
+  pastes: Pastes,
+) -> List<Passage> {
   proved require is_part_of(strangers, came)
   claim is_part_of(result, came)
   claim every original in result { has_near_copy(original, came, []) }
@@ -130,7 +137,9 @@ fn todays_originals(came: [Passage], strangers: [Passage], earlier: [Link]) -> L
   wordings = unmatched(came, strangers) + strangers
   first = wordings.size - strangers.size
   rivals = Map.of(earlier, link => (first + link.after, link.overlap.likeness()))
-  links = likeness.near_copies(wordings, first)
+  is_typed = List.filled_by(wordings.size, at => at >= first and not rivals.has(at))
+  links =
+    likeness.near_copies(wordings, first, is_typed, wordings.map(next => pastes.root_of(next)))
   prove every wording in wordings { wordings.count_of(wording) > 0 and came.has(wording) }
   prove every link in links { has_near_copy(wordings[link.before], came, []) }
   originals = links
@@ -157,7 +166,7 @@ fn Borrowing.of(
   var kinship = Kinship.of(gone, came, heirs)
   var strangers = kinship.strangers(came)
   var links = links_to_originals(earlier, strangers)
-  todays = todays_originals(came, strangers, links)
+  todays = todays_originals(came, strangers, links, lineage.pastes)
   latest = unmatched(came, todays)
 
   // Each copy takes its original's place, which may be that of an heir or of another copy.
