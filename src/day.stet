@@ -80,6 +80,10 @@ pub fn Day.next(self, date: time.Date) -> Day {
 // meanwhile, and then the new day. That begins with the book as it now is, and whatever was cut
 // meanwhile is an old cut too.
 pub fn Day.next_after_break(self, date: time.Date, chapters: [Chapter]) -> (Day, Day) {
+  claim result.0.date == date and result.1.date == date
+  claim result.0.ledger
+    == @next(date).ledger.after(result.0.ledger.book, @next(date).places_in(spots_of(chapters)))
+
   claim result.0.ledger.morning == @ledger.book and result.0.ledger.book == result.1.ledger.morning
   claim have_words(result.1.ledger.morning, words_of_book(chapters))
   claim result.1.begins_with(spots_of(chapters))
@@ -111,7 +115,7 @@ pub fn Day.resume(
   Day { date, ledger: try Ledger.resume(morning, drafts, book, memory), trail }
 }
 
-fn Day.places_in(self, spots: [Spot]) -> List<Place> {
+pub fn Day.places_in(self, spots: [Spot]) -> List<Place> {
   changed_places(@trail.tracks, spots, unmatched(@ledger.book, @ledger.drafts))
 }
 

@@ -175,6 +175,8 @@ fn Desk.save_record(edit self) {
 
 // The finished days are saved with today first, and leave its file only once the record has them.
 fn Desk.save_both(edit self) {
+  claim before Desk.save_record(_) { Journal.lock returned _ and Journal.save returned _ }
+
   _lock = @journal.lock()
   if @is_overtaken() { @catch_up() }
   @journal.save(@diary)

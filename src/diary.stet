@@ -4,6 +4,7 @@ import time
 import ./day { Day }
 import ./prose { Chapter }
 import ./record { Record, Row }
+import ./track
 
 // `number` is today's. The record may have some of the `finished` days already.
 pub data Diary { today: Day, number: Size, finished: List<Row> = [] }
@@ -33,6 +34,16 @@ pub fn Diary.turn(edit self, date: time.Date) {
 
 // Takes in the book as the screen finds it when it opens.
 pub fn Diary.reopen(edit self, date: time.Date, chapters: [Chapter]) {
+  claim @today.trail.spots() == track.spots_of(chapters)
+  claim if date == old @today.date {
+    @finished == old @finished and @number == old @number
+  } else {
+    (unwatched, today) = (old @today).next_after_break(date, chapters)
+    @finished == (old self).rows() + [Row.of(unwatched, old @number + 1, :unwatched)]
+      and @number == old @number + 2
+      and @today == today
+  }
+
   if date == @today.date {
     @today.record(chapters)
     return

@@ -8,7 +8,10 @@ import ./prose { Passage }
 import ./track { form_of }
 
 // A pasted paragraph, its copies and all that they become have one root, which is the first's form.
-pub type Pastes { roots: Map<u64, u64> = Map() }
+type Roots = Map<u64, u64>
+
+// Each form and its root. It's a list, so that equal days are alike in every way.
+pub type Pastes { roots: List<(u64, u64)> = [] }
 
 pub Pastes is Bytes
 
@@ -17,21 +20,22 @@ pub fn Pastes.new() -> Pastes { Pastes {} }
 // Returns what's known if any of these may have been made from any other.
 pub fn Pastes.among(wordings: [Passage]) -> Pastes {
   root = form_of(wordings.first() else return Pastes {})
-  Pastes { roots: Map.of(wordings, wording => (form_of(wording), root)) }
+  Pastes { roots: wordings.map(wording => (form_of(wording), root)) }
 }
 
-pub fn Pastes.root_of(self, wording: Passage) -> u64 {
-  form = form_of(wording)
-  @roots.get(form) else form
+// A wording that was never pasted is its own root.
+pub fn Pastes.roots_of(self, wordings: [Passage]) -> List<u64> {
+  roots = Map.of_pairs(@roots)
+  wordings.map(form_of).map(form => roots.get(form) else form)
 }
 
-fn Pastes.plant(edit self, pasted: Passage) -> u64 {
+fn plant(edit roots: Roots, pasted: Passage) -> u64 {
   form = form_of(pasted)
-  @roots.get_or_insert(form, form)
+  roots.get_or_insert(form, form)
 }
 
 // Each of the `copies` has left the book, and became at most one of the `strays`, the closest.
-fn Pastes.rework(edit self, copies: [Passage], strays: [Passage]) {
+fn rework(edit roots: Roots, copies: [Passage], strays: [Passage]) {
   var spare = Map<Passage, Int>(), taken = Set<Size>()
   for pasted in copies { spare.increment(pasted) }
   for link in likeness.links(copies, strays).sorted_by(link => -link.overlap.likeness()) {
@@ -39,8 +43,8 @@ fn Pastes.rework(edit self, copies: [Passage], strays: [Passage]) {
     if count == 0 or taken.has(link.after) { continue }
     count -= 1
     taken.add(link.after)
-    root = @plant(copies[link.before])
-    @roots[form_of(strays[link.after])] = root
+    root = plant(edit roots, copies[link.before])
+    roots[form_of(strays[link.after])] = root
   }
 }
 
@@ -54,18 +58,21 @@ pub fn Pastes.follow(
   steps: [Step],
   originals: [Passage],
 ) {
+  var roots = Map.of_pairs(@roots)
   copies = unmatched(left, missing)
   if not copies.is_empty() {
     heirs = Set.of(steps.map(step => step.heir.form))
-    @rework(copies, newcomers.filter(newcomer => not heirs.has(form_of(newcomer))))
-    for pasted in bags.in_both(copies, missing) { _ = @plant(pasted) }
+    rework(edit roots, copies, newcomers.filter(newcomer => not heirs.has(form_of(newcomer))))
+    for pasted in bags.in_both(copies, missing) { _ = plant(edit roots, pasted) }
   }
 
-  if @roots.is_empty() { return }
+  if roots.is_empty() { return }
   (forms, moved) = (missing.map(draft => form_of(draft)), Set.of(originals.map(form_of)))
   edits = steps.filter(step => not moved.has(forms[step.draft]))
   edited = Set.of(edits.map(step => step.heir.form))
   for step in edits + steps.filter(step => not edited.has(step.heir.form)) {
-    if @roots.get(forms[step.draft]) is some(root) { @roots[step.heir.form] = root }
+    if roots.get(forms[step.draft]) is some(root) { roots[step.heir.form] = root }
   }
+
+  @roots = roots.map((form, root) => (form, root))
 }

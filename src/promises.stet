@@ -3,6 +3,7 @@
 import time
 import ./bags { is_part_of, remainder, words_in }
 import ./day { Day }
+import ./diary { Diary }
 import ./ledger {
   Ledger, Tally, descends, fewest_kept, is_newcomer, may_repeat, may_replace, may_rewrite,
   puts_back,
@@ -10,10 +11,10 @@ import ./ledger {
 import ./lineage { has_own_form, is_worth_remembering }
 import ./places { Place }
 import ./prose { Chapter, Passage, have_words }
-import ./track { words_of_book }
+import ./track { spots_of, words_of_book }
 import ./writing { has_near_copy, takes_back }
 
-part restoring
+part restoring, turning
 
 // The book after a save, and where it changed. The rules hold whatever those places are.
 pub data Save { book: List<Passage>, places: List<Place> }
@@ -103,16 +104,11 @@ pub fn cut_and_paste(take day: Ledger, shorter: Save, moved: Save) -> ProofOnly<
   proof_only(has_same_writing(between, before) and after == before)
 }
 
-// Any of the paragraphs that were still cut when a day ended are pasted anywhere on the next.
-pub fn cut_and_paste_next_day(
-  yesterday: Day,
-  date: time.Date,
-  pasted: [Passage],
-  save: Save,
-) -> ProofOnly<Bool> {
+fn paste_next_day(yesterday: Day, date: time.Date, pasted: [Passage], save: Save) -> Tally {
   proved require is_part_of(pasted, yesterday.ledger.cut_paragraphs())
   proved require is_permutation(save.book, yesterday.ledger.book + pasted)
-  claim result
+  claim result == yesterday.next(date).ledger.after(save.book, save.places).tally()
+  claim result == Tally { copied: result.copied } and result.copied == words_in(pasted)
 
   var today = copy yesterday.next(date).ledger
   start = copy today
@@ -129,7 +125,21 @@ pub fn cut_and_paste_next_day(
   proof bags.part_has_fewer_words(cut, [])
   prove is_permutation(copies, pasted)
   proof permutation_sum(copies, pasted, passage => passage.words)
-  tally = today.tally()
+  today.tally()
+}
+
+// Any of the paragraphs that were still cut when a day ended are pasted anywhere on the next.
+pub fn cut_and_paste_next_day(
+  yesterday: Day,
+  date: time.Date,
+  pasted: [Passage],
+  save: Save,
+) -> ProofOnly<Bool> {
+  proved require is_part_of(pasted, yesterday.ledger.cut_paragraphs())
+  proved require is_permutation(save.book, yesterday.ledger.book + pasted)
+  claim result
+
+  tally = paste_next_day(yesterday, date, pasted, save)
   proof_only(tally == Tally { copied: tally.copied } and tally.copied == words_in(pasted))
 }
 

@@ -138,8 +138,7 @@ fn todays_originals(
   first = wordings.size - strangers.size
   rivals = Map.of(earlier, link => (first + link.after, link.overlap.likeness()))
   is_typed = List.filled_by(wordings.size, at => at >= first and not rivals.has(at))
-  links =
-    likeness.near_copies(wordings, first, is_typed, wordings.map(next => pastes.root_of(next)))
+  links = likeness.near_copies(wordings, first, is_typed, pastes.roots_of(wordings))
   prove every wording in wordings { wordings.count_of(wording) > 0 and came.has(wording) }
   prove every link in links { has_near_copy(wordings[link.before], came, []) }
   originals = links
