@@ -7,7 +7,7 @@ import itertools
 import os
 import random
 
-from sittings import save, sitting
+from sittings import ZONE_OF_ANOTHER_DAY, history, save, sitting
 
 CHAPTERS, PARAGRAPHS = 120, 80
 rng = random.Random(1)
@@ -57,4 +57,16 @@ everything = [text for chapter in book for text in chapter]
 rng.shuffle(everything)
 shuffled = [everything[at::CHAPTERS] for at in range(CHAPTERS)]
 figures = sitting("shuffling every paragraph", shuffled).figures
-assert int(figures.pop("Moves")) > 0.95 * length(everything) and figures == reworked, figures
+moves = int(figures.pop("Moves"))
+assert moves > 0.95 * length(everything) and figures == reworked, figures
+
+total = length(everything)
+first = ("day", length(new), count, count, 0, moves, 0, total - length(new), total)
+assert history() == [first], history()
+
+book = [[text.replace("Jim ", "Sam ") for text in chapter] for chapter in shuffled]
+save(book)
+figures = sitting("another day, after every paragraph changed", book, ZONE_OF_ANOTHER_DAY).figures
+renamed = sum(text.startswith("Jim ") for text in everything)
+assert figures == {}, figures
+assert history() == [first, ("unwatched", 0, renamed, renamed, 0, 0, 0, total, total)], history()

@@ -12,7 +12,9 @@ import termios
 import time
 
 # The program's clock reads about noon, so that the day can't turn during the test.
-ZONE = f"TEST{time.gmtime().tm_hour - 12:+}"
+OFFSET = time.gmtime().tm_hour - 12
+ZONE = f"TEST{OFFSET:+}"
+ZONE_OF_ANOTHER_DAY = f"TEST{OFFSET + 24 if OFFSET < 0 else OFFSET - 24:+}"
 
 # The bars that aren't 0, and the processor time and memory that the whole sitting took.
 Sitting = collections.namedtuple("Sitting", "figures seconds megabytes")
@@ -40,7 +42,7 @@ def read_until(terminal, text):
     return output.decode(errors="replace")
 
 
-def sitting(name, book):
+def sitting(name, book, zone=ZONE):
     """Opens the screen, saves the book, quits, and reads the closing summary."""
     terminal, child_end = pty.openpty()
     fcntl.ioctl(child_end, termios.TIOCSWINSZ, struct.pack("HHHH", 24, 80, 0, 0))
@@ -49,7 +51,7 @@ def sitting(name, book):
         stdin=child_end,
         stdout=child_end,
         stderr=child_end,
-        env={**os.environ, "TZ": ZONE, "TERM": "xterm"},
+        env={**os.environ, "TZ": zone, "TERM": "xterm"},
         start_new_session=True,
     )
     os.close(child_end)
@@ -70,3 +72,10 @@ def sitting(name, book):
     rows = re.findall(r"^  (Fresh writing|Reworking|Cuts|Moves|Copies) +(.*?)\r?$", summary, re.M)
     figures = {title: figure.replace(",", "") for title, figure in rows if figure != "0"}
     return Sitting(figures, seconds, megabytes)
+
+
+def history():
+    """Returns the rows that --history prints, each as its kind and its figures."""
+    text = subprocess.check_output([os.environ["PROGRAM"], "book", "--history"], text=True)
+    rows = [line.split(",") for line in text.splitlines()[1:]]
+    return [(row[1], *map(int, row[2:])) for row in rows]
