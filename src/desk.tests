@@ -194,3 +194,11 @@ test "two screens that saw different saves agree once the day turns, and count e
   sit_down()
   expect filed() == if is_ahead_first { ["day 6 16-22"] } else { ["day 4 16-20", "day 2 20-22"] }
 }
+
+test "the day is still saved on a disk that has no locks" {
+  Fs.has_flock = false
+  var desk = busy_desk()
+  sleep_a_day()
+  desk.tick()
+  expect desk.problems() == [] and filed() == ["day 4 16-20"]
+}

@@ -91,13 +91,13 @@ pub fn Journal.load_record(self) -> Found<Record> {
   :intact(decode_record(saved) else return :damaged)
 }
 
-// Two screens on one manuscript take turns to save. One may be suspended in its turn, so the wait
-// has an end.
-pub fn Journal.lock(self) -> io.Lock {
+// Two screens on one manuscript take turns to save, if the disk has locks. One may be suspended in
+// its turn, so the wait has an end.
+pub fn Journal.lock(self) -> io.Lock? {
   // If the manuscript's folder has gone, making it again would look as if the whole book were cut.
   if not io.exists(@manuscript) { fail io.error(@manuscript, :missing) }
   io.make_private_folders(@folder)
-  io.lock("{@folder}/", wait: 2s)
+  io.lock("{@folder}/", wait: 2s) catch io.Error { reason: :unsupported, .. } { none }
 }
 
 pub fn Journal.save(self, diary: Diary) { io.save("{@folder}/day", encode(diary)) }
