@@ -48,7 +48,8 @@
 - A day that ends is a "day" row, with the bars and lengths of its last summary. Rows stay in the order in which they were counted, so a date can have several if the clock goes back. A row with nothing on its bars and equal lengths is left out.
 - If the saved day is damaged, deleted or older than the record, a "lost" row, dated the day on which that's found, goes from the last row's end to the book's length. It has no bars, and is never the first row.
 - A damaged record is set aside intact, none of its rows is trusted, and another is begun. If the damage is found by a screen that had already read the rows, the new record has them.
-- While the record can't be read or written, the screen says so and keeps trying, and finished rows wait in the saved day.
+- While the record can't be read or written, the screen says so and keeps trying, and finished rows wait in the saved day. If there's no saved day to carry on from, a record that can't be read keeps the screen from opening.
 - If two screens are open, the first to see the day end writes its row, and the other carries on from what that one saved.
 - The streak is the number of consecutive dates, ending today or yesterday, that have a "day" row. A week runs from Monday to Sunday. Its totals include unwatched work, and its change in length includes lost rows. If the clock went back and divided a week, each part is headed by the whole week's totals.
+- A narrow history page gives up its commas, then Copies, Moves, Reworking, Cuts and Change, and then the kind. The bars get the room that's left.
 - It exits with 1 if it can't start, or if at the end it can't read the book, as when a file never stops changing, or can't save the day or the record, and with 130 after Ctrl-C, which also prints the summary.
