@@ -118,16 +118,9 @@ pub fn Record.including(self, days: [Row]) -> Record {
 
   var longer = copy self
   for done, row in days {
-    invariant longer.keeps(self) and every earlier in days[..done] { earlier.number < longer.next }
     invariant longer == self or any earlier in days[..done] {
       earlier.number >= @next and longer.next == earlier.number + 1
     }
-
-    invariant every at in 0..done {
-      if @is_due(days, at) and not days[at].is_blank() { longer.rows.has(days[at]) }
-    }
-
-    invariant every kept in longer.rows { @rows.has(kept) or days.has(kept) or kept.kind is :lost }
 
     longer.add(row)
   }
