@@ -34,7 +34,14 @@ pub fn Row.of(day: Day, number: Size, kind: RowKind) -> Row {
 
 pub fn Row.start(self) -> Size { @figures.morning_length }
 pub fn Row.end(self) -> Size { @figures.length }
-pub fn Row.is_blank(self) -> Bool { has_no_bars(@figures) and @start() == @end() }
+
+pub fn Row.is_blank(self) -> Bool {
+  spec tally = @figures.tally
+  spec words = tally.fresh + tally.reworked_in + tally.reworked_out + tally.cut + tally.copied
+  claim result == (words + @figures.moved == 0 and @figures.morning_length == @figures.length)
+
+  has_no_bars(@figures) and @start() == @end()
+}
 
 // Every day whose number is below `next` is finished, though a blank one has no row.
 pub type Record { pub readonly rows: List<Row>, pub readonly next: Size }
