@@ -1,20 +1,27 @@
 # Notes
 
 ## Open questions
-- **Is a long sentence that two typed paragraphs share still a copy?** Two nearly identical paragraphs that are typed today are "both fresh, as they used to be". A whole sentence of six words or more that's repeated exactly was a copy then too, so it still is. Typing the ticket's Apron and then its Shawl gives Fresh +36 and Copies +8.
+- **Should a paragraph that's moved from my notes into a chapter count as fresh?** The ticket doesn't say, and rule 1 says that a move never does, even between files. So it's a copy, as yesterday's cut is, even if I drafted it in my notes today. The chapter may be saved first, so a paragraph that I retype exactly as my notes have it is a copy too. There alone, rule 1 outranks rule 10.
 
 ## Rules that must always hold
 1. Moving an unchanged paragraph, even to another file, never counts as writing, on the bars or in any row of the record, whichever file I save first, whether I mark my paragraphs by blank lines or by indents, and even if the book has it twice, or the day turns between the cut and the paste. README.md gives the limits.
 2. Words gained minus words lost always equals the change in my manuscript's length, on each day.
 3. Restoring a paragraph that I cut earlier today cancels the cut, whatever I typed meanwhile, and even if I had changed it first, or closed the screen in between.
-4. My chapter files are never changed.
-5. A file that's half saved or can't be read isn't counted as a cut.
+4. My chapter files and my notes are never changed.
+5. A chapter that's half saved or can't be read isn't counted as a cut.
 6. Each row of the record starts at the length at which the one before ended. Unless it's lost, its words gained minus words lost equals its change in length.
 7. A finished row never changes, vanishes or appears twice, even if the program is killed as the day turns.
 8. The record holds none of my text, and `--history` reads no chapter and writes nothing.
+9. The book's length is the words of its chapters alone.
+10. What I type in my notes changes no figure.
 
 ## Other rules that a writer would notice
 - Chapters are the .txt, .text, .md and .markdown files in the folder and below it, in order of name, with 2 before 10. Symbolic links, and names that begin with `.`, `~` or `#`, are left out.
+- One of those files is notes instead if its name is just `notes` before its ending, or it's anywhere below a folder named `notes`, in any capitals. The book's own folder, and those above it, don't count.
+- Notes have no place on the strip or in the summary, and nothing that's done only to them adds to a bar, a row or the streak. Notes that can't be read hold nothing up, aren't reported and don't change the exit code.
+- Notes that are in the book of a day that an earlier version saved leave it once, as a deleted file would.
+- A paragraph that's moved from a chapter to my notes is cut. One that comes into a chapter exactly as my notes had it before that save is a copy, unless it restores a cut or an earlier wording, or takes the place of a like paragraph. Once saved there, it can be reworked or deleted as any copy can. Nothing else in a chapter is compared with my notes.
+- A paragraph that has left my notes is remembered for as long as one that was cut from the book.
 - Files are read as UTF-8, or as UTF-16 if they begin with its mark. In other encodings accents are lost, but words are still counted. Lines may end with LF, CR LF, CR or Unicode's line and paragraph separators.
 - A word is whatever stands between spaces and has a letter or a digit, so languages that are written without spaces aren't counted usefully.
 - A paragraph ends at a blank line, a heading or an indent, with the exception in README.md. Between those, each line is a paragraph, unless the lines look wrapped: they stop in mid-sentence, and are 55 to 120 characters long or are followed by a small letter. A title such as "Mrs." is in mid-sentence, and so is a long line's question that's followed by "she asked". Rewrapping changes no count as long as the lines still look wrapped.
@@ -36,11 +43,11 @@
 - Two such paragraphs that were both typed today are both fresh, and deleting one is a cut, unless one was first saved as an exact copy of the other. A day that was saved before there was a record keeps the copies that it had found.
 - Deleting a reworked copy, or reusing a sentence from a cut paragraph, leaves Copies and Cuts.
 - Splitting or joining paragraphs between sentences, and moving a sentence out of one that stays, count as nothing.
-- A paragraph that's pasted a second time, or any new one that equals another, is a copy, and so is a repeated sentence of six words or more. A shorter one is fresh. A paragraph that's edited in its place or split until it equals another isn't a copy if it keeps words that would otherwise be lost, or was saved during its first four.
+- A paragraph that's pasted a second time, or any new one that equals another, is a copy, and so is a repeated sentence of six words or more. That goes for a sentence that two typed paragraphs share too. A shorter one is fresh. A paragraph that's edited in its place or split until it equals another isn't a copy if it keeps words that would otherwise be lost, or was saved during its first four.
 - When paragraphs change places, the ones that moved are those that were cut and pasted, or else the fewest, or else the shortest. Equal lines aren't said to have moved if they could have stayed. Renaming a file moves nothing, unless it changes the order.
 - The summary names a paragraph once it has gone back to an earlier wording, or been cut and restored in place, twice. One run of undos counts once.
 - All bars share a scale, which steps up from 100 words to 250, 500, 1,000 and so on.
-- A save shows within about half a second, but a file that's emptied or removed is believed only after two, even at the opening, which then waits. While any file can't be read, the screen says so and nothing is counted.
+- A save shows within about half a second, but a chapter that's emptied or removed is believed only after two, even at the opening, which then waits. While any chapter can't be read, the screen says so and nothing is counted.
 - Changes that are made while the screen is closed count as one save when it's opened again that day. On any other day they're the only save of a day in between, which is an "unwatched" row, dated the day on which it's found.
 - A day ends at 4 in the morning, local time. If it ends while the screen is open, the bars start again, and that day's summary is printed on quitting too.
 - A paragraph that was still cut when the last counted day ended is a copy when it's pasted, and can be reworked or deleted as any copy can. So is one that was cut while the screen was closed between the two days, and the morning's wording of one that seemed to be moved and reworded. A day with no changes passes them all on, and any other passes on just those that it pasted and cut again.
@@ -52,4 +59,4 @@
 - If two screens are open, the first to see the day end writes its row, and the other carries on from what that one saved.
 - The streak is the number of consecutive dates, ending today or yesterday, that have a "day" row. A week runs from Monday to Sunday. Its totals include unwatched work, and its change in length includes lost rows. If the clock went back and divided a week, each part is headed by the whole week's totals.
 - A narrow history page gives up its commas, then Copies, Moves, Reworking, Cuts and Change, and then the kind. The bars get the room that's left.
-- It exits with 1 if it can't start, or if at the end it can't read the book, as when a file never stops changing, or can't save the day or the record, and with 130 after Ctrl-C, which also prints the summary.
+- It exits with 1 if it can't start, or if at the end it can't read the book, as when a chapter never stops changing, or can't save the day or the record, and with 130 after Ctrl-C, which also prints the summary.
