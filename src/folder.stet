@@ -13,9 +13,15 @@ fn is_hidden(name: Str) -> Bool {
   last.starts_with(".") or last.starts_with("~") or last.starts_with("#")
 }
 
-fn is_chapter(name: Str) -> Bool {
+fn is_text(name: Str) -> Bool {
   lower = name.lower_ascii()
   not is_hidden(name) and extensions.any(extension => lower.ends_with(extension))
+}
+
+// Says that a text file is notes, and not a chapter. `name` is its path below the book's folder.
+fn is_notes(name: Str) -> Bool {
+  (stem, _) = name.cut_last('.')
+  stem.split('/').any(piece => piece.equals_no_case_ascii("notes"))
 }
 
 // Returns a key that sorts chapter 2 before chapter 10. It has the name's text and its numbers in
@@ -37,7 +43,9 @@ fn reading_order(name: Str) -> List<(Int, Text)> {
 
 fn chapter_files(folder: Path) -> List<io.WalkEntry> {
   var files = io.walk(folder, enter: below => not is_hidden(below))
-  files.retain(entry => entry.stat.kind is :file and is_chapter(entry.name))
+  files.retain(
+    entry => entry.stat.kind is :file and is_text(entry.name) and not is_notes(entry.name)
+  )
   files.sort_by(entry => reading_order(entry.name))
   files
 }
@@ -84,6 +92,8 @@ pub type Watch {
 }
 
 pub fn Watch.new(take folder: Path, take written: Set<Text> = Set()) -> Watch {
+  // An earlier version took notes for chapters, and there's no use in waiting for those.
+  written.retain(name => not is_notes(name))
   Watch { folder, written }
 }
 

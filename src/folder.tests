@@ -19,6 +19,16 @@ test "an editor's own files aren't chapters" {
   expect names_found(others + ["1.md"]) == ["1.md"]
 }
 
+test "notes aren't chapters, in any capitals and at any depth" {
+  notes: [Str] = ["Notes.txt", "a/notes.markdown", "notes/mara.md", "part 2/NOTES/old/plan.md"]
+  expect names_found(notes + ["1.md"]) == ["1.md"]
+}
+
+test "a name that only has the word notes in it is a chapter" {
+  name = each("footnotes.md", "12 notes.md", "notes.old.md", "notes-2/a.md", "notes.md/a.md")
+  expect names_found([name]) == [name]
+}
+
 test "text is read in the encodings that editors save" {
   expect decode("\u{feff}Café") == "Café"
   expect decode([0xff, 0xfe, 'H', 0, 0xe9, 0]) == "Hé"

@@ -4,7 +4,7 @@ import extra/tui
 import server/scenarios {
   CommandResult, HostProcess, becomes_true, run_command, start_command, write_file,
 }
-import ./samples { apron, boat, gulls, home, lamp, not_back, out_late, rain, slate }
+import ./samples { apron, boat, gulls, home, lamp, not_back, out_late, rain, shawl, slate }
 
 // Runs a story on a machine that has a manuscript of 22 words in the folder "book".
 fn with_book(story: fn()) {
@@ -508,6 +508,136 @@ test "the history has the totals, the weeks and the streak, and keeps up with to
     } else {
       days_pass(1)
       expect shows(app, "Streak: 0 days")
+    }
+  })
+}
+
+const age = "Mara is nineteen in the first chapter."            // 7 words
+const plan = "End part one with the wreck and the green door."  // 10 words
+
+fn save_and_wait(name: Str, paragraphs: [Str]) {
+  save(name, paragraphs)
+  scenarios.wait(1s)
+}
+
+// Runs a story on that Friday, with 16 words in two chapters, and some notes.
+fn with_notes(story: fn()) {
+  on_friday([storm, unlit], [slept], () => {
+    save("notes.md", [age])
+    story()
+  })
+}
+
+const empty_bars = "Fresh writing 0 Reworking 0 Cuts 0 Moves 0"
+
+// Returns the titles and figures of the bars.
+fn bars(app: HostProcess) -> Text {
+  text = screen(app)
+  start = text.find_bytes("Fresh writing") else panic("the bars aren't on the screen")
+  end = text.find_bytes(" gained") else panic("nor are the totals")
+  text[start..end].cut_last(' ').0
+    .words()
+    .filter(word => word.bytes.any(byte => byte.is_letter() or byte.is_digit()))
+    .join(" ")
+}
+
+test "typing in the notes counts for nothing, and they aren't on the strip" with scenarios {
+  with_notes(() => {
+    app = open_book()
+    save_and_wait("notes.md", [age, plan])
+    expect bars(app) == empty_bars and shows(app, "16 → 16 words")
+    save("2.md", [slept, apron])
+    expect shows(app, "Fresh writing +22") and shows(app, "16 → 38 words")
+    expect screen(app).words().filter(word => word.starts_with("╷")) == ["╷1", "╷2"]
+    quit(app)
+    expect not app.terminal_output().contains("notes")
+    expect scenarios.read_file("book/notes.md") == "{age}\n\n{plan}"
+  })
+}
+
+test "only the names below the book's folder say what's notes" with scenarios {
+  with_book(() => {
+    (names, text, length) = each(
+      ("Notes.txt|notes/mara.md|part 2/NOTES/old/plan.md", age, 6),
+      ("footnotes.md|notes on mara.md|12 notes.md|notes-2/a.md", slept, 22),
+    )
+    top = each("novel", "notes", "notes/novel")
+    write_file("{top}/1.md", storm)
+    for name in names.split('|') { write_file("{top}/{name}", text) }
+    expect shows(start_command(top, has_terminal: true), " {length} → {length} words")
+  })
+}
+
+test "a chapter that's saved with the notes is counted, and deleting them isn't" with scenarios {
+  with_notes(() => {
+    app = open_book()
+    save("notes.md", [age.replace("nineteen", "twenty")])
+    save_and_wait("1.md", [storm, stove])
+    scenarios.remove_file("book/notes.md")
+    scenarios.wait(3s)
+    expect bars(app) == "Fresh writing 0 Reworking +1 −1 Cuts 0 Moves 0"
+    expect shows(app, "16 → 16 words")
+  })
+}
+
+test "work on the notes makes no row and keeps up no streak" with scenarios {
+  with_notes(() => {
+    friday = open_book()
+    save("2.md", [slept, apron])
+    quit(friday)
+    save("notes.md", [age, plan])
+    days_pass(1)
+
+    saturday = open_book()
+    save_and_wait("notes.md", [plan])
+    saturday.type_text("h")
+    expect shows(saturday, "Total fresh writing: 22 words Streak: 1 day")
+    quit(saturday)
+    expect history() == printed([friday_row])
+  })
+}
+
+test "a folder that has only notes shows as an empty one does" with scenarios {
+  with_notes(() => {
+    for name in ["1.md", "2.md"] { scenarios.remove_file("book/{name}") }
+    app = open_book()
+    save_and_wait("notes.md", [age, plan])
+    expect shows(app, "No words yet") and bars(app) == empty_bars and shows(app, " 0 → 0 words")
+    quit(app)
+    expect history() == printed([])
+  })
+}
+
+test "a long sentence that two typed paragraphs share is a copy" with scenarios {
+  with_notes(() => {
+    app = open_book()
+    save_and_wait("1.md", [storm, unlit, apron])
+    save_and_wait("2.md", [slept, shawl])
+    expect bars(app) == "Fresh writing +36 Reworking 0 Cuts 0 Moves 0 Copies +8"
+    expect shows(app, "16 → 60 words")
+  })
+}
+
+// The version that took notes for a chapter saved this on Friday, after `apron` was typed in 2.md.
+const day_with_notes: [u8] = embed "day_with_notes.bin"
+
+test "notes leave the book of an earlier version's day once, as a deleted file would"
+    with scenarios {
+  with_notes(() => {
+    save("2.md", [slept, apron])
+    write_file("book/.realwriting/day", day_with_notes)
+    is_same_day = each(false, true)
+    if not is_same_day { days_pass(1) }
+    for _ in 0..2 {
+      quit(open_book())
+      expect history()
+        == if is_same_day {
+          printed(["2027-01-08,day,22,0,0,7,0,0,23,38"])
+        } else {
+          printed(["2027-01-08,day,22,0,0,0,0,0,23,45", "2027-01-09,unwatched,0,0,0,7,0,0,45,38"])
+        }
+
+      days_pass(1)
     }
   })
 }
