@@ -18,11 +18,13 @@ fn is_text(name: Str) -> Bool {
   not is_hidden(name) and extensions.any(extension => lower.ends_with(extension))
 }
 
-// Says that a text file is notes, and not a chapter. `name` is its path below the book's folder.
-fn is_notes(name: Str) -> Bool {
-  (stem, _) = name.cut_last('.')
-  stem.split('/').any(piece => piece.equals_no_case_ascii("notes"))
+// Says that all that's in a folder is notes. `name` is its path below the book's folder.
+fn is_notes_folder(name: Str) -> Bool {
+  name.split('/').any(piece => piece.equals_no_case_ascii("notes"))
 }
+
+// Says that a text file is notes, and not a chapter.
+fn is_notes(name: Str) -> Bool { is_notes_folder(name.cut_last('.').0) }
 
 // Returns a key that sorts chapter 2 before chapter 10. It has the name's text and its numbers in
 // turn, each with a length that's compared first for a number.
@@ -41,13 +43,52 @@ fn reading_order(name: Str) -> List<(Int, Text)> {
   key
 }
 
-fn chapter_files(folder: Path) -> List<io.WalkEntry> {
-  var files = io.walk(folder, enter: below => not is_hidden(below))
-  files.retain(
-    entry => entry.stat.kind is :file and is_text(entry.name) and not is_notes(entry.name)
-  )
-  files.sort_by(entry => reading_order(entry.name))
+// Like `io.list`, but a name that `may_skip` is left out if it can't be looked up.
+fn entries_of(folder: Path, may_skip: fn(Str) -> Bool) -> List<io.Entry> {
+  io.list(folder) catch e {
+    var entries = List<io.Entry>()
+    for name in io.list_names(folder) {
+      stat = io.stat_no_follow("{folder}/{name}") catch _ {
+        if may_skip(name) { continue }
+        fail e
+      }
+
+      entries.push(io.Entry { name, stat: stat else continue })
+    }
+
+    entries
+  }
+}
+
+// A folder of chapters could be named notes.md too, so this looks at those that were `written`.
+fn has_only_notes(name: Str, written: Set<Text>) -> Bool {
+  is_notes_folder(name)
+    or (is_text(name) and is_notes(name) and not written.any(file => file.starts_with("{name}/")))
+}
+
+// Returns the text files in `folder` and below it, each named by `prefix` and its path from there.
+// Notes that can't be looked up are left out, where `io.walk` would fail for all that's near them.
+fn text_files(folder: Path, written: Set<Text>, prefix: Str = "") -> List<io.WalkEntry> {
+  var files = List<io.WalkEntry>()
+  for entry in entries_of(folder, last => has_only_notes("{prefix}{last}", written)) {
+    name = "{prefix}{entry.name}"
+    if entry.stat.kind is :file and is_text(name) {
+      files.push(io.WalkEntry { name, path: "{folder}/{entry.name}", stat: entry.stat })
+    } else if entry.stat.kind is :folder and not is_hidden(name) {
+      files += text_files("{folder}/{entry.name}", written, "{name}/") catch e {
+        if e.reason is :missing or is_notes_folder(name) { continue }
+        fail e
+      }
+    }
+  }
+
   files
+}
+
+fn chapters_among(files: [io.WalkEntry]) -> List<io.WalkEntry> {
+  files
+    .filter(file => not is_notes(file.name))
+    .sorted_by(file => (reading_order(file.name), file.name[..]))
 }
 
 // Ends every line with LF or CR LF. A CR is a line's end by itself only in a file that has no LF.
@@ -109,7 +150,7 @@ pub type Poll = unchanged | being_saved | saved(List<Chapter>)
 // Gives all the chapters, in reading order, once they've changed and then stayed the same from one
 // poll to the next. After a failure, the next poll tries again.
 pub fn Watch.poll(edit self) -> Poll {
-  files = chapter_files(@folder)
+  files = chapters_among(text_files(@folder, @written))
   listing = listing_of(files)
   is_still = @seen == listing
   @seen = listing
@@ -122,7 +163,7 @@ pub fn Watch.poll(edit self) -> Poll {
     return :being_saved
   }
 
-  if listing_of(chapter_files(@folder)) != listing { return :being_saved }
+  if listing_of(chapters_among(text_files(@folder, @written))) != listing { return :being_saved }
   @written = Set.of(files.filter(file => file.stat.size > 0).map(file => file.name))
   (@read, @polls_lost) = (listing, 0)
   :saved(chapters)

@@ -1,3 +1,4 @@
+import file_details
 import system { FakeDisk }
 
 with Fs, Disk, FileInfo, FileControl = FakeDisk.new()
@@ -12,6 +13,11 @@ fn names_found(names: [Str]) -> List<Text> {
 test "chapters are in reading order" {
   expect names_found(["ch10.md", "Ch2.txt", "ch01.md", "ch2a.md", "part 2/1.md", "0 prologue.MD"])
     == ["0 prologue.MD", "ch01.md", "Ch2.txt", "ch2a.md", "ch10.md", "part 2/1.md"]
+}
+
+test "chapters with the same number are in order of name" {
+  expect names_found(["1/a.txt", "1/a.md", "1.md", "01.md"])
+    == ["01.md", "1.md", "1/a.md", "1/a.txt"]
 }
 
 test "an editor's own files aren't chapters" {
@@ -89,6 +95,40 @@ test "a file that can't be read is tried again" {
   expect watch.settle() fails io.Error { reason: :denied, .. }
   Fs.denied = []
   expect watch.settle() == :saved([Chapter { name: "1.md", text: "It poured down." }])
+}
+
+test "notes that can't be read don't hold up the chapters" {
+  var watch = watch_book()
+  for name in ["notes.md", "a/Notes/old/plan.md"] { Fs.files["book/{name}"] = copy "Plan.".bytes }
+  denied = each("notes.md", "a/Notes", "a/Notes/old", "a/Notes/old/plan.md")
+  if each(true, false) {
+    Fs.denied = ["book/{denied}"]
+  } else {
+    book: Path = "book"
+    file_details.chmod(book.inside(denied) else panic("that's a plain path"), 0)
+  }
+
+  io.save("book/1.md", "It poured down.")
+  expect watch.settle() == :saved([Chapter { name: "1.md", text: "It poured down." }])
+}
+
+test "a folder of chapters that can't be read holds up the count, even if it's named like notes" {
+  name = each("part 2", "notes.md")
+  Fs.files["book/{name}/2.md"] = copy "She left.".bytes
+  var watch = Watch.new("book")
+  expect watch.settle() is :saved([_])
+  if each(true, false) { Fs.denied = ["book/{name}"] } else { file_details.chmod("book/{name}", 0) }
+
+  expect watch.settle() fails io.Error { reason: :denied, .. }
+}
+
+test "notes that keep changing don't hold up the chapters" {
+  var watch = watch_book()
+  io.save("book/1.md", "It poured down.")
+  io.save("book/notes.md", "Plan.")
+  expect watch.poll() == :being_saved
+  io.save("book/notes.md", "")
+  expect watch.poll() == :saved([Chapter { name: "1.md", text: "It poured down." }])
 }
 
 test "a file that vanishes just as it's read is waited for" {

@@ -597,6 +597,16 @@ test "work on the notes makes no row and keeps up no streak" with scenarios {
   })
 }
 
+test "notes that can't be read change neither the count nor the exit code" with scenarios {
+  with_notes(() => {
+    scenarios.main_host().edit_disk((edit disk) => disk.denied = ["book/notes.md"])
+    app = open_book()
+    save("2.md", [slept, apron])
+    quit(app)
+    expect history() == printed([friday_row]) and not app.terminal_output().contains("notes")
+  })
+}
+
 test "a folder that has only notes shows as an empty one does" with scenarios {
   with_notes(() => {
     for name in ["1.md", "2.md"] { scenarios.remove_file("book/{name}") }
