@@ -60,7 +60,7 @@ fn Ledger.equal_lines(self) -> Set<Passage> {
   Set.of(extras(@drafts + @memory.old_cuts) + extras(@morning))
 }
 
-// Returns the newcomers in a save that equal a draft or an old cut.
+// Returns the newcomers in a save that equal a draft or an outsider.
 fn Ledger.repeats_in(self, book: [Passage]) -> List<Passage> {
   claim every repeat in result { @knows(repeat) and is_newcomer(self, book, repeat) }
 

@@ -3,6 +3,7 @@ import time
 import zone { Zone }
 import ./bags { in_both, is_part_of, unmatched, words_in }
 import ./ledger { Ledger, Memory, Tally }
+import ./notes { Notes }
 import ./places { Place, changed_places }
 import ./prose { Chapter, Passage, have_words, word_count }
 import ./track { Spot, form_of, spots_of, words_of_book }
@@ -18,6 +19,7 @@ pub type Day {
   pub readonly date: time.Date,
   pub readonly ledger: Ledger,
   pub readonly trail: Trail,
+  pub readonly notes: Notes,
 }
   // Only the trail's copy of the book is saved, or handed to the next day.
   claim @ledger.book == @trail.spots().map(spot => spot.paragraph)
@@ -31,13 +33,14 @@ pub spec fn Day.begins_with(self, spots: [Spot]) -> Bool {
     and moved_in(@trail.tracks) == 0
 }
 
-fn begin(date: time.Date, spots: [Spot], old_cuts: [Passage]) -> Day {
+fn begin(date: time.Date, spots: [Spot], old_cuts: [Passage], take notes: Notes) -> Day {
   claim result.begins_with(spots) and result.ledger.memory.old_cuts == old_cuts
 
   Day {
     date,
     ledger: Ledger.new(spots.map(spot => spot.paragraph), old_cuts),
     trail: Trail.new(spots),
+    notes,
   }
 }
 
@@ -45,7 +48,7 @@ pub fn Day.new(date: time.Date, chapters: [Chapter]) -> Day {
   claim have_words(result.ledger.morning, words_of_book(chapters))
   claim result.begins_with(spots_of(chapters))
 
-  begin(date, spots_of(chapters), [])
+  begin(date, spots_of(chapters), [], Notes.new())
 }
 
 // Returns the morning's paragraphs that seem to have been moved and reworded. Each may really be
@@ -56,15 +59,16 @@ fn Day.doubtful_cuts(self) -> List<Passage> {
   unmatched(@ledger.morning, @ledger.drafts).filter(paragraph => forms.has(form_of(paragraph)))
 }
 
+fn Day.is_idle(self) -> Bool { @trail.tracks.all(track => track.touched_in == 0) }
+
 // Returns the cuts that the next day has to know. Older ones are forgotten after a day's work,
 // unless it pasted them and cut them again.
 fn Day.cuts_to_keep(self) -> List<Passage> {
   claim is_part_of(@ledger.cut_paragraphs(), result)
 
-  is_idle = @trail.tracks.all(track => track.touched_in == 0)
   removed = @trail.tracks.filter(track => track.is_cut()).map(track => track.spot.paragraph)
-  old_cuts = @ledger.memory.old_cuts
-  older = if is_idle { old_cuts } else { in_both(old_cuts, removed) }
+  outsiders = @ledger.memory.outsiders()
+  older = if @is_idle() { outsiders } else { in_both(outsiders, removed) }
   @ledger.cut_paragraphs() + @doubtful_cuts() + older
 }
 
@@ -73,7 +77,7 @@ pub fn Day.next(self, date: time.Date) -> Day {
   claim result.begins_with(@trail.spots()) and result.ledger.morning == @ledger.book
   claim is_part_of(@ledger.cut_paragraphs(), result.ledger.memory.old_cuts)
 
-  begin(date, @trail.spots(), @cuts_to_keep())
+  begin(date, @trail.spots(), @cuts_to_keep(), @notes.next(@is_idle()))
 }
 
 // Like `next`, when the screen was closed in between. Returns a day whose only save is what changed
@@ -92,7 +96,7 @@ pub fn Day.next_after_break(self, date: time.Date, chapters: [Chapter]) -> (Day,
   var unseen = @next(date)
   unseen.record(chapters)
   cuts = unseen.ledger.memory.old_cuts + unseen.ledger.cut_paragraphs() + unseen.doubtful_cuts()
-  (unseen, begin(date, spots_of(chapters), cuts))
+  (unseen, begin(date, spots_of(chapters), cuts, unseen.notes))
 }
 
 // Puts a saved day together again, or returns none if its parts don't agree.
@@ -102,17 +106,19 @@ pub fn Day.resume(
   drafts: [Passage],
   take trail: Trail,
   take memory: Memory,
+  take notes: Notes,
 ) -> Day? {
   claim every saved: Day {
     has_parts = saved.date == date
       and saved.trail == old trail
+      and saved.notes == old notes
       and saved.ledger.morning == morning
       and saved.ledger.drafts == drafts
     if has_parts and saved.ledger.memory == old memory { result == saved }
   }
 
   book = trail.spots().map(spot => spot.paragraph)
-  Day { date, ledger: try Ledger.resume(morning, drafts, book, memory), trail }
+  Day { date, ledger: try Ledger.resume(morning, drafts, book, memory), trail, notes }
 }
 
 pub fn Day.places_in(self, spots: [Spot]) -> List<Place> {
@@ -129,8 +135,17 @@ pub fn Day.record(edit self, chapters: [Chapter]) {
   claim @ledger == (old @ledger).after(@ledger.book, (old self).places_in(spots_of(chapters)))
 
   spots = spots_of(chapters)
-  @ledger.record(spots.map(spot => spot.paragraph), @places_in(spots))
-  @trail.follow(chapters, spots, @ledger.memory.old_cuts, @ledger.cut_paragraphs())
+  (book, places) = (spots.map(spot => spot.paragraph), @places_in(spots))
+  @ledger.admit(book, places, @notes)
+  @ledger.record(book, places)
+  @trail.follow(chapters, spots, @ledger.memory.outsiders(), @ledger.cut_paragraphs())
+}
+
+// Takes in paragraphs that the notes have. Returns whether there's more to remember.
+pub fn Day.see_notes(edit self, paragraphs: [Passage]) -> Bool {
+  claim @ledger == old @ledger and @trail == old @trail and @date == old @date
+
+  @notes.add(paragraphs)
 }
 
 // The numbers that the screen and the summary show.

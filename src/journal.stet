@@ -9,6 +9,7 @@ import ./day { Day }
 import ./diary { Diary }
 import ./ledger { Memory }
 import ./lineage { Lineage }
+import ./notes { Notes }
 import ./pastes { Pastes }
 import ./prose { Passage }
 import ./record { Record, Row }
@@ -22,6 +23,7 @@ data Entry {
   memory: Memory? = none,  // The first release didn't save this.
   number: Size? = none,    // Nor did any before there was a record.
   finished: List<Row> = [],
+  notes: Notes = Notes.new(),
 }
 
 Entry is Bytes { is_saved = true }
@@ -37,12 +39,12 @@ fn unsealed(saved: [u8]) -> [u8]? {
 fn encode(diary: Diary) -> List<u8> {
   Diary { today, number, finished } = diary
   (morning, drafts, memory) = (today.ledger.morning, today.ledger.drafts, today.ledger.memory)
-  entry = Entry { date: today.date, morning, drafts, trail: today.trail, memory, number, finished }
-  sealed(bytes.encode(entry))
+  (date, trail, notes) = (today.date, today.trail, today.notes)
+  sealed(bytes.encode(Entry { date, morning, drafts, trail, memory, number, finished, notes }))
 }
 
 fn decode(saved: [u8]) -> Diary? {
-  Entry { date, morning, drafts, trail, memory, number, finished } =
+  Entry { date, morning, drafts, trail, memory, number, finished, notes } =
     try bytes.try_decode<Entry>(try unsealed(saved))
   var remembered = memory else Memory { lineage: Lineage.of(trail.tracks) }
 
@@ -51,7 +53,7 @@ fn decode(saved: [u8]) -> Diary? {
     remembered.lineage.pastes = Pastes.among(unmatched(drafts, morning))
   }
 
-  today = try Day.resume(date, morning, drafts, trail, remembered)
+  today = try Day.resume(date, morning, drafts, trail, remembered, notes)
   Diary { today, number: number else 0, finished }
 }
 

@@ -3,13 +3,15 @@ import ./samples {
 }
 
 fn busy_day() -> Diary {
-  today = day_after([
+  var today = day_after([
     "1:{rain}|{lamp}/2:{boat}",
     "1:{slate}/2:{boat}|{gulls}",
     "1:{rain}|{boat}/2:{boat}",
     "1:{boat}/2:{boat}|{slate}",
   ])
 
+  _ = today.see_notes([Passage.of(harbour), Passage.of(out_late)])
+  today.record(book("1:{boat}|{harbour}/2:{boat}|{slate}"))
   Diary { today, number: 1, finished: [Row.of(today, 0, :unwatched)] }
 }
 

@@ -11,6 +11,7 @@ import ./lineage {
   Heir, Lineage, Step, has_form_of, has_own_form, has_step_from, is_first_keystrokes,
   is_worth_remembering, rewords,
 }
+import ./notes { Notes }
 import ./places { Place }
 import ./prose { Passage, word_count }
 import ./succession {
@@ -40,8 +41,17 @@ pub spec fn Tally.net(self) -> Int { @fresh + @reworked_in + @copied - @cut - @r
 // What tells an earlier wording that's put back from a new paragraph or a moved one. `last_removed`
 // has the forms of the copies among the paragraphs that left the book most recently, since deleting
 // a copy doesn't put it on the list of cuts. `old_cuts` were still cut when the day began. They
-// have no drafts, so one that's pasted is a copy.
-pub data Memory { lineage: Lineage, last_removed: Set<u64> = Set(), old_cuts: List<Passage> = [] }
+// have no drafts, so one that's pasted is a copy. So is one that came `from_notes`, but no draft is
+// compared with that, so its arrival can't change the count of what was typed before.
+pub data Memory {
+  lineage: Lineage,
+  last_removed: Set<u64> = Set(),
+  old_cuts: List<Passage> = [],
+  from_notes: List<Passage> = [],
+}
+
+// Returns the wordings that need no draft to be in the book.
+pub fn Memory.outsiders(self) -> List<Passage> { @old_cuts + @from_notes }
 
 pub type Ledger {
   pub readonly morning: List<Passage>,
@@ -55,19 +65,19 @@ pub type Ledger {
   claim growth(@writing) == words_in(@drafts) - words_in(@morning)
   claim every paragraph: Passage {
     if @book.count_of(paragraph) > 0 {
-      @drafts.count_of(paragraph) > 0 or @memory.old_cuts.has(paragraph)
+      @drafts.count_of(paragraph) > 0 or @memory.outsiders().has(paragraph)
     }
   }
 
 // Says that a paragraph with this wording would be a repeat, and not new writing.
 pub spec fn Ledger.knows(self, wording: Passage) -> Bool {
-  @drafts.count_of(wording) > 0 or @memory.old_cuts.has(wording)
+  @drafts.count_of(wording) > 0 or @memory.outsiders().has(wording)
 }
 
 fn Ledger.known(self) -> Set<Passage> {
   claim every wording: Passage { result.has(wording) == @knows(wording) }
 
-  Set.of(@drafts).union(Set.of(@memory.old_cuts))
+  Set.of(@drafts).union(Set.of(@memory.outsiders()))
 }
 
 pub fn Ledger.new(morning: [Passage], old_cuts: [Passage] = []) -> Ledger {
@@ -84,7 +94,7 @@ pub fn Ledger.new(morning: [Passage], old_cuts: [Passage] = []) -> Ledger {
   }
 }
 
-// Returns none unless each paragraph of the book is a draft or an old cut, as in any ledger.
+// Returns none unless each paragraph of the book is a draft or an outsider, as in any ledger.
 pub fn Ledger.resume(
   morning: [Passage],
   drafts: [Passage],
@@ -92,7 +102,7 @@ pub fn Ledger.resume(
   take memory: Memory,
 ) -> Ledger? {
   claim (result is not none) == every paragraph in book {
-    drafts.has(paragraph) or (old memory.old_cuts).has(paragraph)
+    drafts.has(paragraph) or (old memory).outsiders().has(paragraph)
   }
 
   claim if result is some(found) {
@@ -102,7 +112,7 @@ pub fn Ledger.resume(
       and found.memory == old memory
   }
 
-  known = Set.of(drafts).union(Set.of(memory.old_cuts))
+  known = Set.of(drafts).union(Set.of(memory.outsiders()))
   if not book.all(paragraph => known.has(paragraph)) { return none }
   Ledger {
     morning,
@@ -248,6 +258,60 @@ fn forms_in_both(these: [Passage], those: [Passage]) -> Set<u64> {
   forms
 }
 
+// Returns those of a save's `unknown` wordings that were pasted from the notes. One that the notes
+// have is still the chapter's own if it takes the place of a like draft, or is an earlier wording
+// that's put back for all that it became.
+fn Ledger.pasted_from(
+  self,
+  notes: Notes,
+  unknown: [Passage],
+  book: [Passage],
+  places: [Place],
+) -> List<Passage> {
+  noted = unknown.filter(wording => notes.has(wording))
+  if noted.is_empty() { return [] }
+  left = unmatched(@book, book)
+  missing = Set.of(in_both(unmatched(@drafts, book), @cut_paragraphs() + left).map(form_of))
+  overwrites = within_places(find_overwrites(@book, book, left, noted), places)
+  edits = Set.of(
+    overwrites.filter(found => missing.has(form_of(found.draft))).map(found => found.wording)
+  )
+  heirs = @memory.lineage.heirs_of(noted)
+  noted.filter(wording => {
+    is_put_back = heirs.get(form_of(wording)) is some(forms) and missing.has_all(forms)
+    not is_put_back and not edits.has(wording)
+  })
+}
+
+// Gets ready for a save that has typing. A copy from the notes that leaves in it may have been
+// reworked, and becomes an old cut so that its new wording is compared with it. One that has
+// gained a draft is like any other paragraph.
+fn Ledger.release_copies(edit self, book: [Passage]) {
+  if @memory.from_notes.is_empty() { return }
+  copies = unmatched(@memory.from_notes, @drafts)
+  leaving = in_both(copies, unmatched(@book, book))
+  memory = Memory {
+    ..@memory,
+    old_cuts: @memory.old_cuts + leaving,
+    from_notes: unmatched(copies, leaving),
+  }
+
+  if not leaving.is_empty() {
+    @writing = writing.compare(@morning, @drafts, memory.lineage, memory.old_cuts)
+  }
+
+  @memory = memory
+}
+
+// Call this before `record`, so that the paragraphs which a save brings from the notes are copies.
+pub fn Ledger.admit(edit self, book: [Passage], places: [Place], notes: Notes) {
+  known = @known()
+  unknown = distinct(book.filter(paragraph => not known.has(paragraph)))
+  pasted = @pasted_from(notes, unknown, book, places)
+  if pasted.size < unknown.size { @release_copies(book) }
+  @memory.from_notes.extend(pasted)
+}
+
 // Takes in the book as it stands after a save, which changed it in these places.
 pub fn Ledger.record(edit self, book: [Passage], places: [Place]) {
   claim @book == book and @morning == old @morning and @memory.old_cuts == old @memory.old_cuts
@@ -259,7 +323,7 @@ pub fn Ledger.record(edit self, book: [Passage], places: [Place]) {
   claim every paragraph: Passage {
     (had, has) = ((old @drafts).count_of(paragraph), @drafts.count_of(paragraph))
     fewest_kept(old self, book, paragraph) <= has <= max(had, book.count_of(paragraph))
-      and (has > 0 or book.count_of(paragraph) == 0 or (old self).memory.old_cuts.has(paragraph))
+      and (has > 0 or book.count_of(paragraph) == 0 or (old self).memory.outsiders().has(paragraph))
   }
 
   claim every paragraph: Passage {
