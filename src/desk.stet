@@ -83,12 +83,14 @@ pub fn Desk.open(manuscript: Path, local: Zone) -> Desk {
   last_seen: List<track.Spot> = saved?.today.trail.spots() else []
   var watch = Watch.new(manuscript, Set.of(last_seen.map(spot => spot.chapter)))
   :saved(chapters) = watch.settle() else panic("a new watch has read nothing yet")
+  notes = watch.read_notes(at_once: true)
   (was_damaged, was_record_damaged) = (was_saved and saved is none, kept is :damaged)
   date = writing_date(Clock.now(), local)
   saved_number = saved?.number else record.next
   var diary = saved else Diary.new(date, chapters, record)
   diary.finished.retain(row => row.number >= record.next)
   diary.reopen(date, chapters)
+  _ = diary.today.see_notes(notes)
   report = Report.of(diary, record)
   Desk {
     watch,
@@ -119,20 +121,25 @@ pub fn Desk.problems(self) -> List<Text> {
 // Says that the summary, the saved day or the record may be missing something.
 pub fn Desk.is_behind(self) -> Bool { @read_problem is not none or not @is_saved }
 
-// Nothing is counted while any file can't be read, since its paragraphs would look cut.
-fn Desk.read(edit self, poll: fn(edit Watch) -> Poll fails io.Error) {
+// Nothing is counted while any chapter can't be read, since its paragraphs would look cut.
+fn Desk.read(edit self, is_closing: Bool) {
   claim if @read_problem is not none { @diary == old @diary }
 
-  found = poll(edit @watch) catch e {
+  found = (if is_closing { @watch.settle() } else { @watch.poll() }) catch e {
     @read_problem = "Can't read {e.unquoted()}"
     return
   }
 
   @read_problem = none
+  if found is :being_saved { return }
+  notes = @watch.read_notes(at_once: is_closing)
   if found is :saved(chapters) {
     @diary.today.record(chapters)
     (@report, @is_saved) = (Report.of(@diary, @record), false)
   }
+
+  // The notes come second, since what's saved in both at once is the chapter's work.
+  if @diary.today.see_notes(notes) { @is_saved = false }
 }
 
 // Says that another screen has already ended one of this one's days. Its row may not have reached
@@ -206,20 +213,21 @@ fn Desk.turn_the_day(edit self) {
   if date == @diary.today.date { return }
   if not @report.map.visits.is_empty() { @earlier_summaries.push(summary.text_of(@report.summary)) }
   @diary.turn(date)
+  @watch.forget_notes()
   (@report, @is_saved, @last_save, @was_damaged) = (Report.of(@diary, @record), false, none, false)
 }
 
 // Call this every `folder.poll_interval`.
 pub fn Desk.tick(edit self) {
   @turn_the_day()
-  @read((edit watch) => watch.poll())
+  @read(is_closing: false)
   is_too_soon = @last_save is some(last) and Clock.monotonic() - last < save_interval
   if not is_too_soon { @save() }
 }
 
 // Takes in a save that was made just before the user quit, and returns the closing summary.
 pub fn Desk.close(edit self) -> Text {
-  @read((edit watch) => watch.settle())
+  @read(is_closing: true)
   @save()
   (@earlier_summaries + [summary.text_of(@report.summary)]).join("\n\n")
 }

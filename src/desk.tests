@@ -1,6 +1,7 @@
 import system { FakeDisk }
 import tasks
-import ./samples { boat, gulls, rain }
+import ./ledger { Tally }
+import ./samples { apron, boat, gulls, rain }
 
 with Fs, Disk, FileInfo, FileControl = FakeDisk.new()
 
@@ -201,4 +202,44 @@ test "the day is still saved on a disk that has no locks" {
   sleep_a_day()
   desk.tick()
   expect desk.problems() == [] and filed() == ["day 4 16-20"]
+}
+
+test "what's saved in the notes and a chapter within a poll of each other is the chapter's work" {
+  var desk = busy_desk()
+  names: [Str] = each(["notes.md", "3.md"], ["3.md", "notes.md"])
+  io.save("book/{names[0]}", apron)
+  run_for(edit desk, each(0, 1))
+  io.save("book/{names[1]}", apron)
+  run_for(edit desk, 4)
+  expect desk.report.figures.tally == Tally { fresh: 26 }
+}
+
+type Jotting = write(text: u8) | remove | wait | reopen | next_day
+
+test "nothing that's done to the notes changes the report or the record" (steps: List<Jotting>) {
+  var desk = busy_desk(), has_turned = false
+  texts: [Str] = [rain, boat, gulls, "{boat} {gulls}", apron, ""]
+  io.make_folders("book/notes")
+  for step in steps.first_items(8) {
+    before = desk.report
+    match step {
+      :write(text) => io.save("book/notes/a.md", texts[text % 6])
+      :remove => io.remove("book/notes/a.md")
+      :wait => run_for(edit desk, 12)
+      :reopen => {
+        _ = desk.close()
+        desk = Desk.open("book", Zone.new_utc())
+      }
+      :next_day => {
+        sleep_a_day()
+        has_turned = true
+      }
+    }
+
+    desk.tick()
+    expect desk.problems() == [] and (step is :next_day or desk.report == before)
+  }
+
+  _ = desk.close()
+  expect filed() == if has_turned { ["day 4 16-20"] } else { [] }
 }

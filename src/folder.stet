@@ -1,8 +1,8 @@
-// Finds the chapter files in a manuscript's folder, and rereads them when they've been saved.
+// Finds the chapters and notes in a manuscript's folder, and rereads them when they've been saved.
 import io
 import system
 import tasks
-import ./prose { Chapter }
+import ./prose { Chapter, Passage }
 
 const extensions: List<Text> = [".txt", ".text", ".md", ".markdown"]
 
@@ -130,6 +130,9 @@ pub type Watch {
   seen: Listing? = none,
   read: Listing? = none,
   polls_lost: Size = 0,
+  notes: List<io.WalkEntry> = [],  // as the last poll found them
+  notes_before: Listing = Map(),   // and the one before that
+  notes_read: Listing = Map(),
 }
 
 pub fn Watch.new(take folder: Path, take written: Set<Text> = Set()) -> Watch {
@@ -150,7 +153,9 @@ pub type Poll = unchanged | being_saved | saved(List<Chapter>)
 // Gives all the chapters, in reading order, once they've changed and then stayed the same from one
 // poll to the next. After a failure, the next poll tries again.
 pub fn Watch.poll(edit self) -> Poll {
-  files = chapters_among(text_files(@folder, @written))
+  found = text_files(@folder, @written)
+  (@notes_before, @notes) = (listing_of(@notes), found.filter(file => is_notes(file.name)))
+  files = chapters_among(found)
   listing = listing_of(files)
   is_still = @seen == listing
   @seen = listing
@@ -182,3 +187,22 @@ pub fn Watch.settle(edit self) -> Poll {
 
   fail io.error(@folder, :changed)
 }
+
+// Returns the paragraphs of the notes that had changed by the last poll. Unless it's `at_once`, a
+// file waits for a poll, in case a chapter is being saved with it. One that can't be read is tried
+// again next time.
+pub fn Watch.read_notes(edit self, at_once: Bool) -> List<Passage> {
+  var paragraphs = List<Passage>()
+  for file in @notes {
+    is_ready = at_once or @notes_before.get(file.name) == file.stat
+    if not is_ready or @notes_read.get(file.name) == file.stat { continue }
+    contents = io.read(file.path) catch _ { continue }
+    paragraphs.append(prose.paragraphs_of(decode(contents)))
+    @notes_read[file.name] = file.stat
+  }
+
+  paragraphs
+}
+
+// Has `read_notes` give them all again.
+pub fn Watch.forget_notes(edit self) { @notes_read.clear() }

@@ -131,6 +131,17 @@ test "notes that keep changing don't hold up the chapters" {
   expect watch.poll() == :saved([Chapter { name: "1.md", text: "It poured down." }])
 }
 
+test "notes are read once for each change, and tried again if they can't be" {
+  var watch = watch_book()
+  io.save("book/notes.md", "Plan.")
+  expect watch.poll() == :unchanged and watch.read_notes(at_once: false) == []
+  expect watch.poll() == :unchanged
+  Fs.read.answer_next(:failed(:denied))
+  expect watch.read_notes(at_once: false) == []
+  expect watch.read_notes(at_once: false) == [Passage.of("Plan.")]
+  expect watch.read_notes(at_once: false) == []
+}
+
 test "a file that vanishes just as it's read is waited for" {
   var watch = watch_book()
   io.save("book/1.md", "It poured down.")

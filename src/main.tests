@@ -651,3 +651,80 @@ test "notes leave the book of an earlier version's day once, as a deleted file w
     }
   })
 }
+
+type Pause = brief | closed | killed | day_turns | closed_overnight
+
+// Returns the screen that's open after the pause.
+fn after_pause(app: HostProcess, pause: Pause) -> HostProcess {
+  scenarios.wait(6s)
+  if pause is :closed | :closed_overnight { quit(app) }
+  if pause is :killed { app.signal(:kill) }
+  if pause is :day_turns | :closed_overnight { days_pass(1) }
+  if pause is :brief | :day_turns { app } else { open_book() }
+}
+
+test "a move from the notes is a copy, whichever file is saved first and whatever comes between"
+    with scenarios {
+  with_notes(() => {
+    var app = open_book()
+    (is_paste_first, pause) = (each(true, false), each(Pause.all))
+    if is_paste_first { save("2.md", [slept, age]) } else { save("notes.md", []) }
+    app = after_pause(app, pause)
+    if is_paste_first { save("notes.md", []) } else { save("2.md", [slept, age]) }
+    quit(app)
+    is_saturday = not is_paste_first and pause is :day_turns | :closed_overnight
+    expect history()
+      == printed(["2027-01-0{if is_saturday { 9 } else { 8 }},day,0,0,0,0,0,7,16,23"])
+  })
+}
+
+test "so is one with the screen closed, of what was jotted just before quitting" with scenarios {
+  with_notes(() => {
+    app = open_book()
+    save("notes.md", [age, plan])
+    quit(app)
+    save("notes.md", [age])
+    save("2.md", [slept, plan])
+    (days, start) = each((0, "2027-01-08,day"), (3, "2027-01-11,unwatched"))
+    days_pass(days)
+    quit(open_book())
+    expect history() == printed(["{start},0,0,0,0,0,10,16,26"])
+    expect scenarios.read_file_bytes("book/.realwriting/day")?.contains("nineteen") == false
+  })
+}
+
+test "a paragraph that's put by in the notes is cut, and isn't new when it's back days later"
+    with scenarios {
+  with_notes(() => {
+    var app = open_book()
+    save("notes.md", [age, unlit])
+    save_and_wait("1.md", [storm])
+    pause = each(Pause.day_turns, Pause.closed_overnight)
+    for typed in [gulls, boat] {
+      app = after_pause(app, pause)
+      save("{typed.first_bytes(2)}.md", [typed])
+    }
+
+    app = after_pause(app, pause)
+    save("notes.md", [age])
+    save("1.md", [storm, unlit])
+    quit(app)
+    expect history() == printed([
+      "2027-01-08,day,0,0,0,6,0,0,16,10",
+      "2027-01-09,day,4,0,0,0,0,0,10,14",
+      "2027-01-10,day,6,0,0,0,0,0,14,20",
+      "2027-01-11,day,0,0,0,0,0,6,20,26",
+    ])
+  })
+}
+
+test "what's typed in a chapter while the screen is closed is fresh, though the notes have it too"
+    with scenarios {
+  with_notes(() => {
+    quit(open_book())
+    save("notes.md", [age, apron])
+    save("2.md", [slept, apron])
+    quit(open_book())
+    expect history() == printed([friday_row])
+  })
+}
