@@ -86,7 +86,7 @@ pub fn Day.next(self, date: time.Date) -> Day {
 pub fn Day.next_after_break(self, date: time.Date, chapters: [Chapter]) -> (Day, Day) {
   claim result.0.date == date and result.1.date == date
   claim result.0.ledger
-    == @next(date).ledger.after(result.0.ledger.book, @next(date).places_in(spots_of(chapters)))
+    == @next(date).ledger_after(result.0.ledger.book, @next(date).places_in(spots_of(chapters)))
 
   claim result.0.ledger.morning == @ledger.book and result.0.ledger.book == result.1.ledger.morning
   claim have_words(result.1.ledger.morning, words_of_book(chapters))
@@ -125,14 +125,22 @@ pub fn Day.places_in(self, spots: [Spot]) -> List<Place> {
   changed_places(@trail.tracks, spots, unmatched(@ledger.book, @ledger.drafts))
 }
 
+pub spec fn Day.ledger_after(self, book: [Passage], places: [Place]) -> Ledger {
+  @ledger.admitting(book, places, @notes).after(book, places)
+}
+
 // Takes in the whole manuscript as it stands after a save.
 pub fn Day.record(edit self, chapters: [Chapter]) {
   claim have_words(@ledger.book, words_of_book(chapters))
-  claim @ledger.memory.old_cuts == old @ledger.memory.old_cuts
+  claim if old @ledger.memory.from_notes.size == 0 {
+    @ledger.memory.old_cuts == old @ledger.memory.old_cuts
+  }
+
+  claim @notes == old @notes
   claim @ledger.morning == old @ledger.morning and @trail.spots() == spots_of(chapters)
 
   // The rules on moving and restoring are proved of ledgers, and this makes them the day's.
-  claim @ledger == (old @ledger).after(@ledger.book, (old self).places_in(spots_of(chapters)))
+  claim @ledger == (old self).ledger_after(@ledger.book, (old self).places_in(spots_of(chapters)))
 
   spots = spots_of(chapters)
   (book, places) = (spots.map(spot => spot.paragraph), @places_in(spots))

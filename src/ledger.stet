@@ -50,8 +50,16 @@ pub data Memory {
   from_notes: List<Passage> = [],
 }
 
-// Returns the wordings that need no draft to be in the book.
-pub fn Memory.outsiders(self) -> List<Passage> { @old_cuts + @from_notes }
+// Says that a wording needs no draft to be in the book.
+pub spec fn Memory.is_outsider(self, wording: Passage) -> Bool {
+  @old_cuts.has(wording) or @from_notes.has(wording)
+}
+
+pub fn Memory.outsiders(self) -> List<Passage> {
+  claim every wording: Passage { result.has(wording) == @is_outsider(wording) }
+
+  @old_cuts + @from_notes
+}
 
 pub type Ledger {
   pub readonly morning: List<Passage>,
@@ -65,13 +73,13 @@ pub type Ledger {
   claim growth(@writing) == words_in(@drafts) - words_in(@morning)
   claim every paragraph: Passage {
     if @book.count_of(paragraph) > 0 {
-      @drafts.count_of(paragraph) > 0 or @memory.outsiders().has(paragraph)
+      @drafts.count_of(paragraph) > 0 or @memory.is_outsider(paragraph)
     }
   }
 
 // Says that a paragraph with this wording would be a repeat, and not new writing.
 pub spec fn Ledger.knows(self, wording: Passage) -> Bool {
-  @drafts.count_of(wording) > 0 or @memory.outsiders().has(wording)
+  @drafts.count_of(wording) > 0 or @memory.is_outsider(wording)
 }
 
 fn Ledger.known(self) -> Set<Passage> {
@@ -101,9 +109,8 @@ pub fn Ledger.resume(
   book: [Passage],
   take memory: Memory,
 ) -> Ledger? {
-  claim (result is not none) == every paragraph in book {
-    drafts.has(paragraph) or (old memory).outsiders().has(paragraph)
-  }
+  claim (result is not none)
+    == every paragraph in book { drafts.has(paragraph) or (old memory).is_outsider(paragraph) }
 
   claim if result is some(found) {
     found.morning == morning
@@ -258,6 +265,11 @@ fn forms_in_both(these: [Passage], those: [Passage]) -> Set<u64> {
   forms
 }
 
+// Says that the notes have a wording, and that no draft was made from it.
+pub spec fn Ledger.may_be_pasted(self, wording: Passage, notes: Notes) -> Bool {
+  notes.has(wording) and not @memory.lineage.has_replaced(form_of(wording))
+}
+
 // Returns those of a save's `unknown` wordings that were pasted from the notes. One that the notes
 // have is still the chapter's own if it takes the place of a like draft, or is an earlier wording
 // that's put back for all that it became.
@@ -268,6 +280,11 @@ fn Ledger.pasted_from(
   book: [Passage],
   places: [Place],
 ) -> List<Passage> {
+  claim every wording in result { unknown.has(wording) and notes.has(wording) }
+  claim if is_part_of(@book, book) and every wording in unknown { @may_be_pasted(wording, notes) } {
+    result == unknown
+  }
+
   noted = unknown.filter(wording => notes.has(wording))
   if noted.is_empty() { return [] }
   left = unmatched(@book, book)
@@ -283,10 +300,28 @@ fn Ledger.pasted_from(
   })
 }
 
+pub spec fn Ledger.has_drafts_of(self, other: Ledger) -> Bool {
+  @morning == other.morning
+    and @drafts == other.drafts
+    and @book == other.book
+    and @memory.lineage == other.memory.lineage
+}
+
 // Gets ready for a save that has typing. A copy from the notes that leaves in it may have been
 // reworked, and becomes an old cut so that its new wording is compared with it. One that has
 // gained a draft is like any other paragraph.
 fn Ledger.release_copies(edit self, book: [Passage]) {
+  claim @has_drafts_of(old self)
+  claim every wording: Passage {
+    if @memory.is_outsider(wording) { (old @memory).is_outsider(wording) }
+  }
+
+  claim every wording: Passage {
+    if (old self).knows(wording) { @knows(wording) }
+  }
+
+  claim if (old @memory).from_notes.size == 0 { identical(self, old self) }
+
   if @memory.from_notes.is_empty() { return }
   copies = unmatched(@memory.from_notes, @drafts)
   leaving = in_both(copies, unmatched(@book, book))
@@ -305,9 +340,41 @@ fn Ledger.release_copies(edit self, book: [Passage]) {
 
 // Call this before `record`, so that the paragraphs which a save brings from the notes are copies.
 pub fn Ledger.admit(edit self, book: [Passage], places: [Place], notes: Notes) {
+  claim @has_drafts_of(old self)
+  claim every wording: Passage {
+    if @memory.is_outsider(wording) { (old @memory).is_outsider(wording) or notes.has(wording) }
+  }
+
+  claim every wording: Passage {
+    if (old self).knows(wording) { @knows(wording) }
+  }
+
+  // It does nothing for a save that has no new wording, or until a new one comes from the notes.
+  claim if every paragraph in book { (old self).knows(paragraph) } { identical(self, old self) }
+  claim if (old @memory).from_notes.size == 0 { @memory.old_cuts == old @memory.old_cuts }
+  claim if (old @memory).from_notes.size == 0
+      and every paragraph in book { (old self).knows(paragraph) or not notes.has(paragraph) } {
+    identical(self, old self)
+  }
+
+  claim if is_part_of(old @book, book) and every paragraph in book {
+    (old self).knows(paragraph) or (old self).may_be_pasted(paragraph, notes)
+  } {
+    @writing == old @writing and every paragraph in book { @knows(paragraph) }
+  }
+
   known = @known()
   unknown = distinct(book.filter(paragraph => not known.has(paragraph)))
+  prove every wording in unknown {
+    unknown.count_of(wording) > 0 and book.has(wording) and not @knows(wording)
+  }
+
+  prove every paragraph in book {
+    book.count_of(paragraph) > 0 and (@knows(paragraph) or unknown.count_of(paragraph) > 0)
+  }
+
   pasted = @pasted_from(notes, unknown, book, places)
+  prove if pasted.size > 0 { unknown.has(pasted[0]) and notes.has(pasted[0]) }
   if pasted.size < unknown.size { @release_copies(book) }
   @memory.from_notes.extend(pasted)
 }
@@ -323,7 +390,7 @@ pub fn Ledger.record(edit self, book: [Passage], places: [Place]) {
   claim every paragraph: Passage {
     (had, has) = ((old @drafts).count_of(paragraph), @drafts.count_of(paragraph))
     fewest_kept(old self, book, paragraph) <= has <= max(had, book.count_of(paragraph))
-      and (has > 0 or book.count_of(paragraph) == 0 or (old self).memory.outsiders().has(paragraph))
+      and (has > 0 or book.count_of(paragraph) == 0 or (old self).memory.is_outsider(paragraph))
   }
 
   claim every paragraph: Passage {
@@ -394,6 +461,15 @@ pub fn Ledger.record(edit self, book: [Passage], places: [Place]) {
   Count { drafts, writing: counted, lineage } = take @count_after(change)
   if not change.left.is_empty() { @memory.last_removed = forms_in_both(change.left, @copies()) }
   (@drafts, @writing, @memory.lineage, @book) = (drafts, counted, lineage, book)
+}
+
+// Returns the ledger that's ready for a save. Only claims call this.
+pub fn Ledger.admitting(self, book: [Passage], places: [Place], notes: Notes) -> Ledger {
+  claim if every paragraph in book { @knows(paragraph) } { identical(result, self) }
+
+  var next = copy self
+  next.admit(book, places, notes)
+  next
 }
 
 // Returns the ledger after a save. Only claims call this.

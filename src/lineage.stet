@@ -36,6 +36,11 @@ pub spec fn Lineage.leads_to(self, earlier: Passage, later: Passage) -> Bool {
   }
 }
 
+// Says that a draft with this form has been replaced today.
+pub spec fn Lineage.has_replaced(self, form: u64) -> Bool {
+  any ancestor in @ancestors { ancestor.form == form }
+}
+
 spec fn is_latest(ancestors: [Ancestor], at: Int, form: u64) -> Bool {
   0 <= at < ancestors.size
     and ancestors[at].form == form
@@ -80,9 +85,17 @@ pub fn Lineage.replaced_forms(self) -> Set<u64> {
 // Returns the forms that these wordings have become, by the form of each one that has any. If more
 // paragraphs have had a wording than are given, it's the latest of them that are meant.
 pub fn Lineage.heirs_of(self, wordings: [Passage]) -> Map<u64, Set<u64>> {
+  claim every form: u64 {
+    if result.has(form) { @has_replaced(form) }
+  }
+
   var wanted = Map<u64, Int>(), heirs = Map<u64, Set<u64>>()
   for wording in wordings { wanted.increment(form_of(wording)) }
   for ancestor in reverse @ancestors {
+    invariant every form: u64 {
+      if heirs.has(form) { @has_replaced(form) }
+    }
+
     edit count = wanted.get(ancestor.form) else continue
     if count == 0 or ancestor.heirs.is_empty() { continue }
     count -= 1

@@ -9,6 +9,7 @@ import ./ledger {
   puts_back,
 }
 import ./lineage { has_own_form, is_worth_remembering }
+import ./notes { Notes }
 import ./places { Place }
 import ./prose { Chapter, Passage, have_words }
 import ./track { spots_of, words_of_book }
@@ -16,8 +17,9 @@ import ./writing { has_near_copy, takes_back }
 
 part restoring, turning
 
-// The book after a save, and where it changed. The rules hold whatever those places are.
-pub data Save { book: List<Passage>, places: List<Place> }
+// The book after a save, and where it changed. The rules hold whatever those places are. What the
+// `notes` have had makes no difference to a save with no new wording, so its rules leave them out.
+pub data Save { book: List<Passage>, places: List<Place>, notes: Notes = Notes.new() }
 
 proof fn length_is_word_count(paragraphs: [Passage]) {
   require every paragraph in paragraphs { paragraph.is_counted() }
@@ -141,6 +143,58 @@ pub fn cut_and_paste_next_day(
 
   tally = paste_next_day(yesterday, date, pasted, save)
   proof_only(tally == Tally { copied: tally.copied } and tally.copied == words_in(pasted))
+}
+
+// If two ledgers have the same drafts, and the later book has just some paragraphs more that aren't
+// drafts, then only the copies differ.
+fn compare_copies(earlier: Ledger, later: Ledger, pasted: [Passage]) -> (Tally, Tally) {
+  proved require later.drafts == earlier.drafts and later.writing == earlier.writing
+  proved require every paragraph in pasted { earlier.drafts.count_of(paragraph) == 0 }
+  proved require is_permutation(later.book, earlier.book + pasted)
+  claim has_same_writing(result.0, result.1) and result.1.cut == result.0.cut
+  claim result.1.copied == result.0.copied + words_in(pasted)
+
+  (cut, still_cut) = (earlier.cut_paragraphs(), later.cut_paragraphs())
+  (copies, later_copies) = (earlier.copies(), later.copies())
+  prove every paragraph: Passage {
+    if pasted.count_of(paragraph) > 0 {
+      pasted.has(paragraph) and earlier.drafts.count_of(paragraph) == 0
+    }
+  }
+
+  prove is_permutation(cut, still_cut)
+  proof permutation_sum(cut, still_cut, passage => passage.words)
+  prove is_permutation(later_copies, copies + pasted)
+  proof permutation_sum(later_copies, copies + pasted, passage => passage.words)
+  (earlier.tally(), later.tally())
+}
+
+// Any paragraphs that the notes have had, and that the book hasn't had today, are pasted anywhere
+// in it. They're copies, and nothing else changes.
+pub fn paste_from_notes(take day: Ledger, pasted: [Passage], save: Save) -> ProofOnly<Bool> {
+  proved require every paragraph in pasted {
+    day.may_be_pasted(paragraph, save.notes)
+      and day.drafts.count_of(paragraph) + day.times_had(paragraph) == 0
+  }
+
+  proved require is_permutation(save.book, day.book + pasted)
+  claim result
+
+  start = copy day
+  prove every paragraph in save.book {
+    save.book.count_of(paragraph) > 0
+      and (start.book.count_of(paragraph) > 0 or pasted.has(paragraph))
+  }
+
+  day.admit(save.book, save.places, save.notes)
+  prove every paragraph: Passage { not puts_back(day, save.book, paragraph) }
+  day.record(save.book, save.places)
+  (before, after) = compare_copies(start, day, pasted)
+  proof_only(
+    has_same_writing(after, before)
+      and after.cut == before.cut
+      and after.copied == before.copied + words_in(pasted)
+  )
 }
 
 // Says that `longer` is the day's book with second copies of some of its paragraphs.
@@ -331,9 +385,10 @@ pub fn move_amid_typing(take day: Ledger, paragraph: Passage, saves: [Save]) -> 
   spec had = day.drafts.count_of(paragraph)
   spec var is_in_doubt = false
   for save in saves {
-    invariant is_in_doubt or day.drafts.count_of(paragraph) == had
+    invariant is_in_doubt or (day.drafts.count_of(paragraph) == had and day.knows(paragraph))
 
     book = save.book
+    day.admit(book, save.places, save.notes)
     spec is_in_doubt = is_in_doubt
       or (fewest_kept(day, book, paragraph) < had and may_replace(day, book, paragraph))
       or (is_newcomer(day, book, paragraph) and may_repeat(day, book, paragraph))
@@ -350,13 +405,17 @@ pub fn cut_first_amid_typing(
   paragraph: Passage,
   saves: [Save],
 ) -> ProofOnly<Bool> {
-  proved require day.drafts.count_of(paragraph) == 1, not day.memory.old_cuts.has(paragraph)
-  proved require every save in saves { save.book.count_of(paragraph) <= 1 }
+  proved require day.drafts.count_of(paragraph) == 1, not day.memory.is_outsider(paragraph)
+  proved require every save in saves {
+    save.book.count_of(paragraph) <= 1 and not save.notes.has(paragraph)
+  }
+
   claim result
 
   for save in saves {
-    invariant day.drafts.count_of(paragraph) <= 1 and not day.memory.old_cuts.has(paragraph)
+    invariant day.drafts.count_of(paragraph) <= 1 and not day.memory.is_outsider(paragraph)
 
+    day.admit(save.book, save.places, save.notes)
     day.record(save.book, save.places)
   }
 

@@ -41,6 +41,7 @@ pub fn cut_and_restore(
     invariant at == 0 or day.book == saves[at - 1].book
 
     book = save.book
+    day.admit(book, save.places, save.notes)
     spec is_in_doubt =
       is_in_doubt or (fewest_kept(day, book, paragraph) < had and may_replace(day, book, paragraph))
     day.record(book, save.places)
@@ -58,7 +59,7 @@ pub fn cut_and_restore(
 }
 
 // A save, and the wording that one paragraph has after it, whether or not that's in the book.
-pub data Stage { book: List<Passage>, places: List<Place>, wording: Passage }
+pub data Stage { book: List<Passage>, places: List<Place>, notes: Notes, wording: Passage }
 
 // Records a stage. Returns whether it plainly left the paragraph as it was, or cut it, or else was
 // counted as a rewording of it.
@@ -66,6 +67,7 @@ fn Stage.play(self, edit day: Ledger, original: Passage, latest: Passage) -> Pro
   claim day.morning == old day.morning
   claim if result and has_become(old day, original, latest) { has_become(day, original, @wording) }
 
+  day.admit(@book, @places, @notes)
   start = copy day
   change = start.change_to(@book, @places)
   count = start.count_after(change)

@@ -57,6 +57,15 @@ pub fn move_unwatched(
   places = yesterday.next(date).places_in(spots)
   save = Save { book: spots.map(spot => spot.paragraph), places }
   expected = paste_next_day(yesterday, date, pasted, save)
+
+  // It brings no new wording, so the notes make no difference.
+  next = yesterday.next(date)
+  prove every paragraph in save.book {
+    save.book.count_of(paragraph) > 0 and next.ledger.knows(paragraph)
+  }
+
+  admitted = next.ledger.admitting(save.book, save.places, next.notes)
+  prove identical(admitted, next.ledger)
   diary.reopen(date, chapters)
   tally = diary.finished[diary.finished.size - 1].figures.tally
   prove tally == expected
