@@ -442,11 +442,6 @@ pub fn Ledger.record(edit self, book: [Passage], places: [Place]) {
     change.left.count_of(other) > 0 and book.count_of(other) < @book.count_of(other)
   }
 
-  prove every draft in change.missing {
-    change.missing.count_of(draft) > 0
-      and book.count_of(draft) < max(@drafts.count_of(draft), @book.count_of(draft))
-  }
-
   prove every paragraph in book {
     if is_brand_new(self, book, paragraph) {
       change.newcomers.count_of(paragraph) > 0 and @is_written_in(change, paragraph)

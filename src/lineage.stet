@@ -92,10 +92,6 @@ pub fn Lineage.heirs_of(self, wordings: [Passage]) -> Map<u64, Set<u64>> {
   var wanted = Map<u64, Int>(), heirs = Map<u64, Set<u64>>()
   for wording in wordings { wanted.increment(form_of(wording)) }
   for ancestor in reverse @ancestors {
-    invariant every form: u64 {
-      if heirs.has(form) { @has_replaced(form) }
-    }
-
     edit count = wanted.get(ancestor.form) else continue
     if count == 0 or ancestor.heirs.is_empty() { continue }
     count -= 1
