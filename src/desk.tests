@@ -1,7 +1,8 @@
 import system { FakeDisk }
 import tasks
 import ./ledger { Tally }
-import ./samples { apron, boat, gulls, rain }
+import ./samples { apron, boat, gulls, rain, slept, storm, unlit }
+import ./spreadsheet { Spreadsheet }
 
 with Fs, Disk, FileInfo, FileControl = FakeDisk.new()
 
@@ -194,6 +195,41 @@ test "two screens that saw different saves agree once the day turns, and count e
   sleep_a_day()
   sit_down()
   expect filed() == if is_ahead_first { ["day 6 16-22"] } else { ["day 4 16-20", "day 2 20-22"] }
+}
+
+// Returns the rows that --history would print.
+fn printed_rows() -> List<Text> {
+  Spreadsheet.of("book").text.lines()[1..].map(row => copy row)
+}
+
+fn today() -> Text { "{writing_date(Clock.now(), Zone.new_utc())}" }
+
+fn save_small_book() {
+  io.make_folders("book")
+  io.save("book/1.md", "{storm}\n\n{unlit}")
+  io.save("book/2.md", slept)
+}
+
+// A screen that's suspended doesn't tick.
+test "a screen that's resumed carries on from what another saved" {
+  save_small_book()
+  friday = today()
+  var first = Desk.open("book", Zone.new_utc())
+  run_for(edit first, 1)
+
+  var second = Desk.open("book", Zone.new_utc())
+  io.save("book/2.md", "{slept}\n\n{apron}")
+  run_for(edit second, 2)
+  is_cut = each(false, true)
+  if is_cut { io.save("book/2.md", slept) }
+  _ = second.close()
+
+  if each(true, false) { sleep_a_day() }
+  run_for(edit first, each(0, 1, 30))
+  summary = first.close()
+  figures = if is_cut { "22,0,0,22,0,0,16,16" } else { "22,0,0,0,0,0,16,38" }
+  expect printed_rows() == ["{friday},day,{figures}"]
+  expect summary.contains("You wrote 22 words") and not first.is_behind()
 }
 
 test "the day is still saved on a disk that has no locks" {

@@ -4,7 +4,10 @@ import extra/tui
 import server/scenarios {
   CommandResult, HostProcess, becomes_true, run_command, start_command, write_file,
 }
-import ./samples { apron, boat, gulls, home, lamp, not_back, out_late, rain, shawl, slate }
+import ./samples {
+  apron, boat, gulls, home, lamp, not_back, out_late, rain, shawl, slate, slept, storm, stove,
+  unlit,
+}
 
 // Runs a story on a machine that has a manuscript of 22 words in the folder "book".
 fn with_book(story: fn()) {
@@ -280,11 +283,6 @@ test "it says so if there's no such folder, or no terminal" with scenarios {
     expect piped.exit_code == 1 and piped.stderr.contains("can't use the terminal")
   })
 }
-
-const storm = "The storm came in after four."  // 6 words
-const unlit = "Mara did not light the lamp."   // 6 words
-const stove = "Mara did not light the stove."
-const slept = "Nobody slept that night."  // 4 words
 
 fn save_both(first: [Str], second: [Str]) {
   save("1.md", first)

@@ -10,6 +10,11 @@ pub const lamp = "Mara trimmed the lamp and waited."  // 6 words
 pub const boat = "By morning the boat was gone."      // 6 words
 pub const gulls = "Gulls walked the quay."            // 4 words
 
+pub const storm = "The storm came in after four."  // 6 words
+pub const unlit = "Mara did not light the lamp."   // 6 words
+pub const stove = "Mara did not light the stove."
+pub const slept = "Nobody slept that night."  // 4 words
+
 // Each of these resembles the next.
 pub const no = "“No,” she said."
 pub const yes = "“Yes,” she said."
