@@ -232,6 +232,84 @@ test "a screen that's resumed carries on from what another saved" {
   expect summary.contains("You wrote 22 words") and not first.is_behind()
 }
 
+type Screen = closed | running(Desk) | suspended(Desk)
+
+fn run_all(edit screens: [Screen], polls: Int) {
+  for _ in 0..polls {
+    _ = tasks.sleep(folder.poll_interval)
+    for edit screen in screens {
+      if edit screen is :running(desk) { desk.tick() }
+    }
+  }
+}
+
+// The last two start a screen that's closed or suspended, and stop one that's running.
+type Happening = write | cut | next_day | quit(screen: u8) | suspend(screen: u8)
+
+data Work { date: Text, start: Int, fresh: Int = 0, cut: Int = 0 }
+
+fn Work.end(self) -> Int { @start + @fresh - @cut }
+
+test "the rows have all the work that any screen saved, however screens come and go" (
+  happenings: [Happening; 12],
+) {
+  save_small_book()
+  var screens: List<Screen> = [:suspended(Desk.open("book", Zone.new_utc())), :closed, :closed]
+  screens[1] = :running(Desk.open("book", Zone.new_utc()))
+  var days: List<Work> = [Work { date: today(), start: 16 }], written = List<Text>()
+  for step, happening in happenings {
+    edit work = days[days.size - 1]
+    match happening {
+      :write | :cut => if screens.any(screen => screen is :running(_)) {
+        if happening is :write {
+          written.push("New{step} words{step} here{step}.")
+          work.fresh += 3
+        } else if written.pop() is not none {
+          work.cut += 3
+        }
+
+        io.save("book/2.md", "{slept}\n\n{written.join("\n\n")}")
+        run_all(edit screens, 3)
+      }
+      :next_day => {
+        // A screen that's running has had time to save.
+        run_all(edit screens, 24)
+        sleep_a_day()
+        days.push(Work { date: today(), start: work.end() })
+      }
+      :quit(which) | :suspend(which) => {
+        // What a screen hasn't saved yet gives way to another's save.
+        if happening is :suspend(_) or screens[which % 3] is not :running(_) {
+          run_all(edit screens, 24)
+        }
+
+        screens[which % 3] = match take replace(edit screens[which % 3], :closed) {
+          :closed => :running(Desk.open("book", Zone.new_utc()))
+          :suspended(desk) => :running(desk)
+          :running(desk) if happening is :suspend(_) => :suspended(desk)
+          :running(desk) => {
+            var closing = desk
+            _ = closing.close()
+            :closed
+          }
+        }
+
+        run_all(edit screens, 1)
+      }
+    }
+  }
+
+  run_all(edit screens, 24)
+  for edit screen in screens {
+    if edit screen is :running(desk) { _ = desk.close() }
+    if edit screen is :suspended(desk) { _ = desk.close() }
+  }
+
+  expect printed_rows() == days.filter(work => work.fresh + work.cut > 0).map(work => {
+    "{work.date},day,{work.fresh},0,0,{work.cut},0,0,{work.start},{work.end()}"
+  })
+}
+
 test "the day is still saved on a disk that has no locks" {
   Fs.has_flock = false
   var desk = busy_desk()
