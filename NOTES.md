@@ -10,7 +10,7 @@
 4. My chapter files and my notes are never changed.
 5. A chapter that's half saved or can't be read isn't counted as a cut.
 6. Each row of the record starts at the length at which the one before ended. Unless it's lost, its words gained minus words lost equals its change in length.
-7. A finished row never changes, vanishes or appears twice, even if the program is killed as the day turns.
+7. A finished row never changes, vanishes or appears twice, even if the program is killed as the day turns, and no screen loses work that another has saved.
 8. The record holds none of my text, and `--history` reads no chapter and writes nothing.
 9. The book's length is the words of its chapters alone.
 10. What I type in my notes changes no figure.
@@ -56,7 +56,7 @@
 - If the saved day is damaged, deleted or older than the record, a "lost" row, dated the day on which that's found, goes from the last row's end to the book's length. It has no bars, and is never the first row.
 - A damaged record is set aside intact, none of its rows is trusted, and another is begun. If the damage is found by a screen that had already read the rows, the new record has them.
 - While the record can't be read or written, the screen says so and keeps trying, and finished rows wait in the saved day. If there's no saved day to carry on from, a record that can't be read keeps the screen from opening.
-- If two screens are open, the first to see the day end writes its row, and the other carries on from what that one saved.
+- Once another screen has saved, a screen carries on from that as if it had just been opened, whether it was running or suspended. What it hadn't saved itself, which is at most five seconds of work, then counts as one save. It doesn't replace a saved day that it can't read.
 - The streak is the number of consecutive dates, ending today or yesterday, that have a "day" row. A week runs from Monday to Sunday. Its totals include unwatched work, and its change in length includes lost rows. If the clock went back and divided a week, each part is headed by the whole week's totals.
 - A narrow history page gives up its commas, then Copies, Moves, Reworking, Cuts and Change, and then the kind. The bars get the room that's left.
 - It exits with 1 if it can't start, or if at the end it can't read the book, as when a chapter never stops changing, or can't save the day or the record, and with 130 after Ctrl-C, which also prints the summary.

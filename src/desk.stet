@@ -42,8 +42,8 @@ pub type Desk {
   journal: Journal,
   local: Zone,
   diary: Diary,
-  record: Record,      // as it was last read or written
-  saved_number: Size,  // the saved day's, likewise
+  record: Record,  // as it was last read or written
+  checksum: u64?,  // the saved day's, likewise
   pub readonly report: Report,
   earlier_summaries: List<Text> = [],  // of the days that ended while the screen was open
   is_saved: Bool = false,
@@ -68,6 +68,7 @@ pub fn Desk.open(manuscript: Path, local: Zone) -> Desk {
   }
 
   record = if kept is :intact(intact) { intact } else { Record.new() }
+  checksum = journal.checksum()
   found = journal.load()
   was_saved = found is not :nothing
 
@@ -86,23 +87,12 @@ pub fn Desk.open(manuscript: Path, local: Zone) -> Desk {
   notes = watch.read_notes(at_once: true)
   (was_damaged, was_record_damaged) = (was_saved and saved is none, kept is :damaged)
   date = writing_date(Clock.now(), local)
-  saved_number = saved?.number else record.next
   var diary = saved else Diary.new(date, chapters, record)
   diary.finished.retain(row => row.number >= record.next)
   diary.reopen(date, chapters)
   _ = diary.today.see_notes(notes)
   report = Report.of(diary, record)
-  Desk {
-    watch,
-    journal,
-    local,
-    diary,
-    record,
-    saved_number,
-    report,
-    was_damaged,
-    was_record_damaged,
-  }
+  Desk { watch, journal, local, diary, record, checksum, report, was_damaged, was_record_damaged }
 }
 
 pub fn Desk.problems(self) -> List<Text> {
@@ -142,24 +132,44 @@ fn Desk.read(edit self, is_closing: Bool) {
   if @diary.today.see_notes(notes) { @is_saved = false }
 }
 
-// Says that another screen has already ended one of this one's days. Its row may not have reached
-// the record, but the saved day is slow to read, so that's looked at only as a day ends.
-fn Desk.is_overtaken(self) -> Bool {
+// Says that another screen has saved since this one last did, and not just what this one has. A
+// saved day that's missing, damaged or from before the record's last row is no reason to give way.
+fn Desk.is_overtaken(edit self) -> Bool {
+  checksum = @journal.checksum()
+  if checksum == @checksum { return false }
   kept: Found<Record> = @journal.load_record() catch _ { :nothing }
-  if kept is :intact(record) and @diary.overlaps(record) { return true }
-  @diary.number > @saved_number
-    and @journal.load() is :intact(saved)
-    and saved.number > @saved_number
+  record = if kept is :intact(intact) { intact } else { @record }
+  if @diary.overlaps(record) { return true }
+  if @journal.load() is :intact(saved) and saved.number >= record.next and saved != @diary {
+    return true
+  }
+
+  @checksum = checksum
+  false
 }
 
-// Goes on from what's saved, as if the screen had just been opened.
+fn Desk.keep_summary(edit self, report: Report) {
+  if not report.map.visits.is_empty() { @earlier_summaries.push(summary.text_of(report.summary)) }
+}
+
+// If it has been overtaken, goes on from what's saved, as if the screen had just been opened.
 fn Desk.catch_up(edit self) {
+  if not @is_overtaken() { return }
   latest = Desk.open(@journal.manuscript, @local)
+  if latest.diary.today.date != @diary.today.date {
+    // The other screen may have seen more of the day that has ended.
+    if @journal.load() is :intact(saved) and saved.number == @diary.number {
+      @keep_summary(Report.of(saved, @record))
+    } else {
+      @keep_summary(@report)
+    }
+  }
+
   self = Desk {
     ..latest,
     earlier_summaries: @earlier_summaries,
-    last_save: @last_save,
-    was_record_damaged: @was_record_damaged,
+    last_save: if latest.diary.finished.is_empty() { @last_save } else { none },
+    was_record_damaged: @was_record_damaged or latest.was_record_damaged,
   }
 }
 
@@ -182,19 +192,19 @@ fn Desk.save_record(edit self) {
 
 // The finished days are saved with today first, and leave its file only once the record has them.
 fn Desk.save_both(edit self) {
+  claim before Journal.save(_, _) { Journal.lock returned _ and Desk.catch_up returned _ }
   claim before Desk.save_record(_) { Journal.lock returned _ and Journal.save returned _ }
 
   _lock = @journal.lock()
-  if @is_overtaken() { @catch_up() }
-  @journal.save(@diary)
-  (@saved_number, @save_problem) = (@diary.number, none)
+  @catch_up()
+  (@checksum, @save_problem) = (@journal.save(@diary), none)
   @save_record() catch e {
     @record_problem = "The record isn't saved: {e.unquoted()}"
     return
   }
 
   @record_problem = none
-  if not replace(edit @diary.finished, []).is_empty() { @journal.save(@diary) }
+  if not replace(edit @diary.finished, []).is_empty() { @checksum = @journal.save(@diary) }
   @is_saved = true
 }
 
@@ -211,7 +221,7 @@ fn Desk.save(edit self) {
 fn Desk.turn_the_day(edit self) {
   date = writing_date(Clock.now(), @local)
   if date == @diary.today.date { return }
-  if not @report.map.visits.is_empty() { @earlier_summaries.push(summary.text_of(@report.summary)) }
+  @keep_summary(@report)
   @diary.turn(date)
   @watch.forget_notes()
   (@report, @is_saved, @last_save, @was_damaged) = (Report.of(@diary, @record), false, none, false)
@@ -219,6 +229,9 @@ fn Desk.turn_the_day(edit self) {
 
 // Call this every `folder.poll_interval`.
 pub fn Desk.tick(edit self) {
+  // Waiting for its own next save would throw away all that it counted meanwhile. That save checks
+  // again, and reports a failure.
+  @catch_up() catch _ {}
   @turn_the_day()
   @read(is_closing: false)
   is_too_soon = @last_save is some(last) and Clock.monotonic() - last < save_interval

@@ -310,6 +310,16 @@ test "the rows have all the work that any screen saved, however screens come and
   })
 }
 
+test "two screens don't go on saving in answer to each other" {
+  var screens: List<Screen> = [:running(busy_desk()), :running(Desk.open("book", Zone.new_utc()))]
+  io.save("book/notes.md", apron)
+  io.save("book/1.md", "{rain} It stopped.")
+  run_all(edit screens, 60)
+  changes = Fs.changes_tried
+  run_all(edit screens, 60)
+  expect Fs.changes_tried == changes
+}
+
 test "the day is still saved on a disk that has no locks" {
   Fs.has_flock = false
   var desk = busy_desk()

@@ -88,6 +88,12 @@ pub fn Journal.load(self) -> Found<Diary> {
   :intact(decode(saved) else return :damaged)
 }
 
+// Returns what tells the saved day from any other, which is far quicker than loading it.
+pub fn Journal.checksum(self) -> u64? {
+  file = io.open("{@folder}/day") catch io.Error { reason: :missing, .. } { return none }
+  (try file.read_exact(0, 8)).le64(0)
+}
+
 pub fn Journal.load_record(self) -> Found<Record> {
   saved = io.read("{@folder}/record") catch io.Error { reason: :missing, .. } { return :nothing }
   :intact(decode_record(saved) else return :damaged)
@@ -102,7 +108,12 @@ pub fn Journal.lock(self) -> io.Lock? {
   io.lock("{@folder}/", wait: 2s) catch io.Error { reason: :unsupported, .. } { none }
 }
 
-pub fn Journal.save(self, diary: Diary) { io.save("{@folder}/day", encode(diary)) }
+// Returns the checksum of what it saved.
+pub fn Journal.save(self, diary: Diary) -> u64 {
+  saved = encode(diary)
+  io.save("{@folder}/day", saved)
+  saved.le64(0) else panic("it's sealed")
+}
 
 pub fn Journal.save_record(self, record: Record) {
   io.save("{@folder}/record", encode_record(record))
