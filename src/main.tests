@@ -5,8 +5,8 @@ import server/scenarios {
   CommandResult, HostProcess, becomes_true, run_command, start_command, write_file,
 }
 import ./samples {
-  apron, boat, gulls, home, lamp, not_back, out_late, rain, shawl, slate, slept, storm, stove,
-  unlit,
+  apron, boat, ferry, gulls, home, lamp, no, not_back, out_late, rain, shawl, slate, slept, storm,
+  stove, unlit,
 }
 
 // Runs a story on a machine that has a manuscript of 22 words in the folder "book".
@@ -724,5 +724,41 @@ test "what's typed in a chapter while the screen is closed is fresh, though the 
     save("2.md", [slept, apron])
     quit(open_book())
     expect history() == printed([friday_row])
+  })
+}
+
+fn rename(from: Str, to: Str) {
+  write_file("book/{to}", scenarios.read_file("book/{from}") else panic("it isn't there"))
+  scenarios.remove_file("book/{from}")
+}
+
+// The opening waits two seconds for a chapter that's gone.
+fn reopen_after_renaming() {
+  app = start_command("book", has_terminal: true)
+  scenarios.wait(3s)
+  quit(app)
+}
+
+test "renumbering chapters that share a line moves nothing" with scenarios {
+  on_friday([storm, no, unlit], [apron, no, slept], () => {
+    quit(open_book())
+    rename("2.md", "3.md")
+    rename("1.md", "2.md")
+    (days, has_new_chapter) = each((0, false), (1, false), (0, true))
+    if has_new_chapter { save("1.md", [ferry]) }
+    days_pass(days)
+    reopen_after_renaming()
+    expect history()
+      == printed(if has_new_chapter { ["2027-01-08,day,23,0,0,0,0,0,44,67"] } else { [] })
+  })
+}
+
+test "a renamed file is the same chapter, though a paragraph has moved out of it" with scenarios {
+  on_friday([storm, apron, slept], [unlit], () => {
+    quit(open_book())
+    save_both([storm, apron], [unlit, slept])
+    rename("1.md", "1 storm.md")
+    reopen_after_renaming()
+    expect history() == printed(["2027-01-08,day,0,0,0,0,4,0,38,38"])
   })
 }

@@ -38,6 +38,10 @@ pub const apron = "Mara carried the knocker home in her apron and hid it under t
 
 pub const shawl = apron.replace("apron", "shawl")
 
+// A paragraph of 23 words, and what's left of it without the 13 of its first two sentences.
+pub const ferry = "The ferry was late. Mara stood on the quay and watched the gulls. {trimmed}"
+pub const trimmed = "Nobody spoke. It began to rain. She did not move."
+
 // Lines of 8 words, which are nearly the same.
 pub const harbour = "\"I was down at the harbour,\" he said."
 pub const pub_line = harbour.replace("harbour", "pub")
