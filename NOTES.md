@@ -14,6 +14,7 @@
 8. The record holds none of my text, and `--history` reads no chapter and writes nothing.
 9. The book's length is the words of its chapters alone.
 10. What I type in my notes changes no figure.
+11. Renaming chapters, with their order kept, adds nothing to any bar.
 
 ## Other rules that a writer would notice
 - Chapters are the .txt, .text, .md and .markdown files in the folder and below it, in order of name, with 2 before 10. Symbolic links, and names that begin with `.`, `~` or `#`, are left out.
@@ -44,7 +45,8 @@
 - Deleting a reworked copy, or reusing a sentence from a cut paragraph, leaves Copies and Cuts.
 - Splitting or joining paragraphs between sentences, and moving a sentence out of one that stays, count as nothing.
 - A paragraph that's pasted a second time, or any new one that equals another, is a copy, and so is a repeated sentence of six words or more. That goes for a sentence that two typed paragraphs share too. A shorter one is fresh. A paragraph that's edited in its place or split until it equals another isn't a copy if it keeps words that would otherwise be lost, or was saved during its first four.
-- When paragraphs change places, the ones that moved are those that were cut and pasted, or else the fewest, or else the shortest. Equal lines aren't said to have moved if they could have stayed. Renaming a file moves nothing, unless it changes the order.
+- When paragraphs change places, the ones that moved are those that were cut and pasted, or else the fewest, or else the shortest. Equal lines aren't said to have moved if they could have stayed.
+- A renamed file is the same chapter, whatever lines it shares, and even if a paragraph moves out of it. If no name is new or missing, a chapter that's left empty wasn't renamed, and its paragraphs have moved.
 - The summary names a paragraph once it has gone back to an earlier wording, or been cut and restored in place, twice. One run of undos counts once.
 - All bars share a scale, which steps up from 100 words to 250, 500, 1,000 and so on.
 - A save shows within about half a second, but a chapter that's emptied or removed is believed only after two, even at the opening, which then waits. While any chapter can't be read, the screen says so and nothing is counted.

@@ -6,6 +6,7 @@ import ./ledger { Ledger, Memory, Tally }
 import ./notes { Notes }
 import ./places { Place, changed_places }
 import ./prose { Chapter, Passage, have_words, word_count }
+import ./renames
 import ./track { Spot, form_of, spots_of, words_of_book }
 import ./trail { Trail, moved_in }
 import ./writing
@@ -33,13 +34,19 @@ pub spec fn Day.begins_with(self, spots: [Spot]) -> Bool {
     and moved_in(@trail.tracks) == 0
 }
 
-fn begin(date: time.Date, spots: [Spot], old_cuts: [Passage], take notes: Notes) -> Day {
+fn begin(
+  date: time.Date,
+  spots: [Spot],
+  empty_chapters: [Text],
+  old_cuts: [Passage],
+  take notes: Notes,
+) -> Day {
   claim result.begins_with(spots) and result.ledger.memory.old_cuts == old_cuts
 
   Day {
     date,
     ledger: Ledger.new(spots.map(spot => spot.paragraph), old_cuts),
-    trail: Trail.new(spots),
+    trail: Trail.new(spots, empty_chapters),
     notes,
   }
 }
@@ -48,7 +55,8 @@ pub fn Day.new(date: time.Date, chapters: [Chapter]) -> Day {
   claim have_words(result.ledger.morning, words_of_book(chapters))
   claim result.begins_with(spots_of(chapters))
 
-  begin(date, spots_of(chapters), [], Notes.new())
+  spots = spots_of(chapters)
+  begin(date, spots, renames.empty_among(chapters, spots), [], Notes.new())
 }
 
 // Returns the morning's paragraphs that seem to have been moved and reworded. Each may really be
@@ -77,7 +85,7 @@ pub fn Day.next(self, date: time.Date) -> Day {
   claim result.begins_with(@trail.spots()) and result.ledger.morning == @ledger.book
   claim is_part_of(@ledger.cut_paragraphs(), result.ledger.memory.old_cuts)
 
-  begin(date, @trail.spots(), @cuts_to_keep(), @notes.next(@is_idle()))
+  begin(date, @trail.spots(), @trail.empty_chapters, @cuts_to_keep(), @notes.next(@is_idle()))
 }
 
 // Like `next`, when the screen was closed in between. Returns a day whose only save is what changed
@@ -96,7 +104,7 @@ pub fn Day.next_after_break(self, date: time.Date, chapters: [Chapter]) -> (Day,
   var unseen = @next(date)
   unseen.record(chapters)
   cuts = unseen.ledger.memory.old_cuts + unseen.ledger.cut_paragraphs() + unseen.doubtful_cuts()
-  (unseen, begin(date, spots_of(chapters), cuts, unseen.notes))
+  (unseen, begin(date, spots_of(chapters), unseen.trail.empty_chapters, cuts, unseen.notes))
 }
 
 // Puts a saved day together again, or returns none if its parts don't agree.

@@ -5,6 +5,8 @@ import ./prose { Chapter, Passage, have_words }
 // A paragraph in the book, and the name of its chapter.
 pub data Spot { chapter: Text, paragraph: Passage }
 
+pub fn Spot.without_chapter(self) -> Spot { Spot { chapter: "", paragraph: @paragraph } }
+
 pub spec fn words_of_book(chapters: [Chapter]) -> List<List<Int>> {
   chapters.flat_map(chapter => prose.words_of_file(chapter.text))
 }

@@ -3,12 +3,18 @@ import bytes { Bytes }
 import ./order
 import ./pairing { Comeback, Pairs }
 import ./prose { Chapter, Passage }
+import ./renames { Contents }
 import ./track { Spot, Track }
 
 // The tracks are in the order that the book would have if nothing had been moved or cut. So a
 // paragraph is moved when it's out of that order or in another chapter, and moving it back undoes
 // that.
-pub type Trail { pub readonly tracks: List<Track>, next_id: Size, saves: Size = 0 }
+pub type Trail {
+  pub readonly tracks: List<Track>,
+  next_id: Size,
+  saves: Size = 0,
+  pub readonly empty_chapters: List<Text> = [],
+}
 
 pub Trail is Bytes
 
@@ -21,11 +27,11 @@ spec fn is_placed(placed: [Track], spots: [Spot]) -> Bool {
   }
 }
 
-pub fn Trail.new(spots: [Spot]) -> Trail {
+pub fn Trail.new(spots: [Spot], empty_chapters: [Text] = []) -> Trail {
   claim result.spots() == spots and moved_in(result.tracks) == 0
 
   tracks = List.filled_by(spots.size, at => Track.new(at, spots[at], at))
-  trail = Trail { tracks, next_id: spots.size }
+  trail = Trail { tracks, next_id: spots.size, empty_chapters }
   proof gives_back_its_spots(trail, trail.tracks, spots)
   trail
 }
@@ -64,28 +70,32 @@ pub fn Trail.kept_changing_back(self) -> List<Track> {
     .sorted_by(track => -track.history.times_changed_back)
 }
 
-// A file was renamed if all of its paragraphs went to one other file, which has nobody else's, and
-// it wasn't left behind empty.
-fn Trail.follow_renames(edit self, chapters: [Chapter], spots: [Spot], owners: [Size?]) {
-  var destinations = Map<Text, Set<Text>>(), sources = Map<Text, Set<Text>>()
-  for at, owner in owners {
-    from = @tracks[owner else continue].spot.chapter
-    destinations.get_or_insert(from, Set()).add(spots[at].chapter)
-    sources.get_or_insert(spots[at].chapter, Set()).add(from)
-  }
-
-  emptied = Set.of(chapters.map(chapter => chapter.name))
-    .difference(Set.of(spots.map(spot => spot.chapter)))
-  var new_names = Map<Text, Text>()
-  for to, names in sources {
-    [from] = names.keys() else continue
-    if destinations.get(from)?.size == 1 and not emptied.has(from) { new_names[from] = to }
-  }
-
+// A chapter that has left the book gives up its name to the one that now has it, and gets one that
+// no file or other chapter can have.
+fn Trail.rename(edit self, take new_names: Map<Text, Text>) {
+  for name in new_names.values() { _ = new_names.get_or_insert(name, "{name} in save {@saves}") }
   for edit track in @tracks {
     if new_names.get(track.home) is some(name) { track.home = name }
     if new_names.get(track.spot.chapter) is some(name) { track.spot.chapter = name }
   }
+}
+
+// Follows any renaming, and then pairs the spots with the tracks.
+fn Trail.pair_up(edit self, after: Contents, old_cuts: [Passage], cuts: [Passage]) -> Pairs {
+  before = Contents { spots: @spots(), empty: @empty_chapters }
+  has_same_names = after.names() == before.names()
+  guess = if has_same_names {
+    pairing.pair_up(@tracks, after.spots, old_cuts, cuts)
+  } else {
+    // Otherwise a line that two chapters share would stay with its name, and not with its chapter.
+    nameless = @tracks.map(track => Track { ..track, spot: track.spot.without_chapter() })
+    pairing.pair_up(nameless, after.spots.map(spot => spot.without_chapter()), old_cuts, cuts)
+  }
+
+  new_names = renames.find(@tracks, guess.owners, before, after)
+  if has_same_names and new_names.all((from, to) => from == to) { return guess }
+  @rename(new_names)
+  pairing.pair_up(@tracks, after.spots, old_cuts, cuts)
 }
 
 // How a paragraph of a save stands to the order of the tracks. An unsettled one needs a new place
@@ -373,12 +383,16 @@ pub fn Trail.follow(
   cuts: [Passage] = [],
 ) {
   claim @spots() == spots
-  claim if spots == (old self).spots() { self == old self }
+  claim if spots == (old self).spots() and @empty_chapters == old @empty_chapters {
+    self == old self
+  }
 
-  if spots == @spots() { return }
+  empty = renames.empty_among(chapters, spots)
+  if spots == @spots() and empty == @empty_chapters { return }
   @saves += 1
-  var pairs = pairing.pair_up(@tracks, spots, old_cuts, cuts)
-  @follow_renames(chapters, spots, pairs.owners)
+  var pairs = @pair_up(Contents { spots, empty }, old_cuts, cuts)
+  @empty_chapters = empty
+  if spots == @spots() { return }
   @undo_guesses(spots, edit pairs)
   @rearrange(spots, @with_fewest_moves(spots, pairs))
 }

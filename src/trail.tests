@@ -2,7 +2,8 @@ import ./samples { boat, book, gulls, lamp, no, rain, slate, sleepless, yes }
 
 // Returns the trail after the morning's book, which comes first, and then each save.
 fn trail_after(saves: [Str]) -> Trail {
-  var trail = Trail.new(track.spots_of(book(saves[0])))
+  spots = track.spots_of(book(saves[0]))
+  var trail = Trail.new(spots, renames.empty_among(book(saves[0]), spots))
   for save in saves[1..] { trail.follow(book(save), track.spots_of(book(save))) }
   trail
 }
@@ -88,6 +89,37 @@ test "renaming chapters moves nothing, unless it changes their order" {
   expect moved([start, "1:{gulls}/2:{rain}|{lamp}/3:{boat}"]) == 0
   expect moved([start, "1:{rain}|{lamp}", "1:{rain}|{lamp}/end:{boat}"]) == 0
   expect moved([start, "0:{boat}/1:{rain}|{lamp}"]) == 6
+}
+
+test "most of a chapter can move without its file being taken for renamed" {
+  start = "1:{gulls}|{sleepless}/2:{boat}|{rain}"
+  (end, words) = each(
+    ("1:{gulls}/2:{boat}|{rain}/3:{sleepless}", 27),
+    ("1:{gulls}/2:{boat}|{rain}|{sleepless}/3:{lamp}", 27),
+    ("2:{gulls}|{sleepless}|{boat}|{rain}", 31),
+    ("1:{gulls}|{rain}/2:{boat}|{sleepless}", 37),
+    ("1 gulls:{gulls}/2:{sleepless}|{boat}|{rain}", 27),
+  )
+  expect moved([start, end]) == words
+}
+
+test "a chapter that's saved under another name, and then deleted, was renamed" {
+  name = each("0", "1 new")
+  start = "1:{rain}|{lamp}"
+  both = if name == "0" { "0:{rain}|{lamp}/{start}" } else { "{start}/{name}:{rain}|{lamp}" }
+  expect moved([start, both, "{name}:{rain}|{lamp}"]) == 0
+}
+
+test "chapters can be renumbered along with their headings, or exchange names" {
+  start = "1:# One|{rain}|{no}/2:# Two|{sleepless}|{no}"
+  expect moved([start, "1:# One/2:# Two|{rain}|{no}/3:# Three|{sleepless}|{no}"]) == 2
+  expect moved([start, "1:# One|{sleepless}|{no}"]) == 1
+  expect moved([start, "1:# Two|{sleepless}|{no}/2:# One|{rain}|{no}"]) == 14
+}
+
+test "a paragraph has still moved when another chapter takes the name of its old one" {
+  merged = "{rain}|{lamp}|{boat}"
+  expect moved(["1:{rain}/2:{lamp}|{boat}", "2:{merged}", "1:{merged}"]) == 10
 }
 
 // Each wording is the whole book at one save.
