@@ -30,13 +30,14 @@
 - A sentence that was written today counts as fresh at its latest length, however often it's polished. Deleting a whole paragraph from today counts as both fresh and cut, but trimming one just lowers fresh writing.
 - Putting back the wording that was cut cancels just the cut. Putting back the morning's exact wording, or any that was saved since, cancels the later changes too. The first four words or fewer of a paragraph that was typed today aren't such a wording.
 - A paragraph that's saved while it's being deleted has been shortened, however little is left.
-- If the morning had a paragraph twice, and one was changed and cut, pasting that wording restores it and isn't a copy. But if that would add to the writing that's counted, it's a copy, since it may be half of a move.
+- If the morning had a paragraph twice, or it has had a backup, and one was changed and cut, pasting that wording restores it and isn't a copy. But if that would add to the writing that's counted, it's a copy, since it may be half of a move.
 - A cut paragraph counts as joined to an edited one only if the edit brought its words in. Editing a line that was already like it leaves the cut standing.
 - A short line isn't taken to have become a paragraph that's many times as long just because that has its words. The paragraph has to have the line exactly, or begin with the same word.
 - A cut paragraph that comes back slightly changed counts as reworked, and is no longer cut. If its own wording is put back after all, the other is a new paragraph, and hasn't moved.
 - A new paragraph or sentence is fresh when the line that it resembles is still in the book, changed or not, and gave it none of its words by a split. The order of the edit and the typing doesn't matter. If they're in one save, the edit is the one that keeps the most words.
 - A piece that's split off in a later save than it was cut in has to have six of the paragraph's words, or be a run of them exactly.
-- Equal lines are told apart by their places. One of them is edited only by a wording that takes its place in the same save, and otherwise it's cut, unless it comes back whole, joined to another paragraph or at six words or more. Editing a short copy makes it fresh, and editing its twin doesn't.
+- Equal lines are told apart by their places. One of them is edited only by a wording that takes its place in the same save, and otherwise it's cut, unless it comes back whole, joined to another paragraph or at six words or more. Editing a short copy makes it fresh.
+- Editing a paragraph in its place counts as it would with no copy of it, such as a backup in the book, and the copy stays under Copies. Cutting it whole shows as a move to the copy.
 - A paste in the very place of a like paragraph is an edit. A place ends with its chapter.
 - A chapter with spaces before every line is read as a quoted letter.
 - The morning's wording and a changed one, once saved together, are two paragraphs. So are a heavily reworked copy and its original.

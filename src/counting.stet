@@ -34,7 +34,8 @@ fn Ledger.twins_among(self, arrivals: [Passage], left: [Passage]) -> List<Passag
   if not arrivals.any(arrival => known.has(arrival)) { return [] }
   cut = @cut_paragraphs()
   had = either(distinct(@writing.borrowed), @morning)
-  (lacking, extra) = (unmatched(had, @book + cut), unmatched(arrivals, cut))
+  lacking = unmatched(had, @book + cut) + unmatched(distinct(@memory.backups), @drafts)
+  extra = unmatched(arrivals, cut)
   changed = Set.of(lacking)
   prove every twin in changed { lacking.count_of(twin) > 0 }
   prove every twin in changed { @times_had(twin) > @book.count_of(twin) + cut.count_of(twin) }
@@ -100,7 +101,7 @@ pub fn Ledger.change_to(self, book: [Passage], places: [Place]) -> Change {
   (left, arrivals) = (unmatched(@book, book), unmatched(book, @book))
   prove if left.size > 0 { left.count_of(left[0]) > 0 and not is_part_of(@book, book) }
   newcomers = unmatched(arrivals, unmatched(@drafts, @book))
-  equals = @equal_lines()
+  equals = @equal_lines().union(Set.of(extras(@book)))
   rewrites = find_rewrites(places, left.filter(line => equals.has(line)), newcomers)
   prove every next in newcomers {
     newcomers.count_of(next) > 0 and is_newcomer(self, book, next)
@@ -110,17 +111,18 @@ pub fn Ledger.change_to(self, book: [Passage], places: [Place]) -> Change {
     left.count_of(line) > 0 and book.count_of(line) < @book.count_of(line)
   }
 
-  // A copy doesn't stand in for a line that was changed, so long as it has another original.
-  spare = in_both(@drafts, extras(@drafts + @memory.old_cuts))
+  // A copy doesn't stand in for a line that was changed.
   rewritten = in_both(rewrites.lines, left)
-  displaced = in_both(in_both(rewritten, rewrites.originals), spare)
+  displaced = in_both(in_both(rewritten, rewrites.originals), @drafts)
+  repeats = @repeats_in(book)
+  heirs = @memory.lineage.heirs_of(repeats)
   Change {
     left,
     missing: either(displaced, unmatched(@drafts, book)),
     rewritten,
     newcomers,
     twins: @twins_among(arrivals, left),
-    overwrites: within_places(find_overwrites(@book, book, left, @repeats_in(book)), places),
+    overwrites: within_places(find_overwrites(@book, book, left, repeats, heirs), places),
   }
 }
 
@@ -277,6 +279,7 @@ fn Ledger.recount(self, change: Change, take found: Succession, restored: [Passa
   }
 
   lineage.follow(missing, found.steps, @morning, drafts)
+  if not change.rewritten.is_empty() { lineage.pastes.add(in_both(change.rewritten, @copies())) }
   lineage.pastes.follow(change.left, missing, change.newcomers, found.steps, @writing.borrowed)
   count = Count {
     drafts,
@@ -320,7 +323,8 @@ spec fn Ledger.are_copies(self, copies: [Passage], change: Change) -> Bool {
 }
 
 // Returns the newcomers that equal a draft or an earlier newcomer, apart from any that were seen
-// being typed, or that the morning had, or that one of its paragraphs plainly became.
+// being typed, or that the morning had, or that one of its paragraphs plainly became, or that were
+// changed back to equal their backups.
 fn Ledger.likely_copies(
   self,
   change: Change,
@@ -344,7 +348,8 @@ fn Ledger.likely_copies(
   begun = change.overwrites
     .filter(overwrite => is_first_keystrokes(overwrite.draft, overwrite.wording))
     .map(overwrite => overwrite.wording)
-  firsts = distinct(typed + begun)
+  undone = unmatched(@memory.backups, @drafts).filter(wording => found.edited.has(wording))
+  firsts = distinct(typed + begun + undone)
   if unmatched(change.newcomers, firsts).is_empty() { return [] }
   wordings = Set.of(typed)
   put_back = @morning.filter(paragraph => wordings.has(paragraph))
@@ -417,7 +422,7 @@ fn Ledger.search(self, change: Change, newcomers: [Passage], known: Set<Passage>
   (has_left, replaced) =
     (change.missing.map(draft => left.has(draft)), @memory.lineage.replaced_forms())
   found.steps.retain(step => has_left[step.draft] or not replaced.has(step.heir.form))
-  changed = change.left.filter(line => not equals.has(line)) + change.rewritten
+  changed = either(change.left.filter(line => not equals.has(line)), change.rewritten)
   found.spare_cut_equals(change.missing, changed, newcomers)
   found.steps.append(@finished_moves(change.missing, found.steps, known))
   found

@@ -4,6 +4,7 @@ import zone { Zone }
 import ./bags { in_both, is_part_of, unmatched, words_in }
 import ./ledger { Ledger, Memory, Tally }
 import ./notes { Notes }
+import ./pairing { Hints }
 import ./places { Place, changed_places }
 import ./prose { Chapter, Passage, have_words, word_count }
 import ./renames
@@ -130,7 +131,12 @@ pub fn Day.resume(
 }
 
 pub fn Day.places_in(self, spots: [Spot]) -> List<Place> {
-  changed_places(@trail.tracks, spots, unmatched(@ledger.book, @ledger.drafts))
+  changed_places(
+    @trail.tracks,
+    spots,
+    unmatched(@ledger.book, @ledger.drafts),
+    @ledger.memory.backups,
+  )
 }
 
 pub spec fn Day.ledger_after(self, book: [Passage], places: [Place]) -> Ledger {
@@ -154,7 +160,8 @@ pub fn Day.record(edit self, chapters: [Chapter]) {
   (book, places) = (spots.map(spot => spot.paragraph), @places_in(spots))
   @ledger.admit(book, places, @notes)
   @ledger.record(book, places)
-  @trail.follow(chapters, spots, @ledger.memory.outsiders(), @ledger.cut_paragraphs())
+  (outsiders, backups) = (@ledger.memory.outsiders(), @ledger.memory.backups)
+  @trail.follow(chapters, spots, Hints { outsiders, cuts: @ledger.cut_paragraphs(), backups })
 }
 
 // Takes in paragraphs that the notes have. Returns whether there's more to remember.

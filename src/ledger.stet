@@ -42,23 +42,25 @@ pub spec fn Tally.net(self) -> Int { @fresh + @reworked_in + @copied - @cut - @r
 // has the forms of the copies among the paragraphs that left the book most recently, since deleting
 // a copy doesn't put it on the list of cuts. `old_cuts` were still cut when the day began. They
 // have no drafts, so one that's pasted is a copy. So is one that came `from_notes`, but no draft is
-// compared with that, so its arrival can't change the count of what was typed before.
+// compared with that, so its arrival can't change the count of what was typed before. `backups` are
+// the copies that were in the book when their original was changed, and took its draft with it.
 pub data Memory {
   lineage: Lineage,
   last_removed: Set<u64> = Set(),
   old_cuts: List<Passage> = [],
   from_notes: List<Passage> = [],
+  backups: List<Passage> = [],
 }
 
 // Says that a wording needs no draft to be in the book.
 pub spec fn Memory.is_outsider(self, wording: Passage) -> Bool {
-  @old_cuts.has(wording) or @from_notes.has(wording)
+  @old_cuts.has(wording) or @from_notes.has(wording) or @backups.has(wording)
 }
 
 pub fn Memory.outsiders(self) -> List<Passage> {
   claim every wording: Passage { result.has(wording) == @is_outsider(wording) }
 
-  @old_cuts + @from_notes
+  @old_cuts + @from_notes + @backups
 }
 
 pub type Ledger {
@@ -165,17 +167,17 @@ pub spec fn is_newcomer(ledger: Ledger, book: [Passage], paragraph: Passage) -> 
 }
 
 // How many of a paragraph's drafts a save can't replace. Each one that's in the book keeps its own,
-// but a copy doesn't stand in for one of several originals.
+// but a copy doesn't stand in for an original that has left.
 pub spec fn fewest_kept(ledger: Ledger, book: [Passage], paragraph: Passage) -> Int {
   (had, now) = (ledger.drafts.count_of(paragraph), book.count_of(paragraph))
   departed = max(ledger.book.count_of(paragraph) - now, 0)
-  min(min(had, now), max(had - departed, if ledger.memory.old_cuts.has(paragraph) { 0 } else { 1 }))
+  min(min(had, now), max(had - departed, 0))
 }
 
 // Says that a save takes out one of several equal lines, and brings something like it. Only their
 // places can tell whether that's an edit.
 pub spec fn may_rewrite(ledger: Ledger, book: [Passage], line: Passage) -> Bool {
-  ledger.has_equal(line)
+  (ledger.has_equal(line) or ledger.book.count_of(line) > 1)
     and book.count_of(line) < ledger.book.count_of(line)
     and any wording: Passage {
       is_newcomer(ledger, book, wording) and may_become(line, wording)
@@ -197,9 +199,12 @@ pub spec fn only_pastes(ledger: Ledger, book: [Passage]) -> Bool {
   }
 }
 
-// How often the morning had a paragraph. The original of a reworked copy counts as one of those.
+// How often the morning had a paragraph. The original of a reworked copy counts as one of those. If
+// only its backups are left, it's had once more than they are.
 pub spec fn Ledger.times_had(self, paragraph: Passage) -> Int {
-  max(@morning.count_of(paragraph), min(@writing.borrowed.count_of(paragraph), 1))
+  had = max(@morning.count_of(paragraph), min(@writing.borrowed.count_of(paragraph), 1))
+  is_backup = @memory.backups.has(paragraph) and @drafts.count_of(paragraph) == 0
+  if is_backup { max(had, @book.count_of(paragraph) + 1) } else { had }
 }
 
 // Says that `book` has a paragraph more often than the ledger's book and cuts do, as the morning's
@@ -289,7 +294,7 @@ fn Ledger.pasted_from(
   if noted.is_empty() { return [] }
   left = unmatched(@book, book)
   missing = Set.of(in_both(unmatched(@drafts, book), @cut_paragraphs() + left).map(form_of))
-  overwrites = within_places(find_overwrites(@book, book, left, noted), places)
+  overwrites = within_places(find_overwrites(@book, book, left, noted, Map()), places)
   edits = Set.of(
     overwrites.filter(found => missing.has(form_of(found.draft))).map(found => found.wording)
   )
@@ -455,6 +460,9 @@ pub fn Ledger.record(edit self, book: [Passage], places: [Place]) {
 
   Count { drafts, writing: counted, lineage } = take @count_after(change)
   if not change.left.is_empty() { @memory.last_removed = forms_in_both(change.left, @copies()) }
+  @memory.backups.extend(
+    unmatched(distinct(in_both(change.missing, book)), drafts + @memory.backups)
+  )
   (@drafts, @writing, @memory.lineage, @book) = (drafts, counted, lineage, book)
 }
 

@@ -37,9 +37,15 @@ fn Pairing.pair_undisturbed(edit self, tracks: [Track], spots: [Spot]) {
   }
 }
 
-fn Pairing.pair_equal(edit self, tracks: [Track], spots: [Spot], key: fn(Spot) -> Text) {
+fn Pairing.pair_equal(
+  edit self,
+  tracks: [Track],
+  spots: [Spot],
+  key: fn(Spot) -> Text,
+  may_pair: fn(Track) -> Bool,
+) {
   var waiting = Map<Text, List<Size>>()
-  for at in @free_tracks(tracks).reversed() {
+  for at in @free_tracks(tracks).filter(at => may_pair(tracks[at])).reversed() {
     waiting.get_or_insert(key(tracks[at].spot), []).push(at)
   }
 
@@ -157,7 +163,13 @@ fn Pairing.pair_similar(edit self, tracks: [Track], spots: [Spot], old_cuts: [Pa
     @owners[at] is none and wordings.has(form_of(spots[at].paragraph))
   })
 
-  links = @links_between(tracks, spots, @free_tracks(tracks), @free_spots())
+  // A backup that was made and deleted today is like whatever its originals become.
+  chapters = Set.of(spots.map(spot => spot.chapter))
+  sources = @free_tracks(tracks).filter(at => {
+    not (tracks[at].is_new and tracks[at].is_cut()) or chapters.has(tracks[at].spot.chapter)
+  })
+
+  links = @links_between(tracks, spots, sources, @free_spots())
   for link in without_strays(links, tracks, spots) {
     (track, (first, last)) = (tracks[link.before], places[link.after])
     is_in_place =
@@ -182,16 +194,16 @@ fn Pairing.untangle_neighbors(edit self, tracks: [Track]) {
 }
 
 // A paragraph that has just left takes the place of a later copy of itself, which finishes a move
-// that began with the paste. One of today's that's among the `cuts` had no reworked copy. Returns
-// the indexes of the copies' tracks.
-fn Pairing.take_over_copies(
-  edit self,
-  tracks: [Track],
-  spots: [Spot],
-  cuts: Set<Passage>,
-) -> Set<Size> {
-  left = @free_tracks(tracks).filter(at => not tracks[at].is_cut())
-  todays = indexes(spots.size).filter(at => @owners[at] is some(owner) and tracks[owner].is_new)
+// that began with the paste. One of today's that's among the cuts had no reworked copy, and a
+// backup isn't half of a move. Returns the indexes of the copies' tracks.
+fn Pairing.take_over_copies(edit self, tracks: [Track], spots: [Spot], hints: Hints) -> Set<Size> {
+  (cuts, backups) = (Set.of(hints.cuts), Set.of(hints.backups))
+  left = @free_tracks(tracks)
+    .filter(at => not tracks[at].is_cut() and not backups.has(tracks[at].spot.paragraph))
+  todays = indexes(spots.size).filter(at => {
+    @owners[at] is some(owner) and tracks[owner].is_new and not backups.has(spots[at].paragraph)
+  })
+
   var copies = Set<Size>(), taken = Set<Size>()
   for link in @links_between(tracks, spots, left, todays) {
     if taken.has(link.after) { continue }
@@ -214,24 +226,34 @@ fn Pairing.take_over_copies(
 // turned out to be copies of others, and are no longer needed.
 pub data Pairs { owners: List<Size?>, merged: Set<Size> }
 
-pub fn pair_up(
-  tracks: [Track],
-  spots: [Spot],
-  old_cuts: [Passage] = [],
-  cuts: [Passage] = [],
-) -> Pairs {
+// What the ledger has made of a save.
+pub data Hints {
+  outsiders: List<Passage> = [],
+  cuts: List<Passage> = [],
+  backups: List<Passage> = [],
+}
+
+pub fn pair_up(tracks: [Track], spots: [Spot], hints: Hints = Hints {}) -> Pairs {
   var pairing = Pairing {
     owners: List.filled(spots.size, none),
     is_paired: List.filled(tracks.size, false),
   }
 
   pairing.pair_undisturbed(tracks, spots)
-  pairing.pair_equal(tracks, spots, spot => "{spot.chapter}\n{spot.paragraph.text}")
-  pairing.pair_equal(tracks, spots, spot => spot.paragraph.text)
+  pairing.pair_equal(tracks, spots, spot => "{spot.chapter}\n{spot.paragraph.text}", _ => true)
+
+  // An edit that's undone isn't the return of a copy that was deleted from another chapter.
+  pairing.pair_equal(
+    tracks,
+    spots,
+    spot => spot.paragraph.text,
+    found => not (found.is_new and found.is_cut()),
+  )
   pairing.pair_earlier_forms(tracks, spots)
-  pairing.pair_similar(tracks, spots, old_cuts)
+  pairing.pair_equal(tracks, spots, spot => spot.paragraph.text, _ => true)
+  pairing.pair_similar(tracks, spots, hints.outsiders)
   pairing.untangle_neighbors(tracks)
-  merged = pairing.take_over_copies(tracks, spots, Set.of(cuts))
+  merged = pairing.take_over_copies(tracks, spots, hints)
   Pairs { owners: pairing.owners, merged }
 }
 

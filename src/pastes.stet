@@ -48,6 +48,13 @@ fn rework(edit roots: Roots, copies: [Passage], strays: [Passage]) {
   }
 }
 
+// Notes that these wordings have copies, before their originals are changed.
+pub fn Pastes.add(edit self, pasted: [Passage]) {
+  var roots = Map.of_pairs(@roots)
+  for wording in pasted { _ = plant(edit roots, wording) }
+  @roots = roots.map((form, root) => (form, root))
+}
+
 // Takes in a save in which these paragraphs `left`, and the steps led from the `missing` drafts. An
 // original whose move was finished isn't the source of a wording that has another.
 pub fn Pastes.follow(

@@ -9,12 +9,28 @@ import ./track { Spot, Track }
 pub data Place { before: List<Passage> = [], after: List<Passage> = [], copies: List<Passage> = [] }
 
 // Returns the positions of the `copies` in the book. Among equal lines, they're the latest to have
-// arrived. One that stands beside an original can't be told from it, and is left out.
-fn positions_of(copies: [Passage], tracks: [Track], book: [Spot]) -> Set<Size> {
+// arrived, except that `backups` have outlasted a change to the original. One that stands beside an
+// original can't be told from it, and is left out.
+fn positions_of(
+  copies: [Passage],
+  backups: Set<Passage>,
+  tracks: [Track],
+  book: [Spot],
+) -> Set<Size> {
   var wanted = Map<Passage, Int>(), positions = Set<Size>()
   for paragraph in copies { wanted.increment(paragraph) }
   equals = tracks.filter(track => not track.is_cut() and wanted.has(track.spot.paragraph))
-  for track in reverse equals.sorted_by(track => (track.is_new, track.touched_in, track.id)) {
+
+  // An original that's cut while it has a copy seems to move there, even if it's then put back.
+  arrivals = Set.of(equals.filter(track => track.is_new).map(track => track.spot))
+  ranked = equals.sorted_by(track => {
+    at_home = Spot { ..track.spot, chapter: track.home }
+    is_replaced = at_home != track.spot and arrivals.has(at_home)
+    lateness = if backups.has(track.spot.paragraph) { -track.touched_in } else { track.touched_in }
+    (is_replaced, track.is_new, lateness, track.id)
+  })
+
+  for track in reverse ranked {
     edit count = wanted[track.spot.paragraph]
     if count > 0 { positions.add(track.position) }
     count -= 1
@@ -26,11 +42,16 @@ fn positions_of(copies: [Passage], tracks: [Track], book: [Spot]) -> Set<Size> {
 }
 
 // Returns the places in which `spots` differ from the book that the tracks were last in.
-pub fn changed_places(tracks: [Track], spots: [Spot], copies: [Passage] = []) -> List<Place> {
+pub fn changed_places(
+  tracks: [Track],
+  spots: [Spot],
+  copies: [Passage] = [],
+  backups: [Passage] = [],
+) -> List<Place> {
   before = track.spots_in_book(tracks)
   (was, now) = (before.map(spot => spot.paragraph), spots.map(spot => spot.paragraph))
   unsure = Set.of(unmatched(was, now) + unmatched(now, was))
-  copy_positions = positions_of(copies, tracks, before)
+  copy_positions = positions_of(copies, Set.of(backups), tracks, before)
 
   // A line whose equal has left or arrived can't end a run, since the diff may have matched the
   // wrong one.

@@ -29,9 +29,11 @@ fn holds_of(
       + extras(after.spots.map(spot => spot.paragraph))
   )
 
-  var kept = Map<Text, Size>(), holds = Map<Text, Hold>()
+  var kept = Map<Text, Size>(), holds = Map<Text, Hold>(), latest_ids = Map<Text, Size>()
   for at, spot in after.spots {
-    was = tracks[owners[at] else continue].spot
+    owner = tracks[owners[at] else continue]
+    was = owner.spot
+    latest_ids[spot.chapter] = max(latest_ids.get(spot.chapter) else 0, owner.id)
     if was.chapter == spot.chapter and not shared.has(was.paragraph) {
       kept.get_or_insert(was.chapter, 0) += was.paragraph.words
       holds[was.chapter] = :partial
@@ -47,8 +49,10 @@ fn holds_of(
     if 2 * (kept.get(name) else 0) > prose.word_count(had) {
       holds[name] = :settled
     } else if unmatched(had, file.map(spot => spot.paragraph)).is_empty() {
-      // A new file of copies may be a chapter that was saved under another name, and then deleted.
-      holds[name] = if own.all(track => track.is_new) { :partial } else { :settled }
+      // An older chapter may have been saved under this name today, and then deleted.
+      is_copy =
+        latest_ids.get(name) is some(id) and own.all(track => track.is_new and track.id > id)
+      holds[name] = if is_copy { :partial } else { :settled }
     }
   }
 

@@ -155,7 +155,11 @@ pub spec fn are_overwrites(found: [Overwrite], left: [Passage], repeats: [Passag
   }
 }
 
-fn overwrites_in(left: [Passage], repeats: [Passage]) -> List<Overwrite> {
+fn overwrites_in(
+  left: [Passage],
+  repeats: [Passage],
+  heirs: Map<u64, Set<u64>>,
+) -> List<Overwrite> {
   claim are_overwrites(result, left, repeats)
 
   var found = likeness.links(left, repeats)
@@ -167,19 +171,23 @@ fn overwrites_in(left: [Passage], repeats: [Passage]) -> List<Overwrite> {
     found.push(Overwrite { draft, wording })
   }
 
-  // Nobody types most of a long paragraph a second time.
+  // Nobody types most of a long paragraph a second time, but Undo can bring it back.
   found.filter(overwrite => {
-    overwrite.wording.words <= max(2 * overwrite.draft.words, min_repeated_words - 1)
+    is_undone =
+      heirs.get(form_of(overwrite.wording)) is some(forms) and forms.has(form_of(overwrite.draft))
+    is_undone or overwrite.wording.words <= max(2 * overwrite.draft.words, min_repeated_words - 1)
   })
 }
 
 // Returns the edits that made a paragraph equal another. Such a repeat may also be half of a move,
-// so it's an edit only if it stands where the paragraph stood.
+// so it's an edit only if it stands where the paragraph stood. `heirs` has the forms that the
+// repeats' wordings have become today.
 pub fn find_overwrites(
   before: [Passage],
   after: [Passage],
   left: [Passage],
   repeats: [Passage],
+  heirs: Map<u64, Set<u64>>,
 ) -> List<Overwrite> {
   claim are_overwrites(result, left, repeats)
   claim every overwrite in result {
@@ -196,7 +204,8 @@ pub fn find_overwrites(
   stretches = changed_stretches(before, after, left, repeats)
   for stretch in stretches {
     drafts = stretch.before.filter(draft => gone.has(draft))
-    found.append(overwrites_in(drafts, stretch.after.filter(wording => repeated.has(wording))))
+    wordings = stretch.after.filter(wording => repeated.has(wording))
+    found.append(overwrites_in(drafts, wordings, heirs))
   }
 
   found

@@ -1,8 +1,8 @@
 // Follows each paragraph through the day's saves, to tell which have moved or been changed back.
 import bytes { Bytes }
 import ./order
-import ./pairing { Comeback, Pairs }
-import ./prose { Chapter, Passage }
+import ./pairing { Comeback, Hints, Pairs }
+import ./prose { Chapter }
 import ./renames { Contents }
 import ./track { Spot, Track }
 
@@ -81,21 +81,21 @@ fn Trail.rename(edit self, take new_names: Map<Text, Text>) {
 }
 
 // Follows any renaming, and then pairs the spots with the tracks.
-fn Trail.pair_up(edit self, after: Contents, old_cuts: [Passage], cuts: [Passage]) -> Pairs {
+fn Trail.pair_up(edit self, after: Contents, hints: Hints) -> Pairs {
   before = Contents { spots: @spots(), empty: @empty_chapters }
   has_same_names = after.names() == before.names()
   guess = if has_same_names {
-    pairing.pair_up(@tracks, after.spots, old_cuts, cuts)
+    pairing.pair_up(@tracks, after.spots, hints)
   } else {
     // Otherwise a line that two chapters share would stay with its name, and not with its chapter.
     nameless = @tracks.map(track => Track { ..track, spot: track.spot.without_chapter() })
-    pairing.pair_up(nameless, after.spots.map(spot => spot.without_chapter()), old_cuts, cuts)
+    pairing.pair_up(nameless, after.spots.map(spot => spot.without_chapter()), hints)
   }
 
   new_names = renames.find(@tracks, guess.owners, before, after)
   if has_same_names and new_names.all((from, to) => from == to) { return guess }
   @rename(new_names)
-  pairing.pair_up(@tracks, after.spots, old_cuts, cuts)
+  pairing.pair_up(@tracks, after.spots, hints)
 }
 
 // How a paragraph of a save stands to the order of the tracks. An unsettled one needs a new place
@@ -373,15 +373,8 @@ fn Trail.undo_guesses(edit self, spots: [Spot], edit pairs: Pairs) {
   }
 }
 
-// Takes in the book as it stands after a save. `spots` are the paragraphs of `chapters`, and
-// `cuts` are those that the ledger now has as cut.
-pub fn Trail.follow(
-  edit self,
-  chapters: [Chapter],
-  spots: [Spot],
-  old_cuts: [Passage] = [],
-  cuts: [Passage] = [],
-) {
+// Takes in the book as it stands after a save. `spots` are the paragraphs of `chapters`.
+pub fn Trail.follow(edit self, chapters: [Chapter], spots: [Spot], hints: Hints = Hints {}) {
   claim @spots() == spots
   claim if spots == (old self).spots() and @empty_chapters == old @empty_chapters {
     self == old self
@@ -390,7 +383,7 @@ pub fn Trail.follow(
   empty = renames.empty_among(chapters, spots)
   if spots == @spots() and empty == @empty_chapters { return }
   @saves += 1
-  var pairs = @pair_up(Contents { spots, empty }, old_cuts, cuts)
+  var pairs = @pair_up(Contents { spots, empty }, hints)
   @empty_chapters = empty
   if spots == @spots() { return }
   @undo_guesses(spots, edit pairs)
