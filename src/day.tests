@@ -1,7 +1,7 @@
 import ./bags
 import ./samples {
   apron, boat, book, day_after, gulls, he_left, lamp, no, not_back, out_late, rain, shawl, slate,
-  sleepless, yes,
+  sleepless, unlit, yes,
 }
 
 test "the day turns at 4 in the morning, local time" {
@@ -121,9 +121,9 @@ test "an indented line that breaks off is cut, and then moved" {
 
 test "a line with a tab moves from below a long line with no stop" {
   log = "\tFrom the log of the Inishmore lifeboat, the ninth of November 1927\n"
-  (came, unlit) = ("\tThe storm came in after four.\n", "\tMara did not light the lamp.\n")
+  (came, dark) = ("\tThe storm came in after four.\n", "\t{unlit}\n")
   slept = "\tNobody slept that night.\n"
-  expect bars(["1:{log}{came}{unlit}/2:{slept}", "1:{log}{unlit}/2:{slept}{came}"]) == (Tally {}, 6)
+  expect bars(["1:{log}{came}{dark}/2:{slept}", "1:{log}{dark}/2:{slept}{came}"]) == (Tally {}, 6)
 }
 
 test "a paragraph moves as itself when the indents are em spaces or no-break spaces" {
@@ -174,6 +174,31 @@ test "rewrapping at any usual width counts as nothing" (choices: List<u8>, width
   sentences: [Str] = [rain, lamp, "No.", "“Who?” she asked Mrs. Doyle.", "Dr. Hale saw St. Bride."]
   text = choices.first_items(12).map(choice => sentences[choice % sentences.size]).join(" ")
   expect bars([around(text), around(wrapped_at(text, 66 + width % 55))]) == (Tally {}, 0)
+}
+
+const endings: List<Text> = [
+  "She thought he might come . . .",
+  "“But I only meant to—”",
+  "\"But I only meant to--\"",
+  "Où est le bateau ?",
+  "« Où est le bateau ? »",
+  "„Wo ist das Boot?“",
+  "कोई नहीं सोया।",
+]
+
+test "a sentence is fresh when it's added after any ending, and cut when it's deleted" {
+  line = endings[each(0..endings.size)]
+  expect bars(["1:{line}", "1:{line} {unlit}"]) == (Tally { fresh: 6 }, 0)
+  expect bars(["1:{line} {unlit}", "1:{line}"]) == (Tally { cut: 6 }, 0)
+  expect bars(["1:{line}", "1:{line} she said."]) == (Tally { reworked_in: 2 }, 0)
+}
+
+test "a long line of German dialogue moves as itself, in a file with no blank lines" {
+  line = "„Hast du das Boot heute Morgen unten am Hafen noch gesehen?“"
+  expect bars([
+    "1:{rain}\n{line}\n{unlit}\n{gulls}\n{apron}",
+    "1:{rain}\n{unlit}\n{gulls}\n{line}\n{apron}",
+  ]) == (Tally {}, 11)
 }
 
 type Marking = blank_line | tab | spaces | deeper_spaces | other_space(which: u8)
