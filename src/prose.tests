@@ -71,3 +71,52 @@ test "every word is in one paragraph and one sentence" (choices: List<u8>, endin
     expect word_count(sentences_of(paragraph)) == paragraph.words
   }
 }
+
+const stops: List<Text> = [".", "!", "?", "…", "।", "...", ". . .", "?!"]
+const gaps: List<Text> = ["", " ", "\u{a0}", "\u{202f}"]
+const quotes: List<Text> = ["\"", "'", "”", "’", "»", "›", "“", "‘", "«", "‹", "」", "』"]
+
+type Ending =
+  | stop(gap: u8, stop: u8)
+  | quoted_stop(gap: u8, stop: u8, inner_gap: u8, quote: u8)
+  | broken_off(gap: u8, is_typewritten: Bool, quote: u8)
+  | other(which: u8)
+
+const other_endings: List<Text> = [
+  "", ",", "—", " --", "–”", "-\"", "—)", "— ”", " ;", " ? »,", "”",
+]
+
+fn one_of(texts: [Text], which: u8) -> Text { texts[which % texts.size] }
+
+fn Ending.text(self) -> Text {
+  match self {
+    :stop(gap, stop) => one_of(gaps, gap) + one_of(stops, stop)
+    :quoted_stop(gap, stop, inner_gap, quote) => {
+      one_of(gaps, gap) + one_of(stops, stop) + one_of(gaps, inner_gap) + one_of(quotes, quote)
+    }
+    :broken_off(gap, is_typewritten, quote) => {
+      one_of(gaps, gap) + (if is_typewritten { "--" } else { "—" }) + one_of(quotes, quote)
+    }
+    :other(which) => one_of(other_endings, which)
+  }
+}
+
+test "sentences end at every kind of stop before a capital, and nowhere else" (
+  clauses: List<(Ending, Bool)>,
+) {
+  var text = ". . .", lengths = List<Int>(), has_stopped = false
+  for (ending, is_capital) in clauses {
+    if lengths.is_empty() or (has_stopped and is_capital) { lengths.push(0) }
+    lengths[lengths.size - 1] += 2
+    text.add(" {if is_capital { "Mara" } else { "she" }} waited{ending.text()}")
+    has_stopped = ending is not :other(_)
+  }
+
+  expect sentences_of(Passage.of(text)).map(sentence => sentence.words) == lengths
+}
+
+test "a long line that ends with any kind of stop isn't wrapped" (ending: Ending) {
+  if ending is :other(_) { return }
+  line = "I told you that I would never go back to that house again{ending.text()}"
+  expect paragraphs_of("{line}\nShe left.").map(paragraph => paragraph.words) == [13, 2]
+}
