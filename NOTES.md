@@ -25,6 +25,8 @@
 - A paragraph that has left my notes is remembered for as long as one that was cut from the book.
 - Files are read as UTF-8, or as UTF-16 if they begin with its mark. In other encodings accents are lost, but words are still counted. Lines may end with LF, CR LF, CR or Unicode's line and paragraph separators.
 - A word is whatever stands between spaces and has a letter or a digit, so languages that are written without spaces aren't counted usefully.
+- A stop is `.`, `!`, `?`, `…` or `।`, even if it's set off by spaces or followed by closing quotation marks or brackets. So is `—` or `--` just before a closing quotation mark, and no other dash. A sentence ends at a stop, unless the next word begins with a small letter.
+- A day that an earlier version counted with fewer stops keeps its figures, unless there's more typing in it.
 - A paragraph ends at a blank line, a heading or an indent, with the exception in README.md. Between those, each line is a paragraph, unless the lines look wrapped: they stop in mid-sentence, and are 55 to 120 characters long or are followed by a small letter. A title such as "Mrs." is in mid-sentence, and so is a long line's question that's followed by "she asked". Rewrapping changes no count as long as the lines still look wrapped.
 - Bars compare the book with the morning's, so undoing a change shrinks its bar, and so does moving a paragraph back.
 - A sentence that was written today counts as fresh at its latest length, however often it's polished. Deleting a whole paragraph from today counts as both fresh and cut, but trimming one just lowers fresh writing.

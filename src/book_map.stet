@@ -1,7 +1,7 @@
 // Works out where in the book the day's work was. Places are counted in words from the start.
 import ./day { Day }
 import ./kinds { Kind }
-import ./prose { Passage, sentences_of }
+import ./prose { Passage, Stops, sentences_of }
 import ./track { Track }
 
 // A paragraph that was worked on. A cut one takes up no room, so its `start` and `end` are equal.
@@ -17,7 +17,7 @@ pub data BookMap { length: Size, chapters: List<ChapterStart>, visits: List<Visi
 pub fn title_of(name: Str) -> Str { name.cut_last('.').0 }
 
 // What the ledger has counted, so that the strip's colors agree with the bars.
-data Counted { new_sentences: Set<Passage>, cut: Set<Passage>, copies: Set<Passage> }
+data Counted { new_sentences: Set<Passage>, stops: Stops, cut: Set<Passage>, copies: Set<Passage> }
 
 fn kind_of(track: Track, counted: Counted) -> Kind? {
   paragraph = track.spot.paragraph
@@ -29,7 +29,8 @@ fn kind_of(track: Track, counted: Counted) -> Kind? {
   if track.is_moved { return :moved }
   if not is_reworded { return none }
   if track.is_new and counted.copies.has(paragraph) { return :copied }
-  is_fresh = sentences_of(paragraph).any(sentence => counted.new_sentences.has(sentence))
+  is_fresh =
+    sentences_of(paragraph, counted.stops).any(sentence => counted.new_sentences.has(sentence))
   if is_fresh { :fresh } else { :reworked }
 }
 
@@ -42,6 +43,7 @@ pub fn BookMap.of(day: Day) -> BookMap {
 
   counted = Counted {
     new_sentences: Set.of(day.ledger.writing.new_sentences),
+    stops: day.ledger.memory.lineage.stops,
     cut: Set.of(day.ledger.cut_paragraphs()),
     copies: Set.of(day.ledger.copies()),
   }

@@ -279,6 +279,7 @@ fn Ledger.recount(self, change: Change, take found: Succession, restored: [Passa
   }
 
   lineage.follow(missing, found.steps, @morning, drafts)
+  lineage.stops = :all
   if not change.rewritten.is_empty() { lineage.pastes.add(in_both(change.rewritten, @copies())) }
   lineage.pastes.follow(change.left, missing, change.newcomers, found.steps, @writing.borrowed)
   count = Count {

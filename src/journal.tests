@@ -38,6 +38,19 @@ test "a day from before the record is its first row, with the figures that it ha
   expect decode(encode(diary)) == diary
 }
 
+test "a day that was counted with fewer stops keeps its figures until there's more typing" {
+  line = each("She thought he might come . . .", "“But I only meant to—”", "„Wo ist das Boot?“")
+  before = day_after(["1:{line}", "1:{line} {lamp}"])
+  (morning, drafts) = (before.ledger.morning, before.ledger.drafts)
+  memory = Memory { lineage: Lineage.of(before.trail.tracks) }
+  entry = Entry { date: before.date, morning, drafts, trail: before.trail, memory, number: 1 }
+  var today = decode(sealed(bytes.encode(entry)))?.today else panic("it didn't open")
+  today.record(book("1:{line} {lamp}"))
+  expect today.figures().tally == ledger.Tally { reworked_in: 6 }
+  today.record(book("1:{line} {lamp}|{gulls}"))
+  expect today.figures().tally == ledger.Tally { fresh: 10 }
+}
+
 test "damage is noticed" (place: u16, change: u8) {
   var saved = encode(busy_day())
   at = place % saved.size

@@ -2,7 +2,7 @@
 // nothing like it was, so resemblance can't tell when an earlier wording of it is back.
 import bytes { Bytes }
 import ./pastes { Pastes }
-import ./prose { Passage }
+import ./prose { Passage, Stops }
 import ./track { Track, form_of }
 
 // A new wording. Thousands of paragraphs may have been joined into it, so their steps share its
@@ -25,7 +25,11 @@ pub fn Step.wording(self) -> read Passage { @heir.wording.value }
 data Ancestor { form: u64, heirs: List<u64> }
 
 // The latest ancestor is the last. Paragraphs that had the same wording have one each.
-pub type Lineage { ancestors: List<Ancestor>, pub pastes: Pastes = Pastes.new() }
+pub type Lineage {
+  ancestors: List<Ancestor>,
+  pub pastes: Pastes = Pastes.new(),
+  pub stops: Stops = :english,  // the ones that the drafts were last counted by
+}
 
 pub Lineage is Bytes
 
@@ -63,7 +67,7 @@ pub spec fn has_own_form(passages: [Passage], wording: Passage) -> Bool {
   every passage in passages { passage == wording or form_of(passage) != form_of(wording) }
 }
 
-pub fn Lineage.new() -> Lineage { Lineage { ancestors: [] } }
+pub fn Lineage.new() -> Lineage { Lineage { ancestors: [], stops: :all } }
 
 // Returns what these tracks know of what the morning's wordings have become.
 pub fn Lineage.of(tracks: [Track]) -> Lineage {

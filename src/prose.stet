@@ -35,29 +35,55 @@ fn begins_in_lower_case(text: Str) -> Bool {
   text.chars.first_where(c => is_word_character(c)) is some(c) and unicode.is_lower(c)
 }
 
+// An opening quotation mark in one language is a closing one in another.
+const quotation_marks = "\"'”’»›“‘«‹」』".char_list()
+
 fn ends_with_stop(text: Str) -> Bool {
-  (bare, _) = unicode.split_suffix_where(text, c => {
-    c is '"' | '\'' | '”' | '’' | '»' | ')' | ']' | '*' | '_' or c.is_space()
+  (bare, closers) = unicode.split_suffix_where(text, c => {
+    quotation_marks.has(c) or c is ')' | ']' | '*' | '_' or c.is_space()
   })
 
-  [".", "!", "?", "…"].any(stop => bare.ends_with(stop))
+  is_quoted = closers.chars.first() is some(c) and quotation_marks.has(c)
+  [".", "!", "?", "…", "।"].any(stop => bare.ends_with(stop))
+    or (is_quoted and (bare.ends_with("—") or bare.ends_with("--")))
 }
+
+// Which stops end a sentence. Earlier versions knew just the English ones, as part of a word, and a
+// day that they counted keeps its figures.
+pub type Stops = english | all
 
 const titles: List<Text> = ["Mr.", "Mrs.", "Ms.", "Dr.", "St."]
 
-fn ends_sentence(word: Str, next: Str) -> Bool {
-  ends_with_stop(word) and not begins_in_lower_case(next) and not titles.has(word)
+// Says that a sentence has come to a stop after a word, or after a mark that's set off by spaces.
+fn Stops.has_stopped(self, piece: Str, is_word: Bool, had_stopped: Bool) -> Bool {
+  if self is :english and not is_word { return had_stopped }
+  if not ends_with_stop(piece) {
+    return had_stopped and not is_word and not [",", ";", ":"].any(mark => piece.ends_with(mark))
+  }
+
+  not titles.has(piece) and (self is :all or ends_with_english_stop(piece))
 }
 
-// Each of the paragraph's words is in exactly one of its sentences.
-pub fn sentences_of(paragraph: Passage) -> List<Passage> {
-  words = words_of(paragraph.text)
-  var sentences = List<Passage>(), start = 0
-  for end in 1..=words.size {
-    if end == words.size or ends_sentence(words[end - 1], words[end]) {
-      sentences.push(Passage { text: words[start..end].join(" "), words: end - start })
-      start = end
+fn ends_with_english_stop(word: Str) -> Bool {
+  (bare, _) =
+    unicode.split_suffix_where(word, c => c is '"' | '\'' | '”' | '’' | '»' | ')' | ']' | '*' | '_')
+  [".", "!", "?", "…"].any(stop => bare.ends_with(stop))
+}
+
+// Each of the paragraph's words is in exactly one of its sentences, which have nothing else.
+pub fn sentences_of(paragraph: Passage, stops: Stops = :all) -> List<Passage> {
+  var sentences = List<Passage>(), has_stopped = false
+  for piece in split_at_spaces(paragraph.text) {
+    is_word = has_word_character(piece)
+    if is_word and (sentences.is_empty() or (has_stopped and not begins_in_lower_case(piece))) {
+      sentences.push(Passage { text: piece, words: 1 })
+    } else if is_word {
+      edit sentence = sentences[sentences.size - 1]
+      sentence.text.add(" {piece}")
+      sentence.words += 1
     }
+
+    has_stopped = stops.has_stopped(piece, is_word, has_stopped)
   }
 
   sentences
@@ -132,7 +158,8 @@ fn is_wrapped(line: Str, next: Str) -> Bool {
   if width > 120 { return false }
   if ends_with_stop(line) {
     // The sentence goes on after a title, or after a question that's followed by "she asked".
-    is_tagged = width >= 55 and not line.trim_end().ends_with(".") and begins_in_lower_case(next)
+    is_full_stop = [".", "।"].any(stop => line.trim_end().ends_with(stop))
+    is_tagged = width >= 55 and not is_full_stop and begins_in_lower_case(next)
     return is_tagged or (line.words().last() is some(word) and titles.has(word))
   }
 

@@ -7,7 +7,7 @@ import ./likeness { Family, Link, is_link }
 import ./lineage { Lineage }
 import ./lookalikes { min_repeated_words, split_off_lookalikes }
 import ./pastes { Pastes }
-import ./prose { Passage, sentences_of, word_count }
+import ./prose { Passage, Stops, sentences_of, word_count }
 import ./track { form_of }
 
 pub data Writing {
@@ -193,11 +193,11 @@ fn cancel(edit sentences: List<Passage>, edit partners: Map<Passage, Int>) {
 
 // Returns the families of the sentences that differ. One that's the same but in another paragraph
 // doesn't count as differing.
-fn changed_sentences(kinship: Kinship) -> List<Family> {
+fn changed_sentences(kinship: Kinship, stops: Stops) -> List<Family> {
   var groups = List<Family>(), departures = Map<Passage, Int>(), arrivals = Map<Passage, Int>()
   for family in kinship.families {
-    before = family.before.flat_map(paragraph => sentences_of(paragraph))
-    after = family.after.flat_map(paragraph => sentences_of(paragraph))
+    before = family.before.flat_map(paragraph => sentences_of(paragraph, stops))
+    after = family.after.flat_map(paragraph => sentences_of(paragraph, stops))
     group = Family { before: unmatched(before, after), after: unmatched(after, before) }
     for sentence in group.before { departures.increment(sentence) }
     for sentence in group.after { arrivals.increment(sentence) }
@@ -220,7 +220,7 @@ fn changed_sentences(kinship: Kinship) -> List<Family> {
 
   // A lookalike may have a reworked sentence's old wording, so it gets only those that were
   // dropped.
-  added.append(kinship.lookalikes.flat_map(paragraph => sentences_of(paragraph)))
+  added.append(kinship.lookalikes.flat_map(paragraph => sentences_of(paragraph, stops)))
   changed
     + [Family { before: unmatched(dropped, added) }, Family { after: unmatched(added, dropped) }]
 }
@@ -239,10 +239,10 @@ data Sorting {
   kept: Size,
 }
 
-fn sort_sentences(earlier: [Passage], came: [Passage], kinship: Kinship) -> Sorting {
-  changed = changed_sentences(kinship)
+fn sort_sentences(earlier: [Passage], came: [Passage], kinship: Kinship, stops: Stops) -> Sorting {
+  changed = changed_sentences(kinship, stops)
   var sorting = Sorting { kept: word_count(came) - changed.sum(family => word_count(family.after)) }
-  var seen = Set.of(earlier.flat_map(paragraph => sentences_of(paragraph)))
+  var seen = Set.of(earlier.flat_map(paragraph => sentences_of(paragraph, stops)))
   for family in changed {
     if family.after.is_empty() {
       sorting.trimmed += word_count(family.before)
@@ -297,7 +297,8 @@ pub fn compare(
   Borrowing { older, todays, kinship } = take Borrowing.of(earlier, gone, came, lineage)
   latest = unmatched(came, todays)
   proof bags.remainders_balance(todays, came, [], latest)
-  Sorting { new_sentences, repeated, trimmed, kept } = take sort_sentences(earlier, latest, kinship)
+  Sorting { new_sentences, repeated, trimmed, kept } =
+    take sort_sentences(earlier, latest, kinship, lineage.stops)
 
   // A word that was neither kept, nor added or removed with its whole sentence, was reworked.
   reworked_in = word_count(latest) - kept - word_count(new_sentences) - repeated
