@@ -1,7 +1,7 @@
 # Notes
 
 ## Open questions
-- **Should a paragraph that's moved from my notes into a chapter count as fresh?** The ticket doesn't say, and rule 1 says that a move never does, even between files. So it's a copy, as yesterday's cut is, even if I drafted it in my notes today. The chapter may be saved first, so a paragraph that I retype exactly as my notes have it is a copy too. There alone, rule 1 outranks rule 10.
+None.
 
 ## Rules that must always hold
 1. Moving an unchanged paragraph, even to another file, never counts as writing, on the bars or in any row of the record, whichever file I save first, whether I mark my paragraphs by blank lines or by indents, and even if the book has it twice, or the day turns between the cut and the paste. README.md gives the limits.
@@ -15,6 +15,7 @@
 9. The book's length is the words of its chapters alone.
 10. What I type in my notes changes no figure.
 11. Renaming chapters, with their order kept, adds nothing to any bar.
+12. Joining, splitting or trimming a saved paste between sentences never counts as fresh writing.
 
 ## Other rules that a writer would notice
 - Chapters are the .txt, .text, .md and .markdown files in the folder and below it, in order of name, with 2 before 10. Symbolic links, and names that begin with `.`, `~` or `#`, are left out.
@@ -22,6 +23,7 @@
 - Notes have no place on the strip or in the summary, and nothing that's done only to them adds to a bar, a row or the streak. Notes that can't be read hold nothing up, aren't reported and don't change the exit code.
 - Notes that are in the book of a day that an earlier version saved leave it once, as a deleted file would.
 - A paragraph that's moved from a chapter to my notes is cut. One that comes into a chapter exactly as my notes had it before that save is a copy, unless it restores a cut or an earlier wording, or takes the place of a like paragraph. Once saved there, it can be reworked or deleted as any copy can. Nothing else in a chapter is compared with my notes.
+- A paragraph that comes unchanged from my notes is a copy even if I drafted it there today, retyped it, or saved my notes first. There alone, rule 1 outranks rule 10.
 - A paragraph that has left my notes is remembered for as long as one that was cut from the book.
 - Files are read as UTF-8, or as UTF-16 if they begin with its mark. In other encodings accents are lost, but words are still counted. Lines may end with LF, CR LF, CR or Unicode's line and paragraph separators.
 - A word is whatever stands between spaces and has a letter or a digit, so languages that are written without spaces aren't counted usefully.
@@ -47,6 +49,7 @@
 - Two such paragraphs that were both typed today are both fresh, and deleting one is a cut, unless one was first saved as an exact copy of the other. A day that was saved before there was a record keeps the copies that it had found.
 - Deleting a reworked copy, or reusing a sentence from a cut paragraph, leaves Copies and Cuts.
 - Splitting or joining paragraphs between sentences, and moving a sentence out of one that stays, count as nothing.
+- Once a paste is saved, from my notes, yesterday's cuts or the book, joining or splitting it between sentences changes no bar, and deleting some of its sentences is a cut. It stays under Copies while any of them is left. A piece that equals another paragraph is a copy by itself, so deleting that piece lowers Copies.
 - A paragraph that's pasted a second time, or any new one that equals another, is a copy, and so is a repeated sentence of six words or more. That goes for a sentence that two typed paragraphs share too. A shorter one is fresh. A paragraph that's edited in its place or split until it equals another isn't a copy if it keeps words that would otherwise be lost, or was saved during its first four.
 - When paragraphs change places, the ones that moved are those that were cut and pasted, or else the fewest, or else the shortest. Equal lines aren't said to have moved if they could have stayed.
 - A renamed file is the same chapter, whatever lines it shares, and even if a paragraph moves out of it. If no name is new or missing, a chapter that's left empty wasn't renamed, and its paragraphs have moved.

@@ -115,7 +115,7 @@ pub fn Ledger.change_to(self, book: [Passage], places: [Place]) -> Change {
   rewritten = in_both(rewrites.lines, left)
   displaced = in_both(in_both(rewritten, rewrites.originals), @drafts)
   repeats = @repeats_in(book)
-  heirs = @memory.lineage.heirs_of(repeats)
+  heirs = @memory.lineage.all_heirs_of(repeats)
   Change {
     left,
     missing: either(displaced, unmatched(@drafts, book)),
@@ -138,8 +138,49 @@ fn Ledger.copies_given_up(self, missing: [Passage], restored: [Passage]) -> List
   originals = Set.of(restored).intersection(Set.of(@writing.borrowed)).keys()
   heirs = originals.map(original => Heir.of(original))
   likeness.links(missing, originals)
-    .filter(link => link.overlap.is_near_copy())
-    .map(link => Step { draft: link.before, heir: heirs[link.after] })
+      .filter(link => link.overlap.is_near_copy())
+      .map(link => Step { draft: link.before, heir: heirs[link.after] })
+    + @memory.lineage.loans.steps_back(missing, Set.of(originals))
+}
+
+// The originals of the reworked copies, which are known by their likeness.
+fn Ledger.originals(self) -> List<Passage> {
+  claim is_part_of(result, @writing.borrowed)
+
+  unmatched(@writing.borrowed, @memory.lineage.loans.wordings())
+}
+
+// Returns the pastes that leave in a change, as they were or lightly reworked. A copy of a draft
+// may leave to finish a move, so it's among them only if something like it took its place.
+fn Ledger.pastes_leaving(self, change: Change) -> List<Paste> {
+  (copies, originals) = (unmatched(change.left, change.missing), @originals())
+  if copies.is_empty() and originals.is_empty() { return [] }
+  (drafts, rewritten) = (Set.of(@drafts), Set.of(change.rewritten))
+  older = Set.of(@morning + @memory.old_cuts + @memory.from_notes)
+  var pastes = copies
+    .filter(paragraph => not drafts.has(paragraph) or rewritten.has(paragraph))
+    .map(paragraph => Paste { paragraph, wording: paragraph, is_todays: not older.has(paragraph) })
+
+  gone = in_both(change.left, change.missing).filter(draft => not older.has(draft))
+  changed = unmatched(gone, @memory.lineage.loans.heirs_among(gone))
+  links = likeness.links(originals, changed).filter(link => link.overlap.is_near_copy())
+  for at, found in links.group_by(link => link.after) {
+    wording = originals[(likeness.best(found) else panic("a group isn't empty")).before]
+    pastes.push(Paste { paragraph: changed[at], wording, is_todays: not older.has(wording) })
+  }
+
+  pastes
+}
+
+// Returns the loans once a change has left these drafts.
+fn Ledger.loans_after(self, change: Change, steps: [Step], drafts: [Passage]) -> Loans {
+  (drafted, pastes) =
+    (in_both(change.newcomers, unmatched(drafts, @drafts)), @pastes_leaving(change))
+  var loans = copy @memory.lineage.loans
+  loans.follow(change.missing, steps, drafted, drafts)
+  others = unmatched(change.left, pastes.map(paste => paste.paragraph))
+  loans.add(pastes, others, drafted, unmatched(change.newcomers, drafted))
+  loans
 }
 
 // One way of counting a save.
@@ -279,7 +320,7 @@ fn Ledger.recount(self, change: Change, take found: Succession, restored: [Passa
   }
 
   lineage.follow(missing, found.steps, @morning, drafts)
-  lineage.stops = :all
+  (lineage.loans, lineage.stops) = (@loans_after(change, found.steps, drafts), :all)
   if not change.rewritten.is_empty() { lineage.pastes.add(in_both(change.rewritten, @copies())) }
   lineage.pastes.follow(change.left, missing, change.newcomers, found.steps, @writing.borrowed)
   count = Count {
@@ -378,7 +419,7 @@ fn Ledger.finished_moves(
       and any other in steps { other.heir == step.heir }
   }
 
-  originals = in_both(missing, @writing.borrowed)
+  originals = in_both(missing, @originals())
   if originals.is_empty() { return [] }
   by_draft = steps.group_by(step => step.draft)
   (edited, positions) =
@@ -417,7 +458,9 @@ fn Ledger.search(self, change: Change, newcomers: [Passage], known: Set<Passage>
   // Something like these is in the book already: an equal, or the copy that one was moved by.
   cut = equals.difference(Set.of(change.rewritten))
     .union(Set.of(@writing.borrowed).difference(left))
-  var found = find_succession(change.missing, left, cut, newcomers, known, change.overwrites)
+  pasted = Set.of(@memory.lineage.loans.heirs_among(change.left))
+  var found =
+    find_succession(change.missing, left, cut, pasted, newcomers, known, change.overwrites)
 
   // An earlier wording that's put back isn't the return of some other paragraph that was cut.
   (has_left, replaced) =

@@ -11,6 +11,7 @@ import ./lineage {
   Heir, Lineage, Step, has_form_of, has_own_form, has_step_from, is_first_keystrokes,
   is_worth_remembering, rewords,
 }
+import ./loans { Loans, Paste }
 import ./notes { Notes }
 import ./places { Place }
 import ./prose { Passage, word_count }
@@ -220,6 +221,7 @@ pub spec fn puts_back(ledger: Ledger, book: [Passage], paragraph: Passage) -> Bo
 pub spec fn descends(ledger: Ledger, earlier: Passage, draft: Passage) -> Bool {
   opaque
   ledger.memory.lineage.leads_to(earlier, draft)
+    or ledger.memory.lineage.loans.leads_to(earlier, draft)
     or (ledger.writing.borrowed.has(earlier) and likeness.overlap_of(draft, earlier).is_near_copy())
 }
 

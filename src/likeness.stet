@@ -243,9 +243,11 @@ pub fn paragraph_links(before: [Passage], after: [Passage]) -> List<Link> {
 // Earlier passages and the later ones that they became. Either side may be empty.
 pub data Family { before: List<Passage> = [], after: List<Passage> = [] }
 
-// Puts each passage in one family, with all those that it's linked to.
-pub fn families(before: [Passage], after: [Passage]) -> List<Family> {
+// Puts each passage in one family, with all those that it's linked to. `ties` are the positions of
+// earlier and later ones that are known to be related, however unlike they are.
+pub fn families(before: [Passage], after: [Passage], ties: [(Size, Size)] = []) -> List<Family> {
   var sets = graph.UnionFind.new()
+  for (from, to) in ties { _ = sets.union(from, before.size + to) }
   for link in links(before, after) { _ = sets.union(link.before, before.size + link.after) }
 
   var by_root = Map<Size, Family>()

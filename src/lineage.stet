@@ -1,6 +1,7 @@
 // Remembers what each of the day's wordings has become. A paragraph can be changed until it's
 // nothing like it was, so resemblance can't tell when an earlier wording of it is back.
 import bytes { Bytes }
+import ./loans { Loans }
 import ./pastes { Pastes }
 import ./prose { Passage, Stops }
 import ./track { Track, form_of }
@@ -28,6 +29,7 @@ data Ancestor { form: u64, heirs: List<u64> }
 pub type Lineage {
   ancestors: List<Ancestor>,
   pub pastes: Pastes = Pastes.new(),
+  pub loans: Loans = Loans.new(),
   pub stops: Stops = :english,  // the ones that the drafts were last counted by
 }
 
@@ -511,4 +513,11 @@ pub fn Lineage.follow(
   kept = descents.filter(step => is_worth_remembering(missing[step.draft], step.wording(), morning))
   @pass_on(missing, @without_crowds(missing, descents), drafts)
   @add_ancestors(missing, kept)
+}
+
+// Returns the forms that these wordings have become, as drafts or as pastes.
+pub fn Lineage.all_heirs_of(self, wordings: [Passage]) -> Map<u64, Set<u64>> {
+  var heirs = @heirs_of(wordings)
+  for form, found in @loans.heirs() { heirs.get_or_insert(form, Set()).add_all(found) }
+  heirs
 }

@@ -122,3 +122,94 @@ test "however a saved paste is joined, split and trimmed, only what's deleted co
   saves = pairs.map(pair => copy pair.first_items(1 + Int(is_hurried)))
   expect_only_cuts(source, pastes[which % pastes.size], is_reworded, has_new_neighbor, saves)
 }
+
+test "a paste's sentences are followed from one neighbor to the other, and back" {
+  (one, two, three) =
+    (Reshaping.join_or_split(0), Reshaping.join_or_split(1), Reshaping.join_or_split(2))
+  saves: List<List<Reshaping>> = each(
+    [[one], [one, :join_or_split(3)]],
+    [[:delete(0)], [:delete(1), :delete(1)], [one, :delete(0)]],
+    [[two, one], [two, one], [two, one]],
+    [[two], [two], [one]],
+    [[two, three], [three, one]],
+    [[three, one], [two, one], [three, one]],
+    [[one, two], [:join_or_split(5), :delete(1)], [:delete(1), :delete(1)]],
+  )
+  expect_only_cuts(each(Source.all), pastes[each(0..pastes.size)], false, each(false, true), saves)
+}
+
+// Returns the tally after `ferry` is pasted below `storm` and saved, and then after each of these
+// first chapters. It leaves out the writing of today's original.
+fn tally_after(source: Source, texts: [Str]) -> Tally {
+  var today = source.day(ferry, storm)
+  for text in ["{storm}|{ferry}"[..]] + texts {
+    today.record(book("1:{text}/{source.chapter(ferry)}"))
+  }
+
+  tally = today.figures().tally
+  Tally { ..tally, fresh: tally.fresh - if source is :today { 23 } else { 0 } }
+}
+
+const in_pieces = ferry.replace(". ", ".|")
+
+test "undoing it leaves just the copy, and deleting that leaves nothing" {
+  source = each(Source.all)
+  changed = each("{storm}|{trimmed}", "{storm} {ferry}", "{storm}|{in_pieces}", "{storm} {trimmed}")
+  expect tally_after(source, [changed, "{storm}|{ferry}"]) == Tally { copied: 23 }
+  expect tally_after(source, [changed, "{storm}|{ferry}", storm]) == Tally {}
+  expect tally_after(source, [changed, "{storm}|{ferry}", changed])
+    == tally_after(source, [changed])
+}
+
+test "a trimmed paste that's cut is restored by either wording" {
+  saves: [Str] = ["{storm}|{trimmed}", storm]
+  source = each(Source.notes, Source.yesterday)
+  expect tally_after(source, saves) == Tally { cut: 23, copied: 23 }
+  expect tally_after(source, saves + [saves[0]]) == Tally { cut: 13, copied: 23 }
+  expect tally_after(source, saves + ["{storm}|{ferry}"]) == Tally { copied: 23 }
+}
+
+test "what's typed in a paste as it's trimmed or joined, or afterward, counts as usual" {
+  source = each(Source.all)
+  expect tally_after(source, ["{storm}|{trimmed} {lamp}"])
+    == Tally { fresh: 6, cut: 13, copied: 23 }
+  expect tally_after(source, ["{storm} {ferry}", "{storm} {ferry} {lamp}"])
+    == Tally { fresh: 6, copied: 23 }
+  if source is :today { return }
+  expect tally_after(source, ["{storm}|{trimmed}", "{storm}|{trimmed.replace("rain", "snow")}"])
+    == Tally { reworked_in: 1, reworked_out: 1, cut: 13, copied: 23 }
+}
+
+test "two pastes of a paragraph can be joined together, or split alike" {
+  twice = "{storm}|{ferry}|{ferry}"
+  end = each("{storm}|{ferry} {ferry}", "{storm}|{in_pieces}|{in_pieces}")
+  expect tally_after(each(Source.all), [twice, each(twice, "{storm}|{in_pieces}|{ferry}"), end])
+    == Tally { copied: 46 }
+}
+
+test "undoing one of two joins leaves the other" {
+  source = each(Source.all)
+  saves: [Str] = ["{storm}|{ferry}|{ferry}|{lamp}", "{storm} {ferry}|{ferry} {lamp}"]
+  last = each("{storm}|{ferry}|{ferry} {lamp}", "{storm} {ferry}|{ferry}|{lamp}")
+  expect tally_after(source, saves + [last]) == Tally { fresh: 6, copied: 46 }
+}
+
+test "a paste can be joined to its own original, or broken up beside it" {
+  start = "1:{storm}|{ferry}"
+  (end, cut) = each(("{start} {ferry}", 0), ("{start}|{in_pieces}", 0), ("{start}|{trimmed}", 13))
+  expect day_after([start, "{start}|{ferry}", end]).figures().tally == Tally { cut, copied: 23 }
+}
+
+test "deleting the original of a trimmed copy leaves just the trimming" {
+  moved = "1:{storm}|{trimmed}/2:{gulls}"
+  saves: [Str] = [
+    "1:{storm}/2:{gulls}|{ferry}",
+    "1:{storm}|{ferry}/2:{gulls}|{ferry}",
+    "{moved}|{ferry}",
+    moved,
+  ]
+
+  expect day_after(saves).figures().tally == Tally { cut: 13 }
+  expect day_after(saves + [saves[2]]).figures().tally == Tally { cut: 13, copied: 23 }
+  expect day_after(saves + ["1:{storm}|{ferry}/2:{gulls}"]).figures().tally == Tally {}
+}

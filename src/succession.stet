@@ -5,7 +5,7 @@ import ./likeness { Family, Link }
 import ./lineage { Heir, Step, is_first_keystrokes }
 import ./lookalikes { min_repeated_words }
 import ./places { Place, Whereabouts }
-import ./prose { Passage }
+import ./prose { Passage, sentences_of }
 import ./track { form_of }
 
 // A paragraph that's saved while it's being deleted may have too little left to resemble it.
@@ -28,6 +28,7 @@ pub spec fn may_become(draft: Passage, wording: Passage) -> Bool {
     or is_first_keystrokes(draft, wording)
     or is_remnant(draft, wording)
     or (wording.words == 1 and draft.text.contains(wording.text))
+    or any sentence in sentences_of(draft) { sentences_of(wording).has(sentence) }
 }
 
 // Says that a paragraph that was cut earlier is plainly back, as `wording` or inside it.
@@ -114,6 +115,52 @@ fn Succession.scraps(self, missing: [Passage], left: Set<Passage>, typed: [Passa
   }
 
   steps
+}
+
+// Returns the edits that carried a sentence of a `pasted` draft to a wording that's not yet known
+// to be its heir. However little of a paste is left, it wasn't typed.
+fn Succession.carried_sentences(
+  self,
+  missing: [Passage],
+  left: Set<Passage>,
+  pasted: Set<Passage>,
+  typed: [Passage],
+) -> List<Step> {
+  claim every step in result { is_edit(step, missing, left, typed) }
+
+  if pasted.is_empty() { return [] }
+  var holders = holders_of_sentences(typed)
+  known = Set.of(@steps.map(step => (step.draft, step.heir.form)))
+  var steps = List<Step>()
+  for at, draft in missing {
+    if not left.has(draft) or not pasted.has(draft) { continue }
+    for sentence in sentences_of(draft) {
+      edit heirs = holders.get(sentence) else continue
+      if heirs.find_where(heir => known.has((at, heir.form))) is some(index) {
+        _ = heirs.remove(index)
+      } else if heirs.pop() is some(heir) {
+        steps.push(Step { draft: at, heir })
+      }
+    }
+  }
+
+  steps
+}
+
+fn holders_of_sentences(wordings: [Passage]) -> Map<Passage, List<Heir>> {
+  claim every sentence, heirs in result {
+    every heir in heirs {
+      wordings.has(heir.wording.value) and sentences_of(heir.wording.value).has(sentence)
+    }
+  }
+
+  var holders = Map<Passage, List<Heir>>()
+  for wording in wordings {
+    heir = Heir.of(wording)
+    for sentence in sentences_of(wording) { holders.get_or_insert(sentence, []).push(heir) }
+  }
+
+  holders
 }
 
 // Returns each stretch in which two books differ, as each of them has it. A wording that has left
@@ -227,10 +274,13 @@ fn rewritten_in(lines: [Passage], newcomers: [Passage]) -> List<Passage> {
     lines.has(line) and any wording in newcomers { may_become(line, wording) }
   }
 
+  if lines.is_empty() { return [] }
   alike = Set.of(likeness.paragraph_links(lines, newcomers).map(link => lines[link.before]))
+  sentences = Set.of(newcomers.flat_map(next => sentences_of(next)))
   lines.filter(line => {
     alike.has(line)
       or newcomers.any(next => is_first_keystrokes(line, next) or is_remnant(line, next))
+      or sentences_of(line).any(sentence => sentences.has(sentence))
   })
 }
 
@@ -394,11 +444,12 @@ pub spec fn is_edited_from(wording: Passage, left: Set<Passage>) -> Bool {
 }
 
 // `known` has the drafts and the old cuts. `cut_equals` are the drafts that have an equal or a
-// reworked copy, and weren't changed in place.
+// reworked copy, and weren't changed in place. `pasted` are those that have what's left of a paste.
 pub fn find_succession(
   missing: [Passage],
   left: Set<Passage>,
   cut_equals: Set<Passage>,
+  pasted: Set<Passage>,
   newcomers: [Passage],
   known: Set<Passage>,
   overwrites: [Overwrite],
@@ -424,11 +475,13 @@ pub fn find_succession(
   has_left = missing.map(draft => left.has(draft))
   edits = steps.filter(step => has_left[step.draft])
   found.add_edits(edits)
+  carried = found.carried_sentences(missing, left, pasted, typed)
+  found.add_edits(carried)
   scraps = found.scraps(missing, left.difference(cut_equals), typed)
   found.add_edits(scraps)
   others = found.edits_into(missing, left, repeats, overwrites)
   found.add_edits(others)
-  prove every step in edits + scraps + others { is_edited_from(step.wording(), left) }
+  prove every step in edits + carried + scraps + others { is_edited_from(step.wording(), left) }
 
   found
 }

@@ -5,6 +5,7 @@ import diff
 import ./bags { in_both, is_part_of, remainder, unmatched, words_in }
 import ./likeness { Family, Link, is_link }
 import ./lineage { Lineage }
+import ./loans { Lent }
 import ./lookalikes { min_repeated_words, split_off_lookalikes }
 import ./pastes { Pastes }
 import ./prose { Passage, Stops, sentences_of, word_count }
@@ -17,7 +18,8 @@ pub data Writing {
   reworked_in: Size = 0,   // the words that were put into sentences that were already there
   reworked_out: Size = 0,  // and those that were taken out of them
 
-  // The paragraphs that were copied, and then reworked in their new place.
+  // The paragraphs that were copied, and then reworked, joined, split or trimmed in their new
+  // place.
   borrowed: List<Passage> = [],
 }
 
@@ -72,8 +74,8 @@ pub spec fn has_near_copy(original: Passage, passages: [Passage], earlier: [Pass
 data Kinship { families: List<Family> = [], lookalikes: List<Passage> = [] }
 
 // `heirs` has the forms that the gone paragraphs were seen to become.
-fn Kinship.of(gone: [Passage], came: [Passage], heirs: Map<u64, Set<u64>>) -> Kinship {
-  var kinship = Kinship { families: likeness.families(gone, came) }
+fn Kinship.of(gone: [Passage], lent: Lent, came: [Passage], heirs: Map<u64, Set<u64>>) -> Kinship {
+  var kinship = Kinship { families: likeness.families(lent.sources + gone, came, lent.ties(came)) }
   for edit family in kinship.families {
     var descendants = Set<u64>(), is_known = true
     for paragraph in family.before {
@@ -84,9 +86,15 @@ fn Kinship.of(gone: [Passage], came: [Passage], heirs: Map<u64, Set<u64>>) -> Ki
       }
     }
 
-    kinship.lookalikes.append(split_off_lookalikes(edit family, paragraph => {
+    lookalikes = split_off_lookalikes(edit family, paragraph => {
       is_known and not descendants.has(form_of(paragraph))
-    }))
+    })
+
+    // What's left of a paste is its heir, even if its original has more of its words.
+    for paragraph in take lookalikes {
+      edit side = if lent.is_heir(paragraph) { family.after } else { kinship.lookalikes }
+      side.push(paragraph)
+    }
   }
 
   kinship
@@ -129,6 +137,7 @@ fn todays_originals(
   strangers: [Passage],
   earlier: [Link],
   pastes: Pastes,
+  lent: Lent,
 ) -> List<Passage> {
   proved require is_part_of(strangers, came)
   claim is_part_of(result, came)
@@ -141,8 +150,12 @@ fn todays_originals(
   links = likeness.near_copies(wordings, first, is_typed, pastes.roots_of(wordings))
   prove every wording in wordings { wordings.count_of(wording) > 0 and came.has(wording) }
   prove every link in links { has_near_copy(wordings[link.before], came, []) }
+
+  // What's left of a paste is like its original, but is already counted as a copy.
+  is_lent = wordings.map(wording => lent.todays_heirs.has(form_of(wording)))
   originals = links
     .filter(link => not (rivals.get(link.after) is some(rival) and rival > link.overlap.likeness()))
+    .filter(link => is_lent[link.before] == is_lent[link.after])
     .map(link => copy wordings[link.before])
   prove every original in originals { has_near_copy(original, came, []) }
   in_both(originals, came)
@@ -157,28 +170,30 @@ fn Borrowing.of(
   gone: [Passage],
   came: [Passage],
   lineage: Lineage,
+  lent: Lent,
 ) -> Borrowing {
   claim is_part_of(result.todays, came)
   claim every original in result.older + result.todays { has_near_copy(original, came, earlier) }
 
   var heirs = lineage.heirs_of(gone)
-  var kinship = Kinship.of(gone, came, heirs)
+  for form, found in lent.heirs { heirs.get_or_insert(form, Set()).add_all(found) }
+  var kinship = Kinship.of(gone, lent, came, heirs)
   var strangers = kinship.strangers(came)
   var links = links_to_originals(earlier, strangers)
-  todays = todays_originals(came, strangers, links, lineage.pastes)
+  todays = todays_originals(came, strangers, links, lineage.pastes, lent)
   latest = unmatched(came, todays)
 
   // Each copy takes its original's place, which may be that of an heir or of another copy.
   if not todays.is_empty() {
     forms = Set.of(todays.map(original => form_of(original)))
     heirs.retain((_, found) => not found.has_any(forms))
-    kinship = Kinship.of(gone, latest, heirs)
+    kinship = Kinship.of(gone, lent, latest, heirs)
     strangers = kinship.strangers(latest)
     links = links_to_originals(earlier, strangers)
   }
 
   older = links.map(link => copy earlier[link.before])
-  if not older.is_empty() { kinship = Kinship.of(gone + older, latest, heirs) }
+  if not older.is_empty() { kinship = Kinship.of(gone + older, lent, latest, heirs) }
   Borrowing { older, todays, kinship }
 }
 
@@ -280,6 +295,7 @@ pub fn compare(
     <= words_in(remainder(morning, drafts)) + words_in(result.borrowed)
   claim every original in result.borrowed {
     has_near_copy(original, remainder(drafts, morning), morning + old_cuts)
+      or lineage.loans.wordings().has(original)
   }
 
   (gone, came) = (unmatched(morning, drafts), unmatched(drafts, morning))
@@ -294,7 +310,8 @@ pub fn compare(
 
   if gone.is_empty() and came.is_empty() { return Writing {} }
   earlier = morning + old_cuts
-  Borrowing { older, todays, kinship } = take Borrowing.of(earlier, gone, came, lineage)
+  lent = lineage.loans.lent_to(came)
+  Borrowing { older, todays, kinship } = take Borrowing.of(earlier, gone, came, lineage, lent)
   latest = unmatched(came, todays)
   proof bags.remainders_balance(todays, came, [], latest)
   Sorting { new_sentences, repeated, trimmed, kept } =
@@ -302,6 +319,13 @@ pub fn compare(
 
   // A word that was neither kept, nor added or removed with its whole sentence, was reworked.
   reworked_in = word_count(latest) - kept - word_count(new_sentences) - repeated
-  reworked_out = word_count(gone) + word_count(older) - kept - trimmed
-  Writing { new_sentences, repeated, trimmed, reworked_in, reworked_out, borrowed: older + todays }
+  reworked_out = word_count(gone) + word_count(older) + word_count(lent.sources) - kept - trimmed
+  Writing {
+    new_sentences,
+    repeated,
+    trimmed: trimmed + Size(word_count(lent.wordings) - word_count(lent.sources)),
+    reworked_in,
+    reworked_out,
+    borrowed: older + todays + lent.wordings,
+  }
 }
