@@ -79,7 +79,8 @@ pub fn sentences_of(paragraph: Passage, stops: Stops = :all) -> List<Passage> {
       sentences.push(Passage { text: piece, words: 1 })
     } else if is_word {
       edit sentence = sentences[sentences.size - 1]
-      sentence.text.add(" {piece}")
+      sentence.text.push(' ')
+      sentence.text.add(piece)
       sentence.words += 1
     }
 
