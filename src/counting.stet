@@ -61,6 +61,19 @@ fn Ledger.equal_lines(self) -> Set<Passage> {
   Set.of(extras(@drafts + @memory.old_cuts) + extras(@morning))
 }
 
+// The same, or that it has a copy in the book.
+pub spec fn Ledger.has_twin(self, line: Passage) -> Bool {
+  @has_equal(line) or @book.count_of(line) > 1
+}
+
+fn Ledger.twinned_lines(self) -> Set<Passage> {
+  claim every line in result { @has_twin(line) }
+
+  repeated = extras(@book)
+  prove every line in repeated { repeated.count_of(line) > 0 and @has_twin(line) }
+  @equal_lines().union(Set.of(repeated))
+}
+
 // Returns the newcomers in a save that equal a draft or an outsider.
 fn Ledger.repeats_in(self, book: [Passage]) -> List<Passage> {
   claim every repeat in result { @knows(repeat) and is_newcomer(self, book, repeat) }
@@ -101,7 +114,7 @@ pub fn Ledger.change_to(self, book: [Passage], places: [Place]) -> Change {
   (left, arrivals) = (unmatched(@book, book), unmatched(book, @book))
   prove if left.size > 0 { left.count_of(left[0]) > 0 and not is_part_of(@book, book) }
   newcomers = unmatched(arrivals, unmatched(@drafts, @book))
-  equals = @equal_lines().union(Set.of(extras(@book)))
+  equals = @twinned_lines()
   rewrites = find_rewrites(places, left.filter(line => equals.has(line)), newcomers)
   prove every next in newcomers {
     newcomers.count_of(next) > 0 and is_newcomer(self, book, next)

@@ -94,6 +94,7 @@ fn Ledger.known(self) -> Set<Passage> {
 pub fn Ledger.new(morning: [Passage], old_cuts: [Passage] = []) -> Ledger {
   claim result.morning == morning and result.drafts == morning and result.book == morning
   claim result.writing == Writing {} and result.memory.old_cuts == old_cuts
+  claim result.memory.backups.size == 0
 
   memory = Memory { lineage: Lineage.new(), old_cuts }
   Ledger {
@@ -178,7 +179,7 @@ pub spec fn fewest_kept(ledger: Ledger, book: [Passage], paragraph: Passage) -> 
 // Says that a save takes out one of several equal lines, and brings something like it. Only their
 // places can tell whether that's an edit.
 pub spec fn may_rewrite(ledger: Ledger, book: [Passage], line: Passage) -> Bool {
-  (ledger.has_equal(line) or ledger.book.count_of(line) > 1)
+  ledger.has_twin(line)
     and book.count_of(line) < ledger.book.count_of(line)
     and any wording: Passage {
       is_newcomer(ledger, book, wording) and may_become(line, wording)
@@ -312,6 +313,7 @@ pub spec fn Ledger.has_drafts_of(self, other: Ledger) -> Bool {
     and @drafts == other.drafts
     and @book == other.book
     and @memory.lineage == other.memory.lineage
+    and @memory.backups == other.memory.backups
 }
 
 // Gets ready for a save that has typing. A copy from the notes that leaves in it may have been
@@ -386,6 +388,16 @@ pub fn Ledger.admit(edit self, book: [Passage], places: [Place], notes: Notes) {
   @memory.from_notes.extend(pasted)
 }
 
+// Returns those of the `missing` drafts that the book still has copies of, unless they're `known`.
+fn left_without_drafts(missing: [Passage], book: [Passage], known: [Passage]) -> List<Passage> {
+  claim every line: Passage {
+    result.has(line)
+      == (missing.count_of(line) > 0 and book.count_of(line) > 0 and known.count_of(line) == 0)
+  }
+
+  unmatched(distinct(in_both(missing, book)), known)
+}
+
 // Takes in the book as it stands after a save, which changed it in these places.
 pub fn Ledger.record(edit self, book: [Passage], places: [Place]) {
   claim @book == book and @morning == old @morning and @memory.old_cuts == old @memory.old_cuts
@@ -397,7 +409,15 @@ pub fn Ledger.record(edit self, book: [Passage], places: [Place]) {
   claim every paragraph: Passage {
     (had, has) = ((old @drafts).count_of(paragraph), @drafts.count_of(paragraph))
     fewest_kept(old self, book, paragraph) <= has <= max(had, book.count_of(paragraph))
-      and (has > 0 or book.count_of(paragraph) == 0 or (old self).memory.is_outsider(paragraph))
+      and (has > 0 or book.count_of(paragraph) == 0 or @memory.is_outsider(paragraph))
+  }
+
+  // A paragraph is left in the book with no draft only if one that equals it has just left.
+  claim every paragraph: Passage {
+    if @memory.is_outsider(paragraph) != (old @memory).is_outsider(paragraph) {
+      @memory.is_outsider(paragraph)
+        and 0 < book.count_of(paragraph) < (old @book).count_of(paragraph)
+    }
   }
 
   claim every paragraph: Passage {
@@ -462,9 +482,7 @@ pub fn Ledger.record(edit self, book: [Passage], places: [Place]) {
 
   Count { drafts, writing: counted, lineage } = take @count_after(change)
   if not change.left.is_empty() { @memory.last_removed = forms_in_both(change.left, @copies()) }
-  @memory.backups.extend(
-    unmatched(distinct(in_both(change.missing, book)), drafts + @memory.backups)
-  )
+  @memory.backups.extend(left_without_drafts(change.missing, book, drafts + @memory.backups))
   (@drafts, @writing, @memory.lineage, @book) = (drafts, counted, lineage, book)
 }
 

@@ -406,6 +406,7 @@ pub fn cut_first_amid_typing(
   saves: [Save],
 ) -> ProofOnly<Bool> {
   proved require day.drafts.count_of(paragraph) == 1, not day.memory.is_outsider(paragraph)
+  proved require day.book.count_of(paragraph) <= 1
   proved require every save in saves {
     save.book.count_of(paragraph) <= 1 and not save.notes.has(paragraph)
   }
@@ -414,6 +415,7 @@ pub fn cut_first_amid_typing(
 
   for save in saves {
     invariant day.drafts.count_of(paragraph) <= 1 and not day.memory.is_outsider(paragraph)
+    invariant day.book.count_of(paragraph) <= 1
 
     day.admit(save.book, save.places, save.notes)
     day.record(save.book, save.places)

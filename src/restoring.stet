@@ -18,7 +18,8 @@ pub fn restore(take day: Ledger, restored: [Passage], save: Save) -> ProofOnly<B
 }
 
 // A paragraph is cut in the course of any saves, with any typing in them, and is then put back.
-// That cancels its cut, unless a save brought something that could be a form or a near copy of it.
+// That cancels its cut, unless a save brought something that could be a form or a near copy of it,
+// or a copy of it was joined, split or trimmed.
 pub fn cut_and_restore(
   take day: Ledger,
   paragraph: Passage,
@@ -48,8 +49,11 @@ pub fn cut_and_restore(
   }
 
   cut = day.cut_paragraphs()
-  spec is_copied =
-    has_near_copy(paragraph, remainder(day.drafts, day.morning), day.morning + day.memory.old_cuts)
+  spec is_copied = has_near_copy(
+    paragraph,
+    remainder(day.drafts, day.morning),
+    day.morning + day.memory.old_cuts,
+  ) or day.memory.lineage.loans.wordings().has(paragraph)
   originals =
     writing.compare(day.morning, day.drafts, day.memory.lineage, day.memory.old_cuts).borrowed
   prove originals == day.writing.borrowed and (is_copied or originals.count_of(paragraph) == 0)

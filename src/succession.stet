@@ -21,6 +21,23 @@ pub data Succession {
   copies: List<Passage> = [],  // the newcomers that are only copies of others
 }
 
+spec fn has_sentence(paragraph: Passage, sentence: Passage) -> Bool {
+  opaque
+  sentences_of(paragraph).has(sentence)
+}
+
+fn sentences_in(paragraph: Passage) -> List<Passage> {
+  claim every sentence in result { has_sentence(paragraph, sentence) }
+
+  sentences_of(paragraph)
+}
+
+spec fn share_a_sentence(one: Passage, other: Passage) -> Bool {
+  any sentence: Passage {
+    has_sentence(one, sentence) and has_sentence(other, sentence)
+  }
+}
+
 // Says that `wording` is enough like `draft` that it could be taken for an edit of it.
 pub spec fn may_become(draft: Passage, wording: Passage) -> Bool {
   opaque
@@ -28,7 +45,7 @@ pub spec fn may_become(draft: Passage, wording: Passage) -> Bool {
     or is_first_keystrokes(draft, wording)
     or is_remnant(draft, wording)
     or (wording.words == 1 and draft.text.contains(wording.text))
-    or any sentence in sentences_of(draft) { sentences_of(wording).has(sentence) }
+    or share_a_sentence(draft, wording)
 }
 
 // Says that a paragraph that was cut earlier is plainly back, as `wording` or inside it.
@@ -133,12 +150,19 @@ fn Succession.carried_sentences(
   known = Set.of(@steps.map(step => (step.draft, step.heir.form)))
   var steps = List<Step>()
   for at, draft in missing {
+    invariant are_holders(holders, typed)
+    invariant every step in steps { is_edit(step, missing, left, typed) }
+
     if not left.has(draft) or not pasted.has(draft) { continue }
-    for sentence in sentences_of(draft) {
+    for sentence in sentences_in(draft) {
+      invariant are_holders(holders, typed)
+      invariant every step in steps { is_edit(step, missing, left, typed) }
+
       edit heirs = holders.get(sentence) else continue
       if heirs.find_where(heir => known.has((at, heir.form))) is some(index) {
         _ = heirs.remove(index)
       } else if heirs.pop() is some(heir) {
+        prove share_a_sentence(draft, heir.wording.value)
         steps.push(Step { draft: at, heir })
       }
     }
@@ -147,17 +171,27 @@ fn Succession.carried_sentences(
   steps
 }
 
-fn holders_of_sentences(wordings: [Passage]) -> Map<Passage, List<Heir>> {
-  claim every sentence, heirs in result {
+spec fn are_holders(holders: Map<Passage, List<Heir>>, wordings: [Passage]) -> Bool {
+  every sentence, heirs in holders {
     every heir in heirs {
-      wordings.has(heir.wording.value) and sentences_of(heir.wording.value).has(sentence)
+      wordings.has(heir.wording.value) and has_sentence(heir.wording.value, sentence)
     }
   }
+}
+
+fn holders_of_sentences(wordings: [Passage]) -> Map<Passage, List<Heir>> {
+  claim are_holders(result, wordings)
 
   var holders = Map<Passage, List<Heir>>()
   for wording in wordings {
+    invariant are_holders(holders, wordings)
+
     heir = Heir.of(wording)
-    for sentence in sentences_of(wording) { holders.get_or_insert(sentence, []).push(heir) }
+    for sentence in sentences_in(wording) {
+      invariant are_holders(holders, wordings)
+
+      holders.get_or_insert(sentence, []).push(heir)
+    }
   }
 
   holders
@@ -268,6 +302,25 @@ pub fn within_places(overwrites: [Overwrite], places: [Place]) -> List<Overwrite
   overwrites.filter(found => whereabouts.is_in_place_of(found.wording, found.draft))
 }
 
+// Returns those of the `lines` that have a sentence in one of the `wordings`.
+fn carried_into(lines: [Passage], wordings: [Passage]) -> Set<Passage> {
+  claim every line in result {
+    any wording in wordings { may_become(line, wording) }
+  }
+
+  holders = holders_of_sentences(wordings)
+  var carried = Set<Passage>()
+  for line in lines {
+    for sentence in sentences_in(line) {
+      heir = holders.get(sentence)?.first() else continue
+      prove share_a_sentence(line, heir.wording.value) and may_become(line, heir.wording.value)
+      carried.add(line)
+    }
+  }
+
+  carried
+}
+
 // Returns those of a place's `lines` that one of its `newcomers` could be an edit of.
 fn rewritten_in(lines: [Passage], newcomers: [Passage]) -> List<Passage> {
   claim every line in result {
@@ -276,11 +329,11 @@ fn rewritten_in(lines: [Passage], newcomers: [Passage]) -> List<Passage> {
 
   if lines.is_empty() { return [] }
   alike = Set.of(likeness.paragraph_links(lines, newcomers).map(link => lines[link.before]))
-  sentences = Set.of(newcomers.flat_map(next => sentences_of(next)))
+  carried = carried_into(lines, newcomers)
   lines.filter(line => {
     alike.has(line)
+      or carried.has(line)
       or newcomers.any(next => is_first_keystrokes(line, next) or is_remnant(line, next))
-      or sentences_of(line).any(sentence => sentences.has(sentence))
   })
 }
 
@@ -477,11 +530,13 @@ pub fn find_succession(
   found.add_edits(edits)
   carried = found.carried_sentences(missing, left, pasted, typed)
   found.add_edits(carried)
+  prove every step in edits + carried { is_edited_from(step.wording(), left) }
+  prove every wording in found.edited { is_edited_from(wording, left) }
   scraps = found.scraps(missing, left.difference(cut_equals), typed)
   found.add_edits(scraps)
   others = found.edits_into(missing, left, repeats, overwrites)
   found.add_edits(others)
-  prove every step in edits + carried + scraps + others { is_edited_from(step.wording(), left) }
+  prove every step in scraps + others { is_edited_from(step.wording(), left) }
 
   found
 }
