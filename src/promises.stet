@@ -399,31 +399,33 @@ pub fn move_amid_typing(take day: Ledger, paragraph: Passage, saves: [Save]) -> 
 }
 
 // If it's never in the book twice, as when it's cut first, then no resemblance matters once it's
-// back. It has its one draft again, and isn't cut.
+// back. It isn't cut, and has its one draft again. Or else something like it took that meanwhile,
+// and it's a copy, which it can be only if the notes or the old cuts have it too.
 pub fn cut_first_amid_typing(
   take day: Ledger,
   paragraph: Passage,
   saves: [Save],
 ) -> ProofOnly<Bool> {
-  proved require day.drafts.count_of(paragraph) == 1, not day.memory.is_outsider(paragraph)
-  proved require day.book.count_of(paragraph) <= 1
-  proved require every save in saves {
-    save.book.count_of(paragraph) <= 1 and not save.notes.has(paragraph)
-  }
-
+  proved require day.drafts.count_of(paragraph) == 1, day.book.count_of(paragraph) <= 1
+  proved require every save in saves { save.book.count_of(paragraph) <= 1 }
   claim result
 
+  spec var may_be_copy = day.memory.is_outsider(paragraph)
   for save in saves {
-    invariant day.drafts.count_of(paragraph) <= 1 and not day.memory.is_outsider(paragraph)
-    invariant day.book.count_of(paragraph) <= 1
+    invariant day.drafts.count_of(paragraph) <= 1 and day.book.count_of(paragraph) <= 1
+    invariant may_be_copy or not day.memory.is_outsider(paragraph)
 
+    spec may_be_copy = may_be_copy or save.notes.has(paragraph)
     day.admit(save.book, save.places, save.notes)
     day.record(save.book, save.places)
   }
 
+  copies = day.copies()
   proof_only(
     if day.book.count_of(paragraph) > 0 {
-      day.drafts.count_of(paragraph) == 1 and day.times_cut(paragraph) == 0
+      drafts = day.drafts.count_of(paragraph)
+      day.times_cut(paragraph) == 0
+        and (drafts == 1 or (drafts == 0 and may_be_copy and copies.count_of(paragraph) > 0))
     }
   )
 }
