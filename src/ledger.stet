@@ -278,28 +278,80 @@ pub spec fn Ledger.may_be_pasted(self, wording: Passage, notes: Notes) -> Bool {
   notes.has(wording) and not @memory.lineage.has_replaced(form_of(wording))
 }
 
-// Returns those of a save's `unknown` wordings that were pasted from the notes. One that the notes
-// have is still the chapter's own if it takes the place of a like draft, or is an earlier wording
-// that's put back for all that it became.
-fn Ledger.pasted_from(
-  self,
-  notes: Notes,
-  unknown: [Passage],
-  book: [Passage],
-  places: [Place],
-) -> List<Passage> {
-  claim every wording in result { unknown.has(wording) and notes.has(wording) }
-  claim if is_part_of(@book, book) and every wording in unknown { @may_be_pasted(wording, notes) } {
-    result == unknown
+// What a save has that bears on the notes. Only `overwrites` depends on where a paragraph is.
+pub data Intake {
+  unknown: List<Passage> = [],  // its new wordings
+  left: List<Passage> = [],
+  absent: List<Passage> = [],        // the drafts that aren't in the book now
+  overwrites: List<Overwrite> = [],  // by the new wordings that the notes have
+}
+
+fn Ledger.unknown_in(self, book: [Passage]) -> List<Passage> {
+  claim every wording: Passage {
+    result.has(wording) == (book.has(wording) and not @knows(wording))
   }
 
-  noted = unknown.filter(wording => notes.has(wording))
-  if noted.is_empty() { return [] }
-  left = unmatched(@book, book)
-  missing = Set.of(in_both(unmatched(@drafts, book), @cut_paragraphs() + left).map(form_of))
+  known = @known()
+  unknown = distinct(unmatched(book, @book).filter(paragraph => not known.has(paragraph)))
+  prove every wording: Passage {
+    (unknown.count_of(wording) > 0) == (book.count_of(wording) > 0 and not @knows(wording))
+  }
+
+  unknown
+}
+
+// Says that a save brings a new wording that the notes have, in the very place of a like paragraph
+// that it takes out.
+pub spec fn Ledger.is_overwritten_from(
+  self,
+  notes: Notes,
+  book: [Passage],
+  draft: Passage,
+  wording: Passage,
+) -> Bool {
+  noted = @unknown_in(book).filter(next => notes.has(next))
+  noted.has(wording)
+    and book.count_of(draft) < @book.count_of(draft)
+    and may_become(draft, wording)
+    and share_a_stretch(
+      changed_stretches(@book, book, unmatched(@book, book), noted),
+      draft,
+      wording,
+    )
+}
+
+pub fn Ledger.intake_of(self, book: [Passage], places: [Place], notes: Notes) -> Intake {
+  claim result.unknown == @unknown_in(book)
+  claim result.left == remainder(@book, book) and result.absent == remainder(@drafts, book)
+  claim every found in result.overwrites {
+    @is_overwritten_from(notes, book, found.draft, found.wording)
+  }
+
+  (unknown, left) = (@unknown_in(book), unmatched(@book, book))
+  noted = unknown.filter(next => notes.has(next))
+  prove every line in left {
+    left.count_of(line) > 0 and book.count_of(line) < @book.count_of(line)
+  }
+
   overwrites = within_places(find_overwrites(@book, book, left, noted, Map()), places)
+  Intake { unknown, left, absent: unmatched(@drafts, book), overwrites }
+}
+
+// Returns those of a save's new wordings that were pasted from the notes. One that the notes have
+// is still the chapter's own if it takes the place of a like draft, or is an earlier wording that's
+// put back for all that it became.
+fn Ledger.pasted_from(self, notes: Notes, intake: Intake) -> List<Passage> {
+  claim every wording in result { intake.unknown.has(wording) and notes.has(wording) }
+  claim if intake.overwrites.size == 0
+      and every wording in intake.unknown { @may_be_pasted(wording, notes) } {
+    result == intake.unknown
+  }
+
+  noted = intake.unknown.filter(wording => notes.has(wording))
+  if noted.is_empty() { return [] }
+  missing = Set.of(in_both(intake.absent, @cut_paragraphs() + intake.left).map(form_of))
   edits = Set.of(
-    overwrites.filter(found => missing.has(form_of(found.draft))).map(found => found.wording)
+    intake.overwrites.filter(found => missing.has(form_of(found.draft))).map(found => found.wording)
   )
   heirs = @memory.lineage.heirs_of(noted)
   noted.filter(wording => {
@@ -319,7 +371,7 @@ pub spec fn Ledger.has_drafts_of(self, other: Ledger) -> Bool {
 // Gets ready for a save that has typing. A copy from the notes that leaves in it may have been
 // reworked, and becomes an old cut so that its new wording is compared with it. One that has
 // gained a draft is like any other paragraph.
-fn Ledger.release_copies(edit self, book: [Passage]) {
+fn Ledger.release_copies(edit self, left: [Passage]) {
   claim @has_drafts_of(old self)
   claim every wording: Passage {
     if @memory.is_outsider(wording) { (old @memory).is_outsider(wording) }
@@ -333,7 +385,7 @@ fn Ledger.release_copies(edit self, book: [Passage]) {
 
   if @memory.from_notes.is_empty() { return }
   copies = unmatched(@memory.from_notes, @drafts)
-  leaving = in_both(copies, unmatched(@book, book))
+  leaving = in_both(copies, left)
   memory = Memory {
     ..@memory,
     old_cuts: @memory.old_cuts + leaving,
@@ -345,6 +397,13 @@ fn Ledger.release_copies(edit self, book: [Passage]) {
   }
 
   @memory = memory
+}
+
+fn Ledger.take_in(edit self, intake: Intake, notes: Notes) {
+  pasted = @pasted_from(notes, intake)
+  prove if pasted.size > 0 { intake.unknown.has(pasted[0]) and notes.has(pasted[0]) }
+  if pasted.size < intake.unknown.size { @release_copies(intake.left) }
+  @memory.from_notes.extend(pasted)
 }
 
 // Call this before `record`, so that the paragraphs which a save brings from the notes are copies.
@@ -372,20 +431,18 @@ pub fn Ledger.admit(edit self, book: [Passage], places: [Place], notes: Notes) {
     @writing == old @writing and every paragraph in book { @knows(paragraph) }
   }
 
-  known = @known()
-  unknown = distinct(book.filter(paragraph => not known.has(paragraph)))
-  prove every wording in unknown {
-    unknown.count_of(wording) > 0 and book.has(wording) and not @knows(wording)
+  intake = @intake_of(book, places, notes)
+  prove if intake.overwrites.size > 0 { not is_part_of(@book, book) } by {
+    prove @is_overwritten_from(
+      notes,
+      book,
+      intake.overwrites[0].draft,
+      intake.overwrites[0].wording,
+    )
   }
 
-  prove every paragraph in book {
-    book.count_of(paragraph) > 0 and (@knows(paragraph) or unknown.count_of(paragraph) > 0)
-  }
-
-  pasted = @pasted_from(notes, unknown, book, places)
-  prove if pasted.size > 0 { unknown.has(pasted[0]) and notes.has(pasted[0]) }
-  if pasted.size < unknown.size { @release_copies(book) }
-  @memory.from_notes.extend(pasted)
+  prove if intake.unknown.size > 0 { intake.unknown.has(intake.unknown[0]) }
+  @take_in(intake, notes)
 }
 
 // Returns those of the `missing` drafts that the book still has copies of, unless they're `known`.

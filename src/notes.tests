@@ -155,3 +155,12 @@ test "one that was pasted from the notes and cut again is passed on" {
   today.record(book("1:{apron}|{boat}"))
   expect today.figures().tally == Tally { copied: 22 }
 }
+
+test "a move that's saved with typing counts as the typing alone, after a paste from the notes" {
+  saves: [Str] = ["1:{boat}|{rain}/2:{gulls}", "1:{boat}|{rain}/2:{gulls}|{apron}"]
+  typed =
+    each(shawl, "{apron}|{lamp}", "{apron} {lamp}", apron.replace(". ", ".|"), "{shawl}|{out_late}")
+  notes = "{apron}|{out_late}"
+  expect tally_with(notes, saves + ["1:{rain}/2:{gulls}|{typed}|{boat}"])
+    == tally_with(notes, saves + ["1:{boat}|{rain}/2:{gulls}|{typed}"])
+}

@@ -338,39 +338,98 @@ pub fn paste_and_delete(take day: Ledger, save: Save) -> ProofOnly<Bool> {
   proof_only(day.drafts == start.drafts and has_same_writing(after, before))
 }
 
-// One save has any other typing, and another has the same typing and moves any other paragraphs.
-// They're counted alike.
-pub fn move_and_type(day: Ledger, typed: Save, moved: Save) -> ProofOnly<Bool> {
-  proved require is_permutation(moved.book, typed.book)
-  proved require overwrites_nothing(day, typed.book), overwrites_nothing(day, moved.book)
-  proved require every line: Passage { not may_rewrite(day, typed.book, line) }
-  proved require moved.book.filter(paragraph => is_arrival(day, typed.book, paragraph))
-    == typed.book.filter(paragraph => is_arrival(day, typed.book, paragraph))
-  claim result
+// Says that two saves differ only in where they have the paragraphs that were already in the book.
+spec fn differ_by_a_move(day: Ledger, typed: [Passage], moved: [Passage]) -> Bool {
+  is_permutation(moved, typed)
+    and moved.filter(paragraph => is_arrival(day, typed, paragraph))
+      == typed.filter(paragraph => is_arrival(day, typed, paragraph))
+}
 
-  proof bags.matched_may_move(
-    typed.book,
-    day.book,
-    paragraph => is_arrival(day, typed.book, paragraph),
-  )
-  proof bags.matched_may_move(
-    moved.book,
-    day.book,
-    paragraph => is_arrival(day, typed.book, paragraph),
-  )
-  proof bags.partners_may_move(day.book, typed.book, moved.book)
-  proof bags.partners_may_move(day.drafts, typed.book, moved.book)
-  (typing, both) =
-    (day.change_to(typed.book, typed.places), day.change_to(moved.book, moved.places))
+proof fn same_remainders(day: Ledger, typed: [Passage], moved: [Passage]) {
+  require differ_by_a_move(day, typed, moved)
+  claim remainder(moved, day.book) == remainder(typed, day.book)
+  claim remainder(day.book, moved) == remainder(day.book, typed)
+  claim remainder(day.drafts, moved) == remainder(day.drafts, typed)
+
+  bags.matched_may_move(typed, day.book, paragraph => is_arrival(day, typed, paragraph))
+  bags.matched_may_move(moved, day.book, paragraph => is_arrival(day, typed, paragraph))
+  bags.partners_may_move(day.book, typed, moved)
+  bags.partners_may_move(day.drafts, typed, moved)
+}
+
+// Says that no new wording which the notes have stands in the very place of a like paragraph that
+// has left. One that does is taken for an edit too.
+spec fn notes_overwrite_nothing(day: Ledger, save: Save) -> Bool {
+  every draft: Passage {
+    every wording: Passage {
+      not day.is_overwritten_from(save.notes, save.book, draft, wording)
+    }
+  }
+}
+
+// Returns the ledgers that are ready for two saves which differ only by a move.
+fn admit_both(day: Ledger, typed: Save, moved: Save) -> (Ledger, Ledger) {
+  proved require differ_by_a_move(day, typed.book, moved.book), identical(moved.notes, typed.notes)
+  proved require notes_overwrite_nothing(day, typed), notes_overwrite_nothing(day, moved)
+  claim identical(result.0, day.admitting(typed.book, typed.places, typed.notes))
+  claim identical(result.1, result.0) and result.0.book == day.book
+
+  proof same_remainders(day, typed.book, moved.book)
+  typing = day.intake_of(typed.book, typed.places, typed.notes)
+  both = day.intake_of(moved.book, moved.places, moved.notes)
   prove typing.overwrites.size == 0 and both.overwrites.size == 0
-  prove every line: Passage { not may_rewrite(day, moved.book, line) }
+  prove both.unknown == typing.unknown
+  prove both == typing
+  (
+    day.admitting(typed.book, typed.places, typed.notes),
+    day.admitting(moved.book, moved.places, moved.notes),
+  )
+}
+
+// Returns the tallies after two such saves, from ledgers that are ready for them.
+fn record_both(
+  take still: Ledger,
+  take moving: Ledger,
+  typed: Save,
+  moved: Save,
+) -> (Tally, Tally) {
+  proved require identical(moving, still), differ_by_a_move(still, typed.book, moved.book)
+  proved require places_decide_nothing(still, typed.book, moved.book)
+  claim result.1 == result.0
+
+  proof same_remainders(still, typed.book, moved.book)
+  (typing, both) =
+    (still.change_to(typed.book, typed.places), still.change_to(moved.book, moved.places))
+  prove typing.overwrites.size == 0 and both.overwrites.size == 0
+  prove every line: Passage { not may_rewrite(still, moved.book, line) }
   prove typing.rewritten.size == 0 and both.rewritten.size == 0
   prove both == typing
 
-  var still = copy day, moving = copy day
   still.record(typed.book, typed.places)
   moving.record(moved.book, moved.places)
-  (without_move, with_move) = compare_tallies(still, moving, [])
+  compare_tallies(still, moving, [])
+}
+
+spec fn places_decide_nothing(day: Ledger, typed: [Passage], moved: [Passage]) -> Bool {
+  overwrites_nothing(day, typed)
+    and overwrites_nothing(day, moved)
+    and every line: Passage { not may_rewrite(day, typed, line) }
+}
+
+// One save has any typing and any pastes from the notes, and another has the same and moves any
+// other paragraphs. They're counted alike, whatever has come from the notes before.
+pub fn move_and_type(day: Ledger, typed: Save, moved: Save) -> ProofOnly<Bool> {
+  proved require differ_by_a_move(day, typed.book, moved.book), identical(moved.notes, typed.notes)
+  proved require notes_overwrite_nothing(day, typed), notes_overwrite_nothing(day, moved)
+  proved require places_decide_nothing(
+    day.admitting(typed.book, typed.places, typed.notes),
+    typed.book,
+    moved.book,
+  )
+  claim result
+
+  (still, moving) = admit_both(day, typed, moved)
+  (without_move, with_move) = record_both(still, moving, typed, moved)
   proof_only(with_move == without_move)
 }
 
