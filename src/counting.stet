@@ -259,6 +259,36 @@ pub spec fn Ledger.is_remembered_in(self, count: Count, change: Change) -> Bool 
   }
 }
 
+// Says that a change leaves nothing of `draft` but `later`, which may be the same.
+pub spec fn Ledger.leaves_only(
+  self,
+  count: Count,
+  change: Change,
+  draft: Passage,
+  later: Passage,
+) -> Bool {
+  @drafts.has(draft)
+    and has_own_form(change.missing, draft)
+    and (later == draft or not has_form_of(count.drafts, draft))
+    and (not change.missing.has(draft)
+      or every other: Passage { other == later or not @may_succeed(change, draft, other) })
+}
+
+// Says that the count makes up no other heirs for a wording that has only been reworded.
+pub spec fn Ledger.adds_no_heirs_in(self, count: Count, change: Change) -> Bool {
+  every earlier: Passage {
+    every later in count.drafts {
+      was_sole_heir = change.leaves_out(earlier) and any draft: Passage {
+        @memory.lineage.led_only_to(earlier, draft) and @leaves_only(count, change, draft, later)
+      }
+
+      is_new_heir = @is_reworded(count, change, earlier, later)
+        and is_worth_remembering(earlier, later, @morning)
+      if is_new_heir or was_sole_heir { count.lineage.led_only_to(earlier, later) }
+    }
+  }
+}
+
 // Says that each earlier wording that's back has replaced the missing drafts that it had become.
 pub spec fn Ledger.is_restored_in(self, count: Count, change: Change) -> Bool {
   every earlier in change.newcomers {
@@ -300,6 +330,7 @@ fn Ledger.recount(self, change: Change, take found: Succession, restored: [Passa
 
   claim @is_count_of(result, change)
   claim @is_remembered_in(result, change) and @is_restored_in(result, change)
+  claim @adds_no_heirs_in(result, change)
   claim every wording: Passage {
     if @is_written_in(change, wording) { result.drafts.count_of(wording) == 1 }
   }
@@ -346,6 +377,14 @@ fn Ledger.recount(self, change: Change, take found: Succession, restored: [Passa
     every later: Passage {
       if @is_reworded(count, change, draft, later) {
         missing.has(draft) and rewords(found.steps, missing, draft, later)
+      }
+    }
+  }
+
+  prove every draft: Passage {
+    every later: Passage {
+      if @leaves_only(count, change, draft, later) {
+        is_sole_heir(later, draft, found.steps, missing, count.drafts)
       }
     }
   }
@@ -529,6 +568,7 @@ pub fn Ledger.count_after(self, change: Change) -> Count {
   proved require @is_change(change)
   claim @is_count_of(result, change)
   claim @is_remembered_in(result, change) and @is_restored_in(result, change)
+  claim @adds_no_heirs_in(result, change)
   claim every wording: Passage {
     if @is_written_in(change, wording) { result.drafts.count_of(wording) == 1 }
   }

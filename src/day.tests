@@ -461,6 +461,7 @@ test "putting back the first wording undoes any changes and their cut, and no ot
   is_from_today: Bool,
   has_twin: Bool,
   is_cut_saved: Bool,
+  is_noted: Bool,
 ) {
   original = if is_short { "\"Where is he?\" she said." } else { out_late }
   twin = if has_twin and not is_from_today { original } else { "" }
@@ -488,6 +489,10 @@ test "putting back the first wording undoes any changes and their cut, and no ot
   today.record(book("{waiting}/2:{twin}|{slate}|{gulls}"))
   today.record(book("{waiting}/2:{twin}"))
 
+  // A scrap may have been taken for the start of another paragraph. If it was all that's left of
+  // today's, there's no cut to cancel, and the wording from the notes is a copy.
+  may_be_lost = is_from_today and pieces.any(piece => piece.words().count() <= 4)
+  if is_noted and not may_be_lost { _ = today.see_notes([Passage.of(original)]) }
   today.record(book("{around(original)}/2:{twin}"))
   fresh = 4 + apart + if is_from_today { length } else { 0 }
   expect today.figures().tally == Tally { fresh, reworked_in: 1, reworked_out: 1, cut: 14 + apart }

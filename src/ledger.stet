@@ -8,7 +8,7 @@ import ./bags {
 }
 import ./likeness
 import ./lineage {
-  Heir, Lineage, Step, has_form_of, has_own_form, has_step_from, is_first_keystrokes,
+  Heir, Lineage, Step, has_form_of, has_own_form, has_step_from, is_first_keystrokes, is_sole_heir,
   is_worth_remembering, rewords,
 }
 import ./loans { Loans, Paste }
@@ -278,6 +278,14 @@ pub spec fn Ledger.may_be_pasted(self, wording: Passage, notes: Notes) -> Bool {
   notes.has(wording) and not @memory.lineage.has_replaced(form_of(wording))
 }
 
+// Says that a wording has become just `latest`, which is cut, or leaves as `book` is saved.
+pub spec fn Ledger.is_put_back(self, wording: Passage, latest: Passage, book: [Passage]) -> Bool {
+  @memory.lineage.last_led_to(wording, latest)
+    and @memory.lineage.led_only_to(wording, latest)
+    and book.count_of(latest) < @drafts.count_of(latest)
+    and (@times_cut(latest) > 0 or book.count_of(latest) < @book.count_of(latest))
+}
+
 // What a save has that bears on the notes. Only `overwrites` depends on where a paragraph is.
 pub data Intake {
   unknown: List<Passage> = [],  // its new wordings
@@ -337,6 +345,13 @@ pub fn Ledger.intake_of(self, book: [Passage], places: [Place], notes: Notes) ->
   Intake { unknown, left, absent: unmatched(@drafts, book), overwrites }
 }
 
+spec fn Ledger.is_restored_by(self, intake: Intake, wording: Passage, latest: Passage) -> Bool {
+  @memory.lineage.last_led_to(wording, latest)
+    and @memory.lineage.led_only_to(wording, latest)
+    and intake.absent.count_of(latest) > 0
+    and @times_cut(latest) + intake.left.count_of(latest) > 0
+}
+
 // Returns those of a save's new wordings that were pasted from the notes. One that the notes have
 // is still the chapter's own if it takes the place of a like draft, or is an earlier wording that's
 // put back for all that it became.
@@ -347,15 +362,27 @@ fn Ledger.pasted_from(self, notes: Notes, intake: Intake) -> List<Passage> {
     result == intake.unknown
   }
 
+  claim every wording in result {
+    every latest: Passage { not @is_restored_by(intake, wording, latest) }
+  }
+
   noted = intake.unknown.filter(wording => notes.has(wording))
   if noted.is_empty() { return [] }
-  missing = Set.of(in_both(intake.absent, @cut_paragraphs() + intake.left).map(form_of))
+  cut = @cut_paragraphs() + intake.left
+  missing = forms_in_both(intake.absent, cut)
+  prove every latest: Passage {
+    if @times_cut(latest) + intake.left.count_of(latest) > 0 {
+      cut.count_of(latest) > 0 and cut.has(latest)
+    }
+  }
+
   edits = Set.of(
     intake.overwrites.filter(found => missing.has(form_of(found.draft))).map(found => found.wording)
   )
-  heirs = @memory.lineage.heirs_of(noted)
+  heirs = @memory.lineage.last_heirs(noted)
   noted.filter(wording => {
-    is_put_back = heirs.get(form_of(wording)) is some(forms) and missing.has_all(forms)
+    is_put_back =
+      heirs.get(form_of(wording)) is some(forms) and forms.all(form => missing.has(form))
     not is_put_back and not edits.has(wording)
   })
 }
@@ -417,6 +444,15 @@ pub fn Ledger.admit(edit self, book: [Passage], places: [Place], notes: Notes) {
     if (old self).knows(wording) { @knows(wording) }
   }
 
+  // An earlier wording that's put back is no paste, whatever the notes have.
+  claim every wording: Passage {
+    every latest: Passage {
+      if (old self).is_put_back(wording, latest, book) and not (old self).knows(wording) {
+        not @knows(wording)
+      }
+    }
+  }
+
   // It does nothing for a save that has no new wording, or until a new one comes from the notes.
   claim if every paragraph in book { (old self).knows(paragraph) } { identical(self, old self) }
   claim if (old @memory).from_notes.size == 0 { @memory.old_cuts == old @memory.old_cuts }
@@ -442,6 +478,12 @@ pub fn Ledger.admit(edit self, book: [Passage], places: [Place], notes: Notes) {
   }
 
   prove if intake.unknown.size > 0 { intake.unknown.has(intake.unknown[0]) }
+  prove every wording: Passage {
+    every latest: Passage {
+      if @is_put_back(wording, latest, book) { @is_restored_by(intake, wording, latest) }
+    }
+  }
+
   @take_in(intake, notes)
 }
 

@@ -60,6 +60,19 @@ pub spec fn Lineage.last_led_to(self, earlier: Passage, later: Passage) -> Bool 
   }
 }
 
+// Says that the last draft to have had the wording `earlier` has become nothing but `later`.
+pub spec fn Lineage.led_only_to(self, earlier: Passage, later: Passage) -> Bool {
+  every at in 0..@ancestors.size {
+    if is_latest(@ancestors, at, form_of(earlier)) {
+      has_only(@ancestors[at].heirs, form_of(later))
+    }
+  }
+}
+
+pub spec fn has_only(heirs: [u64], form: u64) -> Bool {
+  every heir in heirs { heir == form }
+}
+
 pub spec fn has_form_of(passages: [Passage], wording: Passage) -> Bool {
   any passage in passages { form_of(passage) == form_of(wording) }
 }
@@ -105,6 +118,42 @@ pub fn Lineage.heirs_of(self, wordings: [Passage]) -> Map<u64, Set<u64>> {
   }
 
   heirs
+}
+
+// Returns the forms that the last draft with this wording to live on has become.
+pub fn Lineage.last_heirs(self, wordings: [Passage]) -> Map<u64, List<u64>> {
+  claim every form: u64 {
+    if result.has(form) { @has_replaced(form) }
+  }
+
+  claim every earlier in wordings {
+    every later: Passage {
+      if @last_led_to(earlier, later) and @led_only_to(earlier, later) {
+        result.get(form_of(earlier)) is some(heirs) and has_only(heirs, form_of(later))
+      }
+    }
+  }
+
+  wanted = Set.of(wordings.map(wording => form_of(wording)))
+  var found = Map<u64, List<u64>>()
+  for done, ancestor in @ancestors {
+    invariant every form: u64 {
+      if found.has(form) { @has_replaced(form) }
+    }
+
+    invariant every at in 0..done {
+      own = @ancestors[at]
+      if is_latest(@ancestors, at, own.form) and wanted.has(own.form) and own.heirs.size > 0 {
+        found.get(own.form) == own.heirs
+      }
+    }
+
+    if wanted.has(ancestor.form) and not ancestor.heirs.is_empty() {
+      found[ancestor.form] = ancestor.heirs
+    }
+  }
+
+  found
 }
 
 // A paragraph that was saved in the middle of its first few words may have no whole word in common
@@ -205,6 +254,14 @@ pub fn Lineage.revert(edit self, missing: [Passage], wordings: [Passage]) -> Lis
     }
   }
 
+  claim every earlier: Passage {
+    every later: Passage {
+      if (old self).led_only_to(earlier, later) and not has_form_of(wordings, earlier) {
+        @led_only_to(earlier, later)
+      }
+    }
+  }
+
   spec was = @ancestors
   var gone = positions_by_form(missing), back = positions_by_form(wordings), steps = List<Step>()
   for at in reverse 0..@ancestors.size {
@@ -284,18 +341,35 @@ fn without_chance_steps(missing: [Passage], steps: [Step]) -> List<Step> {
 fn successors_of(missing: [Passage], steps: [Step]) -> Map<u64, List<u64>> {
   claim every form, heirs in result { heirs.has(form) }
   claim every step in steps { is_listed(step, missing, result) }
+  claim are_stepped_to(result, steps, missing)
 
   forms = missing.map(draft => form_of(draft))
   var successors = Map<u64, List<u64>>()
   for at, step in steps {
     invariant every form, heirs in successors { heirs.has(form) }
     invariant every done in steps[..at] { is_listed(done, missing, successors) }
+    invariant are_stepped_to(successors, steps, missing)
 
     replaced = forms[step.draft]
     successors.get_or_insert(replaced, [replaced]).push_unique(step.heir.form)
   }
 
   successors
+}
+
+// Says that one of the steps is from a draft with the form `from` to a wording with the form `to`.
+spec fn has_step(steps: [Step], missing: [Passage], from: u64, to: u64) -> Bool {
+  any step in steps {
+    missing.get(step.draft) is some(draft)
+      and form_of(draft) == from
+      and form_of(step.wording()) == to
+  }
+}
+
+spec fn are_stepped_to(successors: Map<u64, List<u64>>, steps: [Step], missing: [Passage]) -> Bool {
+  every form, heirs in successors {
+    every heir in heirs { heir == form or has_step(steps, missing, form, heir) }
+  }
 }
 
 spec fn is_listed(step: Step, missing: [Passage], successors: Map<u64, List<u64>>) -> Bool {
@@ -307,15 +381,23 @@ spec fn is_listed(step: Step, missing: [Passage], successors: Map<u64, List<u64>
 // Returns what these heirs have become, among the `current` forms.
 fn passed_on(heirs: [u64], successors: Map<u64, List<u64>>, current: Set<u64>) -> List<u64> {
   claim is_passed_on(heirs, result, successors, current)
+  claim every form in result { current.has(form) and is_inherited(form, heirs, successors) }
 
   var next = List<u64>()
   for at, heir in heirs {
     invariant is_passed_on(heirs[..at], next, successors, current)
+    invariant every form in next { is_inherited(form, heirs, successors) }
 
     if successors.get(heir) is some(forms) { next.extend(forms) } else { next.push(heir) }
   }
 
   Set.of(next).keys().filter(heir => current.has(heir))
+}
+
+spec fn is_inherited(form: u64, heirs: [u64], successors: Map<u64, List<u64>>) -> Bool {
+  any heir in heirs {
+    form == heir or (successors.get(heir) is some(forms) and forms.has(form))
+  }
 }
 
 spec fn is_passed_on(
@@ -358,9 +440,17 @@ fn ancestors_of(missing: [Passage], steps: [Step]) -> List<Ancestor> {
     any ancestor in result { records(ancestor, step, missing) }
   }
 
+  claim every ancestor in result {
+    every heir in ancestor.heirs { has_step(steps, missing, ancestor.form, heir) }
+  }
+
   forms = missing.map(draft => form_of(draft))
   var replaced = Map<Size, Ancestor>()
   for at, step in steps {
+    invariant every _, ancestor in replaced {
+      every heir in ancestor.heirs { has_step(steps, missing, ancestor.form, heir) }
+    }
+
     invariant every draft, ancestor in replaced {
       any done in steps { done.draft == draft and records(ancestor, done, missing) }
     }
@@ -382,11 +472,50 @@ fn ancestors_of(missing: [Passage], steps: [Step]) -> List<Ancestor> {
 pub spec fn rewords(steps: [Step], missing: [Passage], draft: Passage, wording: Passage) -> Bool {
   wording.words <= 2 * draft.words
     and (any step in steps { missing.get(step.draft) == draft })
-    and every step in steps {
-      if missing.get(step.draft) is some(from) and form_of(from) == form_of(draft) {
-        step.wording() == wording
+    and go_only_to(steps, missing, draft, wording)
+}
+
+// Says that any steps from `draft` lead to `wording`.
+pub spec fn go_only_to(
+  steps: [Step],
+  missing: [Passage],
+  draft: Passage,
+  wording: Passage,
+) -> Bool {
+  every step in steps {
+    if missing.get(step.draft) is some(from) and form_of(from) == form_of(draft) {
+      step.wording() == wording
+    }
+  }
+}
+
+// Says that `later` is all that's left of `draft` among the `drafts`, after these steps.
+pub spec fn is_sole_heir(
+  later: Passage,
+  draft: Passage,
+  steps: [Step],
+  missing: [Passage],
+  drafts: [Passage],
+) -> Bool {
+  go_only_to(steps, missing, draft, later) and (later == draft or not has_form_of(drafts, draft))
+}
+
+// Says that an earlier wording which had become just one draft has now become just its sole heir.
+pub spec fn Lineage.keeps_sole_heirs(
+  self,
+  was: Lineage,
+  earlier: Passage,
+  steps: [Step],
+  missing: [Passage],
+  drafts: [Passage],
+) -> Bool {
+  every draft: Passage {
+    every later: Passage {
+      if was.led_only_to(earlier, draft) and is_sole_heir(later, draft, steps, missing, drafts) {
+        @led_only_to(earlier, later)
       }
     }
+  }
 }
 
 // Has each earlier wording lead to what its heirs have now become.
@@ -403,6 +532,8 @@ fn Lineage.pass_on(edit self, missing: [Passage], steps: [Step], drafts: [Passag
     }
   }
 
+  claim every earlier: Passage { @keeps_sole_heirs(old self, earlier, steps, missing, drafts) }
+
   spec was = @ancestors
   successors = successors_of(missing, steps)
   current = Set.of(drafts.map(draft => form_of(draft)))
@@ -416,6 +547,23 @@ fn Lineage.pass_on(edit self, missing: [Passage], steps: [Step], drafts: [Passag
     @ancestors[at].form == was[at].form
       and is_passed_on(was[at].heirs, @ancestors[at].heirs, successors, current)
   }
+
+  prove every at in 0..was.size {
+    every form in @ancestors[at].heirs {
+      current.has(form) and is_inherited(form, was[at].heirs, successors)
+    }
+  }
+
+  prove every at in 0..was.size {
+    every draft: Passage {
+      every later: Passage {
+        if has_only(was[at].heirs, form_of(draft))
+            and is_sole_heir(later, draft, steps, missing, drafts) {
+          has_only(@ancestors[at].heirs, form_of(later))
+        }
+      }
+    }
+  }
 }
 
 const max_shared_heirs = 10_000
@@ -423,6 +571,7 @@ const max_shared_heirs = 10_000
 // If thousands of paragraphs were joined into one that's now split into thousands, each of them
 // would have every piece as an heir. Then they get just the first, and resemblance does the rest.
 fn Lineage.without_crowds(self, missing: [Passage], steps: [Step]) -> List<Step> {
+  claim every step in result { steps.has(step) }
   claim every step in steps {
     if missing.get(step.draft) is some(draft) and rewords(steps, missing, draft, step.wording()) {
       result.has(step)
@@ -468,6 +617,16 @@ fn Lineage.add_ancestors(edit self, missing: [Passage], steps: [Step]) {
     }
   }
 
+  claim every earlier: Passage {
+    every later: Passage {
+      is_replaced = has_step_from(steps, missing, form_of(earlier)) and missing.has(earlier)
+      if ((old self).led_only_to(earlier, later) and not has_form_of(missing, earlier))
+          or (is_replaced and go_only_to(steps, missing, earlier, later)) {
+        @led_only_to(earlier, later)
+      }
+    }
+  }
+
   spec was = @ancestors
   added = ancestors_of(missing, steps)
   @ancestors.extend(added)
@@ -504,14 +663,32 @@ pub fn Lineage.follow(
   claim every draft in missing {
     every later in drafts {
       if rewords(steps, missing, draft, later) and is_worth_remembering(draft, later, morning) {
-        @last_led_to(draft, later)
+        @last_led_to(draft, later) and @led_only_to(draft, later)
       }
     }
   }
 
+  claim every earlier: Passage {
+    has_form_of(missing, earlier) or @keeps_sole_heirs(old self, earlier, steps, missing, drafts)
+  }
+
   descents = without_chance_steps(missing, steps)
   kept = descents.filter(step => is_worth_remembering(missing[step.draft], step.wording(), morning))
-  @pass_on(missing, @without_crowds(missing, descents), drafts)
+  passed = @without_crowds(missing, descents)
+  prove every step in passed + kept { steps.has(step) }
+  prove every draft in missing {
+    every later: Passage {
+      if rewords(steps, missing, draft, later) {
+        rewords(descents, missing, draft, later)
+          and (any step in passed { step.wording() == later and missing.get(step.draft) == draft })
+          and go_only_to(kept, missing, draft, later)
+          and (has_step_from(kept, missing, form_of(draft))
+            or not is_worth_remembering(draft, later, morning))
+      }
+    }
+  }
+
+  @pass_on(missing, passed, drafts)
   @add_ancestors(missing, kept)
 }
 

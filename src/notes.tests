@@ -1,6 +1,8 @@
 import ./day { Day }
 import ./ledger { Tally }
-import ./samples { apron, boat, book, day_after, gulls, lamp, not_back, out_late, rain, shawl }
+import ./samples {
+  apron, boat, book, day_after, gulls, lamp, not_back, out_late, rain, shawl, slate,
+}
 
 fn jot(edit today: Day, notes: Str) {
   _ = today.see_notes(prose.paragraphs_of(notes.replace("|", "\n\n")))
@@ -163,4 +165,11 @@ test "a move that's saved with typing counts as the typing alone, after a paste 
   notes = "{apron}|{out_late}"
   expect tally_with(notes, saves + ["1:{rain}/2:{gulls}|{typed}|{boat}"])
     == tally_with(notes, saves + ["1:{boat}|{rain}/2:{gulls}|{typed}"])
+}
+
+test "the morning's wording cancels its cut, though its last scrap was taken for another's start" {
+  scraps = [out_late, "H", "H Then came more.", "H T", "T"].map(text => "1:{text}/2:{rain}")
+  saves = scraps + ["1:/2:{slate}", "1:{out_late}/2:{slate}"]
+  expect tally_with(out_late, saves.map(save => save[..]))
+    == Tally { reworked_in: 1, reworked_out: 1 }
 }

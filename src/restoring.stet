@@ -65,11 +65,23 @@ pub fn cut_and_restore(
 // A save, and the wording that one paragraph has after it, whether or not that's in the book.
 pub data Stage { book: List<Passage>, places: List<Place>, notes: Notes, wording: Passage }
 
-// Records a stage. Returns whether it plainly left the paragraph as it was, or cut it, or else was
-// counted as a rewording of it.
-fn Stage.play(self, edit day: Ledger, original: Passage, latest: Passage) -> ProofOnly<Bool> {
+// A stage `is_plain` if it left the paragraph as it was, or cut it, or else was counted as a
+// rewording of it. It `is_alone` if no twin shared the change, or kept the wording that it
+// replaced.
+data Outcome { is_plain: ProofOnly<Bool>, is_alone: ProofOnly<Bool> }
+
+fn Stage.play(self, edit day: Ledger, original: Passage, latest: Passage) -> Outcome {
   claim day.morning == old day.morning
-  claim if result and has_become(old day, original, latest) { has_become(day, original, @wording) }
+  claim if result.is_plain and has_become(old day, original, latest) {
+    has_become(day, original, @wording)
+  }
+
+  claim if result.is_plain
+      and result.is_alone
+      and has_become(old day, original, latest)
+      and has_only_become(old day, original, latest) {
+    has_only_become(day, original, @wording)
+  }
 
   day.admit(@book, @places, @notes)
   start = copy day
@@ -83,14 +95,20 @@ fn Stage.play(self, edit day: Ledger, original: Passage, latest: Passage) -> Pro
     start.is_reworded(count, change, latest, @wording)
   }
 
-  proof_only(
-    is_plain
-      and if latest == original {
-        @wording == original or is_worth_remembering(original, @wording, start.morning)
-      } else {
-        change.leaves_out(original)
-      }
-  )
+  spec is_followed = if latest == original {
+    @wording == original or is_worth_remembering(original, @wording, start.morning)
+  } else {
+    change.leaves_out(original)
+  }
+
+  Outcome {
+    is_plain: proof_only(is_plain and is_followed),
+    is_alone: proof_only(start.leaves_only(count, change, latest, @wording)),
+  }
+}
+
+spec fn has_only_become(day: Ledger, original: Passage, latest: Passage) -> Bool {
+  latest == original or day.memory.lineage.led_only_to(original, latest)
 }
 
 spec fn has_become(day: Ledger, original: Passage, latest: Passage) -> Bool {
@@ -100,34 +118,50 @@ spec fn has_become(day: Ledger, original: Passage, latest: Passage) -> Bool {
 
 // A paragraph is reworded or shortened any number of times and cut, amid any other typing. When its
 // original wording is put back, that's its draft again, and its last wording is neither a draft nor
-// a cut. Writing is counted from the drafts alone, so the changes are canceled too.
+// a cut. Writing is counted from the drafts alone, so the changes are canceled too. If the notes
+// have that wording, it takes a little more to tell it from a paste: the paragraph had no twin at
+// any stage, and its last wording isn't the original of a copy.
 pub fn change_and_restore(
   take day: Ledger,
   original: Passage,
   stages: [Stage],
-  book: [Passage],
-  places: [Place],
+  save: Save,
 ) -> ProofOnly<Bool> {
-  proved require day.drafts.count_of(original) > 0, book.count_of(original) == 1
+  proved require day.drafts.count_of(original) > 0, save.book.count_of(original) == 1
   claim result
 
   var latest = original
   spec var is_plain = true
+  spec var had_no_twin = true
   for stage in stages {
     invariant if is_plain { has_become(day, original, latest) }
+    invariant if is_plain and had_no_twin { has_only_become(day, original, latest) }
 
-    was_plain = stage.play(edit day, original, latest)
-    spec is_plain = is_plain and was_plain
+    outcome = stage.play(edit day, original, latest)
+    spec is_plain = is_plain and outcome.is_plain
+    spec had_no_twin = had_no_twin and outcome.is_alone
     latest = stage.wording
   }
 
+  (book, places) = (save.book, save.places)
+  spec is_unknown = not day.knows(original)
+  spec is_cut = day.times_cut(latest) > 0 or day.book.count_of(latest) > 0
+  spec is_told_from_notes = not save.notes.has(original) or (had_no_twin and is_cut)
+  prove if is_plain and is_unknown and had_no_twin and is_cut and book.count_of(latest) == 0 {
+    day.is_put_back(original, latest, book)
+  }
+
+  day.admit(book, places, save.notes)
+
   // Neither wording is shared with another paragraph.
   change = day.change_to(book, places)
-  spec is_alone = not day.knows(original)
+  spec is_alone = is_unknown
     and day.drafts.count_of(latest) == 1
     and book.count_of(latest) == 0
     and has_own_form(change.missing, latest)
-  prove if is_alone {
+  spec is_covered = is_plain and is_alone and is_told_from_notes
+  prove if is_covered { not day.knows(original) }
+  prove if is_covered {
     change.newcomers.has(original) and change.missing.has(latest)
   }
 
@@ -135,7 +169,7 @@ pub fn change_and_restore(
   day.record(book, places)
   prove day.drafts == count.drafts
   proof_only(
-    if is_plain and is_alone {
+    if is_covered {
       day.drafts.count_of(original) == 1
         and day.drafts.count_of(latest) == 0
         and day.times_cut(original) + day.times_cut(latest) == 0
