@@ -70,7 +70,6 @@ fn Ledger.twinned_lines(self) -> Set<Passage> {
   claim every line in result { @has_twin(line) }
 
   repeated = extras(@book)
-  prove every line in repeated { repeated.count_of(line) > 0 and @has_twin(line) }
   @equal_lines().union(Set.of(repeated))
 }
 

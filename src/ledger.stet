@@ -301,9 +301,6 @@ fn Ledger.unknown_in(self, book: [Passage]) -> List<Passage> {
 
   known = @known()
   unknown = distinct(unmatched(book, @book).filter(paragraph => not known.has(paragraph)))
-  prove every wording: Passage {
-    (unknown.count_of(wording) > 0) == (book.count_of(wording) > 0 and not @knows(wording))
-  }
 
   unknown
 }
@@ -337,9 +334,6 @@ pub fn Ledger.intake_of(self, book: [Passage], places: [Place], notes: Notes) ->
 
   (unknown, left) = (@unknown_in(book), unmatched(@book, book))
   noted = unknown.filter(next => notes.has(next))
-  prove every line in left {
-    left.count_of(line) > 0 and book.count_of(line) < @book.count_of(line)
-  }
 
   overwrites = within_places(find_overwrites(@book, book, left, noted, Map()), places)
   Intake { unknown, left, absent: unmatched(@drafts, book), overwrites }

@@ -137,10 +137,6 @@ pub fn Lineage.last_heirs(self, wordings: [Passage]) -> Map<u64, List<u64>> {
   wanted = Set.of(wordings.map(wording => form_of(wording)))
   var found = Map<u64, List<u64>>()
   for done, ancestor in @ancestors {
-    invariant every form: u64 {
-      if found.has(form) { @has_replaced(form) }
-    }
-
     invariant every at in 0..done {
       own = @ancestors[at]
       if is_latest(@ancestors, at, own.form) and wanted.has(own.form) and own.heirs.size > 0 {

@@ -354,7 +354,6 @@ proof fn same_remainders(day: Ledger, typed: [Passage], moved: [Passage]) {
   bags.matched_may_move(typed, day.book, paragraph => is_arrival(day, typed, paragraph))
   bags.matched_may_move(moved, day.book, paragraph => is_arrival(day, typed, paragraph))
   bags.partners_may_move(day.book, typed, moved)
-  bags.partners_may_move(day.drafts, typed, moved)
 }
 
 // Says that no new wording which the notes have stands in the very place of a like paragraph that
@@ -378,7 +377,6 @@ fn admit_both(day: Ledger, typed: Save, moved: Save) -> (Ledger, Ledger) {
   typing = day.intake_of(typed.book, typed.places, typed.notes)
   both = day.intake_of(moved.book, moved.places, moved.notes)
   prove typing.overwrites.size == 0 and both.overwrites.size == 0
-  prove both.unknown == typing.unknown
   prove both == typing
   (
     day.admitting(typed.book, typed.places, typed.notes),

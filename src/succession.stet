@@ -151,18 +151,13 @@ fn Succession.carried_sentences(
   var steps = List<Step>()
   for at, draft in missing {
     invariant are_holders(holders, typed)
-    invariant every step in steps { is_edit(step, missing, left, typed) }
 
     if not left.has(draft) or not pasted.has(draft) { continue }
     for sentence in sentences_in(draft) {
-      invariant are_holders(holders, typed)
-      invariant every step in steps { is_edit(step, missing, left, typed) }
-
       edit heirs = holders.get(sentence) else continue
       if heirs.find_where(heir => known.has((at, heir.form))) is some(index) {
         _ = heirs.remove(index)
       } else if heirs.pop() is some(heir) {
-        prove share_a_sentence(draft, heir.wording.value)
         steps.push(Step { draft: at, heir })
       }
     }

@@ -195,7 +195,6 @@ fn Borrowing.of(
   older = links.map(link => copy earlier[link.before])
   prove every stranger in strangers { strangers.count_of(stranger) > 0 and came.has(stranger) }
   prove every link in links { has_near_copy(earlier[link.before], came, earlier) }
-  prove every original in older { has_near_copy(original, came, earlier) }
   if not older.is_empty() { kinship = Kinship.of(gone + older, lent, latest, heirs) }
   Borrowing { older, todays, kinship }
 }
