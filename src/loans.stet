@@ -4,7 +4,7 @@ import bytes { Bytes }
 import ./bags { distinct, unmatched }
 import ./likeness
 import ./lineage { Heir, Step }
-import ./prose { Passage, sentences_of, word_count }
+import ./prose { Passage, sentences_of }
 import ./track { form_of }
 
 // A paragraph that was pasted, and the wording that it had then. It `is_todays` if its original was
