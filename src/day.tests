@@ -1,7 +1,7 @@
 import ./bags
 import ./samples {
-  apron, boat, book, day_after, gulls, he_left, lamp, no, not_back, out_late, rain, shawl, slate,
-  sleepless, unlit, yes,
+  apron, bars, bars_of, boat, book, day_after, gulls, he_left, lamp, no, not_back, out_late, play,
+  rain, shawl, slate, sleepless, unlit, yes,
 }
 
 test "the day turns at 4 in the morning, local time" {
@@ -81,14 +81,8 @@ test "the rules hold for the files themselves, after any edits" (
   expect today.figures().tally == before.tally
 }
 
-// Returns the tally and the Moves bar after the morning's book, and then each save.
-fn bars(saves: [Str]) -> (Tally, Size) {
-  figures = day_after(saves).figures()
-  (figures.tally, figures.moved)
-}
-
 // These are marked by an indent alone.
-const storm =
+const headland =
   "    The storm came in over the headland a little after four, and\nMara did not light the lamp.\n"
 
 const reef = "    Her father's boat was still out beyond the reef, with two\ndozen pots aboard.\n"
@@ -103,20 +97,20 @@ const question = "    \"Where is he?\" she said.\n"
 const broken_off = "    \"But I only wanted—\"\n"
 
 test "an indented line of dialogue moves, whichever file is saved first" {
-  start = "1:{storm}{reef}{question}/2:{village}{door}"
-  pasted = "1:{storm}{reef}{question}/2:{village}{question}{door}"
-  end = "1:{storm}{reef}/2:{village}{question}{door}"
+  start = "1:{headland}{reef}{question}/2:{village}{door}"
+  pasted = "1:{headland}{reef}{question}/2:{village}{question}{door}"
+  end = "1:{headland}{reef}/2:{village}{question}{door}"
   expect bars([start, pasted]) == (Tally { copied: 5 }, 0)
   expect day_after([start, pasted, end]).figures()
     == Figures { tally: Tally {}, moved: 5, morning_length: 68, length: 68 }
-  expect bars(["1:{storm}{question}{reef}/2:{village}{door}", end]) == (Tally {}, 5)
+  expect bars(["1:{headland}{question}{reef}/2:{village}{door}", end]) == (Tally {}, 5)
 }
 
 test "an indented line that breaks off is cut, and then moved" {
-  start = "1:{storm}{broken_off}{reef}/2:{village}{door}"
-  cut = "1:{storm}{reef}/2:{village}{door}"
+  start = "1:{headland}{broken_off}{reef}/2:{village}{door}"
+  cut = "1:{headland}{reef}/2:{village}{door}"
   expect bars([start, cut]) == (Tally { cut: 4 }, 0)
-  expect bars([start, cut, "1:{storm}{reef}/2:{village}{broken_off}{door}"]) == (Tally {}, 4)
+  expect bars([start, cut, "1:{headland}{reef}/2:{village}{broken_off}{door}"]) == (Tally {}, 4)
 }
 
 test "a line with a tab moves from below a long line with no stop" {
@@ -128,7 +122,7 @@ test "a line with a tab moves from below a long line with no stop" {
 
 test "a paragraph moves as itself when the indents are em spaces or no-break spaces" {
   indent = each("\u{2003}", "\u{a0}\u{a0}")
-  (first, second) = (storm.replace("    ", indent), reef.replace("    ", indent))
+  (first, second) = (headland.replace("    ", indent), reef.replace("    ", indent))
   (third, line) = (village.replace("    ", indent), question.replace("    ", indent))
   start = "1:{first}{line}{second}/2:{third}"
   pasted = "1:{first}{line}{second}/2:{third}{line}"
@@ -317,9 +311,7 @@ test "a paragraph that was moved by a reworked copy can grow to any length" {
 // Returns the next day's bars after its saves, when the first day had `yesterday`.
 fn bars_next_day(yesterday: [Str], saves: [Str]) -> (Tally, Size) {
   first = day_after(yesterday)
-  var today = first.next(first.date)
-  for save in saves { today.record(book(save)) }
-  (today.figures().tally, today.figures().moved)
+  bars_of(play(first.next(first.date), saves))
 }
 
 test "yesterday's cut is a copy like any other, once it's pasted" {
@@ -363,11 +355,8 @@ test "an old cut is kept through an idle day, or one that cuts it again, and els
   )
 
   first = day_after([pasted, cut])
-  var today = first.next(first.date)
-  for save in saves { today.record(book(save)) }
-  today = today.next(first.date)
-  today.record(book(pasted))
-  expect today.figures().tally == expected
+  second = play(first.next(first.date), saves)
+  expect play(second.next(first.date), [pasted]).figures().tally == expected
 }
 
 test "a paragraph that's cut while the screen is closed overnight is an old cut too" {

@@ -6,7 +6,7 @@ const monday = time.Date { year: 2027, month: 1, day: 11 }
 
 fn friday_after(saves: [Str]) -> Diary { Diary { today: day_after(saves), number: 0 } }
 
-fn bars(diary: Diary) -> List<(RowKind, Tally, Size)> {
+fn rows_of(diary: Diary) -> List<(RowKind, Tally, Size)> {
   Record.new()
     .including(diary.rows()).rows
     .map(row => (row.kind, row.figures.tally, row.figures.moved))
@@ -16,13 +16,13 @@ test "a day that ends is a row, whether the screen was open or closed" {
   written = "1:{boat}|{gulls}"
   var diary = friday_after(["1:{boat}", written])
   if each(true, false) { diary.turn(monday) } else { diary.reopen(monday, book(written)) }
-  expect bars(diary) == [(:day, Tally { fresh: 4 }, 0)]
+  expect rows_of(diary) == [(:day, Tally { fresh: 4 }, 0)]
 }
 
 test "what changed while the screen was closed is unwatched, and today starts at 0" {
   var diary = friday_after(["1:{boat}|{lamp}/2:{gulls}", "1:{boat}/2:{gulls}"])
   diary.reopen(monday, book("1:{boat}|{apron}/2:{lamp}|{gulls}"))
-  expect bars(diary)
+  expect rows_of(diary)
     == [(:day, Tally { cut: 6 }, 0), (:unwatched, Tally { fresh: 22, copied: 6 }, 0)]
   expect diary.finished.map(row => "{row.date}") == ["2027-01-08", "2027-01-11"]
 }

@@ -1,14 +1,7 @@
 // Tests of whole days among lines that are equal or much alike.
 import ./ledger { Tally }
 import ./samples {
-  apron, boat, day_after, gulls, harbour, he_left, home, lamp, no, pub_line, rain, shawl, whisper,
-  yes,
-}
-
-// Returns the tally and the Moves bar after the morning's book, and then each save.
-fn bars(saves: [Text]) -> (Tally, Size) {
-  figures = day_after(saves.map(save => save[..])).figures()
-  (figures.tally, figures.moved)
+  apron, bars, boat, gulls, harbour, he_left, home, lamp, no, pub_line, rain, shawl, whisper, yes,
 }
 
 test "new dialogue is fresh, before or after a line like it is changed" {

@@ -1,7 +1,6 @@
 import ./day { Day }
 import ./ledger { Tally }
-import ./prose { Passage }
-import ./samples { apron, book, day_after, ferry, gulls, home, lamp, no, storm, trimmed, yes }
+import ./samples { apron, day_after, ferry, gulls, home, lamp, no, play, storm, trimmed, yes }
 
 type Source = notes | yesterday | morning | today
 
@@ -13,15 +12,19 @@ fn Source.chapter(self, paragraph: Str) -> Text {
 // Returns a day that has the paragraph to paste, and whose first chapter is `text`.
 fn Source.day(self, paragraph: Str, text: Str) -> Day {
   (without, holding) = ("1:{text}/2:{gulls}", "1:{text}/2:{gulls}|{paragraph}")
-  var today = match self {
-    :notes => day_after([without])
+  today = match self {
+    :notes => day_after([without], notes: paragraph)
     :yesterday => day_after([holding, without])
     :morning => day_after([holding])
     :today => day_after([without, holding])
   }
 
-  if self is :notes { _ = today.see_notes([Passage.of(paragraph)]) }
   if self is :yesterday { today.next(today.date) } else { today }
+}
+
+// Returns a book for each of these first chapters.
+fn Source.books(self, paragraph: Str, texts: [Str]) -> List<Text> {
+  texts.map(text => "1:{text}/{@chapter(paragraph)}")
 }
 
 test "joining or splitting a saved paste changes no bar, and trimming it is a cut" {
@@ -32,8 +35,7 @@ test "joining or splitting a saved paste changes no bar, and trimming it is a cu
     (storm, "{storm}|{trimmed}", 13),
   )
 
-  var today = source.day(ferry, above)
-  for text in ["{above}|{ferry}", end] { today.record(book("1:{text}/{source.chapter(ferry)}")) }
+  today = play(source.day(ferry, above), source.books(ferry, ["{above}|{ferry}", end]))
   fresh = if source is :today { 23 } else { 0 }
   expect today.figures().tally == Tally { fresh, cut, copied: 23 } and today.figures().moved == 0
 }
@@ -75,10 +77,8 @@ fn expect_only_cuts(
     paste
   }
 
-  for middle in ["", paste, wording] {
-    today.record(book("1:{storm}|{middle}|{lamp}/{source.chapter(paste)}"))
-  }
-
+  texts = ["", paste, wording].map(middle => "{storm}|{middle}|{lamp}")
+  today = play(today, source.books(paste, texts))
   expected = today.figures()
   var lines = lines_of(storm) + lines_of(wording) + lines_of(lamp)
   for step, reshapings in saves {
@@ -97,7 +97,7 @@ fn expect_only_cuts(
     }
 
     text = lines.map(line => "{if line.is_first { "|" } else { " " }}{line.text}").join("")
-    today.record(book("1:{text}/{source.chapter(paste)}"))
+    today = play(today, source.books(paste, [text]))
     (before, after) = (expected.tally, today.figures().tally)
     expect after.fresh == before.fresh
 
@@ -140,13 +140,9 @@ test "a paste's sentences are followed from one neighbor to the other, and back"
 
 // Returns the tally after `ferry` is pasted below `storm` and saved, and then after each of these
 // first chapters. It leaves out the writing of today's original.
-fn tally_after(source: Source, texts: [Str]) -> Tally {
-  var today = source.day(ferry, storm)
-  for text in ["{storm}|{ferry}"[..]] + texts {
-    today.record(book("1:{text}/{source.chapter(ferry)}"))
-  }
-
-  tally = today.figures().tally
+fn tally_after_paste(source: Source, texts: [Str]) -> Tally {
+  saves = source.books(ferry, ["{storm}|{ferry}"[..]] + texts)
+  tally = play(source.day(ferry, storm), saves).figures().tally
   Tally { ..tally, fresh: tally.fresh - if source is :today { 23 } else { 0 } }
 }
 
@@ -155,43 +151,48 @@ const in_pieces = ferry.replace(". ", ".|")
 test "undoing it leaves just the copy, and deleting that leaves nothing" {
   source = each(Source.all)
   changed = each("{storm}|{trimmed}", "{storm} {ferry}", "{storm}|{in_pieces}", "{storm} {trimmed}")
-  expect tally_after(source, [changed, "{storm}|{ferry}"]) == Tally { copied: 23 }
-  expect tally_after(source, [changed, "{storm}|{ferry}", storm]) == Tally {}
-  expect tally_after(source, [changed, "{storm}|{ferry}", changed])
-    == tally_after(source, [changed])
+  expect tally_after_paste(source, [changed, "{storm}|{ferry}"]) == Tally { copied: 23 }
+  expect tally_after_paste(source, [changed, "{storm}|{ferry}", storm]) == Tally {}
+  expect tally_after_paste(source, [changed, "{storm}|{ferry}", changed])
+    == tally_after_paste(source, [changed])
 }
 
 test "a trimmed paste that's cut is restored by either wording" {
   saves: [Str] = ["{storm}|{trimmed}", storm]
   source = each(Source.notes, Source.yesterday)
-  expect tally_after(source, saves) == Tally { cut: 23, copied: 23 }
-  expect tally_after(source, saves + [saves[0]]) == Tally { cut: 13, copied: 23 }
-  expect tally_after(source, saves + ["{storm}|{ferry}"]) == Tally { copied: 23 }
+  expect tally_after_paste(source, saves) == Tally { cut: 23, copied: 23 }
+  expect tally_after_paste(source, saves + [saves[0]]) == Tally { cut: 13, copied: 23 }
+  expect tally_after_paste(source, saves + ["{storm}|{ferry}"]) == Tally { copied: 23 }
 }
 
 test "what's typed in a paste as it's trimmed or joined, or afterward, counts as usual" {
   source = each(Source.all)
-  expect tally_after(source, ["{storm}|{trimmed} {lamp}"])
+  expect tally_after_paste(source, ["{storm}|{trimmed} {lamp}"])
     == Tally { fresh: 6, cut: 13, copied: 23 }
-  expect tally_after(source, ["{storm} {ferry}", "{storm} {ferry} {lamp}"])
+  expect tally_after_paste(source, ["{storm} {ferry}", "{storm} {ferry} {lamp}"])
     == Tally { fresh: 6, copied: 23 }
   if source is :today { return }
-  expect tally_after(source, ["{storm}|{trimmed}", "{storm}|{trimmed.replace("rain", "snow")}"])
-    == Tally { reworked_in: 1, reworked_out: 1, cut: 13, copied: 23 }
+  expect tally_after_paste(source, [
+    "{storm}|{trimmed}",
+    "{storm}|{trimmed.replace("rain", "snow")}",
+  ]) == Tally { reworked_in: 1, reworked_out: 1, cut: 13, copied: 23 }
 }
 
 test "two pastes of a paragraph can be joined together, or split alike" {
   twice = "{storm}|{ferry}|{ferry}"
   end = each("{storm}|{ferry} {ferry}", "{storm}|{in_pieces}|{in_pieces}")
-  expect tally_after(each(Source.all), [twice, each(twice, "{storm}|{in_pieces}|{ferry}"), end])
-    == Tally { copied: 46 }
+  expect tally_after_paste(each(Source.all), [
+    twice,
+    each(twice, "{storm}|{in_pieces}|{ferry}"),
+    end,
+  ]) == Tally { copied: 46 }
 }
 
 test "undoing one of two joins leaves the other" {
   source = each(Source.all)
   saves: [Str] = ["{storm}|{ferry}|{ferry}|{lamp}", "{storm} {ferry}|{ferry} {lamp}"]
   last = each("{storm}|{ferry}|{ferry} {lamp}", "{storm} {ferry}|{ferry}|{lamp}")
-  expect tally_after(source, saves + [last]) == Tally { fresh: 6, copied: 46 }
+  expect tally_after_paste(source, saves + [last]) == Tally { fresh: 6, copied: 46 }
 }
 
 test "a paste can be joined to its own original, or broken up beside it" {

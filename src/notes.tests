@@ -1,23 +1,14 @@
 import ./day { Day }
 import ./ledger { Tally }
 import ./samples {
-  apron, boat, book, day_after, gulls, lamp, not_back, out_late, rain, shawl, slate,
+  apron, boat, book, day_after, gulls, lamp, not_back, out_late, paragraphs_in, play, rain, shawl,
+  slate, tally_after,
 }
 
-fn jot(edit today: Day, notes: Str) {
-  _ = today.see_notes(prose.paragraphs_of(notes.replace("|", "\n\n")))
-}
-
-// Returns the bars after the morning's book and each save, if the notes had these all along.
-fn tally_with(notes: Str, saves: [Str]) -> Tally {
-  var today = day_after(saves[..1])
-  jot(edit today, notes)
-  for save in saves[1..] { today.record(book(save)) }
-  today.figures().tally
-}
+fn jot(edit today: Day, notes: Str) { _ = today.see_notes(paragraphs_in(notes)) }
 
 test "a paragraph from the notes is a copy, and the typing beside it is fresh" {
-  expect tally_with("{apron}|{lamp}", ["1:{boat}", "1:{boat}|{apron}|{gulls}"])
+  expect tally_after(["1:{boat}", "1:{boat}|{apron}|{gulls}"], notes: "{apron}|{lamp}")
     == Tally { fresh: 4, copied: 22 }
 }
 
@@ -29,58 +20,56 @@ test "a copy from the notes can be reworked, split, moved or deleted" {
     ("1:{boat}/2:{gulls}|{apron}", Tally { copied: 22 }),
     ("1:{boat}/2:{gulls}", Tally {}),
   )
-  expect tally_with(apron, ["1:{boat}/2:{gulls}", "1:{boat}|{apron}/2:{gulls}", last]) == tally
+  expect tally_after(["1:{boat}/2:{gulls}", "1:{boat}|{apron}/2:{gulls}", last], notes: apron)
+    == tally
 }
 
 test "what's only like the notes is fresh, even once they're pasted too" {
   saves: [Str] = ["1:{boat}/2:{gulls}", "1:{boat}|{shawl}/2:{gulls}"]
-  expect tally_with(apron, saves) == Tally { fresh: 22 }
-  expect tally_with(apron, saves + ["1:{boat}|{shawl}/2:{gulls}|{apron}|{lamp}"])
+  expect tally_after(saves, notes: apron) == Tally { fresh: 22 }
+  expect tally_after(saves + ["1:{boat}|{shawl}/2:{gulls}|{apron}|{lamp}"], notes: apron)
     == Tally { fresh: 28, copied: 22 }
 }
 
 test "an edit is counted as usual, though the notes have its wording" {
-  expect tally_with(shawl, ["1:{apron}", "1:{shawl}"]) == Tally { reworked_in: 1, reworked_out: 1 }
+  expect tally_after(["1:{apron}", "1:{shawl}"], notes: shawl)
+    == Tally { reworked_in: 1, reworked_out: 1 }
   begun = apron.cut('.').0
   saves: [Str] = ["1:{boat}", "1:{boat}|{begun}", "1:{boat}|{apron}", "1:{boat}|{shawl}"]
-  expect tally_with(apron, saves[..each(3, 4)]) == Tally { fresh: 22 }
+  expect tally_after(saves[..each(3, 4)], notes: apron) == Tally { fresh: 22 }
 }
 
 test "today's paragraph stays fresh when it's reworded or split to match the notes" {
   (notes, last) =
     each((shawl, shawl), ("Years later she could not have said why.", apron.replace(". ", ".|")))
-  expect tally_with(notes, ["1:{boat}", "1:{boat}|{apron}", "1:{boat}|{last}"])
+  expect tally_after(["1:{boat}", "1:{boat}|{apron}", "1:{boat}|{last}"], notes)
     == Tally { fresh: 22 }
 }
 
 test "most of a long paragraph that arrives at once was pasted, even over its first words" {
-  expect tally_with(apron, [
-    "1:{boat}",
-    "1:{boat}|Mara carried the knocker home",
-    "1:{boat}|{apron}",
-  ]) == Tally { fresh: 5, cut: 5, copied: 22 }
+  expect tally_after(
+    ["1:{boat}", "1:{boat}|Mara carried the knocker home", "1:{boat}|{apron}"],
+    notes: apron,
+  ) == Tally { fresh: 5, cut: 5, copied: 22 }
 }
 
 test "a wording that was kept in the notes still cancels a cut" {
   saves: [Str] = ["1:{boat}|{out_late}", "1:{boat}|{not_back}", "1:{boat}"]
   (kept, tally) =
     each((out_late, Tally {}), (not_back, Tally { reworked_in: 14, reworked_out: 15 }))
-  expect tally_with(kept, saves + ["1:{boat}|{kept}"]) == tally
+  expect tally_after(saves + ["1:{boat}|{kept}"], notes: kept) == tally
 }
 
 test "so does one of a paragraph that was typed today" {
   var today = day_after(["1:{boat}", "1:{boat}|{out_late}"])
   jot(edit today, out_late)
-  for save in ["1:{boat}|{not_back}", "1:{boat}", "1:{boat}|{out_late}"] {
-    today.record(book(save))
-  }
-
+  today = play(today, ["1:{boat}|{not_back}", "1:{boat}", "1:{boat}|{out_late}"])
   expect today.figures().tally == Tally { fresh: 28 }
 }
 
 test "an earlier wording that comes from the notes to stand beside the later one is a copy" {
   saves: [Str] = ["1:{out_late}/2:{boat}", "1:{not_back}/2:{boat}"]
-  expect tally_with(out_late, saves + ["1:{not_back}/2:{boat}|{out_late}"])
+  expect tally_after(saves + ["1:{not_back}/2:{boat}|{out_late}"], notes: out_late)
     == Tally { reworked_in: 14, reworked_out: 15, copied: 28 }
 }
 
@@ -152,7 +141,7 @@ test "one that was pasted from the notes and cut again is passed on" {
   var today = day_after(["1:{boat}"])
   jot(edit today, apron)
   turn(edit today, true, "1:{boat}")
-  for save in ["1:{boat}|{apron}", "1:{boat}"] { today.record(book(save)) }
+  today = play(today, ["1:{boat}|{apron}", "1:{boat}"])
   turn(edit today, each(true, false), "1:{boat}")
   today.record(book("1:{apron}|{boat}"))
   expect today.figures().tally == Tally { copied: 22 }
@@ -163,13 +152,13 @@ test "a move that's saved with typing counts as the typing alone, after a paste 
   typed =
     each(shawl, "{apron}|{lamp}", "{apron} {lamp}", apron.replace(". ", ".|"), "{shawl}|{out_late}")
   notes = "{apron}|{out_late}"
-  expect tally_with(notes, saves + ["1:{rain}/2:{gulls}|{typed}|{boat}"])
-    == tally_with(notes, saves + ["1:{boat}|{rain}/2:{gulls}|{typed}"])
+  expect tally_after(saves + ["1:{rain}/2:{gulls}|{typed}|{boat}"], notes)
+    == tally_after(saves + ["1:{boat}|{rain}/2:{gulls}|{typed}"], notes)
 }
 
 test "the morning's wording cancels its cut, though its last scrap was taken for another's start" {
   scraps = [out_late, "H", "H Then came more.", "H T", "T"].map(text => "1:{text}/2:{rain}")
   saves = scraps + ["1:/2:{slate}", "1:{out_late}/2:{slate}"]
-  expect tally_with(out_late, saves.map(save => save[..]))
+  expect tally_after(saves.map(save => save[..]), notes: out_late)
     == Tally { reworked_in: 1, reworked_out: 1 }
 }

@@ -1,7 +1,8 @@
 // Manuscripts for the tests of several modules.
 import time
 import ./day { Day }
-import ./prose { Chapter }
+import ./ledger { Tally }
+import ./prose { Chapter, Passage }
 import ./record { Row, RowKind }
 
 pub const rain = "The rain came down all night on the tin roof."  // 10 words
@@ -50,28 +51,49 @@ pub const pub_line = harbour.replace("harbour", "pub")
 pub const sleepless = "Nobody in the village slept that night, and no lamp was put out. "
   + "She waited. The slates went one after another, and the dogs howled until dawn."
 
-// Reads a book such as "1:First.|Second./2:Third.", where a slash separates chapters, a colon
-// follows a chapter's name and a bar separates paragraphs.
+// In these tests a bar separates paragraphs.
+fn with_breaks(text: Str) -> Text { text.replace("|", "\n\n") }
+
+pub fn paragraphs_in(text: Str) -> List<Passage> { prose.paragraphs_of(with_breaks(text)) }
+
+// Reads a book such as "1:First.|Second./2:Third.", where a slash separates chapters, and a colon
+// follows a chapter's name.
 pub fn book(text: Str) -> List<Chapter> {
   text.split('/').map(chapter => {
     (name, some(body)) = chapter.cut(':') else panic("a chapter needs a name")
-    Chapter { name, text: body.replace("|", "\n\n") }
+    Chapter { name, text: with_breaks(body) }
   })
-}
-
-// Returns the day after the morning's book, which comes first, and then each save.
-pub fn day_after(saves: [Str]) -> Day {
-  var today = Day.new(time.Date { year: 2027, month: 1, day: 8 }, book(saves[0]))
-  for save in saves[1..] { today.record(book(save)) }
-  today
 }
 
 // Returns a date in January 2027, whose Mondays are the 4th, 11th, 18th and 25th.
 pub fn january(day: Int) -> time.Date { time.Date.of(2027, 1, day) else panic("no such day") }
 
-// Returns the row of a day in that month, after the morning's book and then each save.
+// Returns a day once it has taken in each of these books as a save.
+pub fn play(take today: Day, saves: [Str]) -> Day {
+  for save in saves { today.record(book(save)) }
+  today
+}
+
+// Returns a day in that month after the morning's book, which comes first, and then each save. The
+// `notes` are there all along.
+pub fn day_after(saves: [Str], notes: Str = "", day: Int = 8) -> Day {
+  var morning = Day.new(january(day), book(saves[0]))
+  _ = morning.see_notes(paragraphs_in(notes))
+  play(morning, saves[1..])
+}
+
+pub fn tally_after(saves: [Str], notes: Str = "") -> Tally {
+  day_after(saves, notes).figures().tally
+}
+
+// Returns the tally and the Moves bar.
+pub fn bars_of(today: Day) -> (Tally, Size) {
+  figures = today.figures()
+  (figures.tally, figures.moved)
+}
+
+pub fn bars(saves: [Str]) -> (Tally, Size) { bars_of(day_after(saves)) }
+
 pub fn row_on(day: Int, kind: RowKind, saves: [Str]) -> Row {
-  var today = Day.new(january(day), book(saves[0]))
-  for save in saves[1..] { today.record(book(save)) }
-  Row.of(today, day, kind)
+  Row.of(day_after(saves, day: day), day, kind)
 }

@@ -1,16 +1,9 @@
-import ./samples { boat, lamp, rain }
+import ./samples { boat, lamp, paragraphs_in, rain }
 
 data Counts { fresh: Int = 0, put: Int = 0, taken: Int = 0, trimmed: Int = 0, copied: Int = 0 }
 
-// A bar separates paragraphs.
 fn counts(morning: Str, drafts: Str) -> Counts {
-  writing = compare(
-    prose.paragraphs_of(morning.replace("|", "\n\n")),
-    prose.paragraphs_of(drafts.replace("|", "\n\n")),
-    Lineage.new(),
-    [],
-  )
-
+  writing = compare(paragraphs_in(morning), paragraphs_in(drafts), Lineage.new(), [])
   Counts {
     fresh: word_count(writing.new_sentences),
     put: writing.reworked_in,
