@@ -1,5 +1,5 @@
 // Tests of whole days on which a chapter is backed up inside the book.
-import ./day { Day, Figures }
+import ./day { Figures }
 import ./ledger { Tally }
 import ./prose { Passage }
 import ./samples { apron, book, day_after, ferry, gulls, no, rain, storm, stove, trimmed, unlit }
@@ -159,4 +159,13 @@ test "a backup from an earlier day makes no difference either" (
     expect backed_up.figures().tally == plain.figures().tally
     expect backed_up.figures().moved == plain.figures().moved
   }
+}
+
+test "a paragraph that's cut whole has moved to the backup, until that's deleted" {
+  start = "{storm}|{ferry}"
+  saves: [Str] = ["1:{start}", with_backup(start, "old", start), with_backup(storm, "old", start)]
+  expect day_after(saves).figures()
+    == Figures { tally: Tally { copied: 6 }, moved: 23, morning_length: 29, length: 35 }
+  expect day_after(saves + ["1:{storm}"]).figures()
+    == Figures { tally: Tally { cut: 23 }, moved: 0, morning_length: 29, length: 6 }
 }

@@ -1,7 +1,8 @@
+import file_details
 import system { FakeDisk }
 import tasks
 import ./ledger { Tally }
-import ./samples { apron, boat, gulls, rain, slept, storm, unlit }
+import ./samples { apron, boat, gulls, no, rain, slept, storm, unlit }
 import ./spreadsheet { Spreadsheet }
 
 with Fs, Disk, FileInfo, FileControl = FakeDisk.new()
@@ -77,6 +78,22 @@ test "a chapter that can't be read isn't a cut" {
   Fs.denied = []
   run_for(edit desk, 2)
   expect desk.report.figures.tally.fresh == 6 and desk.problems().is_empty()
+}
+
+test "links, other endings and names that begin with # are left out" {
+  io.make_folders("book")
+  io.save("book/1.markdown", storm)
+  io.save("book/2.text", unlit)
+  for name in ["#3.md", "4.rtf"] { io.save("book/{name}", slept) }
+  file_details.make_symlink("1.markdown", "book/5.md")
+
+  var desk = Desk.open("book", Zone.new_utc())
+  io.save("book/#3.md", "{slept}\n\n{gulls}")
+  run_for(edit desk, 2)
+  io.save("book/2.text", "{unlit}\n\n{no}")
+  run_for(edit desk, 2)
+  expect desk.report.figures
+    == Figures { tally: Tally { fresh: 3 }, moved: 0, morning_length: 12, length: 15 }
 }
 
 fn sleep_a_day() { _ = tasks.sleep(24h) }

@@ -1,12 +1,9 @@
 // Tests of the whole program within one day. The main_*.tests files have its other subjects.
-import server/scenarios {
-  CommandResult, HostProcess, becomes_true, run_command, start_command, write_file,
+import server/scenarios { run_command, write_file }
+import ./samples { boat, gulls, lamp, not_back, out_late, rain, slate, storm, stove, unlit }
+import ./sittings {
+  bars_on, on_friday, open_book, quit, save, save_and_wait, screen, shows, with_book,
 }
-import ./samples {
-  apron, boat, ferry, gulls, home, lamp, no, not_back, out_late, rain, shawl, slate, slept, storm,
-  stove, unlit,
-}
-import ./sittings { bars_on, open_book, quit, save, save_and_wait, screen, shows, with_book }
 
 test "it shows the manuscript's length, and q quits" with scenarios {
   with_book(() => {
@@ -67,6 +64,23 @@ test "s shows the summary, and quitting prints it with the very last save" with 
     save("2.md", [boat, gulls])
     quit(app)
     expect screen(app).contains("You wrote 4 words of new prose.")
+  })
+}
+
+test "the summary counts the changes back from before the screen was closed" with scenarios {
+  on_friday([storm, unlit], [], () => {
+    first = open_book()
+    for wording in [stove, unlit] { save_and_wait("1.md", [storm, wording]) }
+    quit(first)
+
+    second = open_book()
+    save_and_wait("1.md", [storm, stove])
+    expect bars_on(second) == "Fresh writing 0 Reworking +1 −1 Cuts 0 Moves 0"
+    quit(second)
+    expect screen(second).ends_with(
+      "Paragraphs you kept changing back 1, paragraph 2: 2 times “{stove}” "
+        + "It has “stove.” for now, and not “lamp.”"
+    )
   })
 }
 

@@ -1,14 +1,17 @@
 // Tests of the whole program as the chapters' files are written and renamed.
-import server/scenarios {
-  CommandResult, HostProcess, becomes_true, run_command, start_command, write_file,
-}
-import ./samples {
-  apron, boat, ferry, gulls, home, lamp, no, not_back, out_late, rain, shawl, slate, slept, storm,
-  stove, unlit,
-}
+import server/scenarios { start_command, write_file }
+import ./samples { apron, boat, ferry, gulls, lamp, no, rain, slept, storm, unlit }
 import ./sittings {
-  days_pass, history, on_friday, open_book, printed, quit, rename, save, save_both, screen, shows,
-  with_book,
+  bars_on, days_pass, empty_bars, history, on_friday, open_book, printed, quit, rename, save,
+  save_both, screen, shows, with_book,
+}
+
+// None of the samples' characters needs more than one unit.
+fn save_as_utf16(name: Str, paragraphs: [Str]) {
+  var contents = List<u8>()
+  for c in "\u{feff}{paragraphs.join("\r\n\r\n")}".chars { contents.put_le16(u16(Int(c))) }
+  write_file("book/{name}", contents)
+  scenarios.wait(1s)
 }
 
 // The opening waits two seconds for a chapter that's gone.
@@ -64,5 +67,29 @@ test "a renamed file is the same chapter, though a paragraph has moved out of it
     rename("1.md", "1 storm.md")
     reopen_after_renaming()
     expect history() == printed(["2027-01-08,day,0,0,0,0,4,0,38,38"])
+  })
+}
+
+test "chapters that exchange names have moved, until they exchange them again" with scenarios {
+  on_friday([storm, no, slept], [ferry, no, unlit], () => {
+    app = open_book()
+    save_both([ferry, no, unlit], [storm, no, slept])
+    expect bars_on(app) == "Fresh writing 0 Reworking 0 Cuts 0 Moves 13"
+    expect shows(app, "45 → 45 words")
+    save_both([storm, no, slept], [ferry, no, unlit])
+    expect bars_on(app) == empty_bars
+    quit(app)
+    expect history() == printed([])
+  })
+}
+
+test "saving a chapter as UTF-16 changes nothing, and typing in it is fresh" with scenarios {
+  on_friday([storm, no], [], () => {
+    app = open_book()
+    save_as_utf16("1.md", [storm, no])
+    expect bars_on(app) == empty_bars and shows(app, " 9 → 9 words")
+    save_as_utf16("1.md", [storm, no, slept])
+    expect bars_on(app) == "Fresh writing +4 Reworking 0 Cuts 0 Moves 0"
+    expect shows(app, " 9 → 13 words")
   })
 }

@@ -1,11 +1,6 @@
 // Tests of the whole program on a book that has notes.
-import server/scenarios {
-  CommandResult, HostProcess, becomes_true, run_command, start_command, write_file,
-}
-import ./samples {
-  apron, boat, ferry, gulls, home, lamp, no, not_back, out_late, rain, shawl, slate, slept, storm,
-  stove, unlit,
-}
+import server/scenarios { HostProcess, start_command, write_file }
+import ./samples { apron, boat, ferry, gulls, shawl, slept, storm, stove, trimmed, unlit }
 import ./sittings {
   bars_on, days_pass, empty_bars, friday_row, history, on_friday, open_book, printed, quit, save,
   save_and_wait, screen, shows, with_book,
@@ -207,5 +202,41 @@ test "notes leave the book of an earlier version's day once, as a deleted file w
 
       days_pass(1)
     }
+  })
+}
+
+// An earlier version saved this on Friday. 1.md had been backed up and reworded, and `ferry` had
+// been pasted into it from the notes and trimmed.
+const day_with_copies: [u8] = embed "day_with_copies.bin"
+
+test "an earlier version's day still knows its backup and its trimmed paste" with scenarios {
+  on_friday([storm, stove, trimmed], [], () => {
+    scenarios.remove_file("book/2.md")
+    save("old.md", [storm, unlit])
+    save("notes.md", [ferry])
+    write_file("book/.realwriting/day", day_with_copies)
+    app = open_book()
+    expect bars_on(app) == "Fresh writing 0 Reworking +1 −1 Cuts −13 Moves 0 Copies +35"
+    expect shows(app, "12 → 34 words")
+
+    save_and_wait("1.md", [storm, stove, ferry])
+    scenarios.remove_file("book/old.md")
+    scenarios.wait(3s)
+    expect bars_on(app) == "Fresh writing 0 Reworking +1 −1 Cuts 0 Moves 0 Copies +23"
+    expect shows(app, "12 → 35 words")
+  })
+}
+
+test "trimming a paste that was joined to its neighbor yesterday is a cut" with scenarios {
+  on_friday([storm], [], () => {
+    save_and_wait("notes.md", [ferry])
+    friday = open_book()
+    save_and_wait("1.md", [storm, ferry])
+    save("1.md", ["{storm} {ferry}"])
+    saturday = after_pause(friday, :closed_overnight)
+    save("1.md", ["{storm} {trimmed}"])
+    quit(saturday)
+    expect history()
+      == printed(["2027-01-08,day,0,0,0,0,0,23,6,29", "2027-01-09,day,0,0,0,13,0,0,29,16"])
   })
 }

@@ -1,12 +1,7 @@
 // Tests of the whole program from one day to the next: the record, the history and --history.
-import server/scenarios {
-  CommandResult, HostProcess, becomes_true, run_command, start_command, write_file,
-}
+import server/scenarios { CommandResult, run_command, start_command, write_file }
 import ./folder
-import ./samples {
-  apron, boat, ferry, gulls, home, lamp, no, not_back, out_late, rain, shawl, slate, slept, storm,
-  stove, unlit,
-}
+import ./samples { apron, boat, gulls, home, lamp, slept, storm, stove, unlit }
 import ./sittings {
   days_pass, friday_row, history, on_friday, open_book, printed, quit, save, save_both, screen,
   shows, with_book,

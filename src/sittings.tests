@@ -5,10 +5,7 @@ import server/scenarios {
   CommandResult, HostProcess, becomes_true, run_command, start_command, write_file,
 }
 import ./main
-import ./samples {
-  apron, boat, ferry, gulls, home, lamp, no, not_back, out_late, rain, shawl, slate, slept, storm,
-  stove, unlit,
-}
+import ./samples { boat, lamp, rain }
 
 pub fn save(name: Str, paragraphs: [Str]) { write_file("book/{name}", paragraphs.join("\n\n")) }
 
