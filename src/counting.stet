@@ -4,30 +4,31 @@ part of ledger
 // How a save differs from the day so far. Only `overwrites`, `rewritten` and any originals
 // in `missing` depend on where a paragraph is.
 pub data Change {
-  left: List<Passage>,       // These were in the book until this save.
-  missing: List<Passage>,    // the drafts that aren't in the book now, though a copy may be
-  newcomers: List<Passage>,  // These arrived, and aren't cut paragraphs that came back.
-  twins: List<Passage>,      // the arrivals that equal a draft, but may be another one put back
+  left: List<Passage>,        // These were in the book until this save.
+  missing: List<Passage>,     // the drafts that aren't in the book now, though a copy may be
+  newcomers: List<Passage>,   // These arrived, and aren't cut paragraphs that came back.
+  restorable: List<Passage>,  // the repeats that may be a changed paragraph's wording, put back
   overwrites: List<Overwrite>,
-  rewritten: List<Passage>,  // those of `left` that have equals, and were changed in their places
+  rewritten: List<Passage>,  // those of `left` that have twins, and were changed in their places
 }
 
 pub spec fn Ledger.is_change(self, change: Change) -> Bool {
   is_part_of(change.missing, @drafts)
     and (every draft in change.missing { change.newcomers.count_of(draft) == 0 })
     and are_overwrites(change.overwrites, change.left, change.newcomers)
-    and (every twin in change.twins { @knows(twin) })
+    and (every wording in change.restorable { @knows(wording) })
     and every overwrite in change.overwrites { @knows(overwrite.wording) }
 }
 
-// An arrival that equals a draft is ordinarily a copy or a move.
-fn Ledger.twins_among(self, arrivals: [Passage], left: [Passage]) -> List<Passage> {
-  claim every twin in result {
-    on_list = @times_cut(twin)
-    @knows(twin)
-      and arrivals.count_of(twin) > on_list
-      and @times_had(twin) > @book.count_of(twin) + on_list
-      and not (left.is_empty() and @memory.last_removed.has(form_of(twin)))
+// An arrival that equals a draft is ordinarily a copy or a move. Returns those that may instead
+// restore a twin that was changed.
+fn Ledger.restorable_among(self, arrivals: [Passage], left: [Passage]) -> List<Passage> {
+  claim every wording in result {
+    on_list = @times_cut(wording)
+    @knows(wording)
+      and arrivals.count_of(wording) > on_list
+      and @times_restorable(wording) > @book.count_of(wording) + on_list
+      and not (left.is_empty() and @memory.last_removed.has(form_of(wording)))
   }
 
   known = @known()
@@ -37,11 +38,13 @@ fn Ledger.twins_among(self, arrivals: [Passage], left: [Passage]) -> List<Passag
   lacking = unmatched(had, @book + cut) + unmatched(distinct(@memory.backups), @drafts)
   extra = unmatched(arrivals, cut)
   changed = Set.of(lacking)
-  prove every twin in changed { lacking.count_of(twin) > 0 }
-  prove every twin in changed { @times_had(twin) > @book.count_of(twin) + cut.count_of(twin) }
+  prove every wording in changed { lacking.count_of(wording) > 0 }
+  prove every wording in changed {
+    @times_restorable(wording) > @book.count_of(wording) + cut.count_of(wording)
+  }
 
-  prove every twin in extra {
-    extra.count_of(twin) > 0 and arrivals.count_of(twin) > cut.count_of(twin)
+  prove every wording in extra {
+    extra.count_of(wording) > 0 and arrivals.count_of(wording) > cut.count_of(wording)
   }
 
   extra.filter(arrival => {
@@ -61,7 +64,7 @@ fn Ledger.equal_lines(self) -> Set<Passage> {
   Set.of(extras(@drafts + @memory.old_cuts) + extras(@morning))
 }
 
-// The same, or that it has a copy in the book.
+// The same, or that it has a copy in the book. This is what README.md means by having a twin.
 pub spec fn Ledger.has_twin(self, line: Passage) -> Bool {
   @has_equal(line) or @book.count_of(line) > 1
 }
@@ -84,12 +87,12 @@ fn Ledger.repeats_in(self, book: [Passage]) -> List<Passage> {
 // Says that a save brings a repeat of a paragraph in the very place of a like one that it takes
 // out.
 pub spec fn Ledger.is_overwritten(self, book: [Passage], draft: Passage, repeat: Passage) -> Bool {
-  stretches = changed_stretches(@book, book, unmatched(@book, book), @repeats_in(book))
+  gaps = changed_gaps(@book, book, unmatched(@book, book), @repeats_in(book))
   @knows(repeat)
     and is_newcomer(self, book, repeat)
     and book.count_of(draft) < @book.count_of(draft)
     and may_become(draft, repeat)
-    and share_a_stretch(stretches, draft, repeat)
+    and share_a_gap(gaps, draft, repeat)
 }
 
 pub fn Ledger.change_to(self, book: [Passage], places: [Place]) -> Change {
@@ -107,14 +110,14 @@ pub fn Ledger.change_to(self, book: [Passage], places: [Place]) -> Change {
     result.newcomers.count_of(paragraph) == max(book.count_of(paragraph) - had, 0)
   }
 
-  claim every twin in result.twins { puts_back(self, book, twin) }
+  claim every wording in result.restorable { puts_back(self, book, wording) }
   claim every found in result.overwrites { @is_overwritten(book, found.draft, found.wording) }
 
   (left, arrivals) = (unmatched(@book, book), unmatched(book, @book))
   prove if left.size > 0 { left.count_of(left[0]) > 0 and not is_part_of(@book, book) }
   newcomers = unmatched(arrivals, unmatched(@drafts, @book))
-  equals = @twinned_lines()
-  rewrites = find_rewrites(places, left.filter(line => equals.has(line)), newcomers)
+  twinned = @twinned_lines()
+  rewrites = find_rewrites(places, left.filter(line => twinned.has(line)), newcomers)
   prove every next in newcomers {
     newcomers.count_of(next) > 0 and is_newcomer(self, book, next)
   }
@@ -133,7 +136,7 @@ pub fn Ledger.change_to(self, book: [Passage], places: [Place]) -> Change {
     missing: either(displaced, unmatched(@drafts, book)),
     rewritten,
     newcomers,
-    twins: @twins_among(arrivals, left),
+    restorable: @restorable_among(arrivals, left),
     overwrites: within_places(find_overwrites(@book, book, left, repeats, heirs), places),
   }
 }
@@ -215,7 +218,7 @@ pub spec fn Ledger.may_succeed(self, change: Change, draft: Passage, wording: Pa
   is_typed = change.newcomers.has(wording) and not @knows(wording)
   (change.newcomers.has(wording) and change.left.has(draft) and may_become(draft, wording))
     or (is_typed and comes_back_as(draft, wording))
-    or ((is_typed or change.twins.has(wording)) and descends(self, wording, draft))
+    or ((is_typed or change.restorable.has(wording)) and descends(self, wording, draft))
 }
 
 // Says that a change was counted as an edit of `draft`, which could only have become `wording`, and
@@ -238,7 +241,7 @@ pub spec fn Ledger.is_reworded(
 pub spec fn Change.leaves_out(self, wording: Passage) -> Bool {
   not has_form_of(@missing, wording)
     and not has_form_of(@newcomers, wording)
-    and not has_form_of(@twins, wording)
+    and not has_form_of(@restorable, wording)
 }
 
 // Says that the count remembers each rewording, and follows earlier wordings through it.
@@ -324,7 +327,7 @@ fn Ledger.recount(self, change: Change, take found: Succession, restored: [Passa
   proved require @are_copies(found.copies, change), @has_every_copy(found.copies, change)
   proved require every wording: Passage {
     is_typed = change.newcomers.has(wording) and not @knows(wording)
-    if restored.has(wording) { is_typed or change.twins.has(wording) } else { not is_typed }
+    if restored.has(wording) { is_typed or change.restorable.has(wording) } else { not is_typed }
   }
 
   claim @is_count_of(result, change)
@@ -542,7 +545,7 @@ fn Ledger.succession_in(self, change: Change, known: Set<Passage>, typed: [Passa
 
   // However the other repeats are counted, a new wording that nothing explains twice was pasted.
   editing.copies = copies.filter(wording => {
-    not known.has(wording) and not editing.explains_twins(change.missing, wording)
+    not known.has(wording) and not editing.explains_repeat(change.missing, wording)
   })
 
   if copies.all(wording => known.has(wording) and not editing.edited.has(wording)) {
@@ -554,7 +557,7 @@ fn Ledger.succession_in(self, change: Change, known: Set<Passage>, typed: [Passa
   var copying = @search(change, others, known)
   copying.copies = copies
   if not copies.any(
-    wording => known.has(wording) or editing.explains_twins(change.missing, wording)
+    wording => known.has(wording) or editing.explains_repeat(change.missing, wording)
   ) {
     return copying
   }
@@ -580,7 +583,7 @@ pub fn Ledger.count_after(self, change: Change) -> Count {
 
   claim every draft: Passage {
     if result.drafts.count_of(draft) > @drafts.count_of(draft) and @knows(draft) {
-      change.twins.has(draft) or any other in change.left { may_become(other, draft) }
+      change.restorable.has(draft) or any other in change.left { may_become(other, draft) }
     }
   }
 
@@ -588,7 +591,7 @@ pub fn Ledger.count_after(self, change: Change) -> Count {
     takes_back(result.writing, @writing, words_in(remainder(@drafts, result.drafts)))
   }
 
-  claim if not @is_edited_by(change) and change.twins.size == 0 {
+  claim if not @is_edited_by(change) and change.restorable.size == 0 {
     result == Count { drafts: @drafts, writing: @writing, lineage: @memory.lineage }
   }
 
@@ -606,11 +609,11 @@ pub fn Ledger.count_after(self, change: Change) -> Count {
     Count { drafts: @drafts, writing: @writing, lineage: @memory.lineage }
   }
 
-  if change.twins.is_empty() { return plain }
+  if change.restorable.is_empty() { return plain }
 
   // The paste may be half of a move, so it restores a twin only if that touches no other writing.
-  with_twins = Succession { ..found, copies: unmatched(found.copies, change.twins) }
-  restoring = @recount(change, with_twins, typed + change.twins)
+  with_restored = Succession { ..found, copies: unmatched(found.copies, change.restorable) }
+  restoring = @recount(change, with_restored, typed + change.restorable)
   given_up = word_count(unmatched(plain.drafts, restoring.drafts))
   if restoring.writing.only_takes_back(plain.writing, given_up) { restoring } else { plain }
 }

@@ -16,9 +16,8 @@ import ./notes { Notes }
 import ./places { Place }
 import ./prose { Passage, word_count }
 import ./succession {
-  Overwrite, Succession, are_overwrites, changed_stretches, share_a_stretch, comes_back_as,
-  find_overwrites, find_rewrites, find_succession, leads_to, may_become, redraft, replaces,
-  within_places,
+  Overwrite, Succession, are_overwrites, changed_gaps, share_a_gap, comes_back_as, find_overwrites,
+  find_rewrites, find_succession, leads_to, may_become, redraft, replaces, within_places,
 }
 import ./track { form_of }
 import ./writing { Writing, growth, takes_back }
@@ -201,9 +200,10 @@ pub spec fn only_pastes(ledger: Ledger, book: [Passage]) -> Bool {
   }
 }
 
-// How often the morning had a paragraph. The original of a reworked copy counts as one of those. If
-// only its backups are left, it's had once more than they are.
-pub spec fn Ledger.times_had(self, paragraph: Passage) -> Int {
+// How many times restoring could bring the book to have a paragraph. That's as often as the morning
+// had it, or once if it's the original of a changed copy. If only its backups are left, it's once
+// more than the book has it, since their original can still come back.
+pub spec fn Ledger.times_restorable(self, paragraph: Passage) -> Int {
   had = max(@morning.count_of(paragraph), min(@writing.borrowed.count_of(paragraph), 1))
   is_backup = @memory.backups.has(paragraph) and @drafts.count_of(paragraph) == 0
   if is_backup { max(had, @book.count_of(paragraph) + 1) } else { had }
@@ -214,7 +214,7 @@ pub spec fn Ledger.times_had(self, paragraph: Passage) -> Int {
 // that was changed, put back.
 pub spec fn puts_back(ledger: Ledger, book: [Passage], paragraph: Passage) -> Bool {
   ledger.book.count_of(paragraph) + ledger.times_cut(paragraph)
-      < min(book.count_of(paragraph), ledger.times_had(paragraph))
+      < min(book.count_of(paragraph), ledger.times_restorable(paragraph))
     and not (is_part_of(ledger.book, book) and ledger.memory.last_removed.has(form_of(paragraph)))
 }
 
@@ -318,11 +318,7 @@ pub spec fn Ledger.is_overwritten_from(
   noted.has(wording)
     and book.count_of(draft) < @book.count_of(draft)
     and may_become(draft, wording)
-    and share_a_stretch(
-      changed_stretches(@book, book, unmatched(@book, book), noted),
-      draft,
-      wording,
-    )
+    and share_a_gap(changed_gaps(@book, book, unmatched(@book, book), noted), draft, wording)
 }
 
 pub fn Ledger.intake_of(self, book: [Passage], places: [Place], notes: Notes) -> Intake {

@@ -21,37 +21,37 @@ fn count_found(words: [Text], among: Map<Text, Int>) -> Int {
 }
 
 // A later passage, and how many of its words the earlier ones have.
-data Claimant { at: Size, words: List<Text>, shared: Int, is_outsider: Bool }
+data Claimant { at: Size, words: List<Text>, shared: Int, is_written_apart: Bool }
 
 // Says that it got its words from the earlier passages, whose text is `source`. `unused` has their
 // words that no closer passage took.
 fn Claimant.is_piece(self, source: Str, unused: Map<Text, Int>) -> Bool {
   taken = count_found(@words, unused)
   if 2 * taken <= @shared and 2 * taken < @words.size { return false }
-  not @is_outsider
+  not @is_written_apart
     or taken >= min_repeated_words
     or (taken == @words.size and source.contains(" {@words.join(" ")} "))
 }
 
-// Removes and returns the later passages that only look like the earlier ones. An outsider was
-// written while those stayed in the book, so it's a piece only if it plainly has their words.
+// Removes and returns the later passages that only look like the earlier ones. One that was written
+// apart, while those stayed in the book, is a piece only if it plainly has their words.
 pub fn split_off_lookalikes(
   edit family: Family,
-  is_outsider: fn(Passage) -> Bool,
+  is_written_apart: fn(Passage) -> Bool,
 ) -> List<Passage> {
   if family.before.is_empty() { return [] }
-  outsiders = family.after.map(passage => is_outsider(passage))
-  if outsiders.size <= 1 and not outsiders.has(true) { return [] }
+  apart = family.after.map(passage => is_written_apart(passage))
+  if apart.size <= 1 and not apart.has(true) { return [] }
 
   earlier = family.before.flat_map(passage => plain_words(passage))
   source = " {earlier.join(" ")} "
   var unused = counts_of(earlier)
   var claimants = List.filled_by(family.after.size, at => {
     words = plain_words(family.after[at])
-    Claimant { at, words, shared: count_found(words, unused), is_outsider: outsiders[at] }
+    Claimant { at, words, shared: count_found(words, unused), is_written_apart: apart[at] }
   })
 
-  claimants.sort_by(next => (next.is_outsider, -next.shared, next.words.size))
+  claimants.sort_by(next => (next.is_written_apart, -next.shared, next.words.size))
   var is_lookalike = List.filled(claimants.size, true)
   for claimant in claimants {
     if not claimant.is_piece(source, unused) { continue }

@@ -153,10 +153,10 @@ fn without_strays(links: [likeness.Link], tracks: [Track], spots: [Spot]) -> Lis
   })
 }
 
-// A repeat of an old cut, or of a paragraph that's still there, may be half of a move, so it's an
+// A repeat of an outsider, or of a paragraph that's still there, may be half of a move, so it's an
 // edit only of the one whose place it has.
-fn Pairing.pair_similar(edit self, tracks: [Track], spots: [Spot], old_cuts: [Passage]) {
-  known = Set.of(@owners.filter_map(owner => tracks[try owner].spot.paragraph) + old_cuts)
+fn Pairing.pair_similar(edit self, tracks: [Track], spots: [Spot], outsiders: [Passage]) {
+  known = Set.of(@owners.filter_map(owner => tracks[try owner].spot.paragraph) + outsiders)
   (is_repeat, places) = (spots.map(spot => known.has(spot.paragraph)), @old_places(tracks, spots))
   wordings = Set.of(tracks.flat_map(track => copy track.history.forms))
   is_put_back = List.filled_by(spots.size, at => {

@@ -8,9 +8,39 @@ import ./track { Spot, Track }
 // are those of `before` that were only copies of a paragraph somewhere else.
 pub data Place { before: List<Passage> = [], after: List<Passage> = [], copies: List<Passage> = [] }
 
-// Returns the positions of the `copies` in the book. Among equal lines, they're the latest to have
-// arrived, except that `backups` have outlasted a change to the original. One that stands beside an
-// original can't be told from it, and is left out.
+// What tells a copy from its original, among equal lines. The line with the greater signs is the
+// likelier copy, and each field counts only where those above it are equal.
+data CopySigns {
+  // An original that's cut while it has a copy seems to move there. If it's then put back, a new
+  // track has its place at home, and the old one is at the copy.
+  is_replaced_at_home: Bool,
+
+  // The morning's lines are originals.
+  is_new: Bool,
+
+  // A copy was touched after its original, but a backup has outlasted a change to that. So this is
+  // the last save that touched the line, negated if its wording has a backup.
+  timing: Int,
+
+  // Otherwise the copy is the one that arrived last.
+  id: Size,
+}
+
+CopySigns is Ordered
+
+// `arrivals` are the spots of the lines that are new today.
+fn CopySigns.of(track: Track, backups: Set<Passage>, arrivals: Set<Spot>) -> CopySigns {
+  at_home = Spot { ..track.spot, chapter: track.home }
+  CopySigns {
+    is_replaced_at_home: at_home != track.spot and arrivals.has(at_home),
+    is_new: track.is_new,
+    timing: if backups.has(track.spot.paragraph) { -track.touched_in } else { track.touched_in },
+    id: track.id,
+  }
+}
+
+// Returns the positions of the `copies` in the book. One that stands beside an original can't be
+// told from it, and is left out.
 fn positions_of(
   copies: [Passage],
   backups: Set<Passage>,
@@ -20,16 +50,8 @@ fn positions_of(
   var wanted = Map<Passage, Int>(), positions = Set<Size>()
   for paragraph in copies { wanted.increment(paragraph) }
   equals = tracks.filter(track => not track.is_cut() and wanted.has(track.spot.paragraph))
-
-  // An original that's cut while it has a copy seems to move there, even if it's then put back.
   arrivals = Set.of(equals.filter(track => track.is_new).map(track => track.spot))
-  ranked = equals.sorted_by(track => {
-    at_home = Spot { ..track.spot, chapter: track.home }
-    is_replaced = at_home != track.spot and arrivals.has(at_home)
-    lateness = if backups.has(track.spot.paragraph) { -track.touched_in } else { track.touched_in }
-    (is_replaced, track.is_new, lateness, track.id)
-  })
-
+  ranked = equals.sorted_by(track => CopySigns.of(track, backups, arrivals))
   for track in reverse ranked {
     edit count = wanted[track.spot.paragraph]
     if count > 0 { positions.add(track.position) }

@@ -11,7 +11,7 @@ import ./ledger {
 import ./lineage { has_own_form, is_worth_remembering }
 import ./notes { Notes }
 import ./places { Place }
-import ./prose { Chapter, Passage, have_words }
+import ./prose { Chapter, Passage }
 import ./track { spots_of, words_of_book }
 import ./writing { has_near_copy, takes_back }
 
@@ -174,7 +174,7 @@ fn compare_copies(earlier: Ledger, later: Ledger, pasted: [Passage]) -> (Tally, 
 pub fn paste_from_notes(take day: Ledger, pasted: [Passage], save: Save) -> ProofOnly<Bool> {
   proved require every paragraph in pasted {
     day.may_be_pasted(paragraph, save.notes)
-      and day.drafts.count_of(paragraph) + day.times_had(paragraph) == 0
+      and day.drafts.count_of(paragraph) + day.times_restorable(paragraph) == 0
   }
 
   proved require is_permutation(save.book, day.book + pasted)
@@ -326,7 +326,7 @@ pub fn paste_and_delete(take day: Ledger, save: Save) -> ProofOnly<Bool> {
 
   start = copy day
   change = start.change_to(save.book, save.places)
-  prove change.overwrites.size == 0 and change.twins.size == 0
+  prove change.overwrites.size == 0 and change.restorable.size == 0
   prove every next in change.newcomers {
     change.newcomers.count_of(next) > 0 and save.book.has(next)
   }

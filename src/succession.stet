@@ -1,6 +1,6 @@
 // Decides which of the drafts that are missing from a save became which of its new paragraphs.
 import diff
-import ./bags { first_equals, is_part_of, remainder, unmatched }
+import ./bags { first_equals, is_part_of, unmatched }
 import ./likeness { Family, Link }
 import ./lineage { Heir, Step, is_first_keystrokes }
 import ./lookalikes { min_repeated_words }
@@ -192,32 +192,32 @@ fn holders_of_sentences(wordings: [Passage]) -> Map<Passage, List<Heir>> {
   holders
 }
 
-// Returns each stretch in which two books differ, as each of them has it. A wording that has left
-// or is repeated can't end a stretch, since the diff may have matched the wrong one of several.
-pub fn changed_stretches(
+// Returns each gap in which two books differ, as each of them has it. A wording that has left
+// or is repeated can't end a gap, since the diff may have matched the wrong one of several.
+pub fn changed_gaps(
   before: [Passage],
   after: [Passage],
   left: [Passage],
   repeats: [Passage],
 ) -> List<Family> {
   unsure = Set.of(left).union(Set.of(repeats))
-  var stretches = List<Family>(), stretch = Family {}
+  var gaps = List<Family>(), gap = Family {}
   for change in diff.items(before, after) {
     match change {
-      :removed(at) => stretch.before.push(before[at])
-      :added(at) => stretch.after.push(after[at])
-      :same(at, _) => if stretch != Family {} and not unsure.has(before[at]) {
-        stretches.push(replace(edit stretch, Family {}))
+      :removed(at) => gap.before.push(before[at])
+      :added(at) => gap.after.push(after[at])
+      :same(at, _) => if gap != Family {} and not unsure.has(before[at]) {
+        gaps.push(replace(edit gap, Family {}))
       }
     }
   }
 
-  stretches + [stretch]
+  gaps + [gap]
 }
 
 // Says that no paragraph that stayed put stands between where `draft` was and where `wording` is.
-pub spec fn share_a_stretch(stretches: [Family], draft: Passage, wording: Passage) -> Bool {
-  any stretch in stretches { stretch.before.has(draft) and stretch.after.has(wording) }
+pub spec fn share_a_gap(gaps: [Family], draft: Passage, wording: Passage) -> Bool {
+  any gap in gaps { gap.before.has(draft) and gap.after.has(wording) }
 }
 
 // A paragraph that has left, and a repeat of another paragraph that it was edited into.
@@ -267,27 +267,23 @@ pub fn find_overwrites(
 ) -> List<Overwrite> {
   claim are_overwrites(result, left, repeats)
   claim every overwrite in result {
-    share_a_stretch(
-      changed_stretches(before, after, left, repeats),
-      overwrite.draft,
-      overwrite.wording,
-    )
+    share_a_gap(changed_gaps(before, after, left, repeats), overwrite.draft, overwrite.wording)
   }
 
   if left.is_empty() or repeats.is_empty() { return [] }
   (gone, repeated) = (Set.of(left), Set.of(repeats))
   var found = List<Overwrite>()
-  stretches = changed_stretches(before, after, left, repeats)
-  for stretch in stretches {
-    drafts = stretch.before.filter(draft => gone.has(draft))
-    wordings = stretch.after.filter(wording => repeated.has(wording))
+  gaps = changed_gaps(before, after, left, repeats)
+  for gap in gaps {
+    drafts = gap.before.filter(draft => gone.has(draft))
+    wordings = gap.after.filter(wording => repeated.has(wording))
     found.append(overwrites_in(drafts, wordings, heirs))
   }
 
   found
 }
 
-// A ledger's book has no chapters, so a stretch of it can run from one into the next. Leaves out
+// A ledger's book has no chapters, so a gap of it can run from one into the next. Leaves out
 // the overwrites that do.
 pub fn within_places(overwrites: [Overwrite], places: [Place]) -> List<Overwrite> {
   claim every overwrite in result { overwrites.has(overwrite) }
@@ -615,7 +611,7 @@ pub spec fn leads_to(steps: [Step], wording: Passage) -> Bool {
 
 // Says that a wording could be there twice without being copied, since two drafts became it, or one
 // that had it twice was split.
-pub fn Succession.explains_twins(self, missing: [Passage], wording: Passage) -> Bool {
+pub fn Succession.explains_repeat(self, missing: [Passage], wording: Passage) -> Bool {
   claim if result { leads_to(@steps, wording) }
 
   form = form_of(wording)

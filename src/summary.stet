@@ -35,7 +35,7 @@ fn quote(words: [Str], limit: Size) -> Text {
   "“{words.first_items(limit).join(" ")}{if words.size > limit { "…" } else { "" }}”"
 }
 
-// Returns the first stretch of words in which two wordings differ, as each of them has it.
+// Returns the first run of words in which two wordings differ, as each of them has it.
 fn first_difference(kept: Str, rejected: Str) -> (List<Str>, List<Str>) {
   (ours, theirs) = (unicode.words(kept), unicode.words(rejected))
   var only_ours = List<Str>(), only_theirs = List<Str>()
