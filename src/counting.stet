@@ -137,7 +137,7 @@ pub fn Ledger.change_to(self, book: [Passage], places: [Place]) -> Change {
     rewritten,
     newcomers,
     restorable: @restorable_among(arrivals, left),
-    overwrites: within_places(find_overwrites(@book, book, left, repeats, heirs), places),
+    overwrites: find_overwrites(@book, book, places, left, repeats, heirs),
   }
 }
 

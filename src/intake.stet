@@ -59,7 +59,7 @@ pub fn Ledger.intake_of(self, book: [Passage], places: [Place], notes: Notes) ->
   (unknown, left) = (@unknown_in(book), unmatched(@book, book))
   noted = unknown.filter(next => notes.has(next))
 
-  overwrites = within_places(find_overwrites(@book, book, left, noted, Map()), places)
+  overwrites = find_overwrites(@book, book, places, left, noted, Map())
   Intake { unknown, left, absent: unmatched(@drafts, book), overwrites }
 }
 
@@ -94,14 +94,14 @@ fn Ledger.pasted_from(self, notes: Notes, intake: Intake) -> List<Passage> {
     }
   }
 
-  edits = Set.of(
+  edited = Set.of(
     intake.overwrites.filter(found => missing.has(form_of(found.draft))).map(found => found.wording)
   )
   heirs = @memory.lineage.last_heirs(noted)
   noted.filter(wording => {
     is_put_back =
       heirs.get(form_of(wording)) is some(forms) and forms.all(form => missing.has(form))
-    not is_put_back and not edits.has(wording)
+    not is_put_back and not edited.has(wording)
   })
 }
 

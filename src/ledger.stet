@@ -6,19 +6,18 @@ import ./bags {
   distinct, either, extras, in_both, is_part_of, is_remainder, remainder, unmatched, without_last,
   words_in,
 }
+import ./edits { comes_back_as, is_first_keystrokes, may_become }
+import ./in_place { Overwrite, are_overwrites, find_overwrites, find_rewrites }
 import ./likeness
 import ./lineage {
-  Heir, Lineage, Step, has_form_of, has_own_form, has_step_from, is_first_keystrokes, is_sole_heir,
-  is_worth_remembering, rewords,
+  Heir, Lineage, Step, has_form_of, has_own_form, has_step_from, is_sole_heir, is_worth_remembering,
+  rewords,
 }
 import ./loans { Loans, Paste }
 import ./notes { Notes }
-import ./places { Place }
+import ./places { Place, changed_gaps, share_a_gap }
 import ./prose { Passage, word_count }
-import ./succession {
-  Overwrite, Succession, are_overwrites, changed_gaps, share_a_gap, comes_back_as, find_overwrites,
-  find_rewrites, find_succession, leads_to, may_become, redraft, replaces, within_places,
-}
+import ./succession { Succession, find_succession, leads_to, redraft, replaces }
 import ./track { form_of }
 import ./writing { Writing, growth, takes_back }
 

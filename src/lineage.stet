@@ -1,6 +1,7 @@
 // Remembers what each of the day's wordings has become. A paragraph can be changed until it's
 // nothing like it was, so resemblance can't tell when an earlier wording of it is back.
 import bytes { Bytes }
+import ./edits { is_first_keystrokes }
 import ./loans { Loans }
 import ./pastes { Pastes }
 import ./prose { Passage, Stops }
@@ -150,12 +151,6 @@ pub fn Lineage.last_heirs(self, wordings: [Passage]) -> Map<u64, List<u64>> {
   }
 
   found
-}
-
-// A paragraph that was saved in the middle of its first few words may have no whole word in common
-// with its next form.
-pub fn is_first_keystrokes(before: Passage, after: Passage) -> Bool {
-  before.words <= 4 and after.text.starts_with(before.text)
 }
 
 type Positions = Map<u64, List<Size>>

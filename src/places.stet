@@ -1,4 +1,11 @@
 // Finds where in the book a save's changes were, which is all that tells equal lines apart.
+//
+// It has two measures of whether a wording stands where a line stood, and neither implies the
+// other. A Place ends with its chapter, but all those that a move touches count as one, so that a
+// line can be edited as its scene is carried off. A Gap doesn't follow a move, but can run from one
+// chapter into the next. A repeat may be half of a move, so it's taken for an edit only if it meets
+// both. The claims speak of gaps, since those need only the two books, and a ledger has no
+// chapters.
 import diff
 import ./bags { unmatched }
 import ./prose { Passage }
@@ -130,4 +137,35 @@ pub fn Whereabouts.of(places: [Place]) -> Whereabouts {
 // Says that `wording` came to a place that `line` left.
 pub fn Whereabouts.is_in_place_of(self, wording: Passage, line: Passage) -> Bool {
   @left.get(line) is some(from) and @came.get(wording) is some(to) and from.has_any(to)
+}
+
+// What two books have between two paragraphs that stayed put.
+pub data Gap { before: List<Passage> = [], after: List<Passage> = [] }
+
+// Returns the gaps in which two books differ. A wording that has left or is repeated can't end one,
+// since the diff may have matched the wrong one of several.
+pub fn changed_gaps(
+  before: [Passage],
+  after: [Passage],
+  left: [Passage],
+  repeats: [Passage],
+) -> List<Gap> {
+  unsure = Set.of(left).union(Set.of(repeats))
+  var gaps = List<Gap>(), gap = Gap {}
+  for change in diff.items(before, after) {
+    match change {
+      :removed(at) => gap.before.push(before[at])
+      :added(at) => gap.after.push(after[at])
+      :same(at, _) => if gap != Gap {} and not unsure.has(before[at]) {
+        gaps.push(replace(edit gap, Gap {}))
+      }
+    }
+  }
+
+  gaps + [gap]
+}
+
+// Says that no paragraph that stayed put stands between where `draft` was and where `wording` is.
+pub spec fn share_a_gap(gaps: [Gap], draft: Passage, wording: Passage) -> Bool {
+  any gap in gaps { gap.before.has(draft) and gap.after.has(wording) }
 }

@@ -1,56 +1,21 @@
 // Decides which of the drafts that are missing from a save became which of its new paragraphs.
-import diff
 import ./bags { first_equals, is_part_of, unmatched }
-import ./likeness { Family, Link }
-import ./lineage { Heir, Step, is_first_keystrokes }
-import ./lookalikes { min_repeated_words }
-import ./places { Place, Whereabouts }
-import ./prose { Passage, sentences_of }
-import ./track { form_of }
-
-// A paragraph that's saved while it's being deleted may have too little left to resemble it.
-fn is_remnant(before: Passage, after: Passage) -> Bool {
-  start = before.text.common_prefix(after.text).size
-  before.text[start..].ends_with(after.text[start..])
+import ./edits {
+  are_holders, comes_back_as, holders_of_sentences, is_first_keystrokes, is_remnant, may_become,
+  sentences_in,
 }
+import ./in_place { Overwrite }
+import ./likeness { Link }
+import ./lineage { Heir, Step }
+import ./lookalikes { min_repeated_words }
+import ./prose { Passage }
+import ./track { form_of }
 
 // The missing drafts that have a new form, and the newcomers that were edited from one just now.
 pub data Succession {
   steps: List<Step> = [],
   edited: Set<Passage> = Set(),
   copies: List<Passage> = [],  // the newcomers that are only copies of others
-}
-
-spec fn has_sentence(paragraph: Passage, sentence: Passage) -> Bool {
-  opaque
-  sentences_of(paragraph).has(sentence)
-}
-
-fn sentences_in(paragraph: Passage) -> List<Passage> {
-  claim every sentence in result { has_sentence(paragraph, sentence) }
-
-  sentences_of(paragraph)
-}
-
-spec fn share_a_sentence(one: Passage, other: Passage) -> Bool {
-  any sentence: Passage {
-    has_sentence(one, sentence) and has_sentence(other, sentence)
-  }
-}
-
-// Says that `wording` is enough like `draft` that it could be taken for an edit of it.
-pub spec fn may_become(draft: Passage, wording: Passage) -> Bool {
-  opaque
-  likeness.overlap_of(draft, wording).is_resemblance()
-    or is_first_keystrokes(draft, wording)
-    or is_remnant(draft, wording)
-    or (wording.words == 1 and draft.text.contains(wording.text))
-    or share_a_sentence(draft, wording)
-}
-
-// Says that a paragraph that was cut earlier is plainly back, as `wording` or inside it.
-pub spec fn comes_back_as(draft: Passage, wording: Passage) -> Bool {
-  likeness.overlap_of(draft, wording).is_return()
 }
 
 // Says that a step leads from a draft that has just left to one of `wordings` that's like it.
@@ -164,192 +129,6 @@ fn Succession.carried_sentences(
   }
 
   steps
-}
-
-spec fn are_holders(holders: Map<Passage, List<Heir>>, wordings: [Passage]) -> Bool {
-  every sentence, heirs in holders {
-    every heir in heirs {
-      wordings.has(heir.wording.value) and has_sentence(heir.wording.value, sentence)
-    }
-  }
-}
-
-fn holders_of_sentences(wordings: [Passage]) -> Map<Passage, List<Heir>> {
-  claim are_holders(result, wordings)
-
-  var holders = Map<Passage, List<Heir>>()
-  for wording in wordings {
-    invariant are_holders(holders, wordings)
-
-    heir = Heir.of(wording)
-    for sentence in sentences_in(wording) {
-      invariant are_holders(holders, wordings)
-
-      holders.get_or_insert(sentence, []).push(heir)
-    }
-  }
-
-  holders
-}
-
-// Returns each gap in which two books differ, as each of them has it. A wording that has left
-// or is repeated can't end a gap, since the diff may have matched the wrong one of several.
-pub fn changed_gaps(
-  before: [Passage],
-  after: [Passage],
-  left: [Passage],
-  repeats: [Passage],
-) -> List<Family> {
-  unsure = Set.of(left).union(Set.of(repeats))
-  var gaps = List<Family>(), gap = Family {}
-  for change in diff.items(before, after) {
-    match change {
-      :removed(at) => gap.before.push(before[at])
-      :added(at) => gap.after.push(after[at])
-      :same(at, _) => if gap != Family {} and not unsure.has(before[at]) {
-        gaps.push(replace(edit gap, Family {}))
-      }
-    }
-  }
-
-  gaps + [gap]
-}
-
-// Says that no paragraph that stayed put stands between where `draft` was and where `wording` is.
-pub spec fn share_a_gap(gaps: [Family], draft: Passage, wording: Passage) -> Bool {
-  any gap in gaps { gap.before.has(draft) and gap.after.has(wording) }
-}
-
-// A paragraph that has left, and a repeat of another paragraph that it was edited into.
-pub data Overwrite { draft: Passage, wording: Passage }
-
-pub spec fn are_overwrites(found: [Overwrite], left: [Passage], repeats: [Passage]) -> Bool {
-  every overwrite in found {
-    left.has(overwrite.draft)
-      and repeats.has(overwrite.wording)
-      and may_become(overwrite.draft, overwrite.wording)
-  }
-}
-
-fn overwrites_in(
-  left: [Passage],
-  repeats: [Passage],
-  heirs: Map<u64, Set<u64>>,
-) -> List<Overwrite> {
-  claim are_overwrites(result, left, repeats)
-
-  var found = likeness.links(left, repeats)
-    .map(link => Overwrite { draft: left[link.before], wording: repeats[link.after] })
-  for draft in left {
-    wording = repeats.first_where(
-      next => is_first_keystrokes(draft, next) or is_remnant(draft, next)
-    ) else continue
-    found.push(Overwrite { draft, wording })
-  }
-
-  // Nobody types most of a long paragraph a second time, but Undo can bring it back.
-  found.filter(overwrite => {
-    is_undone =
-      heirs.get(form_of(overwrite.wording)) is some(forms) and forms.has(form_of(overwrite.draft))
-    is_undone or overwrite.wording.words <= max(2 * overwrite.draft.words, min_repeated_words - 1)
-  })
-}
-
-// Returns the edits that made a paragraph equal another. Such a repeat may also be half of a move,
-// so it's an edit only if it stands where the paragraph stood. `heirs` has the forms that the
-// repeats' wordings have become today.
-pub fn find_overwrites(
-  before: [Passage],
-  after: [Passage],
-  left: [Passage],
-  repeats: [Passage],
-  heirs: Map<u64, Set<u64>>,
-) -> List<Overwrite> {
-  claim are_overwrites(result, left, repeats)
-  claim every overwrite in result {
-    share_a_gap(changed_gaps(before, after, left, repeats), overwrite.draft, overwrite.wording)
-  }
-
-  if left.is_empty() or repeats.is_empty() { return [] }
-  (gone, repeated) = (Set.of(left), Set.of(repeats))
-  var found = List<Overwrite>()
-  gaps = changed_gaps(before, after, left, repeats)
-  for gap in gaps {
-    drafts = gap.before.filter(draft => gone.has(draft))
-    wordings = gap.after.filter(wording => repeated.has(wording))
-    found.append(overwrites_in(drafts, wordings, heirs))
-  }
-
-  found
-}
-
-// A ledger's book has no chapters, so a gap of it can run from one into the next. Leaves out
-// the overwrites that do.
-pub fn within_places(overwrites: [Overwrite], places: [Place]) -> List<Overwrite> {
-  claim every overwrite in result { overwrites.has(overwrite) }
-
-  if overwrites.is_empty() { return [] }
-  whereabouts = Whereabouts.of(places)
-  overwrites.filter(found => whereabouts.is_in_place_of(found.wording, found.draft))
-}
-
-// Returns those of the `lines` that have a sentence in one of the `wordings`.
-fn carried_into(lines: [Passage], wordings: [Passage]) -> Set<Passage> {
-  claim every line in result {
-    any wording in wordings { may_become(line, wording) }
-  }
-
-  holders = holders_of_sentences(wordings)
-  var carried = Set<Passage>()
-  for line in lines {
-    for sentence in sentences_in(line) {
-      heir = holders.get(sentence)?.first() else continue
-      prove share_a_sentence(line, heir.wording.value) and may_become(line, heir.wording.value)
-      carried.add(line)
-    }
-  }
-
-  carried
-}
-
-// Returns those of a place's `lines` that one of its `newcomers` could be an edit of.
-fn rewritten_in(lines: [Passage], newcomers: [Passage]) -> List<Passage> {
-  claim every line in result {
-    lines.has(line) and any wording in newcomers { may_become(line, wording) }
-  }
-
-  if lines.is_empty() { return [] }
-  alike = Set.of(likeness.paragraph_links(lines, newcomers).map(link => lines[link.before]))
-  carried = carried_into(lines, newcomers)
-  lines.filter(line => {
-    alike.has(line)
-      or carried.has(line)
-      or newcomers.any(next => is_first_keystrokes(line, next) or is_remnant(line, next))
-  })
-}
-
-// The equal lines that were changed where they stood, and those of them that weren't just copies.
-pub data Rewrites { lines: List<Passage> = [], originals: List<Passage> = [] }
-
-// `equals` are the paragraphs that have left, and that have had equals today.
-pub fn find_rewrites(places: [Place], equals: [Passage], newcomers: [Passage]) -> Rewrites {
-  claim every line in result.lines {
-    equals.has(line) and any wording in newcomers { may_become(line, wording) }
-  }
-
-  if equals.is_empty() { return Rewrites {} }
-  (gone, come) = (Set.of(equals), Set.of(newcomers))
-  var found = Rewrites {}
-  for place in places {
-    lines = rewritten_in(
-      place.before.filter(line => gone.has(line)),
-      place.after.filter(next => come.has(next)),
-    )
-    found.originals.append(unmatched(lines, place.copies))
-    found.lines.append(lines)
-  }
-
-  found
 }
 
 // Returns the steps to repeats from drafts that have just left. One that became nothing else was
