@@ -1,19 +1,15 @@
 #!/usr/bin/env python3
 """Joins a book of 100,000 words into one paragraph, and splits it, within the time and memory."""
 import os
-import random
 import re
 import shutil
 
 from sittings import save, sitting
+from vocabulary import Vocabulary
 
 SECONDS, MEGABYTES = 5, 500
-rng = random.Random(1)
-VOCABULARY = ["".join(rng.choices("abcdefghijklmnop", k=rng.randint(2, 8))) for _ in range(5000)]
-
-
-def sentence():
-    return " ".join(rng.choices(VOCABULARY, k=10)).capitalize() + "."
+vocabulary = Vocabulary(5000)
+rng = vocabulary.rng
 
 
 def check_day(name, morning, *saves, bars={}, limit=SECONDS):
@@ -27,13 +23,13 @@ def check_day(name, morning, *saves, bars={}, limit=SECONDS):
         assert seconds < limit and megabytes < MEGABYTES
 
 
-paragraphs = [" ".join(sentence() for _ in range(5)) for _ in range(2000)]
+paragraphs = [" ".join(vocabulary.sentence(10) for _ in range(5)) for _ in range(2000)]
 joined = [" ".join(paragraphs)]
 check_day("joining", paragraphs, joined)
 check_day("splitting", joined, paragraphs)
 
 # The cost has to follow the book's length, however it's regrouped, and whatever is repeated in it.
-lines = ["No.", "“No,” she said.", "“Yes,” she said.", sentence()]
+lines = ["No.", "“No,” she said.", "“Yes,” she said.", vocabulary.sentence(10)]
 mixed = [rng.choice(lines) if rng.random() < 0.2 else text for text in paragraphs]
 
 

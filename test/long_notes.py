@@ -1,17 +1,16 @@
 #!/usr/bin/env python3
 """Runs the built program, PROGRAM, beside 600,000 words of notes, and moves them into the book."""
 import os
-import random
 
 from sittings import ZONE_OF_ANOTHER_DAY, history, save, sitting
+from vocabulary import Vocabulary
 
 FILES, PARAGRAPHS, WORDS = 120, 100, 50
-rng = random.Random(1)
-VOCABULARY = ["".join(rng.choices("abcdefghijklmnop", k=rng.randint(2, 8))) for _ in range(15000)]
+vocabulary = Vocabulary()
 
 
 def paragraph():
-    return " ".join(rng.choices(VOCABULARY, k=WORDS)).capitalize() + "."
+    return vocabulary.sentence(WORDS)
 
 
 os.makedirs("book/Notes")

@@ -5,21 +5,20 @@ Each sitting opens the screen, changes the book, and quits, so the saved day is 
 """
 import itertools
 import os
-import random
 
 from sittings import ZONE_OF_ANOTHER_DAY, history, save, sitting
+from vocabulary import Vocabulary
 
 CHAPTERS, PARAGRAPHS = 120, 80
-rng = random.Random(1)
-VOCABULARY = ["".join(rng.choices("abcdefghijklmnop", k=rng.randint(2, 8))) for _ in range(15000)]
-WEIGHTS = list(itertools.accumulate(1 / rank for rank in range(2, len(VOCABULARY) + 2)))
+vocabulary = Vocabulary()
+rng = vocabulary.rng
+WEIGHTS = list(itertools.accumulate(1 / rank for rank in range(2, len(vocabulary.words) + 2)))
 
 
 def paragraph():
-    sentences = ["Tom " + " ".join(rng.choices(VOCABULARY, cum_weights=WEIGHTS, k=9)) + "."]
+    sentences = [f"Tom {vocabulary.phrase(9, WEIGHTS)}."]
     for _ in range(rng.randint(1, 7)):
-        words = rng.choices(VOCABULARY, cum_weights=WEIGHTS, k=rng.randint(8, 18))
-        sentences.append(" ".join(words).capitalize() + ".")
+        sentences.append(vocabulary.sentence(rng.randint(8, 18), WEIGHTS))
     return " ".join(sentences)
 
 

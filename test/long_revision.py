@@ -2,19 +2,18 @@
 """Runs the built program, PROGRAM, on a novel of 600,000 words that's renumbered and backed up, and
 on a paste of 100,000 that's joined and split."""
 import os
-import random
 import shutil
 
 from sittings import save, sitting
+from vocabulary import Vocabulary
 
 CHAPTERS, PARAGRAPHS = 120, 100
-rng = random.Random(1)
-VOCABULARY = ["".join(rng.choices("abcdefghijklmnop", k=rng.randint(2, 8))) for _ in range(15000)]
+vocabulary = Vocabulary()
 
 
 def paragraph():
     """Returns 50 words, in sentences that are too short to be taken for copies."""
-    return " ".join(" ".join(rng.choices(VOCABULARY, k=5)).capitalize() + "." for _ in range(10))
+    return " ".join(vocabulary.sentence(5) for _ in range(10))
 
 
 def without_first_sentence(text):
