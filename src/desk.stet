@@ -1,14 +1,17 @@
 // Keeps the day up to date with the manuscript's folder, and saves it and the record.
 import io
+import time
 import zone { Zone }
 import extra/tui
 import ./day { Figures, writing_date }
 import ./book_map { BookMap }
 import ./diary { Diary }
-import ./folder { Poll, Watch }
+import ./folder { Watch }
 import ./history { Sheet }
-import ./journal { Found, Journal }
+import ./journal { Journal }
+import ./kept { Kept }
 import ./overview { Overview }
+import ./prose { Chapter, Passage }
 import ./record { Record }
 import ./summary
 import ./track
@@ -57,42 +60,47 @@ pub type Desk {
   // The figures on the screen are never stale.
   claim @report.figures == @diary.today.figures()
 
-// Carries on from the saved day, and counts what has changed since as one save.
-pub fn Desk.open(manuscript: Path, local: Zone) -> Desk {
-  // Another screen may be ending a day. In this order the saved one never seems out of date.
-  journal = Journal.of(manuscript)
-  var unreadable: io.Error? = none
-  kept: Found<Record> = journal.load_record() catch e {
-    unreadable = e
-    :nothing
-  }
+// The manuscript as a screen first finds it, and the watch that goes on from there.
+data Opening { watch: Watch, chapters: List<Chapter>, notes: List<Passage>, date: time.Date }
 
-  record = if kept is :intact(intact) { intact } else { Record.new() }
-  checksum = journal.checksum()
-  found = journal.load()
-  was_saved = found is not :nothing
-
-  // A day that the record has finished with, as one from a backup is, can't be carried on.
-  saved: Diary? = match take found {
-    :intact(diary) if diary.number >= record.next => diary
-    else => none
-  }
+fn Opening.of(manuscript: Path, local: Zone, kept: Kept) -> Opening {
+  no_rows = Record.new()
+  saved = kept.day_to_carry_on(no_rows)
 
   // A saved day can wait for the record, but a new one takes its number from it.
-  if saved is none and unreadable is some(e) { fail e }
+  if saved is none and kept.record_error is some(e) { fail e }
 
   last_seen: List<track.Spot> = saved?.today.trail.spots() else []
   var watch = Watch.new(manuscript, Set.of(last_seen.map(spot => spot.chapter)))
   :saved(chapters) = watch.settle() else panic("a new watch has read nothing yet")
   notes = watch.read_notes(at_once: true)
-  (was_damaged, was_record_damaged) = (was_saved and saved is none, kept is :damaged)
-  date = writing_date(Clock.now(), local)
-  var diary = saved else Diary.new(date, chapters, record)
+  Opening { watch, chapters, notes, date: writing_date(Clock.now(), local) }
+}
+
+// Carries on from the saved day, and counts what has changed since as one save.
+fn Desk.resume(journal: Journal, local: Zone, take kept: Kept, take opening: Opening) -> Desk {
+  Opening { watch, chapters, notes, date } = take opening
+  (record, checksum) = (kept.record_or(Record.new()), kept.checksum)
+  can_carry_on = kept.day_to_carry_on(record) is not none
+  was_damaged = kept.day is not :nothing and not can_carry_on
+  was_record_damaged = kept.record is :damaged
+  var diary = match take kept.day {
+    :intact(saved) if can_carry_on => saved
+    else => Diary.new(date, chapters, record)
+  }
+
   diary.finished.retain(row => row.number >= record.next)
   diary.reopen(date, chapters)
   _ = diary.today.see_notes(notes)
   report = Report.of(diary, record)
   Desk { watch, journal, local, diary, record, checksum, report, was_damaged, was_record_damaged }
+}
+
+pub fn Desk.open(manuscript: Path, local: Zone) -> Desk {
+  journal = Journal.of(manuscript)
+  kept = Kept.load(journal)
+  opening = Opening.of(manuscript, local, kept)
+  Desk.resume(journal, local, kept, opening)
 }
 
 pub fn Desk.problems(self) -> List<Text> {
@@ -134,18 +142,9 @@ fn Desk.read(edit self, is_closing: Bool) {
 
 // Says that another screen has saved since this one last did, and not just what this one has. A
 // saved day that's missing, damaged or from before the record's last row is no reason to give way.
-fn Desk.is_overtaken(edit self) -> Bool {
-  checksum = @journal.checksum()
-  if checksum == @checksum { return false }
-  kept: Found<Record> = @journal.load_record() catch _ { :nothing }
-  record = if kept is :intact(intact) { intact } else { @record }
-  if @diary.overlaps(record) { return true }
-  if @journal.load() is :intact(saved) and saved.number >= record.next and saved != @diary {
-    return true
-  }
-
-  @checksum = checksum
-  false
+fn Desk.is_overtaken_by(self, kept: Kept) -> Bool {
+  @diary.overlaps(kept.record_or(@record))
+    or (kept.day_to_carry_on(@record) is some(saved) and saved != @diary)
 }
 
 fn Desk.keep_summary(edit self, report: Report) {
@@ -154,17 +153,24 @@ fn Desk.keep_summary(edit self, report: Report) {
 
 // If it has been overtaken, goes on from what's saved, as if the screen had just been opened.
 fn Desk.catch_up(edit self) {
-  if not @is_overtaken() { return }
-  latest = Desk.open(@journal.manuscript, @local)
-  if latest.diary.today.date != @diary.today.date {
+  if @journal.checksum() == @checksum { return }
+  kept = Kept.load(@journal)
+  if not @is_overtaken_by(kept) {
+    @checksum = kept.checksum
+    return
+  }
+
+  opening = Opening.of(@journal.manuscript, @local, kept)
+  if opening.date != @diary.today.date {
     // The other screen may have seen more of the day that has ended.
-    if @journal.load() is :intact(saved) and saved.number == @diary.number {
+    if kept.day is :intact(saved) and saved.number == @diary.number {
       @keep_summary(Report.of(saved, @record))
     } else {
       @keep_summary(@report)
     }
   }
 
+  latest = Desk.resume(@journal, @local, kept, opening)
   self = Desk {
     ..latest,
     earlier_summaries: @earlier_summaries,

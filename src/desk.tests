@@ -249,6 +249,20 @@ test "a screen that's resumed carries on from what another saved" {
   expect summary.contains("You wrote 22 words") and not first.is_behind()
 }
 
+test "catching up with another screen loads the saved day once" {
+  save_small_book()
+  var first = Desk.open("book", Zone.new_utc())
+  run_for(edit first, 1)
+  io.save("book/2.md", "{slept}\n\n{apron}")
+  sit_down()
+  sleep_a_day()
+
+  reads = Fs.read.calls.size
+  first.catch_up()
+  expect first.report.figures.length == 38
+  expect Fs.read.calls.size - reads == 4  // the record, the day and two chapters
+}
+
 type Screen = closed | running(Desk) | suspended(Desk)
 
 fn run_all(edit screens: [Screen], polls: Int) {
