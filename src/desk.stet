@@ -10,6 +10,7 @@ import ./folder { Watch }
 import ./history { Sheet }
 import ./journal { Journal }
 import ./kept { Kept }
+import ./older_days
 import ./overview { Overview }
 import ./prose { Chapter, Passage }
 import ./record { Record }
@@ -71,7 +72,8 @@ fn Opening.of(manuscript: Path, local: Zone, kept: Kept) -> Opening {
   if saved is none and kept.record_error is some(e) { fail e }
 
   last_seen: List<track.Spot> = saved?.today.trail.spots() else []
-  var watch = Watch.new(manuscript, Set.of(last_seen.map(spot => spot.chapter)))
+  written = Set.of(last_seen.map(spot => spot.chapter))
+  var watch = Watch.new(manuscript, older_days.without_notes(written))
   :saved(chapters) = watch.settle() else panic("a new watch has read nothing yet")
   notes = watch.read_notes(at_once: true)
   Opening { watch, chapters, notes, date: writing_date(Clock.now(), local) }

@@ -24,7 +24,7 @@ fn is_notes_folder(name: Str) -> Bool {
 }
 
 // Says that a text file is notes, and not a chapter.
-fn is_notes(name: Str) -> Bool { is_notes_folder(name.cut_last('.').0) }
+pub fn is_notes(name: Str) -> Bool { is_notes_folder(name.cut_last('.').0) }
 
 // Returns a key that sorts chapter 2 before chapter 10. It has the name's text and its numbers in
 // turn, each with a length that's compared first for a number.
@@ -97,8 +97,8 @@ fn with_plain_line_ends(text: Str) -> Text {
   lines.replace("\u{2028}", "\n").replace("\u{2029}", "\n\n")
 }
 
-// Reads UTF-8, or UTF-16 that begins with its byte-order mark. In any other encoding the accents
-// are lost, but the words are still counted.
+// Reads UTF-8, or UTF-16 that begins with its byte-order mark. In any other encoding only ASCII is
+// kept, so Latin words lose their accents, and those of other alphabets aren't words at all.
 fn decode(bytes: [u8]) -> Text {
   utf16 = match bytes {
     [0xff, 0xfe, ..] => Text.from_utf16(bytes[2..].chunks(2).filter_map(unit => unit.le16(0)))
@@ -136,8 +136,6 @@ pub type Watch {
 }
 
 pub fn Watch.new(take folder: Path, take written: Set<Text> = Set()) -> Watch {
-  // An earlier version took notes for chapters, and there's no use in waiting for those.
-  written.retain(name => not is_notes(name))
   Watch { folder, written }
 }
 

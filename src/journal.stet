@@ -4,13 +4,13 @@ import bytes { Bytes }
 import fnv
 import io
 import time
-import ./bags { unmatched }
+import ./bags
 import ./day { Day }
 import ./diary { Diary }
 import ./ledger { Memory }
-import ./lineage { Lineage }
+import ./lineage
 import ./notes { Notes }
-import ./pastes { Pastes }
+import ./older_days
 import ./prose { Passage }
 import ./record { Record, Row }
 import ./trail { Trail }
@@ -20,8 +20,8 @@ data Entry {
   morning: List<Passage>,
   drafts: List<Passage>,
   trail: Trail,
-  memory: Memory? = none,  // The first release didn't save this.
-  number: Size? = none,    // Nor did any before there was a record.
+  memory: Memory? = none,  // Only older days lack this,
+  number: Size? = none,    // or this.
   finished: List<Row> = [],
   notes: Notes = Notes.new(),
 }
@@ -46,11 +46,9 @@ fn encode(diary: Diary) -> List<u8> {
 fn decode(saved: [u8]) -> Diary? {
   Entry { date, morning, drafts, trail, memory, number, finished, notes } =
     try bytes.try_decode<Entry>(try unsealed(saved))
-  var remembered = memory else Memory { lineage: Lineage.of(trail.tracks) }
-
-  // A day from before the record took any near copy for a paste, and keeps the figures that it had.
+  var remembered = memory else older_days.first_release_memory(trail.tracks)
   if number is none {
-    remembered.lineage.pastes = Pastes.among(unmatched(drafts, morning))
+    older_days.keep_near_copies(edit remembered, morning, drafts)
   }
 
   today = try Day.resume(date, morning, drafts, trail, remembered, notes)

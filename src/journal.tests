@@ -42,7 +42,7 @@ test "a day that was counted with fewer stops keeps its figures until there's mo
   line = each("She thought he might come . . .", "“But I only meant to—”", "„Wo ist das Boot?“")
   before = day_after(["1:{line}", "1:{line} {lamp}"])
   (morning, drafts) = (before.ledger.morning, before.ledger.drafts)
-  memory = Memory { lineage: Lineage.of(before.trail.tracks) }
+  memory = older_days.first_release_memory(before.trail.tracks)
   entry = Entry { date: before.date, morning, drafts, trail: before.trail, memory, number: 1 }
   var today = decode(sealed(bytes.encode(entry)))?.today else panic("it didn't open")
   today.record(book("1:{line} {lamp}"))

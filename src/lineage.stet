@@ -5,7 +5,7 @@ import ./edits { is_first_keystrokes }
 import ./loans { Loans }
 import ./pastes { Pastes }
 import ./prose { Passage, Stops }
-import ./track { Track, form_of }
+import ./track { form_of }
 
 // A new wording. Thousands of paragraphs may have been joined into it, so their steps share its
 // text and its form.
@@ -24,7 +24,7 @@ pub data Step { draft: Size, heir: Heir }
 pub fn Step.wording(self) -> read Passage { @heir.wording.value }
 
 // A wording that was replaced, and the forms of the drafts that it has become.
-data Ancestor { form: u64, heirs: List<u64> }
+pub data Ancestor { form: u64, heirs: List<u64> }
 
 // The latest ancestor is the last. Paragraphs that had the same wording have one each.
 pub type Lineage {
@@ -85,15 +85,7 @@ pub spec fn has_own_form(passages: [Passage], wording: Passage) -> Bool {
 
 pub fn Lineage.new() -> Lineage { Lineage { ancestors: [], stops: :all } }
 
-// Returns what these tracks know of what the morning's wordings have become.
-pub fn Lineage.of(tracks: [Track]) -> Lineage {
-  ancestors = tracks.filter_map(track => {
-    if track.is_new { return none }
-    Ancestor { form: try track.history.forms.first(), heirs: [form_of(track.spot.paragraph)] }
-  })
-
-  Lineage { ancestors }
-}
+pub fn Lineage.of(take ancestors: List<Ancestor>) -> Lineage { Lineage { ancestors } }
 
 // Returns the forms of the wordings that live on as others.
 pub fn Lineage.replaced_forms(self) -> Set<u64> {

@@ -17,11 +17,7 @@ pub Pastes is Bytes
 
 pub fn Pastes.new() -> Pastes { Pastes {} }
 
-// Returns what's known if any of these may have been made from any other.
-pub fn Pastes.among(wordings: [Passage]) -> Pastes {
-  root = form_of(wordings.first() else return Pastes {})
-  Pastes { roots: wordings.map(wording => (form_of(wording), root)) }
-}
+pub fn Pastes.of(take roots: List<(u64, u64)>) -> Pastes { Pastes { roots } }
 
 // A wording that was never pasted is its own root.
 pub fn Pastes.roots_of(self, wordings: [Passage]) -> List<u64> {

@@ -35,39 +35,33 @@ fn begins_in_lower_case(text: Str) -> Bool {
   text.chars.first_where(c => is_word_character(c)) is some(c) and unicode.is_lower(c)
 }
 
+// Which stops end a sentence. `english` is only for older days, as older_days.stet explains.
+pub type Stops = english | all
+
 // An opening quotation mark in one language is a closing one in another.
-const quotation_marks = "\"'”’»›“‘«‹」』".char_list()
-
-fn ends_with_stop(text: Str) -> Bool {
-  (bare, closers) = unicode.split_suffix_where(text, c => {
-    quotation_marks.has(c) or c is ')' | ']' | '*' | '_' or c.is_space()
-  })
-
-  is_quoted = closers.chars.first() is some(c) and quotation_marks.has(c)
-  [".", "!", "?", "…", "।"].any(stop => bare.ends_with(stop))
-    or (is_quoted and (bare.ends_with("—") or bare.ends_with("--")))
+fn Stops.is_quotation_mark(self, c: Char) -> Bool {
+  c is '"' | '\'' | '”' | '’' | '»'
+    or (self is :all and c is '›' | '“' | '‘' | '«' | '‹' | '」' | '』')
 }
 
-// Which stops end a sentence. Earlier versions knew just the English ones, as part of a word, and a
-// day that they counted keeps its figures.
-pub type Stops = english | all
+fn ends_with_stop(text: Str, stops: Stops = :all) -> Bool {
+  (bare, closers) = unicode.split_suffix_where(text, c => {
+    stops.is_quotation_mark(c) or c is ')' | ']' | '*' | '_' or c.is_space()
+  })
+
+  if [".", "!", "?", "…"].any(stop => bare.ends_with(stop)) { return true }
+  if stops is :english { return false }
+  is_quoted = closers.chars.first() is some(c) and stops.is_quotation_mark(c)
+  bare.ends_with("।") or (is_quoted and (bare.ends_with("—") or bare.ends_with("--")))
+}
 
 const titles: List<Text> = ["Mr.", "Mrs.", "Ms.", "Dr.", "St."]
 
 // Says that a sentence has come to a stop after a word, or after a mark that's set off by spaces.
 fn Stops.has_stopped(self, piece: Str, is_word: Bool, had_stopped: Bool) -> Bool {
   if self is :english and not is_word { return had_stopped }
-  if not ends_with_stop(piece) {
-    return had_stopped and not is_word and not [",", ";", ":"].any(mark => piece.ends_with(mark))
-  }
-
-  not titles.has(piece) and (self is :all or ends_with_english_stop(piece))
-}
-
-fn ends_with_english_stop(word: Str) -> Bool {
-  (bare, _) =
-    unicode.split_suffix_where(word, c => c is '"' | '\'' | '”' | '’' | '»' | ')' | ']' | '*' | '_')
-  [".", "!", "?", "…"].any(stop => bare.ends_with(stop))
+  if ends_with_stop(piece, self) { return not titles.has(piece) }
+  had_stopped and not is_word and not [",", ";", ":"].any(mark => piece.ends_with(mark))
 }
 
 // Each of the paragraph's words is in exactly one of its sentences, which have nothing else.
