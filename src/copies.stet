@@ -10,7 +10,7 @@ fn Ledger.copies_given_up(self, missing: [Passage], restored: [Passage]) -> List
       and descends(self, step.wording(), missing[step.draft])
   }
 
-  originals = Set.of(restored).intersection(Set.of(@writing.borrowed)).keys()
+  originals = Set.of(restored).intersection(Set.of(@writing.borrowed())).keys()
   heirs = originals.map(original => Heir.of(original))
   likeness.links(missing, originals)
       .filter(link => link.overlap.is_near_copy())
@@ -18,17 +18,19 @@ fn Ledger.copies_given_up(self, missing: [Passage], restored: [Passage]) -> List
     + @memory.lineage.loans.steps_back(missing, Set.of(originals))
 }
 
-// The originals of the reworked copies, which are known by their likeness.
-fn Ledger.originals(self) -> List<Passage> {
-  claim is_part_of(result, @writing.borrowed)
+// Returns the originals whose copies a save has to find by their likeness. That isn't quite
+// `writing.originals`, since a loan goes on following its paste when no sentence of it is left,
+// and then stands for one original that has its wording.
+fn Ledger.originals_without_loans(self) -> List<Passage> {
+  claim is_part_of(result, @writing.borrowed())
 
-  unmatched(@writing.borrowed, @memory.lineage.loans.wordings())
+  unmatched(@writing.borrowed(), @memory.lineage.loans.wordings())
 }
 
 // Returns the pastes that leave in a change, as they were or lightly reworked. A copy of a draft
 // may leave to finish a move, so it's among them only if something like it took its place.
 fn Ledger.pastes_leaving(self, change: Change) -> List<Paste> {
-  (copies, originals) = (unmatched(change.left, change.missing), @originals())
+  (copies, originals) = (unmatched(change.left, change.missing), @originals_without_loans())
   if copies.is_empty() and originals.is_empty() { return [] }
   (drafts, rewritten) = (Set.of(@drafts), Set.of(change.rewritten))
   older = Set.of(@morning + @memory.old_cuts + @memory.from_notes)
@@ -73,7 +75,7 @@ fn Ledger.finished_moves(
       and any other in steps { other.heir == step.heir }
   }
 
-  originals = in_both(missing, @originals())
+  originals = in_both(missing, @originals_without_loans())
   if originals.is_empty() { return [] }
   by_draft = steps.group_by(step => step.draft)
   (edited, positions) =

@@ -34,7 +34,7 @@ fn Ledger.restorable_among(self, arrivals: [Passage], left: [Passage]) -> List<P
   known = @known()
   if not arrivals.any(arrival => known.has(arrival)) { return [] }
   cut = @cut_paragraphs()
-  had = either(distinct(@writing.borrowed), @morning)
+  had = either(distinct(@writing.borrowed()), @morning)
   lacking = unmatched(had, @book + cut) + unmatched(distinct(@memory.backups), @drafts)
   extra = unmatched(arrivals, cut)
   changed = Set.of(lacking)
@@ -311,7 +311,7 @@ fn Ledger.recount(self, change: Change, take found: Succession, restored: [Passa
   lineage.follow(missing, found.steps, @morning, drafts)
   (lineage.loans, lineage.stops) = (@loans_after(change, found.steps, drafts), :all)
   if not change.rewritten.is_empty() { lineage.pastes.add(in_both(change.rewritten, @copies())) }
-  lineage.pastes.follow(change.left, missing, change.newcomers, found.steps, @writing.borrowed)
+  lineage.pastes.follow(change.left, missing, change.newcomers, found.steps, @writing.borrowed())
   count = Count {
     drafts,
     writing: writing.compare(@morning, drafts, lineage, @memory.old_cuts),
@@ -415,7 +415,7 @@ fn Ledger.search(self, change: Change, newcomers: [Passage], known: Set<Passage>
 
   // Something like these is in the book already: an equal, or the copy that one was moved by.
   cut = equals.difference(Set.of(change.rewritten))
-    .union(Set.of(@writing.borrowed).difference(left))
+    .union(Set.of(@writing.borrowed()).difference(left))
   pasted = Set.of(@memory.lineage.loans.heirs_among(change.left))
   var found =
     find_succession(change.missing, left, cut, pasted, newcomers, known, change.overwrites)

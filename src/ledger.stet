@@ -133,7 +133,7 @@ pub fn Ledger.resume(
 }
 
 pub spec fn Ledger.times_cut(self, paragraph: Passage) -> Int {
-  in_use = @book.count_of(paragraph) + @writing.borrowed.count_of(paragraph)
+  in_use = @book.count_of(paragraph) + @writing.borrowed().count_of(paragraph)
   max(@drafts.count_of(paragraph) - in_use, 0)
 }
 
@@ -142,16 +142,16 @@ pub spec fn Ledger.times_cut(self, paragraph: Passage) -> Int {
 pub fn Ledger.cut_paragraphs(self) -> List<Passage> {
   claim every paragraph: Passage { result.count_of(paragraph) == @times_cut(paragraph) }
 
-  unmatched(@drafts, @book + @writing.borrowed)
+  unmatched(@drafts, @book + @writing.borrowed())
 }
 
-pub fn Ledger.copies(self) -> List<Passage> { unmatched(@book + @writing.borrowed, @drafts) }
+pub fn Ledger.copies(self) -> List<Passage> { unmatched(@book + @writing.borrowed(), @drafts) }
 
 pub fn Ledger.tally(self) -> Tally {
   claim result.net() == words_in(@book) - words_in(@morning)
 
   (cut, copies) = (@cut_paragraphs(), @copies())
-  proof bags.remainders_balance(@drafts, @book + @writing.borrowed, cut, copies)
+  proof bags.remainders_balance(@drafts, @book + @writing.borrowed(), cut, copies)
   Tally {
     fresh: word_count(@writing.new_sentences),
     reworked_in: @writing.reworked_in,
@@ -203,7 +203,7 @@ pub spec fn only_pastes(ledger: Ledger, book: [Passage]) -> Bool {
 // had it, or once if it's the original of a changed copy. If only its backups are left, it's once
 // more than the book has it, since their original can still come back.
 pub spec fn Ledger.times_restorable(self, paragraph: Passage) -> Int {
-  had = max(@morning.count_of(paragraph), min(@writing.borrowed.count_of(paragraph), 1))
+  had = max(@morning.count_of(paragraph), min(@writing.borrowed().count_of(paragraph), 1))
   is_backup = @memory.backups.has(paragraph) and @drafts.count_of(paragraph) == 0
   if is_backup { max(had, @book.count_of(paragraph) + 1) } else { had }
 }
@@ -222,7 +222,8 @@ pub spec fn descends(ledger: Ledger, earlier: Passage, draft: Passage) -> Bool {
   opaque
   ledger.memory.lineage.leads_to(earlier, draft)
     or ledger.memory.lineage.loans.leads_to(earlier, draft)
-    or (ledger.writing.borrowed.has(earlier) and likeness.overlap_of(draft, earlier).is_near_copy())
+    or (ledger.writing.borrowed().has(earlier)
+      and likeness.overlap_of(draft, earlier).is_near_copy())
 }
 
 // Says that a save brings something that could be taken for a new form of `draft`: an edit of it,

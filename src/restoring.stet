@@ -55,8 +55,8 @@ pub fn cut_and_restore(
     day.morning + day.memory.old_cuts,
   ) or day.memory.lineage.loans.wordings().has(paragraph)
   originals =
-    writing.compare(day.morning, day.drafts, day.memory.lineage, day.memory.old_cuts).borrowed
-  prove originals == day.writing.borrowed and (is_copied or originals.count_of(paragraph) == 0)
+    writing.compare(day.morning, day.drafts, day.memory.lineage, day.memory.old_cuts).borrowed()
+  prove originals == day.writing.borrowed() and (is_copied or originals.count_of(paragraph) == 0)
   prove is_in_doubt or is_copied or cut.count_of(paragraph) > 0
   if not cut.has(paragraph) { return proof_only(is_in_doubt or is_copied) }
   restore(day, [paragraph], whole)

@@ -18,15 +18,21 @@ pub data Writing {
   reworked_in: Size = 0,   // the words that were put into sentences that were already there
   reworked_out: Size = 0,  // and those that were taken out of them
 
-  // The paragraphs that were copied, and then reworked, joined, split or trimmed in their new
-  // place.
-  borrowed: List<Passage> = [],
+  // The paragraphs that have a lightly reworked copy, which is known by its likeness.
+  originals: List<Passage> = [],
+
+  // The pastes that were joined, split or trimmed, which are known by their loans.
+  lent: List<Passage> = [],
 }
+
+// Returns the paragraphs whose words are in a changed copy of either kind. For the tally, each is
+// in the book once more.
+pub fn Writing.borrowed(self) -> List<Passage> { @originals + @lent }
 
 pub spec fn growth(writing: Writing) -> Int {
   words_in(writing.new_sentences)
     + writing.repeated
-    + words_in(writing.borrowed)
+    + words_in(writing.borrowed())
     + writing.reworked_in
     - writing.reworked_out
     - writing.trimmed
@@ -42,10 +48,10 @@ pub spec fn takes_back(later: Writing, earlier: Writing, words: Int) -> Bool {
   less_fresh >= 0
     and less_in >= 0
     and later.reworked_out <= earlier.reworked_out
-    and words_in(later.borrowed) <= words_in(earlier.borrowed) + less_repeated
+    and words_in(later.borrowed()) <= words_in(earlier.borrowed()) + less_repeated
     and less_fresh + less_in + less_repeated <= words
     and (words > 0
-      or (later.reworked_out == earlier.reworked_out and later.borrowed == earlier.borrowed))
+      or (later.reworked_out == earlier.reworked_out and later.borrowed() == earlier.borrowed()))
 }
 
 fn Writing.added(self) -> Size { word_count(@new_sentences) + @reworked_in + @repeated }
@@ -56,9 +62,9 @@ pub fn Writing.only_takes_back(self, earlier: Writing, words: Size) -> Bool {
   word_count(@new_sentences) <= word_count(earlier.new_sentences)
     and @reworked_in <= earlier.reworked_in
     and @reworked_out <= earlier.reworked_out
-    and @repeated + word_count(@borrowed) <= earlier.repeated + word_count(earlier.borrowed)
+    and @repeated + word_count(@borrowed()) <= earlier.repeated + word_count(earlier.borrowed())
     and earlier.added() - @added() <= words
-    and (words > 0 or (@reworked_out == earlier.reworked_out and @borrowed == earlier.borrowed))
+    and (words > 0 or (@reworked_out == earlier.reworked_out and @borrowed() == earlier.borrowed()))
 }
 
 // Says that one of the passages is nearly a copy of `original`. One that equals it is that very
@@ -294,11 +300,12 @@ pub fn compare(
   claim words_in(result.new_sentences) + result.repeated + result.reworked_in
     <= words_in(remainder(drafts, morning))
   claim result.trimmed + result.reworked_out
-    <= words_in(remainder(morning, drafts)) + words_in(result.borrowed)
-  claim every original in result.borrowed {
+    <= words_in(remainder(morning, drafts)) + words_in(result.borrowed())
+  claim every original in result.originals {
     has_near_copy(original, remainder(drafts, morning), morning + old_cuts)
-      or lineage.loans.wordings().has(original)
   }
+
+  claim every paste in result.lent { lineage.loans.wordings().has(paste) }
 
   (gone, came) = (unmatched(morning, drafts), unmatched(drafts, morning))
   proof bags.remainders_balance(morning, drafts, gone, came)
@@ -328,6 +335,7 @@ pub fn compare(
     trimmed: trimmed + Size(word_count(lent.wordings) - word_count(lent.sources)),
     reworked_in,
     reworked_out,
-    borrowed: older + todays + lent.wordings,
+    originals: older + todays,
+    lent: lent.wordings,
   }
 }

@@ -9,7 +9,7 @@ fn counts(morning: Str, drafts: Str) -> Counts {
     put: writing.reworked_in,
     taken: writing.reworked_out,
     trimmed: writing.trimmed,
-    copied: writing.repeated + word_count(writing.borrowed),
+    copied: writing.repeated + word_count(writing.borrowed()),
   }
 }
 
