@@ -43,7 +43,7 @@ pub fn BookMap.of(day: Day) -> BookMap {
 
   counted = Counted {
     new_sentences: Set.of(day.ledger.writing.new_sentences),
-    stops: day.ledger.memory.lineage.stops,
+    stops: day.ledger.memory.stops,
     cut: Set.of(day.ledger.cut_paragraphs()),
     copies: Set.of(day.ledger.copies()),
   }

@@ -15,7 +15,7 @@ fn Ledger.copies_given_up(self, missing: [Passage], restored: [Passage]) -> List
   likeness.links(missing, originals)
       .filter(link => link.overlap.is_near_copy())
       .map(link => Step { draft: link.before, heir: heirs[link.after] })
-    + @memory.lineage.loans.steps_back(missing, Set.of(originals))
+    + @memory.origins.loans.steps_back(missing, Set.of(originals))
 }
 
 // Returns the originals whose copies a save has to find by their likeness. That isn't quite
@@ -24,7 +24,7 @@ fn Ledger.copies_given_up(self, missing: [Passage], restored: [Passage]) -> List
 fn Ledger.originals_without_loans(self) -> List<Passage> {
   claim is_part_of(result, @writing.borrowed())
 
-  unmatched(@writing.borrowed(), @memory.lineage.loans.wordings())
+  unmatched(@writing.borrowed(), @memory.origins.loans.wordings())
 }
 
 // Returns the pastes that leave in a change, as they were or lightly reworked. A copy of a draft
@@ -33,13 +33,13 @@ fn Ledger.pastes_leaving(self, change: Change) -> List<Paste> {
   (copies, originals) = (unmatched(change.left, change.missing), @originals_without_loans())
   if copies.is_empty() and originals.is_empty() { return [] }
   (drafts, rewritten) = (Set.of(@drafts), Set.of(change.rewritten))
-  older = Set.of(@morning + @memory.old_cuts + @memory.from_notes)
+  older = Set.of(@morning + @memory.origins.reworkable() + @memory.origins.from_notes)
   var pastes = copies
     .filter(paragraph => not drafts.has(paragraph) or rewritten.has(paragraph))
     .map(paragraph => Paste { paragraph, wording: paragraph, is_todays: not older.has(paragraph) })
 
   gone = in_both(change.left, change.missing).filter(draft => not older.has(draft))
-  changed = unmatched(gone, @memory.lineage.loans.heirs_among(gone))
+  changed = unmatched(gone, @memory.origins.loans.heirs_among(gone))
   links = likeness.links(originals, changed).filter(link => link.overlap.is_near_copy())
   for at, found in links.group_by(link => link.after) {
     wording = originals[(likeness.best(found) else panic("a group isn't empty")).before]
@@ -53,11 +53,21 @@ fn Ledger.pastes_leaving(self, change: Change) -> List<Paste> {
 fn Ledger.loans_after(self, change: Change, steps: [Step], drafts: [Passage]) -> Loans {
   (drafted, pastes) =
     (in_both(change.newcomers, unmatched(drafts, @drafts)), @pastes_leaving(change))
-  var loans = copy @memory.lineage.loans
+  var loans = copy @memory.origins.loans
   loans.follow(change.missing, steps, drafted, drafts)
   others = unmatched(change.left, pastes.map(paste => paste.paragraph))
   loans.add(pastes, others, drafted, unmatched(change.newcomers, drafted))
   loans
+}
+
+// Returns where the copies came from, once a change has taken these steps and left these drafts.
+fn Ledger.origins_after(self, change: Change, steps: [Step], drafts: [Passage]) -> Origins {
+  claim result.has_outsiders_of(@memory.origins)
+
+  var roots = copy @memory.origins.roots
+  if not change.rewritten.is_empty() { roots.add(in_both(change.rewritten, @copies())) }
+  roots.follow(change.left, change.missing, change.newcomers, steps, @writing.borrowed())
+  Origins { ..@memory.origins, roots, loans: @loans_after(change, steps, drafts) }
 }
 
 // Once its original is deleted, a reworked copy has moved, however much more it's changed. Returns

@@ -1,4 +1,4 @@
-// Works out the drafts, the writing and the lineage after a save.
+// Works out the drafts, the writing and the memory after a save.
 part of ledger
 
 // How a save differs from the day so far. Only `overwrites`, `rewritten` and any originals
@@ -35,7 +35,7 @@ fn Ledger.restorable_among(self, arrivals: [Passage], left: [Passage]) -> List<P
   if not arrivals.any(arrival => known.has(arrival)) { return [] }
   cut = @cut_paragraphs()
   had = either(distinct(@writing.borrowed()), @morning)
-  lacking = unmatched(had, @book + cut) + unmatched(distinct(@memory.backups), @drafts)
+  lacking = unmatched(had, @book + cut) + unmatched(distinct(@memory.origins.backups), @drafts)
   extra = unmatched(arrivals, cut)
   changed = Set.of(lacking)
   prove every wording in changed { lacking.count_of(wording) > 0 }
@@ -53,15 +53,17 @@ fn Ledger.restorable_among(self, arrivals: [Passage], left: [Passage]) -> List<P
   })
 }
 
-// Says that several paragraphs have this wording or had it this morning, counting the old cuts.
+// Says that several paragraphs have this wording or had it this morning, counting the reworkable
+// outsiders.
 pub spec fn Ledger.has_equal(self, line: Passage) -> Bool {
-  @drafts.count_of(line) + @memory.old_cuts.count_of(line) > 1 or @morning.count_of(line) > 1
+  @drafts.count_of(line) + @memory.origins.reworkable().count_of(line) > 1
+    or @morning.count_of(line) > 1
 }
 
 fn Ledger.equal_lines(self) -> Set<Passage> {
   claim every line in result { @has_equal(line) }
 
-  Set.of(extras(@drafts + @memory.old_cuts) + extras(@morning))
+  Set.of(extras(@drafts + @memory.origins.reworkable()) + extras(@morning))
 }
 
 // The same, or that it has a copy in the book. This is what README.md means by having a twin.
@@ -130,7 +132,7 @@ pub fn Ledger.change_to(self, book: [Passage], places: [Place]) -> Change {
   rewritten = in_both(rewrites.lines, left)
   displaced = in_both(in_both(rewritten, rewrites.originals), @drafts)
   repeats = @repeats_in(book)
-  heirs = @memory.lineage.all_heirs_of(repeats)
+  heirs = @memory.heirs_of(repeats)
   Change {
     left,
     missing: either(displaced, unmatched(@drafts, book)),
@@ -142,12 +144,17 @@ pub fn Ledger.change_to(self, book: [Passage], places: [Place]) -> Change {
 }
 
 // One way of counting a save.
-pub data Count { drafts: List<Passage>, writing: Writing, lineage: Lineage }
+pub data Count { drafts: List<Passage>, writing: Writing, memory: Memory }
+
+pub spec fn Ledger.has_count(self, count: Count) -> Bool {
+  @drafts == count.drafts and @writing == count.writing and @memory.has_edits_of(count.memory)
+}
 
 // Says that only missing drafts are dropped, that only newcomers are added, and that each one that
 // was typed is.
 pub spec fn Ledger.is_count_of(self, count: Count, change: Change) -> Bool {
-  count.writing == writing.compare(@morning, count.drafts, count.lineage, @memory.old_cuts)
+  count.writing == count.memory.writing_of(@morning, count.drafts)
+    and count.memory.origins.has_outsiders_of(@memory.origins)
     and growth(count.writing) == words_in(count.drafts) - words_in(@morning)
     and every draft: Passage {
       (had, has) = (@drafts.count_of(draft), count.drafts.count_of(draft))
@@ -198,7 +205,7 @@ pub spec fn Ledger.is_remembered_in(self, count: Count, change: Change) -> Bool 
       is_new_heir = @is_reworded(count, change, earlier, later)
         and is_worth_remembering(earlier, later, @morning)
       if is_new_heir or (was_heir and change.leaves_out(earlier)) {
-        count.lineage.last_led_to(earlier, later)
+        count.memory.lineage.last_led_to(earlier, later)
       }
     }
   }
@@ -229,7 +236,7 @@ pub spec fn Ledger.adds_no_heirs_in(self, count: Count, change: Change) -> Bool 
 
       is_new_heir = @is_reworded(count, change, earlier, later)
         and is_worth_remembering(earlier, later, @morning)
-      if is_new_heir or was_sole_heir { count.lineage.led_only_to(earlier, later) }
+      if is_new_heir or was_sole_heir { count.memory.lineage.led_only_to(earlier, later) }
     }
   }
 }
@@ -309,14 +316,11 @@ fn Ledger.recount(self, change: Change, take found: Succession, restored: [Passa
   }
 
   lineage.follow(missing, found.steps, @morning, drafts)
-  (lineage.loans, lineage.stops) = (@loans_after(change, found.steps, drafts), :all)
-  if not change.rewritten.is_empty() { lineage.pastes.add(in_both(change.rewritten, @copies())) }
-  lineage.pastes.follow(change.left, missing, change.newcomers, found.steps, @writing.borrowed())
-  count = Count {
-    drafts,
-    writing: writing.compare(@morning, drafts, lineage, @memory.old_cuts),
-    lineage,
-  }
+
+  // From here on, an older day is counted by all of today's stops too.
+  origins = @origins_after(change, found.steps, drafts)
+  memory = Memory { lineage, origins, stops: :all, last_removed: @memory.last_removed }
+  count = Count { drafts, writing: memory.writing_of(@morning, drafts), memory }
 
   prove every draft: Passage {
     every later: Passage {
@@ -387,7 +391,7 @@ fn Ledger.likely_copies(
   begun = change.overwrites
     .filter(overwrite => is_first_keystrokes(overwrite.draft, overwrite.wording))
     .map(overwrite => overwrite.wording)
-  undone = unmatched(@memory.backups, @drafts).filter(wording => found.edited.has(wording))
+  undone = unmatched(@memory.origins.backups, @drafts).filter(wording => found.edited.has(wording))
   firsts = distinct(typed + begun + undone)
   if unmatched(change.newcomers, firsts).is_empty() { return [] }
   wordings = Set.of(typed)
@@ -416,7 +420,7 @@ fn Ledger.search(self, change: Change, newcomers: [Passage], known: Set<Passage>
   // Something like these is in the book already: an equal, or the copy that one was moved by.
   cut = equals.difference(Set.of(change.rewritten))
     .union(Set.of(@writing.borrowed()).difference(left))
-  pasted = Set.of(@memory.lineage.loans.heirs_among(change.left))
+  pasted = Set.of(@memory.origins.loans.heirs_among(change.left))
   var found =
     find_succession(change.missing, left, cut, pasted, newcomers, known, change.overwrites)
 
@@ -495,9 +499,7 @@ pub fn Ledger.count_after(self, change: Change) -> Count {
     takes_back(result.writing, @writing, words_in(remainder(@drafts, result.drafts)))
   }
 
-  claim if not @is_edited_by(change) and change.restorable.size == 0 {
-    result == Count { drafts: @drafts, writing: @writing, lineage: @memory.lineage }
-  }
+  claim if not @is_edited_by(change) and change.restorable.size == 0 { @has_count(result) }
 
   known = @known()
   typed = change.newcomers.filter(newcomer => not known.has(newcomer))
@@ -510,7 +512,7 @@ pub fn Ledger.count_after(self, change: Change) -> Count {
   plain = if is_edit {
     @recount(change, found, typed)
   } else {
-    Count { drafts: @drafts, writing: @writing, lineage: @memory.lineage }
+    Count { drafts: @drafts, writing: @writing, memory: @memory }
   }
 
   if change.restorable.is_empty() { return plain }

@@ -2,7 +2,8 @@
 import time
 import zone { Zone }
 import ./bags { in_both, is_part_of, unmatched, words_in }
-import ./ledger { Ledger, Memory, Tally }
+import ./ledger { Ledger, Tally }
+import ./memory { Memory }
 import ./notes { Notes }
 import ./pairing { Hints }
 import ./places { Place, changed_places }
@@ -42,7 +43,7 @@ fn begin(
   old_cuts: [Passage],
   take notes: Notes,
 ) -> Day {
-  claim result.begins_with(spots) and result.ledger.memory.old_cuts == old_cuts
+  claim result.begins_with(spots) and result.ledger.memory.origins.old_cuts == old_cuts
 
   Day {
     date,
@@ -76,7 +77,7 @@ fn Day.cuts_to_keep(self) -> List<Passage> {
   claim is_part_of(@ledger.cut_paragraphs(), result)
 
   removed = @trail.tracks.filter(track => track.is_cut()).map(track => track.spot.paragraph)
-  outsiders = @ledger.memory.outsiders()
+  outsiders = @ledger.memory.origins.outsiders()
   older = if @is_idle() { outsiders } else { in_both(outsiders, removed) }
   @ledger.cut_paragraphs() + @doubtful_cuts() + older
 }
@@ -84,7 +85,7 @@ fn Day.cuts_to_keep(self) -> List<Passage> {
 // Returns a day that begins with the book as this one left it.
 pub fn Day.next(self, date: time.Date) -> Day {
   claim result.begins_with(@trail.spots()) and result.ledger.morning == @ledger.book
-  claim is_part_of(@ledger.cut_paragraphs(), result.ledger.memory.old_cuts)
+  claim is_part_of(@ledger.cut_paragraphs(), result.ledger.memory.origins.old_cuts)
 
   begin(date, @trail.spots(), @trail.empty_chapters, @cuts_to_keep(), @notes.next(@is_idle()))
 }
@@ -100,11 +101,12 @@ pub fn Day.next_after_break(self, date: time.Date, chapters: [Chapter]) -> (Day,
   claim result.0.ledger.morning == @ledger.book and result.0.ledger.book == result.1.ledger.morning
   claim have_words(result.1.ledger.morning, words_of_book(chapters))
   claim result.1.begins_with(spots_of(chapters))
-  claim is_part_of(@ledger.cut_paragraphs(), result.1.ledger.memory.old_cuts)
+  claim is_part_of(@ledger.cut_paragraphs(), result.1.ledger.memory.origins.old_cuts)
 
   var unseen = @next(date)
   unseen.record(chapters)
-  cuts = unseen.ledger.memory.old_cuts + unseen.ledger.cut_paragraphs() + unseen.doubtful_cuts()
+  cuts =
+    unseen.ledger.memory.origins.old_cuts + unseen.ledger.cut_paragraphs() + unseen.doubtful_cuts()
   (unseen, begin(date, spots_of(chapters), unseen.trail.empty_chapters, cuts, unseen.notes))
 }
 
@@ -135,7 +137,7 @@ pub fn Day.places_in(self, spots: [Spot]) -> List<Place> {
     @trail.tracks,
     spots,
     unmatched(@ledger.book, @ledger.drafts),
-    @ledger.memory.backups,
+    @ledger.memory.origins.backups,
   )
 }
 
@@ -146,8 +148,9 @@ pub spec fn Day.ledger_after(self, book: [Passage], places: [Place]) -> Ledger {
 // Takes in the whole manuscript as it stands after a save.
 pub fn Day.record(edit self, chapters: [Chapter]) {
   claim have_words(@ledger.book, words_of_book(chapters))
-  claim if old @ledger.memory.from_notes.size == 0 {
-    @ledger.memory.old_cuts == old @ledger.memory.old_cuts
+  claim @ledger.memory.origins.old_cuts == old @ledger.memory.origins.old_cuts
+  claim if old @ledger.memory.origins.from_notes.size == 0 {
+    @ledger.memory.origins.released == old @ledger.memory.origins.released
   }
 
   claim @notes == old @notes
@@ -160,7 +163,7 @@ pub fn Day.record(edit self, chapters: [Chapter]) {
   (book, places) = (spots.map(spot => spot.paragraph), @places_in(spots))
   @ledger.admit(book, places, @notes)
   @ledger.record(book, places)
-  (outsiders, backups) = (@ledger.memory.outsiders(), @ledger.memory.backups)
+  (outsiders, backups) = (@ledger.memory.origins.outsiders(), @ledger.memory.origins.backups)
   @trail.follow(chapters, spots, Hints { outsiders, cuts: @ledger.cut_paragraphs(), backups })
 }
 

@@ -109,53 +109,49 @@ pub spec fn Ledger.has_drafts_of(self, other: Ledger) -> Bool {
   @morning == other.morning
     and @drafts == other.drafts
     and @book == other.book
-    and @memory.lineage == other.memory.lineage
-    and @memory.backups == other.memory.backups
+    and @memory.has_edits_of(other.memory)
+    and @memory.origins.old_cuts == other.memory.origins.old_cuts
+    and @memory.origins.backups == other.memory.origins.backups
 }
 
 // Gets ready for a save that has typing. A copy from the notes that leaves in it may have been
-// reworked, and becomes an old cut so that its new wording is compared with it. One that has
+// reworked, and is released so that its new wording is compared with it. One that has
 // gained a draft is like any other paragraph.
 fn Ledger.release_copies(edit self, left: [Passage]) {
   claim @has_drafts_of(old self)
   claim every wording: Passage {
-    if @memory.is_outsider(wording) { (old @memory).is_outsider(wording) }
+    if @memory.origins.is_outsider(wording) { (old @memory).origins.is_outsider(wording) }
   }
 
   claim every wording: Passage {
     if (old self).knows(wording) { @knows(wording) }
   }
 
-  claim if (old @memory).from_notes.size == 0 { identical(self, old self) }
+  claim if (old @memory).origins.from_notes.size == 0 { identical(self, old self) }
 
-  if @memory.from_notes.is_empty() { return }
-  copies = unmatched(@memory.from_notes, @drafts)
+  if @memory.origins.from_notes.is_empty() { return }
+  copies = unmatched(@memory.origins.from_notes, @drafts)
   leaving = in_both(copies, left)
-  memory = Memory {
-    ..@memory,
-    old_cuts: @memory.old_cuts + leaving,
-    from_notes: unmatched(copies, leaving),
-  }
-
-  if not leaving.is_empty() {
-    @writing = writing.compare(@morning, @drafts, memory.lineage, memory.old_cuts)
-  }
-
-  @memory = memory
+  @memory.origins.from_notes = unmatched(copies, leaving)
+  if leaving.is_empty() { return }
+  @memory.origins.released.extend(leaving)
+  @writing = @memory.writing_of(@morning, @drafts)
 }
 
 fn Ledger.take_in(edit self, intake: Intake, notes: Notes) {
   pasted = @pasted_from(notes, intake)
   prove if pasted.size > 0 { intake.unknown.has(pasted[0]) and notes.has(pasted[0]) }
   if pasted.size < intake.unknown.size { @release_copies(intake.left) }
-  @memory.from_notes.extend(pasted)
+  @memory.origins.from_notes.extend(pasted)
 }
 
 // Call this before `record`, so that the paragraphs which a save brings from the notes are copies.
 pub fn Ledger.admit(edit self, book: [Passage], places: [Place], notes: Notes) {
   claim @has_drafts_of(old self)
   claim every wording: Passage {
-    if @memory.is_outsider(wording) { (old @memory).is_outsider(wording) or notes.has(wording) }
+    if @memory.origins.is_outsider(wording) {
+      (old @memory).origins.is_outsider(wording) or notes.has(wording)
+    }
   }
 
   claim every wording: Passage {
@@ -173,8 +169,11 @@ pub fn Ledger.admit(edit self, book: [Passage], places: [Place], notes: Notes) {
 
   // It does nothing for a save that has no new wording, or until a new one comes from the notes.
   claim if every paragraph in book { (old self).knows(paragraph) } { identical(self, old self) }
-  claim if (old @memory).from_notes.size == 0 { @memory.old_cuts == old @memory.old_cuts }
-  claim if (old @memory).from_notes.size == 0
+  claim if (old @memory).origins.from_notes.size == 0 {
+    @memory.origins.released == old @memory.origins.released
+  }
+
+  claim if (old @memory).origins.from_notes.size == 0
       and every paragraph in book { (old self).knows(paragraph) or not notes.has(paragraph) } {
     identical(self, old self)
   }

@@ -7,8 +7,7 @@ import time
 import ./bags
 import ./day { Day }
 import ./diary { Diary }
-import ./ledger { Memory }
-import ./lineage
+import ./memory { Memory }
 import ./notes { Notes }
 import ./older_days
 import ./prose { Passage }

@@ -1,3 +1,4 @@
+import ./ledger
 import ./samples {
   boat, book, day_after, gulls, harbour, lamp, not_back, out_late, pub_line, rain, slate,
 }

@@ -14,7 +14,9 @@ import ./lineage {
   rewords,
 }
 import ./loans { Loans, Paste }
+import ./memory { Memory }
 import ./notes { Notes }
+import ./origins { Origins }
 import ./places { Place, changed_gaps, share_a_gap }
 import ./prose { Passage, word_count }
 import ./succession { Succession, find_succession, leads_to, redraft, replaces }
@@ -37,31 +39,6 @@ pub fn Tally.lost(self) -> Size { @cut + @reworked_out }
 // Words gained minus words lost, even if one of those is too large to hold.
 pub spec fn Tally.net(self) -> Int { @fresh + @reworked_in + @copied - @cut - @reworked_out }
 
-// What tells an earlier wording that's put back from a new paragraph or a moved one. `last_removed`
-// has the forms of the copies among the paragraphs that left the book most recently, since deleting
-// a copy doesn't put it on the list of cuts. `old_cuts` were still cut when the day began. They
-// have no drafts, so one that's pasted is a copy. So is one that came `from_notes`, but no draft is
-// compared with that, so its arrival can't change the count of what was typed before. `backups` are
-// the copies that were in the book when their original was changed, and took its draft with it.
-pub data Memory {
-  lineage: Lineage,
-  last_removed: Set<u64> = Set(),
-  old_cuts: List<Passage> = [],
-  from_notes: List<Passage> = [],
-  backups: List<Passage> = [],
-}
-
-// Says that a wording needs no draft to be in the book.
-pub spec fn Memory.is_outsider(self, wording: Passage) -> Bool {
-  @old_cuts.has(wording) or @from_notes.has(wording) or @backups.has(wording)
-}
-
-pub fn Memory.outsiders(self) -> List<Passage> {
-  claim every wording: Passage { result.has(wording) == @is_outsider(wording) }
-
-  @old_cuts + @from_notes + @backups
-}
-
 pub type Ledger {
   pub readonly morning: List<Passage>,
   pub readonly drafts: List<Passage>,
@@ -70,36 +47,36 @@ pub type Ledger {
   pub readonly memory: Memory,
 }
   // The count of writing is never stale.
-  claim @writing == writing.compare(@morning, @drafts, @memory.lineage, @memory.old_cuts)
+  claim @writing == @memory.writing_of(@morning, @drafts)
   claim growth(@writing) == words_in(@drafts) - words_in(@morning)
   claim every paragraph: Passage {
     if @book.count_of(paragraph) > 0 {
-      @drafts.count_of(paragraph) > 0 or @memory.is_outsider(paragraph)
+      @drafts.count_of(paragraph) > 0 or @memory.origins.is_outsider(paragraph)
     }
   }
 
 // Says that a paragraph with this wording would be a repeat, and not new writing.
 pub spec fn Ledger.knows(self, wording: Passage) -> Bool {
-  @drafts.count_of(wording) > 0 or @memory.is_outsider(wording)
+  @drafts.count_of(wording) > 0 or @memory.origins.is_outsider(wording)
 }
 
 fn Ledger.known(self) -> Set<Passage> {
   claim every wording: Passage { result.has(wording) == @knows(wording) }
 
-  Set.of(@drafts).union(Set.of(@memory.outsiders()))
+  Set.of(@drafts).union(Set.of(@memory.origins.outsiders()))
 }
 
 pub fn Ledger.new(morning: [Passage], old_cuts: [Passage] = []) -> Ledger {
   claim result.morning == morning and result.drafts == morning and result.book == morning
-  claim result.writing == Writing {} and result.memory.old_cuts == old_cuts
-  claim result.memory.backups.size == 0
+  claim result.writing == Writing {} and result.memory.origins.old_cuts == old_cuts
+  claim result.memory.origins.backups.size == 0
 
-  memory = Memory { lineage: Lineage.new(), old_cuts }
+  memory = Memory { lineage: Lineage.new(), origins: Origins { old_cuts }, stops: :all }
   Ledger {
     morning,
     drafts: morning,
     book: morning,
-    writing: writing.compare(morning, morning, memory.lineage, old_cuts),
+    writing: memory.writing_of(morning, morning),
     memory,
   }
 }
@@ -111,8 +88,9 @@ pub fn Ledger.resume(
   book: [Passage],
   take memory: Memory,
 ) -> Ledger? {
-  claim (result is not none)
-    == every paragraph in book { drafts.has(paragraph) or (old memory).is_outsider(paragraph) }
+  claim (result is not none) == every paragraph in book {
+    drafts.has(paragraph) or (old memory).origins.is_outsider(paragraph)
+  }
 
   claim if result is some(found) {
     found.morning == morning
@@ -121,15 +99,9 @@ pub fn Ledger.resume(
       and found.memory == old memory
   }
 
-  known = Set.of(drafts).union(Set.of(memory.outsiders()))
+  known = Set.of(drafts).union(Set.of(memory.origins.outsiders()))
   if not book.all(paragraph => known.has(paragraph)) { return none }
-  Ledger {
-    morning,
-    drafts,
-    book,
-    writing: writing.compare(morning, drafts, memory.lineage, memory.old_cuts),
-    memory,
-  }
+  Ledger { morning, drafts, book, writing: memory.writing_of(morning, drafts), memory }
 }
 
 pub spec fn Ledger.times_cut(self, paragraph: Passage) -> Int {
@@ -204,7 +176,7 @@ pub spec fn only_pastes(ledger: Ledger, book: [Passage]) -> Bool {
 // more than the book has it, since their original can still come back.
 pub spec fn Ledger.times_restorable(self, paragraph: Passage) -> Int {
   had = max(@morning.count_of(paragraph), min(@writing.borrowed().count_of(paragraph), 1))
-  is_backup = @memory.backups.has(paragraph) and @drafts.count_of(paragraph) == 0
+  is_backup = @memory.origins.backups.has(paragraph) and @drafts.count_of(paragraph) == 0
   if is_backup { max(had, @book.count_of(paragraph) + 1) } else { had }
 }
 
@@ -221,7 +193,7 @@ pub spec fn puts_back(ledger: Ledger, book: [Passage], paragraph: Passage) -> Bo
 pub spec fn descends(ledger: Ledger, earlier: Passage, draft: Passage) -> Bool {
   opaque
   ledger.memory.lineage.leads_to(earlier, draft)
-    or ledger.memory.lineage.loans.leads_to(earlier, draft)
+    or ledger.memory.origins.loans.leads_to(earlier, draft)
     or (ledger.writing.borrowed().has(earlier)
       and likeness.overlap_of(draft, earlier).is_near_copy())
 }
@@ -285,22 +257,24 @@ fn left_without_drafts(missing: [Passage], book: [Passage], known: [Passage]) ->
 
 // Takes in the book as it stands after a save, which changed it in these places.
 pub fn Ledger.record(edit self, book: [Passage], places: [Place]) {
-  claim @book == book and @morning == old @morning and @memory.old_cuts == old @memory.old_cuts
-  claim Count { drafts: @drafts, writing: @writing, lineage: @memory.lineage }
-    == (old self).count_after((old self).change_to(book, places))
+  claim @book == book
+    and @morning == old @morning
+    and @memory.origins.old_cuts == old @memory.origins.old_cuts
+  claim @memory.origins.released == old @memory.origins.released
+  claim @has_count((old self).count_after((old self).change_to(book, places)))
 
   // Whatever else a save does, a paragraph keeps its draft unless it's out of the book and
   // something may have replaced it. It gets another only if it's typed, or may have been.
   claim every paragraph: Passage {
     (had, has) = ((old @drafts).count_of(paragraph), @drafts.count_of(paragraph))
     fewest_kept(old self, book, paragraph) <= has <= max(had, book.count_of(paragraph))
-      and (has > 0 or book.count_of(paragraph) == 0 or @memory.is_outsider(paragraph))
+      and (has > 0 or book.count_of(paragraph) == 0 or @memory.origins.is_outsider(paragraph))
   }
 
   // A paragraph is left in the book with no draft only if one that equals it has just left.
   claim every paragraph: Passage {
-    if @memory.is_outsider(paragraph) != (old @memory).is_outsider(paragraph) {
-      @memory.is_outsider(paragraph)
+    if @memory.origins.is_outsider(paragraph) != (old @memory).origins.is_outsider(paragraph) {
+      @memory.origins.is_outsider(paragraph)
         and 0 < book.count_of(paragraph) < (old @book).count_of(paragraph)
     }
   }
@@ -329,7 +303,7 @@ pub fn Ledger.record(edit self, book: [Passage], places: [Place]) {
 
   claim if (only_shuffles(old self, book) or only_pastes(old self, book))
       and every paragraph: Passage { not puts_back(old self, book, paragraph) } {
-    @drafts == old @drafts and @writing == old @writing and @memory.lineage == old @memory.lineage
+    @drafts == old @drafts and @writing == old @writing and @memory.has_edits_of(old @memory)
   }
 
   claim every paragraph: Passage {
@@ -365,10 +339,13 @@ pub fn Ledger.record(edit self, book: [Passage], places: [Place]) {
     not only_shuffles(self, book) and not only_pastes(self, book)
   }
 
-  Count { drafts, writing: counted, lineage } = take @count_after(change)
-  if not change.left.is_empty() { @memory.last_removed = forms_in_both(change.left, @copies()) }
-  @memory.backups.extend(left_without_drafts(change.missing, book, drafts + @memory.backups))
-  (@drafts, @writing, @memory.lineage, @book) = (drafts, counted, lineage, book)
+  Count { drafts, writing: counted, memory: recounted } = take @count_after(change)
+  var memory = recounted
+  if not change.left.is_empty() { memory.last_removed = forms_in_both(change.left, @copies()) }
+  memory.origins.backups.extend(
+    left_without_drafts(change.missing, book, drafts + @memory.origins.backups)
+  )
+  (@drafts, @writing, @memory, @book) = (drafts, counted, memory, book)
 }
 
 // Returns the ledger after a save. Only claims call this.

@@ -2,9 +2,7 @@
 // nothing like it was, so resemblance can't tell when an earlier wording of it is back.
 import bytes { Bytes }
 import ./edits { is_first_keystrokes }
-import ./loans { Loans }
-import ./pastes { Pastes }
-import ./prose { Passage, Stops }
+import ./prose { Passage }
 import ./track { form_of }
 
 // A new wording. Thousands of paragraphs may have been joined into it, so their steps share its
@@ -27,14 +25,10 @@ pub fn Step.wording(self) -> read Passage { @heir.wording.value }
 pub data Ancestor { form: u64, heirs: List<u64> }
 
 // The latest ancestor is the last. Paragraphs that had the same wording have one each.
-pub type Lineage {
-  ancestors: List<Ancestor>,
-  pub pastes: Pastes = Pastes.new(),
-  pub loans: Loans = Loans.new(),
-  pub stops: Stops = :english,  // the ones that the drafts were last counted by
-}
+pub type Lineage { ancestors: List<Ancestor> }
 
-pub Lineage is Bytes
+// An older day's lineage has these fields, and is read as an `older_days.LineageV1`.
+pub Lineage is Bytes { removed = ["pastes", "loans", "stops"] }
 
 // Says that a draft with the wording `earlier` has become `later`.
 pub spec fn Lineage.leads_to(self, earlier: Passage, later: Passage) -> Bool {
@@ -83,7 +77,7 @@ pub spec fn has_own_form(passages: [Passage], wording: Passage) -> Bool {
   every passage in passages { passage == wording or form_of(passage) != form_of(wording) }
 }
 
-pub fn Lineage.new() -> Lineage { Lineage { ancestors: [], stops: :all } }
+pub fn Lineage.new() -> Lineage { Lineage { ancestors: [] } }
 
 pub fn Lineage.of(take ancestors: List<Ancestor>) -> Lineage { Lineage { ancestors } }
 
@@ -673,11 +667,4 @@ pub fn Lineage.follow(
 
   @pass_on(missing, passed, drafts)
   @add_ancestors(missing, kept)
-}
-
-// Returns the forms that these wordings have become, as drafts or as pastes.
-pub fn Lineage.all_heirs_of(self, wordings: [Passage]) -> Map<u64, Set<u64>> {
-  var heirs = @heirs_of(wordings)
-  for form, found in @loans.heirs() { heirs.get_or_insert(form, Set()).add_all(found) }
-  heirs
 }

@@ -117,7 +117,7 @@ fn paste_next_day(yesterday: Day, date: time.Date, pasted: [Passage], save: Save
   prove every paragraph: Passage { not puts_back(start, save.book, paragraph) }
   prove every paragraph: Passage {
     if pasted.count_of(paragraph) > 0 {
-      start.memory.old_cuts.count_of(paragraph) > 0 and start.knows(paragraph)
+      start.memory.origins.old_cuts.count_of(paragraph) > 0 and start.knows(paragraph)
     }
   }
 
@@ -467,10 +467,10 @@ pub fn cut_first_amid_typing(
   proved require every save in saves { save.book.count_of(paragraph) <= 1 }
   claim result
 
-  spec var may_be_copy = day.memory.is_outsider(paragraph)
+  spec var may_be_copy = day.memory.origins.is_outsider(paragraph)
   for save in saves {
     invariant day.drafts.count_of(paragraph) <= 1 and day.book.count_of(paragraph) <= 1
-    invariant may_be_copy or not day.memory.is_outsider(paragraph)
+    invariant may_be_copy or not day.memory.origins.is_outsider(paragraph)
 
     spec may_be_copy = may_be_copy or save.notes.has(paragraph)
     day.admit(save.book, save.places, save.notes)

@@ -52,10 +52,9 @@ pub fn cut_and_restore(
   spec is_copied = has_near_copy(
     paragraph,
     remainder(day.drafts, day.morning),
-    day.morning + day.memory.old_cuts,
-  ) or day.memory.lineage.loans.wordings().has(paragraph)
-  originals =
-    writing.compare(day.morning, day.drafts, day.memory.lineage, day.memory.old_cuts).borrowed()
+    day.morning + day.memory.origins.reworkable(),
+  ) or day.memory.origins.loans.wordings().has(paragraph)
+  originals = day.memory.writing_of(day.morning, day.drafts).borrowed()
   prove originals == day.writing.borrowed() and (is_copied or originals.count_of(paragraph) == 0)
   prove is_in_doubt or is_copied or cut.count_of(paragraph) > 0
   if not cut.has(paragraph) { return proof_only(is_in_doubt or is_copied) }
@@ -88,7 +87,7 @@ fn Stage.play(self, edit day: Ledger, original: Passage, latest: Passage) -> Out
   change = start.change_to(@book, @places)
   count = start.count_after(change)
   day.record(@book, @places)
-  prove day.drafts == count.drafts and day.memory.lineage == count.lineage
+  prove day.drafts == count.drafts and day.memory.lineage == count.memory.lineage
   spec is_plain = if @wording == latest {
     fewest_kept(start, @book, latest) > 0 or not may_replace(start, @book, latest)
   } else {
@@ -182,7 +181,7 @@ pub fn back_to_morning(day: Ledger) -> ProofOnly<Bool> {
   proved require is_permutation(day.drafts, day.morning), is_permutation(day.book, day.morning)
   claim result
 
-  counted = writing.compare(day.morning, day.drafts, day.memory.lineage, day.memory.old_cuts)
+  counted = day.memory.writing_of(day.morning, day.drafts)
   prove counted == day.writing
   (cut, copies) = (day.cut_paragraphs(), day.copies())
   proof bags.part_has_fewer_words(cut, [])

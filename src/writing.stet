@@ -5,10 +5,10 @@ import diff
 import ./bags { in_both, is_part_of, remainder, unmatched, words_in }
 import ./likeness { Family, Link, is_link }
 import ./lineage { Lineage }
-import ./loans { Lent }
+import ./loans { Lent, Loans }
 import ./lookalikes { min_repeated_words, split_off_lookalikes }
-import ./pastes { Pastes }
 import ./prose { Passage, Stops, sentences_of, word_count }
+import ./roots { Roots }
 import ./track { form_of }
 
 pub data Writing {
@@ -142,7 +142,7 @@ fn todays_originals(
   came: [Passage],
   strangers: [Passage],
   earlier: [Link],
-  pastes: Pastes,
+  roots: Roots,
   lent: Lent,
 ) -> List<Passage> {
   proved require is_part_of(strangers, came)
@@ -153,7 +153,7 @@ fn todays_originals(
   first = wordings.size - strangers.size
   rivals = Map.of(earlier, link => (first + link.after, link.overlap.likeness()))
   is_typed = List.filled_by(wordings.size, at => at >= first and not rivals.has(at))
-  links = likeness.near_copies(wordings, first, is_typed, pastes.roots_of(wordings))
+  links = likeness.near_copies(wordings, first, is_typed, roots.roots_of(wordings))
   prove every wording in wordings { wordings.count_of(wording) > 0 and came.has(wording) }
   prove every link in links { has_near_copy(wordings[link.before], came, []) }
 
@@ -176,6 +176,7 @@ fn Borrowing.of(
   gone: [Passage],
   came: [Passage],
   lineage: Lineage,
+  roots: Roots,
   lent: Lent,
 ) -> Borrowing {
   claim is_part_of(result.todays, came)
@@ -186,7 +187,7 @@ fn Borrowing.of(
   var kinship = Kinship.of(gone, lent, came, heirs)
   var strangers = kinship.strangers(came)
   var links = links_to_originals(earlier, strangers)
-  todays = todays_originals(came, strangers, links, lineage.pastes, lent)
+  todays = todays_originals(came, strangers, links, roots, lent)
   latest = unmatched(came, todays)
 
   // Each copy takes its original's place, which may be that of an heir or of another copy.
@@ -286,12 +287,15 @@ fn sort_sentences(earlier: [Passage], came: [Passage], kinship: Kinship, stops: 
   sorting
 }
 
-// Text that repeats the morning's, or that of the `old_cuts`, isn't new.
+// Text that repeats the morning's, or that of these `outsiders`, isn't new.
 pub fn compare(
   morning: [Passage],
   drafts: [Passage],
+  outsiders: [Passage],
   lineage: Lineage,
-  old_cuts: [Passage],
+  roots: Roots,
+  loans: Loans,
+  stops: Stops,
 ) -> Writing {
   claim growth(result) == words_in(drafts) - words_in(morning)
 
@@ -302,10 +306,10 @@ pub fn compare(
   claim result.trimmed + result.reworked_out
     <= words_in(remainder(morning, drafts)) + words_in(result.borrowed())
   claim every original in result.originals {
-    has_near_copy(original, remainder(drafts, morning), morning + old_cuts)
+    has_near_copy(original, remainder(drafts, morning), morning + outsiders)
   }
 
-  claim every paste in result.lent { lineage.loans.wordings().has(paste) }
+  claim every paste in result.lent { loans.wordings().has(paste) }
 
   (gone, came) = (unmatched(morning, drafts), unmatched(drafts, morning))
   proof bags.remainders_balance(morning, drafts, gone, came)
@@ -318,13 +322,14 @@ pub fn compare(
   }
 
   if gone.is_empty() and came.is_empty() { return Writing {} }
-  earlier = morning + old_cuts
-  lent = lineage.loans.lent_to(came)
-  Borrowing { older, todays, kinship } = take Borrowing.of(earlier, gone, came, lineage, lent)
+  earlier = morning + outsiders
+  lent = loans.lent_to(came)
+  Borrowing { older, todays, kinship } =
+    take Borrowing.of(earlier, gone, came, lineage, roots, lent)
   latest = unmatched(came, todays)
   proof bags.remainders_balance(todays, came, [], latest)
   Sorting { new_sentences, repeated, trimmed, kept } =
-    take sort_sentences(earlier, latest, kinship, lineage.stops)
+    take sort_sentences(earlier, latest, kinship, stops)
 
   // A word that was neither kept, nor added or removed with its whole sentence, was reworked.
   reworked_in = word_count(latest) - kept - word_count(new_sentences) - repeated

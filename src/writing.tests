@@ -3,7 +3,8 @@ import ./samples { boat, lamp, paragraphs_in, rain }
 data Counts { fresh: Int = 0, put: Int = 0, taken: Int = 0, trimmed: Int = 0, copied: Int = 0 }
 
 fn counts(morning: Str, drafts: Str) -> Counts {
-  writing = compare(paragraphs_in(morning), paragraphs_in(drafts), Lineage.new(), [])
+  (before, after) = (paragraphs_in(morning), paragraphs_in(drafts))
+  writing = compare(before, after, [], Lineage.new(), Roots.new(), Loans.new(), :all)
   Counts {
     fresh: word_count(writing.new_sentences),
     put: writing.reworked_in,

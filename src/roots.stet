@@ -8,30 +8,30 @@ import ./prose { Passage }
 import ./track { form_of }
 
 // A pasted paragraph, its copies and all that they become have one root, which is the first's form.
-type Roots = Map<u64, u64>
+type ByForm = Map<u64, u64>
 
 // Each form and its root. It's a list, so that equal days are alike in every way.
-pub type Pastes { roots: List<(u64, u64)> = [] }
+pub type Roots { pairs: List<(u64, u64)> = [] }
 
-pub Pastes is Bytes
+pub Roots is Bytes { pairs as "roots" }
 
-pub fn Pastes.new() -> Pastes { Pastes {} }
+pub fn Roots.new() -> Roots { Roots {} }
 
-pub fn Pastes.of(take roots: List<(u64, u64)>) -> Pastes { Pastes { roots } }
+pub fn Roots.of(take pairs: List<(u64, u64)>) -> Roots { Roots { pairs } }
 
 // A wording that was never pasted is its own root.
-pub fn Pastes.roots_of(self, wordings: [Passage]) -> List<u64> {
-  roots = Map.of_pairs(@roots)
+pub fn Roots.roots_of(self, wordings: [Passage]) -> List<u64> {
+  roots = Map.of_pairs(@pairs)
   wordings.map(form_of).map(form => roots.get(form) else form)
 }
 
-fn plant(edit roots: Roots, pasted: Passage) -> u64 {
+fn plant(edit roots: ByForm, pasted: Passage) -> u64 {
   form = form_of(pasted)
   roots.get_or_insert(form, form)
 }
 
 // Each of the `copies` has left the book, and became at most one of the `strays`, the closest.
-fn rework(edit roots: Roots, copies: [Passage], strays: [Passage]) {
+fn rework(edit roots: ByForm, copies: [Passage], strays: [Passage]) {
   var spare = Map<Passage, Int>(), taken = Set<Size>()
   for pasted in copies { spare.increment(pasted) }
   for link in likeness.links(copies, strays).sorted_by(link => -link.overlap.likeness()) {
@@ -45,15 +45,15 @@ fn rework(edit roots: Roots, copies: [Passage], strays: [Passage]) {
 }
 
 // Notes that these wordings have copies, before their originals are changed.
-pub fn Pastes.add(edit self, pasted: [Passage]) {
-  var roots = Map.of_pairs(@roots)
+pub fn Roots.add(edit self, pasted: [Passage]) {
+  var roots = Map.of_pairs(@pairs)
   for wording in pasted { _ = plant(edit roots, wording) }
-  @roots = roots.map((form, root) => (form, root))
+  @pairs = roots.map((form, root) => (form, root))
 }
 
 // Takes in a save in which these paragraphs `left`, and the steps led from the `missing` drafts. An
 // original whose move was finished isn't the source of a wording that has another.
-pub fn Pastes.follow(
+pub fn Roots.follow(
   edit self,
   left: [Passage],
   missing: [Passage],
@@ -61,7 +61,7 @@ pub fn Pastes.follow(
   steps: [Step],
   originals: [Passage],
 ) {
-  var roots = Map.of_pairs(@roots)
+  var roots = Map.of_pairs(@pairs)
   copies = unmatched(left, missing)
   if not copies.is_empty() {
     heirs = Set.of(steps.map(step => step.heir.form))
@@ -77,5 +77,5 @@ pub fn Pastes.follow(
     if roots.get(forms[step.draft]) is some(root) { roots[step.heir.form] = root }
   }
 
-  @roots = roots.map((form, root) => (form, root))
+  @pairs = roots.map((form, root) => (form, root))
 }
