@@ -22,7 +22,7 @@ fn Ledger.copies_given_up(self, missing: [Passage], restored: [Passage]) -> List
 // `writing.originals`, since a loan goes on following its paste when no sentence of it is left,
 // and then stands for one original that has its wording.
 fn Ledger.originals_without_loans(self) -> List<Passage> {
-  claim is_part_of(result, @writing.borrowed())
+  claim is_part_of(result, @writing.all_borrowed())
 
   unmatched(@writing.borrowed(), @memory.origins.loans.wordings())
 }

@@ -56,8 +56,8 @@ fn Ledger.restorable_among(self, arrivals: [Passage], left: [Passage]) -> List<P
 // Says that several paragraphs have this wording or had it this morning, counting the reworkable
 // outsiders.
 pub spec fn Ledger.has_equal(self, line: Passage) -> Bool {
-  @drafts.count_of(line) + @memory.origins.reworkable().count_of(line) > 1
-    or @morning.count_of(line) > 1
+  outsiders = @memory.origins.old_cuts + @memory.origins.released
+  @drafts.count_of(line) + outsiders.count_of(line) > 1 or @morning.count_of(line) > 1
 }
 
 fn Ledger.equal_lines(self) -> Set<Passage> {

@@ -132,6 +132,10 @@ fn Ledger.release_copies(edit self, left: [Passage]) {
   if @memory.origins.from_notes.is_empty() { return }
   copies = unmatched(@memory.origins.from_notes, @drafts)
   leaving = in_both(copies, left)
+  prove every paste in leaving {
+    copies.count_of(paste) > 0 and @memory.origins.from_notes.has(paste)
+  }
+
   @memory.origins.from_notes = unmatched(copies, leaving)
   if leaving.is_empty() { return }
   @memory.origins.released.extend(leaving)

@@ -105,7 +105,7 @@ pub fn Ledger.resume(
 }
 
 pub spec fn Ledger.times_cut(self, paragraph: Passage) -> Int {
-  in_use = @book.count_of(paragraph) + @writing.borrowed().count_of(paragraph)
+  in_use = @book.count_of(paragraph) + @writing.all_borrowed().count_of(paragraph)
   max(@drafts.count_of(paragraph) - in_use, 0)
 }
 
@@ -123,7 +123,7 @@ pub fn Ledger.tally(self) -> Tally {
   claim result.net() == words_in(@book) - words_in(@morning)
 
   (cut, copies) = (@cut_paragraphs(), @copies())
-  proof bags.remainders_balance(@drafts, @book + @writing.borrowed(), cut, copies)
+  proof bags.remainders_balance(@drafts, @book + @writing.all_borrowed(), cut, copies)
   Tally {
     fresh: word_count(@writing.new_sentences),
     reworked_in: @writing.reworked_in,
@@ -175,7 +175,7 @@ pub spec fn only_pastes(ledger: Ledger, book: [Passage]) -> Bool {
 // had it, or once if it's the original of a changed copy. If only its backups are left, it's once
 // more than the book has it, since their original can still come back.
 pub spec fn Ledger.times_restorable(self, paragraph: Passage) -> Int {
-  had = max(@morning.count_of(paragraph), min(@writing.borrowed().count_of(paragraph), 1))
+  had = max(@morning.count_of(paragraph), min(@writing.all_borrowed().count_of(paragraph), 1))
   is_backup = @memory.origins.backups.has(paragraph) and @drafts.count_of(paragraph) == 0
   if is_backup { max(had, @book.count_of(paragraph) + 1) } else { had }
 }
@@ -194,7 +194,7 @@ pub spec fn descends(ledger: Ledger, earlier: Passage, draft: Passage) -> Bool {
   opaque
   ledger.memory.lineage.leads_to(earlier, draft)
     or ledger.memory.origins.loans.leads_to(earlier, draft)
-    or (ledger.writing.borrowed().has(earlier)
+    or (ledger.writing.all_borrowed().has(earlier)
       and likeness.overlap_of(draft, earlier).is_near_copy())
 }
 
@@ -338,6 +338,8 @@ pub fn Ledger.record(edit self, book: [Passage], places: [Place]) {
   prove if @is_edited_by(change) {
     not only_shuffles(self, book) and not only_pastes(self, book)
   }
+
+  prove if change.restorable.size > 0 { puts_back(self, book, change.restorable[0]) }
 
   Count { drafts, writing: counted, memory: recounted } = take @count_after(change)
   var memory = recounted

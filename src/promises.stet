@@ -248,7 +248,8 @@ pub fn paste_and_cut(day: Ledger, longer: Save, moved: Save) -> ProofOnly<Bool> 
 
   (halfway, end) = paste_then_cut(day, longer, moved)
   proof bags.part_has_fewer_words(remainder(day.drafts, end.drafts), [])
-  prove end.writing.borrowed() == day.writing.borrowed() and is_part_of(day.drafts, end.drafts)
+  prove end.writing.all_borrowed() == day.writing.all_borrowed()
+    and is_part_of(day.drafts, end.drafts)
   (copies, later_copies) = (day.copies(), end.copies())
   spec has_copy_of_twin = any twin: Passage {
     puts_back(day, longer.book, twin) and copies.count_of(twin) > 0
@@ -286,13 +287,13 @@ pub fn paste_and_cut_any(
   (halfway, end) = paste_then_cut(day, longer, moved)
   proof bags.part_has_fewer_words(remainder(day.drafts, end.drafts), twins)
   (copies, later_copies) = (day.copies(), end.copies())
-  proof bags.part_has_fewer_words(later_copies, copies + end.writing.borrowed())
+  proof bags.part_has_fewer_words(later_copies, copies + end.writing.all_borrowed())
 
   (before, between, after) = (day.tally(), halfway.tally(), end.tally())
   proof permutation_sum(moved.book, day.book, passage => passage.words)
   prove after.net() == before.net()
-  prove words_in(end.writing.borrowed()) >= 0
-  spec originals = words_in(day.writing.borrowed())
+  prove words_in(end.writing.all_borrowed()) >= 0
+  spec originals = words_in(day.writing.all_borrowed())
   proof_only(
     has_no_more_writing(between, before)
       and has_same_writing(after, between)

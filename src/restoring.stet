@@ -52,10 +52,11 @@ pub fn cut_and_restore(
   spec is_copied = has_near_copy(
     paragraph,
     remainder(day.drafts, day.morning),
-    day.morning + day.memory.origins.reworkable(),
+    day.morning + (day.memory.origins.old_cuts + day.memory.origins.released),
   ) or day.memory.origins.loans.wordings().has(paragraph)
   originals = day.memory.writing_of(day.morning, day.drafts).borrowed()
-  prove originals == day.writing.borrowed() and (is_copied or originals.count_of(paragraph) == 0)
+  prove originals == day.writing.all_borrowed()
+    and (is_copied or originals.count_of(paragraph) == 0)
   prove is_in_doubt or is_copied or cut.count_of(paragraph) > 0
   if not cut.has(paragraph) { return proof_only(is_in_doubt or is_copied) }
   restore(day, [paragraph], whole)

@@ -27,12 +27,19 @@ pub data Writing {
 
 // Returns the paragraphs whose words are in a changed copy of either kind. For the tally, each is
 // in the book once more.
-pub fn Writing.borrowed(self) -> List<Passage> { @originals + @lent }
+pub fn Writing.borrowed(self) -> List<Passage> {
+  claim result == @all_borrowed()
+
+  @originals + @lent
+}
+
+// The same for claims, whose lists have no limit.
+pub spec fn Writing.all_borrowed(self) -> [Passage] { @originals + @lent }
 
 pub spec fn growth(writing: Writing) -> Int {
   words_in(writing.new_sentences)
     + writing.repeated
-    + words_in(writing.borrowed())
+    + words_in(writing.all_borrowed())
     + writing.reworked_in
     - writing.reworked_out
     - writing.trimmed
@@ -48,10 +55,11 @@ pub spec fn takes_back(later: Writing, earlier: Writing, words: Int) -> Bool {
   less_fresh >= 0
     and less_in >= 0
     and later.reworked_out <= earlier.reworked_out
-    and words_in(later.borrowed()) <= words_in(earlier.borrowed()) + less_repeated
+    and words_in(later.all_borrowed()) <= words_in(earlier.all_borrowed()) + less_repeated
     and less_fresh + less_in + less_repeated <= words
     and (words > 0
-      or (later.reworked_out == earlier.reworked_out and later.borrowed() == earlier.borrowed()))
+      or (later.reworked_out == earlier.reworked_out
+        and later.all_borrowed() == earlier.all_borrowed()))
 }
 
 fn Writing.added(self) -> Size { word_count(@new_sentences) + @reworked_in + @repeated }
@@ -304,7 +312,7 @@ pub fn compare(
   claim words_in(result.new_sentences) + result.repeated + result.reworked_in
     <= words_in(remainder(drafts, morning))
   claim result.trimmed + result.reworked_out
-    <= words_in(remainder(morning, drafts)) + words_in(result.borrowed())
+    <= words_in(remainder(morning, drafts)) + words_in(result.all_borrowed())
   claim every original in result.originals {
     has_near_copy(original, remainder(drafts, morning), morning + outsiders)
   }
