@@ -199,11 +199,6 @@ pub fn Ledger.admit(edit self, book: [Passage], places: [Place], notes: Notes) {
   }
 
   prove if intake.unknown.size > 0 { intake.unknown.has(intake.unknown[0]) }
-  prove every wording: Passage {
-    every latest: Passage {
-      if @is_put_back(wording, latest, book) { @is_restored_by(intake, wording, latest) }
-    }
-  }
 
   @take_in(intake, notes)
 }

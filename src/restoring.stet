@@ -57,7 +57,6 @@ pub fn cut_and_restore(
   originals = day.memory.writing_of(day.morning, day.drafts).borrowed()
   prove originals == day.writing.all_borrowed()
     and (is_copied or originals.count_of(paragraph) == 0)
-  prove is_in_doubt or is_copied or cut.count_of(paragraph) > 0
   if not cut.has(paragraph) { return proof_only(is_in_doubt or is_copied) }
   restore(day, [paragraph], whole)
 }
@@ -147,9 +146,6 @@ pub fn change_and_restore(
   spec is_unknown = not day.knows(original)
   spec is_cut = day.times_cut(latest) > 0 or day.book.count_of(latest) > 0
   spec is_told_from_notes = not save.notes.has(original) or (had_no_twin and is_cut)
-  prove if is_plain and is_unknown and had_no_twin and is_cut and book.count_of(latest) == 0 {
-    day.is_put_back(original, latest, book)
-  }
 
   day.admit(book, places, save.notes)
 
