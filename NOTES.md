@@ -28,7 +28,7 @@ None.
 
 **Writing, cutting and restoring**
 - Bars compare the book with the morning's, so undoing a change shrinks its bar, and so does moving a paragraph back.
-- A sentence that was written today counts as fresh at its latest length, however often it's polished. Deleting a whole paragraph from today counts as both fresh and cut, but trimming one just lowers fresh writing. A paragraph that's saved while it's being deleted has been shortened.
+- A sentence that was written today counts as fresh at its latest length, however often it's polished. Deleting a whole paragraph from today counts as both fresh and cut, even if a near copy of it was typed too, but trimming one just lowers fresh writing. A paragraph that's saved while it's being deleted has been shortened.
 - Putting back any wording that was saved today cancels the cut, and the changes that came after that wording. The first four words or fewer of a paragraph that was typed today aren't such a wording. If the morning had a paragraph twice, or it has had a backup, and one was changed and cut, pasting that wording restores it, unless that would add writing. Then it's a copy.
 - A cut paragraph that comes back slightly changed counts as reworked, and is no longer cut. If its own wording is put back after all, the other is a new paragraph, and hasn't moved. Likewise, the morning's wording and a changed one are two paragraphs once they're saved together.
 - Splitting or joining paragraphs between sentences, and moving a sentence out of one that stays, aren't writing or cuts. A cut paragraph was joined to an edited one only if the edit brought its words in. A piece that's split off in a later save than it was cut in has to have six of the paragraph's words, or be a run of them exactly.

@@ -4,7 +4,6 @@ import bytes { Bytes }
 import fnv
 import io
 import time
-import ./bags
 import ./day { Day }
 import ./diary { Diary }
 import ./memory { Memory }

@@ -458,7 +458,7 @@ pub fn move_amid_typing(take day: Ledger, paragraph: Passage, saves: [Save]) -> 
 
 // If it's never in the book twice, as when it's cut first, then no resemblance matters once it's
 // back. It isn't cut, and has its one draft again. Or else something like it took that meanwhile,
-// and it's a copy, which it can be only if the notes or the old cuts have it too.
+// and it's a copy, which it can be only if the notes have it too, or it's an outsider.
 pub fn cut_first_amid_typing(
   take day: Ledger,
   paragraph: Passage,

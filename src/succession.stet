@@ -266,7 +266,7 @@ pub spec fn is_edited_from(wording: Passage, left: Set<Passage>) -> Bool {
   any draft in left { may_become(draft, wording) }
 }
 
-// `known` has the drafts and the old cuts. `cut_equals` are the drafts that have an equal or a
+// `known` has the drafts and the outsiders. `cut_equals` are the drafts that have an equal or a
 // reworked copy, and weren't changed in place. `pasted` are those that have what's left of a paste.
 pub fn find_succession(
   missing: [Passage],
